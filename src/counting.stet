@@ -1,0 +1,66 @@
+// What a word and a letter are, and how many of them a text has.
+import unicode
+
+// The characters from `start` up to, but not including, `end`.
+pub data Span { start: Size, end: Size } where start <= end
+
+pub type Letter = Char where it is 'a'..='z'
+
+// Something that can be counted. `longest_word` is the number of letters in that word.
+pub type Measure = words | letters | vowels | consonants | letter(Letter) | longest_word
+
+pub fn count(text: [Char], measure: Measure) -> Int {
+  match measure {
+    :words => words(text).size
+    :letters => text.count(is_letter)
+    :vowels => text.count(char => is_vowel(plain(char)))
+    :consonants => text.count(char => is_consonant(plain(char)))
+    :letter(letter) => text.count(char => plain(char) == letter)
+    :longest_word =>
+      words(text).map(word => text[word.start..word.end].count(is_letter)).max() else 0
+  }
+}
+
+// Returns where each word is, in order.
+pub fn words(text: [Char]) -> List<Span> {
+  var found = List<Span>(), start = 0
+  for at in 0..=text.size {
+    if at < text.size and is_in_word(text, at) { continue }
+    if start < at { found.push(Span { start, end: at }) }
+    start = at + 1
+  }
+
+  found
+}
+
+// A hyphen or an apostrophe joins its two sides, so "twenty-one" and "e's" are one word each.
+pub fn is_in_word(text: [Char], at: Size) -> Bool {
+  require at < text.size
+
+  if is_word_char(text[at]) { return true }
+  plain(text[at]) is '-' | '\''
+    and 0 < at < text.size - 1
+    and is_word_char(text[at - 1])
+    and is_word_char(text[at + 1])
+}
+
+// Returns the character in lower case and without its accent, with a typographer's hyphen or
+// apostrophe made into a typewriter's.
+pub fn plain(char: Char) -> Char {
+  if Int(char) < 128 { return char.lower_ascii() }
+  if char is '’' { return '\'' }
+  if char is '\u{2010}' | '\u{2011}' { return '-' }
+  if not is_letter(char) { return char }
+  parts = unicode.nfd("{char}").char_list()
+  unicode.lower_char(parts.first() else panic("a letter has at least one part"))
+}
+
+// An accent that's written as a character of its own, after its letter.
+pub fn is_mark(char: Char) -> Bool {
+  Int(char) >= 128 and unicode.category(char) is :nonspacing_mark | :spacing_mark | :enclosing_mark
+}
+
+fn is_letter(char: Char) -> Bool { unicode.is_letter(char) }
+fn is_word_char(char: Char) -> Bool { is_letter(char) or unicode.is_digit(char) or is_mark(char) }
+fn is_vowel(char: Char) -> Bool { char is 'a' | 'e' | 'i' | 'o' | 'u' }
+fn is_consonant(char: Char) -> Bool { char is 'a'..='z' and not is_vowel(char) }

@@ -1,0 +1,34 @@
+fn count_in(text: Str, measure: Measure) -> Int { count(text.char_list(), measure) }
+
+test count_in {
+  "This note has nine words and four e's,", :words   => 8
+  "This note has nine words and four e's,", :letter('e') => 3
+  "This note has nine words and four e's,", :letters => 29
+  "This note has nine words and four e's,", :vowels  => 11
+  "This note has nine words and four e's,", :consonants => 18
+  "This note has nine words and four e's,", :longest_word => 5
+  "", :words                                         => 0
+  " ... ", :longest_word                             => 0
+  "twenty-one e’s", :words                           => 2
+  "twenty-one e’s", :longest_word                    => 9
+  "'so' - well--yes,no-", :words                     => 4
+  "route 66", :words                                 => 2
+  "route 66", :letters                               => 5
+  "Yummy", :vowels                                   => 1
+  "Éclair cafe\u{301}s", :letter('e')                => 2
+  "Éclair cafe\u{301}s", :words                      => 2
+  "Éclair cafe\u{301}s", :letters                    => 11
+  "да ß", :letters                                   => 3
+  "да ß", :consonants                                => 0
+}
+
+// The search relies on this, when it counts each number's spelling apart from the rest.
+test "two texts with a space between them count as their parts do" (left: Text, right: Text) {
+  joined = "{left} {right}"
+  for measure in [Measure.words, :letters, :vowels, :consonants, :letter('e')] {
+    expect count_in(joined, measure) == count_in(left, measure) + count_in(right, measure)
+  }
+
+  expect count_in(joined, :longest_word)
+    == max(count_in(left, :longest_word), count_in(right, :longest_word))
+}
