@@ -1,0 +1,161 @@
+// Finds the claims in a paragraph. A claim is a number in words and then what it counts, as in
+// "nine words" or "four e's". Wording that would change its meaning, such as "more than" or "not",
+// makes it no claim at all, since it's better unlit than lit for something that it doesn't say.
+import ./counting { Letter, Measure, Span }
+import ./numbers { Number }
+
+// `number` and `noun` are where its two parts are in the paragraph.
+pub data Claim { number: Span, noun: Span, stated: Number, measure: Measure }
+
+// `text` is in lower case. `follows_space` is false if there's punctuation before the word.
+data Word { span: Span, text: Text, follows_space: Bool }
+
+// What the words before a claim have been talking about.
+type Topic = whole_text | longest_word | another_word
+
+// As many as in "the other paragraph's longest word".
+const max_phrase_words = 5
+
+const hedges: List<Text> = [
+  "about", "almost", "approximately", "around", "least", "minus", "most", "nearly", "or", "over",
+  "roughly", "than", "under",
+]
+
+pub fn find_claims(text: [Char]) -> List<Claim> {
+  sentences(text).flat_map(sentence => claims_in(sentence))
+}
+
+// A sentence ends where there's both a stop and a space between two words.
+fn sentences(text: [Char]) -> List<List<Word>> {
+  var found = List<List<Word>>(), sentence = List<Word>(), previous_end = 0
+  for span in counting.words(text) {
+    gap = text[previous_end..span.start]
+    if gap.has(' ') and gap.any(char => char is '.' | '!' | '?') and not sentence.is_empty() {
+      found.push(replace(edit sentence, []))
+    }
+
+    sentence.push(Word {
+      span,
+      text: Text.from_chars(text[span.start..span.end].map(counting.plain)),
+      follows_space: gap.all(char => char == ' '),
+    })
+
+    previous_end = span.end
+  }
+
+  if not sentence.is_empty() { found.push(sentence) }
+  found
+}
+
+fn claims_in(sentence: [Word]) -> List<Claim> {
+  var found = List<Claim>(), topic = Topic.whole_text, is_denied = false
+
+  // The last word that an earlier claim has used, which can't also be a later one's topic.
+  var used = -1
+  for at, word in sentence {
+    if not word.follows_space or word.text == "but" {
+      is_denied = false
+      if topic is :another_word { topic = :whole_text }
+    }
+
+    if word.text is "not" | "never" | "without" or word.text.ends_with("n't") { is_denied = true }
+
+    if read_count(sentence, at) is some(counted) {
+      later = word_that_holds(sentence, at)
+      if later is some(position) { (topic, used) = (word_topic(sentence, position), position) }
+      if not is_denied and narrow(counted.measure, topic) is some(measure) {
+        found.push(Claim { ..counted, measure })
+      }
+
+      topic = :whole_text
+    } else if word.text == "word" and at > used {
+      topic = word_topic(sentence, at)
+    }
+  }
+
+  found
+}
+
+// Of a single word, only the length of the longest can be claimed.
+table narrow(measure: Measure, topic: Topic) -> Measure? {
+  _        | :whole_text   => measure
+  :letters | :longest_word => :longest_word
+  _        | _             => none
+}
+
+// Reads a number and its noun, where the noun is at `at`.
+fn read_count(sentence: [Word], at: Size) -> Claim? {
+  noun = sentence[at]
+  (measure, is_plural) = try read_noun(noun.text)
+  first = number_start(sentence, at)
+  if first == at or not noun.follows_space { return none }
+  stated = try numbers.parse(sentence[first..at].map(word => word.text).join(" "))
+
+  // This leaves out "a nine word note" and "the one I like".
+  if not is_plural and stated != 1 { return none }
+  next = word_after(sentence, at)
+  if noun.text is "a" | "i" and next is not "" | "and" | "in" { return none }
+  if next == "or" or (first > 0 and hedges.has(sentence[first - 1].text)) { return none }
+
+  number = Span { start: sentence[first].span.start, end: sentence[at - 1].span.end }
+  Claim { number, noun: noun.span, stated, measure }
+}
+
+// Returns what a noun counts, and whether it's plural.
+fn read_noun(noun: Str) -> (Measure, Bool)? {
+  if Letter.of(try noun.char_list().first()) is some(letter) and noun[1..] is "" | "'s" {
+    return (:letter(letter), noun.size > 1)
+  }
+
+  measure: Measure = match noun.trim_suffix("s") {
+    "word" => :words
+    "letter" => :letters
+    "vowel" => :vowels
+    "consonant" => :consonants
+    else => return none
+  }
+
+  (measure, noun.ends_with("s"))
+}
+
+// Returns where the number that ends just before `end` begins, or `end` if there's none. It takes
+// in every word that might belong, so that a number's tail is never read as the whole of it.
+fn number_start(sentence: [Word], end: Size) -> Size {
+  if end > 0 and sentence[end - 1].text == "no" { return end - 1 }
+  var first = end
+  while first > 0 {
+    word = sentence[first - 1].text
+    is_inside = first < end
+    belongs = match word {
+      "and" => is_inside and first > 1 and numbers.is_scale(sentence[first - 2].text)
+      "a" => is_inside and numbers.is_scale(sentence[first].text)
+      else =>
+        numbers.is_scale(word) or (numbers.is_number_word(word) and sentence[first].follows_space)
+    }
+
+    if not belongs { break }
+    first -= 1
+  }
+
+  first
+}
+
+// Returns the next word, or "" if punctuation or the sentence's end comes first.
+fn word_after(sentence: [Word], at: Size) -> Str {
+  if sentence.get(at + 1) is some(next) and next.follows_space { next.text } else { "" }
+}
+
+// Finds the last word of "nine letters in its longest word", given the position of "letters".
+fn word_that_holds(sentence: [Word], at: Size) -> Size? {
+  if word_after(sentence, at) != "in" { return none }
+  for later in at + 2..min(at + 2 + max_phrase_words, sentence.size) {
+    if not sentence[later].follows_space or sentence[later].text == "and" { break }
+    if sentence[later].text == "word" { return later }
+  }
+
+  none
+}
+
+fn word_topic(sentence: [Word], at: Size) -> Topic {
+  if at > 0 and sentence[at - 1].text == "longest" { :longest_word } else { :another_word }
+}

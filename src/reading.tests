@@ -1,0 +1,89 @@
+fn summary(text: Str) -> Text {
+  find_claims(text.char_list()).map(found => "{found.stated} {name_of(found.measure)}").join(", ")
+}
+
+fn name_of(measure: Measure) -> Text {
+  if measure is :letter(letter) { "{letter}" } else { "{measure}".replace(":", "") }
+}
+
+test "it reads each kind of claim" {
+  expect summary("This note has nine words and four e's,") == "9 words, 4 e"
+  expect summary("Ten VOWELS, twenty-one consonants; no z’s") == "10 vowels, 21 consonants, 0 z"
+  expect summary("one word, one a, one x and one z's") == "1 words, 1 a, 1 x, 1 z"
+  expect summary("") == ""
+}
+
+test "a claim knows where its number and its noun are" {
+  expect find_claims("I have twenty one  e's.".char_list()).map(found => (found.number, found.noun))
+    == [(Span { start: 7, end: 17 }, Span { start: 19, end: 22 })]
+}
+
+test "a long number is read whole or not at all" {
+  expect summary("a hundred and five letters and five words") == "105 letters, 5 words"
+  expect summary("one thousand, two hundred letters") == "1200 letters"
+  expect summary("at twenty, five words") == "5 words"
+  expect summary(each("one billion and five words", "five twenty words", "2 hundred five words"))
+    == ""
+}
+
+test "the longest word can be named before its length or after it" {
+  expect summary("Its longest word, alas, has nine letters and I have ten letters.")
+    == "9 longest_word, 10 letters"
+  expect summary("nine letters in my longest word and ten letters in all")
+    == "9 longest_word, 10 letters"
+  expect summary("I love the longest word. I have ten letters.") == "10 letters"
+}
+
+test "wording that says something else isn't a claim" {
+  expect summary(
+    each(
+      "more than nine words",
+      "at least nine words",
+      "five or six words",
+      "nine words or more",
+      "This doesn't have nine words",
+      "a nine word note",
+      "the one I like",
+      "nine, words",
+      "nine. Words",
+      "9 words",
+      "nine cats",
+      "My first word has two letters",
+      "two letters in my first word",
+      "My longest word has two e's",
+    )
+  ) == ""
+}
+
+test "a denial ends with its clause" {
+  expect summary("not five words but six words") == "6 words"
+  expect summary("Believe it or not, I have six words") == "6 words"
+}
+
+test "any text's claims are in order, and don't overlap" (picks: List<u8>, stray: Text) {
+  vocabulary = [
+    "one",
+    "twenty",
+    "hundred",
+    "and",
+    "a",
+    "no",
+    "words",
+    "e's",
+    "word",
+    ",",
+    ".",
+    stray,
+  ]
+  text = picks.map(pick => vocabulary[pick % vocabulary.size]).join(" ").char_list()
+  var end = 0
+  for found in find_claims(text) {
+    expect end
+      <= found.number.start
+      < found.number.end
+      < found.noun.start
+      < found.noun.end
+      <= text.size
+    end = found.noun.end
+  }
+}
