@@ -4,8 +4,17 @@
 import ./counting { Letter, Measure, Span }
 import ./numbers { Number }
 
+// The text that a claim is about: its own paragraph, a sentence of that, or the other paragraph.
+pub type Subject = paragraph | sentence(Span) | neighbor
+
 // `number` and `noun` are where its two parts are in the paragraph.
-pub data Claim { number: Span, noun: Span, stated: Number, measure: Measure }
+pub data Claim {
+  number: Span,
+  noun: Span,
+  stated: Number,
+  measure: Measure,
+  subject: Subject = :paragraph,
+}
 
 // `text` is in lower case. `follows_space` is false if there's punctuation before the word.
 data Word { span: Span, text: Text, follows_space: Bool }
@@ -22,7 +31,15 @@ const hedges: List<Text> = [
 ]
 
 pub fn find_claims(text: [Char]) -> List<Claim> {
-  sentences(text).flat_map(sentence => claims_in(sentence))
+  var found = List<Claim>(), subject = Subject.paragraph
+  for sentence in sentences(text) {
+    if sentence[0].text is not "it" | "its" | "it's" { subject = :paragraph }
+    subjects = subjects_in(sentence, subject)
+    found.append(claims_in(sentence, subjects))
+    subject = subjects[sentence.size - 1]
+  }
+
+  found
 }
 
 // A sentence ends where there's both a stop and a space between two words.
@@ -47,7 +64,48 @@ fn sentences(text: [Char]) -> List<List<Word>> {
   found
 }
 
-fn claims_in(sentence: [Word]) -> List<Claim> {
+// Returns what the sentence is about at each of its words, which is the subject that was last
+// named. One that follows "in" also reaches back, as in "There are nine words in the other
+// paragraph": to the sentence's start if it's the first to be named, and otherwise to the last
+// "and", "but" or comma.
+fn subjects_in(sentence: [Word], opening: Subject) -> List<Subject> {
+  var subjects = List<Subject>(), current = opening, is_named = false, clause_start = 0
+  for at, word in sentence {
+    if is_named and (word.text is "and" | "but" or not word.follows_space) { clause_start = at }
+    if subject_named_at(sentence, at) is some(named) {
+      if follows_in(sentence, at) {
+        for earlier in clause_start..at { subjects[earlier] = named }
+      }
+
+      (current, is_named, clause_start) = (named, true, at)
+    }
+
+    subjects.push(current)
+  }
+
+  subjects
+}
+
+fn subject_named_at(sentence: [Word], at: Size) -> Subject? {
+  next = word_after(sentence, at).trim_suffix("'s")
+  match sentence[at].text {
+    "this" if next == "sentence" =>
+      :sentence(Span { start: sentence[0].span.start, end: sentence[sentence.size - 1].span.end })
+    "other" if next is "paragraph" | "note" | "passage" | "one" => :neighbor
+    "my" | "this" if next.starts_with("neighbo") => none
+    "i" if read_count(sentence, at) is not none => none
+    "this" | "i" | "i've" | "me" | "my" | "mine" => :paragraph
+    word if word.starts_with("neighbo") => :neighbor
+    else => none
+  }
+}
+
+fn follows_in(sentence: [Word], at: Size) -> Bool {
+  (at >= 1 and sentence[at - 1].text == "in")
+    or (at >= 2 and sentence[at - 2].text == "in" and sentence[at - 1].text is "the" | "my" | "its")
+}
+
+fn claims_in(sentence: [Word], subjects: [Subject]) -> List<Claim> {
   var found = List<Claim>(), topic = Topic.whole_text, is_denied = false
 
   // The last word that an earlier claim has used, which can't also be a later one's topic.
@@ -64,7 +122,7 @@ fn claims_in(sentence: [Word]) -> List<Claim> {
       later = word_that_holds(sentence, at)
       if later is some(position) { (topic, used) = (word_topic(sentence, position), position) }
       if not is_denied and narrow(counted.measure, topic) is some(measure) {
-        found.push(Claim { ..counted, measure })
+        found.push(Claim { ..counted, measure, subject: subjects[at] })
       }
 
       topic = :whole_text

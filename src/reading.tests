@@ -87,3 +87,32 @@ test "any text's claims are in order, and don't overlap" (picks: List<u8>, stray
     end = found.noun.end
   }
 }
+
+fn subjects_of(text: Str) -> List<Subject> {
+  find_claims(text.char_list()).map(found => found.subject)
+}
+
+test "a claim is about the subject that was last named" {
+  expect subjects_of("Nine words.") == [:paragraph]
+  expect subjects_of("My neighbor has one i and two e's, but I have ten words.")
+    == [:neighbor, :neighbor, :paragraph]
+  expect subjects_of("This note says the other paragraph's longest word has six letters")
+    == [:neighbor]
+  expect subjects_of("This note, like no other, has nine words") == [:paragraph]
+  expect subjects_of("Hi. This sentence has five words. Bye.")
+    == [:sentence(Span { start: 4, end: 32 })]
+}
+
+test "a subject can come after its claims" {
+  expect subjects_of("There are six words and two e's in the other paragraph.")
+    == [:neighbor, :neighbor]
+  expect subjects_of("I see six words in my neighbor and two e's in me.") == [:neighbor, :paragraph]
+  expect subjects_of("I have six words, and there are ten words in my neighbor.")
+    == [:paragraph, :neighbor]
+}
+
+test "a subject carries on into the next sentence only through It or Its" {
+  expect subjects_of(
+    "Meet my neighbour. It has six words. Its longest word has two letters. Ten words!"
+  ) == [:neighbor, :neighbor, :paragraph]
+}
