@@ -1,0 +1,32 @@
+// Two paragraphs, with the verdicts on their claims.
+import ./judging { Side, Texts, Verdict }
+import ./paragraph { Paragraph }
+
+pub type Passage { pub readonly paragraphs: [Paragraph; 2], pub readonly verdicts: List<Verdict> }
+  // The verdicts are never out of date.
+  claim @verdicts == judging.judge(texts_of(@paragraphs))
+
+pub fn Passage.new(take paragraphs: [Paragraph; 2]) -> Passage {
+  verdicts = judging.judge(texts_of(paragraphs))
+  Passage { paragraphs, verdicts }
+}
+
+pub fn Passage.with_paragraph(self, side: Side, take changed: Paragraph) -> Passage {
+  Passage(if side == 0 { [changed, @paragraphs[1]] } else { [@paragraphs[0], changed] })
+}
+
+pub fn Passage.texts(self) -> Texts { texts_of(@paragraphs) }
+
+// Whether it makes at least one claim, and all that it makes are true.
+pub fn Passage.is_settled(self) -> Bool {
+  not @verdicts.is_empty() and @verdicts.all(verdict => verdict.is_true())
+}
+
+fn texts_of(paragraphs: [Paragraph; 2]) -> Texts { [paragraphs[0].chars(), paragraphs[1].chars()] }
+
+test "a change to one paragraph is judged in the other" {
+  passage = Passage([Paragraph("My neighbor has two words."), Paragraph("Hello")])
+  expect not passage.is_settled()
+  expect passage.with_paragraph(1, Paragraph("Hello there")).is_settled()
+  expect not Passage([Paragraph("No claims here"), Paragraph()]).is_settled()
+}
