@@ -4,6 +4,8 @@ import unicode
 // The characters from `start` up to, but not including, `end`.
 pub data Span { start: Size, end: Size } where start <= end
 
+pub fn Span.is_empty(self) -> Bool { @start == @end }
+
 pub type Letter = Char where it is 'a'..='z'
 
 // Something that can be counted. `longest_word` is the number of letters in that word.
