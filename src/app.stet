@@ -1,5 +1,10 @@
 // The state of the interface. This module knows nothing about the screen.
+import ./editor { Editor }
+import ./paragraph { Paragraph }
+import ./passage { Passage }
 
-pub data App { text: List<Char> = [] }
+pub data App { editor: Editor }
 
-pub fn App.new() -> App { App {} }
+pub fn App.new() -> App { App { editor: Editor(Passage([Paragraph(), Paragraph()])) } }
+
+pub fn App.paragraph_count(self) -> Int { 2 }

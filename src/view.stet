@@ -1,20 +1,39 @@
-// What the screen shows, and what each key does.
+// What the screen shows.
 import extra/term_ui as ui
+import extra/tui { Style }
 import ./app { App }
-import ./counting { count }
+import ./judging { Side }
+import ./keys
+import ./layout { Layout }
+import ./prose
 
-pub fn show(edit app: App) {
-  ui.intercept_keys(event => {
-    match event {
-      :key(:char(char), :plain) => app.text.push(char)
-      :key(:backspace, :plain) => _ = app.text.pop()
-      :key(:char('q'), :ctrl) => ui.quit()
-      else => return false
-    }
+// A panel's border and padding, and a cell for the cursor at the end of a full row.
+const text_margin = 5
 
-    true
+// This runs again after every key, so change the state only inside a handler.
+pub fn show(edit state: App) {
+  ui.with_size((columns, rows) => {
+    text_columns = columns - text_margin
+    ui.on_event(event => keys.handle(edit state, event, text_columns))
+    for side in 0..state.paragraph_count() { paragraph_panel(state, side, text_columns, rows) }
   })
 
-  ui.panel("Your passage", height: :fill, () => ui.text(Text.from_chars(app.text)))
-  ui.label("{count(app.text, :words)} words, {count(app.text, :letters)} letters")
+  if ui.is_pressed(:char('q'), mods: :ctrl) { ui.quit() }
+}
+
+fn paragraph_panel(state: App, side: Side, columns: Int, screen_rows: Int) {
+  shown = state.editor.passage
+  wrapped = Layout(shown.paragraphs[side].chars(), columns)
+  is_current = side == state.editor.side
+
+  // The paragraphs share a third of the screen, and scroll if they need more.
+  room = max(1, screen_rows / 3 / state.paragraph_count())
+  height = min(max(wrapped.rows.size, 2), room)
+  title = if state.paragraph_count() == 1 { "Your passage" } else { "Paragraph {["A", "B"][side]}" }
+  border = if is_current { Style { color: :cyan } } else { Style { dim: true } }
+  ui.panel(title, padding: (1, 0), border_style: border, () => {
+    ui.canvas(height: :fixed(height), (edit frame) => {
+      prose.draw(edit frame, shown, side, wrapped, if is_current { state.editor } else { none })
+    })
+  })
 }

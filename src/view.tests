@@ -1,13 +1,39 @@
 // A Session runs the view with no terminal.
+import extra/tui { Frame }
 
-// Returns the text on the screen after these keys are typed.
-fn screen_after(keys: Str) -> Text {
-  var app = App.new(), session = ui.Session.new((40, 10))
-  session.send_keys(keys)
-  frame = session.render((edit provider) => with ui.View = edit provider { show(edit app) })
-  frame.text()
+const up = "\x1b[A"
+const down = "\x1b[B"
+
+fn play(edit state: App, typed: Str, size: (Int, Int) = (80, 24)) -> Frame {
+  var session = ui.Session.new(size)
+  _ = session.render((edit provider) => with ui.View = edit provider { show(edit state) })
+  session.send_keys(typed)
+  session.render((edit provider) => with ui.View = edit provider { show(edit state) })
 }
 
-test "the counts follow the typing" {
-  expect screen_after("one two threex\x7f").contains("3 words, 11 letters")
+// Returns the runs of text in the paragraphs that have this color.
+fn lit(frame: Frame, color: tui.Color) -> List<Text> {
+  frame.runs().flat_map(
+    row => row.filter(run => run.style.color == color and run.style.bold).map(run => run.text)
+  )
+}
+
+test "each claim lights up as it's typed" {
+  var state = App()
+  expect lit(play(edit state, "This note has five words"), :green) == ["five words"]
+  frame = play(edit state, " and three e's")
+  expect lit(frame, :green).is_empty() and lit(frame, :red) == ["five words", "three e's"]
+}
+
+test "Up and Down move through wrapped rows, and on into the other paragraph" {
+  var state = App()
+  _ = play(edit state, "aaaa bbbb cccc{up}1{down}{down}2{up}3", (17, 24))
+  expect state.editor.passage.paragraphs.map(each_one => each_one.text())
+    == ["aaaa1 bbbb c3ccc", "2"]
+}
+
+test "a paragraph that's too long scrolls to the cursor" {
+  var state = App()
+  screen = play(edit state, "\x1b[200~first {"filler ".repeat(200)}last\x1b[201~").text()
+  expect screen.contains("last") and not screen.contains("first")
 }

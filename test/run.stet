@@ -29,9 +29,9 @@ fn main() {
   :started(child) = exec.start(program, options) else panic("it didn't start")
   terminal = Exec.stream(child, :input) else panic("it has no terminal")
   var screen = tui.Pane.new(80, 24, 0)
-  wait_for(terminal, edit screen, "0 words")
+  wait_for(terminal, edit screen, "Paragraph A")
   terminal.add("a b".bytes)
-  wait_for(terminal, edit screen, "2 words")
+  wait_for(terminal, edit screen, "a b")
   terminal.add("\x11".bytes)
 
   // Read to the end, since it can't end while the terminal's buffer is full.

@@ -1,0 +1,51 @@
+// Draws a paragraph, with its claims lit.
+import unicode
+import extra/tui { Frame, Style }
+import ./counting { Span }
+import ./editor { Editor }
+import ./judging { Side, Verdict }
+import ./layout { Layout }
+import ./passage { Passage }
+
+pub fn verdict_style(verdict: Verdict) -> Style {
+  Style { color: if verdict.is_true() { :green } else { :red }, bold: true }
+}
+
+// `editing` is none for a paragraph that isn't being edited.
+pub fn draw(edit frame: Frame, shown: Passage, side: Side, wrapped: Layout, editing: read Editor?) {
+  styles = styles_of(shown, side, editing?.selection())
+  var top = 0
+  if editing is some(current) {
+    (column, row) = wrapped.place_of(current.cursor)
+    top = max(0, row - frame.rows + 1)
+    frame.cursor = (column, row - top)
+  }
+
+  text = shown.paragraphs[side].chars()
+  for row, span in wrapped.rows[top..].first_items(frame.rows) {
+    var column = 0, at = span.start
+    while at < span.end {
+      // An accent has no cell of its own, so it's put with its letter.
+      var end = at + 1
+      while end < span.end and unicode.char_width(text[end]) == 0 { end += 1 }
+      frame.put(column, row, Text.from_chars(text[at..end]), styles[at])
+      (column, at) = (column + unicode.char_width(text[at]), end)
+    }
+  }
+}
+
+fn styles_of(shown: Passage, side: Side, selection: Span?) -> List<Style> {
+  var styles = List.filled(shown.paragraphs[side].glyphs.size, Style {})
+  for verdict in shown.verdicts {
+    if verdict.side != side { continue }
+    for at in verdict.said.number.start..verdict.said.noun.end {
+      styles[at] = verdict_style(verdict)
+    }
+  }
+
+  if selection is some(span) {
+    for at in span.start..span.end { styles[at].reverse = true }
+  }
+
+  styles
+}
