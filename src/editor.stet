@@ -20,6 +20,23 @@ pub fn Editor.current(self) -> read Paragraph { @passage.paragraphs[@side] }
 
 pub fn Editor.selection(self) -> Span { span_between(@anchor, @cursor) }
 
+// Returns the position, among the verdicts, of the claim that the cursor is in or touching.
+pub fn Editor.claim_at_cursor(self) -> Size? {
+  @passage.verdicts.find_where(verdict => {
+    verdict.side == @side and verdict.said.number.start <= @cursor <= verdict.said.noun.end
+  })
+}
+
+// Selects the number of the next claim or the previous one, going round at the ends.
+pub fn Editor.select_number(edit self, is_forward: Bool) {
+  verdicts = @passage.verdicts
+  if verdicts.is_empty() { return }
+  passed = verdicts.count(verdict => (verdict.side, verdict.said.number.start) < (@side, @cursor))
+  wanted = if is_forward { passed } else { (@claim_at_cursor() else passed) - 1 }
+  target = verdicts[wanted.floor_mod(verdicts.size)]
+  (@side, @anchor, @cursor) = (target.side, target.said.number.start, target.said.number.end)
+}
+
 pub fn Editor.move_to(edit self, side: Side, position: Size, is_selecting: Bool = false) {
   require position <= @passage.paragraphs[side].glyphs.size
 

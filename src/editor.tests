@@ -39,3 +39,17 @@ test "the cursor stops at the ends, and never parts a letter from its accent" {
   editor.delete(:right)
   expect editor.picture() == "z|"
 }
+
+test "the selection goes round the numbers of both paragraphs" {
+  var editor = editing("one word, ten e's", "So, six letters")
+  var pictures = List<Text>()
+  for is_forward in [true, true, true, true, false, false] {
+    editor.select_number(is_forward)
+    pictures.push(editor.picture())
+  }
+
+  expect pictures == [
+    "one| word, ten e's", "one word, ten| e's", "So, six| letters",
+    "one| word, ten e's", "So, six| letters", "one word, ten| e's",
+  ]
+}

@@ -23,6 +23,7 @@ pub fn handle(edit state: App, event: Event, columns: Int) -> Bool {
     :key(:end, mods) => state.editor.move(:end, mods.has_shift)
     :key(:up, mods) => move_by_row(edit state, -1, columns, mods.has_shift)
     :key(:down, mods) => move_by_row(edit state, 1, columns, mods.has_shift)
+    :key(:tab, mods) => state.editor.select_number(is_forward: not mods.has_shift)
     else => return false
   }
 

@@ -6,6 +6,7 @@ import ./judging { Side }
 import ./keys
 import ./layout { Layout }
 import ./prose
+import ./scoreboard
 
 // A panel's border and padding, and a cell for the cursor at the end of a full row.
 const text_margin = 5
@@ -16,6 +17,14 @@ pub fn show(edit state: App) {
     text_columns = columns - text_margin
     ui.on_event(event => keys.handle(edit state, event, text_columns))
     for side in 0..state.paragraph_count() { paragraph_panel(state, side, text_columns, rows) }
+    claims_panel(state)
+    tally_title = if state.has_neighbor() {
+      "{scoreboard.side_name(state.editor.side)}: "
+    } else {
+      ""
+    }
+
+    scoreboard.tally(tally_title, state.editor.current().chars())
   })
 
   if ui.is_pressed(:char('q'), mods: :ctrl) { ui.quit() }
@@ -29,11 +38,36 @@ fn paragraph_panel(state: App, side: Side, columns: Int, screen_rows: Int) {
   // The paragraphs share a third of the screen, and scroll if they need more.
   room = max(1, screen_rows / 3 / state.paragraph_count())
   height = min(max(wrapped.rows.size, 2), room)
-  title = if state.paragraph_count() == 1 { "Your passage" } else { "Paragraph {["A", "B"][side]}" }
+  title = if state.has_neighbor() {
+    "Paragraph {scoreboard.side_name(side)}"
+  } else {
+    "Your passage"
+  }
+
   border = if is_current { Style { color: :cyan } } else { Style { dim: true } }
   ui.panel(title, padding: (1, 0), border_style: border, () => {
     ui.canvas(height: :fixed(height), (edit frame) => {
       prose.draw(edit frame, shown, side, wrapped, if is_current { state.editor } else { none })
     })
+  })
+}
+
+fn claims_panel(state: App) {
+  verdicts = state.editor.passage.verdicts
+  score = "{verdicts.count(verdict => verdict.is_true())} of {verdicts.size} true"
+  title = if verdicts.is_empty() { "Claims" } else { "Claims: {score}" }
+  ui.panel(title, height: :fill, padding: (1, 0), border_style: Style { dim: true }, () => {
+    if verdicts.is_empty() {
+      ui.text(`None yet. Spell a number and say what it counts, as in "nine words" or "four e's".`)
+    } else {
+      ui.canvas((edit frame) => {
+        scoreboard.draw_claims(
+          edit frame,
+          verdicts,
+          state.editor.claim_at_cursor(),
+          state.has_neighbor(),
+        )
+      })
+    }
   })
 }

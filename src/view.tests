@@ -14,7 +14,7 @@ fn play(edit state: App, typed: Str, size: (Int, Int) = (80, 24)) -> Frame {
 // Returns the runs of text in the paragraphs that have this color.
 fn lit(frame: Frame, color: tui.Color) -> List<Text> {
   frame.runs().flat_map(
-    row => row.filter(run => run.style.color == color and run.style.bold).map(run => run.text)
+    row => row.filter(run => run.style.color == color and run.text.size > 4).map(run => run.text)
   )
 }
 
@@ -36,4 +36,22 @@ test "a paragraph that's too long scrolls to the cursor" {
   var state = App()
   screen = play(edit state, "\x1b[200~first {"filler ".repeat(200)}last\x1b[201~").text()
   expect screen.contains("last") and not screen.contains("first")
+}
+
+test "the list says how each claim was read, and what the count is" {
+  var state = App()
+  screen = play(edit state, "This note has nine words and three e's, my neighbor no vowels").text()
+  expect screen.contains("Claims: 1 of 3 true")
+  expect screen.contains("✗ words in A   says  9  has 12")
+  expect screen.contains("✓ vowels in B  says  0  has  0")
+  expect screen.contains("A: words 12 · letters 48 · vowels 17 · consonants 31 · longest word 8")
+  expect screen.contains("a:2 b:1 d:2 e:7 ")
+}
+
+test "a long list turns to the page with the current claim" {
+  var state = App()
+  expect not play(edit state, "\x1b[200~{"one word, ".repeat(60)}one q, no\x1b[201~")
+    .text()
+    .contains("q's in A")
+  expect play(edit state, "\x1b[Z").text().contains("✓ q's in A")
 }

@@ -1,0 +1,82 @@
+// Draws the list of claims, and the tally of a paragraph's words and letters.
+import extra/term_ui as ui
+import extra/tui { Frame, Run, Style }
+import ./counting { Letter, Measure, count }
+import ./judging { Side, Verdict }
+import ./prose
+
+const column_gap = 3
+
+pub fn side_name(side: Side) -> Str {
+  if side == 0 { "A" } else { "B" }
+}
+
+// Says what a claim was taken to mean, as in "vowels in B".
+pub fn claim_name(verdict: Verdict, has_neighbor: Bool) -> Text {
+  what = measure_name(verdict.said.measure)
+  match verdict.said.subject {
+    :sentence(_) => "{what} in sentence"
+    :paragraph => if has_neighbor { "{what} in {side_name(verdict.side)}" } else { what }
+    :neighbor => "{what} in {if has_neighbor { side_name(1 - verdict.side) } else { "neighbor" }}"
+  }
+}
+
+fn measure_name(measure: Measure) -> Text {
+  match measure {
+    :words => "words"
+    :letters => "letters"
+    :vowels => "vowels"
+    :consonants => "consonants"
+    :letter(letter) => "{letter}'s"
+    :longest_word => "longest word"
+  }
+}
+
+// Lists the claims in columns. If they need several pages, it shows the one with the `current`
+// claim.
+pub fn draw_claims(edit frame: Frame, verdicts: [Verdict], current: Size?, has_neighbor: Bool) {
+  names = verdicts.map(verdict => claim_name(verdict, has_neighbor))
+  name_width = names.map(name => name.size).max() else 0
+  digits = verdicts.map(verdict => "{max(verdict.said.stated, verdict.actual)}".size).max() else 0
+  lines = List.filled_by(
+    verdicts.size,
+    at => claim_line(verdicts[at], names[at].pad_end(name_width), digits, at == current),
+  )
+  width = (lines.map(line => tui.row_width(line)).max() else 0) + column_gap
+
+  rows = max(frame.rows, 1)
+  page_size = rows * max(1, (frame.columns + column_gap) / width)
+  first = (current else 0) / page_size * page_size
+  for at, line in lines[first..].first_items(page_size) {
+    frame.put_row(at / rows * width, at % rows, line)
+  }
+}
+
+fn claim_line(verdict: Verdict, name: Str, digits: Int, is_current: Bool) -> List<Run> {
+  style = prose.verdict_style(verdict)
+  [
+    Run { text: if verdict.is_true() { "✓ " } else { "✗ " }, style },
+    Run { text: name, style: Style { reverse: is_current } },
+    Run { text: "  says ", style: Style { dim: true } },
+    Run { text: "{verdict.said.stated}".pad_start(digits), style: Style { color: style.color } },
+    Run { text: "  has ", style: Style { dim: true } },
+    Run { text: "{verdict.actual}".pad_start(digits) },
+  ]
+}
+
+pub fn tally(title: Str, text: [Char]) {
+  totals = [Measure.words, :letters, :vowels, :consonants, :longest_word].map(
+    measure => "{measure_name(measure)} {count(text, measure)}"
+  )
+  ui.label(" {title}{totals.join(" · ")}", style: Style { dim: true })
+
+  var runs = List<Run>()
+  for char in "abcdefghijklmnopqrstuvwxyz".chars {
+    total = count(text, :letter(char))
+    if total > 0 {
+      runs.push(Run { text: "{char}:{total} ", style: Style { dim: true } })
+    }
+  }
+
+  ui.row(padding: (1, 0), () => ui.styled_text(runs, width: :fill))
+}
