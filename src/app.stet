@@ -3,7 +3,8 @@ import ./editor { Editor }
 import ./paragraph { Paragraph }
 import ./passage { Passage }
 
-pub data App { editor: Editor }
+// `notice` says what came of the last key.
+pub data App { editor: Editor, notice: Text = "" }
 
 pub fn App.new() -> App { App { editor: Editor(Passage([Paragraph(), Paragraph()])) } }
 

@@ -12,6 +12,11 @@ pub type Editor {
   anchor: Size = 0,
 }
 
+pub table Refusal | message: Str {
+  locked          | "That would change locked text, which is underlined."
+  nothing_to_lock | "There's no word of your own here to lock or unlock."
+}
+
 pub type Motion = left | right | word_left | word_right | start | end
 
 pub fn Editor.new(take start: Passage) -> Editor { Editor { passage: start } }
@@ -55,21 +60,43 @@ pub fn Editor.move(edit self, motion: Motion, is_selecting: Bool = false) {
   @move_to(@side, position, is_selecting)
 }
 
-// Types or pastes over the selection.
+// Types or pastes over the selection. Next to a locked word, it adds a space to keep the two apart.
 pub fn Editor.insert(edit self, text: Str) {
   typed = paragraph.visible(text)
-  if not typed.is_empty() { @rewrite(Change { span: @selection(), text: typed }) }
+  if typed.is_empty() { return }
+  span = @selection()
+  for (before, after) in [("", ""), (" ", ""), ("", " ")] {
+    padded = before.char_list() + typed + after.char_list()
+    if @current().changed([Change { span, text: padded }]) is some(changed) {
+      return @rewrite(changed, span.start + padded.size - after.size)
+    }
+  }
+
+  fail Refusal.locked
 }
 
 // Deletes the selection, or else as far as the motion would go.
 pub fn Editor.delete(edit self, motion: Motion) {
   span = if @anchor != @cursor { @selection() } else { span_between(@cursor, @destination(motion)) }
-  if not span.is_empty() { @rewrite(Change { span, text: [] }) }
+  if span.is_empty() { return }
+  @rewrite(@current().changed([Change { span, text: [] }]) else fail Refusal.locked, span.start)
 }
 
-fn Editor.rewrite(edit self, change: Change) {
-  @passage = @passage.with_paragraph(@side, @current().changed(change))
-  @move_to(@side, change.span.start + change.text.size)
+// Locks or unlocks the selection, or else the word at the cursor.
+pub fn Editor.toggle_lock(edit self) {
+  span = if @anchor != @cursor {
+    @selection()
+  } else {
+    counting.words(@current().chars()).first_where(word => word.start <= @cursor <= word.end)
+      else fail Refusal.nothing_to_lock
+  }
+
+  @rewrite(@current().with_lock_toggled(span) else fail Refusal.nothing_to_lock, @cursor)
+}
+
+fn Editor.rewrite(edit self, take changed: Paragraph, cursor: Size) {
+  @passage = @passage.with_paragraph(@side, changed)
+  @move_to(@side, cursor)
 }
 
 // A letter and the accents after it are passed in one step.

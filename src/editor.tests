@@ -53,3 +53,29 @@ test "the selection goes round the numbers of both paragraphs" {
     "one| word, ten e's", "So, six| letters", "one word, ten| e's",
   ]
 }
+
+test "a locked word can't be typed in or deleted until it's unlocked" {
+  var editor = editing("my cat")
+  editor.move(:end)
+  editor.toggle_lock()
+  expect editor.delete(:left) fails :locked
+  editor.move(:left)
+  expect editor.insert("r") fails :locked
+  editor.toggle_lock()
+  editor.insert("r")
+  expect editor.picture() == "my car|t"
+}
+
+test "typing against a locked word starts a new one" {
+  var editor = editing("[cat]")
+  editor.insert("m")
+  editor.insert("y")
+  expect editor.picture() == "my| cat"
+  editor.move(:end)
+  editor.insert("s")
+  expect editor.picture() == "my cat s|"
+  expect editor.toggle_lock() succeeds
+  editor.move(:word_left)
+  editor.move(:word_left)
+  expect editor.toggle_lock() fails :nothing_to_lock
+}

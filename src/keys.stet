@@ -5,6 +5,15 @@ import ./layout { Layout }
 
 // Returns false for an event that means nothing here. `columns` is the width of a row of text.
 pub fn handle(edit state: App, event: Event, columns: Int) -> Bool {
+  if event is not :key(..) | :paste(_) { return false }
+  state.notice.clear()
+  act(edit state, event, columns) catch refusal {
+    state.notice = refusal.message
+    true
+  }
+}
+
+fn act(edit state: App, event: Event, columns: Int) -> Bool {
   match event {
     :paste(text) => state.editor.insert(text)
     :key(:char(char), :plain) => state.editor.insert("{char}")
@@ -24,6 +33,7 @@ pub fn handle(edit state: App, event: Event, columns: Int) -> Bool {
     :key(:up, mods) => move_by_row(edit state, -1, columns, mods.has_shift)
     :key(:down, mods) => move_by_row(edit state, 1, columns, mods.has_shift)
     :key(:tab, mods) => state.editor.select_number(is_forward: not mods.has_shift)
+    :key(:char('k'), :ctrl) => state.editor.toggle_lock()
     else => return false
   }
 

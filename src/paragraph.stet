@@ -1,25 +1,98 @@
-// A paragraph's text, and the one way to change it.
+// A paragraph's text and its locks.
 import unicode
 import ./counting { Span }
 
-pub data Glyph { char: Char }
+// The player can take off her own locks, but not a level's.
+pub type Lock = free | by_player | by_level
+
+pub data Glyph { char: Char, lock: Lock = :free }
+
+pub fn Glyph.is_locked(self) -> Bool { @lock is not :free }
 
 pub type Paragraph { pub readonly glyphs: List<Glyph> }
 
 // Puts `text` in place of what's in `span`.
 pub data Change { span: Span, text: List<Char> }
 
-pub fn Paragraph.new(text: Str = "") -> Paragraph {
-  Paragraph { glyphs: visible(text).map(char => Glyph { char }) }
+// What's in square brackets gets the lock.
+pub fn Paragraph.new(marked: Str = "", lock: Lock = :by_level) -> Paragraph {
+  var glyphs = List<Glyph>(), current = Lock.free
+  for char in visible(marked) {
+    match char {
+      '[' => current = lock
+      ']' => current = :free
+      else => glyphs.push(Glyph { char, lock: current })
+    }
+  }
+
+  Paragraph { glyphs }
 }
 
 pub fn Paragraph.chars(self) -> List<Char> { @glyphs.map(glyph => glyph.char) }
 pub fn Paragraph.text(self) -> Text { Text.from_chars(@chars()) }
 
-pub fn Paragraph.changed(self, change: Change) -> Paragraph {
+pub fn Paragraph.has_lock(self, span: Span) -> Bool {
+  @glyphs[span.start..span.end].any(glyph => glyph.is_locked())
+}
+
+// Makes the changes, which have to be in order and apart. Returns none if they would remove
+// something that's locked, split it, or join more letters to a locked word.
+pub fn Paragraph.changed(self, changes: [Change]) -> Paragraph? {
+  var glyphs = List<Glyph>(), done = 0
+  for change in changes {
+    if @has_lock(change.span) { return none }
+    glyphs.extend(@glyphs[done..change.span.start])
+    glyphs.append(change.text.map(char => Glyph { char }))
+    done = change.span.end
+  }
+
+  glyphs.extend(@glyphs[done..])
+  after = Paragraph { glyphs }
+  if after.locked_parts() == @locked_parts() { after } else { none }
+}
+
+// Returns each unbroken run of locked text, widened to whole words.
+pub fn Paragraph.locked_parts(self) -> List<List<Glyph>> {
+  var is_held = @glyphs.map(glyph => glyph.is_locked())
+  for word in counting.words(@chars()) {
+    if not @has_lock(word) { continue }
+    for at in word.start..word.end { is_held[at] = true }
+  }
+
+  var parts = List<List<Glyph>>()
+  for at, glyph in @glyphs {
+    if not is_held[at] { continue }
+    if at == 0 or not is_held[at - 1] { parts.push([]) }
+    parts[parts.size - 1].push(glyph)
+  }
+
+  parts
+}
+
+// Locks the words that the span touches and all that's between them, or unlocks them if they're
+// all locked already. Returns none if there's nothing there that the player can lock or unlock.
+pub fn Paragraph.with_lock_toggled(self, span: Span) -> Paragraph? {
+  touched = counting.words(@chars()).filter(word => word.start < span.end and span.start < word.end)
+  var start = min(span.start, (try touched.first()).start)
+  var end = max(span.end, (try touched.last()).end)
+  while @glyphs[start].char == ' ' { start += 1 }
+  while @glyphs[end - 1].char == ' ' { end -= 1 }
+
+  is_locking = @glyphs[start..end].any(glyph => glyph.char != ' ' and not glyph.is_locked())
+  if not is_locking {
+    // A space that stayed locked beside a free word would be hard to see, and in the way.
+    while start > 0 and @glyphs[start - 1].char == ' ' { start -= 1 }
+    while end < @glyphs.size and @glyphs[end].char == ' ' { end += 1 }
+  }
+
   var glyphs = copy @glyphs
-  glyphs.replace_range(change.span.start, change.span.end, change.text.map(char => Glyph { char }))
-  Paragraph { glyphs }
+  for at in start..end {
+    if glyphs[at].lock is not :by_level {
+      glyphs[at].lock = if is_locking { :by_player } else { :free }
+    }
+  }
+
+  if glyphs == @glyphs { none } else { Paragraph { glyphs } }
 }
 
 // Prepares text from outside. A character that can't be seen would change the counts for no reason

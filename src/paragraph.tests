@@ -2,8 +2,41 @@ fn change(start: Size, end: Size, text: Str) -> Change {
   Change { span: Span { start, end }, text: text.char_list() }
 }
 
-test "a change replaces a span" {
-  expect Paragraph("nine words").changed(change(0, 4, "two")).text() == "two words"
+fn after_change(marked: Str, start: Size, end: Size, text: Str) -> Text? {
+  Paragraph(marked).changed([change(start, end, text)])?.text()
+}
+
+test after_change {
+  "nine [words]", 0, 4, "two" => "two words"
+  "[my cat]", 6, 6, " naps"   => "my cat naps"
+  "[my cat]", 0, 0, "Oh, "    => "Oh, my cat"
+  "[my cat]", 3, 6, "cat"     => none
+  "[my cat]", 2, 2, " big"    => none
+  "[my cat]", 6, 6, "s"       => none
+  "[twenty]-", 7, 7, "one"    => none
+  "a [cat]", 1, 2, ""         => none
+  "[cat] [.]", 3, 4, ""       => none
+}
+
+test "several changes are made at once" {
+  expect Paragraph("one [and] two").changed([change(0, 3, "eleven"), change(8, 11, "")])?.text()
+    == "eleven and "
+}
+
+test "a lock covers whole words, and comes off again" {
+  free = Paragraph("my old cat naps")
+  locked = free.with_lock_toggled(Span { start: 4, end: 11 })
+  expect locked == Paragraph("my [old cat] naps", :by_player)
+  expect locked?.with_lock_toggled(Span { start: 3, end: 4 })
+    == Paragraph("my old [cat] naps", :by_player)
+  expect locked?.with_lock_toggled(Span { start: 4, end: 11 }) == free
+}
+
+test "a level's lock doesn't come off" {
+  given = Paragraph("[my old] cat")
+  everything = Span { start: 0, end: 10 }
+  expect given.with_lock_toggled(Span { start: 0, end: 6 }) is none
+  expect given.with_lock_toggled(everything)?.with_lock_toggled(everything) == given
 }
 
 test "only what can be seen gets in" {

@@ -1,4 +1,4 @@
-// Draws a paragraph, with its claims lit.
+// Draws a paragraph, with its claims lit and its locked parts underlined.
 import unicode
 import extra/tui { Frame, Style }
 import ./counting { Span }
@@ -40,6 +40,14 @@ fn styles_of(shown: Passage, side: Side, selection: Span?) -> List<Style> {
     if verdict.side != side { continue }
     for at in verdict.said.number.start..verdict.said.noun.end {
       styles[at] = verdict_style(verdict)
+    }
+  }
+
+  for at, glyph in shown.paragraphs[side].glyphs {
+    styles[at].underline = glyph.is_locked()
+    if glyph.lock is :by_player {
+      styles[at].italic = true
+      if styles[at].color is :usual { styles[at].color = :yellow }
     }
   }
 

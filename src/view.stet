@@ -25,6 +25,11 @@ pub fn show(edit state: App) {
     }
 
     scoreboard.tally(tally_title, state.editor.current().chars())
+    ui.row(
+      height: :fixed(2),
+      padding: (1, 0),
+      () => ui.text(state.notice, style: Style { color: :yellow }, width: :fill),
+    )
   })
 
   if ui.is_pressed(:char('q'), mods: :ctrl) { ui.quit() }

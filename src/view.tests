@@ -55,3 +55,11 @@ test "a long list turns to the page with the current claim" {
     .contains("q's in A")
   expect play(edit state, "\x1b[Z").text().contains("✓ q's in A")
 }
+
+test "a locked word is underlined, and a key that it stops is explained" {
+  var state = App()
+  frame = play(edit state, "my cat\x0b\x7f")
+  expect frame.runs()[1].filter(run => run.style.underline).map(run => run.text) == ["cat"]
+  expect frame.text().contains("That would change locked text")
+  expect not play(edit state, " naps").text().contains("locked text")
+}
