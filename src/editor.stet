@@ -1,8 +1,10 @@
 // A passage with a cursor in it, and what the player can do there.
 import ./counting { Span }
 import ./judging { Side }
+import ./numbers { Number }
 import ./paragraph { Change, Paragraph }
 import ./passage { Passage }
+import ./respelling
 
 // The selection lies between `anchor` and `cursor`, which are positions in paragraph `side`.
 pub type Editor {
@@ -15,6 +17,10 @@ pub type Editor {
 pub table Refusal | message: Str {
   locked          | "That would change locked text, which is underlined."
   nothing_to_lock | "There's no word of your own here to lock or unlock."
+  no_claim        | "Put the cursor on a claim first. Tab goes to the next one."
+  already_true    | "That claim is true already."
+  out_of_range    | "The numbers go no further that way."
+  cannot_respell  | "That number can't go there without changing locked text, or how the claim reads."
 }
 
 pub type Motion = left | right | word_left | word_right | start | end
@@ -38,7 +44,11 @@ pub fn Editor.select_number(edit self, is_forward: Bool) {
   if verdicts.is_empty() { return }
   passed = verdicts.count(verdict => (verdict.side, verdict.said.number.start) < (@side, @cursor))
   wanted = if is_forward { passed } else { (@claim_at_cursor() else passed) - 1 }
-  target = verdicts[wanted.floor_mod(verdicts.size)]
+  @select_number_of(wanted.floor_mod(verdicts.size))
+}
+
+fn Editor.select_number_of(edit self, at: Size) {
+  target = @passage.verdicts[at]
   (@side, @anchor, @cursor) = (target.side, target.said.number.start, target.said.number.end)
 }
 
@@ -66,7 +76,7 @@ pub fn Editor.insert(edit self, text: Str) {
   if typed.is_empty() { return }
   span = @selection()
   for (before, after) in [("", ""), (" ", ""), ("", " ")] {
-    padded = before.char_list() + typed + after.char_list()
+    padded = before.char_list() + copy typed + after.char_list()
     if @current().changed([Change { span, text: padded }]) is some(changed) {
       return @rewrite(changed, span.start + padded.size - after.size)
     }
@@ -80,6 +90,27 @@ pub fn Editor.delete(edit self, motion: Motion) {
   span = if @anchor != @cursor { @selection() } else { span_between(@cursor, @destination(motion)) }
   if span.is_empty() { return }
   @rewrite(@current().changed([Change { span, text: [] }]) else fail Refusal.locked, span.start)
+}
+
+// Spells out what the text counts now in the claim at the cursor, which may well change that count.
+pub fn Editor.correct(edit self) {
+  at = @claim_at_cursor() else fail Refusal.no_claim
+  if @passage.verdicts[at].is_true() { fail Refusal.already_true }
+  @renumber(at, @passage.verdicts[at].actual)
+}
+
+// Adds `step` to the number of the claim at the cursor.
+pub fn Editor.nudge(edit self, step: Int) {
+  at = @claim_at_cursor() else fail Refusal.no_claim
+  @renumber(at, @passage.verdicts[at].said.stated + step)
+}
+
+fn Editor.renumber(edit self, at: Size, value: Int) {
+  if @current().has_lock(@passage.verdicts[at].said.number) { fail Refusal.locked }
+  var values = @passage.verdicts.map(verdict => verdict.said.stated)
+  values[at] = Number.of(value) else fail Refusal.out_of_range
+  @passage = respelling.renumbered(@passage, values) else fail Refusal.cannot_respell
+  @select_number_of(at)
 }
 
 // Locks or unlocks the selection, or else the word at the cursor.

@@ -79,3 +79,29 @@ test "typing against a locked word starts a new one" {
   editor.move(:word_left)
   expect editor.toggle_lock() fails :nothing_to_lock
 }
+
+test "correcting a claim can go round in a circle" {
+  var editor = editing("This note has eight words and four e's")
+  editor.move(:end)
+  var seen = List<Int>()
+  for _ in 0..4 {
+    editor.correct()
+    seen.push(editor.passage.verdicts[1].said.stated)
+  }
+
+  expect seen == [3, 5, 4, 3]
+}
+
+test "a number is nudged only on a claim, while it's free, and not below zero" {
+  var editor = editing("So, two z's, [six] words")
+  expect editor.nudge(1) fails :no_claim
+  editor.select_number(true)
+  editor.nudge(-1)
+  expect editor.picture() == "So, one| z, six words"
+  editor.nudge(-1)
+  expect editor.nudge(-1) fails :out_of_range
+  editor.correct()
+  expect editor.picture() == "So, two| z's, six words"
+  editor.select_number(true)
+  expect editor.nudge(1) fails :locked
+}

@@ -63,3 +63,9 @@ test "a locked word is underlined, and a key that it stops is explained" {
   expect frame.text().contains("That would change locked text")
   expect not play(edit state, " naps").text().contains("locked text")
 }
+
+test "Enter spells out the count, and Page Up and Page Down nudge a number" {
+  var state = App()
+  expect play(edit state, "I have nine words\r").text().contains("I have four words")
+  expect play(edit state, "\x1b[5~\x1b[5~\x1b[6~").text().contains("I have five words")
+}

@@ -1,0 +1,25 @@
+fn with_numbers(marked: Str, values: List<Number>) -> Text? {
+  after = try renumbered(Passage([Paragraph(marked), Paragraph()]), values)
+  after.paragraphs[0].text()
+}
+
+test "numbers are respelled, and nouns agree with them" {
+  expect with_numbers("I have nine words, two z’s and one q.", [21, 1, 2])
+    == "I have twenty-one words, one z and two q's."
+  expect with_numbers("one word, one s, two s's", [0, 3, 1]) == "zero words, three s's, one s"
+}
+
+test "capitals are kept, and so is the spelling of a number that doesn't change" {
+  expect with_numbers("Nine words, ONE VOWEL, no q's", [10, 22, 0])
+    == "Ten words, TWENTY-TWO VOWELS, no q's"
+}
+
+test "a locked number or noun stays as it is" {
+  expect with_numbers("[nine] words", [8]) is none
+  expect with_numbers("nine [words]", [1]) is none
+  expect with_numbers("nine [words], [two] e's", [8, 2]) == "eight words, two e's"
+}
+
+test "a number that would unmake its claim isn't written" {
+  expect with_numbers("two a's live here", [1]) is none
+}
