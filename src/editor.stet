@@ -1,6 +1,6 @@
 // A passage with a cursor in it, and what the player can do there.
 import ./counting { Span }
-import ./judging { Side }
+import ./judging { Side, Verdict }
 import ./numbers { Number }
 import ./paragraph { Change, Paragraph }
 import ./passage { Passage }
@@ -12,7 +12,15 @@ pub type Editor {
   pub readonly side: Side = 0,
   pub readonly cursor: Size = 0,
   anchor: Size = 0,
+  past: List<Frozen<Version>> = [],
+  undone: List<Frozen<Version>> = [],
+  // Whether the last change was part of a word, which the next letter joins in one undo step.
+  is_typing: Bool = false,
+  // The verdicts before the last change, to show what it did to the counts.
+  earlier_verdicts: List<Verdict> = [],
 }
+
+data Version { paragraphs: [Paragraph; 2], side: Side, cursor: Size }
 
 pub table Refusal | message: Str {
   locked          | "That would change locked text, which is underlined."
@@ -21,6 +29,8 @@ pub table Refusal | message: Str {
   already_true    | "That claim is true already."
   out_of_range    | "The numbers go no further that way."
   cannot_respell  | "That number can't go there without changing locked text, or how the claim reads."
+  nothing_to_undo | "There's nothing to undo."
+  nothing_to_redo | "There's nothing to redo."
 }
 
 pub type Motion = left | right | word_left | word_right | start | end
@@ -49,14 +59,15 @@ pub fn Editor.select_number(edit self, is_forward: Bool) {
 
 fn Editor.select_number_of(edit self, at: Size) {
   target = @passage.verdicts[at]
-  (@side, @anchor, @cursor) = (target.side, target.said.number.start, target.said.number.end)
+  @move_to(target.side, target.said.number.start)
+  @move_to(target.side, target.said.number.end, is_selecting: true)
 }
 
 pub fn Editor.move_to(edit self, side: Side, position: Size, is_selecting: Bool = false) {
   require position <= @passage.paragraphs[side].glyphs.size
 
   if not is_selecting or side != @side { @anchor = position }
-  (@side, @cursor) = (side, position)
+  (@side, @cursor, @is_typing) = (side, position, false)
 }
 
 pub fn Editor.move(edit self, motion: Motion, is_selecting: Bool = false) {
@@ -78,7 +89,14 @@ pub fn Editor.insert(edit self, text: Str) {
   for (before, after) in [("", ""), (" ", ""), ("", " ")] {
     padded = before.char_list() + copy typed + after.char_list()
     if @current().changed([Change { span, text: padded }]) is some(changed) {
-      return @rewrite(changed, span.start + padded.size - after.size)
+      is_letter = typed.size == 1 and typed[0] != ' '
+      @rewrite(
+        changed,
+        span.start + padded.size - after.size,
+        joins_last_step: is_letter and @is_typing,
+      )
+      @is_typing = is_letter
+      return
     }
   }
 
@@ -109,7 +127,7 @@ fn Editor.renumber(edit self, at: Size, value: Int) {
   if @current().has_lock(@passage.verdicts[at].said.number) { fail Refusal.locked }
   var values = @passage.verdicts.map(verdict => verdict.said.stated)
   values[at] = Number.of(value) else fail Refusal.out_of_range
-  @passage = respelling.renumbered(@passage, values) else fail Refusal.cannot_respell
+  @commit(respelling.renumbered(@passage, values) else fail Refusal.cannot_respell)
   @select_number_of(at)
 }
 
@@ -125,9 +143,49 @@ pub fn Editor.toggle_lock(edit self) {
   @rewrite(@current().with_lock_toggled(span) else fail Refusal.nothing_to_lock, @cursor)
 }
 
-fn Editor.rewrite(edit self, take changed: Paragraph, cursor: Size) {
-  @passage = @passage.with_paragraph(@side, changed)
+pub fn Editor.undo(edit self) {
+  version = @past.pop() else fail Refusal.nothing_to_undo
+  @undone.push(@version())
+  @restore(version)
+}
+
+pub fn Editor.redo(edit self) {
+  version = @undone.pop() else fail Refusal.nothing_to_redo
+  @past.push(@version())
+  @restore(version)
+}
+
+// Returns how far the last change moved this claim's count, or 0 if it added or removed a claim.
+pub fn Editor.drift(self, at: Size) -> Int {
+  if @earlier_verdicts.size != @passage.verdicts.size { return 0 }
+  (was, now) = (@earlier_verdicts[at], @passage.verdicts[at])
+  if was.said.measure == now.said.measure { now.actual - was.actual } else { 0 }
+}
+
+fn Editor.rewrite(edit self, take changed: Paragraph, cursor: Size, joins_last_step: Bool = false) {
+  next = @passage.with_paragraph(@side, changed)
+  if joins_last_step { @show(next) } else { @commit(next) }
   @move_to(@side, cursor)
+}
+
+// Starts a new undo step. The caller has to move the cursor afterward.
+fn Editor.commit(edit self, take next: Passage) {
+  @past.push(@version())
+  @undone.clear()
+  @show(next)
+}
+
+fn Editor.show(edit self, take next: Passage) {
+  @earlier_verdicts = replace(edit @passage, next).verdicts
+}
+
+fn Editor.version(self) -> Frozen<Version> {
+  Frozen.of(Version { paragraphs: @passage.paragraphs, side: @side, cursor: @cursor })
+}
+
+fn Editor.restore(edit self, version: Frozen<Version>) {
+  @show(Passage(version.paragraphs))
+  @move_to(version.side, version.cursor)
 }
 
 // A letter and the accents after it are passed in one step.

@@ -105,3 +105,21 @@ test "a number is nudged only on a claim, while it's free, and not below zero" {
   editor.select_number(true)
   expect editor.nudge(1) fails :locked
 }
+
+test "undo goes back a word, a lock or a correction at a time" {
+  var editor = editing("")
+  for char in "six words".chars { editor.insert("{char}") }
+  editor.toggle_lock()
+  editor.correct()
+  expect editor.current() == Paragraph("two [words]", :by_player)
+  for expected in ["six [words]", "six words", "six ", "six", ""] {
+    editor.undo()
+    expect editor.current() == Paragraph(expected, :by_player)
+  }
+
+  expect editor.undo() fails :nothing_to_undo
+  editor.redo()
+  expect editor.picture() == "six|"
+  editor.insert("t")
+  expect editor.redo() fails :nothing_to_redo
+}

@@ -37,6 +37,8 @@ fn act(edit state: App, event: Event, columns: Int) -> Bool {
     :key(:enter, _) => state.editor.correct()
     :key(:page_up, _) => state.editor.nudge(1)
     :key(:page_down, _) => state.editor.nudge(-1)
+    :key(:char('z'), :ctrl) => state.editor.undo()
+    :key(:char('y'), :ctrl) => state.editor.redo()
     else => return false
   }
 

@@ -1,11 +1,14 @@
 // Draws the list of claims, and the tally of a paragraph's words and letters.
 import extra/term_ui as ui
 import extra/tui { Frame, Run, Style }
-import ./counting { Letter, Measure, count }
+import ./counting { Measure, count }
 import ./judging { Side, Verdict }
 import ./prose
 
-const column_gap = 3
+const column_gap = 1
+
+// Room that's kept for a remark, so that the columns stay still as remarks come and go.
+const remark_width = 4
 
 pub fn side_name(side: Side) -> Str {
   if side == 0 { "A" } else { "B" }
@@ -32,16 +35,23 @@ fn measure_name(measure: Measure) -> Text {
   }
 }
 
-// Lists the claims in columns. If they need several pages, it shows the one with the `current`
-// claim.
-pub fn draw_claims(edit frame: Frame, verdicts: [Verdict], current: Size?, has_neighbor: Bool) {
+// Lists the claims in columns, each with its remark. If they need several pages, it shows the one
+// with the `current` claim.
+pub fn draw_claims(
+  edit frame: Frame,
+  verdicts: [Verdict],
+  remarks: [Text],
+  current: Size?,
+  has_neighbor: Bool,
+) {
   names = verdicts.map(verdict => claim_name(verdict, has_neighbor))
   name_width = names.map(name => name.size).max() else 0
   digits = verdicts.map(verdict => "{max(verdict.said.stated, verdict.actual)}".size).max() else 0
-  lines = List.filled_by(
-    verdicts.size,
-    at => claim_line(verdicts[at], names[at].pad_end(name_width), digits, at == current),
-  )
+  lines = List.filled_by(verdicts.size, at => {
+    remark = Run { text: " {remarks[at]}".pad_end(remark_width), style: Style { color: :yellow } }
+    claim_line(verdicts[at], names[at].pad_end(name_width), digits, at == current) + [remark]
+  })
+
   width = (lines.map(line => tui.row_width(line)).max() else 0) + column_gap
 
   rows = max(frame.rows, 1)

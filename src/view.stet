@@ -65,14 +65,15 @@ fn claims_panel(state: App) {
     if verdicts.is_empty() {
       ui.text(`None yet. Spell a number and say what it counts, as in "nine words" or "four e's".`)
     } else {
+      remarks = List.filled_by(verdicts.size, at => drift_text(state.editor.drift(at)))
+      current = state.editor.claim_at_cursor()
       ui.canvas((edit frame) => {
-        scoreboard.draw_claims(
-          edit frame,
-          verdicts,
-          state.editor.claim_at_cursor(),
-          state.has_neighbor(),
-        )
+        scoreboard.draw_claims(edit frame, verdicts, remarks, current, state.has_neighbor())
       })
     }
   })
+}
+
+fn drift_text(drift: Int) -> Text {
+  if drift > 0 { "+{drift}" } else if drift < 0 { "{drift}" } else { "" }
 }

@@ -69,3 +69,12 @@ test "Enter spells out the count, and Page Up and Page Down nudge a number" {
   expect play(edit state, "I have nine words\r").text().contains("I have four words")
   expect play(edit state, "\x1b[5~\x1b[5~\x1b[6~").text().contains("I have five words")
 }
+
+test "the list shows what a correction or its undoing did to the counts" {
+  var state = App()
+  expect play(edit state, "This note has eight words and four e's\r")
+    .text()
+    .contains("says 3  has 5 +2")
+  expect play(edit state, "\x1a").text().contains("says 4  has 3 -2")
+  expect play(edit state, "\x19").text().contains("three e's")
+}
