@@ -22,8 +22,14 @@ data Range { low: Int, high: Int }
 // For each unknown, the positions of the choices that are still possible.
 type Remaining = List<List<Size>>
 
-// A step is one look at one amount. `accept` may turn down an answer, and then the search goes on.
-pub fn solve(unknowns: [Unknown], max_steps: Int, accept: fn([Int]) -> Bool) -> Outcome {
+// A step is one look at one amount. `accept` may turn down an answer, and then the search goes on,
+// with `accept_steps` fewer.
+pub fn solve(
+  unknowns: [Unknown],
+  max_steps: Int,
+  accept_steps: Size,
+  accept: fn([Int]) -> Bool,
+) -> Outcome {
   var steps_left = max_steps
   var pending: List<Remaining> = [
     unknowns.map(unknown => List.filled_by(unknown.choices.size, at => Size(at))),
@@ -49,6 +55,7 @@ pub fn solve(unknowns: [Unknown], max_steps: Int, accept: fn([Int]) -> Bool) -> 
     } else {
       values = List.filled_by(unknowns.size, at => unknowns[at].choices[remaining[at][0]].value)
       if accept(values) { return :found(values) }
+      steps_left -= accept_steps
     }
   }
 

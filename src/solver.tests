@@ -35,7 +35,7 @@ test "it offers exactly the answers that trying everything finds" {
       .filled_by(64, n => copy [n / 16, n / 4 % 4, n % 4][..])
       .filter(values => comes_out_right(unknowns, values))
     var offered = List<List<Int>>()
-    outcome = solve(unknowns, 1_000_000, values => {
+    outcome = solve(unknowns, 1_000_000, 0, values => {
       offered.push(copy values)
       false
     })
@@ -55,6 +55,7 @@ test "it takes the first choice that works, and says so if it runs out of steps"
       choices: [5, 2, 3].map(value => Choice { value, amounts: [min(value, 3)] }),
     },
   ]
-  expect solve(either, 1000, _ => true) == :found([2])
-  expect solve(either, 10, _ => true) is :out_of_steps
+  expect solve(either, 1000, 0, _ => true) == :found([2])
+  expect solve(either, 10, 0, _ => true) is :out_of_steps
+  expect solve(either, 1000, 1000, _ => false) is :out_of_steps
 }

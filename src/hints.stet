@@ -1,0 +1,95 @@
+// Looks for nearby numbers that make every claim true. The solver only proposes them: they're
+// written into the text, and that text is judged like any other before it counts as found.
+import ./counting
+import ./judging { Texts, Verdict }
+import ./numbers { Number }
+import ./passage { Passage }
+import ./respelling
+import ./solver { Choice, Unknown }
+
+// How far from a claim's present count the search looks.
+pub const reach = 20
+
+// Enough for a fraction of a second. It's in steps and not in time, so that it always ends alike.
+pub const usual_steps = 100_000_000
+
+// What it costs, in the solver's steps, to count one spelling, and to judge one character.
+const steps_per_amount = 40
+const steps_per_char = 200
+
+// There's no case for "impossible", since the search never learns that: it tries only some
+// numbers, in one wording.
+pub type Outcome = found(Passage) | nothing_nearby | gave_up
+
+pub fn search(start: Passage, max_steps: Int) -> Outcome {
+  claims = start.verdicts.size
+  chars = start.paragraphs[0].glyphs.size + start.paragraphs[1].glyphs.size
+  setup_steps = claims * (claims * (2 * reach + 2) * steps_per_amount + chars)
+  if setup_steps > max_steps { return :gave_up }
+
+  rest = without_claims(start)
+  unknowns = start.verdicts.map(verdict => unknown_for(start, verdict, rest))
+  match solver.solve(
+    unknowns,
+    max_steps - setup_steps,
+    chars * steps_per_char,
+    values => solution(start, values) is not none,
+  ) {
+    :found(values) => :found(solution(start, values) else panic("it was accepted a moment ago"))
+    :none_fit => :nothing_nearby
+    :out_of_steps => :gave_up
+  }
+}
+
+fn solution(start: Passage, values: [Int]) -> Passage? {
+  proposed = try respelling.renumbered(start, values.map(value => Number(value)))
+  if proposed.is_settled() { proposed } else { none }
+}
+
+// Returns the texts with spaces in place of each claim, so that all positions stay the same.
+fn without_claims(start: Passage) -> Texts {
+  var texts = start.texts()
+  for verdict in start.verdicts {
+    for at in verdict.said.number.start..verdict.said.noun.end { texts[verdict.side][at] = ' ' }
+  }
+
+  texts
+}
+
+fn unknown_for(start: Passage, verdict: Verdict, rest: Texts) -> Unknown {
+  said = verdict.said
+  choices = nearby_values(verdict).filter_map(value => {
+    phrase = try respelling.phrase_for(start.paragraphs[verdict.side], said, value)
+    amounts = start.verdicts.map(other => {
+      if is_counted_by(verdict, other) { counting.count(phrase, other.said.measure) } else { 0 }
+    })
+
+    Choice { value, amounts }
+  })
+
+  Unknown {
+    base: counting.count(judging.subject_text(rest, verdict.side, said.subject), said.measure),
+    is_maximum: said.measure is :longest_word,
+    choices,
+  }
+}
+
+// The number that's written comes first, and then those closest to it, so that a hint changes
+// little.
+fn nearby_values(verdict: Verdict) -> List<Number> {
+  var values: List<Number> = [verdict.said.stated]
+  for value in verdict.actual - reach..=verdict.actual + reach {
+    if Number.of(value) is some(number) { values.push_unique(number) }
+  }
+
+  values.sorted_by(value => (value - verdict.said.stated).abs())
+}
+
+// Whether one claim's words are in the text that another is about.
+fn is_counted_by(inner: Verdict, outer: Verdict) -> Bool {
+  match outer.said.subject {
+    :paragraph => inner.side == outer.side
+    :neighbor => inner.side != outer.side
+    :sentence(span) => inner.side == outer.side and span.start <= inner.said.number.start < span.end
+  }
+}

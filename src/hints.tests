@@ -1,0 +1,85 @@
+import ./paragraph { Paragraph }
+
+fn passage_of(first: Str, second: Str = "") -> Passage {
+  Passage([Paragraph(first), Paragraph(second)])
+}
+
+fn hint_for(first: Str, second: Str = "") -> Text? {
+  :found(hint) = search(passage_of(first, second), 5_000_000) else return none
+  "{hint.paragraphs[0].text()} {hint.paragraphs[1].text()}".trim()
+}
+
+test "it finds numbers that settle each other" {
+  expect hint_for("This sentence has ten letters.") == "This sentence has thirty-one letters."
+  expect hint_for("I have one e and nine hundred words.") == "I have four e's and seven words."
+  expect hint_for("My neighbor has two letters.", "My neighbor has two words and two y's.")
+    is not none
+}
+
+test "the spec's note has no nearby answer until its wording changes" {
+  expect search(passage_of("This note has nine words and four e's,"), 5_000_000) is :nothing_nearby
+  expect hint_for("This memo here has nine words and four e's,")
+    == "This memo here has nine words and seven e's,"
+}
+
+test "a locked number is kept, even if it's the one that's wrong" {
+  expect hint_for("I have [nine] words.") is none
+  expect hint_for("This sentence has [thirty-three] letters.")
+    == "This sentence has thirty-three letters."
+}
+
+test "an answer whose spelling would unmake a claim is passed over" {
+  expect search(passage_of("Two a's live here."), 5_000_000) is :nothing_nearby
+}
+
+test "it gives up at its limit, even though there's an answer" {
+  expect search(passage_of("This sentence has ten letters."), 1800) is :gave_up
+  expect search(passage_of("one word, ".repeat(300)), usual_steps) is :gave_up
+}
+
+const nouns: List<Text> = [
+  "words",
+  "letters",
+  "vowels",
+  "consonants",
+  "e's",
+  "t's",
+  "z's",
+  "letters in its longest word",
+]
+
+const subjects: List<Text> = ["I have", "My neighbor has", "This sentence has"]
+
+fn sentence_with(pick: u8, number: Number) -> Text {
+  "{subjects[pick % 3]} {numbers.spell(number)} {nouns[pick / 3 % 8]}."
+}
+
+// Returns a passage with two claims, in one paragraph or in two.
+fn pair_with(picks: (u8, u8), is_split: Bool, first: Number, second: Number) -> Passage {
+  (one, other) = (sentence_with(picks.0, first), sentence_with(picks.1, second))
+  if is_split { passage_of(one, other) } else { passage_of("{one} {other}") }
+}
+
+// This model writes out the numbers, and knows nothing of the search's sums or ranges.
+test "it finds a hint if trying the closest pairs does" (picks: (u8, u8), is_split: Bool) {
+  start = pair_with(picks, is_split, 7, 7)
+  expect start.verdicts.size == 2
+  outcome = search(start, 5_000_000)
+  expect outcome is not :gave_up
+  if outcome is :found(hint) {
+    expect Passage([Paragraph(hint.paragraphs[0].text()), Paragraph(hint.paragraphs[1].text())])
+      .is_settled()
+    expect hint.verdicts.size == 2
+    return
+  }
+
+  // One is left out, since this model doesn't make its noun singular.
+  (one, other) = (start.verdicts[0].actual, start.verdicts[1].actual)
+  for first in max(one - 8, 0)..=one + 12 {
+    for second in max(other - 8, 0)..=other + 12 {
+      if first != 1 and second != 1 {
+        expect not pair_with(picks, is_split, first, second).is_settled()
+      }
+    }
+  }
+}
