@@ -1,5 +1,6 @@
 // A passage with a cursor in it, and what the player can do there.
 import ./counting { Span }
+import ./hints
 import ./judging { Side, Verdict }
 import ./numbers { Number }
 import ./paragraph { Change, Paragraph }
@@ -11,6 +12,8 @@ pub type Editor {
   pub readonly passage: Passage,
   pub readonly side: Side = 0,
   pub readonly cursor: Size = 0,
+  // The passage as it would be with the hint that's on offer.
+  pub readonly hint: Passage? = none,
   anchor: Size = 0,
   past: List<Frozen<Version>> = [],
   undone: List<Frozen<Version>> = [],
@@ -22,15 +25,18 @@ pub type Editor {
 
 data Version { paragraphs: [Paragraph; 2], side: Side, cursor: Size }
 
-pub table Refusal | message: Str {
-  locked          | "That would change locked text, which is underlined."
-  nothing_to_lock | "There's no word of your own here to lock or unlock."
-  no_claim        | "Put the cursor on a claim first. Tab goes to the next one."
-  already_true    | "That claim is true already."
-  out_of_range    | "The numbers go no further that way."
-  cannot_respell  | "That number can't go there without changing locked text, or how the claim reads."
-  nothing_to_undo | "There's nothing to undo."
-  nothing_to_redo | "There's nothing to redo."
+pub table Refusal   | message: Str {
+  locked            | "That would change locked text, which is underlined."
+  nothing_to_lock   | "There's no word of your own here to lock or unlock."
+  no_claim          | "Put the cursor on a claim first. Tab goes to the next one."
+  already_true      | "That claim is true already."
+  out_of_range      | "The numbers go no further that way."
+  cannot_respell    | "That number can't go there without changing locked text, or how the claim reads."
+  nothing_to_undo   | "There's nothing to undo."
+  nothing_to_redo   | "There's nothing to redo."
+  nothing_to_settle | "There's no false claim to settle."
+  nothing_nearby    | "No nearby numbers fit. Other wording, or fewer locks, may do it."
+  gave_up           | "The search reached its limit and stopped. There may still be an answer."
 }
 
 pub type Motion = left | right | word_left | word_right | start | end
@@ -143,6 +149,29 @@ pub fn Editor.toggle_lock(edit self) {
   @rewrite(@current().with_lock_toggled(span) else fail Refusal.nothing_to_lock, @cursor)
 }
 
+// Looks for a hint, and offers it without changing the passage.
+pub fn Editor.find_hint(edit self, max_steps: Int = hints.usual_steps) {
+  if @passage.verdicts.all(verdict => verdict.is_true()) { fail Refusal.nothing_to_settle }
+  match hints.search(@passage, max_steps) {
+    :found(settled) => @hint = settled
+    :nothing_nearby => fail Refusal.nothing_nearby
+    :gave_up => fail Refusal.gave_up
+  }
+}
+
+pub fn Editor.take_hint(edit self) {
+  settled = @hint.take() else return
+  @commit(settled)
+  @move_to(@side, @current().glyphs.size)
+}
+
+pub fn Editor.leave_hint(edit self) { @hint = none }
+
+// Returns what the screen shows, which is the hint while there's one on offer.
+pub fn Editor.shown(self) -> read Passage {
+  if @hint is some(settled) { settled } else { @passage }
+}
+
 pub fn Editor.undo(edit self) {
   version = @past.pop() else fail Refusal.nothing_to_undo
   @undone.push(@version())
@@ -176,6 +205,7 @@ fn Editor.commit(edit self, take next: Passage) {
 }
 
 fn Editor.show(edit self, take next: Passage) {
+  @hint = none
   @earlier_verdicts = replace(edit @passage, next).verdicts
 }
 

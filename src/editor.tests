@@ -123,3 +123,34 @@ test "undo goes back a word, a lock or a correction at a time" {
   editor.insert("t")
   expect editor.redo() fails :nothing_to_redo
 }
+
+test "a hint changes nothing until it's taken, and then it can be undone" {
+  var editor = editing("I have nine words")
+  editor.find_hint()
+  expect editor.picture() == "|I have nine words" and editor.shown().is_settled()
+  editor.take_hint()
+  expect editor.picture() == "I have four words|"
+  expect editor.find_hint() fails :nothing_to_settle
+  editor.undo()
+  expect editor.current().text() == "I have nine words"
+}
+
+test "an edit withdraws the hint" {
+  var editor = editing("I have nine words")
+  editor.find_hint()
+  editor.insert("Now ")
+  editor.take_hint()
+  expect editor.picture() == "Now |I have nine words"
+}
+
+test "a search that finds nothing says only that, and leaves the door open" {
+  var editor = editing("This note has nine words and four e's,")
+  expect editor.find_hint() fails :nothing_nearby
+  expect editor.find_hint(max_steps: 1) fails :gave_up
+  expect editor.hint is none
+  expect Refusal.nothing_nearby.message.contains(" may ")
+    and Refusal.gave_up.message.contains(" may ")
+  for word in ["impossible", "unsolvable", "no solution", "no answer", "never"] {
+    expect not Refusal.all.any(refusal => refusal.message.lower_ascii().contains(word))
+  }
+}

@@ -7,6 +7,13 @@ import ./layout { Layout }
 pub fn handle(edit state: App, event: Event, columns: Int) -> Bool {
   if event is not :key(..) | :paste(_) { return false }
   state.notice.clear()
+  if state.editor.hint is not none {
+    if event is :key(:enter, _) { state.editor.take_hint() } else { state.editor.leave_hint() }
+
+    // Any other key goes on to do its usual job.
+    if event is :key(:enter | :escape, _) { return true }
+  }
+
   act(edit state, event, columns) catch refusal {
     state.notice = refusal.message
     true
@@ -37,6 +44,7 @@ fn act(edit state: App, event: Event, columns: Int) -> Bool {
     :key(:enter, _) => state.editor.correct()
     :key(:page_up, _) => state.editor.nudge(1)
     :key(:page_down, _) => state.editor.nudge(-1)
+    :key(:char('f'), :ctrl) => state.editor.find_hint()
     :key(:char('z'), :ctrl) => state.editor.undo()
     :key(:char('y'), :ctrl) => state.editor.redo()
     else => return false

@@ -1,7 +1,8 @@
 // What the screen shows.
 import extra/term_ui as ui
-import extra/tui { Style }
+import extra/tui { Color, Style }
 import ./app { App }
+import ./editor { Editor }
 import ./judging { Side }
 import ./keys
 import ./layout { Layout }
@@ -18,27 +19,17 @@ pub fn show(edit state: App) {
     ui.on_event(event => keys.handle(edit state, event, text_columns))
     for side in 0..state.paragraph_count() { paragraph_panel(state, side, text_columns, rows) }
     claims_panel(state)
-    tally_title = if state.has_neighbor() {
-      "{scoreboard.side_name(state.editor.side)}: "
-    } else {
-      ""
-    }
-
-    scoreboard.tally(tally_title, state.editor.current().chars())
-    ui.row(
-      height: :fixed(2),
-      padding: (1, 0),
-      () => ui.text(state.notice, style: Style { color: :yellow }, width: :fill),
-    )
+    tally(state)
+    ui.row(height: :fixed(2), padding: (1, 0), () => status(state))
   })
 
   if ui.is_pressed(:char('q'), mods: :ctrl) { ui.quit() }
 }
 
 fn paragraph_panel(state: App, side: Side, columns: Int, screen_rows: Int) {
-  shown = state.editor.passage
+  shown = state.editor.shown()
   wrapped = Layout(shown.paragraphs[side].chars(), columns)
-  is_current = side == state.editor.side
+  is_current = side == state.editor.side and state.editor.hint is none
 
   // The paragraphs share a third of the screen, and scroll if they need more.
   room = max(1, screen_rows / 3 / state.paragraph_count())
@@ -49,8 +40,7 @@ fn paragraph_panel(state: App, side: Side, columns: Int, screen_rows: Int) {
     "Your passage"
   }
 
-  border = if is_current { Style { color: :cyan } } else { Style { dim: true } }
-  ui.panel(title, padding: (1, 0), border_style: border, () => {
+  ui.panel(titled(state, title), padding: (1, 0), border_style: border(state, is_current), () => {
     ui.canvas(height: :fixed(height), (edit frame) => {
       prose.draw(edit frame, shown, side, wrapped, if is_current { state.editor } else { none })
     })
@@ -58,22 +48,67 @@ fn paragraph_panel(state: App, side: Side, columns: Int, screen_rows: Int) {
 }
 
 fn claims_panel(state: App) {
-  verdicts = state.editor.passage.verdicts
+  verdicts = state.editor.shown().verdicts
   score = "{verdicts.count(verdict => verdict.is_true())} of {verdicts.size} true"
   title = if verdicts.is_empty() { "Claims" } else { "Claims: {score}" }
-  ui.panel(title, height: :fill, padding: (1, 0), border_style: Style { dim: true }, () => {
-    if verdicts.is_empty() {
-      ui.text(`None yet. Spell a number and say what it counts, as in "nine words" or "four e's".`)
-    } else {
-      remarks = List.filled_by(verdicts.size, at => drift_text(state.editor.drift(at)))
-      current = state.editor.claim_at_cursor()
-      ui.canvas((edit frame) => {
-        scoreboard.draw_claims(edit frame, verdicts, remarks, current, state.has_neighbor())
-      })
-    }
-  })
+  ui.panel(
+    titled(state, title),
+    height: :fill,
+    padding: (1, 0),
+    border_style: border(state, false),
+    () => {
+      if verdicts.is_empty() {
+        ui.text(
+          `None yet. Spell a number and say what it counts, as in "nine words" or "four e's".`
+        )
+      } else {
+        remarks = List.filled_by(verdicts.size, at => remark(state.editor, at))
+        current = state.editor.claim_at_cursor()
+        ui.canvas((edit frame) => {
+          scoreboard.draw_claims(edit frame, verdicts, remarks, current, state.has_neighbor())
+        })
+      }
+    },
+  )
 }
 
-fn drift_text(drift: Int) -> Text {
+// Says what a hint would replace, or else what the last change did to the count.
+fn remark(editing: Editor, at: Size) -> Text {
+  if editing.hint is some(settled) {
+    was = editing.passage.verdicts[at].said.stated
+    return if was == settled.verdicts[at].said.stated { "" } else { "was {was}" }
+  }
+
+  drift = editing.drift(at)
   if drift > 0 { "+{drift}" } else if drift < 0 { "{drift}" } else { "" }
+}
+
+fn tally(state: App) {
+  side = state.editor.side
+  title = if state.has_neighbor() { "{scoreboard.side_name(side)}: " } else { "" }
+  scoreboard.tally(title, state.editor.shown().paragraphs[side].chars())
+}
+
+fn status(state: App) {
+  (message, color): (Str, Color) = if state.editor.hint is not none {
+    ("With these numbers every claim is true. Enter takes them, and Esc leaves them.", :magenta)
+  } else {
+    (state.notice, :yellow)
+  }
+
+  ui.text(message, style: Style { color }, width: :fill)
+}
+
+fn titled(state: App, title: Str) -> Text {
+  if state.editor.hint is none { title } else { "{title}, with the hint" }
+}
+
+fn border(state: App, is_current: Bool) -> Style {
+  if state.editor.hint is not none {
+    Style { color: :magenta }
+  } else if is_current {
+    Style { color: :cyan }
+  } else {
+    Style { dim: true }
+  }
 }

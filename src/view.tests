@@ -78,3 +78,14 @@ test "the list shows what a correction or its undoing did to the counts" {
   expect play(edit state, "\x1a").text().contains("says 4  has 3 -2")
   expect play(edit state, "\x19").text().contains("three e's")
 }
+
+test "Ctrl-F shows a hint, which Esc leaves and Enter takes" {
+  var state = App()
+  screen = play(edit state, "I have nine words\x06").text()
+  expect screen.contains("with the hint")
+    and screen.contains("I have four words")
+    and screen.contains("was 9")
+  expect play(edit state, "\x1b").text().contains("I have nine words")
+  taken = play(edit state, "\x06\r").text()
+  expect taken.contains("I have four words") and not taken.contains("with the hint")
+}
