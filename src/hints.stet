@@ -11,7 +11,7 @@ import ./solver { Choice, Unknown }
 pub const reach = 20
 
 // Enough for a fraction of a second. It's in steps and not in time, so that it always ends alike.
-pub const usual_steps = 100_000_000
+pub const usual_steps = 400_000_000
 
 // What it costs, in the solver's steps, to count one spelling, and to judge one character.
 const steps_per_amount = 40

@@ -34,7 +34,7 @@ test "an answer whose spelling would unmake a claim is passed over" {
 
 test "it gives up at its limit, even though there's an answer" {
   expect search(passage_of("This sentence has ten letters."), 1800) is :gave_up
-  expect search(passage_of("one word, ".repeat(300)), usual_steps) is :gave_up
+  expect search(passage_of("one word, ".repeat(600)), usual_steps) is :gave_up
 }
 
 const nouns: List<Text> = [

@@ -1,0 +1,134 @@
+// The levels, and what it takes to solve one.
+import ./judging { Side, Verdict }
+import ./paragraph { Paragraph }
+import ./passage { Passage }
+
+pub type Level =
+  | warm_up
+  | moving_target
+  | circles
+  | made_to_measure
+  | vowels
+  | longest
+  | rationed
+  | two_sentences
+  | neighbors
+  | gossip
+  | inventory
+  | autogram
+  | blank_page
+  | two_pages
+
+// In a paragraph, what's in square brackets is locked. `second` is none if there's only one.
+pub data Puzzle { title: Str, brief: Str, first: Str, second: Str? = none }
+
+pub fn Level.puzzle(self) -> Puzzle {
+  match self {
+    :warm_up => Puzzle {
+      title: "Count Me In",
+      brief: "A red claim is false. Press Enter to spell out its count, or retype it.",
+      first: "[This sentence has] nine [words.]",
+    }
+    :moving_target => Puzzle {
+      title: "A Moving Target",
+      brief: "Numbers are made of letters too. Keep pressing Enter, and watch the count.",
+      first: "[This sentence has] ten [letters.]",
+    }
+    :circles => Puzzle {
+      title: "Round in Circles",
+      brief: "Tab goes to the next claim. If the numbers only chase each other, change a word that isn't underlined, or add one.",
+      first: "[This] note [has] nine [words and] four e's[.]",
+    }
+    :made_to_measure => Puzzle {
+      title: "Made to Measure",
+      brief: "Now the numbers are locked. Write an ending that makes them true.",
+      first: "[With twelve words and nine e's, I] rest.",
+    }
+    :vowels => Puzzle {
+      title: "Say It Aloud",
+      brief: "The vowels are a, e, i, o and u. Ctrl-F looks for nearby numbers that fit your wording.",
+      first: "[Say it aloud: this] tiny verse [has] ten [vowels and] ten [consonants.]",
+    }
+    :longest => Puzzle {
+      title: "The Long and the Short",
+      brief: "A hyphen makes one word of two, so a number may be the longest of all. Ctrl-K locks a word or a number that you want to keep.",
+      first: "[My longest word has] two [letters, and I] hold ten [letters and] ten e's[.]",
+    }
+    :rationed => Puzzle {
+      title: "Rationed",
+      brief: "One e is spent on saying so, and most numbers can't afford another.",
+      first: "[This] very cheerful poem [has] ten [consonants,] ten t's [and only two e's.]",
+    }
+    :two_sentences => Puzzle {
+      title: "Wheels Within Wheels",
+      brief: `"This sentence" counts only itself, but "I" is the whole paragraph.`,
+      first: "[This sentence has] ten [vowels. This sentence has] merely ten [letters. Altogether, I have] ten e's[.]",
+    }
+    :neighbors => Puzzle {
+      title: "Over the Fence",
+      brief: "Each paragraph describes the other, so mending one upsets its neighbor.",
+      first: "[My] shy [neighbor has] ten [letters and] ten e's[.]",
+      second: "[My] nosy [neighbor has] ten [vowels and] ten t's[.]",
+    }
+    :gossip => Puzzle {
+      title: "Gossip",
+      brief: "These two talk about themselves as well as each other.",
+      first: "[I have] ten [words. My] fussy [neighbor has] ten [vowels and] ten n's[, and its longest word has] ten [letters.]",
+      second: "[I have] ten [letters. My] quiet [neighbor has] ten [consonants and] ten o's[.]",
+    }
+    :inventory => Puzzle {
+      title: "Taking Stock",
+      brief: "These are the letters that numbers are mostly made of.",
+      first: "[Here you] will [find] ten e's, ten h's, ten i's, ten n's, ten o's, ten r's, ten s's [and] ten t's[.]",
+    }
+    :autogram => Puzzle {
+      title: "The Autogram",
+      brief: "Restore a classic by Lee Sallows. Three numbers have survived: lock them, and the search stands a chance.",
+      first: "[This sentence employs] ten a's, ten c's, ten d's, ten e's, five f's, ten g's, eight h's, ten i's, ten l's, ten m's, ten n's, ten o's, ten p's, ten r's, ten s's, ten t's, six v's, ten w's, ten x's, ten y's, [and one z.]",
+    }
+    :blank_page => Puzzle {
+      title: "A Blank Page",
+      brief: "Write whatever you like, as long as it's true.",
+      first: "",
+    }
+    :two_pages => Puzzle {
+      title: "Two Blank Pages",
+      brief: `Write two paragraphs. Either can speak of "my neighbor". Up and Down go between them.`,
+      first: "",
+      second: "",
+    }
+  }
+}
+
+pub fn Level.start(self) -> Passage {
+  puzzle = @puzzle()
+  Passage([Paragraph(puzzle.first), Paragraph(puzzle.second else "")])
+}
+
+pub fn Level.has_neighbor(self) -> Bool { @puzzle().second is not none }
+
+pub fn Level.is_solved_by(self, attempt: Passage) -> Bool {
+  attempt.is_settled() and @missing_claim(attempt) is none
+}
+
+// Returns the first of the claims that the level began with that the attempt no longer makes.
+pub fn Level.missing_claim(self, attempt: Passage) -> Verdict? {
+  start = @start()
+  start.verdicts.first_where(wanted => {
+    is_fixed = start.paragraphs[wanted.side].has_lock(wanted.said.number)
+    not attempt.verdicts.any(made => is_same_claim(made, wanted, is_fixed))
+  })
+}
+
+// Words may have moved, and the number may differ unless it's fixed.
+fn is_same_claim(made: Verdict, wanted: Verdict, is_fixed: Bool) -> Bool {
+  is_same_subject = match (made.said.subject, wanted.said.subject) {
+    (:sentence(_), :sentence(_)) | (:paragraph, :paragraph) | (:neighbor, :neighbor) => true
+    else => false
+  }
+
+  is_same_subject
+    and made.side == wanted.side
+    and made.said.measure == wanted.said.measure
+    and (not is_fixed or made.said.stated == wanted.said.stated)
+}
