@@ -1,12 +1,47 @@
 // The state of the interface. This module knows nothing about the screen.
 import ./editor { Editor }
-import ./paragraph { Paragraph }
-import ./passage { Passage }
+import ./levels { Level }
 
-// `notice` says what came of the last key.
-pub data App { editor: Editor, notice: Text = "" }
+// `menu` has the position of the highlighted level.
+pub type Overlay = menu(Size) | help
 
-pub fn App.new() -> App { App { editor: Editor(Passage([Paragraph(), Paragraph()])) } }
+// Every level has an editor of its own, so leaving one loses nothing. `notice` says what came of
+// the last key.
+pub data App {
+  level: Level = :warm_up,
+  editors: List<Editor>,
+  overlay: Overlay? = none,
+  notice: Text = "",
+}
 
-pub fn App.has_neighbor(self) -> Bool { @paragraph_count() == 2 }
-pub fn App.paragraph_count(self) -> Int { 2 }
+pub fn App.new() -> App {
+  App { editors: Level.all.map(level => Editor(level.start())) }
+}
+
+pub fn App.editor(self) -> edit Editor { @editors[Int(@level)] }
+
+pub fn App.has_neighbor(self) -> Bool { @level.has_neighbor() }
+
+pub fn App.paragraph_count(self) -> Int {
+  if @has_neighbor() { 2 } else { 1 }
+}
+
+pub fn App.is_solved(self, level: Level) -> Bool {
+  level.is_solved_by(@editors[Int(level)].passage)
+}
+
+// Goes to the next level or the previous one, round the ends.
+pub fn App.turn_level(edit self, step: Int) {
+  @level = Level.all[(Int(@level) + step).floor_mod(Level.all.size)]
+}
+
+pub fn App.restart(edit self) {
+  start = @level.start()
+  @editor().start_over(start)
+  @notice = "Back at the start. Ctrl-Z brings your version back."
+}
+
+// Numbers alone can't solve a level that has lost a claim, so none are offered as if they did.
+pub fn App.find_hint(edit self) {
+  if @level.missing_claim(@editor().passage) is none { @editor().find_hint() }
+}

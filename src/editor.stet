@@ -41,7 +41,10 @@ pub table Refusal   | message: Str {
 
 pub type Motion = left | right | word_left | word_right | start | end
 
-pub fn Editor.new(take start: Passage) -> Editor { Editor { passage: start } }
+pub fn Editor.new(take start: Passage) -> Editor {
+  cursor = first_free_position(start)
+  Editor { passage: start, cursor, anchor: cursor }
+}
 
 pub fn Editor.current(self) -> read Paragraph { @passage.paragraphs[@side] }
 
@@ -172,6 +175,13 @@ pub fn Editor.shown(self) -> read Passage {
   if @hint is some(settled) { settled } else { @passage }
 }
 
+// Replaces the whole passage, in a step that can be undone.
+pub fn Editor.start_over(edit self, take start: Passage) {
+  @commit(start)
+  @earlier_verdicts.clear()
+  @move_to(0, first_free_position(@passage))
+}
+
 pub fn Editor.undo(edit self) {
   version = @past.pop() else fail Refusal.nothing_to_undo
   @undone.push(@version())
@@ -233,6 +243,10 @@ fn Editor.destination(self, motion: Motion) -> Size {
     :start => 0
     :end => text.size
   }
+}
+
+fn first_free_position(start: Passage) -> Size {
+  start.paragraphs[0].glyphs.find_where(glyph => glyph.char != ' ' and not glyph.is_locked()) else 0
 }
 
 fn span_between(one: Size, other: Size) -> Span {

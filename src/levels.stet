@@ -83,7 +83,7 @@ pub fn Level.puzzle(self) -> Puzzle {
     }
     :autogram => Puzzle {
       title: "The Autogram",
-      brief: "Restore a classic by Lee Sallows. Three numbers have survived: lock them, and the search stands a chance.",
+      brief: "Restore a classic by Lee Sallows. All but three of its numbers have faded to ten. Lock those three, and the search stands a chance.",
       first: "[This sentence employs] ten a's, ten c's, ten d's, ten e's, five f's, ten g's, eight h's, ten i's, ten l's, ten m's, ten n's, ten o's, ten p's, ten r's, ten s's, ten t's, six v's, ten w's, ten x's, ten y's, [and one z.]",
     }
     :blank_page => Puzzle {

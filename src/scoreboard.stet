@@ -5,8 +5,6 @@ import ./counting { Measure, count }
 import ./judging { Side, Verdict }
 import ./prose
 
-const column_gap = 1
-
 // Room that's kept for a remark, so that the columns stay still as remarks come and go.
 const remark_width = 4
 
@@ -44,21 +42,40 @@ pub fn draw_claims(
   current: Size?,
   has_neighbor: Bool,
 ) {
-  names = verdicts.map(verdict => claim_name(verdict, has_neighbor))
+  is_one_sentence = verdicts.all(verdict => {
+    verdict.said.subject is :sentence(_)
+      and (verdict.side, verdict.said.subject) == (verdicts[0].side, verdicts[0].said.subject)
+  })
+
+  names = verdicts.map(verdict => {
+    if is_one_sentence {
+      measure_name(verdict.said.measure)
+    } else {
+      claim_name(verdict, has_neighbor)
+    }
+  })
+
   name_width = names.map(name => name.size).max() else 0
   digits = verdicts.map(verdict => "{max(verdict.said.stated, verdict.actual)}".size).max() else 0
   lines = List.filled_by(verdicts.size, at => {
-    remark = Run { text: " {remarks[at]}".pad_end(remark_width), style: Style { color: :yellow } }
+    remark = Run { text: " {remarks[at]} ".pad_end(remark_width), style: Style { color: :yellow } }
     claim_line(verdicts[at], names[at].pad_end(name_width), digits, at == current) + [remark]
   })
 
-  width = (lines.map(line => tui.row_width(line)).max() else 0) + column_gap
+  width = (lines.map(line => tui.row_width(line)).max() else 0)
 
   rows = max(frame.rows, 1)
-  page_size = rows * max(1, (frame.columns + column_gap) / width)
+  cells = rows * max(1, frame.columns / max(width, 1))
+  is_paged = lines.size > cells and cells > 1
+  page_size = if is_paged { cells - 1 } else { cells }
   first = (current else 0) / page_size * page_size
   for at, line in lines[first..].first_items(page_size) {
     frame.put_row(at / rows * width, at % rows, line)
+  }
+
+  if is_paged {
+    more = "… page {first / page_size + 1} of {lines.size.ceil_div(page_size)} (Tab)"
+    frame.put(page_size / rows * width, page_size % rows, more, Style { dim: true })
   }
 }
 
@@ -67,9 +84,9 @@ fn claim_line(verdict: Verdict, name: Str, digits: Int, is_current: Bool) -> Lis
   [
     Run { text: if verdict.is_true() { "✓ " } else { "✗ " }, style },
     Run { text: name, style: Style { reverse: is_current } },
-    Run { text: "  says ", style: Style { dim: true } },
+    Run { text: " says ", style: Style { dim: true } },
     Run { text: "{verdict.said.stated}".pad_start(digits), style: Style { color: style.color } },
-    Run { text: "  has ", style: Style { dim: true } },
+    Run { text: ", has ", style: Style { dim: true } },
     Run { text: "{verdict.actual}".pad_start(digits) },
   ]
 }

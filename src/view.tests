@@ -4,6 +4,8 @@ import extra/tui { Frame }
 const up = "\x1b[A"
 const down = "\x1b[B"
 
+fn blank_pages() -> App { App { ..App(), level: :two_pages } }
+
 fn play(edit state: App, typed: Str, size: (Int, Int) = (80, 24)) -> Frame {
   var session = ui.Session.new(size)
   _ = session.render((edit provider) => with ui.View = edit provider { show(edit state) })
@@ -14,42 +16,44 @@ fn play(edit state: App, typed: Str, size: (Int, Int) = (80, 24)) -> Frame {
 // Returns the runs of text in the paragraphs that have this color.
 fn lit(frame: Frame, color: tui.Color) -> List<Text> {
   frame.runs().flat_map(
-    row => row.filter(run => run.style.color == color and run.text.size > 4).map(run => run.text)
+    row => row
+      .filter(run => run.style.color == color and run.style.bold and run.text.size > 4)
+      .map(run => run.text)
   )
 }
 
 test "each claim lights up as it's typed" {
-  var state = App()
+  var state = blank_pages()
   expect lit(play(edit state, "This note has five words"), :green) == ["five words"]
   frame = play(edit state, " and three e's")
   expect lit(frame, :green).is_empty() and lit(frame, :red) == ["five words", "three e's"]
 }
 
 test "Up and Down move through wrapped rows, and on into the other paragraph" {
-  var state = App()
+  var state = blank_pages()
   _ = play(edit state, "aaaa bbbb cccc{up}1{down}{down}2{up}3", (17, 24))
-  expect state.editor.passage.paragraphs.map(each_one => each_one.text())
+  expect state.editor().passage.paragraphs.map(each_one => each_one.text())
     == ["aaaa1 bbbb c3ccc", "2"]
 }
 
 test "a paragraph that's too long scrolls to the cursor" {
-  var state = App()
+  var state = blank_pages()
   screen = play(edit state, "\x1b[200~first {"filler ".repeat(200)}last\x1b[201~").text()
   expect screen.contains("last") and not screen.contains("first")
 }
 
 test "the list says how each claim was read, and what the count is" {
-  var state = App()
+  var state = blank_pages()
   screen = play(edit state, "This note has nine words and three e's, my neighbor no vowels").text()
   expect screen.contains("Claims: 1 of 3 true")
-  expect screen.contains("✗ words in A   says  9  has 12")
-  expect screen.contains("✓ vowels in B  says  0  has  0")
+  expect screen.contains("✗ words in A  says  9, has 12")
+  expect screen.contains("✓ vowels in B says  0, has  0")
   expect screen.contains("A: words 12 · letters 48 · vowels 17 · consonants 31 · longest word 8")
   expect screen.contains("a:2 b:1 d:2 e:7 ")
 }
 
 test "a long list turns to the page with the current claim" {
-  var state = App()
+  var state = blank_pages()
   expect not play(edit state, "\x1b[200~{"one word, ".repeat(60)}one q, no\x1b[201~")
     .text()
     .contains("q's in A")
@@ -57,30 +61,31 @@ test "a long list turns to the page with the current claim" {
 }
 
 test "a locked word is underlined, and a key that it stops is explained" {
-  var state = App()
+  var state = blank_pages()
   frame = play(edit state, "my cat\x0b\x7f")
-  expect frame.runs()[1].filter(run => run.style.underline).map(run => run.text) == ["cat"]
+  expect frame.runs().flat_map(row => row).filter(run => run.style.underline).map(run => run.text)
+    == ["cat"]
   expect frame.text().contains("That would change locked text")
   expect not play(edit state, " naps").text().contains("locked text")
 }
 
 test "Enter spells out the count, and Page Up and Page Down nudge a number" {
-  var state = App()
+  var state = blank_pages()
   expect play(edit state, "I have nine words\r").text().contains("I have four words")
   expect play(edit state, "\x1b[5~\x1b[5~\x1b[6~").text().contains("I have five words")
 }
 
 test "the list shows what a correction or its undoing did to the counts" {
-  var state = App()
+  var state = blank_pages()
   expect play(edit state, "This note has eight words and four e's\r")
     .text()
-    .contains("says 3  has 5 +2")
-  expect play(edit state, "\x1a").text().contains("says 4  has 3 -2")
+    .contains("says 3, has 5 +2")
+  expect play(edit state, "\x1a").text().contains("says 4, has 3 -2")
   expect play(edit state, "\x19").text().contains("three e's")
 }
 
 test "Ctrl-F shows a hint, which Esc leaves and Enter takes" {
-  var state = App()
+  var state = blank_pages()
   screen = play(edit state, "I have nine words\x06").text()
   expect screen.contains("with the hint")
     and screen.contains("I have four words")
@@ -88,4 +93,41 @@ test "Ctrl-F shows a hint, which Esc leaves and Enter takes" {
   expect play(edit state, "\x1b").text().contains("I have nine words")
   taken = play(edit state, "\x06\r").text()
   expect taken.contains("I have four words") and not taken.contains("with the hint")
+}
+
+test "the first level is solved with one key, and stays solved" {
+  var state = App()
+  expect not play(edit state, "").text().contains("Solved")
+  expect play(edit state, "\r").text().contains("★ Solved")
+  expect play(edit state, "\x0e").text().contains("2. A Moving Target")
+  menu = play(edit state, "\x1b").text()
+  expect menu.contains("1 of 14 solved") and menu.contains("✓  1  Count Me In")
+  expect play(edit state, "{down}\r").text().contains("3. Round in Circles")
+}
+
+test "a level that has lost a claim isn't solved, and gets no hint" {
+  var state = App { ..App(), level: :circles }
+  screen = play(edit state, "\t\tmany\x06").text()
+  expect screen.contains("needs its claim about e's") and not screen.contains("with the hint")
+  expect not play(edit state, "\t\r").text().contains("Solved")
+  expect state.editor().passage.is_settled()
+}
+
+test "a restart can be undone" {
+  var state = App()
+  expect play(edit state, "\r\x12").text().contains("has nine words")
+  expect play(edit state, "\x1a").text().contains("has five words")
+}
+
+test "typing doesn't reach the passage behind the help" {
+  var state = App()
+  expect play(edit state, "\x1bOPxyz").text().contains("How to play")
+  expect play(edit state, "\x1b").text().contains("This sentence has nine words.")
+}
+
+test "every level's passage and claims fit on a screen of 80 by 24" {
+  var state = App { ..App(), level: each(Level.all) }
+  screen = play(edit state, "").text()
+  expect screen.count("✓") + screen.count("✗") == state.editor().passage.verdicts.size
+  expect not screen.contains("…")
 }
