@@ -12,6 +12,8 @@ pub data App {
   editors: List<Editor>,
   overlay: Overlay? = none,
   notice: Text = "",
+  // Why the last save failed, until one succeeds.
+  save_problem: Text? = none,
 }
 
 pub fn App.new() -> App {

@@ -1,9 +1,11 @@
 // These tests run the real main on a fake terminal. Time is simulated, so waiting takes no time.
 import sockets { FakeSignals }
-import system { FakeEnv, FakeLog, FakeStdin, FakeStdout }
+import system { FakeDisk, FakeEnv, FakeLog, FakeStdin, FakeStdout }
 import unix { FakeTerminal }
+import ./levels
 
 with Env = FakeEnv.new(),
+  Fs, Disk, FileInfo, FileControl = FakeDisk.new(),
   Log = FakeLog.new(),
   Signals = FakeSignals.new(),
   Stdin = FakeStdin { input: [], stays_open: true },
@@ -35,4 +37,50 @@ test "the terminal is put back after SIGTERM" {
 test "it says so if there's no terminal" {
   Terminal.attached = false
   expect main() == 1 and Log.lines.any(line => line.contains("can't use the terminal"))
+}
+
+// Runs the program on game.json, and types the keys and then Ctrl-Q.
+fn play_with_file(keys: Str) -> u8 {
+  Env.arguments = ["game.json"]
+  Stdin.after(500ms, keys)
+  Stdin.after(3s, "\x11")
+  main()
+}
+
+fn solved_in_file() -> Int {
+  state = open_game("game.json").state
+  levels.Level.all.count(level => state.is_solved(level))
+}
+
+test "without a file, nothing is saved and the work is printed" {
+  run_as_written()
+  Stdin.after(1s, "\r\x11")
+  expect main() == 0 and Fs.files.is_empty()
+  expect Stdout.out.contains("Count Me In (solved)\n  This sentence has five words.\n")
+}
+
+test "with a file, the next run goes on where this one stopped" {
+  run_as_written()
+  expect play_with_file("\r\x0e") == 0 and solved_in_file() == 1
+  expect play_with_file("\r\r\r") == 0 and solved_in_file() == 2
+}
+
+test "work is saved when a signal stops the program" {
+  run_as_written()
+  Signals.after(700ms, :term)
+  _ = play_with_file("\r")
+  expect solved_in_file() == 1
+}
+
+test "work that can't be saved is printed" {
+  run_as_written()
+  Fs.free_bytes = 0
+  expect play_with_file("\r") == 1
+  expect Stdout.out.contains("Not saved")
+    and Stdout.out.contains("  This sentence has five words.\n")
+}
+
+test "a file that isn't progress is left alone" {
+  Fs.files["game.json"] = copy "shopping list".bytes
+  expect play_with_file("\r") == 1 and Fs.files["game.json"] == "shopping list"
 }

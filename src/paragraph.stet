@@ -14,6 +14,9 @@ pub type Paragraph { pub readonly glyphs: List<Glyph> }
 // Puts `text` in place of what's in `span`.
 pub data Change { span: Span, text: List<Char> }
 
+// A run of text that all has the same lock.
+pub data Piece { text: Text, lock: Lock }
+
 // What's in square brackets gets the lock.
 pub fn Paragraph.new(marked: Str = "", lock: Lock = :by_level) -> Paragraph {
   var glyphs = List<Glyph>(), current = Lock.free
@@ -26,6 +29,19 @@ pub fn Paragraph.new(marked: Str = "", lock: Lock = :by_level) -> Paragraph {
   }
 
   Paragraph { glyphs }
+}
+
+pub fn Paragraph.of(pieces: [Piece]) -> Paragraph {
+  Paragraph {
+    glyphs: pieces.flat_map(piece => visible(piece.text)
+      .map(char => Glyph { char, lock: piece.lock })),
+  }
+}
+
+pub fn Paragraph.pieces(self) -> List<Piece> {
+  @glyphs
+    .chunks_by(glyph => glyph.lock)
+    .map(run => Piece { text: Text.from_chars(run.map(glyph => glyph.char)), lock: run[0].lock })
 }
 
 pub fn Paragraph.chars(self) -> List<Char> { @glyphs.map(glyph => glyph.char) }
@@ -98,7 +114,7 @@ pub fn Paragraph.with_lock_toggled(self, span: Span) -> Paragraph? {
 // Prepares text from outside. A character that can't be seen would change the counts for no reason
 // that the player could find, so it's dropped, and any kind of space or line break becomes a space.
 pub fn visible(text: Str) -> List<Char> {
-  unicode.nfc(text.replace("\r\n", "\n")).char_list().filter_map(char => {
+  text.replace("\r\n", "\n").char_list().filter_map(char => {
     if char.is_space() { return ' ' }
     if unicode.is_default_ignorable(char) or not unicode.is_printable(char) { return none }
     char

@@ -40,5 +40,5 @@ test "a level's lock doesn't come off" {
 }
 
 test "only what can be seen gets in" {
-  expect Paragraph("a\r\nb\tc\u{a0}d\u{200b}\x1b\u{3164}e\u{301}").text() == "a b c dé"
+  expect Paragraph("a\r\nb\tc\u{a0}d\u{200b}\x1b\u{3164}e\u{301}").text() == "a b c de\u{301}"
 }

@@ -160,6 +160,7 @@ fn status_message(state: App) -> (Text, Color) {
   }
 
   if not state.notice.is_empty() { return (state.notice, :yellow) }
+  if state.save_problem is some(problem) { return ("Not saved: {problem}", :red) }
   if state.level.missing_claim(state.editor().passage) is some(wanted) {
     name = scoreboard.claim_name(wanted, state.has_neighbor())
     return (

@@ -1,0 +1,17 @@
+test "any text and its locks are resumed as they were" (typed: Text, more: Text) {
+  var state = App { ..App(), level: :neighbors }
+  state.editor().toggle_lock()
+  state.editor().move(:end)
+  state.editor().insert(" {typed}")
+  state.editor().insert(more)
+  resumed = json.decode_saved<Progress>(json.encode(of(state))).resume()
+  expect resumed.level is :neighbors
+  expect resumed.editors.map(each_one => each_one.passage)
+    == state.editors.map(each_one => each_one.passage)
+}
+
+test "a paragraph that the level would never show is refused" {
+  saved = `{"level":"warm_up","drafts":[{"level":"warm_up","first":[],"second":[{"text":"x","lock":"free"}]}]}`
+  expect json.decode_saved<Progress>(saved) fails json.Error { .. }
+  expect json.decode_saved<Progress>(saved.replace("warm_up", "gossip")) succeeds
+}
