@@ -12,6 +12,8 @@ pub type Letter = Char where it is 'a'..='z'
 pub type Measure = words | letters | vowels | consonants | letter(Letter) | longest_word
 
 pub fn count(text: [Char], measure: Measure) -> Int {
+  claim if measure is :words { result == word_starts(text, text.size) }
+
   match measure {
     :words => words(text).size
     :letters => text.count(is_letter)
@@ -25,14 +27,37 @@ pub fn count(text: [Char], measure: Measure) -> Int {
 
 // Returns where each word is, in order.
 pub fn words(text: [Char]) -> List<Span> {
+  claim every word in result { is_whole_word(text, word) }
+  claim result.size == word_starts(text, text.size)
+
   var found = List<Span>(), start = 0
-  for at in 0..=text.size {
+  for at in 0..text.size + 1 {
+    invariant start <= at and (start == 0 or start > text.size or not is_in_word(text, start - 1))
+    invariant at <= text.size or start == at
+    invariant every inner in start..at { is_in_word(text, inner) }
+    invariant every word in found { is_whole_word(text, word) }
+    invariant found.size + (if start < at { 1 } else { 0 }) == word_starts(text, min(at, text.size))
+
     if at < text.size and is_in_word(text, at) { continue }
     if start < at { found.push(Span { start, end: at }) }
     start = at + 1
   }
 
   found
+}
+
+// How many of the first `end` characters are in a word and don't follow one that is.
+spec fn word_starts(text: [Char], end: Int) -> Int {
+  if end <= 0 or end > text.size { return 0 }
+  is_start = is_in_word(text, end - 1) and (end == 1 or not is_in_word(text, end - 2))
+  word_starts(text, end - 1) + if is_start { 1 } else { 0 }
+}
+
+spec fn is_whole_word(text: [Char], word: Span) -> Bool {
+  word.start < word.end <= text.size
+    and (every at in word.start..word.end { is_in_word(text, at) })
+    and (word.start == 0 or not is_in_word(text, word.start - 1))
+    and (word.end == text.size or not is_in_word(text, word.end))
 }
 
 // A hyphen or an apostrophe joins its two sides, so "twenty-one" and "e's" are one word each.

@@ -22,6 +22,8 @@ pub type Editor {
   // The verdicts before the last change, to show what it did to the counts.
   earlier_verdicts: List<Verdict> = [],
 }
+  // A hint is on offer only for the text as it is now.
+  claim if @hint is some(offered) { hints.is_hint_for(offered, @passage) }
 
 data Version { paragraphs: [Paragraph; 2], side: Side, cursor: Size }
 
@@ -92,6 +94,8 @@ pub fn Editor.move(edit self, motion: Motion, is_selecting: Bool = false) {
 
 // Types or pastes over the selection. Next to a locked word, it adds a space to keep the two apart.
 pub fn Editor.insert(edit self, text: Str) {
+  claim @passage.has_locks_of(old @passage)
+
   typed = paragraph.visible(text)
   if typed.is_empty() { return }
   span = @selection()
@@ -114,6 +118,8 @@ pub fn Editor.insert(edit self, text: Str) {
 
 // Deletes the selection, or else as far as the motion would go.
 pub fn Editor.delete(edit self, motion: Motion) {
+  claim @passage.has_locks_of(old @passage)
+
   span = if @anchor != @cursor { @selection() } else { span_between(@cursor, @destination(motion)) }
   if span.is_empty() { return }
   @rewrite(@current().changed([Change { span, text: [] }]) else fail Refusal.locked, span.start)
@@ -121,6 +127,8 @@ pub fn Editor.delete(edit self, motion: Motion) {
 
 // Spells out what the text counts now in the claim at the cursor, which may well change that count.
 pub fn Editor.correct(edit self) {
+  claim @passage.has_locks_of(old @passage)
+
   at = @claim_at_cursor() else fail Refusal.no_claim
   if @passage.verdicts[at].is_true() { fail Refusal.already_true }
   @renumber(at, @passage.verdicts[at].actual)
@@ -128,6 +136,8 @@ pub fn Editor.correct(edit self) {
 
 // Adds `step` to the number of the claim at the cursor.
 pub fn Editor.nudge(edit self, step: Int) {
+  claim @passage.has_locks_of(old @passage)
+
   at = @claim_at_cursor() else fail Refusal.no_claim
   @renumber(at, @passage.verdicts[at].said.stated + step)
 }
@@ -163,6 +173,8 @@ pub fn Editor.find_hint(edit self, max_steps: Int = hints.usual_steps) {
 }
 
 pub fn Editor.take_hint(edit self) {
+  claim @passage.has_locks_of(old @passage)
+
   settled = @hint.take() else return
   @commit(settled)
   @move_to(@side, @current().glyphs.size)

@@ -22,6 +22,8 @@ const steps_per_char = 200
 pub type Outcome = found(Passage) | nothing_nearby | gave_up
 
 pub fn search(start: Passage, max_steps: Int) -> Outcome {
+  claim if result is :found(hint) { is_hint_for(hint, start) }
+
   claims = start.verdicts.size
   chars = start.paragraphs[0].glyphs.size + start.paragraphs[1].glyphs.size
   setup_steps = claims * (claims * (2 * reach + 2) * steps_per_amount + chars)
@@ -41,7 +43,18 @@ pub fn search(start: Passage, max_steps: Int) -> Outcome {
   }
 }
 
+// Every claim is true and none is lost, and only numbers and their nouns differ, none of them
+// locked.
+pub spec fn is_hint_for(hint: Passage, start: Passage) -> Bool {
+  (every verdict in hint.verdicts { verdict.said.stated == verdict.actual })
+    and hint.verdicts.size == start.verdicts.size
+    and respelling.wording(hint) == respelling.wording(start)
+    and hint.has_locks_of(start)
+}
+
 fn solution(start: Passage, values: [Int]) -> Passage? {
+  claim if result is some(hint) { is_hint_for(hint, start) }
+
   proposed = try respelling.renumbered(start, values.map(value => Number(value)))
   if proposed.is_settled() { proposed } else { none }
 }

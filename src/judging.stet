@@ -13,20 +13,39 @@ pub fn Verdict.is_true(self) -> Bool { @said.stated == @actual }
 
 // Returns a verdict on every claim, in reading order.
 pub fn judge(texts: Texts) -> List<Verdict> {
+  claim result.map(verdict => (verdict.side, verdict.said)) == claims_in(texts)
+  claim every verdict in result {
+    verdict.actual == right_number(texts, verdict.side, verdict.said.subject, verdict.said.measure)
+  }
+
   // Without these, a long text that's full of claims would be counted thousands of times.
   var counts = Map<(Side, Subject, Measure), Int>()
   var verdicts = List<Verdict>()
-  for side in 0..2 {
-    for said in reading.find_claims(texts[side]) {
-      actual = counts.get_or_insert_by((side, said.subject, said.measure), () => {
-        counting.count(subject_text(texts, side, said.subject), said.measure)
-      })
-
-      verdicts.push(Verdict { side, said, actual })
+  claims = claims_in(texts)
+  for at, (side, said) in claims {
+    invariant verdicts.map(verdict => (verdict.side, verdict.said)) == claims[..at]
+    invariant every key, total in counts { total == right_number(texts, key.0, key.1, key.2) }
+    invariant every verdict in verdicts {
+      verdict.actual
+        == right_number(texts, verdict.side, verdict.said.subject, verdict.said.measure)
     }
+
+    key = (side, said.subject, said.measure)
+    actual = counts.get(key) else right_number(texts, side, said.subject, said.measure)
+    counts[key] = actual
+    verdicts.push(Verdict { side, said, actual })
   }
 
   verdicts
+}
+
+fn claims_in(texts: Texts) -> List<(Side, Claim)> {
+  reading.find_claims(texts[0]).map(said => (Side(0), said))
+    + reading.find_claims(texts[1]).map(said => (Side(1), said))
+}
+
+fn right_number(texts: Texts, side: Side, subject: Subject, measure: Measure) -> Int {
+  counting.count(subject_text(texts, side, subject), measure)
 }
 
 pub fn subject_text(texts: Texts, side: Side, subject: Subject) -> [Char] {

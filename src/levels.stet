@@ -108,6 +108,18 @@ pub fn Level.start(self) -> Passage {
 pub fn Level.has_neighbor(self) -> Bool { @puzzle().second is not none }
 
 pub fn Level.is_solved_by(self, attempt: Passage) -> Bool {
+  claim if result {
+    every verdict in attempt.verdicts { verdict.said.stated == verdict.actual }
+  }
+
+  claim if result {
+    every wanted in @start().verdicts {
+      any made in attempt.verdicts {
+        made.side == wanted.side and made.said.measure == wanted.said.measure
+      }
+    }
+  }
+
   attempt.is_settled() and @missing_claim(attempt) is none
 }
 

@@ -16,6 +16,8 @@ const scales: List<(Text, Int)> = [("million", 1_000_000), ("thousand", 1000), (
 
 // Returns a spelling such as "one hundred twenty-one".
 pub fn spell(number: Number) -> Text {
+  decreases number
+
   for (name, size) in scales {
     if number < size { continue }
     head = "{spell(number / size)} {name}"

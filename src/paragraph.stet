@@ -54,8 +54,15 @@ pub fn Paragraph.has_lock(self, span: Span) -> Bool {
 // Makes the changes, which have to be in order and apart. Returns none if they would remove
 // something that's locked, split it, or join more letters to a locked word.
 pub fn Paragraph.changed(self, changes: [Change]) -> Paragraph? {
+  claim if result is some(after) { after.locked_glyphs() == @locked_glyphs() }
+  claim if result is some(after) { after.locked_parts() == @locked_parts() }
+
   var glyphs = List<Glyph>(), done = 0
   for change in changes {
+    invariant done <= @glyphs.size
+    invariant glyphs.filter(glyph => glyph.is_locked())
+      == @glyphs[..done].filter(glyph => glyph.is_locked())
+
     if @has_lock(change.span) { return none }
     glyphs.extend(@glyphs[done..change.span.start])
     glyphs.append(change.text.map(char => Glyph { char }))
@@ -66,6 +73,8 @@ pub fn Paragraph.changed(self, changes: [Change]) -> Paragraph? {
   after = Paragraph { glyphs }
   if after.locked_parts() == @locked_parts() { after } else { none }
 }
+
+pub spec fn Paragraph.locked_glyphs(self) -> [Glyph] { @glyphs.filter(glyph => glyph.is_locked()) }
 
 // Returns each unbroken run of locked text, widened to whole words.
 pub fn Paragraph.locked_parts(self) -> List<List<Glyph>> {

@@ -22,6 +22,11 @@ pub fn Passage.is_settled(self) -> Bool {
   not @verdicts.is_empty() and @verdicts.all(verdict => verdict.is_true())
 }
 
+pub spec fn Passage.has_locks_of(self, other: Passage) -> Bool {
+  @paragraphs[0].locked_glyphs() == other.paragraphs[0].locked_glyphs()
+    and @paragraphs[1].locked_glyphs() == other.paragraphs[1].locked_glyphs()
+}
+
 fn texts_of(paragraphs: [Paragraph; 2]) -> Texts { [paragraphs[0].chars(), paragraphs[1].chars()] }
 
 test "a change to one paragraph is judged in the other" {

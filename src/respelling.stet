@@ -9,6 +9,9 @@ import ./reading { Claim }
 // change something that's locked, or the way that a claim reads.
 pub fn renumbered(before: Passage, values: [Number]) -> Passage? {
   require values.size == before.verdicts.size
+  claim if result is some(after) {
+    after.has_locks_of(before) and wording(after) == wording(before)
+  }
 
   var changes: [List<Change>; 2] = [[], []]
   for at, verdict in before.verdicts {

@@ -30,6 +30,8 @@ pub fn solve(
   accept_steps: Size,
   accept: fn([Int]) -> Bool,
 ) -> Outcome {
+  claim terminates
+
   var steps_left = max_steps
   var pending: List<Remaining> = [
     unknowns.map(unknown => List.filled_by(unknown.choices.size, at => Size(at))),
