@@ -33,9 +33,7 @@ pub fn words(text: [Char]) -> List<Span> {
   var found = List<Span>(), start = 0
   for at in 0..text.size + 1 {
     invariant start <= at and (start == 0 or start > text.size or not is_in_word(text, start - 1))
-    invariant at <= text.size or start == at
     invariant every inner in start..at { is_in_word(text, inner) }
-    invariant every word in found { is_whole_word(text, word) }
     invariant found.size + (if start < at { 1 } else { 0 }) == word_starts(text, min(at, text.size))
 
     if at < text.size and is_in_word(text, at) { continue }

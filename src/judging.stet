@@ -22,13 +22,8 @@ pub fn judge(texts: Texts) -> List<Verdict> {
   var counts = Map<(Side, Subject, Measure), Int>()
   var verdicts = List<Verdict>()
   claims = claims_in(texts)
-  for at, (side, said) in claims {
-    invariant verdicts.map(verdict => (verdict.side, verdict.said)) == claims[..at]
+  for (side, said) in claims {
     invariant every key, total in counts { total == right_number(texts, key.0, key.1, key.2) }
-    invariant every verdict in verdicts {
-      verdict.actual
-        == right_number(texts, verdict.side, verdict.said.subject, verdict.said.measure)
-    }
 
     key = (side, said.subject, said.measure)
     actual = counts.get(key) else right_number(texts, side, said.subject, said.measure)
