@@ -145,14 +145,17 @@ table narrow(measure: Measure, topic: Topic) -> Measure? {
 fn read_count(sentence: [Word], at: Size) -> Claim? {
   noun = sentence[at]
   (measure, is_plural) = try read_noun(noun.text)
+
+  // This leaves out "the one I like".
+  next = word_after(sentence, at)
+  if noun.text is "a" | "i" and next is not "" | "and" | "in" { return none }
+
   first = number_start(sentence, at)
   if first == at or not noun.follows_space { return none }
   stated = try numbers.parse(sentence[first..at].map(word => word.text).join(" "))
 
-  // This leaves out "a nine word note" and "the one I like".
+  // This leaves out "a nine word note".
   if not is_plural and stated != 1 { return none }
-  next = word_after(sentence, at)
-  if noun.text is "a" | "i" and next is not "" | "and" | "in" { return none }
   if next == "or" or (first > 0 and hedges.has(sentence[first - 1].text)) { return none }
 
   number = Span { start: sentence[first].span.start, end: sentence[at - 1].span.end }
@@ -186,7 +189,7 @@ fn number_start(sentence: [Word], end: Size) -> Size {
     is_inside = first < end
     belongs = match word {
       "and" => is_inside and first > 1 and numbers.is_scale(sentence[first - 2].text)
-      "a" => is_inside and numbers.is_scale(sentence[first].text)
+      "a" => is_inside and sentence[first].follows_space and numbers.is_scale(sentence[first].text)
       else =>
         numbers.is_scale(word) or (numbers.is_number_word(word) and sentence[first].follows_space)
     }

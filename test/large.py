@@ -1,0 +1,57 @@
+#!/usr/bin/env python3
+"""Pastes long passages into the built program, $PROGRAM, and checks that it keeps up and saves them."""
+import fcntl
+import json
+import os
+import pty
+import select
+import struct
+import subprocess
+import termios
+import time
+
+SIZE = 100_000
+PATIENCE = 20
+
+
+def play(name, text, expected):
+    keyboard, terminal = pty.openpty()
+    fcntl.ioctl(terminal, termios.TIOCSWINSZ, struct.pack("4H", 24, 80, 0, 0))
+    program = subprocess.Popen([os.environ["PROGRAM"], name], stdin=terminal, stdout=terminal)
+    os.close(terminal)
+    os.set_blocking(keyboard, False)
+
+    def send_until(keys, wanted):
+        screen, deadline = b"", time.monotonic() + PATIENCE
+        while keys or wanted not in screen:
+            assert time.monotonic() < deadline, (name, wanted, screen[-2000:])
+            readable, writable, _ = select.select([keyboard], [keyboard] if keys else [], [], 1)
+            if readable:
+                screen += os.read(keyboard, 65536)
+            if writable:
+                keys = keys[os.write(keyboard, keys[:1024]):]
+
+    try:
+        send_until(b"", b"Count Me In")
+        started = time.monotonic()
+        # Go back two levels to the blank page, paste, type one more word, and search.
+        send_until(b"\x10\x10\x1b[200~" + text.encode() + b"\x1b[201~ end\x06", expected)
+        print(f"{name}: {time.monotonic() - started:.2f} s")
+        send_until(b"\x11", b"\x1b[?1049l")
+        assert program.wait(PATIENCE) == 0
+    finally:
+        program.kill()
+        os.close(keyboard)
+
+    with open(name) as file:
+        assert json.load(file)["drafts"][0]["first"] == [{"text": text + " end", "lock": "free"}]
+
+
+def filled(piece):
+    return piece * (SIZE // len(piece))
+
+
+play("prose", "I have nine words. " + filled("Plain café prose. "), b"takes them")
+play("claims", filled("This sentence has ten e's. "), b"limit")
+play("one-word", "I have nine words. " + filled("a"), b"takes them")
+play("one-number", "I have nine words. " + filled("a hundred ") + "letters", b"takes them")
