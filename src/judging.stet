@@ -36,7 +36,7 @@ pub fn judge(texts: Texts) -> List<Verdict> {
 
 fn claims_in(texts: Texts) -> List<(Side, Claim)> {
   reading.find_claims(texts[0]).map(said => (Side(0), said))
-    + reading.find_claims(texts[1]).map(said => (Side(1), said))
+    + reading.find_claims(texts[1], is_first: false).map(said => (Side(1), said))
 }
 
 fn right_number(texts: Texts, side: Side, subject: Subject, measure: Measure) -> Int {

@@ -55,9 +55,9 @@ pub fn is_number_word(word: Str) -> Bool {
   parts_of(word).all(part => value_of(part) is not none or is_scale(part))
 }
 
-// It knows scales that are too large to read, so that "one billion and five" isn't taken for five.
+// It knows scales that `parse` doesn't, so that "one billion and five" isn't taken for five.
 pub fn is_scale(word: Str) -> Bool {
-  word == "hundred" or word == "thousand" or word.ends_with("illion")
+  word is "dozen" | "score" | "hundred" | "thousand" or word.ends_with("illion")
 }
 
 fn parts_of(phrase: Str) -> List<Text> { phrase.replace("-", " ").split(' ').map(part => "{part}") }

@@ -22,19 +22,27 @@ data Word { span: Span, text: Text, follows_space: Bool }
 // What the words before a claim have been talking about.
 type Topic = whole_text | longest_word | another_word
 
+// `unknown` is a text that a claim can't be checked against, such as "the next sentence".
+type About = known(Subject) | unknown
+
+const other_sentences: List<Text> = [
+  "each", "every", "first", "last", "next", "other", "previous", "second", "that",
+]
+
 // As many as in "the other paragraph's longest word".
 const max_phrase_words = 5
 
 const hedges: List<Text> = [
   "about", "almost", "approximately", "around", "least", "minus", "most", "nearly", "or", "over",
-  "roughly", "than", "under",
+  "point", "roughly", "than", "under",
 ]
 
-pub fn find_claims(text: [Char]) -> List<Claim> {
-  var found = List<Claim>(), subject = Subject.paragraph
+// `is_first` says whether the text is paragraph A.
+pub fn find_claims(text: [Char], is_first: Bool = true) -> List<Claim> {
+  var found = List<Claim>(), subject = About.known(:paragraph)
   for sentence in sentences(text) {
-    if sentence[0].text is not "it" | "its" | "it's" { subject = :paragraph }
-    subjects = subjects_in(sentence, subject)
+    if sentence[0].text is not "it" | "its" | "it's" { subject = :known(:paragraph) }
+    subjects = subjects_in(sentence, subject, is_first)
     found.append(claims_in(sentence, subjects))
     subject = subjects[sentence.size - 1]
   }
@@ -68,11 +76,11 @@ fn sentences(text: [Char]) -> List<List<Word>> {
 // named. One that follows "in" also reaches back, as in "There are nine words in the other
 // paragraph": to the sentence's start if it's the first to be named, and otherwise to the last
 // "and", "but" or comma.
-fn subjects_in(sentence: [Word], opening: Subject) -> List<Subject> {
-  var subjects = List<Subject>(), current = opening, is_named = false, clause_start = 0
+fn subjects_in(sentence: [Word], opening: About, is_first: Bool) -> List<About> {
+  var subjects = List<About>(), current = opening, is_named = false, clause_start = 0
   for at, word in sentence {
     if is_named and (word.text is "and" | "but" or not word.follows_space) { clause_start = at }
-    if subject_named_at(sentence, at) is some(named) {
+    if subject_named_at(sentence, at, is_first) is some(named) {
       if follows_in(sentence, at) {
         for earlier in clause_start..at { subjects[earlier] = named }
       }
@@ -86,18 +94,39 @@ fn subjects_in(sentence: [Word], opening: Subject) -> List<Subject> {
   subjects
 }
 
-fn subject_named_at(sentence: [Word], at: Size) -> Subject? {
+fn subject_named_at(sentence: [Word], at: Size, is_first: Bool) -> About? {
   next = word_after(sentence, at).trim_suffix("'s")
-  match sentence[at].text {
-    "this" if next == "sentence" =>
-      :sentence(Span { start: sentence[0].span.start, end: sentence[sentence.size - 1].span.end })
-    "other" if next is "paragraph" | "note" | "passage" | "one" => :neighbor
-    "my" | "this" if next.starts_with("neighbo") => none
-    "i" if read_count(sentence, at) is not none => none
-    "this" | "i" | "i've" | "me" | "my" | "mine" => :paragraph
-    word if word.starts_with("neighbo") => :neighbor
-    else => none
+  (first, second): (Subject, Subject) = if is_first {
+    (:paragraph, :neighbor)
+  } else {
+    (:neighbor, :paragraph)
   }
+
+  :known(match (sentence[at].text[..], next) {
+    ("this", _) if leads_to_sentence(sentence, at) =>
+      :sentence(Span { start: sentence[0].span.start, end: sentence[sentence.size - 1].span.end })
+    (word, "sentence") if other_sentences.any(name => name == word) => return :unknown
+    ("paragraph", "a") | ("first", "paragraph") => first
+    ("paragraph", "b") | ("second", "paragraph") => second
+    ("paragraph", "above" | "below") | ("next" | "previous" | "that", "paragraph") => :neighbor
+    ("other", "paragraph" | "note" | "passage" | "one") => :neighbor
+    ("my" | "this", _) if next.starts_with("neighbo") => return none
+    ("i", _) if read_count(sentence, at) is not none => return none
+    ("this" | "i" | "i've" | "me" | "my" | "mine", _) => :paragraph
+    (word, _) if word.starts_with("neighbo") => :neighbor
+    else => return none
+  })
+}
+
+// Whether "sentence" is one of the next three words, as in "this very short sentence".
+fn leads_to_sentence(sentence: [Word], at: Size) -> Bool {
+  for before in at..at + 3 {
+    next = word_after(sentence, before)
+    if next is "" | "paragraph" | "has" { break }
+    if next is "sentence" | "sentence's" { return true }
+  }
+
+  false
 }
 
 fn follows_in(sentence: [Word], at: Size) -> Bool {
@@ -105,7 +134,7 @@ fn follows_in(sentence: [Word], at: Size) -> Bool {
     or (at >= 2 and sentence[at - 2].text == "in" and sentence[at - 1].text is "the" | "my" | "its")
 }
 
-fn claims_in(sentence: [Word], subjects: [Subject]) -> List<Claim> {
+fn claims_in(sentence: [Word], subjects: [About]) -> List<Claim> {
   var found = List<Claim>(), topic = Topic.whole_text, is_denied = false
 
   // The last word that an earlier claim has used, which can't also be a later one's topic.
@@ -121,8 +150,10 @@ fn claims_in(sentence: [Word], subjects: [Subject]) -> List<Claim> {
     if read_count(sentence, at) is some(counted) {
       later = word_that_holds(sentence, at)
       if later is some(position) { (topic, used) = (word_topic(sentence, position), position) }
-      if not is_denied and narrow(counted.measure, topic) is some(measure) {
-        found.push(Claim { ..counted, measure, subject: subjects[at] })
+      if not is_denied
+          and subjects[at] is :known(subject)
+          and narrow(counted.measure, topic) is some(measure) {
+        found.push(Claim { ..counted, measure, subject })
       }
 
       topic = :whole_text

@@ -48,6 +48,9 @@ test "wording that says something else isn't a claim" {
       "nine. Words",
       "9 words",
       "nine cats",
+      "two score and ten words",
+      "three point five letters",
+      "The next sentence has two words and two e's. It has ten letters.",
       "My first word has two letters",
       "two letters in my first word",
       "My longest word has two e's",
@@ -115,4 +118,18 @@ test "a subject carries on into the next sentence only through It or Its" {
   expect subjects_of(
     "Meet my neighbour. It has six words. Its longest word has two letters. Ten words!"
   ) == [:neighbor, :neighbor, :paragraph]
+}
+
+test "a paragraph can be named as the screen names it, or by where it is" {
+  text = "Paragraph A has two words, paragraph B has two words, the first paragraph has two words."
+  expect subjects_of(text) == [:paragraph, :neighbor, :paragraph]
+  expect find_claims(text.char_list(), is_first: false).map(found => found.subject)
+    == [:neighbor, :paragraph, :neighbor]
+  expect subjects_of(each("The paragraph below has two words", "two words in the next paragraph"))
+    == [:neighbor]
+}
+
+test "a sentence is still itself with an adjective" {
+  expect subjects_of("This very short sentence has two words") is [:sentence(_)]
+  expect subjects_of("This paragraph, my sentence, has two words") == [:paragraph]
 }
