@@ -24,7 +24,7 @@ fn act(edit state: App, event: Event, columns: Int) -> Bool {
   match event {
     :paste(text) => state.editor().insert(text)
     :key(:char(char), :plain) => state.editor().insert("{char}")
-    :key(:backspace, :plain) => state.editor().delete(:left)
+    :key(:backspace, :plain) | :key(:char('h'), :ctrl) => state.editor().delete(:left)
     :key(:backspace, _) | :key(:char('w'), :ctrl) => state.editor().delete(:word_left)
     :key(:delete, _) => state.editor().delete(:right)
     :key(:left, mods) => state.editor()

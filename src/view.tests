@@ -131,3 +131,9 @@ test "every level's passage and claims fit on a screen of 80 by 24" {
   expect screen.count("✓") + screen.count("✗") == state.editor().passage.verdicts.size
   expect not screen.contains("…")
 }
+
+test "Backspace works whichever byte the terminal sends for it" {
+  var state = blank_pages()
+  _ = play(edit state, "abc\x7f\x08")
+  expect state.editor().current().text() == "a"
+}
