@@ -23,6 +23,7 @@ pub type Outcome = found(Passage) | nothing_nearby | gave_up
 
 pub fn search(start: Passage, max_steps: Int) -> Outcome {
   claim if result is :found(hint) { is_hint_for(hint, start) }
+  claim terminates
 
   claims = start.verdicts.size
   chars = start.paragraphs[0].glyphs.size + start.paragraphs[1].glyphs.size

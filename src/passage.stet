@@ -25,6 +25,8 @@ pub fn Passage.is_settled(self) -> Bool {
 pub spec fn Passage.has_locks_of(self, other: Passage) -> Bool {
   @paragraphs[0].locked_glyphs() == other.paragraphs[0].locked_glyphs()
     and @paragraphs[1].locked_glyphs() == other.paragraphs[1].locked_glyphs()
+    and @paragraphs[0].locked_parts() == other.paragraphs[0].locked_parts()
+    and @paragraphs[1].locked_parts() == other.paragraphs[1].locked_parts()
 }
 
 fn texts_of(paragraphs: [Paragraph; 2]) -> Texts { [paragraphs[0].chars(), paragraphs[1].chars()] }
