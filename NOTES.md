@@ -2,8 +2,9 @@
 
 ## Open questions about the spec
 - The spec doesn't say what a word is. Here "e's" and "twenty-one" are one word each, so both claims in its example are false: that note has eight words and three e's.
-- It doesn't say what "nearby" means. Here it's near to what the text counts now, since the number that's written may be only a placeholder.
+- It doesn't say what "nearby" means. Here it's within 20 of what the text counts now, or the number as it's written. That number isn't the center, since it may be only a placeholder.
 - It doesn't say whether a lock stops only the search, or the player's own typing too. Here it stops both.
+- It doesn't mention saving. Here no file is touched unless the player names one.
 
 ## Rules that must always hold
 1. A claim lights up as true only if it's true of the text that I see now, number words and all. Otherwise it lights up as false.
@@ -12,3 +13,30 @@
 4. Nothing that I type, and no hint, changes what's locked.
 5. A search always stops, and one that finds nothing never tells me that the puzzle is impossible.
 6. Every level can be solved, and I can't solve one by deleting its claims.
+
+## Other rules
+Counting
+- A word is a run of letters and digits. A single hyphen or apostrophe inside it doesn't end it.
+- Capitals and accents are ignored. The vowels are a, e, i, o and u, and the rest of a to z are consonants. Any other letter counts only as a letter.
+- A word's length is its number of letters.
+- A sentence ends at a `.`, `!` or `?` that has a space with it, so an abbreviation ends one too.
+- Pasted line breaks and tabs become spaces, and invisible characters are dropped.
+
+Reading
+- Numbers run from zero to 999,999,999, and have to be in words. "A hundred and five" and "twenty one" are understood.
+- A count that's hedged ("more than", "about", "or"), denied ("not"), or about some other word or sentence isn't a claim, and stays unlit. Other English that changes a claim's meaning isn't noticed.
+- A singular noun needs "one", so "a nine word note" isn't a claim. "One words" is.
+- A claim is about the subject that its sentence last named, or one that follows with "in". A sentence that begins with "It" or "Its" carries on with the subject of the one before.
+- Where there's only one paragraph, its neighbor is empty.
+
+Editing
+- A new number keeps the old one's capitals, and its noun is made singular or plural to agree. It's refused if that would change a locked noun, or unmake the claim.
+- Typing against a locked word adds a space between. The last character between two locked parts can't be deleted.
+- A level's locks can't be taken off. Undo, redo and restart do restore the player's own locks along with the text.
+- A hint prefers numbers close to those written, but needn't be the closest. Any key but Enter withdraws it.
+- The search's limit is in steps, about half a second's worth, so asking again gives the same result. It isn't run while a level is missing one of its claims.
+
+Levels and saving
+- All levels are open from the start. One is solved only while its text is, and any claims that the player adds have to be true too. A blank page needs at least one.
+- The file is saved within a second of a change, and at the end. Undo history isn't saved.
+- A file that can't be understood is left alone, and the program doesn't start. If another run has changed the file, this one doesn't overwrite it. Work that couldn't be saved is printed at the end, and the exit code is 1.
