@@ -36,7 +36,10 @@ pub fn words(text: [Char]) -> List<Span> {
     invariant every inner in start..at { is_in_word(text, inner) }
     invariant found.size + (if start < at { 1 } else { 0 }) == word_starts(text, min(at, text.size))
 
-    if at < text.size and is_in_word(text, at) { continue }
+    if at < text.size and (is_word_char(text[at]) or (start < at and continues_word(text, at))) {
+      continue
+    }
+
     if start < at { found.push(Span { start, end: at }) }
     start = at + 1
   }
@@ -58,15 +61,21 @@ spec fn is_whole_word(text: [Char], word: Span) -> Bool {
     and (word.end == text.size or not is_in_word(text, word.end))
 }
 
-// A hyphen or an apostrophe joins its two sides, so "twenty-one" and "e's" are one word each.
-pub fn is_in_word(text: [Char], at: Size) -> Bool {
-  require at < text.size
+// A word is a run of letters and digits, with their accents. A hyphen or an apostrophe joins its
+// two sides, so "twenty-one" and "e's" are one word each.
+spec fn is_in_word(text: [Char], at: Int) -> Bool {
+  if at < 0 or at >= text.size { return false }
+  if unicode.is_letter(text[at]) or unicode.is_digit(text[at]) { return true }
+  is_joiner = text[at] is '-' | '\u{2010}' | '\u{2011}' | '\'' | '’'
+    and at + 1 < text.size
+    and (unicode.is_letter(text[at + 1]) or unicode.is_digit(text[at + 1]))
+  (is_mark(text[at]) or is_joiner) and is_in_word(text, at - 1)
+}
 
-  if is_word_char(text[at]) { return true }
-  plain(text[at]) is '-' | '\''
-    and 0 < at < text.size - 1
-    and is_word_char(text[at - 1])
-    and is_word_char(text[at + 1])
+// Whether a character that can't start a word belongs to the one just before it.
+fn continues_word(text: [Char], at: Size) -> Bool {
+  is_mark(text[at])
+    or (plain(text[at]) is '-' | '\'' and at + 1 < text.size and is_word_char(text[at + 1]))
 }
 
 // Returns the character in lower case and without its accent, with a typographer's hyphen or
@@ -86,6 +95,6 @@ pub fn is_mark(char: Char) -> Bool {
 }
 
 fn is_letter(char: Char) -> Bool { unicode.is_letter(char) }
-fn is_word_char(char: Char) -> Bool { is_letter(char) or unicode.is_digit(char) or is_mark(char) }
+fn is_word_char(char: Char) -> Bool { is_letter(char) or unicode.is_digit(char) }
 fn is_vowel(char: Char) -> Bool { char is 'a' | 'e' | 'i' | 'o' | 'u' }
 fn is_consonant(char: Char) -> Bool { char is 'a'..='z' and not is_vowel(char) }

@@ -18,6 +18,8 @@ test count_in {
   "Éclair cafe\u{301}s", :letter('e')                => 2
   "Éclair cafe\u{301}s", :words                      => 2
   "Éclair cafe\u{301}s", :letters                    => 11
+  "a \u{301} #\u{20e3} =\u{338}", :words             => 1
+  "a-\u{301}b e\u{301}\u{302}-c", :words             => 3
   "да ß", :letters                                   => 3
   "да ß", :consonants                                => 0
 }
