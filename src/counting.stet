@@ -12,7 +12,7 @@ pub type Letter = Char where it is 'a'..='z'
 pub type Measure = words | letters | vowels | consonants | letter(Letter) | longest_word
 
 pub fn count(text: [Char], measure: Measure) -> Int {
-  claim if measure is :words { result == word_starts(text, text.size) }
+  claim is_count_of(result, text, measure)
 
   match measure {
     :words => words(text).size
@@ -25,15 +25,54 @@ pub fn count(text: [Char], measure: Measure) -> Int {
   }
 }
 
+// What each measure means. It's written apart from the code, so that one slip can't change both.
+pub spec fn is_count_of(total: Int, text: [Char], measure: Measure) -> Bool {
+  match measure {
+    :words => total == word_starts(text, text.size)
+    :letters => total == letters_in(text)
+    :vowels => total == text.count(char => bare(char) is 'a' | 'e' | 'i' | 'o' | 'u')
+    :consonants => total
+      == text.count(char => bare(char) is 'b'..='d' | 'f'..='h' | 'j'..='n' | 'p'..='t' | 'v'..='z')
+    :letter(letter) => total == text.count(char => bare(char) == letter)
+    :longest_word => is_longest_length(total, text)
+  }
+}
+
+spec fn letters_in(text: [Char]) -> Int { text.count(char => unicode.is_letter(char)) }
+
+// Which letter a character is, whatever its case and its accent.
+spec fn bare(char: Char) -> Char {
+  if Int(char) < 128 { return char.lower_ascii() }
+  if unicode.is_letter(char) { unaccented(char) } else { char }
+}
+
+// No word has more letters than this, and one has that many unless it's zero.
+spec fn is_longest_length(length: Int, text: [Char]) -> Bool {
+  (every word: Span {
+    if is_whole_word(text, word) { letters_in(text[word.start..word.end]) <= length }
+  })
+    and (length == 0 or any word: Span {
+      is_whole_word(text, word) and letters_in(text[word.start..word.end]) == length
+    })
+}
+
 // Returns where each word is, in order.
 pub fn words(text: [Char]) -> List<Span> {
   claim every word in result { is_whole_word(text, word) }
+  claim every word: Span {
+    if is_whole_word(text, word) { result.has(word) }
+  }
+
   claim result.size == word_starts(text, text.size)
 
   var found = List<Span>(), start = 0
   for at in 0..text.size + 1 {
     invariant start <= at and (start == 0 or start > text.size or not is_in_word(text, start - 1))
     invariant every inner in start..at { is_in_word(text, inner) }
+    invariant every word: Span {
+      if is_whole_word(text, word) and word.end < at { found.has(word) }
+    }
+
     invariant found.size + (if start < at { 1 } else { 0 }) == word_starts(text, min(at, text.size))
 
     if at < text.size and (is_word_char(text[at]) or (start < at and continues_word(text, at))) {
@@ -84,8 +123,11 @@ pub fn plain(char: Char) -> Char {
   if Int(char) < 128 { return char.lower_ascii() }
   if char is '’' { return '\'' }
   if char is '\u{2010}' | '\u{2011}' { return '-' }
-  if not is_letter(char) { return char }
-  parts = unicode.nfd("{char}").char_list()
+  if is_letter(char) { unaccented(char) } else { char }
+}
+
+fn unaccented(letter: Char) -> Char {
+  parts = unicode.nfd("{letter}").char_list()
   unicode.lower_char(parts.first() else panic("a letter has at least one part"))
 }
 

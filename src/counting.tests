@@ -24,6 +24,33 @@ test count_in {
   "да ß", :consonants                                => 0
 }
 
+// The claim on `count` leaves it to Unicode's tables to say which letter an accented one is.
+test "an accented letter counts as its plain one, and any other only as a letter" {
+  for (letter, forms) in [
+    ('a', "àáâãäåāăąÀÅǺ"),
+    ('c', "çćčÇ"),
+    ('e', "èéêëēėęěệÉỆ"),
+    ('i', "ìíîïīİ"),
+    ('n', "ñńňÑ"),
+    ('o', "òóôõöőơÖ"),
+    ('s', "śşšŠ"),
+    ('u', "ùúûüůǖÜ"),
+    ('y', "ýÿŸ"),
+    ('z', "źżžŽ"),
+  ] {
+    total = forms.char_count()
+    expect count_in(forms, :letter(letter)) == total and count_in(forms, :letters) == total
+    expect count_in(
+      forms,
+      if letter is 'a' | 'e' | 'i' | 'o' | 'u' { :vowels } else { :consonants },
+    ) == total
+  }
+
+  others = "æøßðþłıаеοά字한"
+  expect count_in(others, :letters) == 13 and count_in(others, :words) == 1
+  expect count_in(others, :vowels) == 0 and count_in(others, :consonants) == 0
+}
+
 // The search relies on this, when it counts each number's spelling apart from the rest.
 test "two texts with a space between them count as their parts do" (left: Text, right: Text) {
   joined = "{left} {right}"

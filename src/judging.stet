@@ -14,16 +14,14 @@ pub fn Verdict.is_true(self) -> Bool { @said.stated == @actual }
 // Returns a verdict on every claim, in reading order.
 pub fn judge(texts: Texts) -> List<Verdict> {
   claim result.map(verdict => (verdict.side, verdict.said)) == claims_in(texts)
-  claim every verdict in result {
-    verdict.actual == right_number(texts, verdict.side, verdict.said.subject, verdict.said.measure)
-  }
+  claim every verdict in result { has_right_count(verdict, texts) }
 
   // Without these, a long text that's full of claims would be counted thousands of times.
   var counts = Map<(Side, Subject, Measure), Int>()
   var verdicts = List<Verdict>()
   claims = claims_in(texts)
   for (side, said) in claims {
-    invariant every key, total in counts { total == right_number(texts, key.0, key.1, key.2) }
+    invariant every key, total in counts { is_right_number(total, texts, key.0, key.1, key.2) }
 
     key = (side, said.subject, said.measure)
     actual = counts.get(key) else right_number(texts, side, said.subject, said.measure)
@@ -34,12 +32,35 @@ pub fn judge(texts: Texts) -> List<Verdict> {
   verdicts
 }
 
+// The verdict's count is that of the whole text that its claim is about, number words and all.
+pub spec fn has_right_count(verdict: Verdict, texts: Texts) -> Bool {
+  is_right_number(verdict.actual, texts, verdict.side, verdict.said.subject, verdict.said.measure)
+}
+
+spec fn is_right_number(
+  number: Int,
+  texts: Texts,
+  side: Side,
+  subject: Subject,
+  measure: Measure,
+) -> Bool {
+  (own, other) = if side == 0 { (texts[0], texts[1]) } else { (texts[1], texts[0]) }
+  match subject {
+    :paragraph => counting.is_count_of(number, own, measure)
+    :sentence(span) =>
+      span.end <= own.size and counting.is_count_of(number, own[span.start..span.end], measure)
+    :neighbor => counting.is_count_of(number, other, measure)
+  }
+}
+
 fn claims_in(texts: Texts) -> List<(Side, Claim)> {
   reading.find_claims(texts[0]).map(said => (Side(0), said))
     + reading.find_claims(texts[1], is_first: false).map(said => (Side(1), said))
 }
 
 fn right_number(texts: Texts, side: Side, subject: Subject, measure: Measure) -> Int {
+  claim is_right_number(result, texts, side, subject, measure)
+
   counting.count(subject_text(texts, side, subject), measure)
 }
 
