@@ -37,6 +37,12 @@ pub spec fn has_right_count(verdict: Verdict, texts: Texts) -> Bool {
   is_right_number(verdict.actual, texts, verdict.side, verdict.said.subject, verdict.said.measure)
 }
 
+pub spec fn tells_truth(verdict: Verdict, texts: Texts) -> Bool {
+  is_right_number(
+    verdict.said.stated, texts, verdict.side, verdict.said.subject, verdict.said.measure,
+  )
+}
+
 spec fn is_right_number(
   number: Int,
   texts: Texts,

@@ -5,6 +5,9 @@ import ./paragraph { Paragraph }
 pub type Passage { pub readonly paragraphs: [Paragraph; 2], pub readonly verdicts: List<Verdict> }
   // The verdicts are never out of date.
   claim @verdicts == judging.judge(texts_of(@paragraphs))
+  claim every verdict in @verdicts {
+    verdict.is_true() == judging.tells_truth(verdict, texts_of(@paragraphs))
+  }
 
 pub fn Passage.new(take paragraphs: [Paragraph; 2]) -> Passage {
   verdicts = judging.judge(texts_of(paragraphs))

@@ -35,6 +35,23 @@ pub fn draw(edit frame: Frame, shown: Passage, side: Side, wrapped: Layout, edit
 }
 
 fn styles_of(shown: Passage, side: Side, selection: Span?) -> List<Style> {
+  // Every claim is lit from end to end.
+  claim every verdict in shown.verdicts {
+    every at, style in result {
+      if covers(verdict, side, at) { style.color is :green | :red }
+    }
+  }
+
+  // Nothing is green but a claim that's true of this text, or red but one that's false.
+  claim every at, style in result {
+    if style.color is :green | :red {
+      any verdict in shown.verdicts {
+        covers(verdict, side, at)
+          and judging.tells_truth(verdict, shown.texts()) == (style.color is :green)
+      }
+    }
+  }
+
   var styles = List.filled(shown.paragraphs[side].glyphs.size, Style {})
   for verdict in shown.verdicts {
     if verdict.side != side { continue }
@@ -56,4 +73,8 @@ fn styles_of(shown: Passage, side: Side, selection: Span?) -> List<Style> {
   }
 
   styles
+}
+
+spec fn covers(verdict: Verdict, side: Side, at: Int) -> Bool {
+  verdict.side == side and verdict.said.number.start <= at < verdict.said.noun.end
 }
