@@ -16,8 +16,9 @@ pub data Claim {
   subject: Subject = :paragraph,
 }
 
-// `text` is in lower case. `follows_space` is false if there's punctuation before the word.
-data Word { span: Span, text: Text, follows_space: Bool }
+// `text` is in lower case. `follows_space` is false if there's punctuation before the word, and
+// `follows_comma` is true if that's only a comma.
+data Word { span: Span, text: Text, follows_space: Bool, follows_comma: Bool }
 
 // What the words before a claim have been talking about.
 type Topic = whole_text | longest_word | another_word
@@ -63,6 +64,7 @@ fn sentences(text: [Char]) -> List<List<Word>> {
       span,
       text: Text.from_chars(text[span.start..span.end].map(counting.plain)),
       follows_space: gap.all(char => char == ' '),
+      follows_comma: gap.count(char => char != ' ') == 1 and gap.has(','),
     })
 
     previous_end = span.end
@@ -183,6 +185,12 @@ fn read_count(sentence: [Word], at: Size) -> Claim? {
 
   first = number_start(sentence, at)
   if first == at or not noun.follows_space { return none }
+
+  // This leaves out "a hundred (five words)", but not "one thousand, two hundred words".
+  if not sentence[first + 1..at].all(word => word.follows_space or word.follows_comma) {
+    return none
+  }
+
   stated = try numbers.parse(sentence[first..at].map(word => word.text).join(" "))
 
   // This leaves out "a nine word note".

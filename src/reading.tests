@@ -26,6 +26,12 @@ test "a long number is read whole or not at all" {
     == ""
 }
 
+test "a number has no punctuation in it but commas, so a hint can't remove any" {
+  expect summary(
+    each("a hundred (five words)", "one thousand; two e's", `a hundred and "six words"`)
+  ) == ""
+}
+
 test "the longest word can be named before its length or after it" {
   expect summary("Its longest word, alas, has nine letters and I have ten letters.")
     == "9 longest_word, 10 letters"
