@@ -16,8 +16,8 @@ pub data Claim {
   subject: Subject = :paragraph,
 }
 
-// `text` is in lower case. `follows_space` is false if there's punctuation before the word, and
-// `follows_comma` is true if that's only a comma.
+// `text` is in lower case, with no accents. `follows_space` is false if there's punctuation before
+// the word, and `follows_comma` is true if that's only a comma.
 data Word { span: Span, text: Text, follows_space: Bool, follows_comma: Bool }
 
 // What the words before a claim have been talking about.
@@ -60,9 +60,10 @@ fn sentences(text: [Char]) -> List<List<Word>> {
       found.push(replace(edit sentence, []))
     }
 
+    unmarked = text[span.start..span.end].filter(char => not counting.is_mark(char))
     sentence.push(Word {
       span,
-      text: Text.from_chars(text[span.start..span.end].map(counting.plain)),
+      text: Text.from_chars(unmarked.map(counting.plain)),
       follows_space: gap.all(char => char == ' '),
       follows_comma: gap.count(char => char != ' ') == 1 and gap.has(','),
     })

@@ -13,6 +13,11 @@ test "it reads each kind of claim" {
   expect summary("") == ""
 }
 
+test "an accent is ignored, even if it's a character of its own" {
+  expect summary(each("two é's", "two e\u{301}'s", "two\u{301} e's")) == "2 e"
+  expect summary(each("nót two e's", "no\u{301}t two e's")) == ""
+}
+
 test "a claim knows where its number and its noun are" {
   expect find_claims("I have twenty one  e's.".char_list()).map(found => (found.number, found.noun))
     == [(Span { start: 7, end: 17 }, Span { start: 19, end: 22 })]

@@ -14,6 +14,11 @@ test "capitals are kept, and so is the spelling of a number that doesn't change"
     == "Ten words, TWENTY-TWO VOWELS, no q's"
 }
 
+test "a noun keeps its accent" {
+  expect with_numbers("two é's, two e\u{301}'s, one s\u{301}", [1, 1, 2])
+    == "one é, one e\u{301}, two s\u{301}'s"
+}
+
 test "a locked number or noun stays as it is" {
   expect with_numbers("[nine] words", [8]) is none
   expect with_numbers("nine [words]", [1]) is none
