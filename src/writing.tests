@@ -1,0 +1,179 @@
+// Writes random prose out of claims, and checks that the program reads just those claims back. What
+// each one says, where it is and what it's about all come from the writer, and not from the
+// program.
+import random { Rng }
+import ./counting { Measure, Span }
+import ./judging { Side, Verdict }
+import ./model
+import ./paragraph { Paragraph }
+import ./passage { Passage }
+import ./reading { Claim, Subject }
+
+// None of these says anything that can be counted, names a subject or ends a sentence.
+const asides: List<Text> = [
+  "café",
+  "cafe\u{301}",
+  "“quite” so",
+  "д字ß",
+  "well—then",
+  "o’clock",
+  "re\u{2011}do",
+  "v1.2",
+  "🙂 ah",
+  "oh \u{301} ah",
+  "no",
+  "ten cats",
+  "9 words",
+  "more than six words",
+  "a nine word note",
+  "five or six letters",
+  "(not two e's) ah",
+  "the one I like, says the cat",
+]
+
+const stops: List<Text> = [". ", "! ", "?  ", "... ", ".” ", " . ", ". ("]
+
+// `chars` is the text so far, and `claims` is what it says.
+type Writer { rng: Rng, side: Side, chars: List<Char> = [], claims: List<Claim> = [] }
+
+fn Writer.pick(edit self, choices: [Text]) -> Text { choices[@rng.below(choices.size)] }
+
+// Adds the text, perhaps in capitals or with other accents and punctuation, and returns where it
+// is.
+fn Writer.add(edit self, text: Str) -> Span {
+  dressed: Text = match @rng.below(10) {
+    0 => text.upper_ascii()
+    1 => text.replace("e", "é")
+    2 => text.replace("e", "e\u{301}")
+    3 => text.replace("'", "’").replace("-", "\u{2011}")
+    else => text
+  }
+
+  start = @chars.size
+  @chars.append(dressed.char_list())
+  Span { start, end: @chars.size }
+}
+
+fn Writer.add_claim(edit self, subject: Subject) {
+  stated = @rng.below([3, 30, 130, 3000][@rng.below(4)])
+  spelled = model.spell(stated)
+  number = @add(match @rng.below(6) {
+    0 if stated == 0 => "no"
+    1 => spelled.replace("-", " ")
+    2 => spelled.replace("hundred ", "hundred and ").replace("thousand ", "thousand, ")
+    3 if 100 <= stated < 200 => "a{spelled.trim_prefix("one")}"
+    else => spelled
+  })
+
+  _ = @add(@pick([" ", " ", "  "]))
+
+  // "One a" and "one i" are claims only in some places, which reading.tests covers.
+  letters = if stated == 1 { "bensyz" } else { "abeinsyz" }
+  letter = Char(letters.bytes[@rng.below(letters.size)])
+  (measure, singular, ending): (Measure, Text, Str) = match @rng.below(7) {
+    0 => (:words, "word", "s")
+    1 => (:letters, "letter", "s")
+    2 => (:vowels, "vowel", "s")
+    3 => (:consonants, "consonant", "s")
+    4 => (:longest_word, "letter", "s")
+    else => (:letter(letter), "{letter}", "'s")
+  }
+
+  noun = @add(if stated == 1 { singular } else { "{singular}{ending}" })
+  if measure is :longest_word { _ = @add(" in the longest word") }
+  @claims.push(Claim { number, noun, stated, measure, subject })
+}
+
+// Adds a sentence without its stop. `last` is what the one before was about, and it returns what
+// this one is about.
+fn Writer.add_sentence(edit self, last: Subject) -> Subject {
+  (start, first_claim) = (@chars.size, @claims.size)
+  (own, other) = if @side == 0 { ("A", "B") } else { ("B", "A") }
+
+  // This stands for the sentence until its end is known.
+  unfinished = Subject.sentence(Span { start, end: start })
+  (name, subject): (Text, Subject) = match @rng.below(3) {
+    0 => (@pick(["this note", "paragraph {own}", "my text"]), :paragraph)
+    1 => (@pick(["my neighbor", "the other paragraph", "paragraph {other}"]), :neighbor)
+    else => (@pick(["this sentence", "this short sentence"]), unfinished)
+  }
+
+  (opening, closing, about): (Text, Text, Subject) = match @rng.below(6) {
+    0 => ("It has ", "", last)
+    1 => (@pick(["I have ", "Behold: ", ""]), "", :paragraph)
+    2 => ("There are ", ", all in {name}", subject)
+    3 => ("{@pick(asides)}, {name} has ", "", subject)
+    else => ("{name} has ", "", subject)
+  }
+
+  _ = @add(opening)
+  @add_claim(about)
+  for _ in 0..@rng.below(4) {
+    _ = @add(@pick([", ", " and ", "; ", ", and then ", "—"]))
+    @add_claim(about)
+  }
+
+  _ = @add(closing)
+
+  // A sentence starts at its first word, and not at a quotation mark before that.
+  skipped = model.words(model.sketch(@chars[start..]))[0].start
+  finished = Subject.sentence(Span { start: start + skipped, end: @chars.size })
+  for edit said in @claims[first_claim..] {
+    if said.subject == unfinished { said.subject = finished }
+  }
+
+  if about == unfinished { finished } else { about }
+}
+
+fn written(seed: Int, side: Side) -> Writer {
+  var writer = Writer { rng: random.new(seed), side }, last = Subject.paragraph
+  for _ in 0..writer.rng.below(5) {
+    if writer.rng.below(5) == 0 {
+      _ = writer.add(writer.pick(asides))
+      last = :paragraph
+    } else {
+      last = writer.add_sentence(last)
+    }
+
+    _ = writer.add(writer.pick(stops))
+  }
+
+  writer
+}
+
+// Returns how many claims there were.
+fn expect_read_back(seeds: (Int, Int)) -> Int {
+  writers = [written(seeds.0, 0), written(seeds.1, 1)]
+  var expected = List<Verdict>()
+  for side, writer in writers {
+    for said in writer.claims {
+      about: [Char] = match said.subject {
+        :paragraph => writer.chars
+        :sentence(span) => writer.chars[span.start..span.end]
+        :neighbor => writers[1 - side].chars
+      }
+
+      expected.push(Verdict { side, said, actual: model.count(about, said.measure) })
+    }
+  }
+
+  texts = writers.map(writer => Text.from_chars(writer.chars))
+  found = Passage([Paragraph(texts[0]), Paragraph(texts[1])]).verdicts
+
+  // The texts are compared only so that a failure shows them.
+  for at in 0..max(found.size, expected.size) {
+    expect (found.get(at), texts) == (expected.get(at), texts)
+  }
+
+  expected.size
+}
+
+test "every claim that's written is read back and counted, and nothing else is" (
+  seeds: (Int, Int),
+) {
+  _ = expect_read_back(seeds)
+}
+
+test "so are thousands of claims" {
+  expect List.filled_by(400, seed => expect_read_back((2 * seed, 2 * seed + 1))).sum() > 2000
+}
