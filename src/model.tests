@@ -1,6 +1,7 @@
 // A slow, plain version of the rules in NOTES.md, for tests to compare the program with. It shares
 // none of the program's code, and knows only the characters that those tests type.
 import ./counting { Measure, Span }
+import ./reading { Claim, Subject }
 
 // Returns one ASCII byte for each character, so that positions stay the same. A letter outside a to
 // z becomes an underscore, and an accent becomes a caret.
@@ -65,4 +66,117 @@ pub fn spell(number: Int) -> Text {
   }
 
   if rest == 0 { head } else { "{head}{joiner}{spell(rest)}" }
+}
+
+// `claims` is none if the sentence has English that the model doesn't know.
+pub data Sentence { span: Span, claims: List<Claim>? }
+
+// `gap` is what's between this word and the one before.
+data Token { span: Span, text: Text, gap: Text }
+
+pub fn sentences(text: [Char]) -> List<Sentence> {
+  sketched = sketch(text)
+  var groups = List<List<Token>>(), end = 0
+  for span in words(sketched) {
+    gap = sketched[end..span.start]
+    if groups.is_empty() or (gap.has(' ') and gap.find_in(ascii_set(".!?")) is not none) {
+      groups.push([])
+    }
+
+    groups[groups.size - 1].push(Token {
+      span,
+      text: sketched[span.start..span.end].replace("^", ""),
+      gap,
+    })
+
+    end = span.end
+  }
+
+  var found = List<Sentence>(), subject: Subject? = :paragraph
+  for tokens in groups {
+    span = Span { start: tokens[0].span.start, end: tokens[tokens.size - 1].span.end }
+    if tokens[0].text is not "it" | "its" | "it's" { subject = :paragraph }
+    if any at in 0..tokens.size { is_beyond_model(tokens, at) } { subject = none }
+    claims = if edit subject is some(known) {
+      some(claims_in(tokens, span, edit known))
+    } else {
+      none
+    }
+
+    found.push(Sentence { span, claims })
+  }
+
+  found
+}
+
+// Hedges, denials, long numbers and the rarer subjects are left to reading.tests and writing.tests.
+fn is_beyond_model(tokens: [Token], at: Size) -> Bool {
+  before = if at > 0 and tokens[at].gap.is_blank() { tokens[at - 1].text } else { "" }
+  match tokens[at].text {
+    "about" | "almost" | "approximately" | "around" | "least" | "minus" | "most" | "nearly" => true
+    "or" | "over" | "point" | "roughly" | "than" | "under" | "not" | "never" | "without" => true
+    "hundred" | "thousand" | "score" | "dozen" | "in" | "other" | "paragraph" => true
+    "a" | "i" => is_number_word(before)
+    "word" => before != "longest"
+    "sentence" | "sentence's" => before != "this"
+    else => tokens[at].text.ends_with("n't")
+  }
+}
+
+// Leaves `subject` as the last one that the sentence names.
+fn claims_in(tokens: [Token], span: Span, edit subject: Subject) -> List<Claim> {
+  var claims = List<Claim>(), is_about_longest = false
+  for at, token in tokens {
+    match token.text {
+      "this" | "i" | "i've" | "me" | "my" | "mine" => subject = :paragraph
+      "sentence" | "sentence's" => subject = :sentence(span)
+      "word" => is_about_longest = true
+      else => if token.text.starts_with("neighbo") { subject = :neighbor }
+    }
+
+    (measure, is_plural) = noun(token.text) else continue
+    (number, stated) = number_before(tokens, at) else continue
+    if not is_plural and stated != 1 { continue }
+    if not is_about_longest {
+      claims.push(Claim { number, noun: token.span, stated, measure, subject })
+    } else if measure is :letters {
+      claims.push(Claim { number, noun: token.span, stated, measure: :longest_word, subject })
+    }
+
+    is_about_longest = false
+  }
+
+  claims
+}
+
+// Returns what the word counts, and whether it's plural.
+fn noun(word: Str) -> (Measure, Bool)? {
+  match word {
+    "word" | "words" => (:words, word == "words")
+    "letter" | "letters" => (:letters, word == "letters")
+    "vowel" | "vowels" => (:vowels, word == "vowels")
+    "consonant" | "consonants" => (:consonants, word == "consonants")
+    else => match word.bytes {
+      [letter] if letter is 'a'..='z' => (:letter(Char(letter)), false)
+      [letter, '\'', 's'] if letter is 'a'..='z' => (:letter(Char(letter)), true)
+      else => none
+    }
+  }
+}
+
+const spellings: List<Text> = List.filled_by(100, number => spell(number).replace("-", " "))
+
+fn is_number_word(word: Str) -> Bool { word.split('-').all(part => spellings.has(part)) }
+
+fn number_before(tokens: [Token], at: Size) -> (Span, Int)? {
+  if at == 0 or not tokens[at].gap.is_blank() { return none }
+  if tokens[at - 1].text == "no" { return (tokens[at - 1].span, 0) }
+  var first = at
+  while first > 0 and tokens[first].gap.is_blank() and is_number_word(tokens[first - 1].text) {
+    first -= 1
+  }
+
+  phrase = tokens[first..at].map(token => token.text.replace("-", " ")).join(" ")
+  value = try spellings.find(phrase)
+  (Span { start: tokens[first].span.start, end: tokens[at - 1].span.end }, value)
 }

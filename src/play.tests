@@ -1,10 +1,10 @@
 // Plays at random through the real screen and keys, and checks the rules after every key against a
-// model that shares no code with the program's counting.
+// model that shares no code with the program.
 import random
 import extra/term_ui as ui
 import ./app { App }
-import ./counting { Measure }
 import ./levels { Level }
+import ./model
 import ./passage { Passage }
 import ./view
 
@@ -15,11 +15,22 @@ const moves: List<Text> = [
   "-",
   "'",
   ".",
+  "! ",
+  ",",
+  "7",
+  "é",
+  "\u{301}",
+  "’",
+  "д",
+  "—",
+  "🙂",
   " one",
   " twenty",
   " words",
   " e's",
   " my neighbor has two vowels ",
+  ". This sentence has ten letters ",
+  "\x1b[200~?\r\nIt has “É\u{200b}ñ字”, twenty\u{2011}one e’s \x1b[201~",
   "\x7f",
   "\x17",
   "\x1b[3~",
@@ -47,42 +58,41 @@ const moves: List<Text> = [
 // Lock, undo, redo and restart, which are the keys that may change what's locked.
 const lock_moves: List<Text> = ["\x0b", "\x0b", "\x1a", "\x19", "\x12"]
 
-fn model_words(text: Str) -> List<Text> {
-  var found = List<Text>()
-  for chunk in text.lower_ascii().split_in(ascii_set(" .,:")) {
-    // Two joiners in a row join nothing.
-    for piece in chunk.replace("'", "-").split_text("--") {
-      if piece.bytes.any(byte => byte.is_letter()) { found.push(piece.replace("-", "")) }
+// Returns how many claims were read by the model too. The rest have only their counts checked, and
+// where their sentences start and end.
+fn expect_honest_verdicts(shown: Passage) -> Int {
+  texts = shown.texts()
+  var read_count = 0
+  for side, text in texts {
+    verdicts = shown.verdicts.filter(verdict => verdict.side == side)
+    sentences = model.sentences(text)
+    for sentence in sentences {
+      expected = sentence.claims else continue
+      found = verdicts
+        .map(verdict => verdict.said)
+        .filter(said => sentence.span.start <= said.noun.start < sentence.span.end)
+
+      // The text is compared only so that a failure shows it.
+      expect (found, Text.from_chars(text)) == (expected, Text.from_chars(text))
+      read_count += expected.size
+    }
+
+    for verdict in verdicts {
+      if verdict.said.subject is :sentence(span) {
+        expect sentences.any(sentence => sentence.span == span)
+      }
+
+      about: [Char] = match verdict.said.subject {
+        :paragraph => text
+        :sentence(span) => text[span.start..span.end]
+        :neighbor => texts[1 - side]
+      }
+
+      expect verdict.actual == model.count(about, verdict.said.measure)
     }
   }
 
-  found
-}
-
-fn model_count(text: Str, measure: Measure) -> Int {
-  found = model_words(text)
-  letters = found.join("")
-  match measure {
-    :words => found.size
-    :letters => letters.size
-    :vowels => letters.bytes.count(byte => "aeiou".has(byte))
-    :consonants => letters.bytes.count(byte => "bcdfghjklmnpqrstvwxyz".has(byte))
-    :letter(letter) => letters.count("{letter}")
-    :longest_word => found.map(word => word.size).max() else 0
-  }
-}
-
-fn expect_honest_verdicts(shown: Passage) {
-  for verdict in shown.verdicts {
-    own = shown.paragraphs[verdict.side].text()
-    about: Text = match verdict.said.subject {
-      :paragraph => own
-      :sentence(span) => own[span.start..span.end]
-      :neighbor => shown.paragraphs[1 - verdict.side].text()
-    }
-
-    expect verdict.actual == model_count(about, verdict.said.measure)
-  }
+  read_count
 }
 
 fn locked_text(shown: Passage) -> List<Text> {
@@ -93,11 +103,14 @@ fn locked_text(shown: Passage) -> List<Text> {
   )
 }
 
-fn play_at_random(level: Level, seed: Int, size: (Int, Int)) -> Int {
+// How much a game put to the test.
+data Reach { hints: Int = 0, claims: Int = 0, claims_read_by_model: Int = 0 }
+
+fn play_at_random(level: Level, seed: Int, size: (Int, Int)) -> Reach {
   var state = App { ..App(), level }
   var session = ui.Session.new(size)
   var rng = random.new(seed)
-  var hint_count = 0
+  var reach = Reach {}
   _ = session.render((edit provider) => with ui.View = edit provider { view.show(edit state) })
   for _ in 0..40 {
     before = copy state.editor().passage
@@ -108,16 +121,17 @@ fn play_at_random(level: Level, seed: Int, size: (Int, Int)) -> Int {
     _ = session.render((edit provider) => with ui.View = edit provider { view.show(edit state) })
 
     shown = state.editor().shown()
-    expect_honest_verdicts(shown)
+    reach.claims += shown.verdicts.size
+    reach.claims_read_by_model += expect_honest_verdicts(shown)
     if not may_relock { expect locked_text(shown) == locked_text(before) }
     if state.editor().hint is some(hint) {
       expect state.editor().passage == before and hint.verdicts.size == before.verdicts.size
       expect level.is_solved_by(hint)
-      hint_count += 1
+      reach.hints += 1
     }
   }
 
-  hint_count
+  reach
 }
 
 // The largest level is left to levels.tests, since its search takes seconds without optimizing.
@@ -133,6 +147,8 @@ test "the rules hold through any play, on a screen of any size" (
   }
 }
 
-test "random play reaches hints" {
-  expect List.filled_by(4, seed => play_at_random(:moving_target, seed, (80, 24))).sum() > 0
+test "random play reaches hints, and the model reads most of its claims" {
+  games = List.filled_by(4, seed => play_at_random(:moving_target, seed, (80, 24)))
+  expect games.sum(game => game.hints) > 0
+  expect 10 * games.sum(game => game.claims_read_by_model) > 9 * games.sum(game => game.claims)
 }
