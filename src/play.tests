@@ -2,9 +2,11 @@
 // model that shares no code with the program.
 import random
 import extra/term_ui as ui
+import extra/tui { Frame }
 import ./app { App }
 import ./levels { Level }
 import ./model
+import ./paragraph { Glyph, Lock }
 import ./passage { Passage }
 import ./view
 
@@ -55,8 +57,11 @@ const moves: List<Text> = [
   "\x06",
 ]
 
-// Lock, undo, redo and restart, which are the keys that may change what's locked.
+// Lock, undo, redo and restart, which are the keys that may change the player's own locks.
 const lock_moves: List<Text> = ["\x0b", "\x0b", "\x1a", "\x19", "\x12"]
+
+// A screen with room for all that a game types, and all of its claims.
+const roomy = (240, 48)
 
 // Returns how many claims were read by the model too. The rest have only their counts checked, and
 // where their sentences start and end.
@@ -95,11 +100,45 @@ fn expect_honest_verdicts(shown: Passage) -> Int {
   read_count
 }
 
-fn locked_text(shown: Passage) -> List<Text> {
-  shown.paragraphs.map(
-    each_one => Text.from_chars(
-      each_one.glyphs.filter(glyph => glyph.is_locked()).map(glyph => glyph.char)
-    )
+// The screen lights up the claims and nothing else, in the paragraphs and in the list.
+fn expect_honest_screen(frame: Frame, shown: Passage) {
+  var lit = List<(Char, Bool)>(), marks = List<Bool>(), is_in_list = false
+  for row in frame.runs() {
+    for run in row {
+      if run.text.contains("Claims") { is_in_list = true }
+      if not run.style.bold or run.style.color is not :green | :red { continue }
+      if not is_in_list {
+        lit.append(run.text.char_list().map(char => (char, run.style.color is :green)))
+      } else if run.text is "✓ " | "✗ " {
+        expect (run.text == "✓ ") == (run.style.color is :green)
+        marks.push(run.text == "✓ ")
+      }
+    }
+  }
+
+  var expected = List<(Char, Bool)>()
+  for verdict in shown.verdicts {
+    phrase = shown.texts()[verdict.side][verdict.said.number.start..verdict.said.noun.end]
+    expected.append(phrase.map(char => (char, verdict.said.stated == verdict.actual)))
+  }
+
+  expect lit == expected
+  expect marks == shown.verdicts.map(verdict => verdict.said.stated == verdict.actual)
+  if frame.text().contains("every claim is true") {
+    expect not marks.is_empty() and not marks.has(false)
+  }
+}
+
+fn glyphs_with(shown: Passage, locks: [Lock]) -> List<List<Glyph>> {
+  [0, 1].map(side => shown.paragraphs[side].glyphs.filter(glyph => locks.has(glyph.lock)))
+}
+
+// Returns each word that has a lock on any of it.
+fn locked_words(shown: Passage) -> List<List<Glyph>> {
+  shown.paragraphs.flat_map(
+    written => model.words(model.sketch(written.chars()))
+      .map(word => copy written.glyphs[word.start..word.end])
+      .filter(word => word.any(glyph => glyph.lock is not :free))
   )
 }
 
@@ -115,15 +154,23 @@ fn play_at_random(level: Level, seed: Int, size: (Int, Int)) -> Reach {
   for _ in 0..40 {
     before = copy state.editor().passage
     may_relock = rng.below(8) == 0
-    session.send_keys(
-      rng.choice(if may_relock { lock_moves } else { moves }) else panic("there are moves")
-    )
-    _ = session.render((edit provider) => with ui.View = edit provider { view.show(edit state) })
+    keys = rng.choice(if may_relock { lock_moves } else { moves }) else panic("there are moves")
+    session.send_keys(keys)
+    frame =
+      session.render((edit provider) => with ui.View = edit provider { view.show(edit state) })
 
     shown = state.editor().shown()
     reach.claims += shown.verdicts.size
     reach.claims_read_by_model += expect_honest_verdicts(shown)
-    if not may_relock { expect locked_text(shown) == locked_text(before) }
+    if size == roomy { expect_honest_screen(frame, shown) }
+    expect glyphs_with(shown, [:by_level]) == glyphs_with(level.start(), [:by_level])
+    if keys == "\x0b" { expect shown.texts() == before.texts() }
+    if not may_relock {
+      expect glyphs_with(shown, [:by_level, :by_player])
+        == glyphs_with(before, [:by_level, :by_player])
+      expect locked_words(shown) == locked_words(before)
+    }
+
     if state.editor().hint is some(hint) {
       expect state.editor().passage == before and hint.verdicts.size == before.verdicts.size
       expect level.is_solved_by(hint)
@@ -145,6 +192,11 @@ test "the rules hold through any play, on a screen of any size" (
   if level is not :autogram {
     _ = play_at_random(level, seed, (1 + Int(columns) % 100, 1 + Int(rows) % 30))
   }
+}
+
+test "the screen shows the truth through any play" (level: Level, seed: Int) {
+  set_time_limit(120s)
+  if level is not :autogram { _ = play_at_random(level, seed, roomy) }
 }
 
 test "random play reaches hints, and the model reads most of its claims" {
