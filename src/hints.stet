@@ -6,6 +6,7 @@ import ./numbers { Number }
 import ./passage { Passage }
 import ./respelling
 import ./solver { Choice, Unknown }
+import ./wording
 
 // How far from a claim's present count the search looks.
 pub const reach = 20
@@ -44,12 +45,12 @@ pub fn search(start: Passage, max_steps: Int) -> Outcome {
   }
 }
 
-// Every claim is true and none is lost, and only numbers and their nouns differ, none of them
+// Every claim is true and none is lost, and only numbers and plural endings differ, none of them
 // locked.
 pub spec fn is_hint_for(hint: Passage, start: Passage) -> Bool {
   (every verdict in hint.verdicts { verdict.said.stated == verdict.actual })
     and hint.verdicts.size == start.verdicts.size
-    and respelling.wording(hint) == respelling.wording(start)
+    and wording.is_respelling(hint, start)
     and hint.has_locks_of(start)
 }
 
@@ -104,6 +105,7 @@ fn is_counted_by(inner: Verdict, outer: Verdict) -> Bool {
   match outer.said.subject {
     :paragraph => inner.side == outer.side
     :neighbor => inner.side != outer.side
-    :sentence(span) => inner.side == outer.side and span.start <= inner.said.number.start < span.end
+    :sentence(_, span) =>
+      inner.side == outer.side and span.start <= inner.said.number.start < span.end
   }
 }

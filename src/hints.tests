@@ -32,6 +32,11 @@ test "an answer whose spelling would unmake a claim is passed over" {
   expect search(passage_of("Two a's live here."), 5_000_000) is :nothing_nearby
 }
 
+test "an answer whose spelling would turn a claim on another text is passed over" {
+  expect search(passage_of("I keep the other two z's.", "z"), 5_000_000) is :nothing_nearby
+  expect hint_for("I keep the same two z's.", "z") == "I keep the same one z. z"
+}
+
 test "it gives up at its limit, even though there's an answer" {
   expect search(passage_of("This sentence has ten letters."), 1800) is :gave_up
   expect search(passage_of("one word, ".repeat(600)), usual_steps) is :gave_up

@@ -53,7 +53,7 @@ spec fn is_right_number(
   (own, other) = if side == 0 { (texts[0], texts[1]) } else { (texts[1], texts[0]) }
   match subject {
     :paragraph => counting.is_count_of(number, own, measure)
-    :sentence(span) =>
+    :sentence(_, span) =>
       span.end <= own.size and counting.is_count_of(number, own[span.start..span.end], measure)
     :neighbor => counting.is_count_of(number, other, measure)
   }
@@ -73,7 +73,7 @@ fn right_number(texts: Texts, side: Side, subject: Subject, measure: Measure) ->
 pub fn subject_text(texts: Texts, side: Side, subject: Subject) -> [Char] {
   match subject {
     :paragraph => texts[side]
-    :sentence(span) => texts[side][span.start..span.end]
+    :sentence(_, span) => texts[side][span.start..span.end]
     :neighbor => texts[1 - side]
   }
 }

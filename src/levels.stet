@@ -135,7 +135,7 @@ pub fn Level.missing_claim(self, attempt: Passage) -> Verdict? {
 // Words may have moved, and the number may differ unless it's fixed.
 fn is_same_claim(made: Verdict, wanted: Verdict, is_fixed: Bool) -> Bool {
   is_same_subject = match (made.said.subject, wanted.said.subject) {
-    (:sentence(_), :sentence(_)) | (:paragraph, :paragraph) | (:neighbor, :neighbor) => true
+    (:sentence(..), :sentence(..)) | (:paragraph, :paragraph) | (:neighbor, :neighbor) => true
     else => false
   }
 

@@ -98,7 +98,7 @@ pub fn sentences(text: [Char]) -> List<Sentence> {
     if tokens[0].text is not "it" | "its" | "it's" { subject = :paragraph }
     if any at in 0..tokens.size { is_beyond_model(tokens, at) } { subject = none }
     claims = if edit subject is some(known) {
-      some(claims_in(tokens, span, edit known))
+      some(claims_in(tokens, :sentence(found.size, span), edit known))
     } else {
       none
     }
@@ -124,12 +124,12 @@ fn is_beyond_model(tokens: [Token], at: Size) -> Bool {
 }
 
 // Leaves `subject` as the last one that the sentence names.
-fn claims_in(tokens: [Token], span: Span, edit subject: Subject) -> List<Claim> {
+fn claims_in(tokens: [Token], itself: Subject, edit subject: Subject) -> List<Claim> {
   var claims = List<Claim>(), is_about_longest = false
   for at, token in tokens {
     match token.text {
       "this" | "i" | "i've" | "me" | "my" | "mine" => subject = :paragraph
-      "sentence" | "sentence's" => subject = :sentence(span)
+      "sentence" | "sentence's" => subject = itself
       "word" => is_about_longest = true
       else => if token.text.starts_with("neighbo") { subject = :neighbor }
     }

@@ -83,13 +83,13 @@ fn expect_honest_verdicts(shown: Passage) -> Int {
     }
 
     for verdict in verdicts {
-      if verdict.said.subject is :sentence(span) {
-        expect sentences.any(sentence => sentence.span == span)
+      if verdict.said.subject is :sentence(position, span) {
+        expect sentences[position].span == span
       }
 
       about: [Char] = match verdict.said.subject {
         :paragraph => text
-        :sentence(span) => text[span.start..span.end]
+        :sentence(_, span) => text[span.start..span.end]
         :neighbor => texts[1 - side]
       }
 

@@ -5,7 +5,8 @@ import ./counting { Letter, Measure, Span }
 import ./numbers { Number }
 
 // The text that a claim is about: its own paragraph, a sentence of that, or the other paragraph.
-pub type Subject = paragraph | sentence(Span) | neighbor
+// A sentence's `position` is how many come before it, which a change of numbers leaves alone.
+pub type Subject = paragraph | sentence(position: Size, span: Span) | neighbor
 
 // `number` and `noun` are where its two parts are in the paragraph.
 pub data Claim {
@@ -41,9 +42,10 @@ const hedges: List<Text> = [
 // `is_first` says whether the text is paragraph A.
 pub fn find_claims(text: [Char], is_first: Bool = true) -> List<Claim> {
   var found = List<Claim>(), subject = About.known(:paragraph)
-  for sentence in sentences(text) {
+  for position, sentence in sentences(text) {
     if sentence[0].text is not "it" | "its" | "it's" { subject = :known(:paragraph) }
-    subjects = subjects_in(sentence, subject, is_first)
+    span = Span { start: sentence[0].span.start, end: sentence[sentence.size - 1].span.end }
+    subjects = subjects_in(sentence, :sentence(position, span), subject, is_first)
     found.append(claims_in(sentence, subjects))
     subject = subjects[sentence.size - 1]
   }
@@ -79,11 +81,11 @@ fn sentences(text: [Char]) -> List<List<Word>> {
 // named. One that follows "in" also reaches back, as in "There are nine words in the other
 // paragraph": to the sentence's start if it's the first to be named, and otherwise to the last
 // "and", "but" or comma.
-fn subjects_in(sentence: [Word], opening: About, is_first: Bool) -> List<About> {
+fn subjects_in(sentence: [Word], itself: Subject, opening: About, is_first: Bool) -> List<About> {
   var subjects = List<About>(), current = opening, is_named = false, clause_start = 0
   for at, word in sentence {
     if is_named and (word.text is "and" | "but" or not word.follows_space) { clause_start = at }
-    if subject_named_at(sentence, at, is_first) is some(named) {
+    if subject_named_at(sentence, at, itself, is_first) is some(named) {
       if follows_in(sentence, at) {
         for earlier in clause_start..at { subjects[earlier] = named }
       }
@@ -97,7 +99,7 @@ fn subjects_in(sentence: [Word], opening: About, is_first: Bool) -> List<About> 
   subjects
 }
 
-fn subject_named_at(sentence: [Word], at: Size, is_first: Bool) -> About? {
+fn subject_named_at(sentence: [Word], at: Size, itself: Subject, is_first: Bool) -> About? {
   next = word_after(sentence, at).trim_suffix("'s")
   (first, second): (Subject, Subject) = if is_first {
     (:paragraph, :neighbor)
@@ -106,8 +108,7 @@ fn subject_named_at(sentence: [Word], at: Size, is_first: Bool) -> About? {
   }
 
   :known(match (sentence[at].text[..], next) {
-    ("this", _) if leads_to_sentence(sentence, at) =>
-      :sentence(Span { start: sentence[0].span.start, end: sentence[sentence.size - 1].span.end })
+    ("this", _) if leads_to_sentence(sentence, at) => itself
     (word, "sentence") if other_sentences.any(name => name == word) => return :unknown
     ("paragraph", "a") | ("first", "paragraph") => first
     ("paragraph", "b") | ("second", "paragraph") => second

@@ -114,7 +114,7 @@ test "a claim is about the subject that was last named" {
     == [:neighbor]
   expect subjects_of("This note, like no other, has nine words") == [:paragraph]
   expect subjects_of("Hi. This sentence has five words. Bye.")
-    == [:sentence(Span { start: 4, end: 32 })]
+    == [:sentence(1, Span { start: 4, end: 32 })]
 }
 
 test "a subject can come after its claims" {
@@ -141,6 +141,6 @@ test "a paragraph can be named as the screen names it, or by where it is" {
 }
 
 test "a sentence is still itself with an adjective" {
-  expect subjects_of("This very short sentence has two words") is [:sentence(_)]
+  expect subjects_of("This very short sentence has two words") is [:sentence(..)]
   expect subjects_of("This paragraph, my sentence, has two words") == [:paragraph]
 }

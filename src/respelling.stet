@@ -1,16 +1,17 @@
 // Writes other numbers into claims.
-import ./counting { Measure, Span }
+import ./counting { Span }
 import ./numbers { Number }
 import ./paragraph { Change, Paragraph }
 import ./passage { Passage }
 import ./reading { Claim }
+import ./wording
 
 // Returns the passage with these numbers, one for each of its claims. Returns none if that would
 // change something that's locked, or the way that a claim reads.
 pub fn renumbered(before: Passage, values: [Number]) -> Passage? {
   require values.size == before.verdicts.size
   claim if result is some(after) {
-    after.has_locks_of(before) and wording(after) == wording(before)
+    after.has_locks_of(before) and wording.is_respelling(after, before)
   }
 
   var changes: [List<Change>; 2] = [[], []]
@@ -24,7 +25,7 @@ pub fn renumbered(before: Passage, values: [Number]) -> Passage? {
     try before.paragraphs[0].changed(changes[0]),
     try before.paragraphs[1].changed(changes[1]),
   ])
-  if wording(after) == wording(before) { after } else { none }
+  if wording.is_same(after, before) { after } else { none }
 }
 
 // Returns a claim's number and noun as they would be with this value, or none if a lock is in the
@@ -32,26 +33,6 @@ pub fn renumbered(before: Passage, values: [Number]) -> Passage? {
 pub fn phrase_for(source: Paragraph, said: Claim, value: Number) -> List<Char>? {
   if changes_for(source, said, value).any(change => source.has_lock(change.span)) { return none }
   number_for(source, said, value) + [' '] + noun_for(source, said, value)
-}
-
-// All of a passage but its numbers and their nouns' spelling: the text around the claims, and what
-// each of them counts.
-pub data Wording { around: List<List<Char>>, measures: List<Measure> }
-
-pub fn wording(source: Passage) -> Wording {
-  var around = List<List<Char>>()
-  for side, text in source.texts() {
-    var done = 0
-    for verdict in source.verdicts {
-      if verdict.side != side { continue }
-      around.push(copy text[done..verdict.said.number.start])
-      done = verdict.said.noun.end
-    }
-
-    around.push(copy text[done..])
-  }
-
-  Wording { around, measures: source.verdicts.map(verdict => verdict.said.measure) }
 }
 
 fn changes_for(source: Paragraph, said: Claim, value: Number) -> List<Change> {

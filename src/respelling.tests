@@ -28,3 +28,8 @@ test "a locked number or noun stays as it is" {
 test "a number that would unmake its claim isn't written" {
   expect with_numbers("two a's live here", [1]) is none
 }
+
+test "a number that would change what a claim is about isn't written" {
+  expect with_numbers("I keep the other two words", [1]) is none
+  expect with_numbers("I keep the other two words", [3]) == "I keep the other three words"
+}

@@ -16,7 +16,7 @@ pub fn side_name(side: Side) -> Str {
 pub fn claim_name(verdict: Verdict, has_neighbor: Bool) -> Text {
   what = measure_name(verdict.said.measure)
   match verdict.said.subject {
-    :sentence(_) => "{what} in sentence"
+    :sentence(..) => "{what} in sentence"
     :paragraph => if has_neighbor { "{what} in {side_name(verdict.side)}" } else { what }
     :neighbor => "{what} in {if has_neighbor { side_name(1 - verdict.side) } else { "neighbor" }}"
   }
@@ -43,7 +43,7 @@ pub fn draw_claims(
   has_neighbor: Bool,
 ) {
   is_one_sentence = verdicts.all(verdict => {
-    verdict.said.subject is :sentence(_)
+    verdict.said.subject is :sentence(..)
       and (verdict.side, verdict.said.subject) == (verdicts[0].side, verdicts[0].said.subject)
   })
 

@@ -5,9 +5,11 @@ import random { Rng }
 import ./counting { Measure, Span }
 import ./judging { Side, Verdict }
 import ./model
+import ./numbers { Number }
 import ./paragraph { Paragraph }
 import ./passage { Passage }
 import ./reading { Claim, Subject }
+import ./respelling
 
 // None of these says anything that can be counted, names a subject or ends a sentence.
 const asides: List<Text> = [
@@ -86,12 +88,12 @@ fn Writer.add_claim(edit self, subject: Subject) {
 
 // Adds a sentence without its stop. `last` is what the one before was about, and it returns what
 // this one is about.
-fn Writer.add_sentence(edit self, last: Subject) -> Subject {
+fn Writer.add_sentence(edit self, position: Size, last: Subject) -> Subject {
   (start, first_claim) = (@chars.size, @claims.size)
   (own, other) = if @side == 0 { ("A", "B") } else { ("B", "A") }
 
   // This stands for the sentence until its end is known.
-  unfinished = Subject.sentence(Span { start, end: start })
+  unfinished = Subject.sentence(position, Span { start, end: start })
   (name, subject): (Text, Subject) = match @rng.below(3) {
     0 => (@pick(["this note", "paragraph {own}", "my text"]), :paragraph)
     1 => (@pick(["my neighbor", "the other paragraph", "paragraph {other}"]), :neighbor)
@@ -117,7 +119,7 @@ fn Writer.add_sentence(edit self, last: Subject) -> Subject {
 
   // A sentence starts at its first word, and not at a quotation mark before that.
   skipped = model.words(model.sketch(@chars[start..]))[0].start
-  finished = Subject.sentence(Span { start: start + skipped, end: @chars.size })
+  finished = Subject.sentence(position, Span { start: start + skipped, end: @chars.size })
   for edit said in @claims[first_claim..] {
     if said.subject == unfinished { said.subject = finished }
   }
@@ -127,12 +129,12 @@ fn Writer.add_sentence(edit self, last: Subject) -> Subject {
 
 fn written(seed: Int, side: Side) -> Writer {
   var writer = Writer { rng: random.new(seed), side }, last = Subject.paragraph
-  for _ in 0..writer.rng.below(5) {
+  for position in 0..writer.rng.below(5) {
     if writer.rng.below(5) == 0 {
       _ = writer.add(writer.pick(asides))
       last = :paragraph
     } else {
-      last = writer.add_sentence(last)
+      last = writer.add_sentence(position, last)
     }
 
     _ = writer.add(writer.pick(stops))
@@ -149,7 +151,7 @@ fn expect_read_back(seeds: (Int, Int)) -> Int {
     for said in writer.claims {
       about: [Char] = match said.subject {
         :paragraph => writer.chars
-        :sentence(span) => writer.chars[span.start..span.end]
+        :sentence(_, span) => writer.chars[span.start..span.end]
         :neighbor => writers[1 - side].chars
       }
 
@@ -176,4 +178,27 @@ test "every claim that's written is read back and counted, and nothing else is" 
 
 test "so are thousands of claims" {
   expect List.filled_by(400, seed => expect_read_back((2 * seed, 2 * seed + 1))).sum() > 2000
+}
+
+// The claim on `renumbered` would still hold if it refused every change.
+test "any numbers can be written into those claims, and their nouns agree" (
+  seeds: (Int, Int),
+  seed: Int,
+) {
+  before = Passage([
+    Paragraph(Text.from_chars(written(seeds.0, 0).chars)),
+    Paragraph(Text.from_chars(written(seeds.1, 1).chars)),
+  ])
+  var rng = random.new(seed)
+  values = before.verdicts.map(verdict => {
+    value = rng.below([3, 3000][rng.below(2)])
+    Number(if value == 1 and verdict.said.measure is :letter('a' | 'i') { 2 } else { value })
+  })
+
+  after = respelling.renumbered(before, values) else panic("{values} don't fit {before.texts()}")
+  expect after.verdicts.map(verdict => verdict.said.stated) == values
+  for verdict in after.verdicts {
+    noun = model.sketch(after.texts()[verdict.side][verdict.said.noun.start..verdict.said.noun.end])
+    expect (noun.size > 1 and noun.ends_with("s")) == (verdict.said.stated != 1)
+  }
 }
