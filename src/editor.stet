@@ -25,6 +25,24 @@ pub type Editor {
   // A hint is on offer only for the text as it is now.
   claim if @hint is some(offered) { hints.is_hint_for(offered, @passage) }
 
+  // No command changes what's locked, apart from those whose job that is.
+  claim every pub method except [toggle_lock, undo, redo, start_over] {
+    @passage.has_locks_of(old @passage)
+  }
+
+  // Even those leave the level's locks on. A restart has a claim of its own.
+  claim every pub method except [start_over] {
+    if (old self).is_one_level() {
+      @is_one_level() and @passage.has_level_locks_of((old @passage).paragraphs)
+    }
+  }
+
+// All the versions that undo and redo can bring back have the level's locks as they are now.
+pub spec fn Editor.is_one_level(self) -> Bool {
+  (every version in @past { @passage.has_level_locks_of(version.paragraphs) })
+    and every version in @undone { @passage.has_level_locks_of(version.paragraphs) }
+}
+
 data Version { paragraphs: [Paragraph; 2], side: Side, cursor: Size }
 
 pub table Refusal   | message: Str {
@@ -44,6 +62,8 @@ pub table Refusal   | message: Str {
 pub type Motion = left | right | word_left | word_right | start | end
 
 pub fn Editor.new(take start: Passage) -> Editor {
+  claim result.is_one_level()
+
   cursor = first_free_position(start)
   Editor { passage: start, cursor, anchor: cursor }
 }
@@ -94,8 +114,6 @@ pub fn Editor.move(edit self, motion: Motion, is_selecting: Bool = false) {
 
 // Types or pastes over the selection. Next to a locked word, it adds a space to keep the two apart.
 pub fn Editor.insert(edit self, text: Str) {
-  claim @passage.has_locks_of(old @passage)
-
   typed = paragraph.visible(text)
   if typed.is_empty() { return }
   span = @selection()
@@ -118,8 +136,6 @@ pub fn Editor.insert(edit self, text: Str) {
 
 // Deletes the selection, or else as far as the motion would go.
 pub fn Editor.delete(edit self, motion: Motion) {
-  claim @passage.has_locks_of(old @passage)
-
   span = if @anchor != @cursor { @selection() } else { span_between(@cursor, @destination(motion)) }
   if span.is_empty() { return }
   @rewrite(@current().changed([Change { span, text: [] }]) else fail Refusal.locked, span.start)
@@ -127,8 +143,6 @@ pub fn Editor.delete(edit self, motion: Motion) {
 
 // Spells out what the text counts now in the claim at the cursor, which may well change that count.
 pub fn Editor.correct(edit self) {
-  claim @passage.has_locks_of(old @passage)
-
   at = @claim_at_cursor() else fail Refusal.no_claim
   if @passage.verdicts[at].is_true() { fail Refusal.already_true }
   @renumber(at, @passage.verdicts[at].actual)
@@ -136,8 +150,6 @@ pub fn Editor.correct(edit self) {
 
 // Adds `step` to the number of the claim at the cursor.
 pub fn Editor.nudge(edit self, step: Int) {
-  claim @passage.has_locks_of(old @passage)
-
   at = @claim_at_cursor() else fail Refusal.no_claim
   @renumber(at, @passage.verdicts[at].said.stated + step)
 }
@@ -152,6 +164,8 @@ fn Editor.renumber(edit self, at: Size, value: Int) {
 
 // Locks or unlocks the selection, or else the word at the cursor.
 pub fn Editor.toggle_lock(edit self) {
+  claim @passage.texts() == (old @passage).texts()
+
   span = if @anchor != @cursor {
     @selection()
   } else {
@@ -164,6 +178,8 @@ pub fn Editor.toggle_lock(edit self) {
 
 // Looks for a hint, and offers it without changing the passage.
 pub fn Editor.find_hint(edit self, max_steps: Int = hints.usual_steps) {
+  claim @passage == old @passage
+
   if @passage.verdicts.all(verdict => verdict.is_true()) { fail Refusal.nothing_to_settle }
   match hints.search(@passage, max_steps) {
     :found(settled) => @hint = settled
@@ -173,7 +189,7 @@ pub fn Editor.find_hint(edit self, max_steps: Int = hints.usual_steps) {
 }
 
 pub fn Editor.take_hint(edit self) {
-  claim @passage.has_locks_of(old @passage)
+  claim @passage == ((old @hint) else old @passage)
 
   settled = @hint.take() else return
   @commit(settled)
@@ -189,6 +205,12 @@ pub fn Editor.shown(self) -> read Passage {
 
 // Replaces the whole passage, in a step that can be undone.
 pub fn Editor.start_over(edit self, take start: Passage) {
+  claim if (old self).is_one_level() and start.has_level_locks_of((old @passage).paragraphs) {
+    @is_one_level()
+  }
+
+  claim @passage == start
+
   @commit(start)
   @earlier_verdicts.clear()
   @move_to(0, first_free_position(@passage))

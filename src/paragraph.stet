@@ -55,13 +55,16 @@ pub fn Paragraph.has_lock(self, span: Span) -> Bool {
 // something that's locked, split it, or join more letters to a locked word.
 pub fn Paragraph.changed(self, changes: [Change]) -> Paragraph? {
   claim if result is some(after) { after.locked_glyphs() == @locked_glyphs() }
+  claim if result is some(after) { after.level_glyphs() == @level_glyphs() }
   claim if result is some(after) { after.locked_parts() == @locked_parts() }
 
   var glyphs = List<Glyph>(), done = 0
   for change in changes {
     invariant done <= @glyphs.size
-    invariant glyphs.filter(glyph => glyph.is_locked())
-      == @glyphs[..done].filter(glyph => glyph.is_locked())
+    invariant glyphs.filter(glyph => glyph.lock is not :free)
+      == @glyphs[..done].filter(glyph => glyph.lock is not :free)
+    invariant glyphs.filter(glyph => glyph.lock is :by_level)
+      == @glyphs[..done].filter(glyph => glyph.lock is :by_level)
 
     if @has_lock(change.span) { return none }
     glyphs.extend(@glyphs[done..change.span.start])
@@ -74,7 +77,13 @@ pub fn Paragraph.changed(self, changes: [Change]) -> Paragraph? {
   if after.locked_parts() == @locked_parts() { after } else { none }
 }
 
-pub spec fn Paragraph.locked_glyphs(self) -> [Glyph] { @glyphs.filter(glyph => glyph.is_locked()) }
+pub spec fn Paragraph.locked_glyphs(self) -> [Glyph] {
+  @glyphs.filter(glyph => glyph.lock is not :free)
+}
+
+pub spec fn Paragraph.level_glyphs(self) -> [Glyph] {
+  @glyphs.filter(glyph => glyph.lock is :by_level)
+}
 
 // Returns each unbroken run of locked text, widened to whole words.
 pub fn Paragraph.locked_parts(self) -> List<List<Glyph>> {
@@ -97,6 +106,17 @@ pub fn Paragraph.locked_parts(self) -> List<List<Glyph>> {
 // Locks the words that the span touches and all that's between them, or unlocks them if they're
 // all locked already. Returns none if there's nothing there that the player can lock or unlock.
 pub fn Paragraph.with_lock_toggled(self, span: Span) -> Paragraph? {
+  claim if result is some(after) {
+    after.chars() == @chars() and after.level_glyphs() == @level_glyphs()
+  }
+
+  // No lock of the level's is taken off, put on or moved.
+  claim if result is some(after) {
+    after.glyphs.size == @glyphs.size and every at, glyph in @glyphs {
+      (after.glyphs[at].lock is :by_level) == (glyph.lock is :by_level)
+    }
+  }
+
   touched = counting.words(@chars()).filter(word => word.start < span.end and span.start < word.end)
   var start = min(span.start, (try touched.first()).start)
   var end = max(span.end, (try touched.last()).end)
@@ -112,6 +132,13 @@ pub fn Paragraph.with_lock_toggled(self, span: Span) -> Paragraph? {
 
   var glyphs = copy @glyphs
   for at in start..end {
+    invariant glyphs.size == @glyphs.size
+    invariant every i, glyph in @glyphs {
+      glyphs[i].char == glyph.char and (glyphs[i].lock is :by_level) == (glyph.lock is :by_level)
+    }
+
+    invariant glyphs.filter(glyph => glyph.lock is :by_level) == @level_glyphs()
+
     if glyphs[at].lock is not :by_level {
       glyphs[at].lock = if is_locking { :by_player } else { :free }
     }

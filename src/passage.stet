@@ -26,10 +26,16 @@ pub fn Passage.is_settled(self) -> Bool {
 }
 
 pub spec fn Passage.has_locks_of(self, other: Passage) -> Bool {
-  @paragraphs[0].locked_glyphs() == other.paragraphs[0].locked_glyphs()
+  @has_level_locks_of(other.paragraphs)
+    and @paragraphs[0].locked_glyphs() == other.paragraphs[0].locked_glyphs()
     and @paragraphs[1].locked_glyphs() == other.paragraphs[1].locked_glyphs()
     and @paragraphs[0].locked_parts() == other.paragraphs[0].locked_parts()
     and @paragraphs[1].locked_parts() == other.paragraphs[1].locked_parts()
+}
+
+pub spec fn Passage.has_level_locks_of(self, paragraphs: [Paragraph; 2]) -> Bool {
+  @paragraphs[0].level_glyphs() == paragraphs[0].level_glyphs()
+    and @paragraphs[1].level_glyphs() == paragraphs[1].level_glyphs()
 }
 
 fn texts_of(paragraphs: [Paragraph; 2]) -> Texts { [paragraphs[0].chars(), paragraphs[1].chars()] }
