@@ -1,6 +1,7 @@
 // The levels, and what it takes to solve one.
+import ./counting { Span }
 import ./judging { Side, Verdict }
-import ./paragraph { Paragraph }
+import ./paragraph { Glyph, Paragraph }
 import ./passage { Passage }
 
 pub type Level =
@@ -108,17 +109,10 @@ pub fn Level.start(self) -> Passage {
 pub fn Level.has_neighbor(self) -> Bool { @puzzle().second is not none }
 
 pub fn Level.is_solved_by(self, attempt: Passage) -> Bool {
-  claim if result {
-    every verdict in attempt.verdicts { verdict.said.stated == verdict.actual }
-  }
-
-  claim if result {
-    every wanted in @start().verdicts {
-      any made in attempt.verdicts {
-        made.side == wanted.side and made.said.measure == wanted.said.measure
-      }
-    }
-  }
+  claim result
+    == (attempt.verdicts.size > 0
+      and (every made in attempt.verdicts { judging.tells_truth(made, attempt.texts()) })
+      and every wanted in @start().verdicts { is_still_made(wanted, @start(), attempt) })
 
   attempt.is_settled() and @missing_claim(attempt) is none
 }
@@ -126,10 +120,37 @@ pub fn Level.is_solved_by(self, attempt: Passage) -> Bool {
 // Returns the first of the claims that the level began with that the attempt no longer makes.
 pub fn Level.missing_claim(self, attempt: Passage) -> Verdict? {
   start = @start()
-  start.verdicts.first_where(wanted => {
-    is_fixed = start.paragraphs[wanted.side].has_lock(wanted.said.number)
-    not attempt.verdicts.any(made => is_same_claim(made, wanted, is_fixed))
-  })
+  start.verdicts.first_where(wanted => not makes_claim(attempt, wanted, start))
+}
+
+fn makes_claim(attempt: Passage, wanted: Verdict, start: Passage) -> Bool {
+  claim result == is_still_made(wanted, start, attempt)
+
+  is_fixed = start.paragraphs[wanted.side].has_lock(wanted.said.number)
+
+  // Without this, a long sentence that's full of claims would be searched thousands of times.
+  var rejected: Span? = none
+  for at, made in attempt.verdicts {
+    invariant every earlier in 0..at {
+      not stands_for(attempt.verdicts[earlier], attempt, wanted, start)
+    }
+
+    invariant if rejected is some(span) {
+      wanted.said.subject is :sentence(_, given)
+        and span.end <= attempt.paragraphs[wanted.side].glyphs.size
+        and given.end <= start.paragraphs[wanted.side].glyphs.size
+        and level_text(attempt, wanted.side, span) != level_text(start, wanted.side, given)
+    }
+
+    if not is_same_claim(made, wanted, is_fixed) { continue }
+    :sentence(_, given) = wanted.said.subject else return true
+    :sentence(_, span) = made.said.subject else continue
+    if span == rejected or not span.start <= made.said.number.start < span.end { continue }
+    if level_text(attempt, made.side, span) == level_text(start, wanted.side, given) { return true }
+    rejected = span
+  }
+
+  false
 }
 
 // Words may have moved, and the number may differ unless it's fixed.
@@ -143,4 +164,36 @@ fn is_same_claim(made: Verdict, wanted: Verdict, is_fixed: Bool) -> Bool {
     and made.side == wanted.side
     and made.said.measure == wanted.said.measure
     and (not is_fixed or made.said.stated == wanted.said.stated)
+}
+
+// A sentence is known by the level's locked text in it, since its other words can all change. Its
+// period is left out, since that's inside it only if more is typed straight after.
+fn level_text(source: Passage, side: Side, sentence: Span) -> List<Glyph> {
+  source.paragraphs[side].glyphs[sentence.start..sentence.end].filter(
+    glyph => glyph.lock is :by_level and glyph.char != '.'
+  )
+}
+
+spec fn is_still_made(wanted: Verdict, start: Passage, attempt: Passage) -> Bool {
+  any made in attempt.verdicts { stands_for(made, attempt, wanted, start) }
+}
+
+// The same paragraph counts the same thing in the same text, and gives the same number if that was
+// locked. A sentence that spoke of itself still does, and has the same locked text.
+spec fn stands_for(made: Verdict, attempt: Passage, wanted: Verdict, start: Passage) -> Bool {
+  (new_text, old_text) =
+    (attempt.paragraphs[made.side].glyphs, start.paragraphs[wanted.side].glyphs)
+  old_number = old_text.slice(wanted.said.number.start, wanted.said.number.end) else return false
+  if made.side != wanted.side or made.said.measure != wanted.said.measure { return false }
+  if old_number.any(glyph => glyph.lock is not :free) and made.said.stated != wanted.said.stated {
+    return false
+  }
+
+  :sentence(_, was) = wanted.said.subject else return made.said.subject == wanted.said.subject
+  :sentence(_, now) = made.said.subject else return false
+  new_sentence = new_text.slice(now.start, now.end) else return false
+  old_sentence = old_text.slice(was.start, was.end) else return false
+  now.start <= made.said.number.start < now.end
+    and new_sentence.filter(glyph => glyph.lock is :by_level and glyph.char != '.')
+      == old_sentence.filter(glyph => glyph.lock is :by_level and glyph.char != '.')
 }

@@ -1,4 +1,5 @@
 import ./editor { Editor }
+import ./scoreboard
 
 // Changes to the wording that let each level be solved, as what to find and what to type over it.
 table rewording(level: Level) -> (Str, Str)? {
@@ -46,6 +47,43 @@ test "every level can be solved with the editor's own moves" {
   expect level.is_solved_by(editing.passage)
 }
 
+// Names the claims that a level starts with, and the number of each that's locked.
+fn demands(level: Level) -> Text {
+  start = level.start()
+  start.verdicts
+    .map(wanted => {
+      name = scoreboard.claim_name(wanted, level.has_neighbor())
+      if start.paragraphs[wanted.side].has_lock(wanted.said.number) {
+        "{wanted.said.stated} {name}"
+      } else {
+        name
+      }
+    })
+    .join(", ")
+}
+
+// A level asks only for the claims that are found in it, so one that was missed could be deleted.
+test demands {
+  :warm_up         => "words in sentence"
+  :moving_target   => "letters in sentence"
+  :circles         => "words, e's"
+  :made_to_measure => "12 words, 9 e's"
+  :vowels          => "vowels, consonants"
+  :longest         => "longest word, letters, e's"
+  :rationed        => "consonants, t's, 2 e's"
+  :two_sentences   => "vowels in sentence, letters in sentence, e's"
+  :neighbors       => "letters in B, e's in B, vowels in A, t's in A"
+  :gossip          => "words in A, vowels in B, n's in B, longest word in B, letters in B, consonants in A, o's in A"
+  :inventory       => "e's, h's, i's, n's, o's, r's, s's, t's"
+  :blank_page      => ""
+  :two_pages       => ""
+}
+
+test "the autogram asks for all of its letters" {
+  expect demands(:autogram).replace("'s in sentence", "")
+    == "a, c, d, e, f, g, h, i, l, m, n, o, p, r, s, t, v, w, x, y, 1 z"
+}
+
 test "each of a level's claims is a different one, so that none can stand in for another" {
   verdicts = each(Level.all).start().verdicts
   expect verdicts.all(wanted => verdicts.count(made => is_same_claim(made, wanted, false)) == 1)
@@ -54,10 +92,27 @@ test "each of a level's claims is a different one, so that none can stand in for
 test "dropping a claim, turning it on another text or changing a fixed number solves nothing" {
   for (level, text) in [
     (Level.circles, "This note has five words."),
-    (:warm_up, "This sentence has, I say, seven words."),
+    (:warm_up, "[This sentence has], I say, seven [words.]"),
     (:made_to_measure, "With seven words and five e's, yes."),
   ] {
     attempt = Passage([Paragraph(text), Paragraph()])
     expect attempt.is_settled() and not level.is_solved_by(attempt)
   }
+}
+
+test "a level's sentence can't leave its claim to another sentence" {
+  for text in [
+    "[This sentence has] many [words.] This sentence has five words.",
+    "[This sentence has] many [words.] It has five words.",
+    "[This sentence has] none. This sentence has five [words.]",
+  ] {
+    attempt = Passage([Paragraph(text), Paragraph()])
+    expect attempt.is_settled() and not Level.warm_up.is_solved_by(attempt)
+  }
+
+  reworded = each(
+    "Hello. Yes: [This sentence has] just seven [words.] Bye.",
+    "[This sentence has] six [words.]..really",
+  )
+  expect Level.warm_up.is_solved_by(Passage([Paragraph(reworded), Paragraph()]))
 }
