@@ -95,6 +95,22 @@ test "Ctrl-F shows a hint, which Esc leaves and Enter takes" {
   expect taken.contains("I have four words") and not taken.contains("with the hint")
 }
 
+test "a search that finds nothing says on the screen that there may still be an answer" {
+  (typed, message) = each(
+    (
+      "This note has nine words and four e's,",
+      "No nearby numbers fit. Other wording, or fewer locks, may do it.",
+    ),
+    (
+      "one word, ".repeat(600),
+      "The search reached its limit and stopped. There may still be an answer.",
+    ),
+  )
+  var state = blank_pages()
+  screen = play(edit state, "\x1b[200~{typed}\x1b[201~\x06").text()
+  expect screen.contains(message) and not screen.contains("with the hint")
+}
+
 test "the first level is solved with one key, and stays solved" {
   var state = App()
   expect not play(edit state, "").text().contains("Solved")
