@@ -236,6 +236,12 @@ pub fn Editor.drift(self, at: Size) -> Int {
 }
 
 fn Editor.rewrite(edit self, take changed: Paragraph, cursor: Size, joins_last_step: Bool = false) {
+  claim @passage.paragraphs[old @side] == old changed
+  claim @passage.paragraphs[1 - old @side] == (old @passage).paragraphs[1 - old @side]
+  claim if (old self).is_one_level() and @passage.has_level_locks_of((old @passage).paragraphs) {
+    @is_one_level()
+  }
+
   next = @passage.with_paragraph(@side, changed)
   if joins_last_step { @show(next) } else { @commit(next) }
   @move_to(@side, cursor)

@@ -132,13 +132,6 @@ pub fn Paragraph.with_lock_toggled(self, span: Span) -> Paragraph? {
 
   var glyphs = copy @glyphs
   for at in start..end {
-    invariant glyphs.size == @glyphs.size
-    invariant every i, glyph in @glyphs {
-      glyphs[i].char == glyph.char and (glyphs[i].lock is :by_level) == (glyph.lock is :by_level)
-    }
-
-    invariant glyphs.filter(glyph => glyph.lock is :by_level) == @level_glyphs()
-
     if glyphs[at].lock is not :by_level {
       glyphs[at].lock = if is_locking { :by_player } else { :free }
     }
