@@ -4,6 +4,7 @@
 - The spec doesn't say what a word is. Here "e's" and "twenty-one" are one word each, so both claims in its example are false: that note has eight words and three e's.
 - It doesn't say what "nearby" means. Here it's within 20 of what the text counts now, or the number as it's written. That number isn't the center, since it may be only a placeholder.
 - It doesn't say whether a lock stops only the search, or the player's own typing too. Here it stops both.
+- It doesn't say how far a level's claims may be rewritten. Here one may be retyped elsewhere in its paragraph, but a sentence that counts itself has to go on doing so, in one piece. Another sentence can't stand in for it.
 - It doesn't mention saving. Here no file is touched unless the player names one.
 
 ## Rules that must always hold
@@ -16,21 +17,21 @@
 
 ## Other rules
 Counting
-- A word is a run of letters and digits. A single hyphen or apostrophe inside it doesn't end it.
+- A word is a run of letters and digits. A single hyphen or apostrophe inside it doesn't end it. An accent that follows no letter or digit isn't a word.
 - Capitals and accents are ignored. The vowels are a, e, i, o and u, and the rest of a to z are consonants. Any other letter counts only as a letter.
 - A word's length is its number of letters.
 - A sentence ends at a `.`, `!` or `?` that has a space with it, so an abbreviation ends one too.
 - Pasted line breaks and tabs become spaces, and invisible characters are dropped.
 
 Reading
-- Numbers run from zero to 999,999,999, and have to be in words. "A hundred and five" and "twenty one" are understood.
+- Numbers run from zero to 999,999,999, and have to be in words. "A hundred and five" and "twenty one" are understood. One with any punctuation between its words but a comma stays unlit.
 - A count that's hedged ("more than", "about", "or"), denied ("not"), or about some other word or sentence isn't a claim, and stays unlit. Other English that changes a claim's meaning isn't noticed.
 - A singular noun needs "one", so "a nine word note" isn't a claim. "One words" is.
 - A claim is about the subject that its sentence last named, or one that follows with "in". A sentence that begins with "It" or "Its" carries on with the subject of the one before.
 - Where there's only one paragraph, its neighbor is empty.
 
 Editing
-- A new number keeps the old one's capitals, and its noun is made singular or plural to agree. It's refused if that would change a locked noun, or unmake the claim.
+- A new number keeps the old one's capitals, and its noun is made singular or plural to agree. It's refused if that would change a locked noun, unmake a claim, or turn one on another text, as "the other one word" would.
 - Typing against a locked word adds a space between. The last character between two locked parts can't be deleted.
 - A level's locks can't be taken off. Undo, redo and restart do restore the player's own locks along with the text.
 - A hint prefers numbers close to those written, but needn't be the closest. Any key but Enter withdraws it.
@@ -39,4 +40,5 @@ Editing
 Levels and saving
 - All levels are open from the start. One is solved only while its text is, and any claims that the player adds have to be true too. A blank page needs at least one.
 - The file is saved within a second of a change, and at the end. Undo history isn't saved.
+- The locks in the file are taken as they are, so editing it by hand can take off a level's. Restarting the level puts them back.
 - A file that can't be understood is left alone, and the program doesn't start. If another run has changed the file, this one doesn't overwrite it. Work that couldn't be saved is printed at the end, and the exit code is 1.

@@ -25,22 +25,29 @@ A claim is a number in words and what it counts: `nine words`, `forty letters`, 
 On a blank page, type `This note has nine words and four e's,`. Both claims are red, and Ctrl-F finds nothing nearby. Change `note` to `card`, and it does.
 
 ## What's proved
-- Every claim that was found in the text has a verdict, and its count is that of the current text, number words and all. No edit leaves an old verdict behind.
-- The count of words is the number of unbroken runs of characters that belong to a word.
-- Typing, deleting, correcting, nudging and taking a hint never remove, change or reorder a locked character.
-- A hint never stays on offer after the wording that it was found for has changed.
-- A level counts as solved only if all its claims are true, and each paragraph still has a claim about each thing that it counted at the start.
+The proofs start from the claims that were found in the text. Finding them is only tested.
+
+- Every claim that was found has a verdict, and no edit leaves an old verdict behind.
+- Its count is right for the current paragraph, sentence or neighbor, number words and all. That holds for words, letters, vowels, consonants, one letter and the longest word. Which characters are letters, digits or accents, and which letter an accented one is, come from Unicode's tables and are only tested.
+- In a paragraph, each claim is given green if it's true and red if it's false, and nothing else is given those colors. Putting them on the screen is only tested.
+- No editing command removes, changes or reorders a locked character, apart from Ctrl-K, undo, redo and restart.
+- Ctrl-K leaves the text and the level's locks as they were. Undo and redo keep the level's locks too, as long as every restart had the same ones. That it does is only tested.
+- Asking for a hint changes nothing, and taking it gives just the text that was offered. A hint never stays on offer after the wording that it was found for has changed.
+- A level counts as solved exactly when it has claims, all of them are true, and it still makes each one that it started with. That means that the same paragraph counts the same thing in the same text, and gives the same number if that was locked. A sentence that counted itself has to do so still, with the level's locked words in it.
 - A search always ends.
 
+These say nothing about a call that panics or runs out of memory.
+
 ## What's checked on every call
-- A hint is written out and judged like any other text before it's offered. Every claim in it has to be true, none may be lost, and the text around the claims has to be the same.
+- A hint is written out and judged like any other text before it's offered, and every claim in it has to be true.
+- A hint, a correction or a nudge has to leave the same claims, about the same texts. Nothing may differ but their numbers, and an `s` or `'s` at the end of their nouns.
 - An edit is refused if it would split a locked phrase, or join letters to a locked word.
 
-It's proved that neither check can be skipped.
+It's proved that none of these checks can be skipped, and that the first two test just what's said here. That the third finds the right phrases and words is only tested.
 
 ## What's only tested
-- Finding the claims in English, what each is about, and spelling and reading numbers.
-- Which characters are letters, vowels or part of a word, and the counts other than words. Random play compares them with a plain model, and a published autogram comes out true.
+- Finding the claims in English: their numbers, what they count, what they're about, and where a sentence starts and ends. Random prose is written from known claims and read back, with accents, other scripts and curly punctuation. Random play is compared with a separate reader after every key. That reader knows only plain sentences, so hedges and denials rest on chosen examples. A published autogram comes out true.
+- That fair changes go through: typing, locking, and writing any number into a claim.
 - That the search finds an answer when there's one nearby, and that its messages never call a puzzle impossible.
-- That every level can be solved, and that turning a claim on another text, or changing a fixed number, doesn't solve one.
+- Which claims each level starts with, and that every level can be solved.
 - The screen, the keys, undo and saving, including failing disks, two runs on one file and passages of 100,000 characters.
