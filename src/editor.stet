@@ -165,6 +165,7 @@ fn Editor.renumber(edit self, at: Size, value: Int) {
 // Locks or unlocks the selection, or else the word at the cursor.
 pub fn Editor.toggle_lock(edit self) {
   claim @passage.texts() == (old @passage).texts()
+  claim @passage.has_level_locks_of((old @passage).paragraphs)
 
   span = if @anchor != @cursor {
     @selection()

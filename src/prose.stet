@@ -35,6 +35,8 @@ pub fn draw(edit frame: Frame, shown: Passage, side: Side, wrapped: Layout, edit
 }
 
 fn styles_of(shown: Passage, side: Side, selection: Span?) -> List<Style> {
+  claim result.size == shown.paragraphs[side].glyphs.size
+
   // Every claim is lit from end to end.
   claim every verdict in shown.verdicts {
     every at, style in result {
