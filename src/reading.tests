@@ -37,6 +37,12 @@ test "a number has no punctuation in it but commas, so a hint can't remove any" 
   ) == ""
 }
 
+test "the end of a longer number, or of a range, isn't read as a number of its own" {
+  expect summary(
+    each("twenty–one words", "twenty - one words", "four and twenty letters", "five to six words")
+  ) == ""
+}
+
 test "the longest word can be named before its length or after it" {
   expect summary("Its longest word, alas, has nine letters and I have ten letters.")
     == "9 longest_word, 10 letters"
