@@ -4,7 +4,7 @@ import ./counting { Measure, Span }
 import ./reading { Claim, Subject }
 
 // Returns one ASCII byte for each character, so that positions stay the same. A letter outside a to
-// z becomes an underscore, and an accent becomes a caret.
+// z becomes an underscore, an accent becomes a caret, and a dash becomes a tilde.
 pub fn sketch(text: [Char]) -> Text {
   Text.from_chars(text.map(char => match char {
     'é' | 'É' => 'e'
@@ -13,7 +13,8 @@ pub fn sketch(text: [Char]) -> Text {
     '\u{301}' => '^'
     '’' => '\''
     '\u{2011}' => '-'
-    '—' | '“' | '”' | '🙂' => '*'
+    '—' | '–' | '\u{2012}' | '\u{2212}' => '~'
+    '“' | '”' | '·' | '🙂' => '*'
     else => if Int(char) < 128 { char.lower_ascii() } else { panic("the model has no {char}") }
   }))
 }
@@ -170,7 +171,10 @@ fn is_number_word(word: Str) -> Bool { word.split('-').all(part => spellings.has
 
 fn number_before(tokens: [Token], at: Size) -> (Span, Int)? {
   if at == 0 or not tokens[at].gap.is_blank() { return none }
-  if tokens[at - 1].text == "no" { return (tokens[at - 1].span, 0) }
+  if tokens[at - 1].text == "no" {
+    return if is_tail(tokens, at - 1) { none } else { (tokens[at - 1].span, 0) }
+  }
+
   var first = at
   while first > 0 and tokens[first].gap.is_blank() and is_number_word(tokens[first - 1].text) {
     first -= 1
@@ -178,5 +182,18 @@ fn number_before(tokens: [Token], at: Size) -> (Span, Int)? {
 
   phrase = tokens[first..at].map(token => token.text.replace("-", " ")).join(" ")
   value = try spellings.find(phrase)
+  if is_tail(tokens, first) { return none }
   (Span { start: tokens[first].span.start, end: tokens[at - 1].span.end }, value)
+}
+
+// Whether the number that starts here is the end of a longer one, or of a range.
+fn is_tail(tokens: [Token], at: Size) -> Bool {
+  match tokens[..=at] {
+    [.., number, link, last] if link.text is "and" | "to" =>
+      is_number_word(number.text) and link.gap.is_blank() and last.gap.is_blank()
+    [.., number, last] if is_number_word(number.text) and last.gap.trim() is not "" | "," =>
+      last.gap.find_in(ascii_set("-~/")) is not none
+        or spellings.has("{number.text} {last.text.replace("-", " ")}")
+    else => false
+  }
 }

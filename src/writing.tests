@@ -33,6 +33,8 @@ const asides: List<Text> = [
   "the one I like, says the cat",
 ]
 
+const plurals: List<Text> = ["words", "letters", "vowels", "consonants", "e's"]
+
 const stops: List<Text> = [". ", "! ", "?  ", "... ", ".” ", " . ", ". ("]
 
 // `chars` is the text so far, and `claims` is what it says.
@@ -54,6 +56,27 @@ fn Writer.add(edit self, text: Str) -> Span {
   start = @chars.size
   @chars.append(dressed.char_list())
   Span { start, end: @chars.size }
+}
+
+// Returns words that make no claim, name no subject and end no sentence.
+fn Writer.aside(edit self) -> Text {
+  match @rng.below(4) {
+    0 => "{@split_number()} {@pick(plurals)}"
+    else => @pick(asides)
+  }
+}
+
+// Returns a range, or a number whose parts are joined in a way that isn't understood.
+fn Writer.split_number(edit self) -> Text {
+  (tens, unit) = (model.spell(10 * (2 + @rng.below(8))), model.spell(1 + @rng.below(9)))
+  (one, other) = (model.spell(@rng.below(3000)), model.spell(@rng.below(3000)))
+  link = @pick(["–", "—", "\u{2012}", "\u{2212}", "--", " - ", "- ", " -", "/", " to "])
+  match @rng.below(4) {
+    0 => "{tens}{@pick([link, "; ", " (", "·"])}{unit}"
+    1 => "{unit} and {tens}"
+    2 => "between {tens} and {other}"
+    else => "{one}{link}{other}"
+  }
 }
 
 fn Writer.add_claim(edit self, subject: Subject) {
@@ -104,7 +127,7 @@ fn Writer.add_sentence(edit self, position: Size, last: Subject) -> Subject {
     0 => ("It has ", "", last)
     1 => (@pick(["I have ", "Behold: ", ""]), "", :paragraph)
     2 => ("There are ", ", all in {name}", subject)
-    3 => ("{@pick(asides)}, {name} has ", "", subject)
+    3 => ("{@aside()}, {name} has ", "", subject)
     else => ("{name} has ", "", subject)
   }
 
@@ -131,7 +154,7 @@ fn written(seed: Int, side: Side) -> Writer {
   var writer = Writer { rng: random.new(seed), side }, last = Subject.paragraph
   for position in 0..writer.rng.below(5) {
     if writer.rng.below(5) == 0 {
-      _ = writer.add(writer.pick(asides))
+      _ = writer.add(writer.aside())
       last = :paragraph
     } else {
       last = writer.add_sentence(position, last)
