@@ -24,7 +24,7 @@ Counting
 - Pasted line breaks and tabs become spaces, and invisible characters are dropped.
 
 Reading
-- Numbers run from zero to 999,999,999, and have to be in words. "A hundred and five" and "twenty one" are understood. One with any punctuation between its words but a comma stays unlit.
+- Numbers run from zero to 999,999,999, and have to be in words. "A hundred and five" and "twenty one" are understood. One with any punctuation between its words but a hyphen or a comma stays unlit, and so do "four and twenty" and a range such as "five to six".
 - A count that's hedged ("more than", "about", "or"), denied ("not"), or about some other word or sentence isn't a claim, and stays unlit. Other English that changes a claim's meaning isn't noticed.
 - A singular noun needs "one", so "a nine word note" isn't a claim. "One words" is.
 - A claim is about the subject that its sentence last named, or one that follows with "in". A sentence that begins with "It" or "Its" carries on with the subject of the one before.

@@ -17,9 +17,15 @@ pub data Claim {
   subject: Subject = :paragraph,
 }
 
-// `text` is in lower case, with no accents. `follows_space` is false if there's punctuation before
-// the word, and `follows_comma` is true if that's only a comma.
-data Word { span: Span, text: Text, follows_space: Bool, follows_comma: Bool }
+// `text` is in lower case, with no accents. `gap` is what's between it and the word before.
+data Word { span: Span, text: Text, gap: Text }
+
+fn Word.follows_space(self) -> Bool { @gap.is_blank() }
+fn Word.follows_comma(self) -> Bool { @gap.trim() == "," }
+
+fn Word.follows_dash(self) -> Bool {
+  @gap.char_list().any(char => char is '-' | '\u{2010}'..='\u{2015}' | '\u{2212}' | '/')
+}
 
 // What the words before a claim have been talking about.
 type Topic = whole_text | longest_word | another_word
@@ -66,8 +72,7 @@ fn sentences(text: [Char]) -> List<List<Word>> {
     sentence.push(Word {
       span,
       text: Text.from_chars(unmarked.map(counting.plain)),
-      follows_space: gap.all(char => char == ' '),
-      follows_comma: gap.count(char => char != ' ') == 1 and gap.has(','),
+      gap: Text.from_chars(gap),
     })
 
     previous_end = span.end
@@ -84,7 +89,7 @@ fn sentences(text: [Char]) -> List<List<Word>> {
 fn subjects_in(sentence: [Word], itself: Subject, opening: About, is_first: Bool) -> List<About> {
   var subjects = List<About>(), current = opening, is_named = false, clause_start = 0
   for at, word in sentence {
-    if is_named and (word.text is "and" | "but" or not word.follows_space) { clause_start = at }
+    if is_named and (word.text is "and" | "but" or not word.follows_space()) { clause_start = at }
     if subject_named_at(sentence, at, itself, is_first) is some(named) {
       if follows_in(sentence, at) {
         for earlier in clause_start..at { subjects[earlier] = named }
@@ -144,7 +149,7 @@ fn claims_in(sentence: [Word], subjects: [About]) -> List<Claim> {
   // The last word that an earlier claim has used, which can't also be a later one's topic.
   var used = -1
   for at, word in sentence {
-    if not word.follows_space or word.text == "but" {
+    if not word.follows_space() or word.text == "but" {
       is_denied = false
       if topic is :another_word { topic = :whole_text }
     }
@@ -186,10 +191,10 @@ fn read_count(sentence: [Word], at: Size) -> Claim? {
   if noun.text is "a" | "i" and next is not "" | "and" | "in" { return none }
 
   first = number_start(sentence, at)
-  if first == at or not noun.follows_space { return none }
+  if first == at or not noun.follows_space() or continues_number(sentence, first) { return none }
 
   // This leaves out "a hundred (five words)", but not "one thousand, two hundred words".
-  if not sentence[first + 1..at].all(word => word.follows_space or word.follows_comma) {
+  if not sentence[first + 1..at].all(word => word.follows_space() or word.follows_comma()) {
     return none
   }
 
@@ -230,9 +235,11 @@ fn number_start(sentence: [Word], end: Size) -> Size {
     is_inside = first < end
     belongs = match word {
       "and" => is_inside and first > 1 and numbers.is_scale(sentence[first - 2].text)
-      "a" => is_inside and sentence[first].follows_space and numbers.is_scale(sentence[first].text)
+      "a" => is_inside
+        and sentence[first].follows_space()
+        and numbers.is_scale(sentence[first].text)
       else =>
-        numbers.is_scale(word) or (numbers.is_number_word(word) and sentence[first].follows_space)
+        numbers.is_scale(word) or (numbers.is_number_word(word) and sentence[first].follows_space())
     }
 
     if not belongs { break }
@@ -242,16 +249,33 @@ fn number_start(sentence: [Word], end: Size) -> Size {
   first
 }
 
+// Whether the number that starts here is only the end of a longer one or of a range, as in
+// "twenty–one", "four and twenty" and "five to six".
+fn continues_number(sentence: [Word], first: Size) -> Bool {
+  if first == 0 { return false }
+  (before, word) = (sentence[first - 1], sentence[first])
+  if before.text is "and" | "to" {
+    return first > 1
+      and numbers.is_number_word(sentence[first - 2].text)
+      and before.follows_space()
+      and word.follows_space()
+  }
+
+  numbers.is_number_word(before.text)
+    and not word.follows_comma()
+    and (word.follows_dash() or numbers.parse("{before.text} {word.text}") is not none)
+}
+
 // Returns the next word, or "" if punctuation or the sentence's end comes first.
 fn word_after(sentence: [Word], at: Size) -> Str {
-  if sentence.get(at + 1) is some(next) and next.follows_space { next.text } else { "" }
+  if sentence.get(at + 1) is some(next) and next.follows_space() { next.text } else { "" }
 }
 
 // Finds the last word of "nine letters in its longest word", given the position of "letters".
 fn word_that_holds(sentence: [Word], at: Size) -> Size? {
   if word_after(sentence, at) != "in" { return none }
   for later in at + 2..min(at + 2 + max_phrase_words, sentence.size) {
-    if not sentence[later].follows_space or sentence[later].text == "and" { break }
+    if not sentence[later].follows_space() or sentence[later].text == "and" { break }
     if sentence[later].text == "word" { return later }
   }
 
