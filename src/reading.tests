@@ -123,6 +123,17 @@ test "a claim is about the subject that was last named" {
     == [:sentence(1, Span { start: 4, end: 32 })]
 }
 
+test "the letter i isn't taken for the word I" {
+  expect subjects_of("My neighbor has one i but ten words") == [:neighbor, :neighbor]
+  expect summary("I have one a but ten words") == "1 a, 10 words"
+  expect subjects_of(each("My neighbor has no i, and ten words", `My neighbor: one "i", ten words`))
+    == [:neighbor]
+
+  // This could be either, so what follows is unlit.
+  expect subjects_of("My neighbor has one i somewhere, and ten words").is_empty()
+  expect subjects_of("This is the one I like, with ten words") == [:paragraph]
+}
+
 test "a subject can come after its claims" {
   expect subjects_of("There are six words and two e's in the other paragraph.")
     == [:neighbor, :neighbor]
