@@ -35,6 +35,11 @@ const asides: List<Text> = [
 
 const plurals: List<Text> = ["words", "letters", "vowels", "consonants", "e's"]
 
+// What can come between two claims about the same text.
+const links: List<Text> = [
+  ", ", " and ", "; ", ", and then ", "—", " but ", " plus ", " with ", " too, ", " as well as ",
+]
+
 const stops: List<Text> = [". ", "! ", "?  ", "... ", ".” ", " . ", ". ("]
 
 // `chars` is the text so far, and `claims` is what it says.
@@ -79,6 +84,20 @@ fn Writer.split_number(edit self) -> Text {
   }
 }
 
+// Speaks of a letter that's also a word, but not in a claim.
+fn Writer.mention_of_letter(edit self) -> Text {
+  letter = @pick(["a", "i"])
+  @pick([
+    "no {letter}",
+    "an {letter}",
+    "the letter {letter}",
+    "more than one {letter}",
+    "one \"{letter}\"",
+    "two “{letter}”s",
+    "an '{letter}'",
+  ])
+}
+
 fn Writer.add_claim(edit self, subject: Subject) {
   stated = @rng.below([3, 30, 130, 3000][@rng.below(4)])
   spelled = model.spell(stated)
@@ -91,9 +110,7 @@ fn Writer.add_claim(edit self, subject: Subject) {
   })
 
   _ = @add(@pick([" ", " ", "  "]))
-
-  // "One a" and "one i" are claims only in some places, which reading.tests covers.
-  letters = if stated == 1 { "bensyz" } else { "abeinsyz" }
+  letters = "abeinsyz"
   letter = Char(letters.bytes[@rng.below(letters.size)])
   (measure, singular, ending): (Measure, Text, Str) = match @rng.below(7) {
     0 => (:words, "word", "s")
@@ -134,7 +151,8 @@ fn Writer.add_sentence(edit self, position: Size, last: Subject) -> Subject {
   _ = @add(opening)
   @add_claim(about)
   for _ in 0..@rng.below(4) {
-    _ = @add(@pick([", ", " and ", "; ", ", and then ", "—"]))
+    _ = @add(@pick(links))
+    if @rng.below(6) == 0 { _ = @add("{@mention_of_letter()}{@pick(links)}") }
     @add_claim(about)
   }
 
@@ -213,10 +231,7 @@ test "any numbers can be written into those claims, and their nouns agree" (
     Paragraph(Text.from_chars(written(seeds.1, 1).chars)),
   ])
   var rng = random.new(seed)
-  values = before.verdicts.map(verdict => {
-    value = rng.below([3, 3000][rng.below(2)])
-    Number(if value == 1 and verdict.said.measure is :letter('a' | 'i') { 2 } else { value })
-  })
+  values = before.verdicts.map(_ => Number(rng.below([3, 3000][rng.below(2)])))
 
   after = respelling.renumbered(before, values) else panic("{values} don't fit {before.texts()}")
   expect after.verdicts.map(verdict => verdict.said.stated) == values
