@@ -117,7 +117,9 @@ fn is_beyond_model(tokens: [Token], at: Size) -> Bool {
     "about" | "almost" | "approximately" | "around" | "least" | "minus" | "most" | "nearly" => true
     "or" | "over" | "point" | "roughly" | "than" | "under" | "not" | "never" | "without" => true
     "hundred" | "thousand" | "score" | "dozen" | "in" | "other" | "paragraph" => true
-    "a" | "i" => is_number_word(before)
+    "a" | "i" => at > 0
+      and tokens[at].gap.trim_start() is "" | "'" | "*"
+      and (tokens[at - 1].text is "no" | "an" | "letter" or is_number_word(tokens[at - 1].text))
     "word" => before != "longest"
     "sentence" | "sentence's" => before != "this"
     else => tokens[at].text.ends_with("n't")

@@ -90,7 +90,7 @@ fn subjects_in(sentence: [Word], itself: Subject, opening: About, is_first: Bool
   var subjects = List<About>(), current = opening, is_named = false, clause_start = 0
   for at, word in sentence {
     if is_named and (word.text is "and" | "but" or not word.follows_space()) { clause_start = at }
-    if subject_named_at(sentence, at, itself, is_first) is some(named) {
+    if subject_named_at(sentence, at, itself, current, is_first) is some(named) {
       if follows_in(sentence, at) {
         for earlier in clause_start..at { subjects[earlier] = named }
       }
@@ -104,7 +104,13 @@ fn subjects_in(sentence: [Word], itself: Subject, opening: About, is_first: Bool
   subjects
 }
 
-fn subject_named_at(sentence: [Word], at: Size, itself: Subject, is_first: Bool) -> About? {
+fn subject_named_at(
+  sentence: [Word],
+  at: Size,
+  itself: Subject,
+  current: About,
+  is_first: Bool,
+) -> About? {
   next = word_after(sentence, at).trim_suffix("'s")
   (first, second): (Subject, Subject) = if is_first {
     (:paragraph, :neighbor)
@@ -120,11 +126,33 @@ fn subject_named_at(sentence: [Word], at: Size, itself: Subject, is_first: Bool)
     ("paragraph", "above" | "below") | ("next" | "previous" | "that", "paragraph") => :neighbor
     ("other", "paragraph" | "note" | "passage" | "one") => :neighbor
     ("my" | "this", _) if next.starts_with("neighbo") => return none
-    ("i", _) if read_count(sentence, at) is not none => return none
+    ("i", _) if may_be_letter(sentence, at) => {
+      if ends_phrase(sentence, at) { return none }
+
+      // It could be either, as in "the one I like" and "one i somewhere".
+      if current is not :known(:paragraph) { return :unknown }
+      :paragraph
+    }
     ("this" | "i" | "i've" | "me" | "my" | "mine", _) => :paragraph
     (word, _) if word.starts_with("neighbo") => :neighbor
     else => return none
   })
+}
+
+// Whether what comes before "i" could introduce a letter, which may be in quotation marks.
+fn may_be_letter(sentence: [Word], at: Size) -> Bool {
+  if at == 0 or sentence[at].gap.trim_start() is not "" | "\"" | "'" | "“" | "‘" | "’" {
+    return false
+  }
+
+  before = sentence[at - 1].text
+  before is "no" | "an" | "letter" or numbers.is_number_word(before)
+}
+
+// Whether what follows this word could follow a letter, but not the words "a" and "I".
+fn ends_phrase(sentence: [Word], at: Size) -> Bool {
+  word_after(sentence, at) is "" | "and" | "as" | "but" | "here" | "in" | "or" | "plus" | "too"
+    | "with" | "yet"
 }
 
 // Whether "sentence" is one of the next three words, as in "this very short sentence".
@@ -187,8 +215,7 @@ fn read_count(sentence: [Word], at: Size) -> Claim? {
   (measure, is_plural) = try read_noun(noun.text)
 
   // This leaves out "the one I like".
-  next = word_after(sentence, at)
-  if noun.text is "a" | "i" and next is not "" | "and" | "in" { return none }
+  if noun.text is "a" | "i" and not ends_phrase(sentence, at) { return none }
 
   first = number_start(sentence, at)
   if first == at or not noun.follows_space() or continues_number(sentence, first) { return none }
@@ -202,7 +229,9 @@ fn read_count(sentence: [Word], at: Size) -> Claim? {
 
   // This leaves out "a nine word note".
   if not is_plural and stated != 1 { return none }
-  if next == "or" or (first > 0 and hedges.has(sentence[first - 1].text)) { return none }
+  if word_after(sentence, at) == "or" or (first > 0 and hedges.has(sentence[first - 1].text)) {
+    return none
+  }
 
   number = Span { start: sentence[first].span.start, end: sentence[at - 1].span.end }
   Claim { number, noun: noun.span, stated, measure }
