@@ -134,6 +134,12 @@ test "the letter i isn't taken for the word I" {
   expect subjects_of("This is the one I like, with ten words") == [:paragraph]
 }
 
+test "words that only look like a subject or a count aren't one" {
+  expect subjects_of("This neighborly note has no words") == [:paragraph]
+  expect subjects_of("I give the other paragraph a total of nine words") == [:neighbor]
+  expect summary("I wrote this at one p.m. today") == ""
+}
+
 test "a subject can come after its claims" {
   expect subjects_of("There are six words and two e's in the other paragraph.")
     == [:neighbor, :neighbor]
