@@ -134,8 +134,12 @@ fn claims_in(tokens: [Token], itself: Subject, edit subject: Subject) -> List<Cl
       "this" | "i" | "i've" | "me" | "my" | "mine" => subject = :paragraph
       "sentence" | "sentence's" => subject = itself
       "word" => is_about_longest = true
-      else => if token.text.starts_with("neighbo") { subject = :neighbor }
+      "neighbor" | "neighbor's" | "neighbors" => subject = :neighbor
+      else => {}
     }
+
+    is_initial = tokens.get(at + 1)?.gap == "." and token.text.size == 1
+    if is_initial and tokens[at + 1].text.size == 1 { continue }
 
     (measure, is_plural) = noun(token.text) else continue
     (number, stated) = number_before(tokens, at) else continue

@@ -30,7 +30,6 @@ const asides: List<Text> = [
   "a nine word note",
   "five or six letters",
   "(not two e's) ah",
-  "the one I like, says the cat",
 ]
 
 const plurals: List<Text> = ["words", "letters", "vowels", "consonants", "e's"]
@@ -65,8 +64,10 @@ fn Writer.add(edit self, text: Str) -> Span {
 
 // Returns words that make no claim, name no subject and end no sentence.
 fn Writer.aside(edit self) -> Text {
-  match @rng.below(4) {
+  match @rng.below(6) {
     0 => "{@split_number()} {@pick(plurals)}"
+    1 => "{@pick(["neighbor", "neighbour"])}{@pick(["ly", "hood", "hood's", "liness", "less"])}"
+    2 => "one {@pick(["a.m", "p.m", "U.S", "e.g"])}"
     else => @pick(asides)
   }
 }
@@ -135,16 +136,27 @@ fn Writer.add_sentence(edit self, position: Size, last: Subject) -> Subject {
   // This stands for the sentence until its end is known.
   unfinished = Subject.sentence(position, Span { start, end: start })
   (name, subject): (Text, Subject) = match @rng.below(3) {
-    0 => (@pick(["this note", "paragraph {own}", "my text"]), :paragraph)
-    1 => (@pick(["my neighbor", "the other paragraph", "paragraph {other}"]), :neighbor)
+    0 => (@pick(["this note", "this paragraph", "paragraph {own}", "my text"]), :paragraph)
+    1 => (
+      @pick([
+        "my neighbor",
+        "my neighbour",
+        "the neighboring text",
+        "the other paragraph",
+        "paragraph {other}",
+      ]),
+      :neighbor,
+    )
     else => (@pick(["this sentence", "this short sentence"]), unfinished)
   }
 
-  (opening, closing, about): (Text, Text, Subject) = match @rng.below(6) {
+  (opening, closing, about): (Text, Text, Subject) = match @rng.below(8) {
     0 => ("It has ", "", last)
     1 => (@pick(["I have ", "Behold: ", ""]), "", :paragraph)
     2 => ("There are ", ", all in {name}", subject)
-    3 => ("{@aside()}, {name} has ", "", subject)
+    3 => ("{@pick([@aside(), "the one I like, says the cat"])}, {name} has ", "", subject)
+    4 => ("{name} has, for all that's {@aside()}, ", "", subject)
+    5 => ("Give {name} a total of ", "", subject)
     else => ("{name} has ", "", subject)
   }
 
