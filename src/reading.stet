@@ -121,11 +121,14 @@ fn subject_named_at(
   :known(match (sentence[at].text[..], next) {
     ("this", _) if leads_to_sentence(sentence, at) => itself
     (word, "sentence") if other_sentences.any(name => name == word) => return :unknown
+    ("paragraph", "a")
+      if word_before(sentence, at) is "this" | "my" | "other" | "neighboring" | "neighbouring" =>
+        return none
     ("paragraph", "a") | ("first", "paragraph") => first
     ("paragraph", "b") | ("second", "paragraph") => second
     ("paragraph", "above" | "below") | ("next" | "previous" | "that", "paragraph") => :neighbor
     ("other", "paragraph" | "note" | "passage" | "one") => :neighbor
-    ("my" | "this", _) if next.starts_with("neighbo") => return none
+    ("my" | "this", _) if is_neighbor(next) => return none
     ("i", _) if may_be_letter(sentence, at) => {
       if ends_phrase(sentence, at) { return none }
 
@@ -134,9 +137,14 @@ fn subject_named_at(
       :paragraph
     }
     ("this" | "i" | "i've" | "me" | "my" | "mine", _) => :paragraph
-    (word, _) if word.starts_with("neighbo") => :neighbor
+    (word, _) if is_neighbor(word) => :neighbor
     else => return none
   })
+}
+
+fn is_neighbor(word: Str) -> Bool {
+  (word.strip_prefix("neighbor") else word.strip_prefix("neighbour"))
+    is some("" | "'s" | "s" | "ing")
 }
 
 // Whether what comes before "i" could introduce a letter, which may be in quotation marks.
@@ -216,6 +224,14 @@ fn read_count(sentence: [Word], at: Size) -> Claim? {
 
   // This leaves out "the one I like".
   if noun.text is "a" | "i" and not ends_phrase(sentence, at) { return none }
+
+  // This leaves out "one p.m."
+  if noun.text.size == 1
+      and sentence.get(at + 1) is some(next)
+      and next.gap == "."
+      and next.text.size == 1 {
+    return none
+  }
 
   first = number_start(sentence, at)
   if first == at or not noun.follows_space() or continues_number(sentence, first) { return none }
@@ -298,6 +314,11 @@ fn continues_number(sentence: [Word], first: Size) -> Bool {
 // Returns the next word, or "" if punctuation or the sentence's end comes first.
 fn word_after(sentence: [Word], at: Size) -> Str {
   if sentence.get(at + 1) is some(next) and next.follows_space() { next.text } else { "" }
+}
+
+// Returns the word before, or "" if punctuation or the sentence's start comes first.
+fn word_before(sentence: [Word], at: Size) -> Str {
+  if at > 0 and sentence[at].follows_space() { sentence[at - 1].text } else { "" }
 }
 
 // Finds the last word of "nine letters in its longest word", given the position of "letters".
