@@ -140,6 +140,14 @@ test "words that only look like a subject or a count aren't one" {
   expect summary("I wrote this at one p.m. today") == ""
 }
 
+test "a count of some other sentence or paragraph isn't checked against this one" {
+  other = each("The third sentence", "The sentence below", "The last paragraph")
+  expect subjects_of("{other} has six words").is_empty()
+  expect subjects_of("The following paragraph has six words") == [:neighbor]
+  expect subjects_of("My neighbor's neighbor has six words") == [:paragraph]
+  expect subjects_of("This second sentence has six words") is [:sentence(..)]
+}
+
 test "a subject can come after its claims" {
   expect subjects_of("There are six words and two e's in the other paragraph.")
     == [:neighbor, :neighbor]
