@@ -39,6 +39,12 @@ const links: List<Text> = [
   ", ", " and ", "; ", ", and then ", "—", " but ", " plus ", " with ", " too, ", " as well as ",
 ]
 
+// Each of these picks out a sentence or a word from the others.
+const places: List<Text> = [
+  "first", "second", "third", "fourth", "twelfth", "twenty-first", "last", "final", "opening",
+  "closing", "middle", "shortest",
+]
+
 const stops: List<Text> = [". ", "! ", "?  ", "... ", ".” ", " . ", ". ("]
 
 // `chars` is the text so far, and `claims` is what it says.
@@ -85,6 +91,18 @@ fn Writer.split_number(edit self) -> Text {
   }
 }
 
+// Names a text that no claim can be about.
+fn Writer.unknown_text(edit self) -> Text {
+  @pick([
+    "the {@pick(places)} sentence",
+    "the {@pick(["next", "following", "preceding", "neighboring", "longest"])} sentence",
+    "the sentence {@pick(["above", "below", "before", "after"])}",
+    "{@pick(["each", "every", "another"])} {@pick(["sentence", "paragraph"])}",
+    "the {@pick(["third", "last", "final", "longest"])} paragraph",
+    "both {@pick(["sentences", "paragraphs"])}",
+  ])
+}
+
 // Speaks of a letter that's also a word, but not in a claim.
 fn Writer.mention_of_letter(edit self) -> Text {
   letter = @pick(["a", "i"])
@@ -99,7 +117,8 @@ fn Writer.mention_of_letter(edit self) -> Text {
   ])
 }
 
-fn Writer.add_claim(edit self, subject: Subject) {
+// A count with no subject is about a text that it can't be checked against, so it isn't a claim.
+fn Writer.add_claim(edit self, subject: Subject?) {
   stated = @rng.below([3, 30, 130, 3000][@rng.below(4)])
   spelled = model.spell(stated)
   number = @add(match @rng.below(6) {
@@ -124,18 +143,18 @@ fn Writer.add_claim(edit self, subject: Subject) {
 
   noun = @add(if stated == 1 { singular } else { "{singular}{ending}" })
   if measure is :longest_word { _ = @add(" in the longest word") }
-  @claims.push(Claim { number, noun, stated, measure, subject })
+  @claims.push(Claim { number, noun, stated, measure, subject: subject else return })
 }
 
 // Adds a sentence without its stop. `last` is what the one before was about, and it returns what
 // this one is about.
-fn Writer.add_sentence(edit self, position: Size, last: Subject) -> Subject {
+fn Writer.add_sentence(edit self, position: Size, last: Subject?) -> Subject? {
   (start, first_claim) = (@chars.size, @claims.size)
   (own, other) = if @side == 0 { ("A", "B") } else { ("B", "A") }
 
   // This stands for the sentence until its end is known.
   unfinished = Subject.sentence(position, Span { start, end: start })
-  (name, subject): (Text, Subject) = match @rng.below(3) {
+  (name, subject): (Text, Subject?) = match @rng.below(4) {
     0 => (@pick(["this note", "this paragraph", "paragraph {own}", "my text"]), :paragraph)
     1 => (
       @pick([
@@ -143,14 +162,19 @@ fn Writer.add_sentence(edit self, position: Size, last: Subject) -> Subject {
         "my neighbour",
         "the neighboring text",
         "the other paragraph",
+        "the {@pick(["following", "preceding", "next", "previous", "above"])} paragraph",
         "paragraph {other}",
       ]),
       :neighbor,
     )
-    else => (@pick(["this sentence", "this short sentence"]), unfinished)
+    2 => (
+      @pick(["this sentence", "this short sentence", "this {@pick(places)} sentence"]),
+      unfinished,
+    )
+    else => (@unknown_text(), none)
   }
 
-  (opening, closing, about): (Text, Text, Subject) = match @rng.below(8) {
+  (opening, closing, about): (Text, Text, Subject?) = match @rng.below(8) {
     0 => ("It has ", "", last)
     1 => (@pick(["I have ", "Behold: ", ""]), "", :paragraph)
     2 => ("There are ", ", all in {name}", subject)
@@ -181,7 +205,7 @@ fn Writer.add_sentence(edit self, position: Size, last: Subject) -> Subject {
 }
 
 fn written(seed: Int, side: Side) -> Writer {
-  var writer = Writer { rng: random.new(seed), side }, last = Subject.paragraph
+  var writer = Writer { rng: random.new(seed), side }, last: Subject? = :paragraph
   for position in 0..writer.rng.below(5) {
     if writer.rng.below(5) == 0 {
       _ = writer.add(writer.aside())
