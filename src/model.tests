@@ -120,7 +120,9 @@ fn is_beyond_model(tokens: [Token], at: Size) -> Bool {
     "a" | "i" => at > 0
       and tokens[at].gap.trim_start() is "" | "'" | "*"
       and (tokens[at - 1].text is "no" | "an" | "letter" or is_number_word(tokens[at - 1].text))
+    "neighbor" => before == "neighbor's"
     "word" => before != "longest"
+    "sentences" => true
     "sentence" | "sentence's" => before != "this"
     else => tokens[at].text.ends_with("n't")
   }

@@ -33,8 +33,16 @@ type Topic = whole_text | longest_word | another_word
 // `unknown` is a text that a claim can't be checked against, such as "the next sentence".
 type About = known(Subject) | unknown
 
-const other_sentences: List<Text> = [
-  "each", "every", "first", "last", "next", "other", "previous", "second", "that",
+// These point away from the sentence or the paragraph that they're in.
+const pointers: List<Text> = [
+  "above", "another", "both", "each", "earlier", "every", "following", "later", "neighboring",
+  "neighbouring", "next", "other", "preceding", "previous", "prior", "that",
+]
+
+// These pick out one of several. So does any regular ordinal, such as "fourth".
+const places: List<Text> = [
+  "closing", "eighth", "fifth", "final", "first", "last", "longest", "middle", "ninth", "opening",
+  "second", "shortest", "third", "twelfth",
 ]
 
 // As many as in "the other paragraph's longest word".
@@ -120,14 +128,19 @@ fn subject_named_at(
 
   :known(match (sentence[at].text[..], next) {
     ("this", _) if leads_to_sentence(sentence, at) => itself
-    (word, "sentence") if other_sentences.any(name => name == word) => return :unknown
-    ("paragraph", "a")
-      if word_before(sentence, at) is "this" | "my" | "other" | "neighboring" | "neighbouring" =>
-        return none
+    (_, "sentence" | "sentences") if picks_another(sentence, at) => return :unknown
+    ("sentence", "above" | "below" | "before" | "after") if word_before(sentence, at) != "this" =>
+      return :unknown
+    ("paragraph", "a") if is_named_already(sentence, at) => return none
     ("paragraph", "a") | ("first", "paragraph") => first
     ("paragraph", "b") | ("second", "paragraph") => second
-    ("paragraph", "above" | "below") | ("next" | "previous" | "that", "paragraph") => :neighbor
+    ("paragraph", "above" | "below") => :neighbor
+    ("above" | "following" | "next" | "preceding" | "previous" | "that", "paragraph") => :neighbor
     ("other", "paragraph" | "note" | "passage" | "one") => :neighbor
+    ("neighbor" | "neighbour", _) if word_before(sentence, at) is "neighbor's" | "neighbour's" =>
+      :paragraph
+    (word, _) if is_neighbor(word) => :neighbor
+    (_, "paragraph" | "paragraphs") if picks_another(sentence, at) => return :unknown
     ("my" | "this", _) if is_neighbor(next) => return none
     ("i", _) if may_be_letter(sentence, at) => {
       if ends_phrase(sentence, at) { return none }
@@ -137,9 +150,30 @@ fn subject_named_at(
       :paragraph
     }
     ("this" | "i" | "i've" | "me" | "my" | "mine", _) => :paragraph
-    (word, _) if is_neighbor(word) => :neighbor
     else => return none
   })
+}
+
+// Whether this word picks out some other text, as in "the third sentence" but not "this third
+// sentence".
+fn picks_another(sentence: [Word], at: Size) -> Bool {
+  word = sentence[at].text
+  pointers.has(word) or (is_place(word) and word_before(sentence, at) != "this")
+}
+
+fn is_place(word: Str) -> Bool {
+  (whole, ending) = word.cut_last('-')
+  last = ending else whole
+  places.has(last)
+    or last.ends_with("tieth")
+    or (last.strip_suffix("th") is some(number) and numbers.is_number_word(number))
+}
+
+// Whether the word before "paragraph" says which one, as in "give this paragraph a name". "That"
+// may not, as in "I know that paragraph A is short".
+fn is_named_already(sentence: [Word], at: Size) -> Bool {
+  before = word_before(sentence, at)
+  before is "this" | "my" or is_place(before) or (pointers.has(before) and before != "that")
 }
 
 fn is_neighbor(word: Str) -> Bool {
