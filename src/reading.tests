@@ -156,6 +156,15 @@ test "a subject can come after its claims" {
     == [:paragraph, :neighbor]
 }
 
+test "a subject that comes after is read whole, and takes only the claims that lead up to it" {
+  expect subjects_of("There are ten words in my shy neighbor") == [:neighbor]
+  expect subjects_of("There are ten words in my first sentence").is_empty()
+  expect subjects_of("I think there are ten words and two e's in my neighbor")
+    == [:neighbor, :neighbor]
+  expect subjects_of("Meet my neighbor. It has two words, but there are twelve words in me.")
+    == [:neighbor, :paragraph]
+}
+
 test "a subject carries on into the next sentence only through It or Its" {
   expect subjects_of(
     "Meet my neighbour. It has six words. Its longest word has two letters. Ten words!"
