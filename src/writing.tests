@@ -94,7 +94,7 @@ fn Writer.split_number(edit self) -> Text {
 // Names a text that no claim can be about.
 fn Writer.unknown_text(edit self) -> Text {
   @pick([
-    "the {@pick(places)} sentence",
+    "{@pick(["the", "my", "my neighbor's", "the other paragraph's"])} {@pick(places)} sentence",
     "the {@pick(["next", "following", "preceding", "neighboring", "longest"])} sentence",
     "the sentence {@pick(["above", "below", "before", "after"])}",
     "{@pick(["each", "every", "another"])} {@pick(["sentence", "paragraph"])}",
@@ -146,20 +146,18 @@ fn Writer.add_claim(edit self, subject: Subject?) {
   @claims.push(Claim { number, noun, stated, measure, subject: subject else return })
 }
 
-// Adds a sentence without its stop. `last` is what the one before was about, and it returns what
-// this one is about.
-fn Writer.add_sentence(edit self, position: Size, last: Subject?) -> Subject? {
-  (start, first_claim) = (@chars.size, @claims.size)
+// Returns a name for a text, and which text that is. `itself` is the sentence that's being written.
+fn Writer.named_text(edit self, itself: Subject) -> (Text, Subject?) {
   (own, other) = if @side == 0 { ("A", "B") } else { ("B", "A") }
-
-  // This stands for the sentence until its end is known.
-  unfinished = Subject.sentence(position, Span { start, end: start })
-  (name, subject): (Text, Subject?) = match @rng.below(4) {
-    0 => (@pick(["this note", "this paragraph", "paragraph {own}", "my text"]), :paragraph)
+  adjective = @pick(["", "", "shy ", "very short "])
+  match @rng.below(4) {
+    0 => (
+      @pick(["this note", "this paragraph", "paragraph {own}", "my {adjective}text"]),
+      :paragraph,
+    )
     1 => (
       @pick([
-        "my neighbor",
-        "my neighbour",
+        "{@pick(["my", "the"])} {adjective}{@pick(["neighbor", "neighbour"])}",
         "the neighboring text",
         "the other paragraph",
         "the {@pick(["following", "preceding", "next", "previous", "above"])} paragraph",
@@ -167,17 +165,36 @@ fn Writer.add_sentence(edit self, position: Size, last: Subject?) -> Subject? {
       ]),
       :neighbor,
     )
-    2 => (
-      @pick(["this sentence", "this short sentence", "this {@pick(places)} sentence"]),
-      unfinished,
-    )
+    2 => (@pick(["this {adjective}sentence", "this {@pick(places)} sentence"]), itself)
     else => (@unknown_text(), none)
   }
+}
 
-  (opening, closing, about): (Text, Text, Subject?) = match @rng.below(8) {
+fn Writer.add_claims(edit self, subject: Subject?) {
+  @add_claim(subject)
+  for _ in 0..@rng.below(4) {
+    _ = @add(@pick(links))
+    if @rng.below(6) == 0 { _ = @add("{@mention_of_letter()}{@pick(links)}") }
+    @add_claim(subject)
+  }
+}
+
+// Adds a sentence without its stop. `last` is what the one before was about, and it returns what
+// this one is about at its end.
+fn Writer.add_sentence(edit self, position: Size, last: Subject?) -> Subject? {
+  (start, first_claim) = (@chars.size, @claims.size)
+
+  // This stands for the sentence until its end is known.
+  unfinished = Subject.sentence(position, Span { start, end: start })
+  (name, subject) = @named_text(unfinished)
+  (opening, closing, first): (Text, Text, Subject?) = match @rng.below(8) {
     0 => ("It has ", "", last)
     1 => (@pick(["I have ", "Behold: ", ""]), "", :paragraph)
-    2 => ("There are ", ", all in {name}", subject)
+    2 => (
+      @pick(["There are ", "I think there are ", "It seems there are "]),
+      ", all in {name}",
+      subject,
+    )
     3 => ("{@pick([@aside(), "the one I like, says the cat"])}, {name} has ", "", subject)
     4 => ("{name} has, for all that's {@aside()}, ", "", subject)
     5 => ("Give {name} a total of ", "", subject)
@@ -185,14 +202,30 @@ fn Writer.add_sentence(edit self, position: Size, last: Subject?) -> Subject? {
   }
 
   _ = @add(opening)
-  @add_claim(about)
-  for _ in 0..@rng.below(4) {
-    _ = @add(@pick(links))
-    if @rng.below(6) == 0 { _ = @add("{@mention_of_letter()}{@pick(links)}") }
-    @add_claim(about)
-  }
-
+  @add_claims(first)
   _ = @add(closing)
+
+  var about = first
+  if @rng.below(3) == 0 {
+    (next_name, next_subject) = @named_text(unfinished)
+    about = next_subject
+    match @rng.below(3) {
+      0 if opening.ends_with("has ") => {
+        _ = @add(", compared to ")
+        @add_claim(about)
+        _ = @add(" in {next_name}")
+      }
+      1 => {
+        _ = @add(", but there are ")
+        @add_claims(about)
+        _ = @add(", all in {next_name}")
+      }
+      else => {
+        _ = @add(" while {next_name} has ")
+        @add_claims(about)
+      }
+    }
+  }
 
   // A sentence starts at its first word, and not at a quotation mark before that.
   skipped = model.words(model.sketch(@chars[start..]))[0].start
