@@ -48,6 +48,9 @@ const places: List<Text> = [
 // As many as in "the other paragraph's longest word".
 const max_phrase_words = 5
 
+// As many as come before "first" in "the other paragraph's first sentence".
+const max_modifiers = 2
+
 const hedges: List<Text> = [
   "about", "almost", "approximately", "around", "least", "minus", "most", "nearly", "or", "over",
   "point", "roughly", "than", "under",
@@ -57,7 +60,7 @@ const hedges: List<Text> = [
 pub fn find_claims(text: [Char], is_first: Bool = true) -> List<Claim> {
   var found = List<Claim>(), subject = About.known(:paragraph)
   for position, sentence in sentences(text) {
-    if sentence[0].text is not "it" | "its" | "it's" { subject = :known(:paragraph) }
+    if not carries_on(sentence) { subject = :known(:paragraph) }
     span = Span { start: sentence[0].span.start, end: sentence[sentence.size - 1].span.end }
     subjects = subjects_in(sentence, :sentence(position, span), subject, is_first)
     found.append(claims_in(sentence, subjects))
@@ -92,15 +95,18 @@ fn sentences(text: [Char]) -> List<List<Word>> {
 
 // Returns what the sentence is about at each of its words, which is the subject that was last
 // named. One that follows "in" also reaches back, as in "There are nine words in the other
-// paragraph": to the sentence's start if it's the first to be named, and otherwise to the last
-// "and", "but" or comma.
+// paragraph": to "there are" or the sentence's start if it's the first to be named since then, and
+// otherwise to the last "and", "but" or comma.
 fn subjects_in(sentence: [Word], itself: Subject, opening: About, is_first: Bool) -> List<About> {
-  var subjects = List<About>(), current = opening, is_named = false, clause_start = 0
+  var subjects = List<About>(), current = opening, is_named = carries_on(sentence)
+  var clause_start = 0, reach = 0
   for at, word in sentence {
     if is_named and (word.text is "and" | "but" or not word.follows_space()) { clause_start = at }
+    if says_there_are(sentence, at) { (is_named, clause_start) = (false, at) }
+    if word.text == "in" { reach = clause_start }
     if subject_named_at(sentence, at, itself, current, is_first) is some(named) {
       if follows_in(sentence, at) {
-        for earlier in clause_start..at { subjects[earlier] = named }
+        for earlier in reach..at { subjects[earlier] = named }
       }
 
       (current, is_named, clause_start) = (named, true, at)
@@ -110,6 +116,12 @@ fn subjects_in(sentence: [Word], itself: Subject, opening: About, is_first: Bool
   }
 
   subjects
+}
+
+fn carries_on(sentence: [Word]) -> Bool { sentence[0].text is "it" | "its" | "it's" }
+
+fn says_there_are(sentence: [Word], at: Size) -> Bool {
+  sentence[at].text == "there" and word_after(sentence, at) is "is" | "are"
 }
 
 fn subject_named_at(
@@ -194,7 +206,7 @@ fn may_be_letter(sentence: [Word], at: Size) -> Bool {
 // Whether what follows this word could follow a letter, but not the words "a" and "I".
 fn ends_phrase(sentence: [Word], at: Size) -> Bool {
   word_after(sentence, at) is "" | "and" | "as" | "but" | "here" | "in" | "or" | "plus" | "too"
-    | "with" | "yet"
+    | "whereas" | "with" | "yet"
 }
 
 // Whether "sentence" is one of the next three words, as in "this very short sentence".
@@ -208,9 +220,19 @@ fn leads_to_sentence(sentence: [Word], at: Size) -> Bool {
   false
 }
 
+// Whether the name here is part of a phrase that starts with "in", such as "in my shy neighbor".
 fn follows_in(sentence: [Word], at: Size) -> Bool {
-  (at >= 1 and sentence[at - 1].text == "in")
-    or (at >= 2 and sentence[at - 2].text == "in" and sentence[at - 1].text is "the" | "my" | "its")
+  if at >= 1 and sentence[at - 1].text == "in" { return true }
+  if sentence[at].text is "this" | "my" | "i" | "i've" | "me" { return false }
+  for later in reverse max(at - max_modifiers, 0)..=at {
+    match word_before(sentence, later) {
+      "the" | "my" | "its" | "this" => return later >= 2 and sentence[later - 2].text == "in"
+      "" | "and" | "as" | "but" | "though" | "whereas" | "while" | "yet" => return false
+      else => {}
+    }
+  }
+
+  false
 }
 
 fn claims_in(sentence: [Word], subjects: [About]) -> List<Claim> {

@@ -159,6 +159,8 @@ test "a subject can come after its claims" {
 test "a subject that comes after is read whole, and takes only the claims that lead up to it" {
   expect subjects_of("There are ten words in my shy neighbor") == [:neighbor]
   expect subjects_of("There are ten words in my first sentence").is_empty()
+  expect subjects_of("I have six words in this note while paragraph B has two e's")
+    == [:paragraph, :neighbor]
   expect subjects_of("I think there are ten words and two e's in my neighbor")
     == [:neighbor, :neighbor]
   expect subjects_of("Meet my neighbor. It has two words, but there are twelve words in me.")

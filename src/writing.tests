@@ -221,7 +221,7 @@ fn Writer.add_sentence(edit self, position: Size, last: Subject?) -> Subject? {
         _ = @add(", all in {next_name}")
       }
       else => {
-        _ = @add(" while {next_name} has ")
+        _ = @add("{@pick([", while", " whereas"])} {next_name} has ")
         @add_claims(about)
       }
     }
