@@ -51,6 +51,16 @@ test "the longest word can be named before its length or after it" {
   expect summary("I love the longest word. I have ten letters.") == "10 letters"
 }
 
+test "a count of one word isn't taken for the paragraph's, or the other way round" {
+  expect summary(each(`The word "cat" has three letters`, "My second longest word has six letters"))
+    == ""
+  expect summary("My longest word has seven letters and two e's") == "7 longest_word"
+  expect summary("My longest words have seven letters") == "7 longest_word"
+  expect summary("My longest word is short, and I have ten letters") == "10 letters"
+  expect summary("My longest word, I think, has six letters") == "6 longest_word"
+  expect summary("In a word, there are ten letters") == "10 letters"
+}
+
 test "wording that says something else isn't a claim" {
   expect summary(
     each(
