@@ -130,12 +130,21 @@ fn is_beyond_model(tokens: [Token], at: Size) -> Bool {
 
 // Leaves `subject` as the last one that the sentence names.
 fn claims_in(tokens: [Token], itself: Subject, edit subject: Subject) -> List<Claim> {
-  var claims = List<Claim>(), is_about_longest = false
+  var claims = List<Claim>(), is_about_longest = false, has_moved_on = false
+
+  // The noun of the last count, if that was of the longest word.
+  var list_end: Span? = none
   for at, token in tokens {
+    if at > 0 and (not token.gap.is_blank() or tokens[at - 1].text is "and" | "but") {
+      is_owner =
+        tokens.get(at + 1) is some(next) and next.gap.is_blank() and next.text.ends_with("'s")
+      has_moved_on = token.text is "this" | "i" or (token.text == "my" and not is_owner)
+    }
+
     match token.text {
       "this" | "i" | "i've" | "me" | "my" | "mine" => subject = :paragraph
       "sentence" | "sentence's" => subject = itself
-      "word" => is_about_longest = true
+      "word" => (is_about_longest, has_moved_on) = (true, false)
       "neighbor" | "neighbor's" | "neighbors" => subject = :neighbor
       else => {}
     }
@@ -146,9 +155,19 @@ fn claims_in(tokens: [Token], itself: Subject, edit subject: Subject) -> List<Cl
     (measure, is_plural) = noun(token.text) else continue
     (number, stated) = number_before(tokens, at) else continue
     if not is_plural and stated != 1 { continue }
-    if not is_about_longest {
+    is_listed = list_end is some(end)
+      and measure is not :words
+      and tokens
+        .filter(between => end.start < between.span.start <= number.start)
+        .map(
+          between => "{between.gap.trim()}{if between.span.end <= number.start { between.text } else { "" }}"
+        )
+        .join("") is "" | "," | "and" | ",and" | "and," | ",and,"
+    is_of_word = is_listed or (is_about_longest and not has_moved_on)
+    list_end = if is_of_word { token.span } else { none }
+    if not is_of_word {
       claims.push(Claim { number, noun: token.span, stated, measure, subject })
-    } else if measure is :letters {
+    } else if measure is :letters and not is_listed {
       claims.push(Claim { number, noun: token.span, stated, measure: :longest_word, subject })
     }
 

@@ -117,8 +117,8 @@ fn Writer.mention_of_letter(edit self) -> Text {
   ])
 }
 
-// A count with no subject is about a text that it can't be checked against, so it isn't a claim.
-fn Writer.add_claim(edit self, subject: Subject?) {
+// Returns the number, and where it is.
+fn Writer.add_number(edit self) -> (Number, Span) {
   stated = @rng.below([3, 30, 130, 3000][@rng.below(4)])
   spelled = model.spell(stated)
   number = @add(match @rng.below(6) {
@@ -129,6 +129,12 @@ fn Writer.add_claim(edit self, subject: Subject?) {
     else => spelled
   })
 
+  (stated, number)
+}
+
+// A count with no subject is about a text that it can't be checked against, so it isn't a claim.
+fn Writer.add_claim(edit self, subject: Subject?) {
+  (stated, number) = @add_number()
   _ = @add(@pick([" ", " ", "  "]))
   letters = "abeinsyz"
   letter = Char(letters.bytes[@rng.below(letters.size)])
@@ -179,6 +185,41 @@ fn Writer.add_claims(edit self, subject: Subject?) {
   }
 }
 
+// Speaks of one of the subject's words, and perhaps counts what's in it. The only claim in that is
+// the length of the longest.
+fn Writer.add_talk_of_word(edit self, subject: Subject) {
+  is_longest = @rng.below(2) == 0
+  kind = if is_longest {
+    "longest"
+  } else {
+    @pick([@pick(places), "second longest", "next longest"])
+  }
+
+  _ = @add(
+    "{if subject is :neighbor { "My neighbor's" } else { "My" }} {kind} {@pick(["word", "words"])}"
+  )
+  remark = if subject is :paragraph { @pick([" (I think) ", ", which I like, "]) } else { " " }
+  _ = @add(@pick([" ", ", alas, ", ` "cat" `, remark]))
+  if @rng.below(3) == 0 {
+    _ = @add("can be short")
+    return
+  }
+
+  _ = @add("must have ")
+  (stated, number) = @add_number()
+  _ = @add(" ")
+  noun = @add(if stated == 1 { "letter" } else { "letters" })
+  if is_longest {
+    @claims.push(Claim { number, noun, stated, measure: :longest_word, subject })
+  }
+
+  for _ in 0..@rng.below(3) {
+    _ = @add(@pick([", ", " and ", ", and "]))
+    _ = @add_number()
+    _ = @add(@pick([" vowels", " consonants", " e's"]))
+  }
+}
+
 // Adds a sentence without its stop. `last` is what the one before was about, and it returns what
 // this one is about at its end.
 fn Writer.add_sentence(edit self, position: Size, last: Subject?) -> Subject? {
@@ -199,6 +240,11 @@ fn Writer.add_sentence(edit self, position: Size, last: Subject?) -> Subject? {
     4 => ("{name} has, for all that's {@aside()}, ", "", subject)
     5 => ("Give {name} a total of ", "", subject)
     else => ("{name} has ", "", subject)
+  }
+
+  if opening is "I have " | "There are " and @rng.below(2) == 0 {
+    @add_talk_of_word(if @rng.below(2) == 0 { :paragraph } else { :neighbor })
+    _ = @add(@pick([", and ", "; ", " but ", " while ", ", "]))
   }
 
   _ = @add(opening)
