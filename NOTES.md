@@ -29,6 +29,7 @@ Reading
 - A singular noun needs "one", so "a nine word note" isn't a claim. "One words" is.
 - "One a" and "one i" are claims only before punctuation or a word such as "and", "but" or "in". If an i could be the word "I", and that would change the subject, what follows is unlit.
 - A claim is about the subject that its sentence last named, or one that follows with "in". That takes in the claims since "there are", or else just those since the last "and", "but" or comma if a subject was named before. A sentence that begins with "It" or "Its" carries on with the subject of the one before.
+- Once a sentence picks out a word, its next count is of that word, and so are any listed with it, as in "my longest word has six letters and two e's". A clause with its own subject, such as "and I have", is about the text again.
 - "This third sentence" is the sentence itself, but "the third sentence" and "the last paragraph" aren't looked up, so their counts stay unlit.
 - Where there's only one paragraph, its neighbor is empty.
 

@@ -27,8 +27,9 @@ fn Word.follows_dash(self) -> Bool {
   @gap.char_list().any(char => char is '-' | '\u{2010}'..='\u{2015}' | '\u{2212}' | '/')
 }
 
-// What the words before a claim have been talking about.
-type Topic = whole_text | longest_word | another_word
+// What the words before a claim have been talking about. `any_word` doesn't say which, as in "in a
+// word", and lasts only until the next punctuation or "but".
+type Topic = whole_text | longest_word | another_word | any_word
 
 // `unknown` is a text that a claim can't be checked against, such as "the next sentence".
 type About = known(Subject) | unknown
@@ -50,6 +51,8 @@ const max_phrase_words = 5
 
 // As many as come before "first" in "the other paragraph's first sentence".
 const max_modifiers = 2
+
+const conjunctions: List<Text> = ["and", "as", "but", "though", "whereas", "while", "yet"]
 
 const hedges: List<Text> = [
   "about", "almost", "approximately", "around", "least", "minus", "most", "nearly", "or", "over",
@@ -227,28 +230,38 @@ fn follows_in(sentence: [Word], at: Size) -> Bool {
   for later in reverse max(at - max_modifiers, 0)..=at {
     match word_before(sentence, later) {
       "the" | "my" | "its" | "this" => return later >= 2 and sentence[later - 2].text == "in"
-      "" | "and" | "as" | "but" | "though" | "whereas" | "while" | "yet" => return false
-      else => {}
+      other => if other == "" or conjunctions.has(other) { return false }
     }
   }
 
   false
 }
 
+// Once a word is spoken of, the next count is of that word, and so are any that are listed with it.
+// But a clause with a subject of its own, as in "my longest word is short, and I have ten letters",
+// isn't about the word.
 fn claims_in(sentence: [Word], subjects: [About]) -> List<Claim> {
-  var found = List<Claim>(), topic = Topic.whole_text, is_denied = false
+  var found = List<Claim>(), topic = Topic.whole_text, has_own_subject = false, is_denied = false
 
   // The last word that an earlier claim has used, which can't also be a later one's topic.
   var used = -1
+
+  // Where the noun of the last count is, if that was of a word that came before it.
+  var list_end: Size? = none
   for at, word in sentence {
     if not word.follows_space() or word.text == "but" {
       is_denied = false
-      if topic is :another_word { topic = :whole_text }
+      if topic is :any_word { topic = :whole_text }
     }
 
     if word.text is "not" | "never" | "without" or word.text.ends_with("n't") { is_denied = true }
+    if starts_clause(sentence, at) { has_own_subject = opens_with_subject(sentence, at) }
 
     if read_count(sentence, at) is some(counted) {
+      if has_own_subject { topic = :whole_text }
+      if list_end is some(end) and is_listed(sentence, end, at, counted) { topic = :another_word }
+      list_end = if topic is :whole_text { none } else { at }
+
       later = word_that_holds(sentence, at)
       if later is some(position) { (topic, used) = (word_topic(sentence, position), position) }
       if not is_denied
@@ -258,12 +271,52 @@ fn claims_in(sentence: [Word], subjects: [About]) -> List<Claim> {
       }
 
       topic = :whole_text
-    } else if word.text == "word" and at > used {
-      topic = word_topic(sentence, at)
+    } else if speaks_of_word(sentence, at) and at > used {
+      (topic, has_own_subject) = (word_topic(sentence, at), false)
     }
   }
 
   found
+}
+
+fn starts_clause(sentence: [Word], at: Size) -> Bool {
+  (not sentence[at].follows_space() or conjunctions.has(word_before(sentence, at)))
+    and not is_inside_number(sentence, at)
+}
+
+// Whether this word goes on with a number after its comma or its "and".
+fn is_inside_number(sentence: [Word], at: Size) -> Bool {
+  before = if word_before(sentence, at) == "and" { at - 2 } else { at - 1 }
+  before >= 0
+    and numbers.is_scale(sentence[before].text)
+    and numbers.is_number_word(sentence[at].text)
+    and sentence[before + 1..=at].all(word => word.follows_space() or word.follows_comma())
+}
+
+// "My neighbor's" isn't one, since that may be short for its longest word.
+fn opens_with_subject(sentence: [Word], at: Size) -> Bool {
+  next = word_after(sentence, at)
+  match sentence[at].text {
+    "this" | "i" | "i've" | "paragraph" => true
+    "my" => not next.ends_with("'s")
+    "the" => next == "other" or is_neighbor(next)
+    else => says_there_are(sentence, at)
+  }
+}
+
+// Whether the count whose noun is at `at` goes on from the one that ended at `end`, as in "six
+// letters and two e's". One of words can't, nor one that says what it's in.
+fn is_listed(sentence: [Word], end: Size, at: Size, counted: Claim) -> Bool {
+  first = if sentence[end + 1].text == "and" { end + 2 } else { end + 1 }
+  sentence[first].span.start == counted.number.start
+    and sentence[end + 1..=first].all(word => word.follows_space() or word.follows_comma())
+    and counted.measure is not :words
+    and word_after(sentence, at) != "in"
+}
+
+fn speaks_of_word(sentence: [Word], at: Size) -> Bool {
+  sentence[at].text == "word"
+    or (sentence[at].text == "words" and is_place(word_before(sentence, at)))
 }
 
 // Of a single word, only the length of the longest can be claimed.
@@ -389,5 +442,15 @@ fn word_that_holds(sentence: [Word], at: Size) -> Size? {
 }
 
 fn word_topic(sentence: [Word], at: Size) -> Topic {
-  if at > 0 and sentence[at - 1].text == "longest" { :longest_word } else { :another_word }
+  kind = if at > 0 { sentence[at - 1].text } else { "" }
+  if kind == "longest" {
+    rank = word_before(sentence, at - 1)
+    return if rank == "next" or is_place(rank) { :another_word } else { :longest_word }
+  }
+
+  if kind is "the" | "this" or is_place(kind) or pointers.has(kind) {
+    :another_word
+  } else {
+    :any_word
+  }
 }

@@ -58,7 +58,8 @@ test "a count of one word isn't taken for the paragraph's, or the other way roun
   expect summary("My longest words have seven letters") == "7 longest_word"
   expect summary("My longest word is short, and I have ten letters") == "10 letters"
   expect summary("My longest word, I think, has six letters") == "6 longest_word"
-  expect summary("In a word, there are ten letters") == "10 letters"
+  expect summary(each("In a word, there are ten letters", "A word game, with ten letters"))
+    == "10 letters"
 }
 
 test "wording that says something else isn't a claim" {
