@@ -86,6 +86,19 @@ test "wording that says something else isn't a claim" {
   ) == ""
 }
 
+test "a count stays unlit wherever its hedge or its denial is" {
+  expect summary(
+    each(
+      "I don't have one thousand, two hundred letters",
+      "This sentence cannot have six words",
+      "I have neither nine words nor ten e's",
+      "I have six words at most",
+      "I have up to six words",
+      "I have six words, or fewer",
+    )
+  ) == ""
+}
+
 test "a denial ends with its clause" {
   expect summary("not five words but six words") == "6 words"
   expect summary("Believe it or not, I have six words") == "6 words"
