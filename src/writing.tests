@@ -45,6 +45,13 @@ const places: List<Text> = [
   "closing", "middle", "shortest",
 ]
 
+// Each of these hedges or denies a count that's put in place of its #.
+const qualifiers: List<Text> = [
+  "not #", "never quite #", "without #", "doesn't have #", "can't have #", "cannot have #",
+  "neither # nor #", "more than #", "no fewer than #", "about #", "at least #", "at most #",
+  "up to #", "# at least", "#, at most", "# at the most", "# or so", "#, or more", "# or #",
+]
+
 const stops: List<Text> = [". ", "! ", "?  ", "... ", ".” ", " . ", ". ("]
 
 // `chars` is the text so far, and `claims` is what it says.
@@ -70,10 +77,11 @@ fn Writer.add(edit self, text: Str) -> Span {
 
 // Returns words that make no claim, name no subject and end no sentence.
 fn Writer.aside(edit self) -> Text {
-  match @rng.below(6) {
+  match @rng.below(8) {
     0 => "{@split_number()} {@pick(plurals)}"
     1 => "{@pick(["neighbor", "neighbour"])}{@pick(["ly", "hood", "hood's", "liness", "less"])}"
     2 => "one {@pick(["a.m", "p.m", "U.S", "e.g"])}"
+    3 | 4 => @pick(qualifiers).replace("#", "{@spelling(@number())} {@pick(plurals)}")
     else => @pick(asides)
   }
 }
@@ -117,19 +125,23 @@ fn Writer.mention_of_letter(edit self) -> Text {
   ])
 }
 
-// Returns the number, and where it is.
-fn Writer.add_number(edit self) -> (Number, Span) {
-  stated = @rng.below([3, 30, 130, 3000][@rng.below(4)])
-  spelled = model.spell(stated)
-  number = @add(match @rng.below(6) {
-    0 if stated == 0 => "no"
+fn Writer.number(edit self) -> Number { @rng.below([3, 30, 130, 3000][@rng.below(4)]) }
+
+fn Writer.spelling(edit self, number: Number) -> Text {
+  spelled = model.spell(number)
+  match @rng.below(6) {
+    0 if number == 0 => "no"
     1 => spelled.replace("-", " ")
     2 => spelled.replace("hundred ", "hundred and ").replace("thousand ", "thousand, ")
-    3 if 100 <= stated < 200 => "a{spelled.trim_prefix("one")}"
+    3 if 100 <= number < 200 => "a{spelled.trim_prefix("one")}"
     else => spelled
-  })
+  }
+}
 
-  (stated, number)
+// Returns the number, and where it is.
+fn Writer.add_number(edit self) -> (Number, Span) {
+  number = @number()
+  (number, @add(@spelling(number)))
 }
 
 // A count with no subject is about a text that it can't be checked against, so it isn't a claim.
