@@ -25,7 +25,7 @@ Counting
 
 Reading
 - Numbers run from zero to 999,999,999, and have to be in words. "A hundred and five" and "twenty one" are understood. One with any punctuation between its words but a hyphen or a comma stays unlit, and so do "four and twenty" and a range such as "five to six".
-- A count that's hedged ("more than", "about", "or"), denied ("not"), or about some other word or sentence isn't a claim, and stays unlit. Other English that changes a claim's meaning isn't noticed.
+- A count that's hedged ("more than", "about", "or", "at most"), denied ("not", "neither"), or about some other word or sentence isn't a claim, and stays unlit. Other English that changes a claim's meaning isn't noticed.
 - A singular noun needs "one", so "a nine word note" isn't a claim. "One words" is.
 - "One a" and "one i" are claims only before punctuation or a word such as "and", "but" or "in". If an i could be the word "I", and that would change the subject, what follows is unlit.
 - A claim is about the subject that its sentence last named, or one that follows with "in". That takes in the claims since "there are", or else just those since the last "and", "but" or comma if a subject was named before. A sentence that begins with "It" or "Its" carries on with the subject of the one before.

@@ -54,6 +54,8 @@ const max_modifiers = 2
 
 const conjunctions: List<Text> = ["and", "as", "but", "though", "whereas", "while", "yet"]
 
+const denials: List<Text> = ["cannot", "neither", "never", "nor", "not", "without"]
+
 const hedges: List<Text> = [
   "about", "almost", "approximately", "around", "least", "minus", "most", "nearly", "or", "over",
   "point", "roughly", "than", "under",
@@ -206,7 +208,7 @@ fn may_be_letter(sentence: [Word], at: Size) -> Bool {
   before is "no" | "an" | "letter" or numbers.is_number_word(before)
 }
 
-// Whether what follows this word could follow a letter, but not the words "a" and "I".
+// Whether a phrase ends with this word, as one never does with the words "a" and "I".
 fn ends_phrase(sentence: [Word], at: Size) -> Bool {
   word_after(sentence, at) is "" | "and" | "as" | "but" | "here" | "in" | "or" | "plus" | "too"
     | "whereas" | "with" | "yet"
@@ -249,12 +251,12 @@ fn claims_in(sentence: [Word], subjects: [About]) -> List<Claim> {
   // Where the noun of the last count is, if that was of a word that came before it.
   var list_end: Size? = none
   for at, word in sentence {
-    if not word.follows_space() or word.text == "but" {
+    if (not word.follows_space() and not is_inside_number(sentence, at)) or word.text == "but" {
       is_denied = false
       if topic is :any_word { topic = :whole_text }
     }
 
-    if word.text is "not" | "never" | "without" or word.text.ends_with("n't") { is_denied = true }
+    if denials.has(word.text) or word.text.ends_with("n't") { is_denied = true }
     if starts_clause(sentence, at) { has_own_subject = opens_with_subject(sentence, at) }
 
     if read_count(sentence, at) is some(counted) {
@@ -354,12 +356,25 @@ fn read_count(sentence: [Word], at: Size) -> Claim? {
 
   // This leaves out "a nine word note".
   if not is_plural and stated != 1 { return none }
-  if word_after(sentence, at) == "or" or (first > 0 and hedges.has(sentence[first - 1].text)) {
-    return none
-  }
+  if is_hedged(sentence, first, at) { return none }
 
   number = Span { start: sentence[first].span.start, end: sentence[at - 1].span.end }
   Claim { number, noun: noun.span, stated, measure }
+}
+
+// Whether the count from `first` to `last` is only a bound or a guess.
+fn is_hedged(sentence: [Word], first: Size, last: Size) -> Bool {
+  if first > 0 and hedges.has(sentence[first - 1].text) { return true }
+  if word_before(sentence, first) == "to" and word_before(sentence, first - 1) == "up" {
+    return true
+  }
+
+  match sentence[last + 1..].first_items(3).map(word => word.text) {
+    ["or", ..] => sentence[last + 1].follows_space() or sentence[last + 1].follows_comma()
+    ["at", "least" | "most", ..] => ends_phrase(sentence, last + 2)
+    ["at", "the", "least" | "most"] => ends_phrase(sentence, last + 3)
+    else => false
+  }
 }
 
 // Returns what a noun counts, and whether it's plural.

@@ -99,6 +99,10 @@ test "a count stays unlit wherever its hedge or its denial is" {
   ) == ""
 }
 
+test "a hedge belongs to the count that follows it, if there is one" {
+  expect summary("I have ten words, at least five e's") == "10 words"
+}
+
 test "a denial ends with its clause" {
   expect summary("not five words but six words") == "6 words"
   expect summary("Believe it or not, I have six words") == "6 words"

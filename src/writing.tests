@@ -249,7 +249,7 @@ fn Writer.add_sentence(edit self, position: Size, last: Subject?) -> Subject? {
       subject,
     )
     3 => ("{@pick([@aside(), "the one I like, says the cat"])}, {name} has ", "", subject)
-    4 => ("{name} has, for all that's {@aside()}, ", "", subject)
+    4 => ("{name} has, for all that's {@aside()}, just ", "", subject)
     5 => ("Give {name} a total of ", "", subject)
     else => ("{name} has ", "", subject)
   }
