@@ -66,6 +66,22 @@ test "a locked word can't be typed in or deleted until it's unlocked" {
   expect editor.picture() == "my car|t"
 }
 
+test "locked punctuation can be unlocked when no word beside it is locked" {
+  var editor = editing("Well, then")
+  editor.move(:end, is_selecting: true)
+  editor.toggle_lock()
+  for word_start in [0, 6] {
+    editor.move_to(0, word_start)
+    editor.toggle_lock()
+  }
+
+  expect editor.current() == Paragraph("Well[,] then", :by_player)
+  editor.move_to(0, 4)
+  editor.move(:right, is_selecting: true)
+  editor.toggle_lock()
+  expect editor.current() == Paragraph("Well, then")
+}
+
 test "typing against a locked word starts a new one" {
   var editor = editing("[cat]")
   editor.insert("m")
