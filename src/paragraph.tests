@@ -32,6 +32,31 @@ test "a lock covers whole words, and comes off again" {
   expect locked?.with_lock_toggled(Span { start: 4, end: 11 }) == free
 }
 
+// The claims on `with_lock_toggled` would still hold if it refused every selection.
+test "whatever is selected can be locked, and then unlocked" (
+  picks: List<(u8, Lock)>,
+  one: u8,
+  other: u8,
+) {
+  chars = "ab7 ,-'\u{301}🙂".char_list()
+  var shown = Paragraph {
+    glyphs: picks.map(((pick, lock)) => Glyph { char: chars[pick % chars.size], lock }),
+  }
+
+  ends = [Int(one), Int(other)].map(end => end % (picks.size + 1)).sorted()
+  span = Span { start: ends[0], end: ends[1] }
+
+  var was_locked = false, was_free = false
+  for _ in 0..3 {
+    selected = copy shown.glyphs[span.start..span.end]
+    if selected.all(glyph => glyph.is_locked() or glyph.char == ' ') { was_locked = true }
+    if selected.all(glyph => glyph.lock is not :by_player) { was_free = true }
+    if shown.with_lock_toggled(span) is some(next) { shown = next }
+  }
+
+  expect was_locked and was_free
+}
+
 test "a level's lock doesn't come off" {
   given = Paragraph("[my old] cat")
   everything = Span { start: 0, end: 10 }
