@@ -103,8 +103,8 @@ pub fn Paragraph.locked_parts(self) -> List<List<Glyph>> {
   parts
 }
 
-// Locks the words that the span touches and all that's between them, or unlocks them if they're
-// all locked already. Returns none if there's nothing there that the player can lock or unlock.
+// Locks the span and the whole of any word that it touches, or unlocks them if they're all locked
+// already. Returns none if there's nothing there that the player can lock or unlock.
 pub fn Paragraph.with_lock_toggled(self, span: Span) -> Paragraph? {
   claim if result is some(after) {
     after.chars() == @chars() and after.level_glyphs() == @level_glyphs()
@@ -118,10 +118,10 @@ pub fn Paragraph.with_lock_toggled(self, span: Span) -> Paragraph? {
   }
 
   touched = counting.words(@chars()).filter(word => word.start < span.end and span.start < word.end)
-  var start = min(span.start, (try touched.first()).start)
-  var end = max(span.end, (try touched.last()).end)
-  while @glyphs[start].char == ' ' { start += 1 }
-  while @glyphs[end - 1].char == ' ' { end -= 1 }
+  var start = min(span.start, touched.first()?.start else span.start)
+  var end = max(span.end, touched.last()?.end else span.end)
+  while start < end and @glyphs[start].char == ' ' { start += 1 }
+  while start < end and @glyphs[end - 1].char == ' ' { end -= 1 }
 
   is_locking = @glyphs[start..end].any(glyph => glyph.char != ' ' and not glyph.is_locked())
   if not is_locking {
