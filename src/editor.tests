@@ -96,6 +96,15 @@ test "typing against a locked word starts a new one" {
   expect editor.toggle_lock() fails :nothing_to_lock
 }
 
+test "all that's between two locked words can be typed over" {
+  var editor = editing("[has] nine [words]")
+  editor.move_to(0, 3)
+  editor.move_to(0, 9, is_selecting: true)
+  editor.insert("f")
+  editor.insert("ive")
+  expect editor.picture() == "has five| words"
+}
+
 test "correcting a claim can go round in a circle" {
   var editor = editing("This note has eight words and four e's")
   editor.move(:end)
