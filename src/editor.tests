@@ -105,6 +105,25 @@ test "all that's between two locked words can be typed over" {
   expect editor.picture() == "has five| words"
 }
 
+// The claims on typing would still hold if it were always refused.
+test "anything can be typed over any of the free text between two locks" (
+  between: Text,
+  typed: Text,
+  skipped: (u8, u8),
+) {
+  free = paragraph.visible(" {between} ")
+  written = Paragraph.of([
+    paragraph.Piece { text: "cat", lock: :by_level },
+    paragraph.Piece { text: Text.from_chars(free), lock: :free },
+    paragraph.Piece { text: "naps", lock: :by_player },
+  ])
+  var editor = Editor(Passage([written, Paragraph()]))
+  editor.move_to(0, 3 + Int(skipped.0) % (free.size + 1))
+  editor.move_to(0, 3 + free.size - Int(skipped.1) % (free.size + 1), is_selecting: true)
+  editor.insert(typed)
+  expect editor.picture().contains("{Text.from_chars(paragraph.visible(typed))}|")
+}
+
 test "correcting a claim can go round in a circle" {
   var editor = editing("This note has eight words and four e's")
   editor.move(:end)
