@@ -117,7 +117,7 @@ pub fn Editor.insert(edit self, text: Str) {
   typed = paragraph.visible(text)
   if typed.is_empty() { return }
   span = @selection()
-  for (before, after) in [("", ""), (" ", ""), ("", " ")] {
+  for (before, after) in [("", ""), (" ", ""), ("", " "), (" ", " ")] {
     padded = before.char_list() + copy typed + after.char_list()
     if @current().changed([Change { span, text: padded }]) is some(changed) {
       is_letter = typed.size == 1 and typed[0] != ' '
