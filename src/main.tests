@@ -1,6 +1,7 @@
 // These tests run the real main on a fake terminal. Time is simulated, so waiting takes no time.
 import sockets { FakeSignals }
 import system { FakeDisk, FakeEnv, FakeLog, FakeStdin, FakeStdout }
+import tasks
 import unix { FakeTerminal }
 import ./levels
 
@@ -78,6 +79,19 @@ test "work that can't be saved is printed" {
   expect play_with_file("\r") == 1
   expect Stdout.out.contains("Not saved")
     and Stdout.out.contains("  This sentence has five words.\n")
+}
+
+test "work is saved at the end, even if its file was deleted since the last change" {
+  run_as_written()
+  (exit_code, _) = tasks.all(
+    () => play_with_file("\r"),
+    () => {
+      _ = tasks.sleep(2s)
+      io.remove("game.json")
+    },
+  )
+
+  expect exit_code == 0 and solved_in_file() == 1
 }
 
 test "a file that isn't progress is left alone" {
