@@ -94,6 +94,38 @@ test "work is saved at the end, even if its file was deleted since the last chan
   expect exit_code == 0 and solved_in_file() == 1
 }
 
+test "whatever happens to the file during play, the work ends up in it or is printed" {
+  run_as_written()
+  replacement: Text? = each(none, "", `{"level":"warm_up","dra`, `{"level":"gossip","drafts":[]}`)
+  (exit_code, _) = tasks.all(
+    () => play_with_file("\r"),
+    () => {
+      _ = tasks.sleep(each(200ms, 700ms, 1500ms, 2900ms))
+      if replacement is some(text) { io.save("game.json", text) } else { io.remove("game.json") }
+    },
+  )
+
+  if replacement is some(text) {
+    expect exit_code == 1 and Stdout.out.contains("  This sentence has five words.\n")
+    expect Fs.files["game.json"] == text
+  } else {
+    expect exit_code == 0 and solved_in_file() == 1
+  }
+}
+
+test "a run that changes nothing leaves the file to others" {
+  run_as_written()
+  (exit_code, _) = tasks.all(
+    () => play_with_file(""),
+    () => {
+      _ = tasks.sleep(2s)
+      io.save("game.json", "another run's")
+    },
+  )
+
+  expect exit_code == 0 and Fs.files["game.json"] == "another run's"
+}
+
 test "a file that isn't progress is left alone" {
   Fs.files["game.json"] = copy "shopping list".bytes
   expect play_with_file("\r") == 1 and Fs.files["game.json"] == "shopping list"
