@@ -44,4 +44,4 @@ Levels and saving
 - All levels are open from the start. One is solved only while its text is, and any claims that the player adds have to be true too. A blank page needs at least one.
 - The file is saved within a second of a change, and at the end. Undo history isn't saved.
 - The locks in the file are taken as they are, so editing it by hand can take off a level's. Restarting the level puts them back.
-- A file that can't be understood is left alone, and the program doesn't start. If another run has changed the file, this one doesn't overwrite it. Work that couldn't be saved is printed at the end, and the exit code is 1.
+- A file that can't be understood is left alone, and the program doesn't start. If another run has changed the file, this one doesn't overwrite it. Work that couldn't be saved is printed at the end, and the exit code is 1. So is work that was saved, if something else has changed the file since. A file that was deleted is written again.

@@ -30,10 +30,10 @@ fn open_game(path: Path?) -> Game {
 }
 
 // Play goes on after a failure, and the save is tried again.
-fn save(edit game: Game) {
+fn save(edit game: Game, is_last: Bool = false) {
   edit file = game.file else return
   game.state.save_problem = none
-  file.keep(game.state) catch e { game.state.save_problem = "{e}" }
+  file.keep(game.state, is_last) catch e { game.state.save_problem = "{e}" }
 }
 
 // Takes over the terminal, runs the view until it ends, and then puts the terminal back.
@@ -61,7 +61,7 @@ fn main() -> u8 {
     return io.report(1, "sentences: can't use the terminal: {e}")
   }
 
-  save(edit game)
+  save(edit game, is_last: true)
   if game.file is none or game.state.save_problem is not none {
     for line in progress.transcript(game.state).lines() { Console.print(line) }
   }

@@ -10,6 +10,7 @@ pub type SaveFile {
   path: Path,
   contents: List<u8>?,
   unconfirmed: List<u8>? = none,
+  has_written: Bool = false,
   pub readonly saved: Progress,
 }
 
@@ -25,10 +26,10 @@ pub fn SaveFile.open(path: Path) -> SaveFile {
 }
 
 // Saves if there's anything new. If another run has saved since, it fails and leaves that work
-// alone.
-pub fn SaveFile.keep(edit self, state: App) {
+// alone. The last save also makes sure that what this run wrote before is still there.
+pub fn SaveFile.keep(edit self, state: App, is_last: Bool = false) {
   latest = progress.of(state)
-  if latest == @saved and @unconfirmed is none { return }
+  if latest == @saved and @unconfirmed is none and not (is_last and @has_written) { return }
   encoded = json.encode(latest).into_bytes()
   io.update(@path, found => {
     if found is some(bytes) and bytes != @contents and bytes != @unconfirmed {
@@ -39,5 +40,5 @@ pub fn SaveFile.keep(edit self, state: App) {
     encoded
   })
 
-  (@contents, @unconfirmed, @saved) = (encoded, none, latest)
+  (@contents, @unconfirmed, @has_written, @saved) = (encoded, none, true, latest)
 }
