@@ -126,6 +126,14 @@ test "a run that changes nothing leaves the file to others" {
   expect exit_code == 0 and Fs.files["game.json"] == "another run's"
 }
 
+test "the reason that work wasn't saved is said plainly" {
+  run_as_written()
+  Env.arguments = ["nowhere/game.json"]
+  Stdin.after(1s, "\r\x11")
+  expect main() == 1
+  expect Log.lines.last()?.ends_with(`saved: "nowhere/game.json": no such file or folder`) == true
+}
+
 test "a file that isn't progress is left alone" {
   Fs.files["game.json"] = copy "shopping list".bytes
   expect play_with_file("\r") == 1 and Fs.files["game.json"] == "shopping list"
