@@ -4,6 +4,7 @@
 import cli
 import io
 import screen_io { ScreenIo }
+import system
 import terminal
 import extra/term_ui as ui
 import ./app { App }
@@ -67,7 +68,10 @@ fn main() -> u8 {
   }
 
   if game.state.save_problem is some(problem) {
-    return io.report(1, "sentences: your work is printed above, since it wasn't saved: {problem}")
+    return io.report(
+      1,
+      "sentences: your work is printed above, since it wasn't saved: {system.unquoted_line(problem)}",
+    )
   }
 
   match ending {
