@@ -151,6 +151,10 @@ test "a claim is about the subject that was last named" {
     == [:sentence(1, Span { start: 4, end: 32 })]
 }
 
+test "a contraction of I names the paragraph too" {
+  expect subjects_of("My neighbor is short, but I'm ten words long") == [:paragraph]
+}
+
 test "the letter i isn't taken for the word I" {
   expect subjects_of("My neighbor has one i but ten words") == [:neighbor, :neighbor]
   expect summary("I have one a but ten words") == "1 a, 10 words"
