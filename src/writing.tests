@@ -52,6 +52,10 @@ const qualifiers: List<Text> = [
   "up to #", "# at least", "#, at most", "# at the most", "# or so", "#, or more", "# or #",
 ]
 
+const first_person: List<Text> = [
+  "I have", "I've", "I'm just", "I'd have", "I'll have", "mine has", "give me", "for myself,",
+]
+
 const stops: List<Text> = [". ", "! ", "?  ", "... ", ".” ", " . ", ". ("]
 
 // `chars` is the text so far, and `claims` is what it says.
@@ -267,7 +271,7 @@ fn Writer.add_sentence(edit self, position: Size, last: Subject?) -> Subject? {
   if @rng.below(3) == 0 {
     (next_name, next_subject) = @named_text(unfinished)
     about = next_subject
-    match @rng.below(3) {
+    match @rng.below(4) {
       0 if opening.ends_with("has ") => {
         _ = @add(", compared to ")
         @add_claim(about)
@@ -277,6 +281,11 @@ fn Writer.add_sentence(edit self, position: Size, last: Subject?) -> Subject? {
         _ = @add(", but there are ")
         @add_claims(about)
         _ = @add(", all in {next_name}")
+      }
+      2 => {
+        about = :paragraph
+        _ = @add(", but {@pick(first_person)} ")
+        @add_claims(about)
       }
       else => {
         _ = @add("{@pick([", while", " whereas"])} {next_name} has ")
