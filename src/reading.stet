@@ -166,7 +166,8 @@ fn subject_named_at(
       if current is not :known(:paragraph) { return :unknown }
       :paragraph
     }
-    ("this" | "i" | "i've" | "me" | "my" | "mine", _) => :paragraph
+    ("this" | "me" | "my" | "mine" | "myself", _) => :paragraph
+    (word, _) if is_i(word) => :paragraph
     else => return none
   })
 }
@@ -192,6 +193,8 @@ fn is_named_already(sentence: [Word], at: Size) -> Bool {
   before = word_before(sentence, at)
   before is "this" | "my" or is_place(before) or (pointers.has(before) and before != "that")
 }
+
+fn is_i(word: Str) -> Bool { word is "i" | "i'm" | "i've" | "i'd" | "i'll" }
 
 fn is_neighbor(word: Str) -> Bool {
   (word.strip_prefix("neighbor") else word.strip_prefix("neighbour"))
@@ -228,7 +231,7 @@ fn leads_to_sentence(sentence: [Word], at: Size) -> Bool {
 // Whether the name here is part of a phrase that starts with "in", such as "in my shy neighbor".
 fn follows_in(sentence: [Word], at: Size) -> Bool {
   if at >= 1 and sentence[at - 1].text == "in" { return true }
-  if sentence[at].text is "this" | "my" | "i" | "i've" | "me" { return false }
+  if sentence[at].text is "this" | "my" | "me" or is_i(sentence[at].text) { return false }
   for later in reverse max(at - max_modifiers, 0)..=at {
     match word_before(sentence, later) {
       "the" | "my" | "its" | "this" => return later >= 2 and sentence[later - 2].text == "in"
@@ -299,10 +302,10 @@ fn is_inside_number(sentence: [Word], at: Size) -> Bool {
 fn opens_with_subject(sentence: [Word], at: Size) -> Bool {
   next = word_after(sentence, at)
   match sentence[at].text {
-    "this" | "i" | "i've" | "paragraph" => true
+    "this" | "paragraph" => true
     "my" => not next.ends_with("'s")
     "the" => next == "other" or is_neighbor(next)
-    else => says_there_are(sentence, at)
+    word => is_i(word) or says_there_are(sentence, at)
   }
 }
 
