@@ -1,6 +1,7 @@
 // Checks each claim against the text that it's about.
 import ./counting { Measure }
-import ./reading { Claim, Subject }
+import ./naming { Subject }
+import ./reading { Claim }
 
 // A passage always has two paragraphs. Where only one is shown, the second is empty.
 pub type Side = Int where 0 <= it <= 1

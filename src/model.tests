@@ -1,7 +1,8 @@
 // A slow, plain version of the rules in NOTES.md, for tests to compare the program with. It shares
 // none of the program's code, and knows only the characters that those tests type.
 import ./counting { Measure, Span }
-import ./reading { Claim, Subject }
+import ./naming { Subject }
+import ./reading { Claim }
 
 // Returns one ASCII byte for each character, so that positions stay the same. A letter outside a to
 // z becomes an underscore, an accent becomes a caret, and a dash becomes a tilde.

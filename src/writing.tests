@@ -5,10 +5,11 @@ import random { Rng }
 import ./counting { Measure, Span }
 import ./judging { Side, Verdict }
 import ./model
+import ./naming { Subject }
 import ./numbers { Number }
 import ./paragraph { Paragraph }
 import ./passage { Passage }
-import ./reading { Claim, Subject }
+import ./reading { Claim }
 import ./respelling
 
 // None of these says anything that can be counted, names a subject or ends a sentence.

@@ -1,0 +1,169 @@
+// Works out which text a sentence is speaking of at each of its words.
+import ./counting { Span }
+import ./numbers
+import ./phrasing { Word, ends_phrase, word_after, word_before }
+
+// The text that a claim is about: its own paragraph, a sentence of that, or the other paragraph.
+// A sentence's `position` is how many come before it, which a change of numbers leaves alone.
+pub type Subject = paragraph | sentence(position: Size, span: Span) | neighbor
+
+// `unknown` is a text that a claim can't be checked against, such as "the next sentence".
+pub type About = known(Subject) | unknown
+
+// These point away from the sentence or the paragraph that they're in.
+pub const pointers: List<Text> = [
+  "above", "another", "both", "each", "earlier", "every", "following", "later", "neighboring",
+  "neighbouring", "next", "other", "preceding", "previous", "prior", "that",
+]
+
+// These pick out one of several. So does any regular ordinal, such as "fourth".
+const places: List<Text> = [
+  "closing", "eighth", "fifth", "final", "first", "last", "longest", "middle", "ninth", "opening",
+  "second", "shortest", "third", "twelfth",
+]
+
+// As many as come before "first" in "the other paragraph's first sentence".
+const max_modifiers = 2
+
+// Returns what the sentence is about at each of its words, which is the subject that was last
+// named. One that follows "in" also reaches back, as in "There are nine words in the other
+// paragraph": to "there are" or the sentence's start if it's the first to be named since then, and
+// otherwise to the last "and", "but" or comma.
+pub fn subjects_in(
+  sentence: [Word],
+  itself: Subject,
+  opening: About,
+  is_first: Bool,
+) -> List<About> {
+  var subjects = List<About>(), current = opening, is_named = carries_on(sentence)
+  var clause_start = 0, reach = 0
+  for at, word in sentence {
+    if is_named and (word.text is "and" | "but" or not word.follows_space()) { clause_start = at }
+    if says_there_are(sentence, at) { (is_named, clause_start) = (false, at) }
+    if word.text == "in" { reach = clause_start }
+    if subject_named_at(sentence, at, itself, current, is_first) is some(named) {
+      if follows_in(sentence, at) {
+        for earlier in reach..at { subjects[earlier] = named }
+      }
+
+      (current, is_named, clause_start) = (named, true, at)
+    }
+
+    subjects.push(current)
+  }
+
+  subjects
+}
+
+pub fn carries_on(sentence: [Word]) -> Bool { sentence[0].text is "it" | "its" | "it's" }
+
+pub fn says_there_are(sentence: [Word], at: Size) -> Bool {
+  sentence[at].text == "there" and word_after(sentence, at) is "is" | "are"
+}
+
+fn subject_named_at(
+  sentence: [Word],
+  at: Size,
+  itself: Subject,
+  current: About,
+  is_first: Bool,
+) -> About? {
+  next = word_after(sentence, at).trim_suffix("'s")
+  (first, second): (Subject, Subject) = if is_first {
+    (:paragraph, :neighbor)
+  } else {
+    (:neighbor, :paragraph)
+  }
+
+  :known(match (sentence[at].text[..], next) {
+    ("this", _) if leads_to_sentence(sentence, at) => itself
+    (_, "sentence" | "sentences") if picks_another(sentence, at) => return :unknown
+    ("sentence", "above" | "below" | "before" | "after") if word_before(sentence, at) != "this" =>
+      return :unknown
+    ("paragraph", "a") if is_named_already(sentence, at) => return none
+    ("paragraph", "a") | ("first", "paragraph") => first
+    ("paragraph", "b") | ("second", "paragraph") => second
+    ("paragraph", "above" | "below") => :neighbor
+    ("above" | "following" | "next" | "preceding" | "previous" | "that", "paragraph") => :neighbor
+    ("other", "paragraph" | "note" | "passage" | "one") => :neighbor
+    ("neighbor" | "neighbour", _) if word_before(sentence, at) is "neighbor's" | "neighbour's" =>
+      :paragraph
+    (word, _) if is_neighbor(word) => :neighbor
+    (_, "paragraph" | "paragraphs") if picks_another(sentence, at) => return :unknown
+    ("my" | "this", _) if is_neighbor(next) => return none
+    ("i", _) if may_be_letter(sentence, at) => {
+      if ends_phrase(sentence, at) { return none }
+
+      // It could be either, as in "the one I like" and "one i somewhere".
+      if current is not :known(:paragraph) { return :unknown }
+      :paragraph
+    }
+    ("this" | "me" | "my" | "mine" | "myself", _) => :paragraph
+    (word, _) if is_i(word) => :paragraph
+    else => return none
+  })
+}
+
+// Whether this word picks out some other text, as in "the third sentence" but not "this third
+// sentence".
+fn picks_another(sentence: [Word], at: Size) -> Bool {
+  word = sentence[at].text
+  pointers.has(word) or (is_place(word) and word_before(sentence, at) != "this")
+}
+
+pub fn is_place(word: Str) -> Bool {
+  (whole, ending) = word.cut_last('-')
+  last = ending else whole
+  places.has(last)
+    or last.ends_with("tieth")
+    or (last.strip_suffix("th") is some(number) and numbers.is_number_word(number))
+}
+
+// Whether the word before "paragraph" says which one, as in "give this paragraph a name". "That"
+// may not, as in "I know that paragraph A is short".
+fn is_named_already(sentence: [Word], at: Size) -> Bool {
+  before = word_before(sentence, at)
+  before is "this" | "my" or is_place(before) or (pointers.has(before) and before != "that")
+}
+
+pub fn is_i(word: Str) -> Bool { word is "i" | "i'm" | "i've" | "i'd" | "i'll" }
+
+pub fn is_neighbor(word: Str) -> Bool {
+  (word.strip_prefix("neighbor") else word.strip_prefix("neighbour"))
+    is some("" | "'s" | "s" | "ing")
+}
+
+// Whether what comes before "i" could introduce a letter, which may be in quotation marks.
+fn may_be_letter(sentence: [Word], at: Size) -> Bool {
+  if at == 0 or sentence[at].gap.trim_start() is not "" | "\"" | "'" | "“" | "‘" | "’" {
+    return false
+  }
+
+  before = sentence[at - 1].text
+  before is "no" | "an" | "letter" or numbers.is_number_word(before)
+}
+
+// Whether "sentence" is one of the next three words, as in "this very short sentence".
+fn leads_to_sentence(sentence: [Word], at: Size) -> Bool {
+  for before in at..at + 3 {
+    next = word_after(sentence, before)
+    if next is "" | "paragraph" | "has" { break }
+    if next is "sentence" | "sentence's" { return true }
+  }
+
+  false
+}
+
+// Whether the name here is part of a phrase that starts with "in", such as "in my shy neighbor".
+fn follows_in(sentence: [Word], at: Size) -> Bool {
+  if at >= 1 and sentence[at - 1].text == "in" { return true }
+  if sentence[at].text is "this" | "my" | "me" or is_i(sentence[at].text) { return false }
+  for later in reverse max(at - max_modifiers, 0)..=at {
+    match word_before(sentence, later) {
+      "the" | "my" | "its" | "this" => return later >= 2 and sentence[later - 2].text == "in"
+      other => if other == "" or phrasing.conjunctions.has(other) { return false }
+    }
+  }
+
+  false
+}

@@ -1,0 +1,53 @@
+// Cuts a paragraph into sentences of words, each with the punctuation that comes before it.
+import ./counting { Span }
+
+// `text` is in lower case, with no accents. `gap` is what's between it and the word before.
+pub data Word { span: Span, text: Text, gap: Text }
+
+pub fn Word.follows_space(self) -> Bool { @gap.is_blank() }
+pub fn Word.follows_comma(self) -> Bool { @gap.trim() == "," }
+
+pub fn Word.follows_dash(self) -> Bool {
+  @gap.char_list().any(char => char is '-' | '\u{2010}'..='\u{2015}' | '\u{2212}' | '/')
+}
+
+pub const conjunctions: List<Text> = ["and", "as", "but", "though", "whereas", "while", "yet"]
+
+// A sentence ends where there's both a stop and a space between two words.
+pub fn sentences(text: [Char]) -> List<List<Word>> {
+  var found = List<List<Word>>(), sentence = List<Word>(), previous_end = 0
+  for span in counting.words(text) {
+    gap = text[previous_end..span.start]
+    if gap.has(' ') and gap.any(char => char is '.' | '!' | '?') and not sentence.is_empty() {
+      found.push(replace(edit sentence, []))
+    }
+
+    unmarked = text[span.start..span.end].filter(char => not counting.is_mark(char))
+    sentence.push(Word {
+      span,
+      text: Text.from_chars(unmarked.map(counting.plain)),
+      gap: Text.from_chars(gap),
+    })
+
+    previous_end = span.end
+  }
+
+  if not sentence.is_empty() { found.push(sentence) }
+  found
+}
+
+// Whether a phrase ends with this word, as one never does with the words "a" and "I".
+pub fn ends_phrase(sentence: [Word], at: Size) -> Bool {
+  word_after(sentence, at) is "" | "and" | "as" | "but" | "here" | "in" | "or" | "plus" | "too"
+    | "whereas" | "with" | "yet"
+}
+
+// Returns the next word, or "" if punctuation or the sentence's end comes first.
+pub fn word_after(sentence: [Word], at: Size) -> Str {
+  if sentence.get(at + 1) is some(next) and next.follows_space() { next.text } else { "" }
+}
+
+// Returns the word before, or "" if punctuation or the sentence's start comes first.
+pub fn word_before(sentence: [Word], at: Size) -> Str {
+  if at > 0 and sentence[at].follows_space() { sentence[at - 1].text } else { "" }
+}
