@@ -4,7 +4,8 @@
 - The spec doesn't say what a word is. Here "e's" and "twenty-one" are one word each, so both claims in its example are false: that note has eight words and three e's.
 - It doesn't say what "nearby" means. Here it's within 20 of what the text counts now, or the number as it's written. That number isn't the center, since it may be only a placeholder.
 - It doesn't say whether a lock stops only the search, or the player's own typing too. Here it stops both.
-- It doesn't say how far a level's claims may be rewritten. Here one may be retyped elsewhere in its paragraph, but a sentence that counts itself has to go on doing so, in one piece. Another sentence can't stand in for it.
+- It doesn't say how far a level's claims may be rewritten. Here one may be retyped elsewhere in its paragraph, but a sentence that counts itself has to go on doing so, in one piece. Another sentence can't stand in for it. So "This note has 999 words" can stay in a solved level, unlit, if true counts of the same things follow it. Should an unlit count keep a level from being solved?
+- It doesn't say how much English is understood. Here it's a fixed set of phrases, and wording outside them can be lit for something that it doesn't say. "Eight words in my opinion", "its neighbor" after the neighbor, "together we have" and "one letter z" are all misread, and in "I count ten words and two e's in my neighbor" only the e's are the neighbor's. The alternative is to light only a few exact forms, which would leave more fair wording unlit.
 - It doesn't mention saving. Here no file is touched unless the player names one.
 
 ## Rules that must always hold
@@ -36,8 +37,8 @@ Reading
 Editing
 - A new number keeps the old one's capitals, and its noun is made singular or plural to agree. It's refused if that would change a locked noun, unmake a claim, or turn one on another text, as "the other one word" would.
 - Typing against a locked word adds a space between. The last character between two locked parts can't be deleted.
-- A level's locks can't be taken off. Undo, redo and restart do restore the player's own locks along with the text.
-- A hint prefers numbers close to those written, but needn't be the closest. Any key but Enter withdraws it.
+- Ctrl-K locks whole words, along with any punctuation that's selected. A level's locks can't be taken off. Undo, redo and restart do restore the player's own locks along with the text.
+- A hint prefers numbers close to those written, but needn't be the closest. Any key but Enter withdraws it. While it's on offer, a long paragraph shows only its first rows, and a long list of claims its first page.
 - The search's limit is in steps, about half a second's worth, so asking again gives the same result. It isn't run while a level is missing one of its claims.
 
 Levels and saving

@@ -46,8 +46,8 @@ These say nothing about a call that panics or runs out of memory.
 It's proved that none of these checks can be skipped, and that the first two test just what's said here. That the third finds the right phrases and words is only tested.
 
 ## What's only tested
-- Finding the claims in English: their numbers, what they count, what they're about, and where a sentence starts and ends. Random prose is written from known claims and read back, with accents, other scripts and curly punctuation. Random play is compared with a separate reader after every key. That reader knows only plain sentences, so hedges and denials rest on chosen examples. A published autogram comes out true.
+- Finding the claims in English: their numbers, what they count, what they're about, and where a sentence starts and ends. Random prose is written from known claims and read back, with accents, other scripts and curly punctuation. It also has counts that mustn't light up: ranges, hedges, denials, and those of other words and sentences. Random play is compared with a separate reader after every key, and a published autogram comes out true. Those tests know only a fixed set of phrases, and other English can be misread, so check the list under the text.
 - That fair changes go through: typing, locking, and writing any number into a claim.
 - That the search finds an answer when there's one nearby, and that its messages never call a puzzle impossible.
 - Which claims each level starts with, and that every level can be solved.
-- The screen, the keys, undo and saving, including failing disks, two runs on one file and passages of 100,000 characters.
+- The screen, the keys, undo and saving, including failing disks, two runs on one file, a file that's replaced during play, and passages of 100,000 characters.
