@@ -153,3 +153,12 @@ test "Backspace works whichever byte the terminal sends for it" {
   _ = play(edit state, "abc\x7f\x08")
   expect state.editor().current().text() == "a"
 }
+
+fn blank_page() -> App { App { ..App(), level: :blank_page } }
+
+test "a false count in digits keeps a passage from being solved" {
+  var state = blank_page()
+  expect not play(edit state, "This note has 999 words. I have nine words.")
+    .text()
+    .contains("Solved")
+}
