@@ -1,10 +1,11 @@
 // Finds the claims in a paragraph. A claim is a number in words and then what it counts, as in
 // "nine words" or "four e's". Wording that would change its meaning, such as "more than" or "not",
 // makes it no claim at all, since it's better unlit than lit for something that it doesn't say.
-import ./counting { Letter, Measure, Span }
+import ./counting { Measure, Span }
 import ./naming { About, Subject }
 import ./numbers { Number }
 import ./phrasing { Word, ends_phrase, word_after, word_before }
+import ./spotting
 
 // `number` and `noun` are where its two parts are in the paragraph.
 pub data Claim {
@@ -135,20 +136,10 @@ table narrow(measure: Measure, topic: Topic) -> Measure? {
 // Reads a number and its noun, where the noun is at `at`.
 fn read_count(sentence: [Word], at: Size) -> Claim? {
   noun = sentence[at]
-  (measure, is_plural) = try read_noun(noun.text)
+  (measure, is_plural) = try spotting.read_noun(noun.text)
+  if spotting.is_lookalike(sentence, at) { return none }
 
-  // This leaves out "the one I like".
-  if noun.text is "a" | "i" and not ends_phrase(sentence, at) { return none }
-
-  // This leaves out "one p.m."
-  if noun.text.size == 1
-      and sentence.get(at + 1) is some(next)
-      and next.gap == "."
-      and next.text.size == 1 {
-    return none
-  }
-
-  first = number_start(sentence, at)
+  first = spotting.number_start(sentence, at)
   if first == at or not noun.follows_space() or continues_number(sentence, first) { return none }
 
   // This leaves out "a hundred (five words)", but not "one thousand, two hundred words".
@@ -179,47 +170,6 @@ fn is_hedged(sentence: [Word], first: Size, last: Size) -> Bool {
     ["at", "the", "least" | "most"] => ends_phrase(sentence, last + 3)
     else => false
   }
-}
-
-// Returns what a noun counts, and whether it's plural.
-fn read_noun(noun: Str) -> (Measure, Bool)? {
-  if Letter.of(try noun.char_list().first()) is some(letter) and noun[1..] is "" | "'s" {
-    return (:letter(letter), noun.size > 1)
-  }
-
-  measure: Measure = match noun.trim_suffix("s") {
-    "word" => :words
-    "letter" => :letters
-    "vowel" => :vowels
-    "consonant" => :consonants
-    else => return none
-  }
-
-  (measure, noun.ends_with("s"))
-}
-
-// Returns where the number that ends just before `end` begins, or `end` if there's none. It takes
-// in every word that might belong, so that a number's tail is never read as the whole of it.
-fn number_start(sentence: [Word], end: Size) -> Size {
-  if end > 0 and sentence[end - 1].text == "no" { return end - 1 }
-  var first = end
-  while first > 0 {
-    word = sentence[first - 1].text
-    is_inside = first < end
-    belongs = match word {
-      "and" => is_inside and first > 1 and numbers.is_scale(sentence[first - 2].text)
-      "a" => is_inside
-        and sentence[first].follows_space()
-        and numbers.is_scale(sentence[first].text)
-      else =>
-        numbers.is_scale(word) or (numbers.is_number_word(word) and sentence[first].follows_space())
-    }
-
-    if not belongs { break }
-    first -= 1
-  }
-
-  first
 }
 
 // Whether the number that starts here is only the end of a longer one or of a range, as in
