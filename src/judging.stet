@@ -61,8 +61,8 @@ spec fn is_right_number(
 }
 
 fn claims_in(texts: Texts) -> List<(Side, Claim)> {
-  reading.find_claims(texts[0]).map(said => (Side(0), said))
-    + reading.find_claims(texts[1], is_first: false).map(said => (Side(1), said))
+  reading.of(texts[0]).claims.map(said => (Side(0), said))
+    + reading.of(texts[1], is_first: false).claims.map(said => (Side(1), said))
 }
 
 fn right_number(texts: Texts, side: Side, subject: Subject, measure: Measure) -> Int {

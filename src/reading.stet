@@ -1,6 +1,6 @@
 // Finds the claims in a paragraph. A claim is a number in words and then what it counts, as in
 // "nine words" or "four e's". Wording that would change its meaning, such as "more than" or "not",
-// makes it no claim at all, since it's better unlit than lit for something that it doesn't say.
+// leaves the count unchecked, since that's better than lit for something that it doesn't say.
 import ./counting { Measure, Span }
 import ./naming { About, Subject }
 import ./numbers { Number }
@@ -15,6 +15,9 @@ pub data Claim {
   measure: Measure,
   subject: Subject = :paragraph,
 }
+
+// `unchecked` is where each count is that isn't a claim.
+pub data Reading { claims: List<Claim>, unchecked: List<Span> }
 
 // What the words before a claim have been talking about. `any_word` doesn't say which, as in "in a
 // word", and lasts only until the next punctuation or "but".
@@ -31,9 +34,24 @@ const hedges: List<Text> = [
 ]
 
 // `is_first` says whether the text is paragraph A.
-pub fn find_claims(text: [Char], is_first: Bool = true) -> List<Claim> {
+pub fn of(text: [Char], is_first: Bool = true) -> Reading {
+  // Every count is either a claim or unchecked, and never both.
+  claim every count in spotting.find_counts(phrasing.sentences(text)) {
+    result.unchecked.has(count) != any said in result.claims { said.noun.end == count.end }
+  }
+
+  sentences = phrasing.sentences(text)
+  claims = read_claims(sentences, is_first)
+
+  // Whatever keeps a count from being a claim leaves it here, so no rule can drop one in silence.
+  claim_ends = Set.of(claims.map(said => said.noun.end))
+  unchecked = spotting.find_counts(sentences).filter(count => not claim_ends.has(count.end))
+  Reading { claims, unchecked }
+}
+
+fn read_claims(sentences: [List<Word>], is_first: Bool) -> List<Claim> {
   var found = List<Claim>(), subject = About.known(:paragraph)
-  for position, sentence in phrasing.sentences(text) {
+  for position, sentence in sentences {
     if not naming.carries_on(sentence) { subject = :known(:paragraph) }
     span = Span { start: sentence[0].span.start, end: sentence[sentence.size - 1].span.end }
     subjects = naming.subjects_in(sentence, :sentence(position, span), subject, is_first)

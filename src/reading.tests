@@ -1,3 +1,5 @@
+fn find_claims(text: [Char], is_first: Bool = true) -> List<Claim> { of(text, is_first).claims }
+
 fn summary(text: Str) -> Text {
   find_claims(text.char_list()).map(found => "{found.stated} {name_of(found.measure)}").join(", ")
 }
@@ -108,7 +110,30 @@ test "a denial ends with its clause" {
   expect summary("Believe it or not, I have six words") == "6 words"
 }
 
-test "any text's claims are in order, and don't overlap" (picks: List<u8>, stray: Text) {
+fn unchecked_in(text: Str) -> Text {
+  chars = text.char_list()
+  of(chars).unchecked.map(span => Text.from_chars(chars[span.start..span.end])).join(" | ")
+}
+
+test unchecked_in {
+  "This note has 999 words. I have nine words."  => "999 words"
+  "This sentence has more than two words."       => "two words"
+  "Not ten vowels, but five to six Z’s"          => "ten vowels | six Z’s"
+  "The third sentence has one a, and no i."      => "one a | no i"
+  "My longest word has six letters and two e's"  => "two e's"
+  "A nine word note with no vowel"               => "nine word | no vowel"
+  "In 1984, 1,000 words; 3.5 letters"            => "1,000 words | 3.5 letters"
+  "twenty–one words, 5-6 q's, 2 hundred letters" => "twenty–one words | 5-6 q's | 2 hundred letters"
+  "a dozen words and one billion and five es"    => "a dozen words | one billion and five es"
+  "I have 7 i, 1 a and ٣ x"                      => "7 i | 1 a | ٣ x"
+  "the one I like, in 1984 I, at one p.m."       => ""
+  "nine cats, nine big words, a nine-word note"  => ""
+}
+
+test "any text's claims and unchecked counts are in order, and don't overlap" (
+  picks: List<u8>,
+  stray: Text,
+) {
   vocabulary = [
     "one",
     "twenty",
@@ -121,6 +146,10 @@ test "any text's claims are in order, and don't overlap" (picks: List<u8>, stray
     "word",
     ",",
     ".",
+    "7",
+    "to",
+    "-",
+    "not",
     stray,
   ]
   text = picks.map(pick => vocabulary[pick % vocabulary.size]).join(" ").char_list()
@@ -133,6 +162,15 @@ test "any text's claims are in order, and don't overlap" (picks: List<u8>, stray
       < found.noun.end
       <= text.size
     end = found.noun.end
+  }
+
+  found = of(text)
+  lit = found.claims.map(said => Span { start: said.number.start, end: said.noun.end })
+  expect found.unchecked.map(span => span.start).is_sorted()
+  end = 0
+  for span in (lit + found.unchecked).sorted_by(span => span.start) {
+    expect end <= span.start < span.end <= text.size
+    end = span.end
   }
 }
 

@@ -1,7 +1,71 @@
-// Spots the parts of a count: a number, and a noun that says what it counts.
-import ./counting { Letter, Measure }
+// Spots the counts in a sentence, whether or not they can be checked. A count is a number, in words
+// or digits, and straight after it a noun that says what it counts.
+import unicode
+import ./counting { Letter, Measure, Span }
 import ./numbers
-import ./phrasing { Word, ends_phrase }
+import ./phrasing { Word, ends_phrase, word_before }
+
+// The positions, in its sentence, of a count's first word and of its noun.
+data Count { first: Size, last: Size }
+
+// After one of these, a number is a date or an age, as in "in 1984 I, too, wrote".
+const time_words: List<Text> = ["after", "at", "before", "by", "in", "since", "until"]
+
+// Returns where each count is in the paragraph, in order.
+pub fn find_counts(sentences: [List<Word>]) -> List<Span> {
+  sentences.flat_map(sentence => counts_in(sentence).map(count => {
+    Span { start: sentence[count.first].span.start, end: sentence[count.last].span.end }
+  }))
+}
+
+fn counts_in(sentence: [Word]) -> List<Count> {
+  var found = List<Count>()
+  for last, noun in sentence {
+    if read_noun(noun.text) is none and not is_bare_plural(noun.text) { continue }
+    if not follows_number(sentence, last) or is_lookalike(sentence, last) { continue }
+    first = count_start(sentence, last)
+    if noun.text == "i" and time_words.has(word_before(sentence, first)) { continue }
+    found.push(Count { first, last })
+  }
+
+  found
+}
+
+// "Score" is a number only after another, as in "four score".
+fn follows_number(sentence: [Word], at: Size) -> Bool {
+  match word_before(sentence, at) {
+    "no" => true
+    "score" => is_numeral(word_before(sentence, at - 1))
+    word => is_numeral(word)
+  }
+}
+
+// It takes in all of a number that can't be read, such as "1,000", "3.5" or "twenty–one".
+fn count_start(sentence: [Word], last: Size) -> Size {
+  var first = number_start(sentence, last)
+  while first > 0 and is_numeral(sentence[first - 1].text) {
+    word = sentence[first]
+    if word.gap.has(' ') and not word.follows_space() and not word.follows_dash() { break }
+    first -= 1
+  }
+
+  first
+}
+
+// Whether a word is a number or a range, such as "999", "twenty-one" or "five-to-6".
+fn is_numeral(word: Str) -> Bool {
+  parts = word.split('-').filter(part => part is not "a" | "and" | "or" | "to")
+  not parts.is_empty() and parts.all(part => is_digits(part) or numbers.is_number_word(part))
+}
+
+fn is_digits(text: Str) -> Bool {
+  not text.is_empty() and text.char_list().all(char => unicode.is_digit(char))
+}
+
+// A letter's plural with no apostrophe, such as "es". Those that are words as well are left out.
+fn is_bare_plural(word: Str) -> Bool {
+  word.bytes is ['a'..='z', 's'] and word is not "as" | "is" | "ms" | "us" | "vs"
+}
 
 // Returns what a noun counts, and whether it's plural.
 pub fn read_noun(noun: Str) -> (Measure, Bool)? {

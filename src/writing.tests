@@ -1,6 +1,6 @@
-// Writes random prose out of claims, and checks that the program reads just those claims back. What
-// each one says, where it is and what it's about all come from the writer, and not from the
-// program.
+// Writes random prose out of claims and unchecked counts, and checks that the program reads just
+// those back. What each one says, where it is and what it's about all come from the writer, and not
+// from the program.
 import random { Rng }
 import ./counting { Measure, Span }
 import ./judging { Side, Verdict }
@@ -12,7 +12,7 @@ import ./passage { Passage }
 import ./reading { Claim }
 import ./respelling
 
-// None of these says anything that can be counted, names a subject or ends a sentence.
+// None of these makes a claim, names a subject or ends a sentence.
 const asides: List<Text> = [
   "café",
   "cafe\u{301}",
@@ -26,11 +26,15 @@ const asides: List<Text> = [
   "oh \u{301} ah",
   "no",
   "ten cats",
-  "9 words",
-  "more than six words",
-  "a nine word note",
-  "five or six letters",
-  "(not two e's) ah",
+  "in 1984",
+  "[9 words]",
+  "[1,250 Z's]",
+  "[0.5 vowel]",
+  "[a dozen ts]",
+  "more than [six words]",
+  "a [nine word] note",
+  "five or [six letters]",
+  "(not [two e's]) ah",
 ]
 
 const plurals: List<Text> = ["words", "letters", "vowels", "consonants", "e's"]
@@ -60,12 +64,18 @@ const first_person: List<Text> = [
 const stops: List<Text> = [". ", "! ", "?  ", "... ", ".” ", " . ", ". ("]
 
 // `chars` is the text so far, and `claims` is what it says.
-type Writer { rng: Rng, side: Side, chars: List<Char> = [], claims: List<Claim> = [] }
+type Writer {
+  rng: Rng,
+  side: Side,
+  chars: List<Char> = [],
+  claims: List<Claim> = [],
+  unchecked: List<Span> = [],
+}
 
 fn Writer.pick(edit self, choices: [Text]) -> Text { choices[@rng.below(choices.size)] }
 
 // Adds the text, perhaps in capitals or with other accents and punctuation, and returns where it
-// is.
+// is. What's in square brackets is an unchecked count.
 fn Writer.add(edit self, text: Str) -> Span {
   dressed: Text = match @rng.below(10) {
     0 => text.upper_ascii()
@@ -76,31 +86,42 @@ fn Writer.add(edit self, text: Str) -> Span {
   }
 
   start = @chars.size
-  @chars.append(dressed.char_list())
+  var opened = start
+  for char in dressed.chars {
+    match char {
+      '[' => opened = @chars.size
+      ']' => @unchecked.push(Span { start: opened, end: @chars.size })
+      else => @chars.push(char)
+    }
+  }
+
   Span { start, end: @chars.size }
 }
 
 // Returns words that make no claim, name no subject and end no sentence.
 fn Writer.aside(edit self) -> Text {
   match @rng.below(8) {
-    0 => "{@split_number()} {@pick(plurals)}"
+    0 => "{@split_number()} {@pick(plurals)}]"
     1 => "{@pick(["neighbor", "neighbour"])}{@pick(["ly", "hood", "hood's", "liness", "less"])}"
     2 => "one {@pick(["a.m", "p.m", "U.S", "e.g"])}"
-    3 | 4 => @pick(qualifiers).replace("#", "{@spelling(@number())} {@pick(plurals)}")
+    3 | 4 => @pick(qualifiers).replace("#", "[{@spelling(@number())} {@pick(plurals)}]")
     else => @pick(asides)
   }
 }
 
-// Returns a range, or a number whose parts are joined in a way that isn't understood.
+// Returns a range, or a number whose parts are joined in a way that isn't understood. It opens
+// the bracket of its count.
 fn Writer.split_number(edit self) -> Text {
   (tens, unit) = (model.spell(10 * (2 + @rng.below(8))), model.spell(1 + @rng.below(9)))
   (one, other) = (model.spell(@rng.below(3000)), model.spell(@rng.below(3000)))
-  link = @pick(["–", "—", "\u{2012}", "\u{2212}", "--", " - ", "- ", " -", "/", " to "])
-  match @rng.below(4) {
-    0 => "{tens}{@pick([link, "; ", " (", "·"])}{unit}"
-    1 => "{unit} and {tens}"
-    2 => "between {tens} and {other}"
-    else => "{one}{link}{other}"
+  link = @pick(["–", "—", "\u{2012}", "\u{2212}", "--", " - ", "- ", " -", "/"])
+  match @rng.below(6) {
+    0 => "[{tens}{@pick([link, "·"])}{unit}"
+    1 => "{tens}{@pick([" to ", "; ", " ("])}[{unit}"
+    2 => "{unit} and [{tens}"
+    3 => "between {tens} and [{other}"
+    4 => "{one} to [{other}"
+    else => "[{one}{link}{other}"
   }
 }
 
@@ -120,10 +141,10 @@ fn Writer.unknown_text(edit self) -> Text {
 fn Writer.mention_of_letter(edit self) -> Text {
   letter = @pick(["a", "i"])
   @pick([
-    "no {letter}",
+    "[no {letter}]",
     "an {letter}",
     "the letter {letter}",
-    "more than one {letter}",
+    "more than [one {letter}]",
     "one \"{letter}\"",
     "two “{letter}”s",
     "an '{letter}'",
@@ -166,7 +187,11 @@ fn Writer.add_claim(edit self, subject: Subject?) {
 
   noun = @add(if stated == 1 { singular } else { "{singular}{ending}" })
   if measure is :longest_word { _ = @add(" in the longest word") }
-  @claims.push(Claim { number, noun, stated, measure, subject: subject else return })
+  if subject is some(known) {
+    @claims.push(Claim { number, noun, stated, measure, subject: known })
+  } else {
+    @unchecked.push(Span { start: number.start, end: noun.end })
+  }
 }
 
 // Returns a name for a text, and which text that is. `itself` is the sentence that's being written.
@@ -228,12 +253,13 @@ fn Writer.add_talk_of_word(edit self, subject: Subject) {
   noun = @add(if stated == 1 { "letter" } else { "letters" })
   if is_longest {
     @claims.push(Claim { number, noun, stated, measure: :longest_word, subject })
+  } else {
+    @unchecked.push(Span { start: number.start, end: noun.end })
   }
 
   for _ in 0..@rng.below(3) {
     _ = @add(@pick([", ", " and ", ", and "]))
-    _ = @add_number()
-    _ = @add(@pick([" vowels", " consonants", " e's"]))
+    _ = @add("[{@spelling(@number())} {@pick(["vowels", "consonants", "e's"])}]")
   }
 }
 
@@ -343,6 +369,10 @@ fn expect_read_back(seeds: (Int, Int)) -> Int {
   // The texts are compared only so that a failure shows them.
   for at in 0..max(found.size, expected.size) {
     expect (found.get(at), texts) == (expected.get(at), texts)
+  }
+
+  for side, writer in writers {
+    expect (reading.of(writer.chars, side == 0).unchecked, texts) == (writer.unchecked, texts)
   }
 
   expected.size
