@@ -4,7 +4,7 @@
 - The spec doesn't say what a word is. Here "e's" and "twenty-one" are one word each, so both claims in its example are false: that note has eight words and three e's.
 - It doesn't say what "nearby" means. Here it's within 20 of what the text counts now, or the number as it's written. That number isn't the center, since it may be only a placeholder.
 - It doesn't say whether a lock stops only the search, or the player's own typing too. Here it stops both.
-- It doesn't say how far a level's claims may be rewritten. Here one may be retyped elsewhere in its paragraph, but a sentence that counts itself has to go on doing so, in one piece. Another sentence can't stand in for it. So "This note has 999 words" can stay in a solved level, unlit, if true counts of the same things follow it. Should an unlit count keep a level from being solved?
+- It doesn't say how far a level's claims may be rewritten. Here one may be retyped elsewhere in its paragraph, but a sentence that counts itself has to go on doing so, in one piece. Another sentence can't stand in for it.
 - It doesn't say how much English is understood. Here it's a fixed set of phrases, and wording outside them can be lit for something that it doesn't say. "Eight words in my opinion", "its neighbor" after the neighbor, "together we have" and "one letter z" are all misread, and in "I count ten words and two e's in my neighbor" only the e's are the neighbor's. The alternative is to light only a few exact forms, which would leave more fair wording unlit.
 - It doesn't mention saving. Here no file is touched unless the player names one.
 
@@ -15,6 +15,7 @@
 4. Nothing that I type, and no hint, changes what's locked.
 5. A search always stops, and one that finds nothing never tells me that the puzzle is impossible.
 6. Every level can be solved, and I can't solve one by deleting its claims.
+7. I'm never told that a passage is solved, or offered a hint for it, while it has an unchecked count.
 
 ## Other rules
 Counting
@@ -25,13 +26,15 @@ Counting
 - Pasted line breaks and tabs become spaces, and invisible characters are dropped.
 
 Reading
-- Numbers run from zero to 999,999,999, and have to be in words. "A hundred and five" and "twenty one" are understood. One with any punctuation between its words but a hyphen or a comma stays unlit, and so do "four and twenty" and a range such as "five to six".
-- A count that's hedged ("more than", "about", "or", "at most"), denied ("not", "neither"), or about some other word or sentence isn't a claim, and stays unlit. Other English that changes a claim's meaning isn't noticed.
-- A singular noun needs "one", so "a nine word note" isn't a claim. "One words" is.
-- "One a" and "one i" are claims only before punctuation or a word such as "and", "but" or "in". If an i could be the word "I", and that would change the subject, what follows is unlit.
+- A count is a number, in words or digits, and then, after only a space, "words", "letters", "vowels", "consonants" or one letter, singular or plural. Any count that isn't lit as a claim is unchecked.
+- "The one I like", "in 1984 I" and "one p.m." aren't counts. A letter's plural with no apostrophe, as in "nine es", is an unchecked one, but "as", "is", "ms", "us" and "vs" are taken for words.
+- A claim's number runs from zero to 999,999,999, and has to be in words. "A hundred and five" and "twenty one" are understood. One with any punctuation between its words but a hyphen or a comma is unchecked, and so are "four and twenty" and a range such as "five to six".
+- A count that's hedged ("more than", "about", "or", "at most"), denied ("not", "neither"), or about some other word or sentence is unchecked. Other English that changes a claim's meaning isn't noticed.
+- A singular noun needs "one", so "a nine word note" is unchecked. "One words" is a claim.
+- "One a" and "one i" are counts only before punctuation or a word such as "and", "but" or "in". If an i could be the word "I", and that would change the subject, what follows is unchecked.
 - A claim is about the subject that its sentence last named, or one that follows with "in". That takes in the claims since "there are", or else just those since the last "and", "but" or comma if a subject was named before. A sentence that begins with "It" or "Its" carries on with the subject of the one before.
 - Once a sentence picks out a word, its next count is of that word, and so are any listed with it, as in "my longest word has six letters and two e's". A clause with its own subject, such as "and I have", is about the text again.
-- "This third sentence" is the sentence itself, but "the third sentence" and "the last paragraph" aren't looked up, so their counts stay unlit.
+- "This third sentence" is the sentence itself, but "the third sentence" and "the last paragraph" aren't looked up, so their counts are unchecked.
 - Where there's only one paragraph, its neighbor is empty.
 
 Editing
@@ -39,7 +42,7 @@ Editing
 - Typing against a locked word adds a space between. The last character between two locked parts can't be deleted.
 - Ctrl-K locks whole words, along with any punctuation that's selected. A level's locks can't be taken off. Undo, redo and restart do restore the player's own locks along with the text.
 - A hint prefers numbers close to those written, but needn't be the closest. Any key but Enter withdraws it. While it's on offer, a long paragraph shows only its first rows, and a long list of claims its first page.
-- The search's limit is in steps, about half a second's worth, so asking again gives the same result. It isn't run while a level is missing one of its claims.
+- The search's limit is in steps, about half a second's worth, so asking again gives the same result. It isn't run while a level is missing one of its claims, or the passage has an unchecked count.
 
 Levels and saving
 - All levels are open from the start. One is solved only while its text is, and any claims that the player adds have to be true too. A blank page needs at least one.

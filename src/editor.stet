@@ -25,6 +25,9 @@ pub type Editor {
   // A hint is on offer only for the text as it is now.
   claim if @hint is some(offered) { hints.is_hint_for(offered, @passage) }
 
+  // There's never one for a passage that has an unchecked count.
+  claim @hint is none or @passage.unchecked.size == 0
+
   // No command changes what's locked, apart from those whose job that is.
   claim every pub method except [toggle_lock, undo, redo, start_over] {
     @passage.has_locks_of(old @passage)
@@ -55,6 +58,7 @@ pub table Refusal   | message: Str {
   nothing_to_undo   | "There's nothing to undo."
   nothing_to_redo   | "There's nothing to redo."
   nothing_to_settle | "There's no false claim to settle."
+  unchecked_count   | "The search can't run while a count is not checked. Reword or remove it."
   nothing_nearby    | "No nearby numbers fit. Other wording, or fewer locks, may do it."
   gave_up           | "The search reached its limit and stopped. There may still be an answer."
 }
@@ -181,6 +185,7 @@ pub fn Editor.toggle_lock(edit self) {
 pub fn Editor.find_hint(edit self, max_steps: Int = hints.usual_steps) {
   claim @passage == old @passage
 
+  if not @passage.unchecked.is_empty() { fail Refusal.unchecked_count }
   if @passage.verdicts.all(verdict => verdict.is_true()) { fail Refusal.nothing_to_settle }
   match hints.search(@passage, max_steps) {
     :found(settled) => @hint = settled

@@ -45,11 +45,12 @@ pub fn search(start: Passage, max_steps: Int) -> Outcome {
   }
 }
 
-// Every claim is true and none is lost, and only numbers and plural endings differ, none of them
-// locked.
+// Every claim is true and none is lost, no count is unchecked, and only numbers and plural endings
+// differ, none of them locked.
 pub spec fn is_hint_for(hint: Passage, start: Passage) -> Bool {
   (every verdict in hint.verdicts { verdict.said.stated == verdict.actual })
     and hint.verdicts.size == start.verdicts.size
+    and hint.unchecked.size == 0
     and wording.is_respelling(hint, start)
     and hint.has_locks_of(start)
 }

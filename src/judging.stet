@@ -1,7 +1,7 @@
 // Checks each claim against the text that it's about.
-import ./counting { Measure }
+import ./counting { Measure, Span }
 import ./naming { Subject }
-import ./reading { Claim }
+import ./reading { Claim, Reading }
 
 // A passage always has two paragraphs. Where only one is shown, the second is empty.
 pub type Side = Int where 0 <= it <= 1
@@ -12,15 +12,24 @@ pub data Verdict { side: Side, said: Claim, actual: Int }
 
 pub fn Verdict.is_true(self) -> Bool { @said.stated == @actual }
 
-// Returns a verdict on every claim, in reading order.
-pub fn judge(texts: Texts) -> List<Verdict> {
-  claim result.map(verdict => (verdict.side, verdict.said)) == claims_in(texts)
-  claim every verdict in result { has_right_count(verdict, texts) }
+// A count that isn't a claim, and so has no verdict.
+pub data Unchecked { side: Side, span: Span }
+
+// Both lists are in reading order.
+pub data Judgment { verdicts: List<Verdict>, unchecked: List<Unchecked> }
+
+// Gives a verdict on every claim, and lists the other counts.
+pub fn judge(texts: Texts) -> Judgment {
+  claim result.verdicts.map(verdict => (verdict.side, verdict.said))
+    == claims_in(readings_of(texts))
+  claim every verdict in result.verdicts { has_right_count(verdict, texts) }
+  claim result.unchecked == unchecked_in(readings_of(texts))
 
   // Without these, a long text that's full of claims would be counted thousands of times.
   var counts = Map<(Side, Subject, Measure), Int>()
   var verdicts = List<Verdict>()
-  claims = claims_in(texts)
+  readings = readings_of(texts)
+  claims = claims_in(readings)
   for (side, said) in claims {
     invariant every key, total in counts { is_right_number(total, texts, key.0, key.1, key.2) }
 
@@ -30,7 +39,7 @@ pub fn judge(texts: Texts) -> List<Verdict> {
     verdicts.push(Verdict { side, said, actual })
   }
 
-  verdicts
+  Judgment { verdicts, unchecked: unchecked_in(readings) }
 }
 
 // The verdict's count is that of the whole text that its claim is about, number words and all.
@@ -60,9 +69,17 @@ spec fn is_right_number(
   }
 }
 
-fn claims_in(texts: Texts) -> List<(Side, Claim)> {
-  reading.of(texts[0]).claims.map(said => (Side(0), said))
-    + reading.of(texts[1], is_first: false).claims.map(said => (Side(1), said))
+fn readings_of(texts: Texts) -> [Reading; 2] {
+  [reading.of(texts[0]), reading.of(texts[1], is_first: false)]
+}
+
+fn claims_in(readings: [Reading; 2]) -> List<(Side, Claim)> {
+  readings[0].claims.map(said => (Side(0), said)) + readings[1].claims.map(said => (Side(1), said))
+}
+
+fn unchecked_in(readings: [Reading; 2]) -> List<Unchecked> {
+  readings[0].unchecked.map(span => Unchecked { side: 0, span })
+    + readings[1].unchecked.map(span => Unchecked { side: 1, span })
 }
 
 fn right_number(texts: Texts, side: Side, subject: Subject, measure: Measure) -> Int {

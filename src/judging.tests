@@ -1,6 +1,6 @@
 // Returns what each claim states, and what the right number is.
 fn judged(first: Str, second: Str = "") -> List<(Int, Int)> {
-  judge([first.char_list(), second.char_list()])
+  judge([first.char_list(), second.char_list()]).verdicts
     .map(verdict => (verdict.said.stated, verdict.actual))
 }
 

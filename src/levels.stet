@@ -111,6 +111,7 @@ pub fn Level.has_neighbor(self) -> Bool { @puzzle().second is not none }
 pub fn Level.is_solved_by(self, attempt: Passage) -> Bool {
   claim result
     == (attempt.verdicts.size > 0
+      and attempt.unchecked.size == 0
       and (every made in attempt.verdicts { judging.tells_truth(made, attempt.texts()) })
       and every wanted in @start().verdicts { is_still_made(wanted, @start(), attempt) })
 

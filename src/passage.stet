@@ -1,17 +1,22 @@
-// Two paragraphs, with the verdicts on their claims.
-import ./judging { Side, Texts, Verdict }
+// Two paragraphs, with the verdicts on their claims and the counts that weren't checked.
+import ./judging { Judgment, Side, Texts, Unchecked, Verdict }
 import ./paragraph { Paragraph }
 
-pub type Passage { pub readonly paragraphs: [Paragraph; 2], pub readonly verdicts: List<Verdict> }
-  // The verdicts are never out of date.
-  claim @verdicts == judging.judge(texts_of(@paragraphs))
+pub type Passage {
+  pub readonly paragraphs: [Paragraph; 2],
+  pub readonly verdicts: List<Verdict>,
+  pub readonly unchecked: List<Unchecked>,
+}
+  // Neither list is ever out of date.
+  claim @verdicts == judging.judge(texts_of(@paragraphs)).verdicts
+  claim @unchecked == judging.judge(texts_of(@paragraphs)).unchecked
   claim every verdict in @verdicts {
     verdict.is_true() == judging.tells_truth(verdict, texts_of(@paragraphs))
   }
 
 pub fn Passage.new(take paragraphs: [Paragraph; 2]) -> Passage {
-  verdicts = judging.judge(texts_of(paragraphs))
-  Passage { paragraphs, verdicts }
+  Judgment { verdicts, unchecked } = judging.judge(texts_of(paragraphs))
+  Passage { paragraphs, verdicts, unchecked }
 }
 
 pub fn Passage.with_paragraph(self, side: Side, take changed: Paragraph) -> Passage {
@@ -20,9 +25,9 @@ pub fn Passage.with_paragraph(self, side: Side, take changed: Paragraph) -> Pass
 
 pub fn Passage.texts(self) -> Texts { texts_of(@paragraphs) }
 
-// Whether it makes at least one claim, and all that it makes are true.
+// Whether it makes at least one claim, all that it makes are true, and no count is unchecked.
 pub fn Passage.is_settled(self) -> Bool {
-  not @verdicts.is_empty() and @verdicts.all(verdict => verdict.is_true())
+  not @verdicts.is_empty() and @verdicts.all(verdict => verdict.is_true()) and @unchecked.is_empty()
 }
 
 pub spec fn Passage.has_locks_of(self, other: Passage) -> Bool {

@@ -15,3 +15,10 @@ test "a paragraph that the level would never show is refused" {
   expect json.decode_saved<Progress>(saved) fails json.Error { .. }
   expect json.decode_saved<Progress>(saved.replace("warm_up", "gossip")) succeeds
 }
+
+test "a level that was saved as solved is judged by today's rules" {
+  text = "This note has 999 words. I have nine words."
+  saved = `{"level":"blank_page","drafts":[{"level":"blank_page","first":[{"text":"#","lock":"free"}],"second":[]}]}`
+  resumed = json.decode_saved<Progress>(saved.replace("#", text)).resume()
+  expect transcript(resumed) == "A Blank Page (not solved yet)\n  {text}\n"
+}

@@ -162,3 +162,13 @@ test "a false count in digits keeps a passage from being solved" {
     .text()
     .contains("Solved")
 }
+
+test "an unchecked count stops the search, but not the keys that work on a claim" {
+  var state = blank_page()
+  screen = play(edit state, "This note has 999 words. I have ten words.\x06").text()
+  expect screen.contains("The search can't run while a count is not checked")
+    and not screen.contains("with the hint")
+  expect play(edit state, "\t\r").text().contains("999 words. I have nine words.")
+  expect play(edit state, "\x06").text().contains("The search can't run")
+  expect play(edit state, "\t\x1b[5~\x1b[5~\x1b[6~").text().contains("999 words. I have ten words.")
+}

@@ -3,7 +3,7 @@
 // from the program.
 import random { Rng }
 import ./counting { Measure, Span }
-import ./judging { Side, Verdict }
+import ./judging { Side, Unchecked, Verdict }
 import ./model
 import ./naming { Subject }
 import ./numbers { Number }
@@ -350,8 +350,9 @@ fn written(seed: Int, side: Side) -> Writer {
 // Returns how many claims there were.
 fn expect_read_back(seeds: (Int, Int)) -> Int {
   writers = [written(seeds.0, 0), written(seeds.1, 1)]
-  var expected = List<Verdict>()
+  var expected = List<Verdict>(), unchecked = List<Unchecked>()
   for side, writer in writers {
+    unchecked.append(writer.unchecked.map(span => Unchecked { side, span }))
     for said in writer.claims {
       about: [Char] = match said.subject {
         :paragraph => writer.chars
@@ -364,17 +365,15 @@ fn expect_read_back(seeds: (Int, Int)) -> Int {
   }
 
   texts = writers.map(writer => Text.from_chars(writer.chars))
-  found = Passage([Paragraph(texts[0]), Paragraph(texts[1])]).verdicts
+  read_back = Passage([Paragraph(texts[0]), Paragraph(texts[1])])
+  found = read_back.verdicts
 
   // The texts are compared only so that a failure shows them.
   for at in 0..max(found.size, expected.size) {
     expect (found.get(at), texts) == (expected.get(at), texts)
   }
 
-  for side, writer in writers {
-    expect (reading.of(writer.chars, side == 0).unchecked, texts) == (writer.unchecked, texts)
-  }
-
+  expect (read_back.unchecked, texts) == (unchecked, texts)
   expected.size
 }
 

@@ -54,4 +54,6 @@ def filled(piece):
 play("prose", "I have nine words. " + filled("Plain café prose. "), b"takes them")
 play("claims", filled("This sentence has ten e's. "), b"limit")
 play("one-word", "I have nine words. " + filled("a"), b"takes them")
-play("one-number", "I have nine words. " + filled("a hundred ") + "letters", b"takes them")
+play("one-number", "I have nine words. " + filled("a hundred ") + "letters", b"can't run")
+play("one-number-of-cats", "I have nine words. " + filled("a hundred ") + "cats", b"takes them")
+play("unchecked", "I have nine words. " + filled("9 words, "), b"can't run")
