@@ -16,6 +16,7 @@
 5. A search always stops, and one that finds nothing never tells me that the puzzle is impossible.
 6. Every level can be solved, and I can't solve one by deleting its claims.
 7. I'm never told that a passage is solved, or offered a hint for it, while it has an unchecked count.
+8. Every count that I write is either lit or shown as unchecked, and never both.
 
 ## Other rules
 Counting
@@ -43,6 +44,10 @@ Editing
 - Ctrl-K locks whole words, along with any punctuation that's selected. A level's locks can't be taken off. Undo, redo and restart do restore the player's own locks along with the text.
 - A hint prefers numbers close to those written, but needn't be the closest. Any key but Enter withdraws it. While it's on offer, a long paragraph shows only its first rows, and a long list of claims its first page.
 - The search's limit is in steps, about half a second's worth, so asking again gives the same result. It isn't run while a level is missing one of its claims, or the passage has an unchecked count.
+
+Unchecked counts
+- The list quotes them after the claims, and its heading says how many there are. Tab passes over them, but a long list turns to the one that the cursor is in.
+- The status line quotes the first, unless a level is missing one of its claims. A quotation has the number and the noun, and only the end of a very long one.
 
 Levels and saving
 - All levels are open from the start. One is solved only while its text is, and any claims that the player adds have to be true too. A blank page needs at least one.

@@ -83,6 +83,13 @@ pub fn Editor.claim_at_cursor(self) -> Size? {
   })
 }
 
+// The same, among the unchecked counts.
+pub fn Editor.unchecked_at_cursor(self) -> Size? {
+  @passage.unchecked.find_where(count => {
+    count.side == @side and count.span.start <= @cursor <= count.span.end
+  })
+}
+
 // Selects the number of the next claim or the previous one, going round at the ends.
 pub fn Editor.select_number(edit self, is_forward: Bool) {
   verdicts = @passage.verdicts

@@ -1,4 +1,5 @@
-// Draws a paragraph, with its claims lit and its locked parts underlined.
+// Draws a paragraph, with its claims lit, its unchecked counts yellow and its locked parts
+// underlined.
 import unicode
 import extra/tui { Frame, Style }
 import ./counting { Span }
@@ -10,6 +11,8 @@ import ./passage { Passage }
 pub fn verdict_style(verdict: Verdict) -> Style {
   Style { color: if verdict.is_true() { :green } else { :red }, bold: true }
 }
+
+pub fn unchecked_style() -> Style { Style { color: :yellow, bold: true } }
 
 // `editing` is none for a paragraph that isn't being edited.
 pub fn draw(edit frame: Frame, shown: Passage, side: Side, wrapped: Layout, editing: read Editor?) {
@@ -54,7 +57,21 @@ fn styles_of(shown: Passage, side: Side, selection: Span?) -> List<Style> {
     }
   }
 
+  // An unchecked count is yellow wherever no claim is lit.
+  claim every count in shown.unchecked {
+    every at, style in result {
+      if count.side == side and count.span.start <= at < count.span.end {
+        style.color is :yellow | :green | :red
+      }
+    }
+  }
+
   var styles = List.filled(shown.paragraphs[side].glyphs.size, Style {})
+  for count in shown.unchecked {
+    if count.side != side { continue }
+    for at in count.span.start..count.span.end { styles[at] = unchecked_style() }
+  }
+
   for verdict in shown.verdicts {
     if verdict.side != side { continue }
     for at in verdict.said.number.start..verdict.said.noun.end {

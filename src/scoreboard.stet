@@ -1,12 +1,17 @@
-// Draws the list of claims, and the tally of a paragraph's words and letters.
+// Draws the list of claims and unchecked counts, and the tally of a paragraph's words and letters.
+import unicode
 import extra/term_ui as ui
 import extra/tui { Frame, Run, Style }
 import ./counting { Measure, count }
-import ./judging { Side, Verdict }
+import ./judging { Side, Unchecked, Verdict }
+import ./passage { Passage }
 import ./prose
 
 // Room that's kept for a remark, so that the columns stay still as remarks come and go.
 const remark_width = 4
+
+// A longer quotation would push what's said about it off the screen.
+const quote_width = 56
 
 pub fn side_name(side: Side) -> Str {
   if side == 0 { "A" } else { "B" }
@@ -33,15 +38,21 @@ fn measure_name(measure: Measure) -> Text {
   }
 }
 
-// Lists the claims in columns, each with its remark. If they need several pages, it shows the one
-// with the `current` claim.
+pub fn quote(shown: Passage, unchecked: Unchecked) -> Text {
+  glyphs = shown.paragraphs[unchecked.side].glyphs[unchecked.span.start..unchecked.span.end]
+  "\"{unicode.truncate_start(Text.from_chars(glyphs.map(glyph => glyph.char)), quote_width)}\""
+}
+
+// Lists the claims in columns, each with its remark, and then the unchecked counts. If they need
+// several pages, it shows the one with the `current` line.
 pub fn draw_claims(
   edit frame: Frame,
-  verdicts: [Verdict],
+  shown: Passage,
   remarks: [Text],
   current: Size?,
   has_neighbor: Bool,
 ) {
+  verdicts = shown.verdicts
   is_one_sentence = verdicts.all(verdict => {
     verdict.said.subject is :sentence(..)
       and (verdict.side, verdict.said.subject) == (verdicts[0].side, verdicts[0].said.subject)
@@ -57,10 +68,14 @@ pub fn draw_claims(
 
   name_width = names.map(name => name.size).max() else 0
   digits = verdicts.map(verdict => "{max(verdict.said.stated, verdict.actual)}".size).max() else 0
-  lines = List.filled_by(verdicts.size, at => {
+  var lines = List.filled_by(verdicts.size, at => {
     remark = Run { text: " {remarks[at]} ".pad_end(remark_width), style: Style { color: :yellow } }
     claim_line(verdicts[at], names[at].pad_end(name_width), digits, at == current) + [remark]
   })
+
+  for unchecked in shown.unchecked {
+    lines.push(unchecked_line(quote(shown, unchecked), lines.size == current))
+  }
 
   width = (lines.map(line => tui.row_width(line)).max() else 0)
 
@@ -74,7 +89,9 @@ pub fn draw_claims(
   }
 
   if is_paged {
-    more = "… page {first / page_size + 1} of {lines.size.ceil_div(page_size)} (Tab)"
+    // Tab goes only to claims.
+    key = if verdicts.size > page_size { " (Tab)" } else { "" }
+    more = "… page {first / page_size + 1} of {lines.size.ceil_div(page_size)}{key}"
     frame.put(page_size / rows * width, page_size % rows, more, Style { dim: true })
   }
 }
@@ -88,6 +105,14 @@ fn claim_line(verdict: Verdict, name: Str, digits: Int, is_current: Bool) -> Lis
     Run { text: "{verdict.said.stated}".pad_start(digits), style: Style { color: style.color } },
     Run { text: ", has ", style: Style { dim: true } },
     Run { text: "{verdict.actual}".pad_start(digits) },
+  ]
+}
+
+fn unchecked_line(quoted: Str, is_current: Bool) -> List<Run> {
+  [
+    Run { text: "? ", style: prose.unchecked_style() },
+    Run { text: quoted, style: Style { reverse: is_current } },
+    Run { text: " not checked  ", style: Style { color: :yellow } },
   ]
 }
 

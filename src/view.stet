@@ -8,6 +8,7 @@ import ./judging { Side }
 import ./keys
 import ./layout { Layout }
 import ./levels { Level }
+import ./passage { Passage }
 import ./prose
 import ./scoreboard
 
@@ -105,28 +106,39 @@ fn paragraph_panel(state: App, side: Side, columns: Int, screen_rows: Int) {
 }
 
 fn claims_panel(state: App) {
-  verdicts = state.editor().shown().verdicts
-  score = "{verdicts.count(verdict => verdict.is_true())} of {verdicts.size} true"
-  title = if verdicts.is_empty() { "Claims" } else { "Claims: {score}" }
+  shown = state.editor().shown()
+  is_empty = shown.verdicts.is_empty() and shown.unchecked.is_empty()
+  title = if is_empty { "Claims" } else { "Claims: {score(shown)}" }
   ui.panel(
     titled(state, title),
     height: :fill,
     padding: (1, 0),
     border_style: border(state, false),
     () => {
-      if verdicts.is_empty() {
+      if is_empty {
         ui.text(
           `None yet. Spell a number and say what it counts, as in "nine words" or "four e's".`
         )
       } else {
-        remarks = List.filled_by(verdicts.size, at => remark(state.editor(), at))
-        current = if state.editor().hint is none { state.editor().claim_at_cursor() } else { none }
+        remarks = List.filled_by(shown.verdicts.size, at => remark(state.editor(), at))
+        current = if state.editor().hint is none { line_at_cursor(state.editor()) } else { none }
         ui.canvas((edit frame) => {
-          scoreboard.draw_claims(edit frame, verdicts, remarks, current, state.has_neighbor())
+          scoreboard.draw_claims(edit frame, shown, remarks, current, state.has_neighbor())
         })
       }
     },
   )
+}
+
+fn score(shown: Passage) -> Text {
+  claims = "{shown.verdicts.count(verdict => verdict.is_true())} of {shown.verdicts.size} true"
+  if shown.unchecked.is_empty() { claims } else { "{claims}, {shown.unchecked.size} not checked" }
+}
+
+// The list has a line for each claim, and then one for each unchecked count.
+fn line_at_cursor(editing: Editor) -> Size? {
+  editing.claim_at_cursor()
+    else editing.unchecked_at_cursor().map(at => Size(editing.passage.verdicts.size + at))
 }
 
 // Says what a hint would replace, or else what the last change did to the count.
@@ -167,6 +179,11 @@ fn status_message(state: App) -> (Text, Color) {
       "This level needs its claim about {name}, spelled out. Ctrl-Z undoes a change.",
       :yellow,
     )
+  }
+
+  if state.editor().passage.unchecked.first() is some(count) {
+    quoted = scoreboard.quote(state.editor().passage, count)
+    return ("{quoted} can't be checked. Reword or remove it.", :yellow)
   }
 
   if not state.is_solved(state.level) { return ("", :usual) }

@@ -158,9 +158,12 @@ fn blank_page() -> App { App { ..App(), level: :blank_page } }
 
 test "a false count in digits keeps a passage from being solved" {
   var state = blank_page()
-  expect not play(edit state, "This note has 999 words. I have nine words.")
-    .text()
-    .contains("Solved")
+  frame = play(edit state, "This note has 999 words. I have nine words.")
+  expect lit(frame, :green) == ["nine words"] and lit(frame, :yellow) == ["999 words"]
+  screen = frame.text()
+  expect not screen.contains("Solved") and screen.contains("Claims: 1 of 1 true, 1 not checked")
+  expect screen.cut_text("✓ words").1?.contains(`? "999 words" not checked`) == true
+  expect screen.contains(`"999 words" can't be checked. Reword or remove it.`)
 }
 
 test "an unchecked count stops the search, but not the keys that work on a claim" {
@@ -171,4 +174,56 @@ test "an unchecked count stops the search, but not the keys that work on a claim
   expect play(edit state, "\t\r").text().contains("999 words. I have nine words.")
   expect play(edit state, "\x06").text().contains("The search can't run")
   expect play(edit state, "\t\x1b[5~\x1b[5~\x1b[6~").text().contains("999 words. I have ten words.")
+}
+
+test "a hedged count does too" {
+  var state = blank_page()
+  frame = play(edit state, "This sentence has more than two words. I have eleven words.")
+  expect lit(frame, :green) == ["eleven words"] and lit(frame, :yellow) == ["two words"]
+  expect not frame.text().contains("Solved")
+}
+
+test "a lookalike, or a count of the longest word, leaves nothing unchecked" {
+  var state = blank_page()
+  typed = each(
+    "I have fourteen words, and the one I like is at one p.m.",
+    "I have eleven words and seven letters in my longest word.",
+  )
+  frame = play(edit state, typed)
+  expect frame.text().contains("★ Solved") and not frame.text().contains("not checked")
+  expect lit(frame, :yellow).is_empty()
+}
+
+test "a level isn't solved until its unchecked count is gone" {
+  var state = App()
+  screen = play(edit state, "\r\x1b[F It has 7 letters.").text()
+  expect not screen.contains("Solved") and not screen.contains("●")
+  solved = play(edit state, "\x7f".repeat(18)).text()
+  expect solved.contains("★ Solved") and solved.contains("●○")
+}
+
+test "a level's missing claim is mentioned before an unchecked count" {
+  var state = App()
+  screen = play(edit state, "\t5{each("", "\x06")}").text()
+  expect screen.contains("needs its claim about words") and not screen.contains("Reword")
+  expect screen.contains("Claims: 0 of 0 true, 1 not checked")
+}
+
+test "the status line quotes the first unchecked count, and the list turns to the cursor's" {
+  var state = blank_pages()
+  screen = play(edit state, "\x1b[200~1 z, {"9 words, ".repeat(60)}\x1b[201~{down}2 q's").text()
+  expect screen.contains("62 not checked") and screen.contains(`"1 z" can't be checked`)
+  expect screen.contains(`? "2 q's" not checked`) and not screen.contains("(Tab)")
+}
+
+test "a very long count leaves room for what's said about it" {
+  var state = blank_page()
+  screen = play(edit state, "\x1b[200~{"9".repeat(500)} words\x1b[201~").text()
+  expect screen.contains(`9 words" not checked`) and screen.contains("remove it.")
+}
+
+test "the help fits on a screen of 80 by 24" {
+  var state = App()
+  screen = play(edit state, "\x1bOP").text()
+  expect screen.contains("A yellow count") and screen.contains("list of levels")
 }
