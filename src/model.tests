@@ -70,8 +70,9 @@ pub fn spell(number: Int) -> Text {
   if rest == 0 { head } else { "{head}{joiner}{spell(rest)}" }
 }
 
-// `claims` is none if the sentence has English that the model doesn't know.
-pub data Sentence { span: Span, claims: List<Claim>? }
+// `claims` is none if the sentence has English that the model doesn't know. `count_ends` is where
+// each of its counts ends, whether or not it's a claim.
+pub data Sentence { span: Span, claims: List<Claim>?, count_ends: List<Size> }
 
 // `gap` is what's between this word and the one before.
 data Token { span: Span, text: Text, gap: Text }
@@ -105,7 +106,12 @@ pub fn sentences(text: [Char]) -> List<Sentence> {
       none
     }
 
-    found.push(Sentence { span, claims })
+    var count_ends = List<Size>()
+    for at in 1..tokens.size {
+      if ends_count(tokens, at) { count_ends.push(tokens[at].span.end) }
+    }
+
+    found.push(Sentence { span, claims, count_ends })
   }
 
   found
@@ -150,9 +156,7 @@ fn claims_in(tokens: [Token], itself: Subject, edit subject: Subject) -> List<Cl
       else => {}
     }
 
-    is_initial = tokens.get(at + 1)?.gap == "." and token.text.size == 1
-    if is_initial and tokens[at + 1].text.size == 1 { continue }
-
+    if is_initial(tokens, at) { continue }
     (measure, is_plural) = noun(token.text) else continue
     (number, stated) = number_before(tokens, at) else continue
     if not is_plural and stated != 1 { continue }
@@ -178,6 +182,26 @@ fn claims_in(tokens: [Token], itself: Subject, edit subject: Subject) -> List<Cl
   claims
 }
 
+fn ends_count(tokens: [Token], at: Size) -> Bool {
+  word = tokens[at].text
+  goes_on = tokens.get(at + 1) is some(next)
+    and next.gap.is_blank()
+    and not "and as but here in or plus too whereas with yet".split(' ').has(next.text)
+  if word is "a" | "i" and goes_on { return false }
+  is_letters = word.size == 2
+    and word[0] is 'a'..='z'
+    and word[1] == 's'
+    and not ["as", "is", "ms", "us", "vs"].has(word)
+  (noun(word) is not none or is_letters)
+    and tokens[at].gap.is_blank()
+    and is_number(tokens[at - 1].text)
+    and not is_initial(tokens, at)
+}
+
+fn is_initial(tokens: [Token], at: Size) -> Bool {
+  tokens[at].text.size == 1 and tokens.get(at + 1)?.gap == "." and tokens[at + 1].text.size == 1
+}
+
 // Returns what the word counts, and whether it's plural.
 fn noun(word: Str) -> (Measure, Bool)? {
   match word {
@@ -196,6 +220,13 @@ fn noun(word: Str) -> (Measure, Bool)? {
 const spellings: List<Text> = List.filled_by(100, number => spell(number).replace("-", " "))
 
 fn is_number_word(word: Str) -> Bool { word.split('-').all(part => spellings.has(part)) }
+
+fn is_number(word: Str) -> Bool {
+  parts = word.split('-').filter(part => not ["a", "and", "or", "to"].has(part))
+  word == "no"
+    or (parts.size > 0
+      and parts.all(part => spellings.has(part) or part.bytes.all(byte => byte is '0'..='9')))
+}
 
 fn number_before(tokens: [Token], at: Size) -> (Span, Int)? {
   if at == 0 or not tokens[at].gap.is_blank() { return none }

@@ -28,6 +28,7 @@ const moves: List<Text> = [
   "🙂",
   " one",
   " twenty",
+  " 12 words",
   " words",
   " e's",
   " my neighbor has two vowels ",
@@ -80,6 +81,13 @@ fn expect_honest_verdicts(shown: Passage) -> Int {
       // The text is compared only so that a failure shows it.
       expect (found, Text.from_chars(text)) == (expected, Text.from_chars(text))
       read_count += expected.size
+
+      unlit = sentence.count_ends.filter(end => not expected.any(said => said.noun.end == end))
+      unchecked = shown.unchecked
+        .filter(count => count.side == side)
+        .map(count => count.span.end)
+        .filter(end => sentence.span.start < end <= sentence.span.end)
+      expect (unchecked, Text.from_chars(text)) == (unlit, Text.from_chars(text))
     }
 
     for verdict in verdicts {
@@ -129,6 +137,22 @@ fn expect_honest_screen(frame: Frame, shown: Passage) {
   }
 }
 
+// Just the unchecked counts are in bold yellow, the list has them all, and they stop any success.
+fn expect_unchecked_shown(frame: Frame, shown: Passage) {
+  yellow =
+    frame.runs().flat_map(row => row).filter(run => run.style.bold and run.style.color is :yellow)
+  phrases = shown.unchecked.map(
+    count => Text.from_chars(shown.texts()[count.side][count.span.start..count.span.end])
+  )
+  expect yellow.map(run => run.text).join("") == phrases.join("") + "? ".repeat(phrases.size)
+  screen = frame.text()
+  expect phrases.all(phrase => screen.contains("? \"{phrase}\" not checked"))
+  if not phrases.is_empty() {
+    expect screen.contains("true, {phrases.size} not checked")
+    expect not screen.contains("every claim is true")
+  }
+}
+
 fn glyphs_with(shown: Passage, locks: [Lock]) -> List<List<Glyph>> {
   [0, 1].map(side => shown.paragraphs[side].glyphs.filter(glyph => locks.has(glyph.lock)))
 }
@@ -143,7 +167,7 @@ fn locked_words(shown: Passage) -> List<List<Glyph>> {
 }
 
 // How much a game put to the test.
-data Reach { hints: Int = 0, claims: Int = 0, claims_read_by_model: Int = 0 }
+data Reach { hints: Int = 0, claims: Int = 0, claims_read_by_model: Int = 0, unchecked: Int = 0 }
 
 fn play_at_random(level: Level, seed: Int, size: (Int, Int)) -> Reach {
   var state = App { ..App(), level }
@@ -162,7 +186,12 @@ fn play_at_random(level: Level, seed: Int, size: (Int, Int)) -> Reach {
     shown = state.editor().shown()
     reach.claims += shown.verdicts.size
     reach.claims_read_by_model += expect_honest_verdicts(shown)
-    if size == roomy { expect_honest_screen(frame, shown) }
+    reach.unchecked += shown.unchecked.size
+    if size == roomy {
+      expect_honest_screen(frame, shown)
+      expect_unchecked_shown(frame, shown)
+    }
+
     expect glyphs_with(shown, [:by_level]) == glyphs_with(level.start(), [:by_level])
     if keys == "\x0b" { expect shown.texts() == before.texts() }
     if not may_relock {
@@ -173,7 +202,7 @@ fn play_at_random(level: Level, seed: Int, size: (Int, Int)) -> Reach {
 
     if state.editor().hint is some(hint) {
       expect state.editor().passage == before and hint.verdicts.size == before.verdicts.size
-      expect level.is_solved_by(hint)
+      expect level.is_solved_by(hint) and before.unchecked.is_empty()
       reach.hints += 1
     }
   }
@@ -199,8 +228,8 @@ test "the screen shows the truth through any play" (level: Level, seed: Int) {
   if level is not :autogram { _ = play_at_random(level, seed, roomy) }
 }
 
-test "random play reaches hints, and the model reads most of its claims" {
+test "random play reaches hints and unchecked counts, and the model reads most of its claims" {
   games = List.filled_by(4, seed => play_at_random(:moving_target, seed, (80, 24)))
-  expect games.sum(game => game.hints) > 0
+  expect games.sum(game => game.hints) > 0 and games.sum(game => game.unchecked) > 0
   expect 10 * games.sum(game => game.claims_read_by_model) > 9 * games.sum(game => game.claims)
 }
