@@ -227,3 +227,16 @@ test "the help fits on a screen of 80 by 24" {
   screen = play(edit state, "\x1bOP").text()
   expect screen.contains("A yellow count") and screen.contains("list of levels")
 }
+
+// Returns the screen of Two Blank Pages, with "Feed cats." as paragraph B.
+fn beside_cats(typed: Str) -> Text {
+  var state = blank_pages()
+  play(edit state, "{down}Feed cats.{up}{typed}").text()
+}
+
+test "a text that's named after a list of counts takes them all" {
+  screen = beside_cats("I count ten words and two e's in my neighbor.")
+  expect not screen.contains("Solved")
+  expect screen.contains("✗ words in B says 10, has  2")
+  expect screen.contains("✓ e's in B   says  2, has  2")
+}
