@@ -44,6 +44,8 @@ const links: List<Text> = [
   ", ", " and ", "; ", ", and then ", "—", " but ", " plus ", " with ", " too, ", " as well as ",
 ]
 
+const list_links: List<Text> = [", ", " and ", ", and "]
+
 // Each of these picks out a sentence or a word from the others.
 const places: List<Text> = [
   "first", "second", "third", "fourth", "twelfth", "twenty-first", "last", "final", "opening",
@@ -171,7 +173,7 @@ fn Writer.add_number(edit self) -> (Number, Span) {
 }
 
 // A count with no subject is about a text that it can't be checked against, so it isn't a claim.
-fn Writer.add_claim(edit self, subject: Subject?) {
+fn Writer.add_claim(edit self, subject: Subject?, may_say_longest: Bool = true) {
   (stated, number) = @add_number()
   _ = @add(@pick([" ", " ", "  "]))
   letters = "abeinsyz"
@@ -181,7 +183,7 @@ fn Writer.add_claim(edit self, subject: Subject?) {
     1 => (:letters, "letter", "s")
     2 => (:vowels, "vowel", "s")
     3 => (:consonants, "consonant", "s")
-    4 => (:longest_word, "letter", "s")
+    4 if may_say_longest => (:longest_word, "letter", "s")
     else => (:letter(letter), "{letter}", "'s")
   }
 
@@ -227,6 +229,39 @@ fn Writer.add_claims(edit self, subject: Subject?) {
   }
 }
 
+// Adds counts that are joined only by commas and "and". Some of them can't be checked.
+fn Writer.add_list(edit self, subject: Subject?) {
+  for at in 0..1 + @rng.below(4) {
+    if at > 0 { _ = @add(@pick(list_links)) }
+    if @rng.below(6) == 0 {
+      _ = @add("[{@number()} {@pick(plurals)}]")
+    } else {
+      @add_claim(subject, may_say_longest: false)
+    }
+  }
+}
+
+// Adds a list, and then names the text that it's about. Or else the list stays with `speaker`, and
+// only one more count is of a text's longest word. Returns the text that was named.
+fn Writer.add_list_and_name(edit self, speaker: Subject?, itself: Subject) -> Subject? {
+  if @rng.below(3) > 0 {
+    (name, subject) = @named_text(itself)
+    @add_list(subject)
+    _ = @add("{@pick(["", " hidden"])} in {name}")
+    return subject
+  }
+
+  @add_list(speaker)
+  _ = @add(@pick(list_links))
+  (stated, number) = @add_number()
+  _ = @add(" ")
+  noun = @add("letters")
+  subject: Subject = if @rng.below(2) == 0 { :paragraph } else { :neighbor }
+  _ = @add(" in {if subject is :neighbor { "my neighbor's" } else { "my" }} longest word")
+  @claims.push(Claim { number, noun, stated, measure: :longest_word, subject })
+  subject
+}
+
 // Speaks of one of the subject's words, and perhaps counts what's in it. The only claim in that is
 // the length of the longest.
 fn Writer.add_talk_of_word(edit self, subject: Subject) {
@@ -258,7 +293,7 @@ fn Writer.add_talk_of_word(edit self, subject: Subject) {
   }
 
   for _ in 0..@rng.below(3) {
-    _ = @add(@pick([", ", " and ", ", and "]))
+    _ = @add(@pick(list_links))
     _ = @add("[{@spelling(@number())} {@pick(["vowels", "consonants", "e's"])}]")
   }
 }
@@ -298,7 +333,7 @@ fn Writer.add_sentence(edit self, position: Size, last: Subject?) -> Subject? {
   if @rng.below(3) == 0 {
     (next_name, next_subject) = @named_text(unfinished)
     about = next_subject
-    match @rng.below(4) {
+    match @rng.below(5) {
       0 if opening.ends_with("has ") => {
         _ = @add(", compared to ")
         @add_claim(about)
@@ -313,6 +348,10 @@ fn Writer.add_sentence(edit self, position: Size, last: Subject?) -> Subject? {
         about = :paragraph
         _ = @add(", but {@pick(first_person)} ")
         @add_claims(about)
+      }
+      3 => {
+        _ = @add(", but {next_name} counts ")
+        about = @add_list_and_name(next_subject, unfinished)
       }
       else => {
         _ = @add("{@pick([", while", " whereas"])} {next_name} has ")
