@@ -2,6 +2,7 @@
 import ./counting { Span }
 import ./numbers
 import ./phrasing { Word, ends_phrase, word_after, word_before }
+import ./spotting
 
 // The text that a claim is about: its own paragraph, a sentence of that, or the other paragraph.
 // A sentence's `position` is how many come before it, which a change of numbers leaves alone.
@@ -28,7 +29,8 @@ const max_modifiers = 2
 // Returns what the sentence is about at each of its words, which is the subject that was last
 // named. One that follows "in" also reaches back, as in "There are nine words in the other
 // paragraph": to "there are" or the sentence's start if it's the first to be named since then, and
-// otherwise to the last "and", "but" or comma.
+// otherwise to the last "and", "but" or comma. If that's in a list of counts, it takes the whole
+// list, unless what it names is a word, as in "in my longest word".
 pub fn subjects_in(
   sentence: [Word],
   itself: Subject,
@@ -37,10 +39,15 @@ pub fn subjects_in(
 ) -> List<About> {
   var subjects = List<About>(), current = opening, is_named = carries_on(sentence)
   var clause_start = 0, reach = 0
+  list_starts = spotting.list_starts(sentence)
   for at, word in sentence {
     if is_named and (word.text is "and" | "but" or not word.follows_space()) { clause_start = at }
     if says_there_are(sentence, at) { (is_named, clause_start) = (false, at) }
-    if word.text == "in" { reach = clause_start }
+    if word.text == "in" {
+      names_word = at > 0 and spotting.word_that_holds(sentence, at - 1) is not none
+      reach = if names_word { clause_start } else { list_starts[clause_start] }
+    }
+
     if subject_named_at(sentence, at, itself, current, is_first) is some(named) {
       if follows_in(sentence, at) {
         for earlier in reach..at { subjects[earlier] = named }

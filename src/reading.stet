@@ -23,9 +23,6 @@ pub data Reading { claims: List<Claim>, unchecked: List<Span> }
 // word", and lasts only until the next punctuation or "but".
 type Topic = whole_text | longest_word | another_word | any_word
 
-// As many as in "the other paragraph's longest word".
-const max_phrase_words = 5
-
 const denials: List<Text> = ["cannot", "neither", "never", "nor", "not", "without"]
 
 const hedges: List<Text> = [
@@ -87,7 +84,7 @@ fn claims_in(sentence: [Word], subjects: [About]) -> List<Claim> {
       if list_end is some(end) and is_listed(sentence, end, at, counted) { topic = :another_word }
       list_end = if topic is :whole_text { none } else { at }
 
-      later = word_that_holds(sentence, at)
+      later = spotting.word_that_holds(sentence, at)
       if later is some(position) { (topic, used) = (word_topic(sentence, position), position) }
       if not is_denied
           and subjects[at] is :known(subject)
@@ -132,9 +129,8 @@ fn opens_with_subject(sentence: [Word], at: Size) -> Bool {
 // Whether the count whose noun is at `at` goes on from the one that ended at `end`, as in "six
 // letters and two e's". One of words can't, nor one that says what it's in.
 fn is_listed(sentence: [Word], end: Size, at: Size, counted: Claim) -> Bool {
-  first = if sentence[end + 1].text == "and" { end + 2 } else { end + 1 }
-  sentence[first].span.start == counted.number.start
-    and sentence[end + 1..=first].all(word => word.follows_space() or word.follows_comma())
+  spotting.next_in_list(sentence, end) is some(first)
+    and sentence[first].span.start == counted.number.start
     and counted.measure is not :words
     and word_after(sentence, at) != "in"
 }
@@ -205,17 +201,6 @@ fn continues_number(sentence: [Word], first: Size) -> Bool {
   numbers.is_number_word(before.text)
     and not word.follows_comma()
     and (word.follows_dash() or numbers.parse("{before.text} {word.text}") is not none)
-}
-
-// Finds the last word of "nine letters in its longest word", given the position of "letters".
-fn word_that_holds(sentence: [Word], at: Size) -> Size? {
-  if word_after(sentence, at) != "in" { return none }
-  for later in at + 2..min(at + 2 + max_phrase_words, sentence.size) {
-    if not sentence[later].follows_space() or sentence[later].text == "and" { break }
-    if sentence[later].text == "word" { return later }
-  }
-
-  none
 }
 
 fn word_topic(sentence: [Word], at: Size) -> Topic {

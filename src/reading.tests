@@ -237,6 +237,19 @@ test "a subject that comes after is read whole, and takes only the claims that l
     == [:neighbor, :paragraph]
 }
 
+test "a subject that comes after takes a whole list, and nothing that's joined in another way" {
+  expect subjects_of("I count ten words, 5 vowels, and one hundred and two e's in my neighbor")
+    == [:neighbor, :neighbor]
+  link = each("but", "; and", "and then", "and I see")
+  expect subjects_of("I have ten words {link} two e's and one z in my neighbor")
+    == [:paragraph, :neighbor, :neighbor]
+}
+
+test "a count in the longest word doesn't take the list before it" {
+  expect subjects_of("My neighbor has ten words, two e's and six letters in my longest word")
+    == [:neighbor, :neighbor, :paragraph]
+}
+
 test "a subject carries on into the next sentence only through It or Its" {
   expect subjects_of(
     "Meet my neighbour. It has six words. Its longest word has two letters. Ten words!"

@@ -3,13 +3,16 @@
 import unicode
 import ./counting { Letter, Measure, Span }
 import ./numbers
-import ./phrasing { Word, ends_phrase, word_before }
+import ./phrasing { Word, ends_phrase, word_after, word_before }
 
 // The positions, in its sentence, of a count's first word and of its noun.
 data Count { first: Size, last: Size }
 
 // After one of these, a number is a date or an age, as in "in 1984 I, too, wrote".
 const time_words: List<Text> = ["after", "at", "before", "by", "in", "since", "until"]
+
+// As many as in "the other paragraph's longest word".
+const max_phrase_words = 5
 
 // Returns where each count is in the paragraph, in order.
 pub fn find_counts(sentences: [List<Word>]) -> List<Span> {
@@ -29,6 +32,40 @@ fn counts_in(sentence: [Word]) -> List<Count> {
   }
 
   found
+}
+
+// Returns, for each word, where the list that it's in starts, or else its own position. A list is
+// counts that are joined only by commas and "and".
+pub fn list_starts(sentence: [Word]) -> List<Size> {
+  var starts = List.filled_by(sentence.size, at => Size(at)), previous_end: Size? = none
+  for count in counts_in(sentence) {
+    if previous_end is some(end) and next_in_list(sentence, end) == count.first {
+      for at in end + 1..=count.first { starts[at] = starts[end] }
+    }
+
+    for at in count.first + 1..=count.last { starts[at] = starts[count.first] }
+    previous_end = count.last
+  }
+
+  starts
+}
+
+// Returns where a list's next item would start, if the one before it ends at `end`.
+pub fn next_in_list(sentence: [Word], end: Size) -> Size? {
+  next = if sentence.get(end + 1)?.text == "and" { end + 2 } else { end + 1 }
+  link = try sentence.slice(end + 1, next + 1)
+  if link.all(word => word.follows_space() or word.follows_comma()) { next } else { none }
+}
+
+// Finds the last word of "nine letters in its longest word", given the position of "letters".
+pub fn word_that_holds(sentence: [Word], at: Size) -> Size? {
+  if word_after(sentence, at) != "in" { return none }
+  for later in at + 2..min(at + 2 + max_phrase_words, sentence.size) {
+    if not sentence[later].follows_space() or sentence[later].text == "and" { break }
+    if sentence[later].text == "word" { return later }
+  }
+
+  none
 }
 
 // "Score" is a number only after another, as in "four score".
