@@ -240,3 +240,9 @@ test "a text that's named after a list of counts takes them all" {
   expect screen.contains("✗ words in B says 10, has  2")
   expect screen.contains("✓ e's in B   says  2, has  2")
 }
+
+test "a count of both paragraphs together isn't checked against one" {
+  screen = beside_cats("Together we have five words.")
+  expect not screen.contains("Solved") and screen.contains("0 of 0 true, 1 not checked")
+  expect beside_cats("We have four words.").contains("★ Solved")
+}
