@@ -247,7 +247,7 @@ fn Writer.add_list_and_name(edit self, speaker: Subject?, itself: Subject) -> Su
   if @rng.below(3) > 0 {
     (name, subject) = @named_text(itself)
     @add_list(subject)
-    _ = @add("{@pick(["", " hidden"])} in {name}")
+    _ = @add("{@pick(["", " here"])} in {name}")
     return subject
   }
 
