@@ -298,10 +298,20 @@ fn Writer.add_talk_of_word(edit self, subject: Subject) {
   }
 }
 
+fn Writer.uncheck_claims_from(edit self, first: Size) {
+  for said in @claims.split_off(first) {
+    @unchecked.push(Span { start: said.number.start, end: said.noun.end })
+  }
+
+  @unchecked.sort_by(span => span.start)
+}
+
 // Adds a sentence without its stop. `last` is what the one before was about, and it returns what
 // this one is about at its end.
 fn Writer.add_sentence(edit self, position: Size, last: Subject?) -> Subject? {
   (start, first_claim) = (@chars.size, @claims.size)
+  together = @pick(["together", "together", "altogether"])
+  place = @rng.below(24)
 
   // This stands for the sentence until its end is known.
   unfinished = Subject.sentence(position, Span { start, end: start })
@@ -326,8 +336,10 @@ fn Writer.add_sentence(edit self, position: Size, last: Subject?) -> Subject? {
   }
 
   _ = @add(opening)
+  if place == 0 { _ = @add("{together} ") }
   @add_claims(first)
   _ = @add(closing)
+  if place == 1 { _ = @add(", all {together}") }
 
   var about = first
   if @rng.below(3) == 0 {
@@ -359,6 +371,9 @@ fn Writer.add_sentence(edit self, position: Size, last: Subject?) -> Subject? {
       }
     }
   }
+
+  if place == 2 { _ = @add(", taken {together}") }
+  if place <= 2 and together == "together" { @uncheck_claims_from(first_claim) }
 
   // A sentence starts at its first word, and not at a quotation mark before that.
   skipped = model.words(model.sketch(@chars[start..]))[0].start
