@@ -123,6 +123,7 @@ fn is_beyond_model(tokens: [Token], at: Size) -> Bool {
   match tokens[at].text {
     "about" | "almost" | "approximately" | "around" | "least" | "minus" | "most" | "nearly" => true
     "or" | "over" | "point" | "roughly" | "than" | "under" | "not" | "never" | "without" => true
+    "together" => true
     "hundred" | "thousand" | "score" | "dozen" | "in" | "other" | "paragraph" => true
     "a" | "i" => at > 0
       and tokens[at].gap.trim_start() is "" | "'" | "*"

@@ -52,7 +52,12 @@ fn read_claims(sentences: [List<Word>], is_first: Bool) -> List<Claim> {
     if not naming.carries_on(sentence) { subject = :known(:paragraph) }
     span = Span { start: sentence[0].span.start, end: sentence[sentence.size - 1].span.end }
     subjects = naming.subjects_in(sentence, :sentence(position, span), subject, is_first)
-    found.append(claims_in(sentence, subjects))
+
+    // "Together" may add up several texts, and no claim can be checked against that.
+    if not sentence.any(word => word.text == "together") {
+      found.append(claims_in(sentence, subjects))
+    }
+
     subject = subjects[sentence.size - 1]
   }
 
