@@ -246,3 +246,9 @@ test "a count of both paragraphs together isn't checked against one" {
   expect not screen.contains("Solved") and screen.contains("0 of 0 true, 1 not checked")
   expect beside_cats("We have four words.").contains("★ Solved")
 }
+
+test "an opinion doesn't take a claim from its subject" {
+  screen = beside_cats("My neighbor has eight words in my opinion.")
+  expect not screen.contains("Solved") and screen.contains("✗ words in B says 8, has 2")
+  expect beside_cats("My neighbor has two words in my opinion.").contains("★ Solved")
+}
