@@ -27,6 +27,7 @@ const asides: List<Text> = [
   "no",
   "ten cats",
   "in 1984",
+  "in my opinion",
   "[9 words]",
   "[1,250 Z's]",
   "[0.5 vowel]",
@@ -62,6 +63,8 @@ const qualifiers: List<Text> = [
 const first_person: List<Text> = [
   "I have", "I've", "I'm just", "I'd have", "I'll have", "mine has", "give me", "for myself,",
 ]
+
+const opinions: List<Text> = ["in my opinion", "in my humble opinion", "in my very own opinion"]
 
 const stops: List<Text> = [". ", "! ", "?  ", "... ", ".” ", " . ", ". ("]
 
@@ -226,7 +229,12 @@ fn Writer.add_claims(edit self, subject: Subject?) {
     _ = @add(@pick(links))
     if @rng.below(6) == 0 { _ = @add("{@mention_of_letter()}{@pick(links)}") }
     @add_claim(subject)
+    @perhaps_add_opinion()
   }
+}
+
+fn Writer.perhaps_add_opinion(edit self) {
+  if @rng.below(6) == 0 { _ = @add("{@pick([" ", ", "])}{@pick(opinions)}") }
 }
 
 // Adds counts that are joined only by commas and "and". Some of them can't be checked.
@@ -296,6 +304,8 @@ fn Writer.add_talk_of_word(edit self, subject: Subject) {
     _ = @add(@pick(list_links))
     _ = @add("[{@spelling(@number())} {@pick(["vowels", "consonants", "e's"])}]")
   }
+
+  @perhaps_add_opinion()
 }
 
 fn Writer.uncheck_claims_from(edit self, first: Size) {
