@@ -98,6 +98,7 @@ fn subject_named_at(
     (word, _) if is_neighbor(word) => :neighbor
     (_, "paragraph" | "paragraphs") if picks_another(sentence, at) => return :unknown
     ("my" | "this", _) if is_neighbor(next) => return none
+    ("my", _) if at > 0 and phrasing.starts_opinion(sentence, at - 1) => return none
     ("i", _) if may_be_letter(sentence, at) => {
       if ends_phrase(sentence, at) { return none }
 

@@ -42,6 +42,18 @@ pub fn ends_phrase(sentence: [Word], at: Size) -> Bool {
     | "whereas" | "with" | "yet"
 }
 
+// Whether "in my opinion" starts here, or "in my very humble opinion".
+pub fn starts_opinion(sentence: [Word], at: Size) -> Bool {
+  if sentence[at].text != "in" or word_after(sentence, at) != "my" { return false }
+  for before in at + 1..at + 4 {
+    next = word_after(sentence, before)
+    if next == "" or conjunctions.has(next) { break }
+    if next == "opinion" { return true }
+  }
+
+  false
+}
+
 // Returns the next word, or "" if punctuation or the sentence's end comes first.
 pub fn word_after(sentence: [Word], at: Size) -> Str {
   if sentence.get(at + 1) is some(next) and next.follows_space() { next.text } else { "" }

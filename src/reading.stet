@@ -137,7 +137,7 @@ fn is_listed(sentence: [Word], end: Size, at: Size, counted: Claim) -> Bool {
   spotting.next_in_list(sentence, end) is some(first)
     and sentence[first].span.start == counted.number.start
     and counted.measure is not :words
-    and word_after(sentence, at) != "in"
+    and not spotting.says_where(sentence, at)
 }
 
 fn speaks_of_word(sentence: [Word], at: Size) -> Bool {

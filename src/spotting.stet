@@ -57,9 +57,14 @@ pub fn next_in_list(sentence: [Word], end: Size) -> Size? {
   if link.all(word => word.follows_space() or word.follows_comma()) { next } else { none }
 }
 
+// Whether the count whose noun is at `at` goes on to say what it's in.
+pub fn says_where(sentence: [Word], at: Size) -> Bool {
+  word_after(sentence, at) == "in" and not phrasing.starts_opinion(sentence, at + 1)
+}
+
 // Finds the last word of "nine letters in its longest word", given the position of "letters".
 pub fn word_that_holds(sentence: [Word], at: Size) -> Size? {
-  if word_after(sentence, at) != "in" { return none }
+  if not says_where(sentence, at) { return none }
   for later in at + 2..min(at + 2 + max_phrase_words, sentence.size) {
     if not sentence[later].follows_space() or sentence[later].text == "and" { break }
     if sentence[later].text == "word" { return later }
