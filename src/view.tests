@@ -252,3 +252,8 @@ test "an opinion doesn't take a claim from its subject" {
   expect not screen.contains("Solved") and screen.contains("✗ words in B says 8, has 2")
   expect beside_cats("My neighbor has two words in my opinion.").contains("★ Solved")
 }
+
+test "the neighbor's own neighbor is the speaker" {
+  screen = beside_cats("My neighbor says its neighbor has eight words.")
+  expect screen.contains("✓ words in A says 8, has 8") and screen.contains("★ Solved")
+}
