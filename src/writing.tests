@@ -308,6 +308,30 @@ fn Writer.add_talk_of_word(edit self, subject: Subject) {
   @perhaps_add_opinion()
 }
 
+// Has a text speak of its neighbor, and perhaps of that one's. Returns which text that is.
+fn Writer.add_talk_of_neighbor(edit self, speaker: Subject) -> Subject {
+  hops = 1 + @rng.below(3)
+  subject: Subject = if (speaker is :neighbor) == (hops % 2 == 1) { :paragraph } else { :neighbor }
+  name = "its {@pick(["", "shy ", "very short "])}{"neighbor's ".repeat(hops - 1)}{@pick(["neighbor", "neighbour"])}"
+  match @rng.below(3) {
+    0 if hops == 1 => {
+      _ = @add("counts ")
+      @add_list(subject)
+      _ = @add(" in {name}")
+    }
+    1 => {
+      _ = @add("likes its longest word, and {name} has ")
+      @add_claims(subject)
+    }
+    else => {
+      _ = @add("says {name} has ")
+      @add_claims(subject)
+    }
+  }
+
+  subject
+}
+
 fn Writer.uncheck_claims_from(edit self, first: Size) {
   for said in @claims.split_off(first) {
     @unchecked.push(Span { start: said.number.start, end: said.noun.end })
@@ -355,7 +379,7 @@ fn Writer.add_sentence(edit self, position: Size, last: Subject?) -> Subject? {
   if @rng.below(3) == 0 {
     (next_name, next_subject) = @named_text(unfinished)
     about = next_subject
-    match @rng.below(5) {
+    match @rng.below(6) {
       0 if opening.ends_with("has ") => {
         _ = @add(", compared to ")
         @add_claim(about)
@@ -374,6 +398,10 @@ fn Writer.add_sentence(edit self, position: Size, last: Subject?) -> Subject? {
       3 => {
         _ = @add(", but {next_name} counts ")
         about = @add_list_and_name(next_subject, unfinished)
+      }
+      4 if next_subject is some(speaker) => {
+        _ = @add(", but {next_name} ")
+        about = @add_talk_of_neighbor(speaker)
       }
       else => {
         _ = @add("{@pick([", while", " whereas"])} {next_name} has ")
