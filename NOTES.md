@@ -5,7 +5,7 @@
 - It doesn't say what "nearby" means. Here it's within 20 of what the text counts now, or the number as it's written. That number isn't the center, since it may be only a placeholder.
 - It doesn't say whether a lock stops only the search, or the player's own typing too. Here it stops both.
 - It doesn't say how far a level's claims may be rewritten. Here one may be retyped elsewhere in its paragraph, but a sentence that counts itself has to go on doing so, in one piece. Another sentence can't stand in for it.
-- It doesn't say how much English is understood. Here it's a fixed set of phrases, and wording outside them can be lit for something that it doesn't say. "Its neighbor" after the neighbor and "one letter z" are all misread. The alternative is to light only a few exact forms, which would leave more fair wording unlit.
+- It doesn't say how much English is understood. Here it's a fixed set of phrases, and wording outside them can be lit for something that it doesn't say. "One letter z" is misread. The alternative is to light only a few exact forms, which would leave more fair wording unlit.
 - It doesn't mention saving. Here no file is touched unless the player names one.
 
 ## Rules that must always hold
@@ -36,6 +36,7 @@ Reading
 - "One a" and "one i" are counts only before punctuation or a word such as "and", "but" or "in". If an i could be the word "I", and that would change the subject, what follows is unchecked.
 - A claim is about the subject that its sentence last named, or one that follows with "in". That takes in the claims since "there are", or else just those since the last "and", "but" or comma if a subject was named before. It always takes the whole of a list that it reaches, meaning counts that are joined only by commas and "and". But "in my longest word", or any other word, doesn't reach back through a list. A sentence that begins with "It" or "Its" carries on with the subject of the one before.
 - "In my opinion" names no text, and nor does "in my humble opinion".
+- "Its neighbor" is the speaker's own paragraph if the last text named was the neighbor, and otherwise it's the neighbor.
 - Once a sentence picks out a word, its next count is of that word, and so are any listed with it, as in "my longest word has six letters and two e's". A clause with its own subject, such as "and I have", is about the text again.
 - "This third sentence" is the sentence itself, but "the third sentence" and "the last paragraph" aren't looked up, so their counts are unchecked.
 - Where there's only one paragraph, its neighbor is empty.

@@ -128,7 +128,8 @@ fn is_beyond_model(tokens: [Token], at: Size) -> Bool {
     "a" | "i" => at > 0
       and tokens[at].gap.trim_start() is "" | "'" | "*"
       and (tokens[at - 1].text is "no" | "an" | "letter" or is_number_word(tokens[at - 1].text))
-    "neighbor" => before == "neighbor's"
+    "neighbor" | "neighbor's" | "neighbors" =>
+      before == "neighbor's" or tokens[..at].last_items(3).any(token => token.text == "its")
     "word" => before != "longest"
     "sentences" => true
     "sentence" | "sentence's" => before != "this"

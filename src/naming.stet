@@ -93,7 +93,7 @@ fn subject_named_at(
     ("paragraph", "above" | "below") => :neighbor
     ("above" | "following" | "next" | "preceding" | "previous" | "that", "paragraph") => :neighbor
     ("other", "paragraph" | "note" | "passage" | "one") => :neighbor
-    ("neighbor" | "neighbour", _) if word_before(sentence, at) is "neighbor's" | "neighbour's" =>
+    (word, _) if is_neighbor(word) and current is :known(:neighbor) and is_owned(sentence, at) =>
       :paragraph
     (word, _) if is_neighbor(word) => :neighbor
     (_, "paragraph" | "paragraphs") if picks_another(sentence, at) => return :unknown
@@ -162,16 +162,35 @@ fn leads_to_sentence(sentence: [Word], at: Size) -> Bool {
   false
 }
 
+// Whether the neighbor's name starts here, as in "its shy neighbor".
+pub fn leads_to_neighbor(sentence: [Word], at: Size) -> Bool {
+  any later in at + 1..min(at + 2 + max_modifiers, sentence.size) {
+    is_neighbor(sentence[later].text) and determiner_of(sentence, later) == at
+  }
+}
+
 // Whether the name here is part of a phrase that starts with "in", such as "in my shy neighbor".
 fn follows_in(sentence: [Word], at: Size) -> Bool {
   if at >= 1 and sentence[at - 1].text == "in" { return true }
   if sentence[at].text is "this" | "my" | "me" or is_i(sentence[at].text) { return false }
+  determiner_of(sentence, at) is some(start) and start >= 1 and sentence[start - 1].text == "in"
+}
+
+// Whether "neighbor" here is that of the text that was last named, as in "its shy neighbor" and "my
+// neighbor's neighbor".
+fn is_owned(sentence: [Word], at: Size) -> Bool {
+  word_before(sentence, at) is "neighbor's" | "neighbour's"
+    or (determiner_of(sentence, at) is some(start) and sentence[start].text == "its")
+}
+
+// Finds the first word of "my shy neighbor", given the position of its last.
+fn determiner_of(sentence: [Word], at: Size) -> Size? {
   for later in reverse max(at - max_modifiers, 0)..=at {
     match word_before(sentence, later) {
-      "the" | "my" | "its" | "this" => return later >= 2 and sentence[later - 2].text == "in"
-      other => if other == "" or phrasing.conjunctions.has(other) { return false }
+      "the" | "my" | "its" | "this" => return later - 1
+      other => if other == "" or phrasing.conjunctions.has(other) { return none }
     }
   }
 
-  false
+  none
 }

@@ -127,6 +127,7 @@ fn opens_with_subject(sentence: [Word], at: Size) -> Bool {
     "this" | "paragraph" => true
     "my" => not next.ends_with("'s")
     "the" => next == "other" or naming.is_neighbor(next)
+    "its" => naming.leads_to_neighbor(sentence, at)
     word => naming.is_i(word) or naming.says_there_are(sentence, at)
   }
 }

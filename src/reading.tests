@@ -218,6 +218,13 @@ test "a count of some other sentence or paragraph isn't checked against this one
   expect subjects_of("This second sentence has six words") is [:sentence(..)]
 }
 
+test "whose neighbor it is depends on the text that was last named" {
+  expect subjects_of("This note says its neighbor has six words") == [:neighbor]
+  expect subjects_of("Meet my neighbor. Its neighbor has six words") == [:paragraph]
+  expect subjects_of("My neighbor is short, and my neighbor has six words") == [:neighbor]
+  expect summary("My longest word is short, and its shy neighbor has ten letters") == "10 letters"
+}
+
 test "a subject can come after its claims" {
   expect subjects_of("There are six words and two e's in the other paragraph.")
     == [:neighbor, :neighbor]
