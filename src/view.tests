@@ -257,3 +257,10 @@ test "the neighbor's own neighbor is the speaker" {
   screen = beside_cats("My neighbor says its neighbor has eight words.")
   expect screen.contains("✓ words in A says 8, has 8") and screen.contains("★ Solved")
 }
+
+test "a count of a letter that's named after its noun isn't one of all the letters" {
+  var state = blank_page()
+  frame = play(edit state, "This note has one letter z.")
+  expect lit(frame, :red).is_empty() and lit(frame, :yellow) == ["one letter"]
+  expect frame.text().contains("Claims: 0 of 0 true, 1 not checked")
+}
