@@ -88,6 +88,11 @@ test "wording that says something else isn't a claim" {
   ) == ""
 }
 
+test "a word that only looks like a letter's name leaves a count of letters alone" {
+  after = each(" a day", " I like", " p.m.", ", z among them", " as well")
+  expect summary("I have ten letters{after}") == "10 letters"
+}
+
 test "a count stays unlit wherever its hedge or its denial is" {
   expect summary(
     each(

@@ -105,11 +105,12 @@ fn Writer.add(edit self, text: Str) -> Span {
 
 // Returns words that make no claim, name no subject and end no sentence.
 fn Writer.aside(edit self) -> Text {
-  match @rng.below(8) {
+  match @rng.below(9) {
     0 => "{@split_number()} {@pick(plurals)}]"
     1 => "{@pick(["neighbor", "neighbour"])}{@pick(["ly", "hood", "hood's", "liness", "less"])}"
     2 => "one {@pick(["a.m", "p.m", "U.S", "e.g"])}"
     3 | 4 => @pick(qualifiers).replace("#", "[{@spelling(@number())} {@pick(plurals)}]")
+    5 => @count_of_named_letter()
     else => @pick(asides)
   }
 }
@@ -128,6 +129,14 @@ fn Writer.split_number(edit self) -> Text {
     4 => "{one} to [{other}"
     else => "[{one}{link}{other}"
   }
+}
+
+// Returns a count such as "one letter z", which isn't of all the letters.
+fn Writer.count_of_named_letter(edit self) -> Text {
+  number = @number()
+  noun = "{@pick(["letter", "vowel", "consonant"])}{if number == 1 { "" } else { "s" }}"
+  letter = @pick(["a", "e", "i", "z", "t's"])
+  "[{@spelling(number)} {noun}] {@pick(["#", "\"#\"", "“#”", "'#'"]).replace("#", letter)} here"
 }
 
 // Names a text that no claim can be about.
