@@ -5,7 +5,7 @@
 - It doesn't say what "nearby" means. Here it's within 20 of what the text counts now, or the number as it's written. That number isn't the center, since it may be only a placeholder.
 - It doesn't say whether a lock stops only the search, or the player's own typing too. Here it stops both.
 - It doesn't say how far a level's claims may be rewritten. Here one may be retyped elsewhere in its paragraph, but a sentence that counts itself has to go on doing so, in one piece. Another sentence can't stand in for it.
-- It doesn't say how much English is understood. Here it's a fixed set of phrases, and wording outside them can be lit for something that it doesn't say. "One letter z" is misread. The alternative is to light only a few exact forms, which would leave more fair wording unlit.
+- It doesn't say how much English is understood. Here it's a fixed set of phrases, and wording outside them can be lit for something that it doesn't say. The alternative is to light only a few exact forms, which would leave more fair wording unlit.
 - It doesn't mention saving. Here no file is touched unless the player names one.
 
 ## Rules that must always hold
@@ -32,6 +32,7 @@ Reading
 - A claim's number runs from zero to 999,999,999, and has to be in words. "A hundred and five" and "twenty one" are understood. One with any punctuation between its words but a hyphen or a comma is unchecked, and so are "four and twenty" and a range such as "five to six".
 - A count that's hedged ("more than", "about", "or", "at most"), denied ("not", "neither"), or about some other word or sentence is unchecked.
 - So is every count in a sentence with the word "together". "We" names no text, so it leaves the subject as it was, which is its own paragraph unless the sentence has named another.
+- A count of letters, vowels or consonants that goes on to name one, as in "one letter z", is unchecked.
 - A singular noun needs "one", so "a nine word note" is unchecked. "One words" is a claim.
 - "One a" and "one i" are counts only before punctuation or a word such as "and", "but" or "in". If an i could be the word "I", and that would change the subject, what follows is unchecked.
 - A claim is about the subject that its sentence last named, or one that follows with "in". That takes in the claims since "there are", or else just those since the last "and", "but" or comma if a subject was named before. It always takes the whole of a list that it reaches, meaning counts that are joined only by commas and "and". But "in my longest word", or any other word, doesn't reach back through a list. A sentence that begins with "It" or "Its" carries on with the subject of the one before.

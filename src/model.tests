@@ -15,7 +15,8 @@ pub fn sketch(text: [Char]) -> Text {
     '’' => '\''
     '\u{2011}' => '-'
     '—' | '–' | '\u{2012}' | '\u{2212}' => '~'
-    '“' | '”' | '·' | '🙂' => '*'
+    '“' => '"'
+    '”' | '·' | '🙂' => '*'
     else => if Int(char) < 128 { char.lower_ascii() } else { panic("the model has no {char}") }
   }))
 }
@@ -126,7 +127,7 @@ fn is_beyond_model(tokens: [Token], at: Size) -> Bool {
     "together" => true
     "hundred" | "thousand" | "score" | "dozen" | "in" | "other" | "paragraph" => true
     "a" | "i" => at > 0
-      and tokens[at].gap.trim_start() is "" | "'" | "*"
+      and tokens[at].gap.trim_start() is "" | "'" | "\""
       and (tokens[at - 1].text is "no" | "an" | "letter" or is_number_word(tokens[at - 1].text))
     "neighbor" | "neighbor's" | "neighbors" =>
       before == "neighbor's" or tokens[..at].last_items(3).any(token => token.text == "its")
@@ -151,6 +152,7 @@ fn claims_in(tokens: [Token], itself: Subject, edit subject: Subject) -> List<Cl
     }
 
     match token.text {
+      "i" if narrows_count(tokens, at) => {}
       "this" | "i" | "i've" | "me" | "my" | "mine" => subject = :paragraph
       "sentence" | "sentence's" => subject = itself
       "word" => (is_about_longest, has_moved_on) = (true, false)
@@ -160,6 +162,7 @@ fn claims_in(tokens: [Token], itself: Subject, edit subject: Subject) -> List<Cl
 
     if is_initial(tokens, at) { continue }
     (measure, is_plural) = noun(token.text) else continue
+    if narrows_count(tokens, at + 1) { continue }
     (number, stated) = number_before(tokens, at) else continue
     if not is_plural and stated != 1 { continue }
     is_listed = list_end is some(end)
@@ -185,19 +188,29 @@ fn claims_in(tokens: [Token], itself: Subject, edit subject: Subject) -> List<Cl
 }
 
 fn ends_count(tokens: [Token], at: Size) -> Bool {
-  word = tokens[at].text
-  goes_on = tokens.get(at + 1) is some(next)
-    and next.gap.is_blank()
-    and not "and as but here in or plus too whereas with yet".split(' ').has(next.text)
-  if word is "a" | "i" and goes_on { return false }
-  is_letters = word.size == 2
-    and word[0] is 'a'..='z'
-    and word[1] == 's'
-    and not ["as", "is", "ms", "us", "vs"].has(word)
-  (noun(word) is not none or is_letters)
+  is_whole_kind = tokens[at].text.size > 3 and noun(tokens[at].text) is not none
+  (is_whole_kind or is_letter_name(tokens, at))
     and tokens[at].gap.is_blank()
     and is_number(tokens[at - 1].text)
-    and not is_initial(tokens, at)
+}
+
+// Whether this is the z of "one letter z".
+fn narrows_count(tokens: [Token], at: Size) -> Bool {
+  0 < at < tokens.size
+    and tokens[at - 1].text.trim_suffix("s") is "letter" | "vowel" | "consonant"
+    and tokens[at].gap.trim_start() is "" | "'" | "\""
+    and is_letter_name(tokens, at)
+}
+
+fn is_letter_name(tokens: [Token], at: Size) -> Bool {
+  match tokens[at].text.bytes {
+    ['a' | 'i'] if tokens.get(at + 1) is some(next) and next.gap.is_blank() =>
+      "and as but here in or plus too whereas with yet".split(' ').has(next.text)
+    ['a'..='z'] => not is_initial(tokens, at)
+    ['a'..='z', '\'', 's'] => true
+    ['a'..='z', 's'] => not ["as", "is", "ms", "us", "vs"].has(tokens[at].text)
+    else => false
+  }
 }
 
 fn is_initial(tokens: [Token], at: Size) -> Bool {

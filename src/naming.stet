@@ -143,11 +143,12 @@ pub fn is_neighbor(word: Str) -> Bool {
 
 // Whether what comes before "i" could introduce a letter, which may be in quotation marks.
 fn may_be_letter(sentence: [Word], at: Size) -> Bool {
-  if at == 0 or sentence[at].gap.trim_start() is not "" | "\"" | "'" | "“" | "‘" | "’" {
-    return false
+  if at == 0 or not sentence[at].follows_space_or_quote() { return false }
+  before = sentence[at - 1].text
+  if before is "letters" | "vowel" | "vowels" | "consonant" | "consonants" {
+    return ends_phrase(sentence, at)
   }
 
-  before = sentence[at - 1].text
   before is "no" | "an" | "letter" or numbers.is_number_word(before)
 }
 

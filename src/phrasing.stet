@@ -7,6 +7,10 @@ pub data Word { span: Span, text: Text, gap: Text }
 pub fn Word.follows_space(self) -> Bool { @gap.is_blank() }
 pub fn Word.follows_comma(self) -> Bool { @gap.trim() == "," }
 
+pub fn Word.follows_space_or_quote(self) -> Bool {
+  @gap.trim_start() is "" | "\"" | "'" | "“" | "‘" | "’"
+}
+
 pub fn Word.follows_dash(self) -> Bool {
   @gap.char_list().any(char => char is '-' | '\u{2010}'..='\u{2015}' | '\u{2212}' | '/')
 }

@@ -159,6 +159,11 @@ fn read_count(sentence: [Word], at: Size) -> Claim? {
   (measure, is_plural) = try spotting.read_noun(noun.text)
   if spotting.is_lookalike(sentence, at) { return none }
 
+  // This leaves out "one letter z".
+  if measure is :letters | :vowels | :consonants and spotting.precedes_letter(sentence, at) {
+    return none
+  }
+
   first = spotting.number_start(sentence, at)
   if first == at or not noun.follows_space() or continues_number(sentence, first) { return none }
 

@@ -126,6 +126,14 @@ pub fn read_noun(noun: Str) -> (Measure, Bool)? {
   (measure, noun.ends_with("s"))
 }
 
+// Whether the next word is the name of a letter, which may be in quotation marks.
+pub fn precedes_letter(sentence: [Word], at: Size) -> Bool {
+  next = sentence.get(at + 1) else return false
+  next.follows_space_or_quote()
+    and (read_noun(next.text) is some((:letter(_), _)) or is_bare_plural(next.text))
+    and not is_lookalike(sentence, at + 1)
+}
+
 // Whether this word is spelled like a letter but isn't one, as in "the one I like" and "one p.m."
 pub fn is_lookalike(sentence: [Word], at: Size) -> Bool {
   word = sentence[at].text
