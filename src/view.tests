@@ -264,3 +264,10 @@ test "a count of a letter that's named after its noun isn't one of all the lette
   expect lit(frame, :red).is_empty() and lit(frame, :yellow) == ["one letter"]
   expect frame.text().contains("Claims: 0 of 0 true, 1 not checked")
 }
+
+test "a hint at the end of a long paragraph can be seen" {
+  var state = blank_page()
+  typed = "{"Rain fell on the roof all night. ".repeat(24)}This sentence has ten words."
+  screen = play(edit state, "\x1b[200~{typed}\x1b[201~\x06").text()
+  expect screen.contains("with the hint") and screen.contains("five")
+}
