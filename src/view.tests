@@ -271,3 +271,40 @@ test "a hint at the end of a long paragraph can be seen" {
   screen = play(edit state, "\x1b[200~{typed}\x1b[201~\x06").text()
   expect screen.contains("with the hint") and screen.contains("five")
 }
+
+// Every claim in this is true, wherever it's put.
+fn true_filler(amount: u8) -> Text {
+  "{"This sentence has five words. ".repeat(Int(amount) % 16)}{"Rain fell. ".repeat(Int(amount) / 4)}"
+}
+
+test "a hint shows each paragraph's first change and the list's, wherever they are" (
+  amounts: [(u8, u8); 2],
+  changed: (Bool, Bool),
+  size: (u8, u8),
+) {
+  // A hint turns each of these into a claim that's nowhere else, and that may span two rows.
+  wrong = ["This sentence has no letters.", "This sentence has no vowels."]
+  is_changed = [changed.0 or not changed.1, changed.1]
+  var state = blank_pages()
+  for side, (before, after) in amounts {
+    middle = if is_changed[side] { wrong[side] } else { "" }
+    last = if is_changed[side] { "This sentence has ten words." } else { "" }
+    state.editor().move_to(side, 0)
+    state.editor().insert("{true_filler(before)}{middle} {true_filler(after)}{last}")
+  }
+
+  frame = play(edit state, "\x06", (80 + Int(size.0) % 30, 24 + Int(size.1) % 10))
+  hint = state.editor().hint else panic("there's no hint")
+  green =
+    frame.runs().flat_map(row => row).filter(run => run.style.bold and run.style.color is :green)
+  in_sight = green.map(run => run.text.trim()).join(" ")
+  for side in 0..2 {
+    said = hint.verdicts.first_where(
+      verdict => verdict.side == side and verdict.said.measure is not :words
+    )?.said else continue
+    expect in_sight.contains(Text.from_chars(hint.texts()[side][said.number.start..said.noun.end]))
+  }
+
+  name = if is_changed[0] { "letters" } else { "vowels" }
+  expect frame.text().contains("✓ {name} in sentence")
+}
