@@ -46,7 +46,7 @@ Editing
 - A new number keeps the old one's capitals, and its noun is made singular or plural to agree. It's refused if that would change a locked noun, unmake a claim, or turn one on another text, as "the other one word" would.
 - Typing against a locked word adds a space between. The last character between two locked parts can't be deleted.
 - Ctrl-K locks whole words, along with any punctuation that's selected. A level's locks can't be taken off. Undo, redo and restart do restore the player's own locks along with the text.
-- A hint prefers numbers close to those written, but needn't be the closest. Any key but Enter withdraws it. While it's on offer, a long paragraph shows only its first rows, and a long list of claims its first page.
+- A hint prefers numbers close to those written, but needn't be the closest. Any key but Enter withdraws it. While it's on offer, each paragraph that it changes shows its first changed number, and a long list shows the page with the first changed claim.
 - The search's limit is in steps, about half a second's worth, so asking again gives the same result. It isn't run while a level is missing one of its claims, or the passage has an unchecked count.
 
 Unchecked counts

@@ -216,6 +216,19 @@ pub fn Editor.shown(self) -> read Passage {
   if @hint is some(settled) { settled } else { @passage }
 }
 
+// Returns the position, among the verdicts, of the first claim in this paragraph that the hint
+// would change.
+pub fn Editor.first_hinted(self, side: Side) -> Size? {
+  settled = try @hint
+  for at, verdict in settled.verdicts {
+    if verdict.side == side and verdict.said.stated != @passage.verdicts[at].said.stated {
+      return at
+    }
+  }
+
+  none
+}
+
 // Replaces the whole passage, in a step that can be undone.
 pub fn Editor.start_over(edit self, take start: Passage) {
   claim if (old self).is_one_level() and start.has_level_locks_of((old @passage).paragraphs) {

@@ -7,6 +7,7 @@ import ./editor { Editor }
 import ./judging { Side, Verdict }
 import ./layout { Layout }
 import ./passage { Passage }
+import ./reading { Claim }
 
 pub fn verdict_style(verdict: Verdict) -> Style {
   Style { color: if verdict.is_true() { :green } else { :red }, bold: true }
@@ -14,14 +15,27 @@ pub fn verdict_style(verdict: Verdict) -> Style {
 
 pub fn unchecked_style() -> Style { Style { color: :yellow, bold: true } }
 
-// `editing` is none for a paragraph that isn't being edited.
-pub fn draw(edit frame: Frame, shown: Passage, side: Side, wrapped: Layout, editing: read Editor?) {
+// `editing` is none for a paragraph that isn't being edited. It scrolls to the cursor if there's
+// one, or else to the `hinted` claim.
+pub fn draw(
+  edit frame: Frame,
+  shown: Passage,
+  side: Side,
+  wrapped: Layout,
+  editing: read Editor?,
+  hinted: Claim?,
+) {
   styles = styles_of(shown, side, editing?.selection())
   var top = 0
   if editing is some(current) {
     (column, row) = wrapped.place_of(current.cursor)
     top = max(0, row - frame.rows + 1)
     frame.cursor = (column, row - top)
+  } else if hinted is some(said) {
+    // If the claim has more rows than there's room for, its start is shown.
+    first_row = wrapped.place_of(said.number.start).1
+    last_row = wrapped.place_of(said.noun.end - 1).1
+    top = min(first_row, max(0, last_row - frame.rows + 1))
   }
 
   text = shown.paragraphs[side].chars()

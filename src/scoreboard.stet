@@ -44,12 +44,13 @@ pub fn quote(shown: Passage, unchecked: Unchecked) -> Text {
 }
 
 // Lists the claims in columns, each with its remark, and then the unchecked counts. If they need
-// several pages, it shows the one with the `current` line.
+// several pages, it shows the one with the `in_sight` line. The `current` line is highlighted.
 pub fn draw_claims(
   edit frame: Frame,
   shown: Passage,
   remarks: [Text],
   current: Size?,
+  in_sight: Size,
   has_neighbor: Bool,
 ) {
   verdicts = shown.verdicts
@@ -83,7 +84,7 @@ pub fn draw_claims(
   cells = rows * max(1, frame.columns / max(width, 1))
   is_paged = lines.size > cells and cells > 1
   page_size = if is_paged { cells - 1 } else { cells }
-  first = (current else 0) / page_size * page_size
+  first = in_sight / page_size * page_size
   for at, line in lines[first..].first_items(page_size) {
     frame.put_row(at / rows * width, at % rows, line)
   }

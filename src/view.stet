@@ -98,9 +98,17 @@ fn paragraph_panel(state: App, side: Side, columns: Int, screen_rows: Int) {
     "Your passage"
   }
 
+  hinted = state.editor().first_hinted(side).map(at => shown.verdicts[at].said)
   ui.panel(titled(state, title), padding: (1, 0), border_style: border(state, is_current), () => {
     ui.canvas(height: :fixed(height), (edit frame) => {
-      prose.draw(edit frame, shown, side, wrapped, if is_current { state.editor() } else { none })
+      prose.draw(
+        edit frame,
+        shown,
+        side,
+        wrapped,
+        if is_current { state.editor() } else { none },
+        hinted,
+      )
     })
   })
 }
@@ -122,8 +130,17 @@ fn claims_panel(state: App) {
       } else {
         remarks = List.filled_by(shown.verdicts.size, at => remark(state.editor(), at))
         current = if state.editor().hint is none { line_at_cursor(state.editor()) } else { none }
+        in_sight =
+          current else state.editor().first_hinted(0) else state.editor().first_hinted(1) else 0
         ui.canvas((edit frame) => {
-          scoreboard.draw_claims(edit frame, shown, remarks, current, state.has_neighbor())
+          scoreboard.draw_claims(
+            edit frame,
+            shown,
+            remarks,
+            current,
+            in_sight,
+            state.has_neighbor(),
+          )
         })
       }
     },
