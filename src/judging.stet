@@ -1,7 +1,9 @@
 // Checks each claim against the text that it's about.
 import ./counting { Measure, Span }
 import ./naming { Subject }
+import ./phrasing
 import ./reading { Claim, Reading }
+import ./spotting
 
 // A passage always has two paragraphs. Where only one is shown, the second is empty.
 pub type Side = Int where 0 <= it <= 1
@@ -25,6 +27,13 @@ pub fn judge(texts: Texts) -> Judgment {
   claim every verdict in result.verdicts { has_right_count(verdict, texts) }
   claim result.unchecked == unchecked_in(readings_of(texts))
 
+  // Every count has a verdict or is listed as unchecked, and never both.
+  claim every side: Side {
+    every span in spotting.find_counts(phrasing.sentences(texts[side])) {
+      result.unchecked.has(Unchecked { side, span }) != has_verdict(result.verdicts, side, span)
+    }
+  }
+
   // Without these, a long text that's full of claims would be counted thousands of times.
   var counts = Map<(Side, Subject, Measure), Int>()
   var verdicts = List<Verdict>()
@@ -39,7 +48,44 @@ pub fn judge(texts: Texts) -> Judgment {
     verdicts.push(Verdict { side, said, actual })
   }
 
-  Judgment { verdicts, unchecked: unchecked_in(readings) }
+  unchecked = unchecked_in(readings)
+  prove verdicts.map(verdict => (verdict.side, verdict.said)) == claims
+  prove every side: Side {
+    every span in spotting.find_counts(phrasing.sentences(texts[side])) {
+      unchecked.has(Unchecked { side, span }) != has_verdict(verdicts, side, span)
+    }
+  } by {
+    prove readings[side].unchecked.has(span)
+        != any said in readings[side].claims { said.noun.end == span.end } by {
+      cases side
+    }
+
+    prove unchecked.has(Unchecked { side, span }) == readings[side].unchecked.has(span)
+    verdicts_follow_claims(verdicts, claims, side, span)
+    prove has_verdict(verdicts, side, span)
+      == any said in readings[side].claims { said.noun.end == span.end }
+  }
+
+  Judgment { verdicts, unchecked }
+}
+
+proof fn verdicts_follow_claims(
+  verdicts: [Verdict],
+  claims: [(Side, Claim)],
+  side: Side,
+  span: Span,
+) {
+  require verdicts.map(verdict => (verdict.side, verdict.said)) == claims
+  claim has_verdict(verdicts, side, span)
+    == any made in claims { made.0 == side and made.1.noun.end == span.end }
+
+  prove verdicts.size == claims.size
+  prove every at in 0..claims.size { claims[at] == (verdicts[at].side, verdicts[at].said) }
+}
+
+// A count is known by its noun, since a claim may take less of what's before that for its number.
+pub spec fn has_verdict(verdicts: [Verdict], side: Side, count: Span) -> Bool {
+  any verdict in verdicts { verdict.side == side and verdict.said.noun.end == count.end }
 }
 
 // The verdict's count is that of the whole text that its claim is about, number words and all.
@@ -74,10 +120,20 @@ fn readings_of(texts: Texts) -> [Reading; 2] {
 }
 
 fn claims_in(readings: [Reading; 2]) -> List<(Side, Claim)> {
+  claim every made in result { readings[made.0].claims.has(made.1) }
+  claim every side: Side {
+    every said in readings[side].claims { result.has((side, said)) }
+  }
+
   readings[0].claims.map(said => (Side(0), said)) + readings[1].claims.map(said => (Side(1), said))
 }
 
 fn unchecked_in(readings: [Reading; 2]) -> List<Unchecked> {
+  claim every count in result { readings[count.side].unchecked.has(count.span) }
+  claim every side: Side {
+    every span in readings[side].unchecked { result.has(Unchecked { side, span }) }
+  }
+
   readings[0].unchecked.map(span => Unchecked { side: 0, span })
     + readings[1].unchecked.map(span => Unchecked { side: 1, span })
 }

@@ -3,6 +3,8 @@ import ./counting { Span }
 import ./judging { Side, Verdict }
 import ./paragraph { Glyph, Paragraph }
 import ./passage { Passage }
+import ./phrasing
+import ./spotting
 
 pub type Level =
   | warm_up
@@ -114,6 +116,15 @@ pub fn Level.is_solved_by(self, attempt: Passage) -> Bool {
       and attempt.unchecked.size == 0
       and (every made in attempt.verdicts { judging.tells_truth(made, attempt.texts()) })
       and every wanted in @start().verdicts { is_still_made(wanted, @start(), attempt) })
+
+  // No count in either paragraph of a solved level was passed over.
+  claim if result {
+    every side: Side {
+      every span in spotting.find_counts(phrasing.sentences(attempt.texts()[side])) {
+        judging.has_verdict(attempt.verdicts, side, span)
+      }
+    }
+  }
 
   attempt.is_settled() and @missing_claim(attempt) is none
 }

@@ -1,6 +1,8 @@
 // Two paragraphs, with the verdicts on their claims and the counts that weren't checked.
 import ./judging { Judgment, Side, Texts, Unchecked, Verdict }
 import ./paragraph { Paragraph }
+import ./phrasing
+import ./spotting
 
 pub type Passage {
   pub readonly paragraphs: [Paragraph; 2],
@@ -12,6 +14,13 @@ pub type Passage {
   claim @unchecked == judging.judge(texts_of(@paragraphs)).unchecked
   claim every verdict in @verdicts {
     verdict.is_true() == judging.tells_truth(verdict, texts_of(@paragraphs))
+  }
+
+  // Every count has a verdict or is listed as unchecked, and never both.
+  claim every side: Side {
+    every span in spotting.find_counts(phrasing.sentences(texts_of(@paragraphs)[side])) {
+      @unchecked.has(Unchecked { side, span }) != judging.has_verdict(@verdicts, side, span)
+    }
   }
 
 pub fn Passage.new(take paragraphs: [Paragraph; 2]) -> Passage {
