@@ -49,18 +49,14 @@ pub fn judge(texts: Texts) -> Judgment {
   }
 
   unchecked = unchecked_in(readings)
-  prove verdicts.map(verdict => (verdict.side, verdict.said)) == claims
   prove every side: Side {
     every span in spotting.find_counts(phrasing.sentences(texts[side])) {
       unchecked.has(Unchecked { side, span }) != has_verdict(verdicts, side, span)
     }
   } by {
     prove readings[side].unchecked.has(span)
-        != any said in readings[side].claims { said.noun.end == span.end } by {
-      cases side
-    }
+      != any said in readings[side].claims { said.noun.end == span.end }
 
-    prove unchecked.has(Unchecked { side, span }) == readings[side].unchecked.has(span)
     verdicts_follow_claims(verdicts, claims, side, span)
     prove has_verdict(verdicts, side, span)
       == any said in readings[side].claims { said.noun.end == span.end }
@@ -78,9 +74,6 @@ proof fn verdicts_follow_claims(
   require verdicts.map(verdict => (verdict.side, verdict.said)) == claims
   claim has_verdict(verdicts, side, span)
     == any made in claims { made.0 == side and made.1.noun.end == span.end }
-
-  prove verdicts.size == claims.size
-  prove every at in 0..claims.size { claims[at] == (verdicts[at].side, verdicts[at].said) }
 }
 
 // A count is known by its noun, since a claim may take less of what's before that for its number.
