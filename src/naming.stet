@@ -39,7 +39,8 @@ pub fn subjects_in(
 ) -> List<About> {
   var subjects = List<About>(), current = opening, is_named = carries_on(sentence)
   var clause_start = 0, reach = 0
-  list_starts = spotting.list_starts(sentence)
+  has_in = sentence.any(word => word.text == "in")
+  list_starts = if has_in { spotting.list_starts(sentence) } else { [] }
   for at, word in sentence {
     if is_named and (word.text is "and" | "but" or not word.follows_space()) { clause_start = at }
     if says_there_are(sentence, at) { (is_named, clause_start) = (false, at) }

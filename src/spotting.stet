@@ -111,7 +111,7 @@ fn is_bare_plural(word: Str) -> Bool {
 
 // Returns what a noun counts, and whether it's plural.
 pub fn read_noun(noun: Str) -> (Measure, Bool)? {
-  if Letter.of(try noun.char_list().first()) is some(letter) and noun[1..] is "" | "'s" {
+  if Letter.of(Char(try noun.get(0))) is some(letter) and noun[1..] is "" | "'s" {
     return (:letter(letter), noun.size > 1)
   }
 
