@@ -1,12 +1,8 @@
 # Notes
 
 ## Open questions about the spec
-- The spec doesn't say what a word is. Here "e's" and "twenty-one" are one word each, so both claims in its example are false: that note has eight words and three e's.
-- It doesn't say what "nearby" means. Here it's within 20 of what the text counts now, or the number as it's written. That number isn't the center, since it may be only a placeholder.
-- It doesn't say whether a lock stops only the search, or the player's own typing too. Here it stops both.
-- It doesn't say how far a level's claims may be rewritten. Here one may be retyped elsewhere in its paragraph, but a sentence that counts itself has to go on doing so, in one piece. Another sentence can't stand in for it.
-- It doesn't say how much English is understood. Here it's a fixed set of phrases, and wording outside them can be lit for something that it doesn't say. The alternative is to light only a few exact forms, which would leave more fair wording unlit.
-- It doesn't mention saving. Here no file is touched unless the player names one.
+- Is a number "followed directly" by its noun if a hyphen or a quotation mark comes between? Here it isn't, so "a nine-word note" and `four "e"s` aren't counts, and can stay in a solved passage.
+- Should "we" take the subject back from the neighbor? Here it names no text, so "We have four words" is about its own paragraph and "In this sentence we have seven words" about the sentence, but in "My neighbor is short, but we have nine words" the nine is the neighbor's.
 
 ## Rules that must always hold
 1. A claim lights up as true only if it's true of the text that I see now, number words and all. Otherwise it lights up as false.
@@ -20,7 +16,7 @@
 
 ## Other rules
 Counting
-- A word is a run of letters and digits. A single hyphen or apostrophe inside it doesn't end it. An accent that follows no letter or digit isn't a word.
+- A word is a run of letters and digits. A single hyphen or apostrophe inside it doesn't end it, so "e's" and "twenty-one" are one word each, and the spec's note has eight words. An accent that follows no letter or digit isn't a word.
 - Capitals and accents are ignored. The vowels are a, e, i, o and u, and the rest of a to z are consonants. Any other letter counts only as a letter.
 - A word's length is its number of letters.
 - A sentence ends at a `.`, `!` or `?` that has a space with it, so an abbreviation ends one too.
@@ -31,11 +27,12 @@ Reading
 - "The one I like", "in 1984 I" and "one p.m." aren't counts. A letter's plural with no apostrophe, as in "nine es", is an unchecked one, but "as", "is", "ms", "us" and "vs" are taken for words.
 - A claim's number runs from zero to 999,999,999, and has to be in words. "A hundred and five" and "twenty one" are understood. One with any punctuation between its words but a hyphen or a comma is unchecked, and so are "four and twenty" and a range such as "five to six".
 - A count that's hedged ("more than", "about", "or", "at most"), denied ("not", "neither"), or about some other word or sentence is unchecked.
-- So is every count in a sentence with the word "together". "We" names no text, so it leaves the subject as it was, which is its own paragraph unless the sentence has named another.
+- So is every count in a sentence with the word "together".
 - A count of letters, vowels or consonants that goes on to name one, as in "one letter z", is unchecked.
 - A singular noun needs "one", so "a nine word note" is unchecked. "One words" is a claim.
 - "One a" and "one i" are counts only before punctuation or a word such as "and", "but" or "in". If an i could be the word "I", and that would change the subject, what follows is unchecked.
-- A claim is about the subject that its sentence last named, or one that follows with "in". That takes in the claims since "there are", or else just those since the last "and", "but" or comma if a subject was named before. It always takes the whole of a list that it reaches, meaning counts that are joined only by commas and "and". But "in my longest word", or any other word, doesn't reach back through a list. A sentence that begins with "It" or "Its" carries on with the subject of the one before.
+- A claim is about the subject that its sentence last named, or one that follows with "in". A sentence that begins with "It" or "Its" carries on with the subject of the one before.
+- A subject after "in" takes in the claims since "there are", or else just those since the last "and", "but" or comma if a subject was named before. It always takes the whole of a list that it reaches, meaning counts that are joined only by commas and "and". But "in my longest word", or any other word, doesn't reach back through a list.
 - "In my opinion" names no text, and nor does "in my humble opinion".
 - "Its neighbor" is the speaker's own paragraph if the last text named was the neighbor, and otherwise it's the neighbor.
 - Once a sentence picks out a word, its next count is of that word, and so are any listed with it, as in "my longest word has six letters and two e's". A clause with its own subject, such as "and I have", is about the text again.
@@ -44,8 +41,9 @@ Reading
 
 Editing
 - A new number keeps the old one's capitals, and its noun is made singular or plural to agree. It's refused if that would change a locked noun, unmake a claim, or turn one on another text, as "the other one word" would.
-- Typing against a locked word adds a space between. The last character between two locked parts can't be deleted.
+- A lock stops the player's own typing, as well as the search. Typing against a locked word adds a space between. The last character between two locked parts can't be deleted.
 - Ctrl-K locks whole words, along with any punctuation that's selected. A level's locks can't be taken off. Undo, redo and restart do restore the player's own locks along with the text.
+- "Nearby" is within 20 of what the text counts now, or the number as it's written.
 - A hint prefers numbers close to those written, but needn't be the closest. Any key but Enter withdraws it. While it's on offer, each paragraph that it changes shows its first changed number, and a long list shows the page with the first changed claim.
 - The search's limit is in steps, about half a second's worth, so asking again gives the same result. It isn't run while a level is missing one of its claims, or the passage has an unchecked count.
 
@@ -55,6 +53,8 @@ Unchecked counts
 
 Levels and saving
 - All levels are open from the start. One is solved only while its text is, and any claims that the player adds have to be true too. A blank page needs at least one.
+- A level's claim may be retyped elsewhere in its paragraph, but a sentence that counts itself has to go on doing so, in one piece. Another sentence can't stand in for it.
+- No file is touched unless the player names one.
 - The file is saved within a second of a change, and at the end. Undo history isn't saved.
 - The locks in the file are taken as they are, so editing it by hand can take off a level's. Restarting the level puts them back.
 - A file that can't be understood is left alone, and the program doesn't start. If another run has changed the file, this one doesn't overwrite it. Work that couldn't be saved is printed at the end, and the exit code is 1. So is work that was saved, if something else has changed the file since. A file that was deleted is written again.

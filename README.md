@@ -22,32 +22,39 @@ It's laid out for 80 columns by 24 rows or more.
 ## Claims
 A claim is a number in words and what it counts: `nine words`, `forty letters`, `ten vowels`, `twenty-one consonants`, `four e's`, `one z`, `no q's`, `my longest word has six letters`. It's about its own paragraph, unless it says `this sentence`, `my neighbor`, `the other paragraph` or `paragraph B`. The list under the text shows how each was read.
 
+Any other count of those things, such as `999 words`, `more than two words`, `one letter z` or one in a sentence with `together`, is yellow, and listed as not checked. Nothing is solved, and Ctrl-F doesn't search, until you reword or remove it.
+
+The program knows only simple rules of English. Other wording can be misread, so check the list. A count of anything else, such as syllables, isn't noticed.
+
 On a blank page, type `This note has nine words and four e's,`. Both claims are red, and Ctrl-F finds nothing nearby. Change `note` to `card`, and it does.
 
 ## What's proved
-The proofs start from the claims that were found in the text. Finding them is only tested.
+The proofs start from the counts that were spotted in the text, and the claims that were read from them. Spotting and reading are only tested.
 
 - Every claim that was found has a verdict, and no edit leaves an old verdict behind.
-- Its count is right for the current paragraph, sentence or neighbor, number words and all. That holds for words, letters, vowels, consonants, one letter and the longest word. Which characters are letters, digits or accents, and which letter an accented one is, come from Unicode's tables and are only tested.
-- In a paragraph, each claim is given green if it's true and red if it's false, and nothing else is given those colors. Putting them on the screen is only tested.
+- Every count that was spotted either has a verdict or is listed as unchecked, and never both.
+- A claim's count is right for the current paragraph, sentence or neighbor, number words and all. That holds for words, letters, vowels, consonants, one letter and the longest word. Which characters are letters, digits or accents, and which letter an accented one is, come from Unicode's tables and are only tested.
+- In a paragraph, each claim is given green if it's true and red if it's false, and nothing else is given those colors. No unchecked count is left without a color. That it's yellow, and putting the colors on the screen, are only tested.
 - No editing command removes, changes or reorders a locked character, apart from Ctrl-K, undo, redo and restart.
 - Ctrl-K leaves the text and the level's locks as they were. Undo and redo keep the level's locks too, as long as every restart had the same ones. That it does is only tested.
-- Asking for a hint changes nothing, and taking it gives just the text that was offered. A hint never stays on offer after the wording that it was found for has changed.
-- A level counts as solved exactly when it has claims, all of them are true, and it still makes each one that it started with. That means that the same paragraph counts the same thing in the same text, and gives the same number if that was locked. A sentence that counted itself has to do so still, with the level's locked words in it.
+- Asking for a hint changes nothing, and taking it gives just the text that was offered. A hint never stays on offer after the wording that it was found for has changed. None is on offer for a passage with an unchecked count.
+- A level counts as solved exactly when it has claims, all of them are true, no count is unchecked, and it still makes each one that it started with. That means that the same paragraph counts the same thing in the same text, and gives the same number if that was locked. A sentence that counted itself has to do so still, with the level's locked words in it.
 - A search always ends.
 
 These say nothing about a call that panics or runs out of memory.
 
 ## What's checked on every call
-- A hint is written out and judged like any other text before it's offered, and every claim in it has to be true.
+- A hint is written out and judged like any other text before it's offered, and every claim in it has to be true, with no count unchecked.
 - A hint, a correction or a nudge has to leave the same claims, about the same texts. Nothing may differ but their numbers, and an `s` or `'s` at the end of their nouns.
 - An edit is refused if it would split a locked phrase, or join letters to a locked word.
 
 It's proved that none of these checks can be skipped, and that the first two test just what's said here. That the third finds the right phrases and words is only tested.
 
 ## What's only tested
-- Finding the claims in English: their numbers, what they count, what they're about, and where a sentence starts and ends. Random prose is written from known claims and read back, with accents, other scripts and curly punctuation. It also has counts that mustn't light up: ranges, hedges, denials, and those of other words and sentences. Random play is compared with a separate reader after every key, and a published autogram comes out true. Those tests know only a fixed set of phrases, and other English can be misread, so check the list under the text.
+- Spotting the counts in English, and telling them from lookalikes such as "the one I like".
+- Reading the claims: their numbers, what they count, what they're about, and where a sentence starts and ends. Random prose is written from known claims and read back, with accents, other scripts and curly punctuation. It also has counts that have to be unchecked: digits, ranges, hedges, denials, and those of other words and sentences. Random play is compared with a separate reader after every key, and a published autogram comes out true. Those tests know only a fixed set of phrases.
 - That fair changes go through: typing, locking, and writing any number into a claim.
 - That the search finds an answer when there's one nearby, and that its messages never call a puzzle impossible.
 - Which claims each level starts with, and that every level can be solved.
+- That a hint's first changes are in sight.
 - The screen, the keys, undo and saving, including failing disks, two runs on one file, a file that's replaced during play, and passages of 100,000 characters.

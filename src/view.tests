@@ -245,6 +245,7 @@ test "a count of both paragraphs together isn't checked against one" {
   screen = beside_cats("Together we have five words.")
   expect not screen.contains("Solved") and screen.contains("0 of 0 true, 1 not checked")
   expect beside_cats("We have four words.").contains("★ Solved")
+  expect beside_cats("In this sentence we have seven words.").contains("✓ words says 7, has 7")
 }
 
 test "an opinion doesn't take a claim from its subject" {
