@@ -272,7 +272,7 @@ fn Writer.add_list_and_name(edit self, speaker: Subject?, itself: Subject) -> Su
   _ = @add(@pick(list_links))
   (stated, number) = @add_number()
   _ = @add(" ")
-  noun = @add("letters")
+  noun = @add(if stated == 1 { "letter" } else { "letters" })
   subject: Subject = if @rng.below(2) == 0 { :paragraph } else { :neighbor }
   _ = @add(" in {if subject is :neighbor { "my neighbor's" } else { "my" }} longest word")
   @claims.push(Claim { number, noun, stated, measure: :longest_word, subject })
