@@ -1,41 +1,52 @@
 # Notes
 
 ## Open questions about the spec
-- Is a number "followed directly" by its noun if a hyphen or a quotation mark comes between? Here it isn't, so "a nine-word note" and `four "e"s` aren't counts, and can stay in a solved passage.
-- Should "we" take the subject back from the neighbor? Here it names no text, so "We have four words" is about its own paragraph and "In this sentence we have seven words" about the sentence, but in "My neighbor is short, but we have nine words" the nine is the neighbor's.
+- Should a near miss of `the word "the" appears three times` be an unchecked count? The ticket says that "three times" is no count anywhere else, so `"the" appears three times`, `the word 'the' appears three times` and the second half of `appears two times here and six times in my neighbor` aren't noticed, and can stay in a solved passage.
+- Whose are the later dots of a spaced ellipsis? Here a sentence's stop is the first one after its last word, so in "Wait. . . Go" the second sentence is ". . Go".
 
 ## Rules that must always hold
-1. A claim lights up as true only if it's true of the text that I see now, number words and all. Otherwise it lights up as false.
+1. A claim lights up as true only if it's true of the text that I see now, with all that its own number, noun and quotation add. Otherwise it lights up as false.
 2. A hint that I'm offered makes every claim true, and drops none of them.
-3. A hint changes only numbers, and the plural endings that go with them.
+3. A hint changes only numbers, and the plural endings that go with them. It never changes a quoted word.
 4. Nothing that I type, and no hint, changes what's locked.
 5. A search always stops, and one that finds nothing never tells me that the puzzle is impossible.
 6. Every level can be solved, and I can't solve one by deleting its claims.
 7. I'm never told that a passage is solved, or offered a hint for it, while it has an unchecked count.
 8. Every count that I write is either lit or shown as unchecked, and never both.
+9. My saved work stays with the level that I wrote it on.
 
 ## Other rules
 Counting
 - A word is a run of letters and digits. A single hyphen or apostrophe inside it doesn't end it, so "e's" and "twenty-one" are one word each, and the spec's note has eight words. An accent that follows no letter or digit isn't a word.
 - Capitals and accents are ignored. The vowels are a, e, i, o and u, and the rest of a to z are consonants. Any other letter counts only as a letter.
-- A word's length is its number of letters.
-- A sentence ends at a `.`, `!` or `?` that has a space with it, so an abbreviation ends one too.
+- A word's length is its number of letters. The shortest word passes over words with no letter, and with none left it's zero.
+- A sentence ends at a `.`, `!` or `?` that has a space with it, so an abbreviation ends one too. An unfinished sentence counts, and a text with no word has none.
+- A sentence runs up to the first space after its stop, or to the next word if that comes first. The next begins at the next character that isn't a space. What follows the last sentence's stop and a space is in no sentence.
+- Every punctuation mark counts, even inside a word or a number. ' and ’ are always apostrophes. A hyphen is any that can join a word, so – and — aren't, and … isn't a period.
+- Characters are everything, spaces included, but spaces at either end of a paragraph count as neither. An accent is part of whatever character it follows.
+- A quoted word matches only whole words, whatever their capitals, accents, or style of apostrophe or hyphen. It's counted itself.
 - Pasted line breaks and tabs become spaces, and invisible characters are dropped.
 
 Reading
-- A count is a number, in words or digits, and then, after only a space, "words", "letters", "vowels", "consonants" or one letter, singular or plural. Any count that isn't lit as a claim is unchecked.
+- A count is a number, in words or digits, and then, after only a space, one of the nouns that README.md lists, singular or plural. Any count that isn't lit as a claim is unchecked.
+- A count with a quotation mark, a hyphen or "single" before its noun is unchecked, as in `four "e"s`, "a nine-word note" and "a single z". That holds for every noun, so "a single comma" and "3-D" are too. "A single !" has no noun, and isn't a count.
+- A number of times is a count only after `the word "…"` and a form of "appear" or "occur", in the same clause, and only the first is. The quotation is one word, in straight or curly double quotes. "Once", "twice" and "thrice" are unchecked counts there.
+- That count is a claim if the verb is "appears" or "occurs", and nothing else comes between the quotation and the number but a word such as "only" or "exactly", or a phrase such as "in my neighbor".
+- The quoted word in `the word "…"` is only a specimen. It never names a text, hedges, denies or makes a count.
 - "The one I like", "in 1984 I" and "one p.m." aren't counts. A letter's plural with no apostrophe, as in "nine es", is an unchecked one, but "as", "is", "ms", "us" and "vs" are taken for words.
 - A claim's number runs from zero to 999,999,999, and has to be in words. "A hundred and five" and "twenty one" are understood. One with any punctuation between its words but a hyphen or a comma is unchecked, and so are "four and twenty" and a range such as "five to six".
 - A count that's hedged ("more than", "about", "or", "at most"), denied ("not", "neither"), or about some other word or sentence is unchecked.
 - So is every count in a sentence with the word "together".
-- A count of letters, vowels or consonants that goes on to name one, as in "one letter z", is unchecked.
+- A count of letters, vowels, consonants or characters that goes on to name one, as in "one letter z", is unchecked.
 - A singular noun needs "one", so "a nine word note" is unchecked. "One words" is a claim.
 - "One a" and "one i" are counts only before punctuation or a word such as "and", "but" or "in". If an i could be the word "I", and that would change the subject, what follows is unchecked.
 - A claim is about the subject that its sentence last named, or one that follows with "in". A sentence that begins with "It" or "Its" carries on with the subject of the one before.
 - A subject after "in" takes in the claims since "there are", or else just those since the last "and", "but" or comma if a subject was named before. It always takes the whole of a list that it reaches, meaning counts that are joined only by commas and "and". But "in my longest word", or any other word, doesn't reach back through a list.
-- "In my opinion" names no text, and nor does "in my humble opinion".
+- "We" names no text, and nor does "in my opinion" or "in my humble opinion".
+- The noun of a count of sentences doesn't name one, so "This holds one sentence" is about the paragraph. "This one sentence" is still the sentence itself.
 - "Its neighbor" is the speaker's own paragraph if the last text named was the neighbor, and otherwise it's the neighbor.
-- Once a sentence picks out a word, its next count is of that word, and so are any listed with it, as in "my longest word has six letters and two e's". A clause with its own subject, such as "and I have", is about the text again.
+- Once a sentence picks out a word, its next count is of that word, and so are any listed with it, as in "my longest word has six letters and two e's". A clause with its own subject, such as "and I have", is about the text again. Saying how often the word appears doesn't use that up, so the letters in `the word "cat" appears one time and has three letters` are unchecked.
+- "My shortest" and "my longest" mean that word, unless "sentence" or "paragraph" follows. So do "its shortest", "my neighbor's shortest" and "the shortest has".
 - "This third sentence" is the sentence itself, but "the third sentence" and "the last paragraph" aren't looked up, so their counts are unchecked.
 - Where there's only one paragraph, its neighbor is empty.
 
