@@ -1,4 +1,4 @@
-// What a word and a letter are, and how many of them a text has.
+// What a word, a letter and a sentence are, and how many of them a text has.
 import unicode
 
 // The characters from `start` up to, but not including, `end`.
@@ -117,6 +117,45 @@ fn continues_word(text: [Char], at: Size) -> Bool {
     or (plain(text[at]) is '-' | '\'' and at + 1 < text.size and is_word_char(text[at + 1]))
 }
 
+// Returns where each sentence is, with its punctuation.
+pub fn sentences(text: [Char]) -> List<Span> {
+  // `gap_start` is just after the last letter or digit.
+  var found = List<Span>(), start = 0, gap_start = 0
+  for at, char in text {
+    if not is_word_char(char) { continue }
+    if gap_start > 0 and ends_sentence(text[gap_start..at]) {
+      end = gap_start + closing_size(text[gap_start..at])
+      found.push(trimmed(text, start, end))
+      start = end
+    }
+
+    gap_start = at + 1
+  }
+
+  if gap_start > 0 {
+    found.push(trimmed(text, start, gap_start + closing_size(text[gap_start..])))
+  }
+
+  found
+}
+
+// A sentence ends where there's both a stop and a space between two words.
+pub fn ends_sentence(gap: [Char]) -> Bool { gap.has(' ') and gap.any(is_stop) }
+
+// How much of what follows a sentence's last word is its own: up to the first space after its stop.
+fn closing_size(gap: [Char]) -> Size {
+  stop = gap.find_where(is_stop) else return gap.size
+  stop + (gap[stop..].find(' ') else return gap.size)
+}
+
+// Returns this part of the text without the spaces at its ends.
+fn trimmed(text: [Char], from: Size, to: Size) -> Span {
+  var start = from, end = to
+  while start < end and text[start] == ' ' { start += 1 }
+  while start < end and text[end - 1] == ' ' { end -= 1 }
+  Span { start, end }
+}
+
 // Returns the character in lower case and without its accent, with a typographer's hyphen or
 // apostrophe made into a typewriter's.
 pub fn plain(char: Char) -> Char {
@@ -138,5 +177,6 @@ pub fn is_mark(char: Char) -> Bool {
 
 fn is_letter(char: Char) -> Bool { unicode.is_letter(char) }
 fn is_word_char(char: Char) -> Bool { is_letter(char) or unicode.is_digit(char) }
+fn is_stop(char: Char) -> Bool { char is '.' | '!' | '?' }
 fn is_vowel(char: Char) -> Bool { char is 'a' | 'e' | 'i' | 'o' | 'u' }
 fn is_consonant(char: Char) -> Bool { char is 'a'..='z' and not is_vowel(char) }

@@ -61,3 +61,18 @@ test "two texts with a space between them count as their parts do" (left: Text, 
   expect count_in(joined, :longest_word)
     == max(count_in(left, :longest_word), count_in(right, :longest_word))
 }
+
+fn sentences_of(text: Str) -> Text {
+  chars = text.char_list()
+  sentences(chars).map(span => Text.from_chars(chars[span.start..span.end])).join("|")
+}
+
+test sentences_of {
+  `"Stop, thief!" (He ran.) I didn't` => `"Stop, thief!"|(He ran.)|I didn't`
+  "  Why?!  Because...  "             => "Why?!|Because..."
+  "... so v1.2 is out :)  "           => "... so v1.2 is out :)"
+  "Done . :)"                         => "Done ."
+  "Wait. . . Go"                      => "Wait.|. . Go"
+  "Wait .Go on"                       => "Wait .|Go on"
+  " ?! . "                            => ""
+}

@@ -178,11 +178,10 @@ fn is_same_claim(made: Verdict, wanted: Verdict, is_fixed: Bool) -> Bool {
     and (not is_fixed or made.said.stated == wanted.said.stated)
 }
 
-// A sentence is known by the level's locked text in it, since its other words can all change. Its
-// period is left out, since that's inside it only if more is typed straight after.
+// A sentence is known by the level's locked text in it, since its other words can all change.
 fn level_text(source: Passage, side: Side, sentence: Span) -> List<Glyph> {
   source.paragraphs[side].glyphs[sentence.start..sentence.end].filter(
-    glyph => glyph.lock is :by_level and glyph.char != '.'
+    glyph => glyph.lock is :by_level
   )
 }
 
@@ -206,6 +205,6 @@ spec fn stands_for(made: Verdict, attempt: Passage, wanted: Verdict, start: Pass
   new_sentence = new_text.slice(now.start, now.end) else return false
   old_sentence = old_text.slice(was.start, was.end) else return false
   now.start <= made.said.number.start < now.end
-    and new_sentence.filter(glyph => glyph.lock is :by_level and glyph.char != '.')
-      == old_sentence.filter(glyph => glyph.lock is :by_level and glyph.char != '.')
+    and new_sentence.filter(glyph => glyph.lock is :by_level)
+      == old_sentence.filter(glyph => glyph.lock is :by_level)
 }

@@ -97,8 +97,13 @@ pub fn sentences(text: [Char]) -> List<Sentence> {
   }
 
   var found = List<Sentence>(), subject: Subject? = :paragraph
-  for tokens in groups {
-    span = Span { start: tokens[0].span.start, end: tokens[tokens.size - 1].span.end }
+  for position, tokens in groups {
+    limit = groups.get(position + 1).map(next => next[0].span.start) else sketched.size
+    span = Span {
+      start: sketched.skip(found.last()?.span.end else 0, " "),
+      end: sentence_end(sketched[..limit], tokens[tokens.size - 1].span.end),
+    }
+
     if tokens[0].text is not "it" | "its" | "it's" { subject = :paragraph }
     if any at in 0..tokens.size { is_beyond_model(tokens, at) } { subject = none }
     claims = if edit subject is some(known) {
@@ -116,6 +121,17 @@ pub fn sentences(text: [Char]) -> List<Sentence> {
   }
 
   found
+}
+
+// `sketched` stops short of the next sentence's first word.
+fn sentence_end(sketched: Str, last_word_end: Size) -> Size {
+  for at in last_word_end..sketched.size {
+    if sketched[at] == ' ' and sketched[last_word_end..at].find_in(ascii_set(".!?")) is not none {
+      return at
+    }
+  }
+
+  sketched.trim_end().size
 }
 
 // Hedges, denials, long numbers and the rarer subjects are left to reading.tests and writing.tests.

@@ -17,12 +17,12 @@ pub fn Word.follows_dash(self) -> Bool {
 
 pub const conjunctions: List<Text> = ["and", "as", "but", "though", "whereas", "while", "yet"]
 
-// A sentence ends where there's both a stop and a space between two words.
+// Returns the words of each of `counting.sentences`.
 pub fn sentences(text: [Char]) -> List<List<Word>> {
   var found = List<List<Word>>(), sentence = List<Word>(), previous_end = 0
   for span in counting.words(text) {
     gap = text[previous_end..span.start]
-    if gap.has(' ') and gap.any(char => char is '.' | '!' | '?') and not sentence.is_empty() {
+    if counting.ends_sentence(gap) and not sentence.is_empty() {
       found.push(replace(edit sentence, []))
     }
 

@@ -38,7 +38,7 @@ pub fn of(text: [Char], is_first: Bool = true) -> Reading {
   }
 
   sentences = phrasing.sentences(text)
-  claims = read_claims(sentences, is_first)
+  claims = read_claims(sentences, counting.sentences(text), is_first)
 
   // Whatever keeps a count from being a claim leaves it here, so no rule can drop one in silence.
   claim_ends = Set.of(claims.map(said => said.noun.end))
@@ -46,12 +46,11 @@ pub fn of(text: [Char], is_first: Bool = true) -> Reading {
   Reading { claims, unchecked }
 }
 
-fn read_claims(sentences: [List<Word>], is_first: Bool) -> List<Claim> {
+fn read_claims(sentences: [List<Word>], spans: [Span], is_first: Bool) -> List<Claim> {
   var found = List<Claim>(), subject = About.known(:paragraph)
   for position, sentence in sentences {
     if not naming.carries_on(sentence) { subject = :known(:paragraph) }
-    span = Span { start: sentence[0].span.start, end: sentence[sentence.size - 1].span.end }
-    subjects = naming.subjects_in(sentence, :sentence(position, span), subject, is_first)
+    subjects = naming.subjects_in(sentence, :sentence(position, spans[position]), subject, is_first)
 
     // "Together" may add up several texts, and no claim can be checked against that.
     if not sentence.any(word => word.text == "together") {

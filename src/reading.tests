@@ -191,7 +191,7 @@ test "a claim is about the subject that was last named" {
     == [:neighbor]
   expect subjects_of("This note, like no other, has nine words") == [:paragraph]
   expect subjects_of("Hi. This sentence has five words. Bye.")
-    == [:sentence(1, Span { start: 4, end: 32 })]
+    == [:sentence(1, Span { start: 4, end: 33 })]
 }
 
 test "a contraction of I names the paragraph too" {

@@ -66,7 +66,9 @@ const first_person: List<Text> = [
 
 const opinions: List<Text> = ["in my opinion", "in my humble opinion", "in my very own opinion"]
 
-const stops: List<Text> = [". ", "! ", "?  ", "... ", ".” ", " . ", ". ("]
+// What ends a sentence, and what comes between that and the next one's first word.
+const stops: List<Text> = [".", "!", "?", "...", ".”", " .", "?!)"]
+const breaks: List<Text> = [" ", " ", "  ", " (", " — "]
 
 // `chars` is the text so far, and `claims` is what it says.
 type Writer {
@@ -349,10 +351,10 @@ fn Writer.uncheck_claims_from(edit self, first: Size) {
   @unchecked.sort_by(span => span.start)
 }
 
-// Adds a sentence without its stop. `last` is what the one before was about, and it returns what
-// this one is about at its end.
-fn Writer.add_sentence(edit self, position: Size, last: Subject?) -> Subject? {
-  (start, first_claim) = (@chars.size, @claims.size)
+// Adds the rest of a sentence that begins at `start`. `last` is what the one before was about, and
+// it returns what this one is about at its end.
+fn Writer.add_sentence(edit self, position: Size, start: Size, last: Subject?) -> Subject? {
+  first_claim = @claims.size
   together = @pick(["together", "together", "altogether"])
   place = @rng.below(24)
 
@@ -422,9 +424,7 @@ fn Writer.add_sentence(edit self, position: Size, last: Subject?) -> Subject? {
   if place == 2 { _ = @add(", taken {together}") }
   if place <= 2 and together == "together" { @uncheck_claims_from(first_claim) }
 
-  // A sentence starts at its first word, and not at a quotation mark before that.
-  skipped = model.words(model.sketch(@chars[start..]))[0].start
-  finished = Subject.sentence(position, Span { start: start + skipped, end: @chars.size })
+  finished = Subject.sentence(position, Span { start, end: @add(@pick(stops)).end })
   for edit said in @claims[first_claim..] {
     if said.subject == unfinished { said.subject = finished }
   }
@@ -434,15 +434,17 @@ fn Writer.add_sentence(edit self, position: Size, last: Subject?) -> Subject? {
 
 fn written(seed: Int, side: Side) -> Writer {
   var writer = Writer { rng: random.new(seed), side }, last: Subject? = :paragraph
+  var start = 0
   for position in 0..writer.rng.below(5) {
     if writer.rng.below(5) == 0 {
-      _ = writer.add(writer.aside())
+      _ = writer.add("{writer.aside()}{writer.pick(stops)}")
       last = :paragraph
     } else {
-      last = writer.add_sentence(position, last)
+      last = writer.add_sentence(position, start, last)
     }
 
-    _ = writer.add(writer.pick(stops))
+    between = writer.pick(breaks)
+    start = writer.add(between).start + between.skip(0, " ")
   }
 
   writer
