@@ -8,8 +8,25 @@ pub fn Span.is_empty(self) -> Bool { @start == @end }
 
 pub type Letter = Char where it is 'a'..='z'
 
+// `char` is the mark as `plain` gives it.
+pub table Punctuation | char: Char | noun: Str {
+  comma               | ','        | "comma"
+  period              | '.'        | "period"
+  apostrophe          | '\''       | "apostrophe"
+  hyphen              | '-'        | "hyphen"
+  question_mark       | '?'        | "question mark"
+  exclamation_mark    | '!'        | "exclamation mark"
+}
+
 // Something that can be counted. `longest_word` is the number of letters in that word.
-pub type Measure = words | letters | vowels | consonants | letter(Letter) | longest_word
+pub type Measure =
+  | words
+  | letters
+  | vowels
+  | consonants
+  | letter(Letter)
+  | longest_word
+  | punctuation(Punctuation)
 
 pub fn count(text: [Char], measure: Measure) -> Int {
   claim is_count_of(result, text, measure)
@@ -22,6 +39,7 @@ pub fn count(text: [Char], measure: Measure) -> Int {
     :letter(letter) => text.count(char => plain(char) == letter)
     :longest_word =>
       words(text).map(word => text[word.start..word.end].count(is_letter)).max() else 0
+    :punctuation(kind) => text.count(char => not is_letter(char) and plain(char) == kind.char)
   }
 }
 
@@ -35,6 +53,18 @@ pub spec fn is_count_of(total: Int, text: [Char], measure: Measure) -> Bool {
       == text.count(char => bare(char) is 'b'..='d' | 'f'..='h' | 'j'..='n' | 'p'..='t' | 'v'..='z')
     :letter(letter) => total == text.count(char => bare(char) == letter)
     :longest_word => is_longest_length(total, text)
+    :punctuation(kind) => total == text.count(char => is_punctuation(char, kind))
+  }
+}
+
+spec fn is_punctuation(char: Char, kind: Punctuation) -> Bool {
+  match kind {
+    :comma => char == ','
+    :period => char == '.'
+    :apostrophe => char is '\'' | '’'
+    :hyphen => char is '-' | '\u{2010}' | '\u{2011}'
+    :question_mark => char == '?'
+    :exclamation_mark => char == '!'
   }
 }
 

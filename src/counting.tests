@@ -22,6 +22,12 @@ test count_in {
   "a-\u{301}b e\u{301}\u{302}-c", :words             => 3
   "да ß", :letters                                   => 3
   "да ß", :consonants                                => 0
+  "1,000 cats, or so", :punctuation(:comma)          => 2
+  "v1.2... ends…", :punctuation(:period)             => 4
+  "'Tis ‘Ann’s’", :punctuation(:apostrophe)          => 3
+  "a-b\u{2010}c\u{2011}d - e–f—g\u{2212}", :punctuation(:hyphen) => 4
+  "¿Qué?! Eh?", :punctuation(:question_mark)         => 2
+  "¡Qué?! Eh?", :punctuation(:exclamation_mark)      => 1
 }
 
 // The claim on `count` leaves it to Unicode's tables to say which letter an accented one is.

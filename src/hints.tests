@@ -16,6 +16,17 @@ test "it finds numbers that settle each other" {
     is not none
 }
 
+test "a number brings its own hyphen, and a plural its apostrophe" {
+  expect hint_for("I have ten letters and ten hyphens.")
+    == "I have thirty-four letters and one hyphen."
+  expect hint_for("I have one e and no apostrophes.") == "I have four e's and one apostrophe."
+}
+
+test "both words of a noun are counted" {
+  expect hint_for("My longest word has ten letters. I have ten exclamation marks.")
+    == "My longest word has eleven letters. I have zero exclamation marks."
+}
+
 test "the spec's note has no nearby answer until its wording changes" {
   expect search(passage_of("This note has nine words and four e's,"), 5_000_000) is :nothing_nearby
   expect hint_for("This memo here has nine words and four e's,")

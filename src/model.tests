@@ -53,6 +53,12 @@ pub fn count(text: [Char], measure: Measure) -> Int {
     :consonants => sketched.bytes.count(byte => "bcdfghjklmnpqrstvwxyz".has(byte))
     :letter(letter) => sketched.count("{letter}")
     :longest_word => lengths.max() else 0
+    :punctuation(:comma) => sketched.count(",")
+    :punctuation(:period) => sketched.count(".")
+    :punctuation(:apostrophe) => sketched.count("'")
+    :punctuation(:hyphen) => sketched.count("-")
+    :punctuation(:question_mark) => sketched.count("?")
+    :punctuation(:exclamation_mark) => sketched.count("!")
   }
 }
 
@@ -177,9 +183,9 @@ fn claims_in(tokens: [Token], itself: Subject, edit subject: Subject) -> List<Cl
     }
 
     if is_initial(tokens, at) { continue }
-    (measure, is_plural) = noun(token.text) else continue
+    (measure, is_plural) = noun(noun_text(tokens, at)) else continue
     if narrows_count(tokens, at + 1) { continue }
-    (number, stated) = number_before(tokens, at) else continue
+    (number, stated) = number_before(tokens, noun_start(tokens, at)) else continue
     if not is_plural and stated != 1 { continue }
     is_listed = list_end is some(end)
       and measure is not :words
@@ -204,10 +210,21 @@ fn claims_in(tokens: [Token], itself: Subject, edit subject: Subject) -> List<Cl
 }
 
 fn ends_count(tokens: [Token], at: Size) -> Bool {
-  is_whole_kind = tokens[at].text.size > 3 and noun(tokens[at].text) is not none
+  is_whole_kind = tokens[at].text.size > 3 and noun(noun_text(tokens, at)) is not none
+  first = noun_start(tokens, at)
   (is_whole_kind or is_letter_name(tokens, at))
-    and tokens[at].gap.is_blank()
-    and is_number(tokens[at - 1].text)
+    and first > 0
+    and tokens[first].gap.is_blank()
+    and is_number(tokens[first - 1].text)
+}
+
+fn noun_start(tokens: [Token], at: Size) -> Size {
+  is_second = at > 0 and tokens[at].gap.is_blank() and tokens[at].text is "mark" | "marks"
+  if is_second { at - 1 } else { at }
+}
+
+fn noun_text(tokens: [Token], at: Size) -> Text {
+  tokens[noun_start(tokens, at)..=at].map(token => token.text).join(" ")
 }
 
 // Whether this is the z of "one letter z".
@@ -240,6 +257,13 @@ fn noun(word: Str) -> (Measure, Bool)? {
     "letter" | "letters" => (:letters, word == "letters")
     "vowel" | "vowels" => (:vowels, word == "vowels")
     "consonant" | "consonants" => (:consonants, word == "consonants")
+    "comma" | "commas" => (:punctuation(:comma), word == "commas")
+    "period" | "periods" => (:punctuation(:period), word == "periods")
+    "apostrophe" | "apostrophes" => (:punctuation(:apostrophe), word == "apostrophes")
+    "hyphen" | "hyphens" => (:punctuation(:hyphen), word == "hyphens")
+    "question mark" | "question marks" => (:punctuation(:question_mark), word == "question marks")
+    "exclamation mark" | "exclamation marks" =>
+      (:punctuation(:exclamation_mark), word == "exclamation marks")
     else => match word.bytes {
       [letter] if letter is 'a'..='z' => (:letter(Char(letter)), false)
       [letter, '\'', 's'] if letter is 'a'..='z' => (:letter(Char(letter)), true)

@@ -31,6 +31,9 @@ const moves: List<Text> = [
   " 12 words",
   " words",
   " e's",
+  " two commas",
+  " no hyphens",
+  " one question mark",
   " my neighbor has two vowels ",
   ". This sentence has ten letters ",
   "\x1b[200~?\r\nIt has “É\u{200b}ñ字”, twenty\u{2011}one e’s \x1b[201~",

@@ -5,9 +5,10 @@ import ./counting { Measure, Span }
 import ./naming { About, Subject }
 import ./numbers { Number }
 import ./phrasing { Word, ends_phrase, word_after, word_before }
-import ./spotting
+import ./spotting { Noun }
 
-// `number` and `noun` are where its two parts are in the paragraph.
+// `number` and `noun` are where its two parts are in the paragraph. Of "question marks", `noun` is
+// only the word that takes the plural.
 pub data Claim {
   number: Span,
   noun: Span,
@@ -152,10 +153,9 @@ table narrow(measure: Measure, topic: Topic) -> Measure? {
   _        | _             => none
 }
 
-// Reads a number and its noun, where the noun is at `at`.
+// Reads a number and its noun, where the noun ends at `at`.
 fn read_count(sentence: [Word], at: Size) -> Claim? {
-  noun = sentence[at]
-  (measure, is_plural) = try spotting.read_noun(noun.text)
+  Noun { first: end, measure, is_plural } = try spotting.noun_at(sentence, at)
   if spotting.is_lookalike(sentence, at) { return none }
 
   // This leaves out "one letter z".
@@ -163,22 +163,24 @@ fn read_count(sentence: [Word], at: Size) -> Claim? {
     return none
   }
 
-  first = spotting.number_start(sentence, at)
-  if first == at or not noun.follows_space() or continues_number(sentence, first) { return none }
-
-  // This leaves out "a hundred (five words)", but not "one thousand, two hundred words".
-  if not sentence[first + 1..at].all(word => word.follows_space() or word.follows_comma()) {
+  first = spotting.number_start(sentence, end)
+  if first == end or not sentence[end].follows_space() or continues_number(sentence, first) {
     return none
   }
 
-  stated = try numbers.parse(sentence[first..at].map(word => word.text).join(" "))
+  // This leaves out "a hundred (five words)", but not "one thousand, two hundred words".
+  if not sentence[first + 1..end].all(word => word.follows_space() or word.follows_comma()) {
+    return none
+  }
+
+  stated = try numbers.parse(sentence[first..end].map(word => word.text).join(" "))
 
   // This leaves out "a nine word note".
   if not is_plural and stated != 1 { return none }
   if is_hedged(sentence, first, at) { return none }
 
-  number = Span { start: sentence[first].span.start, end: sentence[at - 1].span.end }
-  Claim { number, noun: noun.span, stated, measure }
+  number = Span { start: sentence[first].span.start, end: sentence[end - 1].span.end }
+  Claim { number, noun: sentence[at].span, stated, measure }
 }
 
 // Whether the count from `first` to `last` is only a bound or a guess.

@@ -5,7 +5,11 @@ fn summary(text: Str) -> Text {
 }
 
 fn name_of(measure: Measure) -> Text {
-  if measure is :letter(letter) { "{letter}" } else { "{measure}".replace(":", "") }
+  match measure {
+    :letter(letter) => "{letter}"
+    :punctuation(kind) => kind.name
+    else => "{measure}".replace(":", "")
+  }
 }
 
 test "it reads each kind of claim" {
@@ -13,6 +17,14 @@ test "it reads each kind of claim" {
   expect summary("Ten VOWELS, twenty-one consonants; no z’s") == "10 vowels, 21 consonants, 0 z"
   expect summary("one word, one a, one x and one z's") == "1 words, 1 a, 1 x, 1 z"
   expect summary("") == ""
+}
+
+test "it reads claims about punctuation" {
+  expect summary("two commas, one period, no apostrophes and one HYPHEN")
+    == "2 comma, 1 period, 0 apostrophe, 1 hyphen"
+  expect summary("one question mark, ten exclamation marks")
+    == "1 question_mark, 10 exclamation_mark"
+  expect summary(each("two marks", "one question, mark you", "two question mark")) == ""
 }
 
 test "an accent is ignored, even if it's a character of its own" {
@@ -131,6 +143,8 @@ test unchecked_in {
   "twenty–one words, 5-6 q's, 2 hundred letters" => "twenty–one words | 5-6 q's | 2 hundred letters"
   "a dozen words and one billion and five es"    => "a dozen words | one billion and five es"
   "I have 7 i, 1 a and ٣ x"                      => "7 i | 1 a | ٣ x"
+  "3 commas, about two question marks"           => "3 commas | two question marks"
+  "My longest word has one hyphen"               => "one hyphen"
   "the one I like, in 1984 I, at one p.m."       => ""
   "nine cats, nine big words, a nine-word note"  => ""
 }

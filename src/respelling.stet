@@ -28,11 +28,11 @@ pub fn renumbered(before: Passage, values: [Number]) -> Passage? {
   if wording.is_same(after, before) { after } else { none }
 }
 
-// Returns a claim's number and noun as they would be with this value, or none if a lock is in the
-// way.
+// Returns a claim's words as they would be with this value, or none if a lock is in the way.
 pub fn phrase_for(source: Paragraph, said: Claim, value: Number) -> List<Char>? {
   if changes_for(source, said, value).any(change => source.has_lock(change.span)) { return none }
-  number_for(source, said, value) + [' '] + noun_for(source, said, value)
+  between = written(source, Span { start: said.number.end, end: said.noun.start })
+  number_for(source, said, value) + between + noun_for(source, said, value)
 }
 
 fn changes_for(source: Paragraph, said: Claim, value: Number) -> List<Change> {

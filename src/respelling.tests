@@ -33,3 +33,8 @@ test "a number that would change what a claim is about isn't written" {
   expect with_numbers("I keep the other two words", [1]) is none
   expect with_numbers("I keep the other two words", [3]) == "I keep the other three words"
 }
+
+test "only the last word of a noun takes the plural, so the first may be locked" {
+  expect with_numbers("two commas, one [question]  mark, TEN EXCLAMATION MARKS", [1, 2, 1])
+    == "one comma, two question  marks, ONE EXCLAMATION MARK"
+}

@@ -5,8 +5,11 @@ import ./counting { Letter, Measure, Span }
 import ./numbers
 import ./phrasing { Word, ends_phrase, word_after, word_before }
 
-// The positions, in its sentence, of a count's first word and of its noun.
+// The positions, in its sentence, of a count's first word and its last.
 data Count { first: Size, last: Size }
+
+// `first` is the position of its first word, as it may have two.
+pub data Noun { first: Size, measure: Measure, is_plural: Bool }
 
 // After one of these, a number is a date or an age, as in "in 1984 I, too, wrote".
 const time_words: List<Text> = ["after", "at", "before", "by", "in", "since", "until"]
@@ -23,11 +26,16 @@ pub fn find_counts(sentences: [List<Word>]) -> List<Span> {
 
 fn counts_in(sentence: [Word]) -> List<Count> {
   var found = List<Count>()
-  for last, noun in sentence {
-    if read_noun(noun.text) is none and not is_bare_plural(noun.text) { continue }
-    if not follows_number(sentence, last) or is_lookalike(sentence, last) { continue }
-    first = count_start(sentence, last)
-    if noun.text == "i" and time_words.has(word_before(sentence, first)) { continue }
+  for last, word in sentence {
+    noun_start = if is_bare_plural(word.text) {
+      last
+    } else {
+      noun_at(sentence, last)?.first else continue
+    }
+
+    if not follows_number(sentence, noun_start) or is_lookalike(sentence, last) { continue }
+    first = count_start(sentence, noun_start)
+    if word.text == "i" and time_words.has(word_before(sentence, first)) { continue }
     found.push(Count { first, last })
   }
 
@@ -109,8 +117,24 @@ fn is_bare_plural(word: Str) -> Bool {
   word.bytes is ['a'..='z', 's'] and word is not "as" | "is" | "ms" | "us" | "vs"
 }
 
-// Returns what a noun counts, and whether it's plural.
-pub fn read_noun(noun: Str) -> (Measure, Bool)? {
+// Reads the noun that ends with this word.
+pub fn noun_at(sentence: [Word], at: Size) -> Noun? {
+  word = sentence[at].text
+  if word is not "mark" | "marks" {
+    return read_noun(word).map(((measure, is_plural)) => Noun { first: at, measure, is_plural })
+  }
+
+  measure: Measure = match word_before(sentence, at) {
+    "question" => :punctuation(:question_mark)
+    "exclamation" => :punctuation(:exclamation_mark)
+    else => return none
+  }
+
+  Noun { first: at - 1, measure, is_plural: word == "marks" }
+}
+
+// Returns what a noun of one word counts, and whether it's plural.
+fn read_noun(noun: Str) -> (Measure, Bool)? {
   if Letter.of(Char(try noun.get(0))) is some(letter) and noun[1..] is "" | "'s" {
     return (:letter(letter), noun.size > 1)
   }
@@ -120,6 +144,10 @@ pub fn read_noun(noun: Str) -> (Measure, Bool)? {
     "letter" => :letters
     "vowel" => :vowels
     "consonant" => :consonants
+    "comma" => :punctuation(:comma)
+    "period" => :punctuation(:period)
+    "apostrophe" => :punctuation(:apostrophe)
+    "hyphen" => :punctuation(:hyphen)
     else => return none
   }
 

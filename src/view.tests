@@ -309,3 +309,24 @@ test "a hint shows each paragraph's first change and the list's, wherever they a
   name = if is_changed[0] { "letters" } else { "vowels" }
   expect frame.text().contains("✓ {name} in sentence")
 }
+
+test "a false count of commas is red until it's corrected" {
+  var state = blank_page()
+  frame = play(edit state, "This note has ninety commas and eight words.")
+  expect lit(frame, :red) == ["ninety commas"] and not frame.text().contains("Solved")
+  expect frame.text().contains("✗ commas says 90, has  0")
+  screen = play(edit state, "\t\r").text()
+  expect screen.contains("has zero commas and") and screen.contains("★ Solved")
+}
+
+test "Lee Sallows's count of his own punctuation is true in all 26 claims" {
+  typed = "Only the fool would take trouble to verify that his sentence was composed of ten a's, "
+    + "three b's, four c's, four d's, forty-six e's, sixteen f's, four g's, thirteen h's, "
+    + "fifteen i's, two k's, nine l's, four m's, twenty-five n's, twenty-four o's, five p's, "
+    + "sixteen r's, forty-one s's, thirty-seven t's, ten u's, eight v's, eight w's, four x's, "
+    + "eleven y's, twenty-seven commas, twenty-three apostrophes, seven hyphens and, last but not "
+    + "least, a single !"
+  var state = blank_page()
+  screen = play(edit state, "\x1b[200~{typed}\x1b[201~").text()
+  expect screen.contains("Claims: 26 of 26 true") and screen.contains("★ Solved")
+}

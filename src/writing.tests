@@ -38,7 +38,23 @@ const asides: List<Text> = [
   "(not [two e's]) ah",
 ]
 
-const plurals: List<Text> = ["words", "letters", "vowels", "consonants", "e's"]
+const plurals: List<Text> = [
+  "words", "letters", "vowels", "consonants", "e's", "commas", "hyphens", "question marks",
+]
+
+// What can be counted, apart from one letter and the length of a word.
+const nouns: List<(Measure, Text)> = [
+  (:words, "word"),
+  (:letters, "letter"),
+  (:vowels, "vowel"),
+  (:consonants, "consonant"),
+  (:punctuation(:comma), "comma"),
+  (:punctuation(:period), "period"),
+  (:punctuation(:apostrophe), "apostrophe"),
+  (:punctuation(:hyphen), "hyphen"),
+  (:punctuation(:question_mark), "question mark"),
+  (:punctuation(:exclamation_mark), "exclamation mark"),
+]
 
 // What can come between two claims about the same text.
 const links: List<Text> = [
@@ -193,10 +209,12 @@ fn Writer.add_claim(edit self, subject: Subject?, may_say_longest: Bool = true) 
   letters = "abeinsyz"
   letter = Char(letters.bytes[@rng.below(letters.size)])
   (measure, singular, ending): (Measure, Text, Str) = match @rng.below(7) {
-    0 => (:words, "word", "s")
-    1 => (:letters, "letter", "s")
-    2 => (:vowels, "vowel", "s")
-    3 => (:consonants, "consonant", "s")
+    0..=3 => {
+      (kind, name) = nouns[@rng.below(nouns.size)]
+      (first_word, last_word) = name.cut(' ')
+      if last_word is not none { _ = @add("{first_word} ") }
+      (kind, last_word else first_word, "s")
+    }
     4 if may_say_longest => (:longest_word, "letter", "s")
     else => (:letter(letter), "{letter}", "'s")
   }
