@@ -27,6 +27,9 @@ pub type Measure =
   | letter(Letter)
   | longest_word
   | punctuation(Punctuation)
+  | spaces
+  | characters
+  | sentences
 
 pub fn count(text: [Char], measure: Measure) -> Int {
   claim is_count_of(result, text, measure)
@@ -40,6 +43,13 @@ pub fn count(text: [Char], measure: Measure) -> Int {
     :longest_word =>
       words(text).map(word => text[word.start..word.end].count(is_letter)).max() else 0
     :punctuation(kind) => text.count(char => not is_letter(char) and plain(char) == kind.char)
+    :spaces => without_margins(text).count(char => char == ' ')
+    :characters => {
+      // An accent is part of the character before it, if there is one.
+      seen = without_margins(text)
+      if seen.is_empty() { 0 } else { seen.size - seen[1..].count(is_mark) }
+    }
+    :sentences => sentences(text).size
   }
 }
 
@@ -54,7 +64,46 @@ pub spec fn is_count_of(total: Int, text: [Char], measure: Measure) -> Bool {
     :letter(letter) => total == text.count(char => bare(char) == letter)
     :longest_word => is_longest_length(total, text)
     :punctuation(kind) => total == text.count(char => is_punctuation(char, kind))
+    :spaces => any seen: Span {
+      is_visible_part(text, seen) and total == text[seen.start..seen.end].count(char => char == ' ')
+    }
+    :characters => any seen: Span {
+      is_visible_part(text, seen) and total == characters_in(text[seen.start..seen.end])
+    }
+    :sentences => total == sentence_starts(text, text.size)
   }
+}
+
+// It has only spaces on either side, and none at its own ends.
+spec fn is_visible_part(text: [Char], part: Span) -> Bool {
+  part.end <= text.size
+    and (every at, char in text {
+      if at < part.start or at >= part.end { char == ' ' }
+    })
+    and (part.start == part.end or (text[part.start] != ' ' and text[part.end - 1] != ' '))
+}
+
+spec fn characters_in(text: [Char]) -> Int {
+  if text.size == 0 { 0 } else { 1 + text[1..].count(char => not is_mark(char)) }
+}
+
+// How many of the first `end` characters are the first letter or digit of the text, or the first
+// since both a stop and a space.
+spec fn sentence_starts(text: [Char], end: Int) -> Int {
+  if end <= 0 or end > text.size { return 0 }
+  gap = text[gap_before(text, end - 1)..end - 1]
+  is_start = (unicode.is_letter(text[end - 1]) or unicode.is_digit(text[end - 1]))
+    and (gap.size == end - 1 or (gap.has(' ') and (gap.has('.') or gap.has('!') or gap.has('?'))))
+  sentence_starts(text, end - 1) + if is_start { 1 } else { 0 }
+}
+
+// Where the run of characters that aren't letters or digits, and that ends at `end`, begins.
+spec fn gap_before(text: [Char], end: Int) -> Int {
+  claim 0 <= result <= max(end, 0)
+
+  if end <= 0 or end > text.size { return 0 }
+  if unicode.is_letter(text[end - 1]) or unicode.is_digit(text[end - 1]) { return end }
+  gap_before(text, end - 1)
 }
 
 spec fn is_punctuation(char: Char, kind: Punctuation) -> Bool {
@@ -149,9 +198,14 @@ fn continues_word(text: [Char], at: Size) -> Bool {
 
 // Returns where each sentence is, with its punctuation.
 pub fn sentences(text: [Char]) -> List<Span> {
+  claim result.size == sentence_starts(text, text.size)
+
   // `gap_start` is just after the last letter or digit.
   var found = List<Span>(), start = 0, gap_start = 0
   for at, char in text {
+    invariant gap_start == gap_before(text, at)
+    invariant found.size + (if gap_start > 0 { 1 } else { 0 }) == sentence_starts(text, at)
+
     if not is_word_char(char) { continue }
     if gap_start > 0 and ends_sentence(text[gap_start..at]) {
       end = gap_start + closing_size(text[gap_start..at])
@@ -176,6 +230,11 @@ pub fn ends_sentence(gap: [Char]) -> Bool { gap.has(' ') and gap.any(is_stop) }
 fn closing_size(gap: [Char]) -> Size {
   stop = gap.find_where(is_stop) else return gap.size
   stop + (gap[stop..].find(' ') else return gap.size)
+}
+
+fn without_margins(text: [Char]) -> [Char] {
+  seen = trimmed(text, 0, text.size)
+  text[seen.start..seen.end]
 }
 
 // Returns this part of the text without the spaces at its ends.

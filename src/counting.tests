@@ -1,3 +1,5 @@
+import ./phrasing
+
 fn count_in(text: Str, measure: Measure) -> Int { count(text.char_list(), measure) }
 
 test count_in {
@@ -28,6 +30,15 @@ test count_in {
   "a-b\u{2010}c\u{2011}d - e–f—g\u{2212}", :punctuation(:hyphen) => 4
   "¿Qué?! Eh?", :punctuation(:question_mark)         => 2
   "¡Qué?! Eh?", :punctuation(:exclamation_mark)      => 1
+  "  a  b, c ", :spaces                              => 3
+  "  a  b, c ", :characters                          => 7
+  "   ", :spaces                                     => 0
+  "   ", :characters                                 => 0
+  "café cafe\u{301}\u{302} 字🙂", :characters        => 12
+  " \u{301}=\u{338}", :characters                    => 2
+  "One. Two? v1.2 is three", :sentences              => 3
+  "Dr. No...  ", :sentences                          => 2
+  " ... !", :sentences                               => 0
 }
 
 // The claim on `count` leaves it to Unicode's tables to say which letter an accented one is.
@@ -81,4 +92,12 @@ test sentences_of {
   "Wait. . . Go"                      => "Wait.|. . Go"
   "Wait .Go on"                       => "Wait .|Go on"
   " ?! . "                            => ""
+}
+
+test "a text's sentences are the same whether they're counted or read" (picks: List<u8>) {
+  pieces = ["a", "7", " ", " ", ".", "?", "-", "\"", "\u{301}"]
+  text = picks.map(pick => pieces[pick % pieces.size]).join("").char_list()
+  expect phrasing.sentences(text).map(sentence => sentence.map(word => word.span))
+    == sentences(text)
+      .map(span => words(text).filter(word => span.start <= word.start and word.end <= span.end))
 }

@@ -32,7 +32,8 @@ pub fn search(start: Passage, max_steps: Int) -> Outcome {
   if setup_steps > max_steps { return :gave_up }
 
   rest = without_claims(start)
-  unknowns = start.verdicts.map(verdict => unknown_for(start, verdict, rest))
+  choices = start.verdicts.map(verdict => choices_for(start, verdict))
+  unknowns = List.filled_by(claims, at => unknown_for(start.verdicts[at], at, choices, rest))
   match solver.solve(
     unknowns,
     max_steps - setup_steps,
@@ -72,22 +73,30 @@ fn without_claims(start: Passage) -> Texts {
   texts
 }
 
-fn unknown_for(start: Passage, verdict: Verdict, rest: Texts) -> Unknown {
+// `at` is the verdict's position, and `choices` has those of every claim.
+fn unknown_for(verdict: Verdict, at: Size, choices: [List<Choice>], rest: Texts) -> Unknown {
   said = verdict.said
-  choices = nearby_values(verdict).filter_map(value => {
-    phrase = try respelling.phrase_for(start.paragraphs[verdict.side], said, value)
+  is_maximum = said.measure is :longest_word
+  base = if is_maximum {
+    counting.count(judging.subject_text(rest, verdict.side, said.subject), said.measure)
+  } else {
+    // Counting `rest` wouldn't do, since its blanks change the spaces and the sentences.
+    verdict.actual - choices.sum(of_claim => of_claim[0].amounts[at])
+  }
+
+  Unknown { base, is_maximum, choices: choices[at] }
+}
+
+// The first is the claim as it's written.
+fn choices_for(start: Passage, verdict: Verdict) -> List<Choice> {
+  nearby_values(verdict).filter_map(value => {
+    phrase = try respelling.phrase_for(start.paragraphs[verdict.side], verdict.said, value)
     amounts = start.verdicts.map(other => {
       if is_counted_by(verdict, other) { counting.count(phrase, other.said.measure) } else { 0 }
     })
 
     Choice { value, amounts }
   })
-
-  Unknown {
-    base: counting.count(judging.subject_text(rest, verdict.side, said.subject), said.measure),
-    is_maximum: said.measure is :longest_word,
-    choices,
-  }
 }
 
 // The number that's written comes first, and then those closest to it, so that a hint changes

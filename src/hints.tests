@@ -22,6 +22,13 @@ test "a number brings its own hyphen, and a plural its apostrophe" {
   expect hint_for("I have one e and no apostrophes.") == "I have four e's and one apostrophe."
 }
 
+test "spaces and sentences are counted as they're written, in a claim and around it" {
+  expect hint_for("  Ten   spaces ") == "Three   spaces"
+  expect hint_for("Ten sentences. Ten sentences.Ten spaces")
+    == "Two sentences. Two sentences.Four spaces"
+  expect hint_for("This holds two sentences.") == "This holds one sentence."
+}
+
 test "both words of a noun are counted" {
   expect hint_for("My longest word has ten letters. I have ten exclamation marks.")
     == "My longest word has eleven letters. I have zero exclamation marks."

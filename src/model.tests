@@ -59,6 +59,12 @@ pub fn count(text: [Char], measure: Measure) -> Int {
     :punctuation(:hyphen) => sketched.count("-")
     :punctuation(:question_mark) => sketched.count("?")
     :punctuation(:exclamation_mark) => sketched.count("!")
+    :spaces => sketched.trim().count(" ")
+    :characters => {
+      seen = sketched.trim()
+      seen.replace("^", "").size + if seen.starts_with("^") { 1 } else { 0 }
+    }
+    :sentences => sentences(text).size
   }
 }
 
@@ -154,7 +160,7 @@ fn is_beyond_model(tokens: [Token], at: Size) -> Bool {
     "neighbor" | "neighbor's" | "neighbors" =>
       before == "neighbor's" or tokens[..at].last_items(3).any(token => token.text == "its")
     "word" => before != "longest"
-    "sentences" => true
+    "sentences" => not is_number(before)
     "sentence" | "sentence's" => before != "this"
     else => tokens[at].text.ends_with("n't")
   }
@@ -230,7 +236,7 @@ fn noun_text(tokens: [Token], at: Size) -> Text {
 // Whether this is the z of "one letter z".
 fn narrows_count(tokens: [Token], at: Size) -> Bool {
   0 < at < tokens.size
-    and tokens[at - 1].text.trim_suffix("s") is "letter" | "vowel" | "consonant"
+    and tokens[at - 1].text.trim_suffix("s") is "letter" | "vowel" | "consonant" | "character"
     and tokens[at].gap.trim_start() is "" | "'" | "\""
     and is_letter_name(tokens, at)
 }
@@ -261,6 +267,9 @@ fn noun(word: Str) -> (Measure, Bool)? {
     "period" | "periods" => (:punctuation(:period), word == "periods")
     "apostrophe" | "apostrophes" => (:punctuation(:apostrophe), word == "apostrophes")
     "hyphen" | "hyphens" => (:punctuation(:hyphen), word == "hyphens")
+    "space" | "spaces" => (:spaces, word == "spaces")
+    "character" | "characters" => (:characters, word == "characters")
+    "sentence" | "sentences" => (:sentences, word == "sentences")
     "question mark" | "question marks" => (:punctuation(:question_mark), word == "question marks")
     "exclamation mark" | "exclamation marks" =>
       (:punctuation(:exclamation_mark), word == "exclamation marks")

@@ -146,19 +146,23 @@ pub fn is_neighbor(word: Str) -> Bool {
 fn may_be_letter(sentence: [Word], at: Size) -> Bool {
   if at == 0 or not sentence[at].follows_space_or_quote() { return false }
   before = sentence[at - 1].text
-  if before is "letters" | "vowel" | "vowels" | "consonant" | "consonants" {
+  if before is "letters" | "vowel" | "vowels" | "consonant" | "consonants" | "character"
+      | "characters" {
     return ends_phrase(sentence, at)
   }
 
   before is "no" | "an" | "letter" or numbers.is_number_word(before)
 }
 
-// Whether "sentence" is one of the next three words, as in "this very short sentence".
+// Whether "sentence" is one of the next three words, as in "this very short sentence". In "this
+// holds one sentence", that's what is counted, and not where.
 fn leads_to_sentence(sentence: [Word], at: Size) -> Bool {
   for before in at..at + 3 {
     next = word_after(sentence, before)
     if next is "" | "paragraph" | "has" { break }
-    if next is "sentence" | "sentence's" { return true }
+    if next is "sentence" | "sentence's" {
+      return before <= at + 1 or not spotting.follows_number(sentence, before + 1)
+    }
   }
 
   false

@@ -33,6 +33,9 @@ const moves: List<Text> = [
   " e's",
   " two commas",
   " no hyphens",
+  " ten spaces",
+  " forty characters",
+  " two sentences",
   " one question mark",
   " my neighbor has two vowels ",
   ". This sentence has ten letters ",

@@ -159,7 +159,8 @@ fn read_count(sentence: [Word], at: Size) -> Claim? {
   if spotting.is_lookalike(sentence, at) { return none }
 
   // This leaves out "one letter z".
-  if measure is :letters | :vowels | :consonants and spotting.precedes_letter(sentence, at) {
+  if measure is :letters | :vowels | :consonants | :characters
+      and spotting.precedes_letter(sentence, at) {
     return none
   }
 

@@ -27,6 +27,12 @@ test "it reads claims about punctuation" {
   expect summary(each("two marks", "one question, mark you", "two question mark")) == ""
 }
 
+test "it reads claims about spaces, characters and sentences" {
+  expect summary("six spaces, forty characters and one sentence")
+    == "6 spaces, 40 characters, 1 sentences"
+  expect unchecked_in("one character z, about two sentences") == "one character | two sentences"
+}
+
 test "an accent is ignored, even if it's a character of its own" {
   expect summary(each("two é's", "two e\u{301}'s", "two\u{301} e's")) == "2 e"
   expect summary(each("nót two e's", "no\u{301}t two e's")) == ""
@@ -218,6 +224,8 @@ test "the letter i isn't taken for the word I" {
   expect subjects_of(each("My neighbor has no i, and ten words", `My neighbor: one "i", ten words`))
     == [:neighbor]
 
+  expect subjects_of(`My neighbor has one character "i" and ten words`) == [:neighbor]
+
   // This could be either, so what follows is unlit.
   expect subjects_of("My neighbor has one i somewhere, and ten words").is_empty()
   expect subjects_of("This is the one I like, with ten words") == [:paragraph]
@@ -294,4 +302,9 @@ test "a paragraph can be named as the screen names it, or by where it is" {
 test "a sentence is still itself with an adjective" {
   expect subjects_of("This very short sentence has two words") is [:sentence(..)]
   expect subjects_of("This paragraph, my sentence, has two words") == [:paragraph]
+}
+
+test "a sentence that's counted isn't taken for the subject" {
+  expect subjects_of(each("This holds one sentence", "This holds two sentences")) == [:paragraph]
+  expect subjects_of("This one sentence has six words") is [:sentence(..), :sentence(..)]
 }

@@ -36,6 +36,9 @@ fn measure_name(measure: Measure) -> Text {
     :letter(letter) => "{letter}'s"
     :longest_word => "longest word"
     :punctuation(kind) => "{kind.noun}s"
+    :spaces => "spaces"
+    :characters => "characters"
+    :sentences => "sentences"
   }
 }
 

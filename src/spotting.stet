@@ -82,7 +82,7 @@ pub fn word_that_holds(sentence: [Word], at: Size) -> Size? {
 }
 
 // "Score" is a number only after another, as in "four score".
-fn follows_number(sentence: [Word], at: Size) -> Bool {
+pub fn follows_number(sentence: [Word], at: Size) -> Bool {
   match word_before(sentence, at) {
     "no" => true
     "score" => is_numeral(word_before(sentence, at - 1))
@@ -148,6 +148,9 @@ fn read_noun(noun: Str) -> (Measure, Bool)? {
     "period" => :punctuation(:period)
     "apostrophe" => :punctuation(:apostrophe)
     "hyphen" => :punctuation(:hyphen)
+    "space" => :spaces
+    "character" => :characters
+    "sentence" => :sentences
     else => return none
   }
 

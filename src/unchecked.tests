@@ -8,7 +8,7 @@ import ./passage { Passage }
 const nouns: List<Text> = [
   "words", "word", "letters", "letter", "vowels", "vowel", "consonants", "consonant", "e's", "Z’s",
   "ts", "q", "a", "i", "commas", "period", "apostrophes", "hyphen", "question marks",
-  "exclamation mark",
+  "exclamation mark", "spaces", "characters", "sentence",
 ]
 
 // No count can be checked in place of the #.

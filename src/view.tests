@@ -330,3 +330,22 @@ test "Lee Sallows's count of his own punctuation is true in all 26 claims" {
   screen = play(edit state, "\x1b[200~{typed}\x1b[201~").text()
   expect screen.contains("Claims: 26 of 26 true") and screen.contains("★ Solved")
 }
+
+test "a hint settles characters and hyphens together, and a space at the end doesn't upset it" {
+  var state = blank_page()
+  screen = play(edit state, "I have ten characters and ten hyphens.").text()
+  expect screen.contains("✗ characters says 10, has 38")
+    and screen.contains("✗ hyphens    says 10, has  0")
+  expect play(edit state, "\x06").text().contains("I have forty-four characters and one hyphen.")
+  expect play(edit state, "\r").text().contains("★ Solved")
+  expect play(edit state, " ").text().contains("★ Solved")
+  expect state.editor().current().text().ends_with("hyphen. ")
+}
+
+test "a sentence counts its own brackets, and an unfinished one is counted" {
+  var state = blank_page()
+  typed =
+    `"Stop, thief!" (This sentence has fifty-six characters and one period.) I have three sentences`
+  screen = play(edit state, typed).text()
+  expect screen.contains("Claims: 3 of 3 true") and screen.contains("★ Solved")
+}

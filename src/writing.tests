@@ -39,7 +39,8 @@ const asides: List<Text> = [
 ]
 
 const plurals: List<Text> = [
-  "words", "letters", "vowels", "consonants", "e's", "commas", "hyphens", "question marks",
+  "words", "letters", "vowels", "consonants", "e's", "commas", "spaces", "sentences",
+  "question marks",
 ]
 
 // What can be counted, apart from one letter and the length of a word.
@@ -54,6 +55,9 @@ const nouns: List<(Measure, Text)> = [
   (:punctuation(:hyphen), "hyphen"),
   (:punctuation(:question_mark), "question mark"),
   (:punctuation(:exclamation_mark), "exclamation mark"),
+  (:spaces, "space"),
+  (:characters, "character"),
+  (:sentences, "sentence"),
 ]
 
 // What can come between two claims about the same text.
@@ -152,7 +156,8 @@ fn Writer.split_number(edit self) -> Text {
 // Returns a count such as "one letter z", which isn't of all the letters.
 fn Writer.count_of_named_letter(edit self) -> Text {
   number = @number()
-  noun = "{@pick(["letter", "vowel", "consonant"])}{if number == 1 { "" } else { "s" }}"
+  noun =
+    "{@pick(["letter", "vowel", "consonant", "character"])}{if number == 1 { "" } else { "s" }}"
   letter = @pick(["a", "e", "i", "z", "t's"])
   "[{@spelling(number)} {noun}] {@pick(["#", "\"#\"", "“#”", "'#'"]).replace("#", letter)} here"
 }
