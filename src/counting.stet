@@ -18,7 +18,7 @@ pub table Punctuation | char: Char | noun: Str {
   exclamation_mark    | '!'        | "exclamation mark"
 }
 
-// Something that can be counted. `longest_word` is the number of letters in that word.
+// Something that can be counted. `longest_word` and `shortest_word` are the letters in those words.
 pub type Measure =
   | words
   | letters
@@ -26,6 +26,7 @@ pub type Measure =
   | consonants
   | letter(Letter)
   | longest_word
+  | shortest_word
   | punctuation(Punctuation)
   | spaces
   | characters
@@ -40,8 +41,8 @@ pub fn count(text: [Char], measure: Measure) -> Int {
     :vowels => text.count(char => is_vowel(plain(char)))
     :consonants => text.count(char => is_consonant(plain(char)))
     :letter(letter) => text.count(char => plain(char) == letter)
-    :longest_word =>
-      words(text).map(word => text[word.start..word.end].count(is_letter)).max() else 0
+    :longest_word => word_lengths(text).max() else 0
+    :shortest_word => word_lengths(text).filter(length => length > 0).min() else 0
     :punctuation(kind) => text.count(char => not is_letter(char) and plain(char) == kind.char)
     :spaces => without_margins(text).count(char => char == ' ')
     :characters => {
@@ -51,6 +52,10 @@ pub fn count(text: [Char], measure: Measure) -> Int {
     }
     :sentences => sentences(text).size
   }
+}
+
+fn word_lengths(text: [Char]) -> List<Int> {
+  words(text).map(word => text[word.start..word.end].count(is_letter))
 }
 
 // What each measure means. It's written apart from the code, so that one slip can't change both.
@@ -63,6 +68,7 @@ pub spec fn is_count_of(total: Int, text: [Char], measure: Measure) -> Bool {
       == text.count(char => bare(char) is 'b'..='d' | 'f'..='h' | 'j'..='n' | 'p'..='t' | 'v'..='z')
     :letter(letter) => total == text.count(char => bare(char) == letter)
     :longest_word => is_longest_length(total, text)
+    :shortest_word => is_shortest_length(total, text)
     :punctuation(kind) => total == text.count(char => is_punctuation(char, kind))
     :spaces => any seen: Span {
       is_visible_part(text, seen) and total == text[seen.start..seen.end].count(char => char == ' ')
@@ -129,6 +135,19 @@ spec fn bare(char: Char) -> Char {
 spec fn is_longest_length(length: Int, text: [Char]) -> Bool {
   (every word: Span {
     if is_whole_word(text, word) { letters_in(text[word.start..word.end]) <= length }
+  })
+    and (length == 0 or any word: Span {
+      is_whole_word(text, word) and letters_in(text[word.start..word.end]) == length
+    })
+}
+
+// A word with any letters has at least this many, and one has just that many. It's zero only if no
+// word has a letter.
+spec fn is_shortest_length(length: Int, text: [Char]) -> Bool {
+  (every word: Span {
+    if is_whole_word(text, word) and letters_in(text[word.start..word.end]) > 0 {
+      0 < length <= letters_in(text[word.start..word.end])
+    }
   })
     and (length == 0 or any word: Span {
       is_whole_word(text, word) and letters_in(text[word.start..word.end]) == length

@@ -38,6 +38,9 @@ test count_in {
   " \u{301}=\u{338}", :characters                    => 2
   "One. Two? v1.2 is three", :sentences              => 3
   "Dr. No...  ", :sentences                          => 2
+  "Room 101 is Ann’s", :shortest_word                => 2
+  "the 4th, e's", :shortest_word                     => 2
+  "1 2-3 ...", :shortest_word                        => 0
   " ... !", :sentences                               => 0
 }
 

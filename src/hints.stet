@@ -5,7 +5,7 @@ import ./judging { Texts, Verdict }
 import ./numbers { Number }
 import ./passage { Passage }
 import ./respelling
-import ./solver { Choice, Unknown }
+import ./solver { Choice, Rule, Unknown }
 import ./wording
 
 // How far from a claim's present count the search looks.
@@ -17,6 +17,9 @@ pub const usual_steps = 400_000_000
 // What it costs, in the solver's steps, to count one spelling, and to judge one character.
 const steps_per_amount = 40
 const steps_per_char = 200
+
+// What a part with no words gives to the shortest word, so that any other part's is shorter.
+const no_shortest_word = Int.max_value()
 
 // There's no case for "impossible", since the search never learns that: it tries only some
 // numbers, in one wording.
@@ -76,15 +79,22 @@ fn without_claims(start: Passage) -> Texts {
 // `at` is the verdict's position, and `choices` has those of every claim.
 fn unknown_for(verdict: Verdict, at: Size, choices: [List<Choice>], rest: Texts) -> Unknown {
   said = verdict.said
-  is_maximum = said.measure is :longest_word
-  base = if is_maximum {
-    counting.count(judging.subject_text(rest, verdict.side, said.subject), said.measure)
-  } else {
-    // Counting `rest` wouldn't do, since its blanks change the spaces and the sentences.
-    verdict.actual - choices.sum(of_claim => of_claim[0].amounts[at])
+  others = judging.subject_text(rest, verdict.side, said.subject)
+  (rule, base): (Rule, Int) = match said.measure {
+    :longest_word => (:maximum, counting.count(others, :longest_word))
+
+    // It's zero only in a text with no letters, so no claim's words are there to change it.
+    :shortest_word if verdict.actual == 0 => (:minimum, 0)
+    :shortest_word => {
+      length = counting.count(others, :shortest_word)
+      (:minimum, if length == 0 { no_shortest_word } else { length })
+    }
+
+    // Counting `others` wouldn't do, since its blanks change the spaces and the sentences.
+    else => (:sum, verdict.actual - choices.sum(of_claim => of_claim[0].amounts[at]))
   }
 
-  Unknown { base, is_maximum, choices: choices[at] }
+  Unknown { base, rule, choices: choices[at] }
 }
 
 // The first is the claim as it's written.
@@ -92,7 +102,8 @@ fn choices_for(start: Passage, verdict: Verdict) -> List<Choice> {
   nearby_values(verdict).filter_map(value => {
     phrase = try respelling.phrase_for(start.paragraphs[verdict.side], verdict.said, value)
     amounts = start.verdicts.map(other => {
-      if is_counted_by(verdict, other) { counting.count(phrase, other.said.measure) } else { 0 }
+      if is_counted_by(verdict, other) { return counting.count(phrase, other.said.measure) }
+      if other.said.measure is :shortest_word { no_shortest_word } else { 0 }
     })
 
     Choice { value, amounts }

@@ -29,6 +29,16 @@ test "spaces and sentences are counted as they're written, in a claim and around
   expect hint_for("This holds two sentences.") == "This holds one sentence."
 }
 
+test "the shortest word may be a number, or in another text, or nowhere" {
+  expect hint_for("Shortest word: nine letters.") == "Shortest word: four letters."
+  expect hint_for("Neighbor's shortest word: ten letters.", "Nine words")
+    == "Neighbor's shortest word: three letters. Two words"
+  expect hint_for("My neighbor's shortest has ten letters.", "Hello")
+    == "My neighbor's shortest has five letters. Hello"
+  expect hint_for("My neighbor's shortest has ten letters.", "101")
+    == "My neighbor's shortest has zero letters. 101"
+}
+
 test "both words of a noun are counted" {
   expect hint_for("My longest word has ten letters. I have ten exclamation marks.")
     == "My longest word has eleven letters. I have zero exclamation marks."

@@ -53,6 +53,7 @@ pub fn count(text: [Char], measure: Measure) -> Int {
     :consonants => sketched.bytes.count(byte => "bcdfghjklmnpqrstvwxyz".has(byte))
     :letter(letter) => sketched.count("{letter}")
     :longest_word => lengths.max() else 0
+    :shortest_word => lengths.sorted().first_where(length => length > 0) else 0
     :punctuation(:comma) => sketched.count(",")
     :punctuation(:period) => sketched.count(".")
     :punctuation(:apostrophe) => sketched.count("'")
@@ -159,7 +160,9 @@ fn is_beyond_model(tokens: [Token], at: Size) -> Bool {
       and (tokens[at - 1].text is "no" | "an" | "letter" or is_number_word(tokens[at - 1].text))
     "neighbor" | "neighbor's" | "neighbors" =>
       before == "neighbor's" or tokens[..at].last_items(3).any(token => token.text == "its")
-    "word" => before != "longest"
+    "word" => before is not "longest" | "shortest"
+    "longest" | "shortest" =>
+      tokens.get(at + 1)?.text != "word" or not tokens[at + 1].gap.is_blank()
     "sentences" => not is_number(before)
     "sentence" | "sentence's" => before != "this"
     else => tokens[at].text.ends_with("n't")
@@ -168,9 +171,9 @@ fn is_beyond_model(tokens: [Token], at: Size) -> Bool {
 
 // Leaves `subject` as the last one that the sentence names.
 fn claims_in(tokens: [Token], itself: Subject, edit subject: Subject) -> List<Claim> {
-  var claims = List<Claim>(), is_about_longest = false, has_moved_on = false
+  var claims = List<Claim>(), word_length: Measure? = none, has_moved_on = false
 
-  // The noun of the last count, if that was of the longest word.
+  // The noun of the last count, if that was of the longest or the shortest word.
   var list_end: Span? = none
   for at, token in tokens {
     if at > 0 and (not token.gap.is_blank() or tokens[at - 1].text is "and" | "but") {
@@ -183,7 +186,8 @@ fn claims_in(tokens: [Token], itself: Subject, edit subject: Subject) -> List<Cl
       "i" if narrows_count(tokens, at) => {}
       "this" | "i" | "i've" | "me" | "my" | "mine" => subject = :paragraph
       "sentence" | "sentence's" => subject = itself
-      "word" => (is_about_longest, has_moved_on) = (true, false)
+      "longest" => (word_length, has_moved_on) = (:longest_word, false)
+      "shortest" => (word_length, has_moved_on) = (:shortest_word, false)
       "neighbor" | "neighbor's" | "neighbors" => subject = :neighbor
       else => {}
     }
@@ -201,15 +205,15 @@ fn claims_in(tokens: [Token], itself: Subject, edit subject: Subject) -> List<Cl
           between => "{between.gap.trim()}{if between.span.end <= number.start { between.text } else { "" }}"
         )
         .join("") is "" | "," | "and" | ",and" | "and," | ",and,"
-    is_of_word = is_listed or (is_about_longest and not has_moved_on)
+    is_of_word = is_listed or (word_length is not none and not has_moved_on)
     list_end = if is_of_word { token.span } else { none }
     if not is_of_word {
       claims.push(Claim { number, noun: token.span, stated, measure, subject })
-    } else if measure is :letters and not is_listed {
-      claims.push(Claim { number, noun: token.span, stated, measure: :longest_word, subject })
+    } else if measure is :letters and not is_listed and word_length is some(length) {
+      claims.push(Claim { number, noun: token.span, stated, measure: length, subject })
     }
 
-    is_about_longest = false
+    word_length = none
   }
 
   claims

@@ -36,6 +36,7 @@ const moves: List<Text> = [
   " ten spaces",
   " forty characters",
   " two sentences",
+  ". My shortest word has two letters",
   " one question mark",
   " my neighbor has two vowels ",
   ". This sentence has ten letters ",

@@ -22,7 +22,7 @@ pub data Reading { claims: List<Claim>, unchecked: List<Span> }
 
 // What the words before a claim have been talking about. `any_word` doesn't say which, as in "in a
 // word", and lasts only until the next punctuation or "but".
-type Topic = whole_text | longest_word | another_word | any_word
+type Topic = whole_text | longest_word | shortest_word | another_word | any_word
 
 const denials: List<Text> = ["cannot", "neither", "never", "nor", "not", "without"]
 
@@ -144,13 +144,15 @@ fn is_listed(sentence: [Word], end: Size, at: Size, counted: Claim) -> Bool {
 fn speaks_of_word(sentence: [Word], at: Size) -> Bool {
   sentence[at].text == "word"
     or (sentence[at].text == "words" and naming.is_place(word_before(sentence, at)))
+    or spotting.implies_word(sentence, at)
 }
 
-// Of a single word, only the length of the longest can be claimed.
+// Of a single word, only the length of the longest or the shortest can be claimed.
 table narrow(measure: Measure, topic: Topic) -> Measure? {
-  _        | :whole_text   => measure
-  :letters | :longest_word => :longest_word
-  _        | _             => none
+  _        | :whole_text    => measure
+  :letters | :longest_word  => :longest_word
+  :letters | :shortest_word => :shortest_word
+  _        | _              => none
 }
 
 // Reads a number and its noun, where the noun ends at `at`.
@@ -217,10 +219,12 @@ fn continues_number(sentence: [Word], first: Size) -> Bool {
 }
 
 fn word_topic(sentence: [Word], at: Size) -> Topic {
-  kind = if at > 0 { sentence[at - 1].text } else { "" }
-  if kind == "longest" {
-    rank = word_before(sentence, at - 1)
-    return if rank == "next" or naming.is_place(rank) { :another_word } else { :longest_word }
+  kind_at = if spotting.implies_word(sentence, at) { at } else { at - 1 }
+  kind = sentence.get(kind_at)?.text else return :any_word
+  if kind is "longest" | "shortest" {
+    rank = word_before(sentence, kind_at)
+    if rank == "next" or naming.is_place(rank) { return :another_word }
+    return if kind == "longest" { :longest_word } else { :shortest_word }
   }
 
   if kind is "the" | "this" or naming.is_place(kind) or naming.pointers.has(kind) {

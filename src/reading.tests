@@ -71,6 +71,26 @@ test "the longest word can be named before its length or after it" {
   expect summary("I love the longest word. I have ten letters.") == "10 letters"
 }
 
+test "so can the shortest" {
+  expect summary(each("My shortest word has two letters", "two letters in my shortest word"))
+    == "2 shortest_word"
+  expect summary(each("My second shortest word has two letters", "My shortest word has no e's"))
+    == ""
+}
+
+test "the longest and the shortest needn't be called words" {
+  rest = each(
+    "my shortest has two letters",
+    "its shortest, two letters",
+    "and the shortest has two letters",
+    "with two letters in my neighbor's shortest",
+  )
+  expect summary("My longest has six letters, {rest}") == "6 longest_word, 2 shortest_word"
+  expect summary(each("My shortest sentence has ten letters", "My second longest has six letters"))
+    == ""
+  expect summary("For the longest time I had ten letters") == "10 letters"
+}
+
 test "a count of one word isn't taken for the paragraph's, or the other way round" {
   expect summary(each(`The word "cat" has three letters`, "My second longest word has six letters"))
     == ""

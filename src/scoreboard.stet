@@ -35,6 +35,7 @@ fn measure_name(measure: Measure) -> Text {
     :consonants => "consonants"
     :letter(letter) => "{letter}'s"
     :longest_word => "longest word"
+    :shortest_word => "shortest word"
     :punctuation(kind) => "{kind.noun}s"
     :spaces => "spaces"
     :characters => "characters"

@@ -7,9 +7,11 @@
 // `amounts` has what this choice's spelling gives to the count of each claim.
 pub data Choice { value: Int, amounts: List<Int> }
 
-// `base` is the claim's count without any of the choices. If `is_maximum`, the count is the largest
-// of that and the amounts, and otherwise it's their sum. The choices are tried in order.
-pub data Unknown { base: Int, is_maximum: Bool, choices: List<Choice> }
+// How a count comes from its base and the amounts.
+pub type Rule = sum | maximum | minimum
+
+// `base` is the claim's count without any of the choices. The choices are tried in order.
+pub data Unknown { base: Int, rule: Rule, choices: List<Choice> }
 
 // `none_fit` is only about the choices that were given.
 pub type Outcome = found(List<Int>) | none_fit | out_of_steps
@@ -72,10 +74,10 @@ fn narrow(unknowns: [Unknown], edit remaining: Remaining) {
     spread = spread_of(unknown, remaining[at])
     for counted, range in spread {
       edit total = totals[counted]
-      total = if unknowns[counted].is_maximum {
-        Range { low: max(total.low, range.low), high: max(total.high, range.high) }
-      } else {
-        Range { low: total.low + range.low, high: total.high + range.high }
+      total = match unknowns[counted].rule {
+        :sum => Range { low: total.low + range.low, high: total.high + range.high }
+        :maximum => Range { low: max(total.low, range.low), high: max(total.high, range.high) }
+        :minimum => Range { low: min(total.low, range.low), high: min(total.high, range.high) }
       }
     }
 
@@ -88,10 +90,10 @@ fn narrow(unknowns: [Unknown], edit remaining: Remaining) {
       choice = unknown.choices[position]
       for counted, amount in choice.amounts {
         (total, own) = (totals[counted], spreads[at][counted])
-        reach = if unknowns[counted].is_maximum {
-          Range { low: max(total.low, amount), high: total.high }
-        } else {
-          Range { low: total.low - own.low + amount, high: total.high - own.high + amount }
+        reach = match unknowns[counted].rule {
+          :sum => Range { low: total.low - own.low + amount, high: total.high - own.high + amount }
+          :maximum => Range { low: max(total.low, amount), high: total.high }
+          :minimum => Range { low: total.low, high: min(total.high, amount) }
         }
 
         goal = if counted == at {

@@ -5,7 +5,7 @@ fn small_problem(seed: Int) -> List<Unknown> {
   var rng = random.new(seed)
   List.filled_by(3, _ => Unknown {
     base: rng.below(2),
-    is_maximum: rng.below(3) == 0,
+    rule: [Rule.maximum, :minimum, :sum, :sum][rng.below(4)],
     choices: List.filled_by(4, value => Choice {
       value,
       amounts: List.filled_by(3, _ => rng.below(4) / 2 + rng.below(5) / 4),
@@ -18,7 +18,11 @@ fn comes_out_right(unknowns: [Unknown], values: [Int]) -> Bool {
     var total = unknown.base
     for at, value in values {
       amount = unknowns[at].choices[value].amounts[counted]
-      total = if unknown.is_maximum { max(total, amount) } else { total + amount }
+      total = match unknown.rule {
+        :sum => total + amount
+        :maximum => max(total, amount)
+        :minimum => min(total, amount)
+      }
     }
 
     if total != values[counted] { return false }
@@ -29,7 +33,7 @@ fn comes_out_right(unknowns: [Unknown], values: [Int]) -> Bool {
 
 test "it offers exactly the answers that trying everything finds" {
   var answer_count = 0
-  for seed in 0..300 {
+  for seed in 0..400 {
     unknowns = small_problem(seed)
     expected = List
       .filled_by(64, n => copy [n / 16, n / 4 % 4, n % 4][..])
@@ -51,7 +55,7 @@ test "it takes the first choice that works, and says so if it runs out of steps"
   either = [
     Unknown {
       base: 0,
-      is_maximum: false,
+      rule: :sum,
       choices: [5, 2, 3].map(value => Choice { value, amounts: [min(value, 3)] }),
     },
   ]

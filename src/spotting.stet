@@ -75,10 +75,22 @@ pub fn word_that_holds(sentence: [Word], at: Size) -> Size? {
   if not says_where(sentence, at) { return none }
   for later in at + 2..min(at + 2 + max_phrase_words, sentence.size) {
     if not sentence[later].follows_space() or sentence[later].text == "and" { break }
-    if sentence[later].text == "word" { return later }
+    if sentence[later].text == "word" or implies_word(sentence, later) { return later }
   }
 
   none
+}
+
+// Whether this is a "longest" or a "shortest" that has "word" left out, as in "my shortest" and
+// "the longest has".
+pub fn implies_word(sentence: [Word], at: Size) -> Bool {
+  if sentence[at].text is not "longest" | "shortest" { return false }
+  owner = word_before(sentence, at)
+  match word_after(sentence, at).trim_suffix("'s") {
+    "word" | "words" | "sentence" | "sentences" | "paragraph" | "paragraphs" => false
+    "has" => true
+    else => owner is "my" | "its" or owner.ends_with("'s")
+  }
 }
 
 // "Score" is a number only after another, as in "four score".

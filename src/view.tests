@@ -349,3 +349,11 @@ test "a sentence counts its own brackets, and an unfinished one is counted" {
   screen = play(edit state, typed).text()
   expect screen.contains("Claims: 3 of 3 true") and screen.contains("★ Solved")
 }
+
+test "the shortest word is claimed as the longest is" {
+  var state = blank_page()
+  screen =
+    play(edit state, "My longest word has eight letters, my shortest has two letters.").text()
+  expect screen.contains("Claims: 2 of 2 true") and screen.contains("★ Solved")
+  expect screen.contains("✓ shortest word says 2, has 2")
+}

@@ -67,10 +67,10 @@ const links: List<Text> = [
 
 const list_links: List<Text> = [", ", " and ", ", and "]
 
-// Each of these picks out a sentence or a word from the others.
+// Each of these picks out a sentence or a word from the others, and not one that a claim can be of.
 const places: List<Text> = [
   "first", "second", "third", "fourth", "twelfth", "twenty-first", "last", "final", "opening",
-  "closing", "middle", "shortest",
+  "closing", "middle",
 ]
 
 // Each of these hedges or denies a count that's put in place of its #.
@@ -165,7 +165,7 @@ fn Writer.count_of_named_letter(edit self) -> Text {
 // Names a text that no claim can be about.
 fn Writer.unknown_text(edit self) -> Text {
   @pick([
-    "{@pick(["the", "my", "my neighbor's", "the other paragraph's"])} {@pick(places)} sentence",
+    "{@pick(["the", "my", "my neighbor's", "the other paragraph's"])} {@pick(places + ["shortest"])} sentence",
     "the {@pick(["next", "following", "preceding", "neighboring", "longest"])} sentence",
     "the sentence {@pick(["above", "below", "before", "after"])}",
     "{@pick(["each", "every", "another"])} {@pick(["sentence", "paragraph"])}",
@@ -207,12 +207,18 @@ fn Writer.add_number(edit self) -> (Number, Span) {
   (number, @add(@spelling(number)))
 }
 
+// Returns a measure of one word, and what that word is called.
+fn Writer.extreme(edit self) -> (Measure, Text) {
+  if @rng.below(2) == 0 { (:longest_word, "longest") } else { (:shortest_word, "shortest") }
+}
+
 // A count with no subject is about a text that it can't be checked against, so it isn't a claim.
-fn Writer.add_claim(edit self, subject: Subject?, may_say_longest: Bool = true) {
+fn Writer.add_claim(edit self, subject: Subject?, may_say_length: Bool = true) {
   (stated, number) = @add_number()
   _ = @add(@pick([" ", " ", "  "]))
   letters = "abeinsyz"
   letter = Char(letters.bytes[@rng.below(letters.size)])
+  (length, adjective) = @extreme()
   (measure, singular, ending): (Measure, Text, Str) = match @rng.below(7) {
     0..=3 => {
       (kind, name) = nouns[@rng.below(nouns.size)]
@@ -220,12 +226,12 @@ fn Writer.add_claim(edit self, subject: Subject?, may_say_longest: Bool = true) 
       if last_word is not none { _ = @add("{first_word} ") }
       (kind, last_word else first_word, "s")
     }
-    4 if may_say_longest => (:longest_word, "letter", "s")
+    4 if may_say_length => (length, "letter", "s")
     else => (:letter(letter), "{letter}", "'s")
   }
 
   noun = @add(if stated == 1 { singular } else { "{singular}{ending}" })
-  if measure is :longest_word { _ = @add(" in the longest word") }
+  if measure == length { _ = @add(" in the {adjective} word") }
   if subject is some(known) {
     @claims.push(Claim { number, noun, stated, measure, subject: known })
   } else {
@@ -252,7 +258,10 @@ fn Writer.named_text(edit self, itself: Subject) -> (Text, Subject?) {
       ]),
       :neighbor,
     )
-    2 => (@pick(["this {adjective}sentence", "this {@pick(places)} sentence"]), itself)
+    2 => (
+      @pick(["this {adjective}sentence", "this {@pick(places + ["shortest"])} sentence"]),
+      itself,
+    )
     else => (@unknown_text(), none)
   }
 }
@@ -278,13 +287,13 @@ fn Writer.add_list(edit self, subject: Subject?) {
     if @rng.below(6) == 0 {
       _ = @add("[{@number()} {@pick(plurals)}]")
     } else {
-      @add_claim(subject, may_say_longest: false)
+      @add_claim(subject, may_say_length: false)
     }
   }
 }
 
 // Adds a list, and then names the text that it's about. Or else the list stays with `speaker`, and
-// only one more count is of a text's longest word. Returns the text that was named.
+// only one more count is of one of a text's words. Returns the text that was named.
 fn Writer.add_list_and_name(edit self, speaker: Subject?, itself: Subject) -> Subject? {
   if @rng.below(3) > 0 {
     (name, subject) = @named_text(itself)
@@ -299,24 +308,25 @@ fn Writer.add_list_and_name(edit self, speaker: Subject?, itself: Subject) -> Su
   _ = @add(" ")
   noun = @add(if stated == 1 { "letter" } else { "letters" })
   subject: Subject = if @rng.below(2) == 0 { :paragraph } else { :neighbor }
-  _ = @add(" in {if subject is :neighbor { "my neighbor's" } else { "my" }} longest word")
-  @claims.push(Claim { number, noun, stated, measure: :longest_word, subject })
+  (measure, adjective) = @extreme()
+  owner = if subject is :neighbor { "my neighbor's" } else { "my" }
+  _ = @add(" in {owner} {adjective}{@pick([" word", ""])}")
+  @claims.push(Claim { number, noun, stated, measure, subject })
   subject
 }
 
 // Speaks of one of the subject's words, and perhaps counts what's in it. The only claim in that is
-// the length of the longest.
+// the length of the longest or the shortest.
 fn Writer.add_talk_of_word(edit self, subject: Subject) {
-  is_longest = @rng.below(2) == 0
-  kind = if is_longest {
-    "longest"
+  is_extreme = @rng.below(2) == 0
+  (measure, adjective) = @extreme()
+  name = if is_extreme {
+    "{adjective}{@pick([" word", " words", ""])}"
   } else {
-    @pick([@pick(places), "second longest", "next longest"])
+    "{@pick([@pick(places), "second {adjective}", "next {adjective}"])} {@pick(["word", "words"])}"
   }
 
-  _ = @add(
-    "{if subject is :neighbor { "My neighbor's" } else { "My" }} {kind} {@pick(["word", "words"])}"
-  )
+  _ = @add("{if subject is :neighbor { "My neighbor's" } else { "My" }} {name}")
   remark = if subject is :paragraph { @pick([" (I think) ", ", which I like, "]) } else { " " }
   _ = @add(@pick([" ", ", alas, ", ` "cat" `, remark]))
   if @rng.below(3) == 0 {
@@ -328,8 +338,8 @@ fn Writer.add_talk_of_word(edit self, subject: Subject) {
   (stated, number) = @add_number()
   _ = @add(" ")
   noun = @add(if stated == 1 { "letter" } else { "letters" })
-  if is_longest {
-    @claims.push(Claim { number, noun, stated, measure: :longest_word, subject })
+  if is_extreme {
+    @claims.push(Claim { number, noun, stated, measure, subject })
   } else {
     @unchecked.push(Span { start: number.start, end: noun.end })
   }
