@@ -19,6 +19,7 @@ pub table Punctuation | char: Char | noun: Str {
 }
 
 // Something that can be counted. `longest_word` and `shortest_word` are the letters in those words.
+// `occurrences` is how often a word appears, and holds that word's `spelling`.
 pub type Measure =
   | words
   | letters
@@ -31,6 +32,7 @@ pub type Measure =
   | spaces
   | characters
   | sentences
+  | occurrences(Text)
 
 pub fn count(text: [Char], measure: Measure) -> Int {
   claim is_count_of(result, text, measure)
@@ -51,7 +53,31 @@ pub fn count(text: [Char], measure: Measure) -> Int {
       if seen.is_empty() { 0 } else { seen.size - seen[1..].count(is_mark) }
     }
     :sentences => sentences(text).size
+    :occurrences(word) => spellings(text).count(spelled => spelled == word)
   }
+}
+
+// Counts the occurrences of every word at once.
+pub fn vocabulary(text: [Char]) -> Map<Text, Int> {
+  claim every word: Text {
+    is_count_of(result.get(word) else 0, text, :occurrences(word))
+  }
+
+  var totals = Map<Text, Int>()
+  found = spellings(text)
+  for at, spelled in found {
+    invariant every word: Text {
+      (totals.get(word) else 0) == found[..at].count(earlier => earlier == word)
+    }
+
+    totals.increment(spelled)
+  }
+
+  totals
+}
+
+fn spellings(text: [Char]) -> List<Text> {
+  words(text).map(word => spelling(text[word.start..word.end]))
 }
 
 fn word_lengths(text: [Char]) -> List<Int> {
@@ -77,6 +103,8 @@ pub spec fn is_count_of(total: Int, text: [Char], measure: Measure) -> Bool {
       is_visible_part(text, seen) and total == characters_in(text[seen.start..seen.end])
     }
     :sentences => total == sentence_starts(text, text.size)
+    :occurrences(word) =>
+      total == words(text).count(span => spelling(text[span.start..span.end]) == word)
   }
 }
 
@@ -262,6 +290,14 @@ fn trimmed(text: [Char], from: Size, to: Size) -> Span {
   while start < end and text[start] == ' ' { start += 1 }
   while start < end and text[end - 1] == ' ' { end -= 1 }
   Span { start, end }
+}
+
+// Returns a text that two words share if they differ only in capitals, accents, or the style of an
+// apostrophe or a hyphen. `plain` alone wouldn't do, since it keeps just the first part of 한.
+pub fn spelling(word: [Char]) -> Text {
+  if word.all(char => Int(char) < 128) { return Text.from_chars(word).lower_ascii() }
+  parts = unicode.nfd(Text.from_chars(word)).char_list().filter(char => not is_mark(char))
+  unicode.nfc(unicode.fold_full(Text.from_chars(parts.map(plain))))
 }
 
 // Returns the character in lower case and without its accent, with a typographer's hyphen or

@@ -104,3 +104,23 @@ test "a text's sentences are the same whether they're counted or read" (picks: L
     == sentences(text)
       .map(span => words(text).filter(word => span.start <= word.start and word.end <= span.end))
 }
+
+fn occurrences_in(text: Str, word: Str) -> Int {
+  spelled = spelling(word.char_list())
+  total = count_in(text, :occurrences(spelled))
+  expect total == (vocabulary(text.char_list()).get(spelled) else 0)
+  total
+}
+
+test occurrences_in {
+  "The other THE, then (the)", "the"    => 3
+  "twenty-one one's one", "one"         => 1
+  "Café cafe\u{301} CAFE cafés", "cafè" => 3
+  "isn’t isn't isnt", "ISN’T"           => 2
+  "re\u{2011}do re-do redo", "re-do"    => 2
+  "Straße STRASSE", "straße"            => 2
+  "ΟΔΟΣ οδός", "οδος"                   => 2
+  "한 하 한", "한"                      => 2
+  "1,000 1 10", "1"                     => 2
+  "", "a"                               => 0
+}

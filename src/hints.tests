@@ -39,6 +39,14 @@ test "the shortest word may be a number, or in another text, or nowhere" {
     == "My neighbor's shortest has zero letters. 101"
 }
 
+test "a number or a noun may be the word that's counted, and the quotation stays as it is" {
+  expect hint_for(`The word "ten" appears ten times.`) == `The word "ten" appears one time.`
+  expect hint_for(`The word "times" appears ten times, and I have no commas.`)
+    == `The word "times" appears two times, and I have one comma.`
+  expect hint_for(`The word "one" appears ten times, and I have no commas.`)
+    == `The word "one" appears two times, and I have one comma.`
+}
+
 test "both words of a noun are counted" {
   expect hint_for("My longest word has ten letters. I have ten exclamation marks.")
     == "My longest word has eleven letters. I have zero exclamation marks."

@@ -36,11 +36,27 @@ pub fn judge(texts: Texts) -> Judgment {
 
   // Without these, a long text that's full of claims would be counted thousands of times.
   var counts = Map<(Side, Subject, Measure), Int>()
+  var vocabularies = Map<(Side, Subject), Map<Text, Int>>()
   var verdicts = List<Verdict>()
   readings = readings_of(texts)
   claims = claims_in(readings)
   for (side, said) in claims {
     invariant every key, total in counts { is_right_number(total, texts, key.0, key.1, key.2) }
+    invariant every place, totals in vocabularies {
+      every word: Text {
+        is_right_number(totals.get(word) else 0, texts, place.0, place.1, :occurrences(word))
+      }
+    }
+
+    if said.measure is :occurrences(word) {
+      place = (side, said.subject)
+      if not vocabularies.has(place) {
+        vocabularies[place] = counting.vocabulary(subject_text(texts, side, said.subject))
+      }
+
+      verdicts.push(Verdict { side, said, actual: vocabularies[place].get(word) else 0 })
+      continue
+    }
 
     key = (side, said.subject, said.measure)
     actual = counts.get(key) else right_number(texts, side, said.subject, said.measure)

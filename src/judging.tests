@@ -29,3 +29,10 @@ test "a famous pangram is true in all 26 claims" {
   results = judged(pangram.replace("s,", "'s,"))
   expect results.size == 26 and results.all(((stated, actual)) => stated == actual)
 }
+
+test "a word is counted in the text that's named, with its own quotation" {
+  expect judged(
+    `The word "the" appears one time. The word "the" appears one time in this sentence. The word "the" appears one time in my neighbor.`,
+    `The word "time" appears one time.`,
+  ) == [(1, 6), (1, 2), (1, 1), (1, 2)]
+}

@@ -66,6 +66,8 @@ pub fn count(text: [Char], measure: Measure) -> Int {
       seen.replace("^", "").size + if seen.starts_with("^") { 1 } else { 0 }
     }
     :sentences => sentences(text).size
+    :occurrences(word) =>
+      words(sketched).count(span => sketched[span.start..span.end].replace("^", "") == word)
   }
 }
 

@@ -2,7 +2,9 @@
 import ./counting { Span }
 
 // `text` is in lower case, with no accents. `gap` is what's between it and the word before.
-pub data Word { span: Span, text: Text, gap: Text }
+// A specimen is the quoted word in `the word "not"`. Its `text` is empty, so that no rule of
+// reading can take it for what it says, and `specimen` has its spelling.
+pub data Word { span: Span, text: Text, gap: Text, specimen: Text? = none }
 
 pub fn Word.follows_space(self) -> Bool { @gap.is_blank() }
 pub fn Word.follows_comma(self) -> Bool { @gap.trim() == "," }
@@ -26,18 +28,36 @@ pub fn sentences(text: [Char]) -> List<List<Word>> {
       found.push(replace(edit sentence, []))
     }
 
-    unmarked = text[span.start..span.end].filter(char => not counting.is_mark(char))
-    sentence.push(Word {
-      span,
-      text: Text.from_chars(unmarked.map(counting.plain)),
-      gap: Text.from_chars(gap),
-    })
+    written = text[span.start..span.end]
+    sentence.push(
+      if is_specimen(sentence, gap, text[span.end..]) {
+        Word { span, text: "", gap: Text.from_chars(gap), specimen: counting.spelling(written) }
+      } else {
+        unmarked = written.filter(char => not counting.is_mark(char))
+        Word {
+          span,
+          text: Text.from_chars(unmarked.map(counting.plain)),
+          gap: Text.from_chars(gap),
+        }
+      }
+    )
 
     previous_end = span.end
   }
 
   if not sentence.is_empty() { found.push(sentence) }
   found
+}
+
+// `gap` is what's between the earlier words and this one, and `rest` is all that follows it.
+fn is_specimen(earlier: [Word], gap: [Char], rest: [Char]) -> Bool {
+  gap.last() is some('"' | '“')
+    and rest.first() is some('"' | '”')
+    and gap[..gap.size - 1].all(char => char == ' ')
+    and earlier is [.., article, noun]
+    and article.text == "the"
+    and noun.text == "word"
+    and noun.follows_space()
 }
 
 // Whether a phrase ends with this word, as one never does with the words "a" and "I".

@@ -31,6 +31,11 @@ const hedges: List<Text> = [
   "point", "roughly", "than", "under",
 ]
 
+// These leave `the word "the" appears three times` meaning the same.
+const fillers: List<Text> = [
+  "also", "exactly", "here", "itself", "just", "merely", "now", "only", "precisely", "still",
+]
+
 // `is_first` says whether the text is paragraph A.
 pub fn of(text: [Char], is_first: Bool = true) -> Reading {
   // Every count is either a claim or unchecked, and never both.
@@ -75,7 +80,11 @@ fn claims_in(sentence: [Word], subjects: [About]) -> List<Claim> {
 
   // Where the noun of the last count is, if that was of a word that came before it.
   var list_end: Size? = none
+
+  // Whether a denial led up to the last specimen, whose quotation marks ended it.
+  var is_specimen_denied = false
   for at, word in sentence {
+    if word.specimen is not none { is_specimen_denied = is_denied }
     if (not word.follows_space() and not is_inside_number(sentence, at)) or word.text == "but" {
       is_denied = false
       if topic is :any_word { topic = :whole_text }
@@ -85,6 +94,18 @@ fn claims_in(sentence: [Word], subjects: [About]) -> List<Claim> {
     if starts_clause(sentence, at) { has_own_subject = opens_with_subject(sentence, at) }
 
     if read_count(sentence, at) is some(counted) {
+      // This is of a whole text, so the word that it picks out is still the topic.
+      if counted.measure is :occurrences(_) {
+        if not is_denied
+            and not is_specimen_denied
+            and spotting.word_that_holds(sentence, at) is none
+            and subjects[at] is :known(subject) {
+          found.push(Claim { ..counted, subject })
+        }
+
+        continue
+      }
+
       if has_own_subject { topic = :whole_text }
       if list_end is some(end) and is_listed(sentence, end, at, counted) { topic = :another_word }
       list_end = if topic is :whole_text { none } else { at }
@@ -181,9 +202,28 @@ fn read_count(sentence: [Word], at: Size) -> Claim? {
   // This leaves out "a nine word note".
   if not is_plural and stated != 1 { return none }
   if is_hedged(sentence, first, at) { return none }
+  if measure is :occurrences(_) {
+    quoted = try spotting.specimen_that_appears(sentence, at)
+    if not says_it_appears(sentence[quoted + 1..=first]) { return none }
+  }
 
   number = Span { start: sentence[first].span.start, end: sentence[end - 1].span.end }
   Claim { number, noun: sentence[at].span, stated, measure }
+}
+
+// Whether the words after a specimen, as far as the first of a number, say just that it appears so
+// many times.
+fn says_it_appears(link: [Word]) -> Bool {
+  verb = link.find_where(word => word.text is "appears" | "occurs") else return false
+  link[0].gap.trim() is "\"" | "”"
+    and link[1..].all(word => word.follows_space())
+    and is_filler(link[..verb])
+    and is_filler(link[verb + 1..link.size - 1])
+}
+
+// Whether these words at most say where, as "only in my neighbor" does.
+fn is_filler(words: [Word]) -> Bool {
+  words.first_where(word => not fillers.has(word.text))?.text is none | some("in")
 }
 
 // Whether the count from `first` to `last` is only a bound or a guess.

@@ -8,6 +8,7 @@ fn name_of(measure: Measure) -> Text {
   match measure {
     :letter(letter) => "{letter}"
     :punctuation(kind) => kind.name
+    :occurrences(word) => "'{word}'"
     else => "{measure}".replace(":", "")
   }
 }
@@ -327,4 +328,84 @@ test "a sentence is still itself with an adjective" {
 test "a sentence that's counted isn't taken for the subject" {
   expect subjects_of(each("This holds one sentence", "This holds two sentences")) == [:paragraph]
   expect subjects_of("This one sentence has six words") is [:sentence(..), :sentence(..)]
+}
+
+test "it reads how often a word appears" {
+  claimed = each(
+    `The word "the" appears three times`,
+    "THE WORD “Thé” OCCURS THREE TIMES",
+    `the word "the" also appears exactly three times here`,
+    `I don't lie, and the word "the" appears in this note three times`,
+  )
+  expect summary(claimed) == "3 'the'" and unchecked_in(claimed) == ""
+  expect summary(
+    `The word "a" appears one time in me but the word "b" appears a hundred and two times`
+  ) == "1 'a', 102 'b'"
+}
+
+test "how often a word appears is unchecked for the usual reasons" {
+  text = each(
+    `The word "the" appears 3 times`,
+    `The word "the" appears more than three times`,
+    `The word "the" appears as many as three times`,
+    `The word "the" appears, at most, three times`,
+    `The word "the" appears three times or so`,
+    `The word "the" appears between two and five times`,
+    `The word "the" appears three time`,
+    `The word "the" never appears three times`,
+    `The word "the" does not occur three times`,
+    `I don't think the word "the" appears three times`,
+    `Neither the word "a" nor the word "the" appears three times`,
+    `The word "a" and the word "the" appear three times`,
+    `The word "the" appears three times in the next sentence`,
+    `The word "the" appears three times in my longest word`,
+    `The word "the" appears three times in both of us together`,
+  )
+  found = of(text.char_list())
+  expect found.claims.is_empty() and found.unchecked.size == 1
+}
+
+test "anywhere else, a number of times isn't a count" {
+  text = each(
+    "I knocked three times",
+    "The sun appears three times",
+    `I said the word "cat" three times`,
+    `The word "cat" appears when I knock three times`,
+    `The word "cat" appears; I knock three times`,
+    `The word "cat" appears. Three times`,
+    `The word "black cat" appears three times`,
+    `The word cat appears three times`,
+  )
+  expect of(text.char_list()) == Reading { claims: [], unchecked: [] }
+  expect unchecked_in(`The word "cat" appears one time, I knocked three times`) == ""
+}
+
+test "a quoted word never names a text, hedges, denies or makes a count" {
+  word = each(
+    "together",
+    "neighbor",
+    "I",
+    "my",
+    "this",
+    "in",
+    "not",
+    "isn't",
+    "about",
+    "but",
+    "hundred",
+    "ten",
+    "words",
+    "times",
+    "appears",
+    "shortest",
+  )
+  text = `The word "#" appears two times, and I have ten words`.replace("#", word)
+  expect summary(text) == "2 '{word.lower_ascii()}', 10 words" and unchecked_in(text) == ""
+  expect subjects_of(text) == [:paragraph, :paragraph]
+  expect subjects_of(`In my neighbor the word "#" occurs one time`.replace("#", word))
+    == [:neighbor]
+}
+
+test "a count of the quoted word itself isn't taken for the paragraph's" {
+  expect unchecked_in(`The word "cat" appears one time and has three letters`) == "three letters"
 }

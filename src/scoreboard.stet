@@ -12,6 +12,7 @@ const remark_width = 4
 
 // A longer quotation would push what's said about it off the screen.
 const quote_width = 56
+const specimen_width = 32
 
 pub fn side_name(side: Side) -> Str {
   if side == 0 { "A" } else { "B" }
@@ -40,6 +41,7 @@ fn measure_name(measure: Measure) -> Text {
     :spaces => "spaces"
     :characters => "characters"
     :sentences => "sentences"
+    :occurrences(word) => "\"{unicode.truncate(word, specimen_width)}\""
   }
 }
 
@@ -72,11 +74,12 @@ pub fn draw_claims(
     }
   })
 
-  name_width = names.map(name => name.size).max() else 0
+  name_width = names.map(unicode.display_width).max() else 0
   digits = verdicts.map(verdict => "{max(verdict.said.stated, verdict.actual)}".size).max() else 0
   var lines = List.filled_by(verdicts.size, at => {
     remark = Run { text: " {remarks[at]} ".pad_end(remark_width), style: Style { color: :yellow } }
-    claim_line(verdicts[at], names[at].pad_end(name_width), digits, at == current) + [remark]
+    claim_line(verdicts[at], unicode.pad_end(names[at], name_width), digits, at == current)
+      + [remark]
   })
 
   for unchecked in shown.unchecked {

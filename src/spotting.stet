@@ -14,6 +14,12 @@ pub data Noun { first: Size, measure: Measure, is_plural: Bool }
 // After one of these, a number is a date or an age, as in "in 1984 I, too, wrote".
 const time_words: List<Text> = ["after", "at", "before", "by", "in", "since", "until"]
 
+// These start a clause of its own, as in `the word "cat" appears when I knock three times`. "As" is
+// left out, for "as many as three times".
+const clause_words: List<Text> = [
+  "and", "because", "but", "if", "so", "though", "when", "whereas", "while", "yet",
+]
+
 // As many as in "the other paragraph's longest word".
 const max_phrase_words = 5
 
@@ -75,6 +81,10 @@ pub fn word_that_holds(sentence: [Word], at: Size) -> Size? {
   if not says_where(sentence, at) { return none }
   for later in at + 2..min(at + 2 + max_phrase_words, sentence.size) {
     if not sentence[later].follows_space() or sentence[later].text == "and" { break }
+    if clause_words.has(sentence[later].text) and sentence.get(later + 3)?.specimen is not none {
+      break
+    }
+
     if sentence[later].text == "word" or implies_word(sentence, later) { return later }
   }
 
@@ -132,6 +142,11 @@ fn is_bare_plural(word: Str) -> Bool {
 // Reads the noun that ends with this word.
 pub fn noun_at(sentence: [Word], at: Size) -> Noun? {
   word = sentence[at].text
+  if word is "time" | "times" {
+    quoted = try sentence[try specimen_that_appears(sentence, at)].specimen
+    return Noun { first: at, measure: :occurrences(quoted), is_plural: word == "times" }
+  }
+
   if word is not "mark" | "marks" {
     return read_noun(word).map(((measure, is_plural)) => Noun { first: at, measure, is_plural })
   }
@@ -143,6 +158,26 @@ pub fn noun_at(sentence: [Word], at: Size) -> Noun? {
   }
 
   Noun { first: at - 1, measure, is_plural: word == "marks" }
+}
+
+// Finds the quoted word in `the word "the" appears three times`, given the position of "times".
+// Other words may come between, as long as it's all one clause, and this is the first to say how
+// often.
+pub fn specimen_that_appears(sentence: [Word], at: Size) -> Size? {
+  var has_verb = false
+  for earlier in reverse 0..at {
+    (word, next) = (sentence[earlier], sentence[earlier + 1])
+    if next.gap.has(';') { break }
+    if word.specimen is not none {
+      return if has_verb { earlier } else { none }
+    }
+
+    if word.text is "time" | "times" { break }
+    if clause_words.has(word.text) and not is_numeral(next.text) { break }
+    if word.text.starts_with("appear") or word.text.starts_with("occur") { has_verb = true }
+  }
+
+  none
 }
 
 // Returns what a noun of one word counts, and whether it's plural.

@@ -357,3 +357,56 @@ test "the shortest word is claimed as the longest is" {
   expect screen.contains("Claims: 2 of 2 true") and screen.contains("★ Solved")
   expect screen.contains("✓ shortest word says 2, has 2")
 }
+
+test "the keys work on how often a word appears, and its noun agrees" {
+  var state = blank_page()
+  expect play(edit state, `The word "two" appears five times.`)
+    .text()
+    .contains(`✗ "two" says 5, has 1`)
+  for (keys, written) in [("\t\r", "one time."), ("\x1b[5~", "two times.")] {
+    screen = play(edit state, keys).text()
+    expect screen.contains("\"two\" appears {written}") and screen.contains("★ Solved")
+  }
+
+  frame = play(edit state, "\x1b[5~")
+  expect lit(frame, :red).join("") == "three times" and frame.text().contains("says 3, has 1")
+  expect play(edit state, "\x0b\x1b[6~").text().contains("That would change locked text")
+}
+
+test "a quoted word is only a specimen" {
+  var state = blank_page()
+  screen = play(edit state, `The word "together" appears one time, and I have eleven words.`).text()
+  expect screen.contains("Claims: 2 of 2 true") and screen.contains("★ Solved")
+}
+
+test "the new kinds of claim can be about the neighbor, and the list names each" {
+  var state = blank_pages()
+  first =
+    "My neighbor has forty-three characters, two apostrophes, one hyphen and one question mark. "
+      + `Its shortest word has two letters. The word "cafe" appears one time in my neighbor.`
+  screen = play(
+    edit state,
+    "{down}Room 101 is Ann’s well-lit café — isn’t it?{up}{first}",
+    (80, 30),
+  ).text()
+  expect screen.contains("Claims: 6 of 6 true")
+  for name in [
+    "characters",
+    "apostrophes",
+    "hyphens",
+    "question marks",
+    "shortest word",
+    `"cafe"`,
+  ] {
+    expect screen.contains("✓ {name} in B")
+  }
+}
+
+test "a long or a wide quoted word leaves the list in columns" {
+  var state = blank_page()
+  claims =
+    `The word "#" appears one time. The word "字字" appears one time.`.replace("#", "z".repeat(90))
+  screen = play(edit state, claims).text()
+  expect screen.contains("✓ \"{"z".repeat(31)}…\" says 1, has 1")
+  expect screen.contains("✓ \"字字\"{" ".repeat(28)} says 1, has 1")
+}
