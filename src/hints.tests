@@ -1,3 +1,4 @@
+import ./model
 import ./paragraph { Paragraph }
 
 fn passage_of(first: Str, second: Str = "") -> Passage {
@@ -121,6 +122,67 @@ test "it finds a hint if trying the closest pairs does" (picks: (u8, u8), is_spl
       if first != 1 and second != 1 {
         expect not pair_with(picks, is_split, first, second).is_settled()
       }
+    }
+  }
+}
+
+// Each has a # for its number and a ~ for its plural ending.
+const counts: List<Text> = [
+  "# word~",
+  "# letter~",
+  "# e'~",
+  "# comma~",
+  "# period~",
+  "# apostrophe~",
+  "# hyphen~",
+  "#  question mark~",
+  "# exclamation mark~",
+  "# space~",
+  "# character~",
+  "# sentence~",
+  "# letter~ in the longest word",
+  "# letter~ in the shortest word",
+  `the word "one" appears # time~`,
+  `the word "two" appears # time~`,
+  `the word "times" appears # time~`,
+  `the word "e's" appears # time~`,
+]
+
+// Returns a passage with two claims of any kind, in one paragraph or in two.
+fn mixed_pair(picks: [u8; 2], is_split: Bool, values: [Int; 2]) -> Passage {
+  parts = [0, 1].map(at => {
+    count = counts[picks[at] / 3 % counts.size].replace("#", model.spell(values[at]))
+    agreeing = if values[at] == 1 {
+      count.replace("'~", "").replace("~", "")
+    } else {
+      count.replace("~", "s")
+    }
+
+    "In {["me", "my neighbor", "this sentence"][picks[at] % 3]}: {agreeing}."
+  })
+
+  if is_split { passage_of(parts[0], parts[1]) } else { passage_of(parts.join(" ")) }
+}
+
+test "with two claims of any kind, it finds a hint whenever one is nearby" (
+  picks: [u8; 2],
+  is_split: Bool,
+) {
+  set_time_limit(120s)
+  start = mixed_pair(picks, is_split, [7, 7])
+  expect start.verdicts.size == 2
+  outcome = search(start, 5_000_000)
+  if outcome is :found(hint) {
+    values = hint.verdicts.map(verdict => verdict.said.stated)
+    expect hint == mixed_pair(picks, is_split, [values[0], values[1]])
+    return
+  }
+
+  expect outcome is :nothing_nearby
+  (one, other) = (start.verdicts[0].actual, start.verdicts[1].actual)
+  for first in max(one - 20, 0)..=one + 20 {
+    for second in max(other - 20, 0)..=other + 20 {
+      expect not mixed_pair(picks, is_split, [first, second]).is_settled()
     }
   }
 }

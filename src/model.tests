@@ -67,8 +67,19 @@ pub fn count(text: [Char], measure: Measure) -> Int {
     }
     :sentences => sentences(text).size
     :occurrences(word) =>
-      words(sketched).count(span => sketched[span.start..span.end].replace("^", "") == word)
+      words(sketched).count(span => bare_word(text[span.start..span.end]) == word)
   }
+}
+
+// As `sketch`, but without its accents, and with the letters outside a to z told apart.
+fn bare_word(word: [Char]) -> Text {
+  word
+    .map(char => match sketch([char]) {
+      "^" => ""
+      "_" => "{char}".replace("ß", "ss")
+      other => other
+    })
+    .join("")
 }
 
 // It's only right below a million.
@@ -162,7 +173,7 @@ fn is_beyond_model(tokens: [Token], at: Size) -> Bool {
       and (tokens[at - 1].text is "no" | "an" | "letter" or is_number_word(tokens[at - 1].text))
     "neighbor" | "neighbor's" | "neighbors" =>
       before == "neighbor's" or tokens[..at].last_items(3).any(token => token.text == "its")
-    "word" => before is not "longest" | "shortest"
+    "word" => before is not "longest" | "shortest" and occurrence_at(tokens, at + 1) is none
     "longest" | "shortest" =>
       tokens.get(at + 1)?.text != "word" or not tokens[at + 1].gap.is_blank()
     "sentences" => not is_number(before)
@@ -171,9 +182,24 @@ fn is_beyond_model(tokens: [Token], at: Size) -> Bool {
   }
 }
 
+// Reads just `the word "the" appears three times`, where the quoted word is at `at`.
+fn occurrence_at(tokens: [Token], at: Size) -> Claim? {
+  [article, word, quoted, verb, number, times] = try tokens.slice(at - 2, at + 4) else return none
+  gaps = [word.gap, quoted.gap, verb.gap, number.gap, times.gap].join("|")
+  if gaps != ` | "|" | | ` or "{article.text} {word.text} {verb.text}" != "the word appears" {
+    return none
+  }
+
+  stated = try spellings.find(number.text.replace("-", " "))
+  is_noun = times.text == "times" or (times.text == "time" and stated == 1)
+  if not is_noun or quoted.text.has('_') { return none }
+  Claim { number: number.span, noun: times.span, stated, measure: :occurrences(quoted.text) }
+}
+
 // Leaves `subject` as the last one that the sentence names.
 fn claims_in(tokens: [Token], itself: Subject, edit subject: Subject) -> List<Claim> {
   var claims = List<Claim>(), word_length: Measure? = none, has_moved_on = false
+  var is_about_word = false
 
   // The noun of the last count, if that was of the longest or the shortest word.
   var list_end: Span? = none
@@ -184,12 +210,18 @@ fn claims_in(tokens: [Token], itself: Subject, edit subject: Subject) -> List<Cl
       has_moved_on = token.text is "this" | "i" or (token.text == "my" and not is_owner)
     }
 
+    if occurrence_at(tokens, at) is some(said) {
+      claims.push(Claim { ..said, subject })
+      (is_about_word, word_length) = (true, none)
+      continue
+    }
+
     match token.text {
       "i" if narrows_count(tokens, at) => {}
       "this" | "i" | "i've" | "me" | "my" | "mine" => subject = :paragraph
       "sentence" | "sentence's" => subject = itself
-      "longest" => (word_length, has_moved_on) = (:longest_word, false)
-      "shortest" => (word_length, has_moved_on) = (:shortest_word, false)
+      "longest" => (is_about_word, word_length, has_moved_on) = (true, :longest_word, false)
+      "shortest" => (is_about_word, word_length, has_moved_on) = (true, :shortest_word, false)
       "neighbor" | "neighbor's" | "neighbors" => subject = :neighbor
       else => {}
     }
@@ -207,7 +239,7 @@ fn claims_in(tokens: [Token], itself: Subject, edit subject: Subject) -> List<Cl
           between => "{between.gap.trim()}{if between.span.end <= number.start { between.text } else { "" }}"
         )
         .join("") is "" | "," | "and" | ",and" | "and," | ",and,"
-    is_of_word = is_listed or (word_length is not none and not has_moved_on)
+    is_of_word = is_listed or (is_about_word and not has_moved_on)
     list_end = if is_of_word { token.span } else { none }
     if not is_of_word {
       claims.push(Claim { number, noun: token.span, stated, measure, subject })
@@ -215,7 +247,7 @@ fn claims_in(tokens: [Token], itself: Subject, edit subject: Subject) -> List<Cl
       claims.push(Claim { number, noun: token.span, stated, measure: length, subject })
     }
 
-    word_length = none
+    is_about_word = false
   }
 
   claims

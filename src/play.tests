@@ -36,6 +36,7 @@ const moves: List<Text> = [
   " ten spaces",
   " forty characters",
   " two sentences",
+  `. The word "one" appears two times`,
   ". My shortest word has two letters",
   " one question mark",
   " my neighbor has two vowels ",

@@ -26,6 +26,7 @@ const asides: List<Text> = [
   "oh \u{301} ah",
   "no",
   "ten cats",
+  "knock three times",
   "in 1984",
   "in my opinion",
   "[9 words]",
@@ -63,6 +64,12 @@ const nouns: List<(Measure, Text)> = [
 // What can come between two claims about the same text.
 const links: List<Text> = [
   ", ", " and ", "; ", ", and then ", "—", " but ", " plus ", " with ", " too, ", " as well as ",
+]
+
+// Most of these would change how a sentence reads, if they weren't quoted.
+const specimens: List<Text> = [
+  "the", "cafe", "e's", "twenty-one", "one", "hundred", "words", "times", "together", "not",
+  "can't", "about", "or", "i", "my", "this", "neighbor", "sentence", "longest", "in", "but", "1984",
 ]
 
 const list_links: List<Text> = [", ", " and ", ", and "]
@@ -352,6 +359,31 @@ fn Writer.add_talk_of_word(edit self, subject: Subject) {
   @perhaps_add_opinion()
 }
 
+// Says how often a word appears. It may be hedged, denied or in digits.
+fn Writer.add_occurrences(edit self, subject: Subject?) {
+  word = @pick(specimens)
+  _ = @add("the word ")
+  _ = @add(@pick(["\"{word}\" ", "“{word}” "]))
+  verb = @pick(["appears", "occurs", "also appears", "appears only"])
+  match @rng.below(8) {
+    0 => _ = @add("{verb} [{@number()} times]")
+    1 => _ = @add(
+      "{@pick(["never appears", "doesn't occur", "{verb} more than", "{verb} about"])} [{@spelling(@number())} times]"
+    )
+    else => {
+      _ = @add("{verb} ")
+      (stated, number) = @add_number()
+      _ = @add(" ")
+      noun = @add(if stated == 1 { "time" } else { "times" })
+      if subject is some(known) {
+        @claims.push(Claim { number, noun, stated, measure: :occurrences(word), subject: known })
+      } else {
+        @unchecked.push(Span { start: number.start, end: noun.end })
+      }
+    }
+  }
+}
+
 // Has a text speak of its neighbor, and perhaps of that one's. Returns which text that is.
 fn Writer.add_talk_of_neighbor(edit self, speaker: Subject) -> Subject {
   hops = 1 + @rng.below(3)
@@ -423,7 +455,7 @@ fn Writer.add_sentence(edit self, position: Size, start: Size, last: Subject?) -
   if @rng.below(3) == 0 {
     (next_name, next_subject) = @named_text(unfinished)
     about = next_subject
-    match @rng.below(6) {
+    match @rng.below(8) {
       0 if opening.ends_with("has ") => {
         _ = @add(", compared to ")
         @add_claim(about)
@@ -446,6 +478,17 @@ fn Writer.add_sentence(edit self, position: Size, start: Size, last: Subject?) -
       4 if next_subject is some(speaker) => {
         _ = @add(", but {next_name} ")
         about = @add_talk_of_neighbor(speaker)
+      }
+      5 if opening.ends_with("has ") => {
+        _ = @add(", but in {next_name}{@pick([" ", ", "])}")
+        for at in 0..1 + @rng.below(3) {
+          if at > 0 { _ = @add(@pick(list_links)) }
+          @add_occurrences(about)
+        }
+      }
+      6 => {
+        _ = @add(", but {next_name} says so, and ")
+        @add_occurrences(about)
       }
       else => {
         _ = @add("{@pick([", while", " whereas"])} {next_name} has ")
