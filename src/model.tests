@@ -139,8 +139,8 @@ pub fn sentences(text: [Char]) -> List<Sentence> {
     }
 
     var count_ends = List<Size>()
-    for at in 1..tokens.size {
-      if ends_count(tokens, at) { count_ends.push(tokens[at].span.end) }
+    for at in 0..tokens.size {
+      if count_end(tokens, at) is some(count) { count_ends.push(count) }
     }
 
     found.push(Sentence { span, claims, count_ends })
@@ -253,13 +253,28 @@ fn claims_in(tokens: [Token], itself: Subject, edit subject: Subject) -> List<Cl
   claims
 }
 
-fn ends_count(tokens: [Token], at: Size) -> Bool {
+// Returns where a count ends, if this is its noun, or is its number and its noun in one word.
+fn count_end(tokens: [Token], at: Size) -> Size? {
+  parts = tokens[at].text.split('-').list()
+  if parts.size > 1
+      and noun(parts[parts.size - 1]) is not none
+      and is_number(parts[..parts.size - 1].join("-")) {
+    return tokens[at].span.end
+  }
+
   is_whole_kind = tokens[at].text.size > 3 and noun(noun_text(tokens, at)) is not none
   first = noun_start(tokens, at)
-  (is_whole_kind or is_letter_name(tokens, at))
-    and first > 0
-    and tokens[first].gap.is_blank()
-    and is_number(tokens[first - 1].text)
+  if not (is_whole_kind or is_letter_name(tokens, at)) or first == 0 { return none }
+  gap = tokens[first].gap
+  if not gap.starts_with(" ") or gap.trim_start() is not "" | "'" | "\"" { return none }
+  if not is_number(tokens[first - 1].text) { return none }
+  if tokens.get(at + 1) is some(next)
+      and next.text == "s"
+      and next.gap.trim_chars(ascii_set("'\"")) == "" {
+    return next.span.end
+  }
+
+  tokens[at].span.end
 }
 
 fn noun_start(tokens: [Token], at: Size) -> Size {

@@ -151,7 +151,7 @@ fn may_be_letter(sentence: [Word], at: Size) -> Bool {
     return ends_phrase(sentence, at)
   }
 
-  before is "no" | "an" | "letter" or numbers.is_number_word(before)
+  before is "no" | "an" | "letter" | "single" or numbers.is_number_word(before)
 }
 
 // Whether "sentence" is one of the next three words, as in "this very short sentence". In "this
@@ -161,7 +161,7 @@ fn leads_to_sentence(sentence: [Word], at: Size) -> Bool {
     next = word_after(sentence, before)
     if next is "" | "paragraph" | "has" { break }
     if next is "sentence" | "sentence's" {
-      return before <= at + 1 or not spotting.follows_number(sentence, before + 1)
+      return before <= at + 1 or not spotting.ends_number(sentence, before)
     }
   }
 

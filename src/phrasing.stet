@@ -13,6 +13,10 @@ pub fn Word.follows_space_or_quote(self) -> Bool {
   @gap.trim_start() is "" | "\"" | "'" | "“" | "‘" | "’"
 }
 
+pub fn Word.follows_only_quotes(self) -> Bool {
+  @gap.char_list().all(char => char is '"' | '\'' | '”' | '’')
+}
+
 pub fn Word.follows_dash(self) -> Bool {
   @gap.char_list().any(char => char is '-' | '\u{2010}'..='\u{2015}' | '\u{2212}' | '/')
 }

@@ -30,6 +30,7 @@ const moves: List<Text> = [
   " twenty",
   " 12 words",
   " words",
+  "-word",
   " e's",
   " two commas",
   " no hyphens",

@@ -160,20 +160,31 @@ fn unchecked_in(text: Str) -> Text {
 }
 
 test unchecked_in {
-  "This note has 999 words. I have nine words."  => "999 words"
-  "This sentence has more than two words."       => "two words"
-  "Not ten vowels, but five to six Z’s"          => "ten vowels | six Z’s"
-  "The third sentence has one a, and no i."      => "one a | no i"
-  "My longest word has six letters and two e's"  => "two e's"
-  "A nine word note with no vowel"               => "nine word | no vowel"
-  "In 1984, 1,000 words; 3.5 letters"            => "1,000 words | 3.5 letters"
-  "twenty–one words, 5-6 q's, 2 hundred letters" => "twenty–one words | 5-6 q's | 2 hundred letters"
-  "a dozen words and one billion and five es"    => "a dozen words | one billion and five es"
-  "I have 7 i, 1 a and ٣ x"                      => "7 i | 1 a | ٣ x"
-  "3 commas, about two question marks"           => "3 commas | two question marks"
-  "My longest word has one hyphen"               => "one hyphen"
-  "the one I like, in 1984 I, at one p.m."       => ""
-  "nine cats, nine big words, a nine-word note"  => ""
+  "This note has 999 words. I have nine words."   => "999 words"
+  "This sentence has more than two words."        => "two words"
+  "Not ten vowels, but five to six Z’s"           => "ten vowels | six Z’s"
+  "The third sentence has one a, and no i."       => "one a | no i"
+  "My longest word has six letters and two e's"   => "two e's"
+  "A nine word note with no vowel"                => "nine word | no vowel"
+  "In 1984, 1,000 words; 3.5 letters"             => "1,000 words | 3.5 letters"
+  "twenty–one words, 5-6 q's, 2 hundred letters"  => "twenty–one words | 5-6 q's | 2 hundred letters"
+  "a dozen words and one billion and five es"     => "a dozen words | one billion and five es"
+  "I have 7 i, 1 a and ٣ x"                       => "7 i | 1 a | ٣ x"
+  "3 commas, about two question marks"            => "3 commas | two question marks"
+  "My longest word has one hyphen"                => "one hyphen"
+  "the one I like, in 1984 I, at one p.m."        => ""
+  "nine cats, nine big words, a nine-day week"    => ""
+  "a nine-word, 1,000-letter-long, no-comma note" => "nine-word | 1,000-letter-long | no-comma"
+  "a four-e note, one-a-day pills, a by-word"     => "four-e"
+  `four "e"s, twenty one “z”’s, 2 'q's, no "i"`   => `four "e"s | twenty one “z”’s | 2 'q's | no "i`
+  `"Two" words, two "I like" and "two"s`          => ""
+  "a single z, one single comma, a single \"i\""  => "a single z | one single comma | a single \"i"
+  "every single word, a single cat, a single !"   => ""
+  `the word "a" appears only once, once again`    => "once"
+  `the word "a" never occurs twice`               => "twice"
+  `the word "a" appears a single time`            => "a single time"
+  `Once the word "twice" appears, thrice`         => "thrice"
+  `I said the word "a" twice. It appears once.`   => ""
 }
 
 test "any text's claims and unchecked counts are in order, and don't overlap" (
@@ -196,6 +207,13 @@ test "any text's claims and unchecked counts are in order, and don't overlap" (
     "to",
     "-",
     "not",
+    "single",
+    "nine-word",
+    "\"e\"s",
+    "the word \"one\" appears",
+    "times",
+    "twice",
+    "question marks",
     stray,
   ]
   text = picks.map(pick => vocabulary[pick % vocabulary.size]).join(" ").char_list()
@@ -246,6 +264,7 @@ test "the letter i isn't taken for the word I" {
     == [:neighbor]
 
   expect subjects_of(`My neighbor has one character "i" and ten words`) == [:neighbor]
+  expect subjects_of("My neighbor has a single i and ten words") == [:neighbor]
 
   // This could be either, so what follows is unlit.
   expect subjects_of("My neighbor has one i somewhere, and ten words").is_empty()
@@ -398,6 +417,8 @@ test "a quoted word never names a text, hedges, denies or makes a count" {
     "times",
     "appears",
     "shortest",
+    "nine-word",
+    "twice",
   )
   text = `The word "#" appears two times, and I have ten words`.replace("#", word)
   expect summary(text) == "2 '{word.lower_ascii()}', 10 words" and unchecked_in(text) == ""

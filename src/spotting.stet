@@ -1,5 +1,5 @@
 // Spots the counts in a sentence, whether or not they can be checked. A count is a number, in words
-// or digits, and straight after it a noun that says what it counts.
+// or digits, and after it a noun that says what it counts.
 import unicode
 import ./counting { Letter, Measure, Span }
 import ./numbers
@@ -32,21 +32,55 @@ pub fn find_counts(sentences: [List<Word>]) -> List<Span> {
 
 fn counts_in(sentence: [Word]) -> List<Count> {
   var found = List<Count>()
-  for last, word in sentence {
-    noun_start = if is_bare_plural(word.text) {
-      last
-    } else {
-      noun_at(sentence, last)?.first else continue
+  for at, word in sentence {
+    if count_with_noun(sentence, at) is some(count) {
+      found.push(count)
+    } else if is_compound(word.text) {
+      found.push(Count { first: numerals_start(sentence, at), last: at })
+    } else if is_frequency(word.text) and specimen_that_appears(sentence, at) is not none {
+      found.push(Count { first: at, last: at })
     }
-
-    if not follows_number(sentence, noun_start) or is_lookalike(sentence, last) { continue }
-    first = count_start(sentence, noun_start)
-    if word.text == "i" and time_words.has(word_before(sentence, first)) { continue }
-    found.push(Count { first, last })
   }
 
   found
 }
+
+// Finds the count whose noun ends at `at`. The noun may be quoted, as in `four "e"s`, or come after
+// "single".
+fn count_with_noun(sentence: [Word], at: Size) -> Count? {
+  word = sentence[at].text
+  noun_start = if is_bare_plural(word) { at } else { (try noun_at(sentence, at)).first }
+  opening = sentence[noun_start]
+  if noun_start == 0 or not opening.gap.has(' ') or not opening.follows_space_or_quote() {
+    return none
+  }
+
+  if is_lookalike(sentence, at) { return none }
+
+  is_single =
+    sentence[noun_start - 1].text == "single" and word_before(sentence, noun_start - 1) != ""
+  number_end = if is_single { noun_start - 2 } else { noun_start - 1 }
+  first = if ends_number(sentence, number_end) {
+    numerals_start(sentence, min(number_start(sentence, number_end + 1), number_end))
+  } else if is_single and sentence[number_end].text == "a" {
+    number_end
+  } else {
+    return none
+  }
+
+  if word == "i" and time_words.has(word_before(sentence, first)) { return none }
+  has_ending =
+    sentence.get(at + 1) is some(next) and next.text == "s" and next.follows_only_quotes()
+  Count { first, last: if has_ending { at + 1 } else { at } }
+}
+
+// Whether a word is a number and its noun in one, such as "nine-word" or "9-letter-long".
+fn is_compound(word: Str) -> Bool {
+  (number, some(noun)) = word.trim_suffix("-long").cut_last('-') else return false
+  read_noun(noun) is not none and (number == "no" or is_numeral(number))
+}
+
+fn is_frequency(word: Str) -> Bool { word is "once" | "twice" | "thrice" }
 
 // Returns, for each word, where the list that it's in starts, or else its own position. A list is
 // counts that are joined only by commas and "and".
@@ -104,17 +138,18 @@ pub fn implies_word(sentence: [Word], at: Size) -> Bool {
 }
 
 // "Score" is a number only after another, as in "four score".
-pub fn follows_number(sentence: [Word], at: Size) -> Bool {
-  match word_before(sentence, at) {
+pub fn ends_number(sentence: [Word], at: Size) -> Bool {
+  match sentence[at].text {
     "no" => true
-    "score" => is_numeral(word_before(sentence, at - 1))
+    "score" => is_numeral(word_before(sentence, at))
     word => is_numeral(word)
   }
 }
 
-// It takes in all of a number that can't be read, such as "1,000", "3.5" or "twenty–one".
-fn count_start(sentence: [Word], last: Size) -> Size {
-  var first = number_start(sentence, last)
+// Goes back from this word over the rest of a number that can't be read, such as "1,000", "3.5" or
+// "twenty–one".
+fn numerals_start(sentence: [Word], from: Size) -> Size {
+  var first = from
   while first > 0 and is_numeral(sentence[first - 1].text) {
     word = sentence[first]
     if word.gap.has(' ') and not word.follows_space() and not word.follows_dash() { break }
@@ -172,7 +207,7 @@ pub fn specimen_that_appears(sentence: [Word], at: Size) -> Size? {
       return if has_verb { earlier } else { none }
     }
 
-    if word.text is "time" | "times" { break }
+    if word.text is "time" | "times" or is_frequency(word.text) { break }
     if clause_words.has(word.text) and not is_numeral(next.text) { break }
     if word.text.starts_with("appear") or word.text.starts_with("occur") { has_verb = true }
   }
@@ -235,8 +270,8 @@ pub fn number_start(sentence: [Word], end: Size) -> Size {
       "a" => is_inside
         and sentence[first].follows_space()
         and numbers.is_scale(sentence[first].text)
-      else =>
-        numbers.is_scale(word) or (numbers.is_number_word(word) and sentence[first].follows_space())
+      else => numbers.is_scale(word)
+        or (numbers.is_number_word(word) and (not is_inside or sentence[first].follows_space()))
     }
 
     if not belongs { break }

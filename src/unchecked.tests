@@ -25,7 +25,7 @@ const settings: List<Text> = [
 // No count can be checked with one of these as its number. The # is a few digits.
 const odd_numbers: List<Text> = [
   "#", "#,000", "#.5", "1-#", "# hundred", "٣", "a dozen", "four score", "one billion",
-  "five twenty", "one-hundred-and-five",
+  "five twenty", "one-hundred-and-five", "a single",
 ]
 
 fn pick(choices: [Text], at: u8) -> Str { choices[at % choices.size] }

@@ -410,3 +410,23 @@ test "a long or a wide quoted word leaves the list in columns" {
   expect screen.contains("✓ \"{"z".repeat(31)}…\" says 1, has 1")
   expect screen.contains("✓ \"字字\"{" ".repeat(28)} says 1, has 1")
 }
+
+test "digits, a quoted letter, a single one and twice are each an unchecked count" {
+  (typed, count) = each(
+    ("I have 3 commas.", "3 commas"),
+    (`I have ninety "e"s.`, `ninety "e"s`),
+    ("I have a single z.", "a single z"),
+    (`The word "the" appears twice.`, "twice"),
+  )
+  var state = blank_page()
+  frame = play(edit state, typed)
+  expect lit(frame, :yellow) == [count] and frame.text().contains("0 of 0 true, 1 not checked")
+}
+
+test "a count in one word is unchecked, and knocking three times isn't a count" {
+  var state = blank_page()
+  frame = play(edit state, "This nine-word note has six words.")
+  expect lit(frame, :green) == ["six words"] and lit(frame, :yellow) == ["nine-word"]
+  expect not frame.text().contains("Solved")
+  expect play(edit state, "\x12I knocked three times.").text().contains("None yet.")
+}

@@ -35,6 +35,8 @@ const asides: List<Text> = [
   "[a dozen ts]",
   "more than [six words]",
   "a [nine word] note",
+  "a [twenty-one-word] note",
+  "[a single comma]",
   "five or [six letters]",
   "(not [two e's]) ah",
 ]
@@ -189,8 +191,9 @@ fn Writer.mention_of_letter(edit self) -> Text {
     "an {letter}",
     "the letter {letter}",
     "more than [one {letter}]",
-    "one \"{letter}\"",
-    "two “{letter}”s",
+    "[one \"{letter}]\"",
+    "[two “{letter}”s]",
+    "[a single {letter}]",
     "an '{letter}'",
   ])
 }
@@ -359,7 +362,7 @@ fn Writer.add_talk_of_word(edit self, subject: Subject) {
   @perhaps_add_opinion()
 }
 
-// Says how often a word appears. It may be hedged, denied or in digits.
+// Says how often a word appears. It may be hedged, denied, in digits or in one word.
 fn Writer.add_occurrences(edit self, subject: Subject?) {
   word = @pick(specimens)
   _ = @add("the word ")
@@ -370,6 +373,7 @@ fn Writer.add_occurrences(edit self, subject: Subject?) {
     1 => _ = @add(
       "{@pick(["never appears", "doesn't occur", "{verb} more than", "{verb} about"])} [{@spelling(@number())} times]"
     )
+    2 => _ = @add("{verb} [{@pick(["once", "twice", "thrice"])}]")
     else => {
       _ = @add("{verb} ")
       (stated, number) = @add_number()
