@@ -19,6 +19,8 @@ pub type Level =
   | gossip
   | inventory
   | autogram
+  | punctuation
+  | echoes
   | blank_page
   | two_pages
 
@@ -88,6 +90,16 @@ pub fn Level.puzzle(self) -> Puzzle {
       title: "The Autogram",
       brief: "Restore a classic by Lee Sallows. All but three of its numbers have faded to ten. Lock those three, and the search stands a chance.",
       first: "[This sentence employs] ten a's, ten c's, ten d's, ten e's, five f's, ten g's, eight h's, ten i's, ten l's, ten m's, ten n's, ten o's, ten p's, ten r's, ten s's, ten t's, six v's, ten w's, ten x's, ten y's, [and one z.]",
+    }
+    :punctuation => Puzzle {
+      title: "Mind the Marks",
+      brief: "Spaces and marks are characters too, and a number may bring its own.",
+      first: "[Who's counting? I have] exactly one hundred [characters,] ten [spaces,] ten commas, ten hyphens [and] ten apostrophes[!]",
+    }
+    :echoes => Puzzle {
+      title: "Echoes",
+      brief: "A quoted word counts itself, and so does any number that repeats it.",
+      first: `[The word "one" appears] ten times[, the word "two" appears] ten times[, the word "three" appears] ten times[, and the word "four" appears] ten times[.]`,
     }
     :blank_page => Puzzle {
       title: "A Blank Page",

@@ -3,18 +3,18 @@ import ./scoreboard
 
 // Changes to the wording that let each level be solved, as what to find and what to type over it.
 table rewording(level: Level) -> (Str, Str)? {
-  :warm_up or :moving_target or :autogram => none
-  :circles                                => ("note", "card")
-  :made_to_measure                        => ("rest", "rest under the old tree")
-  :vowels                                 => ("tiny", "little")
-  :longest                                => ("hold", "own")
-  :rationed                               => ("very cheerful poem", "frugal saying")
-  :two_sentences                          => ("merely", "just")
-  :neighbors                              => ("shy", "dear")
-  :gossip                                 => ("fussy", "chatty")
-  :inventory                              => ("will", "might")
-  :blank_page                             => ("", "I have nine words.")
-  :two_pages                              => ("", "My neighbor has nine words.")
+  :warm_up or :moving_target or :autogram or :punctuation or :echoes => none
+  :circles         => ("note", "card")
+  :made_to_measure => ("rest", "rest under the old tree")
+  :vowels          => ("tiny", "little")
+  :longest         => ("hold", "own")
+  :rationed        => ("very cheerful poem", "frugal saying")
+  :two_sentences   => ("merely", "just")
+  :neighbors       => ("shy", "dear")
+  :gossip          => ("fussy", "chatty")
+  :inventory       => ("will", "might")
+  :blank_page      => ("", "I have nine words.")
+  :two_pages       => ("", "My neighbor has nine words.")
 }
 
 fn select(edit editing: Editor, part: Str) {
@@ -47,6 +47,22 @@ test "every level can be solved with the editor's own moves" {
   expect level.is_solved_by(editing.passage)
 }
 
+// Whether pressing Enter once on each of these claims solves the level, in some order.
+fn is_solved_by_correcting(level: Level, editing: Editor, claims: [Size]) -> Bool {
+  level.is_solved_by(editing.passage) or claims.any(at => {
+    var next = copy editing
+    next.move_to(0, next.passage.verdicts[at].said.number.start)
+    next.correct() catch :already_true {}
+    is_solved_by_correcting(level, next, claims.filter(other => other != at))
+  })
+}
+
+test "correcting each claim once solves neither the level on marks nor the one on words" {
+  level = each(Level.punctuation, :echoes, :warm_up)
+  claims = List.filled_by(level.start().verdicts.size, at => Size(at))
+  expect is_solved_by_correcting(level, Editor(level.start()), claims) == (level is :warm_up)
+}
+
 // Names the claims that a level starts with, and the number of each that's locked.
 fn demands(level: Level) -> Text {
   start = level.start()
@@ -75,6 +91,8 @@ test demands {
   :neighbors       => "letters in B, e's in B, vowels in A, t's in A"
   :gossip          => "words in A, vowels in B, n's in B, longest word in B, letters in B, consonants in A, o's in A"
   :inventory       => "e's, h's, i's, n's, o's, r's, s's, t's"
+  :punctuation     => "characters, spaces, commas, hyphens, apostrophes"
+  :echoes          => `"one", "two", "three", "four"`
   :blank_page      => ""
   :two_pages       => ""
 }

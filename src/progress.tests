@@ -22,3 +22,21 @@ test "a level that was saved as solved is judged by today's rules" {
   resumed = json.decode_saved<Progress>(saved.replace("#", text)).resume()
   expect transcript(resumed) == "A Blank Page (not solved yet)\n  {text}\n"
 }
+
+test "a file from before the levels on marks and words opens with each draft on its own level" {
+  saved = `{"level":"two_pages","drafts":[`
+    + `{"level":"autogram","first":[{"text":"One z.","lock":"free"}],"second":[]},`
+    + `{"level":"blank_page","first":[{"text":"This note has ninety commas and eight words.","lock":"free"}],"second":[]},`
+    + `{"level":"two_pages","first":[{"text":"My neighbor has one word.","lock":"free"}],"second":[{"text":"Hi","lock":"free"}]}]}`
+  resumed = json.decode_saved<Progress>(saved).resume()
+  expect resumed.level is :two_pages
+  expect transcript(resumed).lines() == [
+    "The Autogram (not solved yet)",
+    "  One z.",
+    "A Blank Page (not solved yet)",
+    "  This note has ninety commas and eight words.",
+    "Two Blank Pages (solved)",
+    "  My neighbor has one word.",
+    "  Hi",
+  ]
+}

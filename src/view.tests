@@ -117,8 +117,14 @@ test "the first level is solved with one key, and stays solved" {
   expect play(edit state, "\r").text().contains("★ Solved")
   expect play(edit state, "\x0e").text().contains("2. A Moving Target")
   menu = play(edit state, "\x1b").text()
-  expect menu.contains("1 of 14 solved") and menu.contains("✓  1  Count Me In")
+  expect menu.contains("1 of 16 solved") and menu.contains("✓  1  Count Me In")
   expect play(edit state, "{down}\r").text().contains("3. Round in Circles")
+}
+
+test "the list of levels has room for them all on a screen of 80 by 24" {
+  var state = App()
+  menu = play(edit state, "\x1b").text()
+  expect Level.all.all(level => menu.contains("{Int(level) + 1}  {level.puzzle().title}"))
 }
 
 test "a level that has lost a claim isn't solved, and gets no hint" {
