@@ -16,6 +16,7 @@ const key_guide: List<(Text, Text)> = [
 
 const rules: List<Text> = [
   `Claim words, letters, vowels, consonants or one letter: "nine words", "four e's", "one z", "no q's", "my longest word has six letters".`,
+  `Or commas, periods, apostrophes, hyphens, question marks, exclamation marks, spaces, characters, sentences or the shortest word. Or quote a word: the word "the" appears three times.`,
   `A claim is about its paragraph, unless it says "this sentence", "my neighbor" or "the other paragraph".`,
   `A yellow count, such as "9 words" or "about ten words", can't be checked. Nothing is solved until you reword or remove it.`,
   `Capitals and accents don't matter, and y is a consonant. "Twenty-one" is one word. So is "e's", and its e and s are counted too.`,

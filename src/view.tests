@@ -232,6 +232,8 @@ test "the help fits on a screen of 80 by 24" {
   var state = App()
   screen = play(edit state, "\x1bOP").text()
   expect screen.contains("A yellow count") and screen.contains("list of levels")
+  expect screen.contains("shortest word") and screen.contains("appears three times")
+  expect screen.contains("How to play") and screen.contains("back")
 }
 
 // Returns the screen of Two Blank Pages, with "Feed cats." as paragraph B.
