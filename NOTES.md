@@ -46,7 +46,7 @@ Reading
 - The noun of a count of sentences doesn't name one, so "This holds one sentence" is about the paragraph. "This one sentence" is still the sentence itself.
 - "Its neighbor" is the speaker's own paragraph if the last text named was the neighbor, and otherwise it's the neighbor.
 - Once a sentence picks out a word, its next count is of that word, and so are any listed with it, as in "my longest word has six letters and two e's". A clause with its own subject, such as "and I have", is about the text again. Saying how often the word appears doesn't use that up, so the letters in `the word "cat" appears one time and has three letters` are unchecked.
-- "My shortest" and "my longest" mean that word, unless "sentence" or "paragraph" follows. So do "its shortest", "my neighbor's shortest" and "the shortest has".
+- "My shortest" and "my longest" mean that word, unless "sentence" or "paragraph" follows. So do "its shortest", "my neighbor's shortest" and "the shortest" before "has" or "is".
 - "This third sentence" is the sentence itself, but "the third sentence" and "the last paragraph" aren't looked up, so their counts are unchecked.
 - Where there's only one paragraph, its neighbor is empty.
 

@@ -84,6 +84,7 @@ test "the longest and the shortest needn't be called words" {
     "my shortest has two letters",
     "its shortest, two letters",
     "and the shortest has two letters",
+    "while the shortest is two letters long",
     "with two letters in my neighbor's shortest",
   )
   expect summary("My longest has six letters, {rest}") == "6 longest_word, 2 shortest_word"

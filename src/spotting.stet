@@ -132,7 +132,7 @@ pub fn implies_word(sentence: [Word], at: Size) -> Bool {
   owner = word_before(sentence, at)
   match word_after(sentence, at).trim_suffix("'s") {
     "word" | "words" | "sentence" | "sentences" | "paragraph" | "paragraphs" => false
-    "has" => true
+    "has" | "is" => true
     else => owner is "my" | "its" or owner.ends_with("'s")
   }
 }
