@@ -103,6 +103,8 @@ pub spec fn has_right_count(verdict: Verdict, texts: Texts) -> Bool {
 }
 
 pub spec fn tells_truth(verdict: Verdict, texts: Texts) -> Bool {
+  opaque  // The proofs about colors get lost if they look into every measure.
+
   is_right_number(
     verdict.said.stated, texts, verdict.side, verdict.said.subject, verdict.said.measure,
   )
