@@ -24,7 +24,7 @@ Counting
 - A sentence runs up to the first space after its stop, or to the next word if that comes first. The next begins at the next character that isn't a space. What follows the last sentence's stop and a space is in no sentence.
 - Every punctuation mark counts, even inside a word or a number. ' and ’ are always apostrophes. A hyphen is any that can join a word, so – and — aren't, and … isn't a period.
 - Characters are everything, spaces included, but spaces at either end of a paragraph count as neither. An accent is part of whatever character it follows.
-- A quoted word matches only whole words, whatever their capitals, accents, or style of apostrophe or hyphen. It's counted itself.
+- A quoted word matches only whole words, whatever their capitals, accents, or style of apostrophe or hyphen. It's counted itself. The list names it in lower case with no accents, and cuts a very long one short.
 - Pasted line breaks and tabs become spaces, and invisible characters are dropped.
 
 Reading

@@ -1,6 +1,6 @@
 # Sentences About Themselves
 
-A puzzle editor, in the terminal, for passages that truthfully count their own letters and words. Each claim lights up green or red as you type, and spelling out a corrected number changes the very things that it counts. There are twelve puzzles, and two blank pages for your own.
+A puzzle editor, in the terminal, for passages that truthfully count their own letters, words and punctuation. Each claim lights up green or red as you type, and spelling out a corrected number changes the very things that it counts. There are fourteen puzzles, and two blank pages for your own.
 
     stet build
     tmp/main                  # prints what you wrote when you quit
@@ -20,11 +20,23 @@ It's laid out for 80 columns by 24 rows or more.
 | F1 or Ctrl-G, Ctrl-Q | Help, quit |
 
 ## Claims
-A claim is a number in words and what it counts: `nine words`, `forty letters`, `ten vowels`, `twenty-one consonants`, `four e's`, `one z`, `no q's`, `my longest word has six letters`. It's about its own paragraph, unless it says `this sentence`, `my neighbor`, `the other paragraph` or `paragraph B`. The list under the text shows how each was read.
+A claim is a number in words and what it counts. Each noun may be singular or plural.
 
-Any other count of those things, such as `999 words`, `more than two words`, `one letter z` or one in a sentence with `together`, is yellow, and listed as not checked. Nothing is solved, and Ctrl-F doesn't search, until you reword or remove it.
+| To count | Write |
+|-|-|
+| Words or sentences | `nine words`, `two sentences` |
+| Letters, vowels or consonants | `forty letters`, `ten vowels`, `twenty-one consonants` |
+| One letter | `four e's`, `one z`, `no q's` |
+| Punctuation | `two commas`, `one period`, `six apostrophes`, `one hyphen`, `no question marks`, `one exclamation mark` |
+| Spaces, or characters with spaces included | `nine spaces`, `sixty characters` |
+| The longest or the shortest word | `my longest word has six letters`, `my shortest has one letter` |
+| How often a word occurs | `the word "the" appears three times`, or `occurs` |
 
-The program knows only simple rules of English. Other wording can be misread, so check the list. A count of anything else, such as syllables, isn't noticed.
+It's about its own paragraph, unless it says `this sentence`, `my neighbor`, `the other paragraph` or `paragraph B`. The list under the text shows how each was read.
+
+A count that can't be checked, such as `999 words`, `more than two words`, `one letter z`, `four "e"s`, `a nine-word note`, `a single z`, `the word "the" appears twice` or one in a sentence with `together`, is yellow, and listed as not checked. Nothing is solved, and Ctrl-F doesn't search, until you reword or remove it.
+
+The program knows only simple rules of English. Other wording can be misread, so check the list. A count of anything else, such as syllables, isn't noticed, and nor is `three times` unless `the word "…" appears` leads up to it.
 
 On a blank page, type `This note has nine words and four e's,`. Both claims are red, and Ctrl-F finds nothing nearby. Change `note` to `card`, and it does.
 
@@ -33,7 +45,7 @@ The proofs start from the counts that were spotted in the text, and the claims t
 
 - Every claim that was found has a verdict, and no edit leaves an old verdict behind.
 - Every count that was spotted either has a verdict or is listed as unchecked, and never both.
-- A claim's count is right for the current paragraph, sentence or neighbor, number words and all. That holds for words, letters, vowels, consonants, one letter and the longest word. Which characters are letters, digits or accents, and which letter an accented one is, come from Unicode's tables and are only tested.
+- A claim's count is right for the current paragraph, sentence or neighbor, number words and all. That holds for every kind of claim above. Which characters are letters, digits or accents, which letter an accented one is, and which spellings are the same word, come from Unicode's tables and are only tested.
 - In a paragraph, each claim is given green if it's true and red if it's false, and nothing else is given those colors. No unchecked count is left without a color. That it's yellow, and putting the colors on the screen, are only tested.
 - No editing command removes, changes or reorders a locked character, apart from Ctrl-K, undo, redo and restart.
 - Ctrl-K leaves the text and the level's locks as they were. Undo and redo keep the level's locks too, as long as every restart had the same ones. That it does is only tested.
@@ -45,16 +57,17 @@ These say nothing about a call that panics or runs out of memory.
 
 ## What's checked on every call
 - A hint is written out and judged like any other text before it's offered, and every claim in it has to be true, with no count unchecked.
-- A hint, a correction or a nudge has to leave the same claims, about the same texts. Nothing may differ but their numbers, and an `s` or `'s` at the end of their nouns.
+- A hint, a correction or a nudge has to leave the same claims, about the same texts. Nothing may differ but their numbers, and an `s` or `'s` at the end of their nouns. A claim about a quoted word has to be about the same word.
 - An edit is refused if it would split a locked phrase, or join letters to a locked word.
 
 It's proved that none of these checks can be skipped, and that the first two test just what's said here. That the third finds the right phrases and words is only tested.
 
 ## What's only tested
 - Spotting the counts in English, and telling them from lookalikes such as "the one I like".
-- Reading the claims: their numbers, what they count, what they're about, and where a sentence starts and ends. Random prose is written from known claims and read back, with accents, other scripts and curly punctuation. It also has counts that have to be unchecked: digits, ranges, hedges, denials, and those of other words and sentences. Random play is compared with a separate reader after every key, and a published autogram comes out true. Those tests know only a fixed set of phrases.
+- Reading the claims: their numbers, what they count, what they're about, and where "this sentence" starts and ends. Random prose is written from known claims and read back, with accents, other scripts and curly punctuation. It also has counts that have to be unchecked: digits, ranges, hedges, denials, and those of other words and sentences. Random play is compared with a separate reader after every key, and two published autograms come out true. Those tests know only a fixed set of phrases.
+- That a quoted word is never read as a number or a noun, which is what keeps hints away from it.
 - That fair changes go through: typing, locking, and writing any number into a claim.
-- That the search finds an answer when there's one nearby, and that its messages never call a puzzle impossible.
-- Which claims each level starts with, and that every level can be solved.
+- That the search finds an answer when there's one nearby, which is tried on pairs of every kind of claim, and that its messages never call a puzzle impossible.
+- Which claims each level starts with, that every level can be solved, and that an older file's drafts stay on their levels.
 - That a hint's first changes are in sight.
 - The screen, the keys, undo and saving, including failing disks, two runs on one file, a file that's replaced during play, and passages of 100,000 characters.
