@@ -96,8 +96,8 @@ fn claims_in(sentence: [Word], subjects: [About]) -> List<Claim> {
     if read_count(sentence, at) is some(counted) {
       // This is of a whole text, so the word that it picks out is still the topic.
       if counted.measure is :occurrences(_) {
+        is_denied = is_denied or is_specimen_denied
         if not is_denied
-            and not is_specimen_denied
             and spotting.word_that_holds(sentence, at) is none
             and subjects[at] is :known(subject) {
           found.push(Claim { ..counted, subject })

@@ -385,6 +385,12 @@ test "how often a word appears is unchecked for the usual reasons" {
   expect found.claims.is_empty() and found.unchecked.size == 1
 }
 
+test "a denial lasts through quoted words, until other punctuation" {
+  denied = each(`The word "a" never appears`, `I don't think the word "a" appears`)
+  expect summary(`# two times and the word "b" occurs one time`.replace("#", denied)) == ""
+  expect summary(`# two times, and the word "b" occurs one time`.replace("#", denied)) == "1 'b'"
+}
+
 test "anywhere else, a number of times isn't a count" {
   text = each(
     "I knocked three times",

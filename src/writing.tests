@@ -370,9 +370,10 @@ fn Writer.add_occurrences(edit self, subject: Subject?) {
   verb = @pick(["appears", "occurs", "also appears", "appears only"])
   match @rng.below(8) {
     0 => _ = @add("{verb} [{@number()} times]")
-    1 => _ = @add(
-      "{@pick(["never appears", "doesn't occur", "{verb} more than", "{verb} about"])} [{@spelling(@number())} times]"
-    )
+    1 => _ = @add("{verb} {@pick(["more than", "about"])} [{@spelling(@number())} times]")
+
+    // A denial lasts until the next punctuation.
+    3 => _ = @add("{@pick(["never appears", "doesn't occur"])} [{@spelling(@number())} times] (ah)")
     2 => _ = @add("{verb} [{@pick(["once", "twice", "thrice"])}]")
     else => {
       _ = @add("{verb} ")
