@@ -1,19 +1,20 @@
 # Notes
 
 ## Open questions about the spec
-- Should a near miss of `the word "the" appears three times` be an unchecked count? The ticket says that "three times" is no count anywhere else, so `"the" appears three times`, `the word 'the' appears three times` and the second half of `appears two times here and six times in my neighbor` aren't noticed, and can stay in a solved passage.
-- Whose are the later dots of a spaced ellipsis? Here a sentence's stop is the first one after its last word, so in "Wait. . . Go" the second sentence is ". . Go".
+- Should Ctrl-T take out a stray space that's locked, or that's the last character between two locked parts? The ticket doesn't mention locks, so rule 4 wins and those spaces stay.
 
 ## Rules that must always hold
 1. A claim lights up as true only if it's true of the text that I see now, with all that its own number, noun and quotation add. Otherwise it lights up as false.
 2. A hint that I'm offered makes every claim true, and drops none of them.
 3. A hint changes only numbers, and the plural endings that go with them. It never changes a quoted word.
-4. Nothing that I type, and no hint, changes what's locked.
+4. Nothing that I type, no hint and no tidying changes what's locked.
 5. A search always stops, and one that finds nothing never tells me that the puzzle is impossible.
 6. Every level can be solved, and I can't solve one by deleting its claims.
 7. I'm never told that a passage is solved, or offered a hint for it, while it has an unchecked count.
 8. Every count that I write is either lit or shown as unchecked, and never both.
 9. My saved work stays with the level that I wrote it on.
+10. Tidying takes out nothing but spaces, and never joins two words.
+11. After tidying has taken something out, one Ctrl-Z brings back just what I had before it.
 
 ## Other rules
 Counting
@@ -21,7 +22,7 @@ Counting
 - Capitals and accents are ignored. The vowels are a, e, i, o and u, and the rest of a to z are consonants. Any other letter counts only as a letter.
 - A word's length is its number of letters. The shortest word passes over words with no letter, and with none left it's zero.
 - A sentence ends at a `.`, `!` or `?` that has a space with it, so an abbreviation ends one too. An unfinished sentence counts, and a text with no word has none.
-- A sentence runs up to the first space after its stop, or to the next word if that comes first. The next begins at the next character that isn't a space. What follows the last sentence's stop and a space is in no sentence.
+- A sentence runs up to the first space after its stop, or to the next word if that comes first. The next begins at the next character that isn't a space, so in "Wait. . . Go" the second is ". . Go". What follows the last sentence's stop and a space is in no sentence.
 - Every punctuation mark counts, even inside a word or a number. ' and ’ are always apostrophes. A hyphen is any that can join a word, so – and — aren't, and … isn't a period.
 - Characters are everything, spaces included, but spaces at either end of a paragraph count as neither. An accent is part of whatever character it follows.
 - A quoted word matches only whole words, whatever their capitals, accents, or style of apostrophe or hyphen. It's counted itself. The list names it in lower case with no accents, and cuts a very long one short.
@@ -30,8 +31,9 @@ Counting
 Reading
 - A count is a number, in words or digits, and then, after only a space, one of the nouns that README.md lists, singular or plural. Any count that isn't lit as a claim is unchecked.
 - A count with a quotation mark, a hyphen or "single" before its noun is unchecked, as in `four "e"s`, "a nine-word note" and "a single z". That holds for every noun, so "a single comma" and "3-D" are too. "A single !" has no noun, and isn't a count.
-- A number of times is a count only after `the word "…"` and a form of "appear" or "occur", in the same clause, and only the first is. The quotation is one word, in straight or curly double quotes. "Once", "twice" and "thrice" are unchecked counts there.
-- That count is a claim if the verb is "appears" or "occurs", and nothing else comes between the quotation and the number but a word such as "only" or "exactly", or a phrase such as "in my neighbor".
+- After one word in quotation marks, every number of times in the rest of that sentence is a count, and so are "once", "twice" and "thrice". The marks are both single or both double, straight or curly, and may have punctuation or spaces inside them, as in `"the,"`.
+- Such a count is a claim only if it's a number of times that follows `the word "…"`, in double quotes, and "appears" or "occurs". Nothing else may come between the quotation and the number but a word such as "only" or "exactly", or a phrase such as "in my neighbor".
+- It's part of a list only if it's the first after `the word "…"` and a form of "appear" or "occur", in the same clause. So a near miss doesn't change what the claims around it are about.
 - The quoted word in `the word "…"` is only a specimen. It never names a text, hedges, denies or makes a count.
 - "The one I like", "in 1984 I" and "one p.m." aren't counts. A letter's plural with no apostrophe, as in "nine es", is an unchecked one, but "as", "is", "ms", "us" and "vs" are taken for words.
 - A claim's number runs from zero to 999,999,999, and has to be in words. "A hundred and five" and "twenty one" are understood. One with any punctuation between its words but a hyphen or a comma is unchecked, and so are "four and twenty" and a range such as "five to six".
@@ -54,6 +56,8 @@ Editing
 - A new number keeps the old one's capitals, and its noun is made singular or plural to agree. It's refused if that would change a locked noun, unmake a claim, or turn one on another text, as "the other one word" would.
 - A lock stops the player's own typing, as well as the search. Typing against a locked word adds a space between. The last character between two locked parts can't be deleted.
 - Ctrl-K locks whole words, along with any punctuation that's selected. A level's locks can't be taken off. Undo, redo and restart do restore the player's own locks along with the text.
+- Ctrl-T leaves a locked space, and the last one between two locked parts. Of several in a row it keeps those, or else the first. An accent on a punctuation mark is passed over in looking for a letter or digit after it.
+- Ctrl-T drops the selection even if no space goes, and then what could be redone still can be. Undoing it brings back the text, the locks and the cursor, but as with any undo, not the selection.
 - "Nearby" is within 20 of what the text counts now, or the number as it's written.
 - A hint prefers numbers close to those written, but needn't be the closest. Any key but Enter withdraws it. While it's on offer, each paragraph that it changes shows its first changed number, and a long list shows the page with the first changed claim.
 - The search's limit is in steps, about half a second's worth, so asking again gives the same result. It isn't run while a level is missing one of its claims, or the passage has an unchecked count.
