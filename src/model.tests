@@ -140,7 +140,8 @@ pub fn sentences(text: [Char]) -> List<Sentence> {
 
     var count_ends = List<Size>()
     for at in 0..tokens.size {
-      if count_end(tokens, at) is some(count) { count_ends.push(count) }
+      is_after_quote = tokens[..at].any(token => is_quoted(text, token.span))
+      if count_end(tokens, at, is_after_quote) is some(count) { count_ends.push(count) }
     }
 
     found.push(Sentence { span, claims, count_ends })
@@ -253,16 +254,38 @@ fn claims_in(tokens: [Token], itself: Subject, edit subject: Subject) -> List<Cl
   claims
 }
 
+// Whether the word has a pair of quotation marks around it that aren't its neighbors' instead.
+fn is_quoted(text: [Char], word: Span) -> Bool {
+  all_words = words(sketch(text))
+  previous = all_words.last_where(other => other.end <= word.start)
+  next = all_words.first_where(other => other.start >= word.end) else return false
+  var (start, end) = (previous?.end else 0, next.start)
+  if previous is not none and text[start..word.start].find(' ') is some(space) { start += space }
+  if text[word.end..end].find_last_where(char => char == ' ') is some(space) {
+    end = word.end + space
+  }
+
+  before = Text.from_chars(text[start..word.start]).replace("“", "\"").replace("’", "'")
+  after = Text.from_chars(text[word.end..end]).replace("”", "\"").replace("’", "'")
+  (before.has('"') and after.has('"')) or (before.has('\'') and after.has('\''))
+}
+
 // Returns where a count ends, if this is its noun, or is its number and its noun in one word.
-fn count_end(tokens: [Token], at: Size) -> Size? {
+fn count_end(tokens: [Token], at: Size, is_after_quote: Bool) -> Size? {
+  if is_after_quote and tokens[at].text is "once" | "twice" | "thrice" {
+    return tokens[at].span.end
+  }
+
   parts = tokens[at].text.split('-').list()
+  is_times = is_after_quote and parts[parts.size - 1] is "time" | "times"
   if parts.size > 1
-      and noun(parts[parts.size - 1]) is not none
+      and (is_times or noun(parts[parts.size - 1]) is not none)
       and is_number(parts[..parts.size - 1].join("-")) {
     return tokens[at].span.end
   }
 
-  is_whole_kind = tokens[at].text.size > 3 and noun(noun_text(tokens, at)) is not none
+  is_whole_kind = (is_times and parts.size == 1)
+    or (tokens[at].text.size > 3 and noun(noun_text(tokens, at)) is not none)
   first = noun_start(tokens, at)
   if not (is_whole_kind or is_letter_name(tokens, at)) or first == 0 { return none }
   gap = tokens[first].gap

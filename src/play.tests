@@ -38,6 +38,9 @@ const moves: List<Text> = [
   " forty characters",
   " two sentences",
   `. The word "one" appears two times`,
+  " 'so' six times",
+  " twice",
+  "\"",
   ". My shortest word has two letters",
   " one question mark",
   " my neighbor has two vowels ",

@@ -181,11 +181,11 @@ test unchecked_in {
   `"Two" words, two "I like" and "two"s`          => ""
   "a single z, one single comma, a single \"i\""  => "a single z | one single comma | a single \"i"
   "every single word, a single cat, a single !"   => ""
-  `the word "a" appears only once, once again`    => "once"
+  `the word "a" appears only once, once again`    => "once | once"
   `the word "a" never occurs twice`               => "twice"
   `the word "a" appears a single time`            => "a single time"
   `Once the word "twice" appears, thrice`         => "thrice"
-  `I said the word "a" twice. It appears once.`   => ""
+  `I said the word "a" twice. It appears once.`   => "twice"
 }
 
 test "any text's claims and unchecked counts are in order, and don't overlap" (
@@ -391,19 +391,60 @@ test "a denial lasts through quoted words, until other punctuation" {
   expect summary(`# two times, and the word "b" occurs one time`.replace("#", denied)) == "1 'b'"
 }
 
+test "after one quoted word, any other number of times in the sentence is unchecked" {
+  lead_in = each(
+    `I said the word "cat"`,
+    `The word "cat" appears when I knock`,
+    `The word "cat" appears; I knock`,
+    `The word "cat" appears one time, I knocked`,
+    "“Cat” appears",
+    "I typed 'e's'",
+    "I typed ‘well-fed’",
+    "I typed ’so’",
+    `"Hello," I said,`,
+    `" Cat " appears`,
+    `I said "a b" and ("cat ")`,
+    `Hi. "Say 'cat' now" appears`,
+  )
+  count = each(
+    "three times",
+    "one time",
+    "no times",
+    "1,000 times",
+    "a hundred and two TIMES",
+    "a single time",
+    "three-times",
+    "once",
+    "Twice",
+    "thrice",
+  )
+  expect unchecked_in("{lead_in} {count}.") == count
+}
+
 test "anywhere else, a number of times isn't a count" {
   text = each(
     "I knocked three times",
     "The sun appears three times",
-    `I said the word "cat" three times`,
-    `The word "cat" appears when I knock three times`,
-    `The word "cat" appears; I knock three times`,
     `The word "cat" appears. Three times`,
     `The word "black cat" appears three times`,
     `The word cat appears three times`,
+    `Twice I said, three times, "cat" again`,
+    `"Twice" is nice`,
+    `The "nine" times`,
+    `He said "hello." I knocked twice`,
+    `He said "a b." Cats" twice`,
+    `"Black cat" and "white dog" appear twice`,
+    `"Dogs' tails" wag twice`,
+    "'Tis the dogs' turn, and it's Ann's twice",
+    `"Cat" appears many times, at times`,
   )
   expect of(text.char_list()) == Reading { claims: [], unchecked: [] }
-  expect unchecked_in(`The word "cat" appears one time, I knocked three times`) == ""
+}
+
+test "a near miss leaves the claims around it as they were" {
+  text = `I think the word "a" appears two times and six times in my neighbor`
+  expect summary(text) == "2 'a'" and subjects_of(text) == [:paragraph]
+  expect unchecked_in(text) == "six times"
 }
 
 test "a quoted word never names a text, hedges, denies or makes a count" {

@@ -25,31 +25,53 @@ const max_phrase_words = 5
 
 // Returns where each count is in the paragraph, in order.
 pub fn find_counts(sentences: [List<Word>]) -> List<Span> {
-  sentences.flat_map(sentence => counts_in(sentence).map(count => {
+  sentences.flat_map(sentence => counts_in(sentence, phrasing.first_quoted(sentence)).map(count => {
     Span { start: sentence[count.first].span.start, end: sentence[count.last].span.end }
   }))
 }
 
-fn counts_in(sentence: [Word]) -> List<Count> {
+// Whatever says how many times is a count too, if it comes after the word at `quoted`.
+fn counts_in(sentence: [Word], quoted: Size?) -> List<Count> {
   var found = List<Count>()
   for at, word in sentence {
     if count_with_noun(sentence, at) is some(count) {
       found.push(count)
-    } else if is_compound(word.text) {
+    } else if compound_noun(word.text) is some(noun) and read_noun(noun) is not none {
       found.push(Count { first: numerals_start(sentence, at), last: at })
     } else if is_frequency(word.text) and specimen_that_appears(sentence, at) is not none {
       found.push(Count { first: at, last: at })
+    } else if quoted is some(earlier) and earlier < at and how_often(sentence, at) is some(count) {
+      found.push(count)
     }
   }
 
   found
 }
 
-// Finds the count whose noun ends at `at`. The noun may be quoted, as in `four "e"s`, or come after
-// "single".
-fn count_with_noun(sentence: [Word], at: Size) -> Count? {
+// Finds the "three times", "three-time" or "thrice" that ends at `at`.
+fn how_often(sentence: [Word], at: Size) -> Count? {
   word = sentence[at].text
-  noun_start = if is_bare_plural(word) { at } else { (try noun_at(sentence, at)).first }
+  if is_frequency(word) { return Count { first: at, last: at } }
+  if word is "time" | "times" { return count_of_noun(sentence, at, at) }
+  if compound_noun(word) is not some("time" | "times") { return none }
+  Count { first: numerals_start(sentence, at), last: at }
+}
+
+// Finds the count whose noun ends at `at`.
+fn count_with_noun(sentence: [Word], at: Size) -> Count? {
+  noun_start = if is_bare_plural(sentence[at].text) {
+    at
+  } else {
+    (try noun_at(sentence, at)).first
+  }
+
+  count_of_noun(sentence, noun_start, at)
+}
+
+// The noun runs from `noun_start` to `at`. It may be quoted, as in `four "e"s`, or come after
+// "single".
+fn count_of_noun(sentence: [Word], noun_start: Size, at: Size) -> Count? {
+  word = sentence[at].text
   opening = sentence[noun_start]
   if noun_start == 0 or not opening.gap.has(' ') or not opening.follows_space_or_quote() {
     return none
@@ -74,19 +96,20 @@ fn count_with_noun(sentence: [Word], at: Size) -> Count? {
   Count { first, last: if has_ending { at + 1 } else { at } }
 }
 
-// Whether a word is a number and its noun in one, such as "nine-word" or "9-letter-long".
-fn is_compound(word: Str) -> Bool {
-  (number, some(noun)) = word.trim_suffix("-long").cut_last('-') else return false
-  read_noun(noun) is not none and (number == "no" or is_numeral(number))
+// Returns the noun of a word that has its number in it, such as "nine-word" or "9-letter-long".
+fn compound_noun(word: Str) -> Str? {
+  (number, some(noun)) = word.trim_suffix("-long").cut_last('-') else return none
+  if number == "no" or is_numeral(number) { noun } else { none }
 }
 
 fn is_frequency(word: Str) -> Bool { word is "once" | "twice" | "thrice" }
 
 // Returns, for each word, where the list that it's in starts, or else its own position. A list is
-// counts that are joined only by commas and "and".
+// counts that are joined only by commas and "and". What's a count only for coming after a quoted
+// word is left out, so that it can't draw a claim to another text.
 pub fn list_starts(sentence: [Word]) -> List<Size> {
   var starts = List.filled_by(sentence.size, at => Size(at)), previous_end: Size? = none
-  for count in counts_in(sentence) {
+  for count in counts_in(sentence, quoted: none) {
     if previous_end is some(end) and next_in_list(sentence, end) == count.first {
       for at in end + 1..=count.first { starts[at] = starts[end] }
     }

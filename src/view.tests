@@ -438,3 +438,27 @@ test "a count in one word is unchecked, and knocking three times isn't a count" 
   expect not frame.text().contains("Solved")
   expect play(edit state, "\x12I knocked three times.").text().contains("None yet.")
 }
+
+test "a near miss keeps a passage with a true claim from being solved" {
+  var state = blank_page()
+  frame = play(edit state, `The word "the" appears two times and "two" appears nine times.`)
+  expect lit(frame, :green) == ["two times"] and lit(frame, :yellow) == ["nine times"]
+  expect frame.text().contains("1 of 1 true, 1 not checked") and not frame.text().contains("Solved")
+}
+
+test "a near miss is an unchecked count, and no claim" {
+  (typed, count) = each(
+    (`"The" appears nine times.`, "nine times"),
+    ("The word 'the' appears twice.", "twice"),
+    (`This note uses the word "the" nine times.`, "nine times"),
+  )
+  var state = blank_page()
+  frame = play(edit state, typed)
+  expect lit(frame, :yellow) == [count] and frame.text().contains("0 of 0 true, 1 not checked")
+}
+
+test "a number of times isn't a count with no quoted word before it in its sentence" {
+  var state = blank_page()
+  typed = each("I knocked three times.", `He said "hello". I knocked three times.`)
+  expect play(edit state, typed).text().contains("None yet.")
+}

@@ -27,6 +27,9 @@ const asides: List<Text> = [
   "no",
   "ten cats",
   "knock three times",
+  "“quite so” three times",
+  "“so” [three times], [once] or [7 times]",
+  "knock twice, 'so' [twice]",
   "in 1984",
   "in my opinion",
   "[9 words]",

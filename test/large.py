@@ -58,6 +58,7 @@ play("one-number", "I have nine words. " + filled("a hundred ") + "letters", b"c
 play("one-number-of-cats", "I have nine words. " + filled("a hundred ") + "cats", b"takes them")
 play("quoted-words", "".join(f'The word "w{n}" appears one time. ' for n in range(SIZE // 36)) + "I have ten commas.", b"limit")
 play("many-hints", "".join(f'The word "w{n}" appears ten times. ' for n in range(200)), b"takes them")
-play("times", 'I have nine words. The word "a" appears ' + filled("one time, twice, "), b"takes them")
+play("times", 'I have nine words. The word "a" appears ' + filled("one time, twice, "), b"can't run")
+play("times-unquoted", "I have nine words. It appears " + filled("one time, twice, "), b"takes them")
 play("marks", "I have nine words. I have ten commas. " + filled(".! "), b"takes them")
 play("unchecked", "I have nine words. " + filled("9 words, "), b"can't run")
