@@ -320,7 +320,7 @@ pub fn is_mark(char: Char) -> Bool {
 }
 
 fn is_letter(char: Char) -> Bool { unicode.is_letter(char) }
-fn is_word_char(char: Char) -> Bool { is_letter(char) or unicode.is_digit(char) }
+pub fn is_word_char(char: Char) -> Bool { is_letter(char) or unicode.is_digit(char) }
 fn is_stop(char: Char) -> Bool { char is '.' | '!' | '?' }
 fn is_vowel(char: Char) -> Bool { char is 'a' | 'e' | 'i' | 'o' | 'u' }
 fn is_consonant(char: Char) -> Bool { char is 'a'..='z' and not is_vowel(char) }

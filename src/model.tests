@@ -82,6 +82,27 @@ fn bare_word(word: [Char]) -> Text {
     .join("")
 }
 
+// Takes out one stray space at a time, until there's none. It knows nothing of locks.
+pub fn tidied(text: [Char]) -> List<Char> {
+  sketched = sketch(text)
+  for at, char in text {
+    if char != ' ' { continue }
+    rest = sketched[at + 1..]
+    marks_end = if rest.skip(0, ascii_set(",.:;?!")) > 0 {
+      rest.skip(0, ascii_set(",.:;?!^"))
+    } else {
+      0
+    }
+
+    is_before_marks = marks_end > 0 and not (rest.get(marks_end) is some(next) and is_solid(next))
+    if at == 0 or rest.is_empty() or rest.starts_with(" ") or is_before_marks {
+      return tidied(copy text[..at] + copy text[at + 1..])
+    }
+  }
+
+  copy text
+}
+
 // It's only right below a million.
 pub fn spell(number: Int) -> Text {
   ones = "zero one two three four five six seven eight nine ten eleven twelve thirteen fourteen "

@@ -85,14 +85,20 @@ pub spec fn Paragraph.level_glyphs(self) -> [Glyph] {
   @glyphs.filter(glyph => glyph.lock is :by_level)
 }
 
-// Returns each unbroken run of locked text, widened to whole words.
-pub fn Paragraph.locked_parts(self) -> List<List<Glyph>> {
+// Returns, for each character, whether it's locked or in a word that has a lock.
+pub fn Paragraph.held(self) -> List<Bool> {
   var is_held = @glyphs.map(glyph => glyph.is_locked())
   for word in counting.words(@chars()) {
     if not @has_lock(word) { continue }
     for at in word.start..word.end { is_held[at] = true }
   }
 
+  is_held
+}
+
+// Returns each unbroken run of locked text, widened to whole words.
+pub fn Paragraph.locked_parts(self) -> List<List<Glyph>> {
+  is_held = @held()
   var parts = List<List<Glyph>>()
   for at, glyph in @glyphs {
     if not is_held[at] { continue }
