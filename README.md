@@ -14,10 +14,13 @@ It's laid out for 80 columns by 24 rows or more.
 | Enter | Spell out what the text counts now |
 | PgUp, PgDn | Add one to the number, or take one off |
 | Ctrl-K | Lock or unlock a word, or what you've selected with Shift and the arrows |
+| Ctrl-T | Tidy the spacing of the whole passage |
 | Ctrl-F | Search for nearby numbers that settle everything. Enter takes them, and Esc leaves them |
 | Ctrl-Z, Ctrl-Y, Ctrl-R | Undo, redo, restart the level |
 | Ctrl-N, Ctrl-P, Esc | Next level, previous level, list of levels |
 | F1 or Ctrl-G, Ctrl-Q | Help, quit |
+
+Ctrl-T takes out the spaces at either end of a paragraph, all but one of several in a row, and the space before any of `, . : ; ? !` unless a letter or digit comes right after the marks, as in `.5`. It leaves a space that's locked, or that keeps two locked parts apart.
 
 ## Claims
 A claim is a number in words and what it counts. Each noun may be singular or plural.

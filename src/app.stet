@@ -43,6 +43,17 @@ pub fn App.restart(edit self) {
   @notice = "Back at the start. Ctrl-Z brings your version back."
 }
 
+pub fn App.tidy(edit self) {
+  removed = @editor().tidy()
+  @notice = if removed == 0 {
+    "Took out no spaces."
+  } else {
+    "Took out {removed.with_noun("space")}."
+  }
+
+  if @is_solved(@level) { @notice.add(" ★ Solved: every claim is true.") }
+}
+
 // Numbers alone can't solve a level that has lost a claim, so none are offered as if they did.
 pub fn App.find_hint(edit self) {
   if @level.missing_claim(@editor().passage) is none { @editor().find_hint() }

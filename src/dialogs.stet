@@ -9,6 +9,7 @@ const key_guide: List<(Text, Text)> = [
   ("Enter", "spell out what the text counts now"),
   ("PgUp, PgDn", "add one to the number, or take one off"),
   ("Ctrl-K", "lock or unlock a word, or a Shift-arrow selection"),
+  ("Ctrl-T", "tidy away stray spaces"),
   ("Ctrl-F", "search for nearby numbers that settle everything"),
   ("Ctrl-Z, Y, R", "undo, redo, restart the level"),
   ("Ctrl-N, P, Esc", "next level, previous level, list of levels"),

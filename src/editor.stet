@@ -6,6 +6,7 @@ import ./numbers { Number }
 import ./paragraph { Change, Paragraph }
 import ./passage { Passage }
 import ./respelling
+import ./tidying
 
 // The selection lies between `anchor` and `cursor`, which are positions in paragraph `side`.
 pub type Editor {
@@ -171,6 +172,19 @@ fn Editor.renumber(edit self, at: Size, value: Int) {
   values[at] = Number.of(value) else fail Refusal.out_of_range
   @commit(respelling.renumbered(@passage, values) else fail Refusal.cannot_respell)
   @select_number_of(at)
+}
+
+// Takes the stray spaces out of both paragraphs in one undo step, and returns how many there were.
+pub fn Editor.tidy(edit self) -> Int {
+  tidied = [tidying.of(@passage.paragraphs[0]), tidying.of(@passage.paragraphs[1])]
+  removed = tidied[0].removed_count() + tidied[1].removed_count()
+  if removed > 0 {
+    @commit(Passage([tidied[0].paragraph, tidied[1].paragraph]))
+    @move_to(@side, tidied[@side].place_of(@cursor))
+  }
+
+  @anchor = @cursor
+  removed
 }
 
 // Locks or unlocks the selection, or else the word at the cursor.

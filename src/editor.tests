@@ -198,3 +198,43 @@ test "a search that finds nothing says only that, and leaves the door open" {
     expect not Refusal.all.any(refusal => refusal.message.lower_ascii().contains(word))
   }
 }
+
+test "tidying drops the selection, whether or not a space goes" {
+  var editor = editing(each("red green", "red  green "))
+  editor.move(:word_right, is_selecting: true)
+  _ = editor.tidy()
+  editor.insert("s")
+  expect editor.picture() == "reds| green"
+}
+
+test "tidying is an undo step of its own, between the letters of a word" {
+  var editor = editing("", "a  b")
+  editor.insert("x")
+  expect editor.tidy() == 1
+  editor.insert("y")
+  for expected in ["x|a b", "x|a  b", "|a  b"] {
+    editor.undo()
+    expect editor.passage.paragraphs.map(one => one.text()).join("|") == expected
+  }
+}
+
+test "tidying that takes out nothing leaves undo and redo as they were" {
+  var editor = editing("")
+  editor.insert("x")
+  expect editor.tidy() == 0
+  editor.insert("y")
+  editor.undo()
+  expect editor.picture() == "|" and editor.tidy() == 0
+  editor.redo()
+  expect editor.picture() == "xy|"
+}
+
+test "a cursor among stray spaces stays between the same words, and undo puts it back" {
+  (position, expected) =
+    each((1, "|a b"), (3, "a| b"), (4, "a |b"), (5, "a |b"), (6, "a |b"), (8, "a b|"))
+  var editor = editing("x  y", "  a   b  ")
+  editor.move_to(1, position)
+  expect editor.tidy() == 7 and editor.picture() == expected
+  editor.undo()
+  expect (editor.side, editor.cursor) == (1, position)
+}

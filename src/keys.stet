@@ -37,6 +37,7 @@ fn act(edit state: App, event: Event, columns: Int) -> Bool {
     :key(:down, mods) => move_by_row(edit state, 1, columns, mods.has_shift)
     :key(:tab, mods) => state.editor().select_number(is_forward: not mods.has_shift)
     :key(:char('k'), :ctrl) => state.editor().toggle_lock()
+    :key(:char('t'), :ctrl) => state.tidy()
     :key(:enter, _) => state.editor().correct()
     :key(:page_up, _) => state.editor().nudge(1)
     :key(:page_down, _) => state.editor().nudge(-1)

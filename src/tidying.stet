@@ -11,6 +11,8 @@ pub fn of(source: Paragraph) -> Tidied {
   Tidied { paragraph: changed else panic("no lock is in the way of a stray space"), removed }
 }
 
+pub fn Tidied.removed_count(self) -> Int { @removed.sum(span => span.end - span.start) }
+
 // Returns where a position in the old text is in the new.
 pub fn Tidied.place_of(self, position: Size) -> Size {
   position - @removed.sum(span => min(span.end, position) - min(span.start, position))

@@ -234,6 +234,7 @@ test "the help fits on a screen of 80 by 24" {
   expect screen.contains("A yellow count") and screen.contains("list of levels")
   expect screen.contains("shortest word") and screen.contains("appears three times")
   expect screen.contains("How to play") and screen.contains("back")
+  expect screen.contains("Ctrl-T") and screen.contains("╰{"─".repeat(74)}╯")
 }
 
 // Returns the screen of Two Blank Pages, with "Feed cats." as paragraph B.
@@ -461,4 +462,64 @@ test "a number of times isn't a count with no quoted word before it in its sente
   var state = blank_page()
   typed = each("I knocked three times.", `He said "hello". I knocked three times.`)
   expect play(edit state, typed).text().contains("None yet.")
+}
+
+const tidy = "\x14"
+const undo = "\x1a"
+const redo = "\x19"
+
+fn App.written(self) -> List<Text> { @editor().passage.paragraphs.map(one => one.text()) }
+
+test "Ctrl-T takes out stray spaces, which can solve a passage, and is undone and redone" {
+  var state = blank_page()
+  frame = play(edit state, "I have three  spaces .")
+  expect lit(frame, :red) == ["three  spaces"] and frame.text().contains("says 3, has 5")
+  expect play(edit state, tidy).text().contains("Took out 2 spaces. ★ Solved")
+  expect state.written() == ["I have three spaces.", ""]
+  expect play(edit state, tidy).text().contains("Took out no spaces. ★ Solved")
+  expect not play(edit state, undo).text().contains("Took out")
+  expect state.written() == ["I have three  spaces .", ""]
+  expect play(edit state, redo).text().contains("★ Solved")
+  expect state.written() == ["I have three spaces.", ""]
+}
+
+test "a Ctrl-T that takes out nothing says so, and adds no step to undo" {
+  var state = blank_page()
+  typed = "  Wait . . . is it .5 , or not ?  "
+  screen = play(edit state, "{typed}{tidy}").text()
+  expect screen.contains("Took out 9 spaces.") and not screen.contains("Solved")
+  expect state.written() == ["Wait... is it .5, or not?", ""]
+  expect play(edit state, tidy).text().contains("Took out no spaces.")
+  _ = play(edit state, undo)
+  expect state.written() == [typed, ""]
+}
+
+test "Ctrl-T tidies both paragraphs in one step" {
+  var state = blank_pages()
+  frame = play(edit state, "{down}Hi ,  there{up}My neighbor has  nine characters.")
+  expect lit(frame, :red) == ["nine characters"] and frame.text().contains("says  9, has 11")
+  expect play(edit state, tidy).text().contains("Took out 3 spaces. ★ Solved")
+  expect state.written() == ["My neighbor has nine characters.", "Hi, there"]
+  _ = play(edit state, undo)
+  expect state.written() == ["My neighbor has  nine characters.", "Hi ,  there"]
+}
+
+test "the cursor keeps its place in the wording through Ctrl-T" {
+  var state = blank_page()
+  _ = play(edit state, "red   green  blue\x1b[1;5D{tidy}x")
+  expect state.written() == ["red green xblue", ""]
+}
+
+test "Ctrl-T withdraws a hint, and tidies my own text" {
+  var state = blank_page()
+  screen = play(edit state, "I have  nine words\x06{tidy}").text()
+  expect screen.contains("Took out 1 space.") and not screen.contains("with the hint")
+  expect state.written() == ["I have nine words", ""]
+}
+
+test "Ctrl-T doesn't call a level solved that has lost a claim" {
+  var state = App { ..App(), level: :circles }
+  screen = play(edit state, "\t\tmany \t\r{tidy}").text()
+  expect screen.contains("Took out 1 space.") and not screen.contains("Solved")
+  expect state.editor().passage.is_settled()
 }
