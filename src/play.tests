@@ -4,6 +4,7 @@ import random
 import extra/term_ui as ui
 import extra/tui { Frame }
 import ./app { App }
+import ./editor { Editor }
 import ./levels { Level }
 import ./model
 import ./paragraph { Glyph, Lock }
@@ -18,6 +19,7 @@ const moves: List<Text> = [
   "'",
   ".",
   "! ",
+  "  ; ",
   ",",
   "7",
   "é",
@@ -68,6 +70,8 @@ const moves: List<Text> = [
   "\x1b[6~",
   "\x06",
   "\x06",
+  "\x14",
+  "\x14",
 ]
 
 // Lock, undo, redo and restart, which are the keys that may change the player's own locks.
@@ -178,6 +182,19 @@ fn locked_words(shown: Passage) -> List<List<Glyph>> {
   )
 }
 
+// Only spaces went, the words are the same, and one undo brings back what was there before.
+fn expect_tidied(take editing: Editor, before: Passage) {
+  for side, was in before.paragraphs {
+    now = editing.passage.paragraphs[side]
+    expect now.text().replace(" ", "") == was.text().replace(" ", "")
+    expect model.count(now.chars(), :words) == model.count(was.chars(), :words)
+    expect model.tidied(now.chars()) == model.tidied(was.chars())
+  }
+
+  if editing.passage != before { editing.undo() }
+  expect editing.passage == before
+}
+
 // How much a game put to the test.
 data Reach { hints: Int = 0, claims: Int = 0, claims_read_by_model: Int = 0, unchecked: Int = 0 }
 
@@ -206,6 +223,7 @@ fn play_at_random(level: Level, seed: Int, size: (Int, Int)) -> Reach {
 
     expect glyphs_with(shown, [:by_level]) == glyphs_with(level.start(), [:by_level])
     if keys == "\x0b" { expect shown.texts() == before.texts() }
+    if keys == "\x14" { expect_tidied(state.editor(), before) }
     if not may_relock {
       expect glyphs_with(shown, [:by_level, :by_player])
         == glyphs_with(before, [:by_level, :by_player])
@@ -241,7 +259,8 @@ test "the screen shows the truth through any play" (level: Level, seed: Int) {
 }
 
 test "random play reaches hints and unchecked counts, and the model reads most of its claims" {
-  games = List.filled_by(4, seed => play_at_random(:moving_target, seed, (80, 24)))
+  set_time_limit(120s)
+  games = List.filled_by(20, seed => play_at_random(:moving_target, seed, (80, 24)))
   expect games.sum(game => game.hints) > 0 and games.sum(game => game.unchecked) > 0
   expect 10 * games.sum(game => game.claims_read_by_model) > 9 * games.sum(game => game.claims)
 }

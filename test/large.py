@@ -14,7 +14,7 @@ SIZE = 100_000
 PATIENCE = 20
 
 
-def play(name, text, expected):
+def play(name, text, expected, key=b"\x06", saved=None):
     keyboard, terminal = pty.openpty()
     fcntl.ioctl(terminal, termios.TIOCSWINSZ, struct.pack("4H", 24, 80, 0, 0))
     program = subprocess.Popen([os.environ["PROGRAM"], name], stdin=terminal, stdout=terminal)
@@ -34,8 +34,8 @@ def play(name, text, expected):
     try:
         send_until(b"", b"Count Me In")
         started = time.monotonic()
-        # Go back two levels to the blank page, paste, type one more word, and search.
-        send_until(b"\x10\x10\x1b[200~" + text.encode() + b"\x1b[201~ end\x06", expected)
+        # Go back two levels to the blank page, paste, type one more word, and press the key.
+        send_until(b"\x10\x10\x1b[200~" + text.encode() + b"\x1b[201~ end" + key, expected)
         print(f"{name}: {time.monotonic() - started:.2f} s")
         send_until(b"\x11", b"\x1b[?1049l")
         assert program.wait(PATIENCE) == 0
@@ -44,7 +44,7 @@ def play(name, text, expected):
         os.close(keyboard)
 
     with open(name) as file:
-        assert json.load(file)["drafts"][0]["first"] == [{"text": text + " end", "lock": "free"}]
+        assert json.load(file)["drafts"][0]["first"] == [{"text": (saved or text) + " end", "lock": "free"}]
 
 
 def filled(piece):
@@ -62,3 +62,6 @@ play("times", 'I have nine words. The word "a" appears ' + filled("one time, twi
 play("times-unquoted", "I have nine words. It appears " + filled("one time, twice, "), b"takes them")
 play("marks", "I have nine words. I have ten commas. " + filled(".! "), b"takes them")
 play("unchecked", "I have nine words. " + filled("9 words, "), b"can't run")
+play("stray-spaces", filled("ab  , "), b"33,333", key=b"\x14", saved=filled("ab  , ").replace("  ", "").strip())
+play("only-spaces", "a" + filled(" "), b"100,000", key=b"\x14", saved="a")
+play("spaced-dots", "a" + filled(" ."), b"50,000", key=b"\x14", saved="a" + filled(" .").replace(" ", ""))
