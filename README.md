@@ -54,6 +54,8 @@ The proofs start from the counts that were spotted in the text, and the claims t
 - In a paragraph, each claim is given green if it's true and red if it's false, and nothing else is given those colors. No unchecked count is left without a color. That it's yellow, and putting the colors on the screen, are only tested.
 - No editing command removes, changes or reorders a locked character, apart from Ctrl-K, undo, redo and restart.
 - Ctrl-K leaves the text and the level's locks as they were. Undo and redo keep the level's locks too, as long as every restart had the same ones. That it does is only tested.
+- Ctrl-T takes out nothing but spaces, adds nothing, and counts what it took out. It brings two characters together only if the second is one of `, . : ; ? !`, so it never joins two words.
+- If Ctrl-T takes something out, one undo brings back the text, the locks and the cursor. If it takes out nothing, it changes only the selection, and adds no step to undo.
 - Asking for a hint changes nothing, and taking it gives just the text that was offered. A hint never stays on offer after the wording that it was found for has changed. None is on offer for a passage with an unchecked count.
 - A level counts as solved exactly when it has claims, all of them are true, no count is unchecked, and it still makes each one that it started with. That means that the same paragraph counts the same thing in the same text, and gives the same number if that was locked. A sentence that counted itself has to do so still, with the level's locked words in it.
 - A search always ends.
@@ -68,10 +70,11 @@ These say nothing about a call that panics or runs out of memory.
 It's proved that none of these checks can be skipped, and that the first two test just what's said here. That the third finds the right phrases and words is only tested.
 
 ## What's only tested
-- Spotting the counts in English, and telling them from lookalikes such as "the one I like".
+- Spotting the counts in English, and telling them from lookalikes such as "the one I like". That includes finding the quoted word that makes `three times` a count.
 - Reading the claims: their numbers, what they count, what they're about, and where "this sentence" starts and ends. Random prose is written from known claims and read back, with accents, other scripts and curly punctuation. It also has counts that have to be unchecked: digits, ranges, hedges, denials, and those of other words and sentences. Random play is compared with a separate reader after every key, and two published autograms come out true. Those tests know only a fixed set of phrases.
 - That a quoted word is never read as a number or a noun, which is what keeps hints away from it.
 - That fair changes go through: typing, locking, and writing any number into a claim.
+- Which spaces Ctrl-T takes out, that it never runs into a lock, where it leaves the cursor, and what the status line says of it.
 - That the search finds an answer when there's one nearby, which is tried on pairs of every kind of claim, and that its messages never call a puzzle impossible.
 - Which claims each level starts with, that every level can be solved, and that an older file's drafts stay on their levels.
 - That a hint's first changes are in sight.

@@ -176,6 +176,16 @@ fn Editor.renumber(edit self, at: Size, value: Int) {
 
 // Takes the stray spaces out of both paragraphs in one undo step, and returns how many there were.
 pub fn Editor.tidy(edit self) -> Int {
+  // Nothing but spaces goes, and no two words are joined.
+  claim every side: Side {
+    tidying.outline(@passage.paragraphs[side].glyphs)
+      == tidying.outline((old @passage).paragraphs[side].glyphs)
+  }
+
+  claim result == (old self).size() - @size()
+  claim if result == 0 { identical(self, Editor { ..old self, anchor: old @cursor }) }
+  claim if result != 0 { @past == old @past + [(old self).version()] }
+
   tidied = [tidying.of(@passage.paragraphs[0]), tidying.of(@passage.paragraphs[1])]
   removed = tidied[0].removed_count() + tidied[1].removed_count()
   if removed > 0 {
@@ -185,6 +195,10 @@ pub fn Editor.tidy(edit self) -> Int {
 
   @anchor = @cursor
   removed
+}
+
+spec fn Editor.size(self) -> Int {
+  @passage.paragraphs[0].glyphs.size + @passage.paragraphs[1].glyphs.size
 }
 
 // Locks or unlocks the selection, or else the word at the cursor.
@@ -257,6 +271,8 @@ pub fn Editor.start_over(edit self, take start: Passage) {
 }
 
 pub fn Editor.undo(edit self) {
+  claim if (old @past).last() is some(last) { succeeds and @version() == last }
+
   version = @past.pop() else fail Refusal.nothing_to_undo
   @undone.push(@version())
   @restore(version)

@@ -57,10 +57,16 @@ pub fn Paragraph.changed(self, changes: [Change]) -> Paragraph? {
   claim if result is some(after) { after.locked_glyphs() == @locked_glyphs() }
   claim if result is some(after) { after.level_glyphs() == @level_glyphs() }
   claim if result is some(after) { after.locked_parts() == @locked_parts() }
+  claim if result is some(after) {
+    end_of(changes, changes.size) <= @glyphs.size
+      and after.glyphs
+        == spliced(@glyphs, changes, changes.size) + @glyphs[end_of(changes, changes.size)..]
+  }
 
   var glyphs = List<Glyph>(), done = 0
-  for change in changes {
+  for at, change in changes {
     invariant done <= @glyphs.size
+    invariant done == end_of(changes, at) and glyphs == spliced(@glyphs, changes, at)
     invariant glyphs.filter(glyph => glyph.lock is not :free)
       == @glyphs[..done].filter(glyph => glyph.lock is not :free)
     invariant glyphs.filter(glyph => glyph.lock is :by_level)
@@ -69,12 +75,28 @@ pub fn Paragraph.changed(self, changes: [Change]) -> Paragraph? {
     if @has_lock(change.span) { return none }
     glyphs.extend(@glyphs[done..change.span.start])
     glyphs.append(change.text.map(char => Glyph { char }))
+    prove @glyphs[..change.span.end]
+      == @glyphs[..done]
+        + @glyphs[done..change.span.start]
+        + @glyphs[change.span.start..change.span.end]
     done = change.span.end
   }
 
   glyphs.extend(@glyphs[done..])
   after = Paragraph { glyphs }
   if after.locked_parts() == @locked_parts() { after } else { none }
+}
+
+// The text as far as the end of the first `count` changes, with those made.
+pub spec fn spliced(text: [Glyph], changes: [Change], count: Int) -> [Glyph] {
+  if count <= 0 or count > changes.size { return [] }
+  last = changes[count - 1]
+  kept = text.slice(end_of(changes, count - 1), last.span.start) else return []
+  spliced(text, changes, count - 1) + kept + last.text.map(char => Glyph { char })
+}
+
+pub spec fn end_of(changes: [Change], count: Int) -> Int {
+  if count <= 0 or count > changes.size { 0 } else { changes[count - 1].span.end }
 }
 
 pub spec fn Paragraph.locked_glyphs(self) -> [Glyph] {
