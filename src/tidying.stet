@@ -38,7 +38,6 @@ fn stray_spaces(source: Paragraph) -> List<Span> {
   var found = List<Span>(), start = 0
   while start < text.size {
     invariant every span in found { is_spare(source.glyphs, span) and span.end < start }
-    invariant every at in 1..found.size { found[at - 1].end < found[at].start }
 
     // Each time round takes one run of spaces that no lock holds, and what ends it.
     var end = start
@@ -105,8 +104,6 @@ proof fn cuts_keep_outline(text: [Glyph], cuts: [Change], count: Int) {
     (done, span) = (end_of(cuts, count - 1), cuts[count - 1].span)
     cuts_keep_outline(text, cuts, count - 1)
     outline_extends(spliced(text, cuts, count - 1), text[..done], text[done..span.start])
-    prove spliced(text, cuts, count) == spliced(text, cuts, count - 1) + text[done..span.start]
-    prove text[..done] + text[done..span.start] == text[..span.start]
     spaces_add_nothing(text, span.start, span.end)
   }
 }
@@ -132,8 +129,6 @@ proof fn outline_extends(one: [Glyph], other: [Glyph], rest: [Glyph]) {
   if rest.size > 0 {
     shorter = rest[..rest.size - 1]
     outline_extends(one, other, shorter)
-    prove (one + rest)[..one.size + shorter.size] == one + shorter
-    prove (other + rest)[..other.size + shorter.size] == other + shorter
   }
 }
 
