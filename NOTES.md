@@ -31,7 +31,7 @@ Counting
 Reading
 - A count is a number, in words or digits, and then, after only a space, one of the nouns that README.md lists, singular or plural. Any count that isn't lit as a claim is unchecked.
 - A count with a quotation mark, a hyphen or "single" before its noun is unchecked, as in `four "e"s`, "a nine-word note" and "a single z". That holds for every noun, so "a single comma" and "3-D" are too. "A single !" has no noun, and isn't a count.
-- After one word in quotation marks, every number of times in the rest of that sentence is a count, and so are "once", "twice" and "thrice". The marks are both single or both double, straight or curly, and may have punctuation or spaces inside them, as in `"the,"`.
+- The quotation marks that make a later number of times a count are both single or both double, straight or curly. They may have punctuation or spaces inside them with the word, as in `"the,"`. "A single time" and "three-time" are numbers of times too.
 - Such a count is a claim only if it's a number of times that follows `the word "…"`, in double quotes, and "appears" or "occurs". Nothing else may come between the quotation and the number but a word such as "only" or "exactly", or a phrase such as "in my neighbor".
 - It's part of a list only if it's the first after `the word "…"` and a form of "appear" or "occur", in the same clause. So a near miss doesn't change what the claims around it are about.
 - The quoted word in `the word "…"` is only a specimen. It never names a text, hedges, denies or makes a count.
@@ -56,7 +56,7 @@ Editing
 - A new number keeps the old one's capitals, and its noun is made singular or plural to agree. It's refused if that would change a locked noun, unmake a claim, or turn one on another text, as "the other one word" would.
 - A lock stops the player's own typing, as well as the search. Typing against a locked word adds a space between. The last character between two locked parts can't be deleted.
 - Ctrl-K locks whole words, along with any punctuation that's selected. A level's locks can't be taken off. Undo, redo and restart do restore the player's own locks along with the text.
-- Ctrl-T leaves a locked space, and the last one between two locked parts. Of several in a row it keeps those, or else the first. An accent on a punctuation mark is passed over in looking for a letter or digit after it.
+- Of several spaces in a row, Ctrl-T keeps those that a lock holds, or else the first. An accent on a punctuation mark is passed over in looking for a letter or digit after it.
 - Ctrl-T drops the selection even if no space goes, and then what could be redone still can be. Undoing it brings back the text, the locks and the cursor, but as with any undo, not the selection.
 - "Nearby" is within 20 of what the text counts now, or the number as it's written.
 - A hint prefers numbers close to those written, but needn't be the closest. Any key but Enter withdraws it. While it's on offer, each paragraph that it changes shows its first changed number, and a long list shows the page with the first changed claim.
