@@ -46,28 +46,28 @@ The program knows only simple rules of English. Other wording can be misread, so
 On a blank page, type `This note has nine words and four e's,`. Both claims are red, and Ctrl-F finds nothing nearby. Change `note` to `card`, and it does.
 
 ## What's proved
-The proofs start from the counts that were spotted in the text, and the claims that were read from them. Spotting and reading are only tested.
+The proofs cover the counts that the program finds in your text, as it reads them. Finding and reading them are only tested, so a passage can be called solved with a count that was missed or misread.
 
-- Every claim that was found has a verdict, and no edit leaves an old verdict behind.
-- Every count that was spotted either has a verdict or is listed as unchecked, and never both.
+- Every claim is judged true or false, and judged again after every edit.
+- Every count is either judged or listed as unchecked, and never both.
 - A claim's count is right for the current paragraph, sentence or neighbor, number words and all. That holds for every kind of claim above. Which characters are letters, digits or accents, which letter an accented one is, and which spellings are the same word, come from Unicode's tables and are only tested.
 - In a paragraph, each claim is given green if it's true and red if it's false, and nothing else is given those colors. No unchecked count is left without a color. That it's yellow, and putting the colors on the screen, are only tested.
 - No editing command removes, changes or reorders a locked character, apart from Ctrl-K, undo, redo and restart.
-- Ctrl-K leaves the text and the level's locks as they were. Undo and redo keep the level's locks too, as long as every restart had the same ones. That it does is only tested.
-- Ctrl-T takes out nothing but spaces, adds nothing, and counts what it took out. It brings two characters together only if the second is one of `, . : ; ? !`, so it never joins two words.
+- Ctrl-K leaves the text and the level's locks as they were. Undo and redo keep the level's locks too, provided that restarting a level gives it the same locks, which is only tested.
+- Ctrl-T changes nothing but spaces, and never joins two words or splits one. The number of spaces that it reports is how much shorter the passage got. That it never adds a space is only tested.
 - If Ctrl-T takes something out, one undo brings back the text, the locks and the cursor. If it takes out nothing, it changes only the selection, and adds no step to undo.
 - Asking for a hint changes nothing, and taking it gives just the text that was offered. A hint never stays on offer after the wording that it was found for has changed. None is on offer for a passage with an unchecked count.
-- A level counts as solved exactly when it has claims, all of them are true, no count is unchecked, and it still makes each one that it started with. That means that the same paragraph counts the same thing in the same text, and gives the same number if that was locked. A sentence that counted itself has to do so still, with the level's locked words in it.
+- A level counts as solved exactly when it has claims, all of them are true, no count is unchecked, and it still makes each claim that it started with. Each has to stay in its paragraph, count the same thing in the same text, and keep its number if the level locked it. A sentence that counted itself has to do so still, with the level's locked words in it.
 - A search always ends.
 
 These say nothing about a call that panics or runs out of memory.
 
 ## What's checked on every call
 - A hint is written out and judged like any other text before it's offered, and every claim in it has to be true, with no count unchecked.
-- A hint, a correction or a nudge has to leave the same claims, about the same texts. Nothing may differ but their numbers, and an `s` or `'s` at the end of their nouns. A claim about a quoted word has to be about the same word.
+- A hint, or a number changed by Enter, PgUp or PgDn, has to leave the same claims, about the same texts. Nothing may differ but their numbers, and an `s` or `'s` at the end of their nouns. A claim about a quoted word has to be about the same word.
 - An edit is refused if it would split a locked phrase, or join letters to a locked word.
 
-It's proved that none of these checks can be skipped, and that the first two test just what's said here. That the third finds the right phrases and words is only tested.
+It's proved that every hint passes the first two checks, and that they test just what's said here. That Enter, PgUp and PgDn go through the second is only tested. It's proved that no edit skips the third, but only tested that it finds the right phrases and words.
 
 ## What's only tested
 - Spotting the counts in English, and telling them from lookalikes such as "the one I like". That includes finding the quoted word that makes `three times` a count.
