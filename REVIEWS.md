@@ -33,3 +33,45 @@ Two statements said more than their claims, and I corrected them. I saw the prog
 
 - "Ctrl-T adds nothing": the claims would allow it to add a space, say before a comma, as long as it reported the net change in length.
 - "None of these checks can be skipped": nothing claims that Enter, PgUp and PgDn go through the check on new numbers. Their claims would allow any change that keeps the locks.
+
+## 2027-01-09, at 3d72bb2
+The code is as it was for the review above, so its two bugs stand, and I looked elsewhere. In the built program I tried about 100 wordings on which text or word a count is about, full paragraphs on an 80 by 24 screen, keys and pastes in the dialogs, slow and malformed pastes, and one of two million characters. For saving, I tried odd paths, a folder renamed during play, Ctrl-C, and `kill -9` while typing, in a dialog and with a hint on offer. Through a caller that I didn't commit, I read, tidied and renumbered 200,000 random passages. About 27,000 of them had one or two claims to settle, and whenever the search found nothing for one, I tried every nearby number.
+
+I found no panic, lost work, miscount or missed hint. There are four bugs, all in reading. The first three call a false passage solved. README.md warns that wording can be misread, but NOTES.md has a rule for each of these.
+
+### Bugs
+The inputs are on A Blank Page, unless they say otherwise.
+
+1. **A count of "the last sentence of this paragraph" is checked against the whole paragraph.**
+   - Input: `The last sentence of this paragraph has two words. Hi there.` Then Ctrl-F and Enter.
+   - Right answer: one unchecked count, and no hint. NOTES.md says that a count about some other sentence is unchecked, and it is in `The last sentence has two words` and in `There are two words in the last sentence of this paragraph`. NOTES.md also gives a claim to the subject that was last named, but here that only says whose sentence is meant.
+   - What it did: the true claim was red (says 2, has 11). The hint made it "has eleven words", which is false, and that was "★ Solved". These are solved too:
+     - `The sentence after this one has ten words. Hi there.`
+     - `Each sentence of this paragraph has ten words. Hi there.`
+     - On Two Blank Pages, `The first sentence of my neighbor has five words.`, where B is `Hi there. Go away now.`
+2. **After a sentence about one word, "It" is taken for the paragraph.**
+   - Input: `My longest word is "elephant". It has eight letters.` Then Ctrl-F and Enter.
+   - Right answer: green, as it is with `, and it has eight letters`, or else unchecked. NOTES.md says that "It" carries on with the subject of the sentence before, and that a count about some other word is unchecked.
+   - What it did: the true claim was red (says 8, has 40). The hint made it "It has forty letters", and that was solved. In the same way, `The word "cat" appears one time. It has three letters.` is red, and is solved with "forty-five".
+3. **A count of "the paragraph" or "the sentence" is checked against the longest word.**
+   - Input: `My longest word is long, and the paragraph has nine letters.`
+   - Right answer: red, since the paragraph has 48 letters. NOTES.md says that a clause with its own subject is about the text again, and it is with "and this sentence has".
+   - What it did: it listed "longest word says 9, has 9", and said "★ Solved". So it did for `My longest word is long, and the sentence has eight letters.`
+4. **One count is both lit and unchecked,** after a slip of the Shift key. It does no other harm.
+   - Input: `one i"s`
+   - Right answer: one or the other, by rule 8 of NOTES.md. README.md lists "never both" as proved.
+   - What it did: it listed both `✓ i's says 1, has 1` and `? "one i"s" not checked`.
+
+### For the owner to decide
+These follow from rules or gaps that README.md or NOTES.md names, but could hurt a player.
+
+- **Round in Circles refuses a true answer, and doesn't say why.** Its brief says to change a word, and "note" invites "sentence". `This sentence here has nine words and eight e's.` shows "2 of 2 true", but isn't solved, since the claims are now about the sentence, although that's the whole paragraph. The status line says "This level needs its claim about words, spelled out", while the list shows a green claim named "words". Ctrl-F does nothing with "sentence" there.
+- **Some natural ways to compare two paragraphs are misread.** Each of these is false, and is solved on Two Blank Pages:
+  - `There are two words here and two words in my neighbor.`, where B is `Hi there`. Both counts go to B, so the true "eleven words here" is red.
+  - `My longest word has nine letters, and my neighbor's has ten letters.`, where B is `Hello to you`. The second count is of all B's letters, so the true "five" is red.
+  - `I have eight words more than my neighbor.`, where B is `Hi there`.
+  - `Paragraph two has five words.`, where B is `Hi`. It's counted against A, and so is "Paragraph 2".
+- **More hedges and denials get through.** `This sentence no longer has seven words.`, `This sentence has nowhere near seven words.` and `I have more than just seven words.` are solved. So is `I have seven words and fourty e's.`, since a misspelled number isn't noticed.
+- **At 80 by 24, the list of claims can shrink to one line.** It does on Two Blank Pages once each paragraph has four rows and the tally has two. If a claim's name is as long as "longest word in B", only one claim shows, without the "page 1 of 3 (Tab)". That list is where README.md sends a player to look for misreadings.
+- **Undo history has no limit.** In a passage of 100,000 characters, 1,000 backspaces took 23 s and 530 MB. 30,000 characters sent as single keys, as by a terminal that doesn't mark its pastes, took 111 s and 880 MB. 2,000 took under 2 s.
+- **An emoji can count as two characters,** as 👍🏽 and 🇫🇷 do, while 😀 is one.
