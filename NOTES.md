@@ -1,7 +1,7 @@
 # Notes
 
 ## Open questions about the spec
-- Should Ctrl-T take out a stray space that's locked, or that's the last character between two locked parts? The ticket doesn't mention locks, so rule 4 wins and those spaces stay.
+None.
 
 ## Rules that must always hold
 1. A claim lights up as true only if it's true of the text that I see now, with all that its own number, noun and quotation add. Otherwise it lights up as false.
@@ -72,4 +72,4 @@ Levels and saving
 - No file is touched unless the player names one.
 - The file is saved within a second of a change, and at the end. Undo history isn't saved.
 - The locks in the file are taken as they are, so editing it by hand can take off a level's. Restarting the level puts them back.
-- A file that can't be understood is left alone, and the program doesn't start. If another run has changed the file, this one doesn't overwrite it. Work that couldn't be saved is printed at the end, and the exit code is 1. So is work that was saved, if something else has changed the file since. A file that was deleted is written again.
+- A file that can't be understood is left alone, and the program doesn't start. If another run has changed the file, this one doesn't overwrite it. Work that couldn't be saved is printed at the end, and the exit code is 1. So is work that was saved, if something else has changed the file since. A file that was deleted is written again, unless the run changed nothing.
