@@ -523,3 +523,35 @@ test "Ctrl-T doesn't call a level solved that has lost a claim" {
   expect screen.contains("Took out 1 space.") and not screen.contains("Solved")
   expect state.editor().passage.is_settled()
 }
+
+// The passage has just this unchecked count and these green claims, and nothing solves it.
+fn expect_held_up(edit state: App, typed: Str, unchecked: Str, green: [Text] = []) {
+  frame = play(edit state, typed)
+  expect lit(frame, :yellow).join("") == unchecked and lit(frame, :green) == green
+  expect frame.text().contains("{green.size} of {green.size} true, 1 not checked")
+  expect not frame.text().contains("Solved")
+  screen = play(edit state, "\x06").text()
+  expect screen.contains("The search can't run") and not screen.contains("with the hint")
+}
+
+test "a count of another sentence isn't checked against the text that it's in" {
+  (typed, count) = each(
+    ("The last sentence of this paragraph has two words. Hi there.", "two words"),
+    ("The sentence after this one has ten words. Hi there.", "ten words"),
+    ("Each sentence of this paragraph has ten words. Hi there.", "ten words"),
+  )
+  var state = blank_page()
+  expect_held_up(edit state, typed, count)
+}
+
+test "nor against the neighbor that it's in" {
+  var state = blank_pages()
+  typed = "{down}Hi there. Go away now.{up}The first sentence of my neighbor has five words."
+  expect_held_up(edit state, typed, "five words")
+}
+
+test "the longest word of this paragraph is still this paragraph's" {
+  var state = blank_page()
+  screen = play(edit state, "The longest word of this paragraph has nine letters.").text()
+  expect screen.contains("★ Solved")
+}
