@@ -96,6 +96,23 @@ const first_person: List<Text> = [
   "I have", "I've", "I'm just", "I'd have", "I'll have", "mine has", "give me", "for myself,",
 ]
 
+// Each of these says which sentence is meant, by a text that's put in place of its #.
+const whereabouts: List<Text> = [
+  "of #",
+  "in #",
+  "from #",
+  "within #",
+  "after #",
+  "just before #",
+  "following #",
+  "next to #",
+  "that follows #",
+  "which comes right after #",
+  "that ends #",
+  "at the end of #",
+  "after this one in #",
+]
+
 const opinions: List<Text> = ["in my opinion", "in my humble opinion", "in my very own opinion"]
 
 // What ends a sentence, and what comes between that and the next one's first word.
@@ -256,7 +273,7 @@ fn Writer.add_claim(edit self, subject: Subject?, may_say_length: Bool = true) {
 fn Writer.named_text(edit self, itself: Subject) -> (Text, Subject?) {
   (own, other) = if @side == 0 { ("A", "B") } else { ("B", "A") }
   adjective = @pick(["", "", "shy ", "very short "])
-  match @rng.below(4) {
+  match @rng.below(5) {
     0 => (
       @pick(["this note", "this paragraph", "paragraph {own}", "my {adjective}text"]),
       :paragraph,
@@ -275,7 +292,29 @@ fn Writer.named_text(edit self, itself: Subject) -> (Text, Subject?) {
       @pick(["this {adjective}sentence", "this {@pick(places + ["shortest"])} sentence"]),
       itself,
     )
+    3 => @text_named_by_another(itself)
     else => (@unknown_text(), none)
+  }
+}
+
+// Names one text, and then a second that only says which the first is.
+fn Writer.text_named_by_another(edit self, itself: Subject) -> (Text, Subject?) {
+  (other, _) = @named_text(itself)
+  match @rng.below(6) {
+    0 => ("this {@pick(["", "short "])}sentence {@pick(["of", "in"])} {other}", itself)
+    1 => ("the other paragraph {@pick(["of", "in"])} this passage", :neighbor)
+    else => {
+      name = @pick([
+        "the {@pick(places)} sentence",
+        "each sentence",
+        "the sentence",
+        "a sentence",
+        "the last short sentence",
+        "both sentences",
+        "the last paragraph",
+      ])
+      ("{name} {@pick(whereabouts).replace("#", other)}", none)
+    }
   }
 }
 
