@@ -44,6 +44,7 @@ Reading
 - "One a" and "one i" are counts only before punctuation or a word such as "and", "but" or "in". If an i could be the word "I", and that would change the subject, what follows is unchecked.
 - A claim is about the subject that its sentence last named, or one that follows with "in". A sentence that begins with "It" or "Its" carries on with the subject of the one before.
 - A subject after "in" takes in the claims since "there are", or else just those since the last "and", "but" or comma if a subject was named before. It always takes the whole of a list that it reaches, meaning counts that are joined only by commas and "and". But "in my longest word", or any other word, doesn't reach back through a list.
+- A text that's named only to say which sentence I mean isn't the subject. So the counts of "the last sentence of this paragraph", "a sentence in my neighbor" and "the sentence after this one" are unchecked, and those of "this sentence of mine" are about the sentence. The same goes for "each paragraph of this passage" and "the paragraph after this one".
 - "We" names no text, and nor does "in my opinion" or "in my humble opinion".
 - The noun of a count of sentences doesn't name one, so "This holds one sentence" is about the paragraph. "This one sentence" is still the sentence itself.
 - "Its neighbor" is the speaker's own paragraph if the last text named was the neighbor, and otherwise it's the neighbor.

@@ -2,6 +2,7 @@
 import ./counting { Span }
 import ./numbers
 import ./phrasing { Word, ends_phrase, word_after, word_before }
+import ./placing
 import ./spotting
 
 // The text that a claim is about: its own paragraph, a sentence of that, or the other paragraph.
@@ -30,7 +31,8 @@ const max_modifiers = 2
 // named. One that follows "in" also reaches back, as in "There are nine words in the other
 // paragraph": to "there are" or the sentence's start if it's the first to be named since then, and
 // otherwise to the last "and", "but" or comma. If that's in a list of counts, it takes the whole
-// list, unless what it names is a word, as in "in my longest word".
+// list, unless what it names is a word, as in "in my longest word". A text that's named only to say
+// which sentence or paragraph is meant isn't a subject.
 pub fn subjects_in(
   sentence: [Word],
   itself: Subject,
@@ -38,7 +40,7 @@ pub fn subjects_in(
   is_first: Bool,
 ) -> List<About> {
   var subjects = List<About>(), current = opening, is_named = carries_on(sentence)
-  var clause_start = 0, reach = 0
+  var clause_start = 0, reach = 0, placing_end = -1
   has_in = sentence.any(word => word.text == "in")
   list_starts = if has_in { spotting.list_starts(sentence) } else { [] }
   for at, word in sentence {
@@ -49,7 +51,22 @@ pub fn subjects_in(
       reach = if names_word { clause_start } else { list_starts[clause_start] }
     }
 
-    if subject_named_at(sentence, at, itself, current, is_first) is some(named) {
+    if at <= placing_end {
+      subjects.push(current)
+      continue
+    }
+
+    var name = subject_named_at(sentence, at, itself, current, is_first)
+    if placing.end_after(sentence, at) is some(end) {
+      placing_end = end
+      names_another = any later in at + 1..=end {
+        subject_named_at(sentence, later, itself, current, is_first) is not none
+      }
+
+      if names_another and not is_identified(sentence, at) { name = name else :unknown }
+    }
+
+    if name is some(named) {
       if follows_in(sentence, at) {
         for earlier in reach..at { subjects[earlier] = named }
       }
@@ -115,9 +132,14 @@ fn subject_named_at(
 
 // Whether this word picks out some other text, as in "the third sentence" but not "this third
 // sentence".
-fn picks_another(sentence: [Word], at: Size) -> Bool {
+pub fn picks_another(sentence: [Word], at: Size) -> Bool {
   word = sentence[at].text
   pointers.has(word) or (is_place(word) and word_before(sentence, at) != "this")
+}
+
+// Whether what comes before this noun has already said which one it is.
+fn is_identified(sentence: [Word], at: Size) -> Bool {
+  (at > 0 and picks_another(sentence, at - 1)) or sentence[name_start(sentence, at)].text == "this"
 }
 
 pub fn is_place(word: Str) -> Bool {
@@ -177,9 +199,15 @@ pub fn leads_to_neighbor(sentence: [Word], at: Size) -> Bool {
 
 // Whether the name here is part of a phrase that starts with "in", such as "in my shy neighbor".
 fn follows_in(sentence: [Word], at: Size) -> Bool {
-  if at >= 1 and sentence[at - 1].text == "in" { return true }
-  if sentence[at].text is "this" | "my" | "me" or is_i(sentence[at].text) { return false }
-  determiner_of(sentence, at) is some(start) and start >= 1 and sentence[start - 1].text == "in"
+  [at, name_start(sentence, at)].any(start => start >= 1 and sentence[start - 1].text == "in")
+}
+
+// Finds the first word of the name that this word is in.
+fn name_start(sentence: [Word], at: Size) -> Size {
+  word = sentence[at].text
+  if word is "this" | "my" | "me" or is_i(word) { return at }
+  if word == "sentence" and word_before(sentence, at) == "a" { return at - 1 }
+  determiner_of(sentence, at) else at
 }
 
 // Whether "neighbor" here is that of the text that was last named, as in "its shy neighbor" and "my

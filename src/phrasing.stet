@@ -23,6 +23,15 @@ pub fn Word.follows_dash(self) -> Bool {
 
 pub const conjunctions: List<Text> = ["and", "as", "but", "though", "whereas", "while", "yet"]
 
+// These start a clause of its own, as in `the word "cat" appears when I knock three times`. "As" is
+// left out, for "as many as three times".
+pub const clause_words: List<Text> = [
+  "and", "because", "but", "if", "so", "though", "when", "whereas", "while", "yet",
+]
+
+// As many as in "the other paragraph's longest word".
+pub const max_phrase_words = 5
+
 // Returns the words of each of `counting.sentences`.
 pub fn sentences(text: [Char]) -> List<List<Word>> {
   var found = List<List<Word>>(), sentence = List<Word>(), previous_end = 0
@@ -97,6 +106,18 @@ pub fn starts_opinion(sentence: [Word], at: Size) -> Bool {
     next = word_after(sentence, before)
     if next == "" or conjunctions.has(next) { break }
     if next == "opinion" { return true }
+  }
+
+  false
+}
+
+// Whether the name that starts here is the subject of "has", as in "my shy neighbor has".
+pub fn leads_to_has(sentence: [Word], at: Size) -> Bool {
+  for word in sentence[at + 1..].first_items(max_phrase_words) {
+    if word.text is "has" | "holds" | "contains" { return true }
+    if not word.follows_space() or clause_words.has(word.text) or word.text is "that" | "which" {
+      break
+    }
   }
 
   false

@@ -286,6 +286,34 @@ test "a count of some other sentence or paragraph isn't checked against this one
   expect subjects_of("This second sentence has six words") is [:sentence(..)]
 }
 
+test "a text that only says which sentence or paragraph is meant isn't the subject" {
+  other = each(
+    "The last sentence of mine",
+    "The first sentence, in my neighbor,",
+    "The last sentence (of this paragraph)",
+    "The last sentence that I wrote",
+    "The last two sentences of my neighbor",
+    "One sentence in my neighbor",
+    "The paragraph after this one",
+  )
+  expect not summary("{other} has six words").contains("words")
+  expect subjects_of("This sentence of mine has six words") is [:sentence(..)]
+}
+
+test "a text that's named after a sentence for any other reason is" {
+  lead_in = each(
+    "The last sentence of this paragraph says my neighbor has",
+    "This sentence of course says my neighbor has",
+    "I say in this sentence that my neighbor has",
+    "This sentence of mine comes before my neighbor, which has",
+    "Unlike this sentence, in my neighbor there are",
+    "The sentences of my neighbor have",
+  )
+  expect subjects_of("{lead_in} six words") == [:neighbor]
+  expect subjects_of("I see one sentence in my neighbor, which has six words")
+    == [:neighbor, :neighbor]
+}
+
 test "whose neighbor it is depends on the text that was last named" {
   expect subjects_of("This note says its neighbor has six words") == [:neighbor]
   expect subjects_of("Meet my neighbor. Its neighbor has six words") == [:paragraph]

@@ -3,7 +3,7 @@
 import unicode
 import ./counting { Letter, Measure, Span }
 import ./numbers
-import ./phrasing { Word, ends_phrase, word_after, word_before }
+import ./phrasing { Word, clause_words, ends_phrase, max_phrase_words, word_after, word_before }
 
 // The positions, in its sentence, of a count's first word and its last.
 data Count { first: Size, last: Size }
@@ -13,15 +13,6 @@ pub data Noun { first: Size, measure: Measure, is_plural: Bool }
 
 // After one of these, a number is a date or an age, as in "in 1984 I, too, wrote".
 const time_words: List<Text> = ["after", "at", "before", "by", "in", "since", "until"]
-
-// These start a clause of its own, as in `the word "cat" appears when I knock three times`. "As" is
-// left out, for "as many as three times".
-const clause_words: List<Text> = [
-  "and", "because", "but", "if", "so", "though", "when", "whereas", "while", "yet",
-]
-
-// As many as in "the other paragraph's longest word".
-const max_phrase_words = 5
 
 // Returns where each count is in the paragraph, in order.
 pub fn find_counts(sentences: [List<Word>]) -> List<Span> {
