@@ -555,3 +555,30 @@ test "the longest word of this paragraph is still this paragraph's" {
   screen = play(edit state, "The longest word of this paragraph has nine letters.").text()
   expect screen.contains("★ Solved")
 }
+
+test "after a sentence that picks out a word, a count about It is unchecked" {
+  (typed, count, green): (Str, Str, List<Text>) = each(
+    (`My longest word is "elephant". It has eight letters.`, "eight letters", []),
+    (
+      `My longest word is "elephant". It has eight letters, and I have fourteen words.`,
+      "eight letters",
+      ["fourteen words"],
+    ),
+    (
+      `The word "cat" appears one time. It has forty-five letters.`,
+      "forty-five letters",
+      ["one time"],
+    ),
+  )
+  var state = blank_page()
+  expect_held_up(edit state, typed, count, green)
+}
+
+test "it is still the word within its sentence, and the paragraph after any other" {
+  var state = blank_page()
+  typed = each(
+    `My longest word is "elephant", and it has eight letters.`,
+    "This paragraph has ten words. It has two sentences too.",
+  )
+  expect play(edit state, typed).text().contains("★ Solved")
+}
