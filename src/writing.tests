@@ -92,8 +92,21 @@ const qualifiers: List<Text> = [
   "up to #", "# at least", "#, at most", "# at the most", "# or so", "#, or more", "# or #",
 ]
 
-const first_person: List<Text> = [
-  "I have", "I've", "I'm just", "I'd have", "I'll have", "mine has", "give me", "for myself,",
+const first_person: List<Text> = ["I have", "I've", "I'm just", "I'd have", "I'll have", "mine has"]
+
+// These name the paragraph too, but not as the subject of a verb.
+const first_person_asides: List<Text> = ["give me", "for myself,"]
+
+// The counts after each of these are about "It", whatever else is named on the way.
+const talk_of_it: List<Text> = [
+  "It has ",
+  "It's ",
+  "Its spelling has ",
+  "Its neighbor has ",
+  "It is my favorite, and has ",
+  "It, I think, has ",
+  "It is in this paragraph, and has ",
+  "It ends my neighbor and has ",
 ]
 
 // Each of these says which sentence is meant, by a text that's put in place of its #.
@@ -119,13 +132,15 @@ const opinions: List<Text> = ["in my opinion", "in my humble opinion", "in my ve
 const stops: List<Text> = [".", "!", "?", "...", ".”", " .", "?!)"]
 const breaks: List<Text> = [" ", " ", "  ", " (", " — "]
 
-// `chars` is the text so far, and `claims` is what it says.
+// `chars` is the text so far, and `claims` is what it says. `has_picked_word` is whether its latest
+// sentence picks out a word.
 type Writer {
   rng: Rng,
   side: Side,
   chars: List<Char> = [],
   claims: List<Claim> = [],
   unchecked: List<Span> = [],
+  has_picked_word: Bool = false,
 }
 
 fn Writer.pick(edit self, choices: [Text]) -> Text { choices[@rng.below(choices.size)] }
@@ -152,6 +167,11 @@ fn Writer.add(edit self, text: Str) -> Span {
   }
 
   Span { start, end: @chars.size }
+}
+
+fn Writer.add_word_name(edit self, name: Str) {
+  _ = @add(name)
+  @has_picked_word = true
 }
 
 // Returns words that make no claim, name no subject and end no sentence.
@@ -261,7 +281,7 @@ fn Writer.add_claim(edit self, subject: Subject?, may_say_length: Bool = true) {
   }
 
   noun = @add(if stated == 1 { singular } else { "{singular}{ending}" })
-  if measure == length { _ = @add(" in the {adjective} word") }
+  if measure == length { @add_word_name(" in the {adjective} word") }
   if subject is some(known) {
     @claims.push(Claim { number, noun, stated, measure, subject: known })
   } else {
@@ -362,7 +382,7 @@ fn Writer.add_list_and_name(edit self, speaker: Subject?, itself: Subject) -> Su
   subject: Subject = if @rng.below(2) == 0 { :paragraph } else { :neighbor }
   (measure, adjective) = @extreme()
   owner = if subject is :neighbor { "my neighbor's" } else { "my" }
-  _ = @add(" in {owner} {adjective}{@pick([" word", ""])}")
+  @add_word_name(" in {owner} {adjective}{@pick([" word", ""])}")
   @claims.push(Claim { number, noun, stated, measure, subject })
   subject
 }
@@ -378,7 +398,7 @@ fn Writer.add_talk_of_word(edit self, subject: Subject) {
     "{@pick([@pick(places), "second {adjective}", "next {adjective}"])} {@pick(["word", "words"])}"
   }
 
-  _ = @add("{if subject is :neighbor { "My neighbor's" } else { "My" }} {name}")
+  @add_word_name("{if subject is :neighbor { "My neighbor's" } else { "My" }} {name}")
   remark = if subject is :paragraph { @pick([" (I think) ", ", which I like, "]) } else { " " }
   _ = @add(@pick([" ", ", alas, ", ` "cat" `, remark]))
   if @rng.below(3) == 0 {
@@ -407,7 +427,7 @@ fn Writer.add_talk_of_word(edit self, subject: Subject) {
 // Says how often a word appears. It may be hedged, denied, in digits or in one word.
 fn Writer.add_occurrences(edit self, subject: Subject?) {
   word = @pick(specimens)
-  _ = @add("the word ")
+  @add_word_name("the word ")
   _ = @add(@pick(["\"{word}\" ", "“{word}” "]))
   verb = @pick(["appears", "occurs", "also appears", "appears only"])
   match @rng.below(8) {
@@ -443,7 +463,7 @@ fn Writer.add_talk_of_neighbor(edit self, speaker: Subject) -> Subject {
       _ = @add(" in {name}")
     }
     1 => {
-      _ = @add("likes its longest word, and {name} has ")
+      @add_word_name("likes its longest word, and {name} has ")
       @add_claims(subject)
     }
     else => {
@@ -467,6 +487,7 @@ fn Writer.uncheck_claims_from(edit self, first: Size) {
 // it returns what this one is about at its end.
 fn Writer.add_sentence(edit self, position: Size, start: Size, last: Subject?) -> Subject? {
   first_claim = @claims.size
+  follows_word = replace(edit @has_picked_word, false)
   together = @pick(["together", "together", "altogether"])
   place = @rng.below(24)
 
@@ -474,6 +495,7 @@ fn Writer.add_sentence(edit self, position: Size, start: Size, last: Subject?) -
   unfinished = Subject.sentence(position, Span { start, end: start })
   (name, subject) = @named_text(unfinished)
   (opening, closing, first): (Text, Text, Subject?) = match @rng.below(8) {
+    0 if follows_word => (@pick(talk_of_it), "", none)
     0 => ("It has ", "", last)
     1 => (@pick(["I have ", "Behold: ", ""]), "", :paragraph)
     2 => (
@@ -515,7 +537,8 @@ fn Writer.add_sentence(edit self, position: Size, start: Size, last: Subject?) -
       }
       2 => {
         about = :paragraph
-        _ = @add(", but {@pick(first_person)} ")
+        others = if follows_word and talk_of_it.has(opening) { [] } else { first_person_asides }
+        _ = @add(", but {@pick(first_person + others)} ")
         @add_claims(about)
       }
       3 => {
@@ -561,7 +584,7 @@ fn written(seed: Int, side: Side) -> Writer {
   for position in 0..writer.rng.below(5) {
     if writer.rng.below(5) == 0 {
       _ = writer.add("{writer.aside()}{writer.pick(stops)}")
-      last = :paragraph
+      (last, writer.has_picked_word) = (:paragraph, false)
     } else {
       last = writer.add_sentence(position, start, last)
     }
