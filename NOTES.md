@@ -1,7 +1,7 @@
 # Notes
 
 ## Open questions about the spec
-None.
+- Does a word in quotation marks pick out a word by itself, as in `I like "cat". It has three letters.`? I took it that it doesn't, since it doesn't within a sentence, so that count is still the paragraph's.
 
 ## Rules that must always hold
 1. A claim lights up as true only if it's true of the text that I see now, with all that its own number, noun and quotation add. Otherwise it lights up as false.
@@ -43,6 +43,7 @@ Reading
 - A singular noun needs "one", so "a nine word note" is unchecked. "One words" is a claim.
 - "One a" and "one i" are counts only before punctuation or a word such as "and", "but" or "in". If an i could be the word "I", and that would change the subject, what follows is unchecked.
 - A claim is about the subject that its sentence last named, or one that follows with "in". A sentence that begins with "It" or "Its" carries on with the subject of the one before.
+- A sentence picks out a word if it says "word", other than in a count or "in a word", or names one as "my shortest" or "my last words" does. An "It" after that stays the word, even in a further sentence, until there's another subject, such as "I have", "there are" or one after "and". A text that's named in passing, as in "It is my favorite" or "Its neighbor", isn't one.
 - A subject after "in" takes in the claims since "there are", or else just those since the last "and", "but" or comma if a subject was named before. It always takes the whole of a list that it reaches, meaning counts that are joined only by commas and "and". But "in my longest word", or any other word, doesn't reach back through a list.
 - A text that's named only to say which sentence I mean isn't the subject. So the counts of "the last sentence of this paragraph", "a sentence in my neighbor" and "the sentence after this one" are unchecked, and those of "this sentence of mine" are about the sentence. The same goes for "each paragraph of this passage" and "the paragraph after this one".
 - "We" names no text, and nor does "in my opinion" or "in my humble opinion".

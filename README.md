@@ -37,6 +37,8 @@ A claim is a number in words and what it counts. Each noun may be singular or pl
 
 It's about its own paragraph, unless it says `this sentence`, `my neighbor`, `the other paragraph` or `paragraph B`. The list under the text shows how each was read.
 
+If a sentence picks out a word, and the next begins with `It` or `Its`, the counts about that `It` are unchecked, as in `My longest word is "elephant". It has eight letters.`
+
 A count that can't be checked, such as `999 words`, `more than two words`, `one letter z`, `four "e"s`, `a nine-word note`, `a single z`, `the word "the" appears twice` or one in a sentence with `together`, is yellow, and listed as not checked. Nothing is solved, and Ctrl-F doesn't search, until you reword or remove it.
 
 After one word in quotation marks, single or double, every number of times in the rest of that sentence is a count, and so are `once`, `twice` and `thrice`. Those that aren't claims are unchecked, as in `"The" appears nine times`. Anywhere else, `three times` isn't a count.

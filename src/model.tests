@@ -143,7 +143,7 @@ pub fn sentences(text: [Char]) -> List<Sentence> {
     end = span.end
   }
 
-  var found = List<Sentence>(), subject: Subject? = :paragraph
+  var found = List<Sentence>(), subject: Subject? = :paragraph, is_it_a_word = false
   for position, tokens in groups {
     limit = groups.get(position + 1).map(next => next[0].span.start) else sketched.size
     span = Span {
@@ -151,13 +151,18 @@ pub fn sentences(text: [Char]) -> List<Sentence> {
       end: sentence_end(sketched[..limit], tokens[tokens.size - 1].span.end),
     }
 
-    if tokens[0].text is not "it" | "its" | "it's" { subject = :paragraph }
+    if tokens[0].text is not "it" | "its" | "it's" { (subject, is_it_a_word) = (:paragraph, false) }
     if any at in 0..tokens.size { is_beyond_model(tokens, at) } { subject = none }
-    claims = if edit subject is some(known) {
-      some(claims_in(tokens, :sentence(found.size, span), edit known))
+
+    // Whether another subject takes over from such an "It" is left to writing.tests.
+    if is_it_a_word and tokens.any(token => may_name_subject(token.text)) { subject = none }
+    claims: List<Claim>? = if edit subject is some(known) {
+      if is_it_a_word { [] } else { claims_in(tokens, :sentence(found.size, span), edit known) }
     } else {
       none
     }
+
+    if tokens.any(token => token.text is "word" | "longest" | "shortest") { is_it_a_word = true }
 
     var count_ends = List<Size>()
     for at in 0..tokens.size {
@@ -180,6 +185,11 @@ fn sentence_end(sketched: Str, last_word_end: Size) -> Size {
   }
 
   sketched.trim_end().size
+}
+
+fn may_name_subject(word: Str) -> Bool {
+  word is "the" | "this" | "i" | "i've" | "me" | "my" | "mine" | "neighbor" | "neighbor's"
+    | "neighbors"
 }
 
 // Hedges, denials, long numbers and the rarer subjects are left to reading.tests and writing.tests.

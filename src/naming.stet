@@ -9,8 +9,9 @@ import ./spotting
 // A sentence's `position` is how many come before it, which a change of numbers leaves alone.
 pub type Subject = paragraph | sentence(position: Size, span: Span) | neighbor
 
-// `unknown` is a text that a claim can't be checked against, such as "the next sentence".
-pub type About = known(Subject) | unknown
+// `unknown` is a text that a claim can't be checked against, such as "the next sentence". `word`
+// is an "It" that stands for a word of the sentence before, which no claim can be about either.
+pub type About = known(Subject) | unknown | word
 
 // These point away from the sentence or the paragraph that they're in.
 pub const pointers: List<Text> = [
@@ -32,17 +33,20 @@ const max_modifiers = 2
 // paragraph": to "there are" or the sentence's start if it's the first to be named since then, and
 // otherwise to the last "and", "but" or comma. If that's in a list of counts, it takes the whole
 // list, unless what it names is a word, as in "in my longest word". A text that's named only to say
-// which sentence or paragraph is meant isn't a subject.
+// which sentence or paragraph is meant isn't a subject. `opens_with_word` is whether the sentence
+// begins with an "It" that stands for a word.
 pub fn subjects_in(
   sentence: [Word],
   itself: Subject,
   opening: About,
+  opens_with_word: Bool,
   is_first: Bool,
 ) -> List<About> {
   var subjects = List<About>(), current = opening, is_named = carries_on(sentence)
-  var clause_start = 0, reach = 0, placing_end = -1
+  var clause_start = 0, reach = 0, placing_end = -1, is_about_word = opens_with_word
   has_in = sentence.any(word => word.text == "in")
   list_starts = if has_in { spotting.list_starts(sentence) } else { [] }
+  first_count = if is_about_word { spotting.first_count_start(sentence) } else { 0 }
   for at, word in sentence {
     if is_named and (word.text is "and" | "but" or not word.follows_space()) { clause_start = at }
     if says_there_are(sentence, at) { (is_named, clause_start) = (false, at) }
@@ -51,22 +55,25 @@ pub fn subjects_in(
       reach = if names_word { clause_start } else { list_starts[clause_start] }
     }
 
-    if at <= placing_end {
-      subjects.push(current)
-      continue
-    }
+    var name: About? = none
+    if at > placing_end {
+      name = subject_named_at(sentence, at, itself, current, is_first)
+      if placing.end_after(sentence, at) is some(end) {
+        placing_end = end
+        names_another = any later in at + 1..=end {
+          subject_named_at(sentence, later, itself, current, is_first) is not none
+        }
 
-    var name = subject_named_at(sentence, at, itself, current, is_first)
-    if placing.end_after(sentence, at) is some(end) {
-      placing_end = end
-      names_another = any later in at + 1..=end {
-        subject_named_at(sentence, later, itself, current, is_first) is not none
+        if names_another and not is_identified(sentence, at) { name = name else :unknown }
       }
-
-      if names_another and not is_identified(sentence, at) { name = name else :unknown }
     }
 
-    if name is some(named) {
+    if is_about_word {
+      is_displaced = name is not none and displaces_it(sentence, at, first_count < reach)
+      is_about_word = not is_displaced and not opens_without_name(sentence, at)
+    }
+
+    if not is_about_word and name is some(named) {
       if follows_in(sentence, at) {
         for earlier in reach..at { subjects[earlier] = named }
       }
@@ -74,7 +81,7 @@ pub fn subjects_in(
       (current, is_named, clause_start) = (named, true, at)
     }
 
-    subjects.push(current)
+    subjects.push(if is_about_word { :word } else { current })
   }
 
   subjects
@@ -84,6 +91,29 @@ pub fn carries_on(sentence: [Word]) -> Bool { sentence[0].text is "it" | "its" |
 
 pub fn says_there_are(sentence: [Word], at: Size) -> Bool {
   sentence[at].text == "there" and word_after(sentence, at) is "is" | "are"
+}
+
+// Whether a subject starts here that names no text, as "there are" and "the shortest word" do.
+fn opens_without_name(sentence: [Word], at: Size) -> Bool {
+  if sentence[at].specimen is not none or says_there_are(sentence, at) { return true }
+  sentence[at].text == "the"
+    and phrasing.follows_conjunction(sentence, at)
+    and phrasing.leads_to_has(sentence, at)
+}
+
+// Whether the text that's named here takes over from an "It" that stands for a word. One that's
+// named in passing doesn't, as in "It is my favorite, I think, and has eight letters". One after
+// "in" may if it `spares_first_count`, as in "It has two e's, compared to ten e's in me".
+fn displaces_it(sentence: [Word], at: Size, spares_first_count: Bool) -> Bool {
+  start = name_start(sentence, at)
+  if sentence[start].text == "its" { return false }
+  if word_before(sentence, start) == "in" {
+    return spares_first_count or phrasing.follows_conjunction(sentence, start - 1)
+  }
+
+  phrasing.follows_conjunction(sentence, start)
+    or phrasing.leads_to_has(sentence, at)
+    or (sentence[at].text == "i" and word_after(sentence, at) == "have")
 }
 
 fn subject_named_at(

@@ -111,10 +111,16 @@ pub fn starts_opinion(sentence: [Word], at: Size) -> Bool {
   false
 }
 
-// Whether the name that starts here is the subject of "has", as in "my shy neighbor has".
-pub fn leads_to_has(sentence: [Word], at: Size) -> Bool {
+// Whether this word comes right after a conjunction or a semicolon.
+pub fn follows_conjunction(sentence: [Word], at: Size) -> Bool {
+  conjunctions.has(word_before(sentence, at)) or sentence[at].gap.has(';')
+}
+
+// Whether the name that starts here is the subject of "has", as in "my shy neighbor has". If
+// it's in a phrase that `is_set_off`, punctuation may end it.
+pub fn leads_to_has(sentence: [Word], at: Size, is_set_off: Bool = false) -> Bool {
   for word in sentence[at + 1..].first_items(max_phrase_words) {
-    if word.text is "has" | "holds" | "contains" { return true }
+    if word.text is "has" | "holds" | "contains" { return is_set_off or word.follows_space() }
     if not word.follows_space() or clause_words.has(word.text) or word.text is "that" | "which" {
       break
     }

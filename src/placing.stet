@@ -41,9 +41,9 @@ fn name_after(sentence: [Word], at: Size) -> Size? {
   if not opens_name(sentence, link + 1) or phrasing.starts_opinion(sentence, link) { return none }
 
   // This leaves out "I see one sentence in my neighbor" and "unlike this sentence, in my neighbor".
-  needs_verb = not sentence[at + 1].follows_space()
-    or (sentence[at].text == "sentence" and word_before(sentence, at) == "one")
-  if needs_verb and not phrasing.leads_to_has(sentence, link + 1) { return none }
+  is_set_off = not sentence[at + 1].follows_space()
+  needs_verb = is_set_off or word_before(sentence, at) == "one"
+  if needs_verb and not phrasing.leads_to_has(sentence, link + 1, is_set_off) { return none }
   link + 1
 }
 

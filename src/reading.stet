@@ -53,17 +53,19 @@ pub fn of(text: [Char], is_first: Bool = true) -> Reading {
 }
 
 fn read_claims(sentences: [List<Word>], spans: [Span], is_first: Bool) -> List<Claim> {
-  var found = List<Claim>(), subject = About.known(:paragraph)
+  var found = List<Claim>(), subject = About.known(:paragraph), follows_word = false
   for position, sentence in sentences {
-    if not naming.carries_on(sentence) { subject = :known(:paragraph) }
-    subjects = naming.subjects_in(sentence, :sentence(position, spans[position]), subject, is_first)
+    if not naming.carries_on(sentence) { (subject, follows_word) = (:known(:paragraph), false) }
+    itself = Subject.sentence(position, spans[position])
+    subjects = naming.subjects_in(sentence, itself, subject, follows_word, is_first)
 
     // "Together" may add up several texts, and no claim can be checked against that.
     if not sentence.any(word => word.text == "together") {
       found.append(claims_in(sentence, subjects))
     }
 
-    subject = subjects[sentence.size - 1]
+    last = subjects[sentence.size - 1]
+    if last is not :word { (subject, follows_word) = (last, picks_out_word(sentence)) }
   }
 
   found
@@ -160,6 +162,16 @@ fn is_listed(sentence: [Word], end: Size, at: Size, counted: Claim) -> Bool {
     and sentence[first].span.start == counted.number.start
     and counted.measure is not :words
     and not spotting.says_where(sentence, at)
+}
+
+// A count of "one word" doesn't, and nor does "in a word".
+fn picks_out_word(sentence: [Word]) -> Bool {
+  any at in 0..sentence.size {
+    before = word_before(sentence, at)
+    speaks_of_word(sentence, at)
+      and not (before != "" and spotting.ends_number(sentence, at - 1))
+      and not (before == "a" and word_before(sentence, at - 1) == "in")
+  }
 }
 
 fn speaks_of_word(sentence: [Word], at: Size) -> Bool {

@@ -359,6 +359,32 @@ test "a subject carries on into the next sentence only through It or Its" {
   ) == [:neighbor, :neighbor, :paragraph]
 }
 
+test "after a word is picked out, It is that word until there's another subject" {
+  picked = each(`My favorite word is "cat"`, "My shortest is nice", `The word "a" is. It is short`)
+  about_it = each(
+    "It has two e's in this note, and its spelling has ten letters",
+    "It has ten letters and two e's in this note",
+    "It is short and has two e's in this note",
+  )
+  expect summary("{picked}. {about_it}") == ""
+  expect summary("{picked}. It has two e's. I am short. It has ten letters") == "10 letters"
+  other = each(
+    "It says that I have",
+    "It says my neighbor has",
+    "It is short; I hold",
+    "It seems there are",
+    "It is short, and the note has",
+  )
+  expect summary("{picked}. {other} ten letters") == "10 letters"
+  expect summary(`#. It is short, and the word "b" appears two times`.replace("#", picked))
+    == "2 'b'"
+}
+
+test "not every mention of a word picks one out" {
+  mention = each("In a word, I rest", "I have one word", "I like words", `I say "hello" now`)
+  expect summary("{mention}. It has ten letters").ends_with("10 letters")
+}
+
 test "a paragraph can be named as the screen names it, or by where it is" {
   text = "Paragraph A has two words, paragraph B has two words, the first paragraph has two words."
   expect subjects_of(text) == [:paragraph, :neighbor, :paragraph]

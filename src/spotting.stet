@@ -112,6 +112,11 @@ pub fn list_starts(sentence: [Word]) -> List<Size> {
   starts
 }
 
+// Returns the sentence's size if it has no count.
+pub fn first_count_start(sentence: [Word]) -> Size {
+  counts_in(sentence, quoted: none).first()?.first else sentence.size
+}
+
 // Returns where a list's next item would start, if the one before it ends at `end`.
 pub fn next_in_list(sentence: [Word], end: Size) -> Size? {
   next = if sentence.get(end + 1)?.text == "and" { end + 2 } else { end + 1 }

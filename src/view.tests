@@ -527,7 +527,7 @@ test "Ctrl-T doesn't call a level solved that has lost a claim" {
 // The passage has just this unchecked count and these green claims, and nothing solves it.
 fn expect_held_up(edit state: App, typed: Str, unchecked: Str, green: [Text] = []) {
   frame = play(edit state, typed)
-  expect lit(frame, :yellow).join("") == unchecked and lit(frame, :green) == green
+  expect lit(frame, :yellow).join("") == unchecked and lit(frame, :green).join("") == green.join("")
   expect frame.text().contains("{green.size} of {green.size} true, 1 not checked")
   expect not frame.text().contains("Solved")
   screen = play(edit state, "\x06").text()

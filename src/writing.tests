@@ -133,7 +133,7 @@ const stops: List<Text> = [".", "!", "?", "...", ".”", " .", "?!)"]
 const breaks: List<Text> = [" ", " ", "  ", " (", " — "]
 
 // `chars` is the text so far, and `claims` is what it says. `has_picked_word` is whether its latest
-// sentence picks out a word.
+// sentence picks out a word, or goes on about one.
 type Writer {
   rng: Rng,
   side: Side,
@@ -520,6 +520,7 @@ fn Writer.add_sentence(edit self, position: Size, start: Size, last: Subject?) -
   _ = @add(closing)
   if place == 1 { _ = @add(", all {together}") }
 
+  is_about_word = follows_word and talk_of_it.has(opening)
   var about = first
   if @rng.below(3) == 0 {
     (next_name, next_subject) = @named_text(unfinished)
@@ -537,7 +538,7 @@ fn Writer.add_sentence(edit self, position: Size, start: Size, last: Subject?) -
       }
       2 => {
         about = :paragraph
-        others = if follows_word and talk_of_it.has(opening) { [] } else { first_person_asides }
+        others = if is_about_word { [] } else { first_person_asides }
         _ = @add(", but {@pick(first_person + others)} ")
         @add_claims(about)
       }
@@ -565,6 +566,8 @@ fn Writer.add_sentence(edit self, position: Size, start: Size, last: Subject?) -
         @add_claims(about)
       }
     }
+  } else if is_about_word {
+    @has_picked_word = true
   }
 
   if place == 2 { _ = @add(", taken {together}") }
