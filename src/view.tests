@@ -582,3 +582,15 @@ test "it is still the word within its sentence, and the paragraph after any othe
   )
   expect play(edit state, typed).text().contains("★ Solved")
 }
+
+test "a sentence does for a level's paragraph, but only while it's all of it" {
+  var state = App { ..App(), level: :circles }
+  screen = play(edit state, "\x1b[1;6Csentence\x06\r").text()
+  expect state.written() == ["This sentence has eight words and seven e's.", ""]
+  expect screen.contains("★ Solved")
+  expect play(edit state, "\x1b[F ").text().contains("★ Solved")
+  longer = play(edit state, "Hi.").text()
+  expect longer.contains("2 of 2 true") and not longer.contains("Solved")
+  expect longer.contains("claim about words has to be about the whole paragraph")
+  expect not play(edit state, "\t\x1b[5~\x06").text().contains("with the hint")
+}
