@@ -202,7 +202,8 @@ spec fn is_still_made(wanted: Verdict, start: Passage, attempt: Passage) -> Bool
 }
 
 // The same paragraph counts the same thing in the same text, and gives the same number if that was
-// locked. A sentence that spoke of itself still does, and has the same locked text.
+// locked. A sentence that spoke of itself still does, and has the same locked text. A sentence with
+// nothing but spaces around it is the same text as its paragraph.
 spec fn stands_for(made: Verdict, attempt: Passage, wanted: Verdict, start: Passage) -> Bool {
   (new_text, old_text) =
     (attempt.paragraphs[made.side].glyphs, start.paragraphs[wanted.side].glyphs)
@@ -210,6 +211,12 @@ spec fn stands_for(made: Verdict, attempt: Passage, wanted: Verdict, start: Pass
   if made.side != wanted.side or made.said.measure != wanted.said.measure { return false }
   if old_number.any(glyph => glyph.lock is not :free) and made.said.stated != wanted.said.stated {
     return false
+  }
+
+  if wanted.said.subject is :paragraph and made.said.subject is :sentence(_, part) {
+    return every at, glyph in new_text {
+      if glyph.char != ' ' { part.start <= at < part.end }
+    }
   }
 
   :sentence(_, was) = wanted.said.subject else return made.said.subject == wanted.said.subject

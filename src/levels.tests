@@ -1,4 +1,5 @@
 import ./editor { Editor }
+import ./model
 import ./scoreboard
 
 // Changes to the wording that let each level be solved, as what to find and what to type over it.
@@ -133,4 +134,35 @@ test "a level's sentence can't leave its claim to another sentence" {
     "[This sentence has] six [words.]..really",
   )
   expect Level.warm_up.is_solved_by(Passage([Paragraph(reworded), Paragraph()]))
+}
+
+// Words one of a level's claims as a claim about "this sentence", with no stop.
+fn about_this_sentence(wanted: Verdict, start: Passage) -> Text {
+  count =
+    Text.from_chars(start.texts()[wanted.side][wanted.said.number.start..wanted.said.noun.end])
+  match wanted.said.measure {
+    :longest_word => "This sentence has {count} in the longest word"
+    :occurrences(word) => "In this sentence the word \"{word}\" appears {count}"
+    else => "This sentence has {count}"
+  }
+}
+
+test "a new sentence does for a level's claim just when it counts all of the same paragraph" (
+  level: Level,
+  picks: (u8, u8),
+) {
+  openings = ["", "", "  ", "(", "... ", "Hi. ", "7! "]
+  endings = ["", ".", ".  ", "?!)", " . ", ". Hi.", ". ,", ". .", ". 🙂 "]
+  start = level.start()
+  for wanted in start.verdicts {
+    written = openings[picks.0 % openings.size]
+      + about_this_sentence(wanted, start)
+      + endings[picks.1 % endings.size]
+    attempt = start.with_paragraph(wanted.side, Paragraph(written))
+    made =
+      attempt.verdicts.first_where(verdict => verdict.side == wanted.side) else panic("{written}")
+    counted = judging.subject_text(attempt.texts(), made.side, made.said.subject)
+    is_all = model.count(counted, :characters) == model.count(written.char_list(), :characters)
+    expect makes_claim(attempt, wanted, start) == (is_all and wanted.said.subject is :paragraph)
+  }
 }
