@@ -9,7 +9,7 @@
 3. A hint changes only numbers, and the plural endings that go with them. It never changes a quoted word.
 4. Nothing that I type, no hint and no tidying changes what's locked.
 5. A search always stops, and one that finds nothing never tells me that the puzzle is impossible.
-6. Every level can be solved, and I can't solve one by deleting its claims.
+6. Every level can be solved, and I can't solve one by deleting its claims, or by making them count less of the text.
 7. I'm never told that a passage is solved, or offered a hint for it, while it has an unchecked count.
 8. Every count that I write is either lit or shown as unchecked, and never both.
 9. My saved work stays with the level that I wrote it on.
@@ -71,6 +71,7 @@ Unchecked counts
 Levels and saving
 - All levels are open from the start. One is solved only while its text is, and any claims that the player adds have to be true too. A blank page needs at least one.
 - A level's claim may be retyped elsewhere in its paragraph, but a sentence that counts itself has to go on doing so, in one piece. Another sentence can't stand in for it.
+- A sentence is the whole paragraph if there's nothing but spaces around it, so a stray mark after its stop and a space is too much. If a level's claim about the paragraph is only made of a smaller sentence, the status line says that it has to be about the whole paragraph.
 - No file is touched unless the player names one.
 - The file is saved within a second of a change, and at the end. Undo history isn't saved.
 - The locks in the file are taken as they are, so editing it by hand can take off a level's. Restarting the level puts them back.

@@ -37,6 +37,8 @@ A claim is a number in words and what it counts. Each noun may be singular or pl
 
 It's about its own paragraph, unless it says `this sentence`, `my neighbor`, `the other paragraph` or `paragraph B`. The list under the text shows how each was read.
 
+A claim about `this sentence` does for a level's claim about the paragraph, while that sentence is the whole paragraph. It doesn't work the other way round.
+
 If a sentence picks out a word, and the next begins with `It` or `Its`, the counts about that `It` are unchecked, as in `My longest word is "elephant". It has eight letters.`
 
 A count that can't be checked, such as `999 words`, `more than two words`, `one letter z`, `four "e"s`, `a nine-word note`, `a single z`, `the word "the" appears twice` or one in a sentence with `together`, is yellow, and listed as not checked. Nothing is solved, and Ctrl-F doesn't search, until you reword or remove it.
@@ -59,7 +61,7 @@ The proofs cover the counts that the program finds in your text, as it reads the
 - Ctrl-T changes nothing but spaces, and never joins two words or splits one. The number of spaces that it reports is how much shorter the passage got. That it never adds a space is only tested.
 - If Ctrl-T takes something out, one undo brings back the text, the locks and the cursor. If it takes out nothing, it changes only the selection, and adds no step to undo.
 - Asking for a hint changes nothing, and taking it gives just the text that was offered. A hint never stays on offer after the wording that it was found for has changed. None is on offer for a passage with an unchecked count.
-- A level counts as solved exactly when it has claims, all of them are true, no count is unchecked, and it still makes each claim that it started with. Each has to stay in its paragraph, count the same thing in the same text, and keep its number if the level locked it. A sentence that counted itself has to do so still, with the level's locked words in it.
+- A level counts as solved exactly when it has claims, all of them are true, no count is unchecked, and it still makes each claim that it started with. Each has to stay in its paragraph, count the same thing in the same text, and keep its number if the level locked it. A sentence with nothing but spaces around it does for its paragraph. A sentence that counted itself has to do so still, with the level's locked words in it.
 - A search always ends.
 
 These say nothing about a call that panics or runs out of memory.

@@ -147,10 +147,21 @@ pub fn Level.missing_claim(self, attempt: Passage) -> Verdict? {
   start.verdicts.first_where(wanted => not makes_claim(attempt, wanted, start))
 }
 
+// Whether a claim that the attempt is missing is there, but about only one of the paragraph's
+// sentences.
+pub fn Level.is_narrowed(self, wanted: Verdict, attempt: Passage) -> Bool {
+  is_fixed = @start().paragraphs[wanted.side].has_lock(wanted.said.number)
+  wanted.said.subject is :paragraph
+    and attempt.verdicts.any(made => is_same_claim(made, wanted, is_fixed))
+}
+
 fn makes_claim(attempt: Passage, wanted: Verdict, start: Passage) -> Bool {
   claim result == is_still_made(wanted, start, attempt)
 
   is_fixed = start.paragraphs[wanted.side].has_lock(wanted.said.number)
+  written = attempt.paragraphs[wanted.side].glyphs
+  first = written.find_where(glyph => glyph.char != ' ') else Int.max_value()
+  last = written.find_last_where(glyph => glyph.char != ' ') else -1
 
   // Without this, a long sentence that's full of claims would be searched thousands of times.
   var rejected: Span? = none
@@ -167,8 +178,12 @@ fn makes_claim(attempt: Passage, wanted: Verdict, start: Passage) -> Bool {
     }
 
     if not is_same_claim(made, wanted, is_fixed) { continue }
-    :sentence(_, given) = wanted.said.subject else return true
-    :sentence(_, span) = made.said.subject else continue
+    :sentence(_, span) = made.said.subject else return true
+    :sentence(_, given) = wanted.said.subject else {
+      if span.start <= first and last < span.end { return true }
+      continue
+    }
+
     if span == rejected or not span.start <= made.said.number.start < span.end { continue }
     if level_text(attempt, made.side, span) == level_text(start, wanted.side, given) { return true }
     rejected = span
@@ -177,10 +192,12 @@ fn makes_claim(attempt: Passage, wanted: Verdict, start: Passage) -> Bool {
   false
 }
 
-// Words may have moved, and the number may differ unless it's fixed.
+// Words may have moved, and the number may differ unless it's fixed. How much of the paragraph a
+// sentence takes in is left to the caller.
 fn is_same_claim(made: Verdict, wanted: Verdict, is_fixed: Bool) -> Bool {
   is_same_subject = match (made.said.subject, wanted.said.subject) {
-    (:sentence(..), :sentence(..)) | (:paragraph, :paragraph) | (:neighbor, :neighbor) => true
+    (:sentence(..), :sentence(..) | :paragraph) => true
+    (:paragraph, :paragraph) | (:neighbor, :neighbor) => true
     else => false
   }
 

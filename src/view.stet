@@ -192,6 +192,10 @@ fn status_message(state: App) -> (Text, Color) {
   if state.save_problem is some(problem) { return ("Not saved: {problem}", :red) }
   if state.level.missing_claim(state.editor().passage) is some(wanted) {
     name = scoreboard.claim_name(wanted, state.has_neighbor())
+    if state.level.is_narrowed(wanted, state.editor().passage) {
+      return ("This level's claim about {name} has to be about the whole paragraph.", :yellow)
+    }
+
     return (
       "This level needs its claim about {name}, spelled out. Ctrl-Z undoes a change.",
       :yellow,
