@@ -594,3 +594,24 @@ test "a sentence does for a level's paragraph, but only while it's all of it" {
   expect longer.contains("claim about words has to be about the whole paragraph")
   expect not play(edit state, "\t\x1b[5~\x06").text().contains("with the hint")
 }
+
+test "a clause about the paragraph or the sentence isn't about the word before it" {
+  (typed, line) = each(
+    ("My longest word is long, and the paragraph has nine letters.", "✗ letters says  9, has 48"),
+    ("My longest word is long, and the sentence has eight letters.", "✗ letters says  8, has 48"),
+  )
+  var state = blank_page()
+  screen = play(edit state, typed).text()
+  expect screen.contains(line) and screen.contains("Claims: 0 of 1 true ")
+}
+
+test "a clause that opens with in my neighbor doesn't take the count before it" {
+  var state = blank_page()
+  typed = `The word "a" appears zero times, but in my neighbor the word "b" appears zero times.`
+  screen = play(edit state, typed).text()
+  expect screen.contains(`✗ "a"             says 0, has 1`) and not screen.contains("Solved")
+  expect screen.contains(`✓ "b" in neighbor says 0, has 0`)
+  mended = `The word "a" appears one time, and in my neighbor the word "b" appears zero times.`
+  solved = play(edit state, "\x12{mended}").text()
+  expect solved.contains("2 of 2 true") and solved.contains("★ Solved")
+}
