@@ -573,12 +573,71 @@ fn Writer.add_sentence(edit self, position: Size, start: Size, last: Subject?) -
   if place == 2 { _ = @add(", taken {together}") }
   if place <= 2 and together == "together" { @uncheck_claims_from(first_claim) }
 
+  @finish_sentence(first_claim, position, start, about)
+}
+
+// Adds a sentence's stop, and puts that end into its own claims and into what it's `about`.
+fn Writer.finish_sentence(
+  edit self,
+  first_claim: Size,
+  position: Size,
+  start: Size,
+  about: Subject?,
+) -> Subject? {
+  unfinished = Subject.sentence(position, Span { start, end: start })
   finished = Subject.sentence(position, Span { start, end: @add(@pick(stops)).end })
   for edit said in @claims[first_claim..] {
     if said.subject == unfinished { said.subject = finished }
   }
 
   if about == unfinished { finished } else { about }
+}
+
+// Adds a clause that's complete in itself, and returns the text that it's about. One that names no
+// text is about `last`.
+fn Writer.add_clause(edit self, last: Subject?, itself: Subject, is_first: Bool) -> Subject? {
+  (name, named) = @named_text(itself)
+  (opening, subject): (Text, Subject?) = match @rng.below(7) {
+    0 => ("{name} has ", named)
+    1 => ("the {@pick(["", "whole "])}paragraph has ", :paragraph)
+    2 if not is_first => ("the sentence has ", if last is none { none } else { itself })
+    3 => (@pick(["there are ", "the note has ", "the whole text has ", "we have "]), last)
+    4 => ("{@pick(["", "here "])}in {name}{@pick([" ", ", "])}there are ", named)
+    5 => {
+      _ = @add("in {name}{@pick([" ", ", "])}")
+      @add_occurrences(named)
+      return named
+    }
+    else => {
+      @add_occurrences(last)
+      return last
+    }
+  }
+
+  _ = @add(opening)
+  @add_list(subject)
+  subject
+}
+
+// Adds a sentence of such clauses, in any order, perhaps after talk of a word.
+fn Writer.add_clauses(edit self, position: Size, start: Size) -> Subject? {
+  (first_claim, unfinished) = (@claims.size, Subject.sentence(position, Span { start, end: start }))
+  @has_picked_word = false
+  var about: Subject? = :paragraph
+  if @rng.below(2) == 0 {
+    owner: Subject = if @rng.below(2) == 0 { :paragraph } else { :neighbor }
+    @add_talk_of_word(owner)
+    about = owner
+  } else {
+    about = @add_clause(about, unfinished, is_first: true)
+  }
+
+  for _ in 0..1 + @rng.below(2) {
+    _ = @add(@pick([", and ", ", but ", " but ", "; ", ", while ", " whereas ", ", because "]))
+    about = @add_clause(about, unfinished, is_first: false)
+  }
+
+  @finish_sentence(first_claim, position, start, about)
 }
 
 fn written(seed: Int, side: Side) -> Writer {
@@ -588,6 +647,8 @@ fn written(seed: Int, side: Side) -> Writer {
     if writer.rng.below(5) == 0 {
       _ = writer.add("{writer.aside()}{writer.pick(stops)}")
       (last, writer.has_picked_word) = (:paragraph, false)
+    } else if writer.rng.below(4) == 0 {
+      last = writer.add_clauses(position, start)
     } else {
       last = writer.add_sentence(position, start, last)
     }
