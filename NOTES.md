@@ -45,11 +45,13 @@ Reading
 - A claim is about the subject that its sentence last named, or one that follows with "in". A sentence that begins with "It" or "Its" carries on with the subject of the one before.
 - A sentence picks out a word if it says "word", other than in a count or "in a word", or names one as "my shortest" or "my last words" does. An "It" after that stays the word, even in a further sentence, until there's another subject, such as "I have", "there are" or one after "and". A text that's named in passing, as in "It is my favorite" or "Its neighbor", isn't one.
 - A subject after "in" takes in the claims since "there are", or else just those since the last "and", "but" or comma if a subject was named before. It always takes the whole of a list that it reaches, meaning counts that are joined only by commas and "and". But "in my longest word", or any other word, doesn't reach back through a list.
+- An "in" that opens a clause takes in nothing before it, as in "but in my neighbor there are two words". One at the end of `but the word "b" appears one time` takes in only that.
+- A later clause that opens with "the paragraph" is about my own, and one that opens with "the sentence" is about itself, unless it follows talk of another sentence.
 - A text that's named only to say which sentence I mean isn't the subject. So the counts of "the last sentence of this paragraph", "a sentence in my neighbor" and "the sentence after this one" are unchecked, and those of "this sentence of mine" are about the sentence. The same goes for "each paragraph of this passage" and "the paragraph after this one".
 - "We" names no text, and nor does "in my opinion" or "in my humble opinion".
 - The noun of a count of sentences doesn't name one, so "This holds one sentence" is about the paragraph. "This one sentence" is still the sentence itself.
 - "Its neighbor" is the speaker's own paragraph if the last text named was the neighbor, and otherwise it's the neighbor.
-- Once a sentence picks out a word, its next count is of that word, and so are any listed with it, as in "my longest word has six letters and two e's". A clause with its own subject, such as "and I have", is about the text again. Saying how often the word appears doesn't use that up, so the letters in `the word "cat" appears one time and has three letters` are unchecked.
+- Once a sentence picks out a word, its next count is of that word, and so are any listed with it, as in "my longest word has six letters and two e's". A clause with its own subject, such as "and I have", "and the note has" or "because we have", is about the text again. Saying how often the word appears doesn't use that up, so the letters in `the word "cat" appears one time and has three letters` are unchecked.
 - "My shortest" and "my longest" mean that word, unless "sentence" or "paragraph" follows. So do "its shortest", "my neighbor's shortest" and "the shortest" before "has" or "is".
 - "This third sentence" is the sentence itself, but "the third sentence" and "the last paragraph" aren't looked up, so their counts are unchecked.
 - Where there's only one paragraph, its neighbor is empty.

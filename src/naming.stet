@@ -46,10 +46,15 @@ pub fn subjects_in(
   var clause_start = 0, reach = 0, placing_end = -1, is_about_word = opens_with_word
   has_in = sentence.any(word => word.text == "in")
   list_starts = if has_in { spotting.list_starts(sentence) } else { [] }
-  first_count = if is_about_word { spotting.first_count_start(sentence) } else { 0 }
+  count_starts = if has_in { spotting.count_starts(sentence) } else { [] }
   for at, word in sentence {
     if is_named and (word.text is "and" | "but" or not word.follows_space()) { clause_start = at }
     if says_there_are(sentence, at) { (is_named, clause_start) = (false, at) }
+    has_later_count = count_starts.last() is some(last) and at < last
+    if has_later_count and (is_fronted(sentence, at) or turns_to_specimen(sentence, at)) {
+      clause_start = at
+    }
+
     if word.text == "in" {
       names_word = at > 0 and spotting.word_that_holds(sentence, at - 1) is not none
       reach = if names_word { clause_start } else { list_starts[clause_start] }
@@ -69,7 +74,8 @@ pub fn subjects_in(
     }
 
     if is_about_word {
-      is_displaced = name is not none and displaces_it(sentence, at, first_count < reach)
+      spares_first_count = count_starts.first() is some(first) and first < reach
+      is_displaced = name is not none and displaces_it(sentence, at, spares_first_count)
       is_about_word = not is_displaced and not opens_without_name(sentence, at)
     }
 
@@ -91,6 +97,34 @@ pub fn carries_on(sentence: [Word]) -> Bool { sentence[0].text is "it" | "its" |
 
 pub fn says_there_are(sentence: [Word], at: Size) -> Bool {
   sentence[at].text == "there" and word_after(sentence, at) is "is" | "are"
+}
+
+// Whether this is an "in" that opens a clause, and so says nothing of the one before, as in "but in
+// my neighbor there are".
+pub fn is_fronted(sentence: [Word], at: Size) -> Bool {
+  if sentence[at].text != "in" { return false }
+  start = if word_before(sentence, at) is "here" | "now" | "then" { at - 1 } else { at }
+  phrasing.follows_conjunction(sentence, start)
+    or (not sentence[start].follows_space() and has_later_subject(sentence, at))
+}
+
+// Whether "there are" or `the word "…"` comes later in this clause.
+pub fn has_later_subject(sentence: [Word], at: Size) -> Bool {
+  for later in at + 1..sentence.size {
+    word = sentence[later]
+    if word.specimen is not none { return true }
+    if not word.follows_space() or phrasing.clause_words.has(word.text) { break }
+    if says_there_are(sentence, later) { return true }
+  }
+
+  false
+}
+
+// Whether `but the word "…"` starts a clause here. After "and", it may only go on with a list.
+fn turns_to_specimen(sentence: [Word], at: Size) -> Bool {
+  sentence.get(at + 2)?.specimen is not none
+    and phrasing.follows_conjunction(sentence, at)
+    and word_before(sentence, at) != "and"
 }
 
 // Whether a subject starts here that names no text, as "there are" and "the shortest word" do.
@@ -145,6 +179,11 @@ fn subject_named_at(
       :paragraph
     (word, _) if is_neighbor(word) => :neighbor
     (_, "paragraph" | "paragraphs") if picks_another(sentence, at) => return :unknown
+    ("the", _) => match later_clause_noun(sentence, at) {
+      "paragraph" => :paragraph
+      "sentence" if current is not :unknown => itself
+      else => return none
+    }
     ("my" | "this", _) if is_neighbor(next) => return none
     ("my", _) if at > 0 and phrasing.starts_opinion(sentence, at - 1) => return none
     ("i", _) if may_be_letter(sentence, at) => {
@@ -158,6 +197,15 @@ fn subject_named_at(
     (word, _) if is_i(word) => :paragraph
     else => return none
   })
+}
+
+// Returns the noun after this "the" or "the whole", if that opens a clause other than the first.
+fn later_clause_noun(sentence: [Word], at: Size) -> Str {
+  opens_clause = phrasing.follows_conjunction(sentence, at)
+    or (at > 0 and is_fronted(sentence, at - 1))
+    or (at > 0 and not sentence[at].follows_space() and phrasing.leads_to_has(sentence, at))
+  if not opens_clause { return "" }
+  word_after(sentence, if word_after(sentence, at) is "whole" | "entire" { at + 1 } else { at })
 }
 
 // Whether this word picks out some other text, as in "the third sentence" but not "this third
@@ -220,11 +268,15 @@ fn leads_to_sentence(sentence: [Word], at: Size) -> Bool {
   false
 }
 
-// Whether the neighbor's name starts here, as in "its shy neighbor".
-pub fn leads_to_neighbor(sentence: [Word], at: Size) -> Bool {
+// Whether a name starts here that ends in such a noun, as "its shy neighbor" does.
+pub fn leads_to(sentence: [Word], at: Size, is_noun: fn(Str) -> Bool) -> Bool {
   any later in at + 1..min(at + 2 + max_modifiers, sentence.size) {
-    is_neighbor(sentence[later].text) and determiner_of(sentence, later) == at
+    is_noun(sentence[later].text) and determiner_of(sentence, later) == at
   }
+}
+
+pub fn is_text(word: Str) -> Bool {
+  word is "neighbor" | "neighbour" | "note" | "paragraph" | "passage" | "sentence" | "text"
 }
 
 // Whether the name here is part of a phrase that starts with "in", such as "in my shy neighbor".

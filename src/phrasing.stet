@@ -111,9 +111,9 @@ pub fn starts_opinion(sentence: [Word], at: Size) -> Bool {
   false
 }
 
-// Whether this word comes right after a conjunction or a semicolon.
+// Whether this word comes right after a semicolon, or a word that starts a clause.
 pub fn follows_conjunction(sentence: [Word], at: Size) -> Bool {
-  conjunctions.has(word_before(sentence, at)) or sentence[at].gap.has(';')
+  clause_words.has(word_before(sentence, at)) or sentence[at].gap.has(';')
 }
 
 // Whether the name that starts here is the subject of "has", as in "my shy neighbor has". If

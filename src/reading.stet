@@ -93,7 +93,11 @@ fn claims_in(sentence: [Word], subjects: [About]) -> List<Claim> {
     }
 
     if denials.has(word.text) or word.text.ends_with("n't") { is_denied = true }
-    if starts_clause(sentence, at) { has_own_subject = opens_with_subject(sentence, at) }
+    if starts_clause(sentence, at) {
+      has_own_subject = opens_with_subject(sentence, at)
+    } else if phrasing.follows_conjunction(sentence, at) or naming.is_fronted(sentence, at) {
+      has_own_subject = has_own_subject or opens_with_subject(sentence, at)
+    }
 
     if read_count(sentence, at) is some(counted) {
       // This is of a whole text, so the word that it picks out is still the topic.
@@ -123,6 +127,8 @@ fn claims_in(sentence: [Word], subjects: [About]) -> List<Claim> {
       topic = :whole_text
     } else if speaks_of_word(sentence, at) and at > used {
       (topic, has_own_subject) = (word_topic(sentence, at), false)
+    } else if has_own_subject and spotting.ends_count(sentence, at) {
+      topic = :whole_text
     }
   }
 
@@ -147,10 +153,14 @@ fn is_inside_number(sentence: [Word], at: Size) -> Bool {
 fn opens_with_subject(sentence: [Word], at: Size) -> Bool {
   next = word_after(sentence, at)
   match sentence[at].text {
-    "this" | "paragraph" => true
+    "this" | "paragraph" | "we" => true
     "my" => not next.ends_with("'s")
-    "the" => next == "other" or naming.is_neighbor(next)
-    "its" => naming.leads_to_neighbor(sentence, at)
+    "the" =>
+      next == "other" or naming.is_neighbor(next) or naming.leads_to(sentence, at, naming.is_text)
+    "its" => naming.leads_to(sentence, at, naming.is_neighbor)
+    "in" => next is not "" | "in"
+      and naming.has_later_subject(sentence, at)
+      and opens_with_subject(sentence, at + 1)
     word => naming.is_i(word) or naming.says_there_are(sentence, at)
   }
 }

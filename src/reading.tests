@@ -348,6 +348,25 @@ test "a subject that comes after takes a whole list, and nothing that's joined i
     == [:paragraph, :neighbor, :neighbor]
 }
 
+test "a subject that comes after takes nothing from a clause that's complete" {
+  rest = each(
+    ` but the word "b" appears one time in my neighbor`,
+    `, in my neighbor the word "b" appears one time`,
+    " while in my neighbor there are two words",
+  )
+  expect subjects_of(`The word "a" appears one time` + rest) == [:paragraph, :neighbor]
+  expect subjects_of(each("Two words, in my neighbor", "There are two words, but in my neighbor"))
+    == [:neighbor]
+}
+
+test "a later clause about the paragraph is about my own, and not the last text or word named" {
+  expect subjects_of("This sentence is short, and the paragraph has ten words") == [:paragraph]
+  expect subjects_of("My neighbor, the paragraph next door, has ten words") == [:neighbor]
+  expect summary("My longest word is long because the paragraph has ten letters") == "10 letters"
+  owned = each("the paragraph's has", "in it there are", "in fact has")
+  expect summary("My longest word is long, and {owned} ten letters") == "10 longest_word"
+}
+
 test "a count in the longest word doesn't take the list before it" {
   expect subjects_of("My neighbor has ten words, two e's and six letters in my longest word")
     == [:neighbor, :neighbor, :paragraph]

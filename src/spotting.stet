@@ -48,6 +48,8 @@ fn how_often(sentence: [Word], at: Size) -> Count? {
   Count { first: numerals_start(sentence, at), last: at }
 }
 
+pub fn ends_count(sentence: [Word], at: Size) -> Bool { count_with_noun(sentence, at) is not none }
+
 // Finds the count whose noun ends at `at`.
 fn count_with_noun(sentence: [Word], at: Size) -> Count? {
   noun_start = if is_bare_plural(sentence[at].text) {
@@ -112,9 +114,9 @@ pub fn list_starts(sentence: [Word]) -> List<Size> {
   starts
 }
 
-// Returns the sentence's size if it has no count.
-pub fn first_count_start(sentence: [Word]) -> Size {
-  counts_in(sentence, quoted: none).first()?.first else sentence.size
+// Returns the first word of each count, apart from those that `list_starts` leaves out.
+pub fn count_starts(sentence: [Word]) -> List<Size> {
+  counts_in(sentence, quoted: none).map(count => count.first)
 }
 
 // Returns where a list's next item would start, if the one before it ends at `end`.
