@@ -615,3 +615,23 @@ test "a clause that opens with in my neighbor doesn't take the count before it" 
   solved = play(edit state, "\x12{mended}").text()
   expect solved.contains("2 of 2 true") and solved.contains("★ Solved")
 }
+
+test "a number of times is noticed with words before its noun, or in quotation marks" {
+  (near_miss, count) = each(
+    (`The word "the" appears nine or more times.`, "nine or more times"),
+    (`The word "the" appears nine more times.`, "nine more times"),
+    (`"The" appears nine separate times.`, "nine separate times"),
+    (`"The" appears "nine" times.`, `nine" times`),
+  )
+  var state = blank_page()
+  expect_held_up(edit state, "This sentence has five words. {near_miss}", count, ["five words"])
+}
+
+test "that needs a quoted word before it, and a quoted word isn't its number" {
+  var state = blank_page()
+  typed = each(
+    "This sentence has five words. I knocked three more times.",
+    `The word "the" appears three times and the word "nine" appears one time.`,
+  )
+  expect play(edit state, typed).text().contains("★ Solved")
+}
