@@ -167,7 +167,11 @@ pub fn sentences(text: [Char]) -> List<Sentence> {
     var count_ends = List<Size>()
     for at in 0..tokens.size {
       is_after_quote = tokens[..at].any(token => is_quoted(text, token.span))
-      if count_end(tokens, at, is_after_quote) is some(count) { count_ends.push(count) }
+      if count_end(tokens, at, is_after_quote) is some(count) {
+        count_ends.push(count)
+      } else if is_loose_times(text, tokens[..=at], taken: count_ends.last() else 0) {
+        count_ends.push(tokens[at].span.end)
+      }
     }
 
     found.push(Sentence { span, claims, count_ends })
@@ -329,6 +333,25 @@ fn count_end(tokens: [Token], at: Size, is_after_quote: Bool) -> Size? {
   }
 
   tokens[at].span.end
+}
+
+// Whether these end in "times", with a number a little before it that follows a quoted word. What's
+// before `taken` belongs to earlier counts.
+fn is_loose_times(text: [Char], tokens: [Token], taken: Size) -> Bool {
+  last = tokens[tokens.size - 1]
+  last.text is "time" | "times" and any at in 0..tokens.size - 1 {
+    number = tokens[at].span
+    is_near = match tokens.size - 2 - at {
+      0 => text[number.end..last.span.start].any(char => char is '"' | '”' | '\'' | '’')
+      1 | 2 => true
+      else => false
+    }
+
+    is_near
+      and is_number(tokens[at].text)
+      and number.start >= taken
+      and tokens[..at].any(token => is_quoted(text, token.span))
+  }
 }
 
 fn noun_start(tokens: [Token], at: Size) -> Size {

@@ -41,6 +41,8 @@ const moves: List<Text> = [
   " two sentences",
   `. The word "one" appears two times`,
   " 'so' six times",
+  " 'so' one",
+  " more times",
   " twice",
   "\"",
   ". My shortest word has two letters",

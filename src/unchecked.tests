@@ -59,6 +59,37 @@ test "no count that can't be checked leaves a passage solved, or gets it a hint"
   expect not is_offered_hint("{added}. My neighbor has ten words.")
 }
 
+test "any number of times after a quoted word is noticed, with up to two words before its noun" (
+  number: u16,
+  picks: (u8, u8, u8, u8),
+  between: List<u8>,
+) {
+  lead_in = pick([`The word "cat" appears`, `"Cat" is there`, "I typed 'so', about"], picks.0)
+  written = pick([model.spell(number), "{number}", "{number},000", "a dozen", "a single"], picks.1)
+  quoted = pick(["#", `"#"`, "'#'", "“#”", "‘#,’"], picks.2).replace("#", written)
+  fillers: List<Text> = [
+    "or",
+    "more",
+    "separate",
+    "and",
+    "in",
+    "a",
+    "(long)",
+    `"odd"`,
+    "say,",
+    "well-spaced",
+  ]
+  words = between.first_items(2).map(at => "{pick(fillers, at)} ").join("")
+  added = "{lead_in} {quoted} {words}{pick(["times", "time", "TIMES"], picks.3)}"
+
+  // It's either a claim, or else it stops the search.
+  found = two_pages("My neighbor has two words. {added}.").editor().passage
+  expect found.verdicts.size + found.unchecked.size > 1
+  if found.verdicts.size == 1 {
+    expect not is_offered_hint("{added}. My neighbor has ten words.")
+  }
+}
+
 test "what only looks like a count stands in the way of neither" {
   added = each(
     "",

@@ -30,6 +30,8 @@ const asides: List<Text> = [
   "“quite so” three times",
   "“so” [three times], [once] or [7 times]",
   "knock twice, 'so' [twice]",
+  "knock three more times, 'so' [one or more times], many times",
+  "“so” “[twenty-one” times] or [9 (long) times]",
   "in 1984",
   "in my opinion",
   "[9 words]",
