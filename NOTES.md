@@ -32,6 +32,7 @@ Reading
 - A count is a number, in words or digits, and then, after only a space, one of the nouns that README.md lists, singular or plural. Any count that isn't lit as a claim is unchecked.
 - A count with a quotation mark, a hyphen or "single" before its noun is unchecked, as in `four "e"s`, "a nine-word note" and "a single z". That holds for every noun, so "a single comma" and "3-D" are too. "A single !" has no noun, and isn't a count.
 - The quotation marks that make a later number of times a count are both single or both double, straight or curly. They may have punctuation or spaces inside them with the word, as in `"the,"`. "A single time" and "three-time" are numbers of times too.
+- Any punctuation may come with the one or two words before "times", as in "nine (or more) times". A number that's part of another count, as in "ten words this time", isn't one of times as well, and nor is the sentence's first quoted word.
 - Such a count is a claim only if it's a number of times that follows `the word "…"`, in double quotes, and "appears" or "occurs". Nothing else may come between the quotation and the number but a word such as "only" or "exactly", or a phrase such as "in my neighbor".
 - It's part of a list only if it's the first after `the word "…"` and a form of "appear" or "occur", in the same clause. So a near miss doesn't change what the claims around it are about.
 - The quoted word in `the word "…"` is only a specimen. It never names a text, hedges, denies or makes a count.

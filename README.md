@@ -43,9 +43,9 @@ If a sentence picks out a word, and the next begins with `It` or `Its`, the coun
 
 A count that can't be checked, such as `999 words`, `more than two words`, `one letter z`, `four "e"s`, `a nine-word note`, `a single z`, `the word "the" appears twice` or one in a sentence with `together`, is yellow, and listed as not checked. Nothing is solved, and Ctrl-F doesn't search, until you reword or remove it.
 
-After one word in quotation marks, single or double, every number of times in the rest of that sentence is a count, and so are `once`, `twice` and `thrice`. Those that aren't claims are unchecked, as in `"The" appears nine times`. Anywhere else, `three times` isn't a count.
+After one word in quotation marks, single or double, every number of times in the rest of that sentence is a count, and so are `once`, `twice` and `thrice`. A number is a number of times even with one or two words between it and `time` or `times`, and even in quotation marks of its own. Those that aren't claims are unchecked, as in `"The" appears nine times`, `nine or more times` and `"nine" times`. Anywhere else, `three times` isn't a count.
 
-The program knows only simple rules of English. Other wording can be misread, so check the list. A count of anything else, such as syllables, isn't noticed.
+The program knows only simple rules of English. Other wording can be misread, so check the list. A count of anything else, such as syllables, isn't noticed. Any other count with a word before its noun, such as `ninety short words`, may go unnoticed too.
 
 On a blank page, type `This note has nine words and four e's,`. Both claims are red, and Ctrl-F finds nothing nearby. Change `note` to `card`, and it does.
 

@@ -17,6 +17,8 @@ pub fn Word.follows_only_quotes(self) -> Bool {
   @gap.char_list().all(char => char is '"' | '\'' | '”' | '’')
 }
 
+pub fn Word.follows_closing_quote(self) -> Bool { has_any(@gap, "\"”'’") }
+
 pub fn Word.follows_dash(self) -> Bool {
   @gap.char_list().any(char => char is '-' | '\u{2010}'..='\u{2015}' | '\u{2212}' | '/')
 }

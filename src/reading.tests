@@ -514,6 +514,17 @@ test "anywhere else, a number of times isn't a count" {
   expect of(text.char_list()) == Reading { claims: [], unchecked: [] }
 }
 
+test "a number is one of times only if it's near enough, and in no other count" {
+  text = each(
+    `"Cat" appears nine or even more times`,
+    `"Cat" was nine, times were hard`,
+    `"Nine" appears many times`,
+    `"Cat" has a word, and I have ten words this time`,
+    `The word "a" appears two times, many times`,
+  )
+  expect not unchecked_in(text).contains("time")
+}
+
 test "a near miss leaves the claims around it as they were" {
   text = `I think the word "a" appears two times and six times in my neighbor`
   expect summary(text) == "2 'a'" and subjects_of(text) == [:paragraph]

@@ -14,6 +14,9 @@ pub data Noun { first: Size, measure: Measure, is_plural: Bool }
 // After one of these, a number is a date or an age, as in "in 1984 I, too, wrote".
 const time_words: List<Text> = ["after", "at", "before", "by", "in", "since", "until"]
 
+// As many as in "nine or more times".
+const max_words_before_times = 2
+
 // Returns where each count is in the paragraph, in order.
 pub fn find_counts(sentences: [List<Word>]) -> List<Span> {
   sentences.flat_map(sentence => counts_in(sentence, phrasing.first_quoted(sentence)).map(count => {
@@ -31,7 +34,9 @@ fn counts_in(sentence: [Word], quoted: Size?) -> List<Count> {
       found.push(Count { first: numerals_start(sentence, at), last: at })
     } else if is_frequency(word.text) and specimen_that_appears(sentence, at) is not none {
       found.push(Count { first: at, last: at })
-    } else if quoted is some(earlier) and earlier < at and how_often(sentence, at) is some(count) {
+    } else if quoted is some(earlier)
+        and earlier < at
+        and how_often(sentence, at, taken: max(earlier, found.last()?.last else 0)) is some(count) {
       found.push(count)
     }
   }
@@ -39,13 +44,33 @@ fn counts_in(sentence: [Word], quoted: Size?) -> List<Count> {
   found
 }
 
-// Finds the "three times", "three-time" or "thrice" that ends at `at`.
-fn how_often(sentence: [Word], at: Size) -> Count? {
+// Finds the "three times", "three-time" or "thrice" that ends at `at`. `taken` is the quoted word,
+// or else the end of a count since then.
+fn how_often(sentence: [Word], at: Size, taken: Size) -> Count? {
   word = sentence[at].text
   if is_frequency(word) { return Count { first: at, last: at } }
-  if word is "time" | "times" { return count_of_noun(sentence, at, at) }
+  if word is "time" | "times" {
+    return count_of_noun(sentence, at, at) else loose_times(sentence, at, taken)
+  }
+
   if compound_noun(word) is not some("time" | "times") { return none }
   Count { first: numerals_start(sentence, at), last: at }
+}
+
+// Finds `nine or more times` or `"nine" times`, with a number that comes after the word at `taken`.
+fn loose_times(sentence: [Word], at: Size, taken: Size) -> Count? {
+  for end in reverse max(at - 1 - max_words_before_times, taken + 1)..at {
+    if end == at - 1 and not sentence[at].follows_closing_quote() { continue }
+    if ends_number(sentence, end) {
+      return Count { first: whole_number_start(sentence, end), last: at }
+    }
+
+    if sentence[end].text == "single" and word_before(sentence, end) == "a" {
+      return Count { first: end - 1, last: at }
+    }
+  }
+
+  none
 }
 
 pub fn ends_count(sentence: [Word], at: Size) -> Bool { count_with_noun(sentence, at) is not none }
@@ -76,7 +101,7 @@ fn count_of_noun(sentence: [Word], noun_start: Size, at: Size) -> Count? {
     sentence[noun_start - 1].text == "single" and word_before(sentence, noun_start - 1) != ""
   number_end = if is_single { noun_start - 2 } else { noun_start - 1 }
   first = if ends_number(sentence, number_end) {
-    numerals_start(sentence, min(number_start(sentence, number_end + 1), number_end))
+    whole_number_start(sentence, number_end)
   } else if is_single and sentence[number_end].text == "a" {
     number_end
   } else {
@@ -165,6 +190,11 @@ pub fn ends_number(sentence: [Word], at: Size) -> Bool {
     "score" => is_numeral(word_before(sentence, at))
     word => is_numeral(word)
   }
+}
+
+// Finds the first word of the number whose last is at `end`, whether or not it can be read.
+fn whole_number_start(sentence: [Word], end: Size) -> Size {
+  numerals_start(sentence, min(number_start(sentence, end + 1), end))
 }
 
 // Goes back from this word over the rest of a number that can't be read, such as "1,000", "3.5" or
