@@ -217,7 +217,11 @@ pub fn picks_another(sentence: [Word], at: Size) -> Bool {
 
 // Whether what comes before this noun has already said which one it is.
 fn is_identified(sentence: [Word], at: Size) -> Bool {
-  (at > 0 and picks_another(sentence, at - 1)) or sentence[name_start(sentence, at)].text == "this"
+  (at > 0 and picks_another(sentence, at - 1)) or is_this(sentence, at)
+}
+
+pub fn is_this(sentence: [Word], at: Size) -> Bool {
+  sentence[name_start(sentence, at)].text == "this"
 }
 
 pub fn is_place(word: Str) -> Bool {

@@ -6,7 +6,7 @@ import ./spotting
 
 const prepositions: List<Text> = [
   "above", "after", "at", "before", "below", "beside", "following", "from", "in", "inside", "of",
-  "preceding", "within",
+  "on", "preceding", "to", "under", "within",
 ]
 
 // After "that" or "which", these do a preposition's job.
@@ -37,12 +37,18 @@ pub fn end_after(sentence: [Word], at: Size) -> Size? {
 // Finds "this" in "the sentence after this one", given the position of "sentence".
 fn name_after(sentence: [Word], at: Size) -> Size? {
   if not is_one_of_several(sentence, at) { return none }
-  link = try link_after(sentence, at)
+  (link, is_plain) = try link_after(sentence, at)
   if not opens_name(sentence, link + 1) or phrasing.starts_opinion(sentence, link) { return none }
+
+  // "This sentence" needs no more said of it, so "I took this sentence from my neighbor" names
+  // both.
+  if naming.is_this(sentence, at) and not (is_plain and sentence[link].text is "of" | "in") {
+    return none
+  }
 
   // This leaves out "I see one sentence in my neighbor" and "unlike this sentence, in my neighbor".
   is_set_off = not sentence[at + 1].follows_space()
-  needs_verb = is_set_off or word_before(sentence, at) == "one"
+  needs_verb = is_set_off or not is_plain or word_before(sentence, at) == "one"
   if needs_verb and not phrasing.leads_to_has(sentence, link + 1, is_set_off) { return none }
   link + 1
 }
@@ -61,19 +67,20 @@ fn is_one_of_several(sentence: [Word], at: Size) -> Bool {
   }
 }
 
-// Finds the word that would come just before the other text's name. There's none but the noun
-// itself in "the sentence I wrote has".
-fn link_after(sentence: [Word], noun: Size) -> Size? {
+// Finds the word that would come just before the other text's name, and says whether only fillers
+// lead up to it, unlike "the sentence written in". In "the sentence I wrote has", it's the noun.
+fn link_after(sentence: [Word], noun: Size) -> (Size, Bool)? {
   is_relative = sentence.get(noun + 1)?.text is some("that" | "which")
+  var is_plain = true
   for at in noun..min(noun + 2 + max_fillers, sentence.size) {
-    word = sentence[at].text
-    next = word_after(sentence, at)
-    if next == "" and at > noun { break }
-    if prepositions.has(word) or (is_relative and verbs.has(word)) { return at }
-    if word == "to" and word_before(sentence, at) == "next" { return at }
-    if next == "i" and sentence.get(at + 3)?.text == "has" { return at }
-    is_filler = fillers.has(word) or (is_relative and word is "that" | "which" | "comes" | "is")
-    if at > noun and not is_filler { break }
+    (word, next) = (sentence[at].text, word_after(sentence, at))
+    if next == "i" and sentence.get(at + 3)?.text == "has" { return (at, false) }
+    if at == noun { continue }
+    if next == "" or phrasing.clause_words.has(word) { break }
+    if prepositions.has(word) or (is_relative and verbs.has(word)) { return (at, is_plain) }
+    if fillers.has(word) or (is_relative and word is "that" | "which" | "comes" | "is") { continue }
+    if opens_name(sentence, at) { break }
+    is_plain = false
   }
 
   none

@@ -292,6 +292,10 @@ test "a text that only says which sentence or paragraph is meant isn't the subje
     "The first sentence, in my neighbor,",
     "The last sentence (of this paragraph)",
     "The last sentence that I wrote",
+    "The last sentence written in this paragraph",
+    "The last sentence on this page",
+    "The sentence prior to this one",
+    "Sentence two of my neighbor",
     "The last two sentences of my neighbor",
     "One sentence in my neighbor",
     "The paragraph after this one",
@@ -308,6 +312,10 @@ test "a text that's named after a sentence for any other reason is" {
     "This sentence of mine comes before my neighbor, which has",
     "Unlike this sentence, in my neighbor there are",
     "The sentences of my neighbor have",
+    "I took this sentence from my neighbor, which has",
+    "This sentence says all of my neighbor has",
+    "This sentence refers to my neighbor, which has",
+    "This sentence says the rest of my neighbor has",
   )
   expect subjects_of("{lead_in} six words") == [:neighbor]
   expect subjects_of("I see one sentence in my neighbor, which has six words")
