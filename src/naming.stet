@@ -102,10 +102,9 @@ pub fn says_there_are(sentence: [Word], at: Size) -> Bool {
 // Whether this is an "in" that opens a clause, and so says nothing of the one before, as in "but in
 // my neighbor there are".
 pub fn is_fronted(sentence: [Word], at: Size) -> Bool {
-  if sentence[at].text != "in" { return false }
-  start = if word_before(sentence, at) is "here" | "now" | "then" { at - 1 } else { at }
-  phrasing.follows_conjunction(sentence, start)
-    or (not sentence[start].follows_space() and has_later_subject(sentence, at))
+  sentence[at].text == "in"
+    and (phrasing.follows_conjunction(sentence, at)
+      or (not sentence[at].follows_space() and has_later_subject(sentence, at)))
 }
 
 // Whether "there are" or `the word "…"` comes later in this clause.
@@ -124,7 +123,7 @@ pub fn has_later_subject(sentence: [Word], at: Size) -> Bool {
 fn turns_to_specimen(sentence: [Word], at: Size) -> Bool {
   sentence.get(at + 2)?.specimen is not none
     and phrasing.follows_conjunction(sentence, at)
-    and word_before(sentence, at) != "and"
+    and not sentence[..at].last_items(2).any(word => word.text == "and")
 }
 
 // Whether a subject starts here that names no text, as "there are" and "the shortest word" do.

@@ -31,6 +31,8 @@ pub const clause_words: List<Text> = [
   "and", "because", "but", "if", "so", "though", "when", "whereas", "while", "yet",
 ]
 
+const adverbs: List<Text> = ["also", "altogether", "here", "now", "overall", "still", "then"]
+
 // As many as in "the other paragraph's longest word".
 pub const max_phrase_words = 5
 
@@ -113,9 +115,15 @@ pub fn starts_opinion(sentence: [Word], at: Size) -> Bool {
   false
 }
 
-// Whether this word comes right after a semicolon, or a word that starts a clause.
+// Whether this word comes after a semicolon or a word that starts a clause, with at most a comma
+// and an adverb between, as in "but now I".
 pub fn follows_conjunction(sentence: [Word], at: Size) -> Bool {
-  clause_words.has(word_before(sentence, at)) or sentence[at].gap.has(';')
+  start = if adverbs.has(word_before(sentence, at)) { at - 1 } else { at }
+  word = sentence[start]
+  if word.gap.has(';') { return true }
+  if start == 0 or not (word.follows_space() or word.follows_comma()) { return false }
+  before = sentence[start - 1].text
+  clause_words.has(before) or before is "although" | "since"
 }
 
 // Whether the name that starts here is the subject of "has", as in "my shy neighbor has". If

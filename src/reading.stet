@@ -95,7 +95,7 @@ fn claims_in(sentence: [Word], subjects: [About]) -> List<Claim> {
     if denials.has(word.text) or word.text.ends_with("n't") { is_denied = true }
     if starts_clause(sentence, at) {
       has_own_subject = opens_with_subject(sentence, at)
-    } else if phrasing.follows_conjunction(sentence, at) or naming.is_fronted(sentence, at) {
+    } else if phrasing.follows_conjunction(sentence, at) {
       has_own_subject = has_own_subject or opens_with_subject(sentence, at)
     }
 
@@ -157,6 +157,7 @@ fn opens_with_subject(sentence: [Word], at: Size) -> Bool {
     "my" => not next.ends_with("'s")
     "the" =>
       next == "other" or naming.is_neighbor(next) or naming.leads_to(sentence, at, naming.is_text)
+    "that" | "our" => naming.is_text(next)
     "its" => naming.leads_to(sentence, at, naming.is_neighbor)
     "in" => next is not "" | "in"
       and naming.has_later_subject(sentence, at)

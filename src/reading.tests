@@ -360,6 +360,8 @@ test "a subject that comes after takes nothing from a clause that's complete" {
   rest = each(
     ` but the word "b" appears one time in my neighbor`,
     `, in my neighbor the word "b" appears one time`,
+    `, but, in my neighbor, the word "b" appears one time`,
+    " and here in my neighbor there are two words",
     " while in my neighbor there are two words",
   )
   expect subjects_of(`The word "a" appears one time` + rest) == [:paragraph, :neighbor]
@@ -370,7 +372,8 @@ test "a subject that comes after takes nothing from a clause that's complete" {
 test "a later clause about the paragraph is about my own, and not the last text or word named" {
   expect subjects_of("This sentence is short, and the paragraph has ten words") == [:paragraph]
   expect subjects_of("My neighbor, the paragraph next door, has ten words") == [:neighbor]
-  expect summary("My longest word is long because the paragraph has ten letters") == "10 letters"
+  own = each("because the paragraph has", "and now I have", "but that paragraph has")
+  expect summary("My longest word is long {own} ten letters") == "10 letters"
   owned = each("the paragraph's has", "in it there are", "in fact has")
   expect summary("My longest word is long, and {owned} ten letters") == "10 longest_word"
 }

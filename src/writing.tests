@@ -603,7 +603,10 @@ fn Writer.add_clause(edit self, last: Subject?, itself: Subject, is_first: Bool)
     0 => ("{name} has ", named)
     1 => ("the {@pick(["", "whole "])}paragraph has ", :paragraph)
     2 if not is_first => ("the sentence has ", if last is none { none } else { itself })
-    3 => (@pick(["there are ", "the note has ", "the whole text has ", "we have "]), last)
+    3 => (
+      @pick(["there are ", "the note has ", "the whole text has ", "our passage has ", "we have "]),
+      last,
+    )
     4 => ("{@pick(["", "here "])}in {name}{@pick([" ", ", "])}there are ", named)
     5 => {
       _ = @add("in {name}{@pick([" ", ", "])}")
@@ -635,7 +638,9 @@ fn Writer.add_clauses(edit self, position: Size, start: Size) -> Subject? {
   }
 
   for _ in 0..1 + @rng.below(2) {
-    _ = @add(@pick([", and ", ", but ", " but ", "; ", ", while ", " whereas ", ", because "]))
+    _ = @add(@pick([
+      ", and ", ", but ", " but ", "; ", ", while ", " whereas ", ", because ", ", although ",
+    ]))
     about = @add_clause(about, unfinished, is_first: false)
   }
 
