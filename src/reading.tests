@@ -188,6 +188,10 @@ test unchecked_in {
   `I said the word "a" twice. It appears once.`   => "twice"
 }
 
+test "a count with a stray quotation mark in its noun is only unchecked" {
+  expect summary(`one i"s`) == "" and unchecked_in(`one i"s`) == `one i"s`
+}
+
 test "any text's claims and unchecked counts are in order, and don't overlap" (
   picks: List<u8>,
   stray: Text,
