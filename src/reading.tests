@@ -219,6 +219,10 @@ test "any text's claims and unchecked counts are in order, and don't overlap" (
     "times",
     "twice",
     "question marks",
+    "one x\"s",
+    "ten words”s",
+    "more",
+    "\"two\"",
     stray,
   ]
   text = picks.map(pick => vocabulary[pick % vocabulary.size]).join(" ").char_list()
