@@ -228,7 +228,7 @@ fn occurrence_at(tokens: [Token], at: Size) -> Claim? {
 
   stated = try spellings.find(number.text.replace("-", " "))
   is_noun = times.text == "times" or (times.text == "time" and stated == 1)
-  if not is_noun or quoted.text.has('_') { return none }
+  if not is_noun or quoted.text.has('_') or has_split_ending(tokens, at + 3) { return none }
   Claim { number: number.span, noun: times.span, stated, measure: :occurrences(quoted.text) }
 }
 
@@ -262,7 +262,7 @@ fn claims_in(tokens: [Token], itself: Subject, edit subject: Subject) -> List<Cl
       else => {}
     }
 
-    if is_initial(tokens, at) { continue }
+    if is_initial(tokens, at) or has_split_ending(tokens, at) { continue }
     (measure, is_plural) = noun(noun_text(tokens, at)) else continue
     if narrows_count(tokens, at + 1) { continue }
     (number, stated) = number_before(tokens, noun_start(tokens, at)) else continue
@@ -326,13 +326,13 @@ fn count_end(tokens: [Token], at: Size, is_after_quote: Bool) -> Size? {
   gap = tokens[first].gap
   if not gap.starts_with(" ") or gap.trim_start() is not "" | "'" | "\"" { return none }
   if not is_number(tokens[first - 1].text) { return none }
-  if tokens.get(at + 1) is some(next)
-      and next.text == "s"
-      and next.gap.trim_chars(ascii_set("'\"")) == "" {
-    return next.span.end
-  }
+  tokens[if has_split_ending(tokens, at) { at + 1 } else { at }].span.end
+}
 
-  tokens[at].span.end
+fn has_split_ending(tokens: [Token], at: Size) -> Bool {
+  tokens.get(at + 1) is some(next)
+    and next.text == "s"
+    and next.gap.trim_chars(ascii_set("'\"")) == ""
 }
 
 // Whether these end in "times", with a number a little before it that follows a quoted word. What's

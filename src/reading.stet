@@ -202,7 +202,7 @@ table narrow(measure: Measure, topic: Topic) -> Measure? {
 // Reads a number and its noun, where the noun ends at `at`.
 fn read_count(sentence: [Word], at: Size) -> Claim? {
   Noun { first: end, measure, is_plural } = try spotting.noun_at(sentence, at)
-  if spotting.is_lookalike(sentence, at) { return none }
+  if spotting.is_lookalike(sentence, at) or spotting.has_split_ending(sentence, at) { return none }
 
   // This leaves out "one letter z".
   if measure is :letters | :vowels | :consonants | :characters

@@ -109,9 +109,12 @@ fn count_of_noun(sentence: [Word], noun_start: Size, at: Size) -> Count? {
   }
 
   if word == "i" and time_words.has(word_before(sentence, first)) { return none }
-  has_ending =
-    sentence.get(at + 1) is some(next) and next.text == "s" and next.follows_only_quotes()
-  Count { first, last: if has_ending { at + 1 } else { at } }
+  Count { first, last: if has_split_ending(sentence, at) { at + 1 } else { at } }
+}
+
+// Whether a quotation mark parts this noun from its plural ending, as in `"e"s`.
+pub fn has_split_ending(sentence: [Word], at: Size) -> Bool {
+  sentence.get(at + 1) is some(next) and next.text == "s" and next.follows_only_quotes()
 }
 
 // Returns the noun of a word that has its number in it, such as "nine-word" or "9-letter-long".
