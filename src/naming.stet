@@ -112,7 +112,8 @@ pub fn has_later_subject(sentence: [Word], at: Size) -> Bool {
   for later in at + 1..sentence.size {
     word = sentence[later]
     if word.specimen is not none { return true }
-    if not word.follows_space() or phrasing.clause_words.has(word.text) { break }
+    if not word.follows_space() or phrasing.conjunctions.has(word.text) { break }
+    if phrasing.follows_conjunction(sentence, later) { break }
     if says_there_are(sentence, later) { return true }
   }
 

@@ -60,6 +60,11 @@ play("quoted-words", "".join(f'The word "w{n}" appears one time. ' for n in rang
 play("many-hints", "".join(f'The word "w{n}" appears ten times. ' for n in range(200)), b"takes them")
 play("times", 'I have nine words. The word "a" appears ' + filled("one time, twice, "), b"can't run")
 play("times-unquoted", "I have nine words. It appears " + filled("one time, twice, "), b"takes them")
+play("which-sentence", "I have nine words. The last sentence " + filled("of the sentence after this one "), b"takes them")
+play("one-sentence", "I have nine words. About " + filled("one sentence in my "), b"can't run")
+play("about-it", "I have nine words. My longest word is long. It " + filled("is in my note, and has no e's "), b"can't run")
+play("clauses", "I have nine words. My longest word is long" + filled(" as in my note") + " but " + "in " * 9999 + "there are", b"takes them")
+play("loose-times", 'I have nine words. "A" appears ' + filled("nine or more times "), b"can't run")
 play("marks", "I have nine words. I have ten commas. " + filled(".! "), b"takes them")
 play("unchecked", "I have nine words. " + filled("9 words, "), b"can't run")
 play("stray-spaces", filled("ab  , "), b"33,333", key=b"\x14", saved=filled("ab  , ").replace("  ", "").strip())
