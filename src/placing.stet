@@ -40,15 +40,18 @@ fn name_after(sentence: [Word], at: Size) -> Size? {
   (link, is_plain) = try link_after(sentence, at)
   if not opens_name(sentence, link + 1) or phrasing.starts_opinion(sentence, link) { return none }
 
-  // "This sentence" needs no more said of it, so "I took this sentence from my neighbor" names
-  // both.
-  if naming.is_this(sentence, at) and not (is_plain and sentence[link].text is "of" | "in") {
-    return none
-  }
+  // This leaves out "I took this sentence from my neighbor", which speaks of both.
+  says_whose = is_plain and sentence[link].text is "of" | "in"
+  if naming.is_this(sentence, at) and not says_whose { return none }
 
-  // This leaves out "I see one sentence in my neighbor" and "unlike this sentence, in my neighbor".
+  // Without a "has" to follow, these may speak of both too: "unlike this sentence, in my neighbor",
+  // "I see one sentence in my neighbor" and "I prefer the other paragraph to this one".
   is_set_off = not sentence[at + 1].follows_space()
-  needs_verb = is_set_off or not is_plain or word_before(sentence, at) == "one"
+  before = word_before(sentence, at)
+  needs_verb = is_set_off
+    or not is_plain
+    or before == "one"
+    or (sentence[at].text == "paragraph" and naming.pointers.has(before) and not says_whose)
   if needs_verb and not phrasing.leads_to_has(sentence, link + 1, is_set_off) { return none }
   link + 1
 }

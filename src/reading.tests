@@ -326,6 +326,8 @@ test "a text that's named after a sentence for any other reason is" {
     "This sentence says the rest of my neighbor has",
   )
   expect subjects_of("{lead_in} six words") == [:neighbor]
+  expect subjects_of("I prefer the other paragraph to this one, which has six words")
+    == [:paragraph]
   expect subjects_of("I see one sentence in my neighbor, which has six words")
     == [:neighbor, :neighbor]
 }
