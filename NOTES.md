@@ -2,6 +2,7 @@
 
 ## Open questions about the spec
 - Does a word in quotation marks pick out a word by itself, as in `I like "cat". It has three letters.`? I took it that it doesn't, since it doesn't within a sentence, so that count is still the paragraph's.
+- In `The word "a" appears one time, and the word "b" appears one time in my neighbor`, is the first count the neighbor's too? It still is, as in any list. With "but" in place of "and", it's my own.
 
 ## Rules that must always hold
 1. A claim lights up as true only if it's true of the text that I see now, with all that its own number, noun and quotation add. Otherwise it lights up as false.
@@ -29,7 +30,7 @@ Counting
 - Pasted line breaks and tabs become spaces, and invisible characters are dropped.
 
 Reading
-- A count is a number, in words or digits, and then, after only a space, one of the nouns that README.md lists, singular or plural. Any count that isn't lit as a claim is unchecked.
+- A count is a number, in words or digits, and then, after only a space, one of the nouns that README.md lists, singular or plural. Only a number of times may be further from its noun. Any count that isn't lit as a claim is unchecked.
 - A count with a quotation mark, a hyphen or "single" before its noun is unchecked, as in `four "e"s`, "a nine-word note" and "a single z". That holds for every noun, so "a single comma" and "3-D" are too. "A single !" has no noun, and isn't a count.
 - The quotation marks that make a later number of times a count are both single or both double, straight or curly. They may have punctuation or spaces inside them with the word, as in `"the,"`. "A single time" and "three-time" are numbers of times too.
 - Any punctuation may come with the one or two words before "times", as in "nine (or more) times". A number that's part of another count, as in "ten words this time", isn't one of times as well, and nor is the sentence's first quoted word.

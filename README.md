@@ -53,7 +53,7 @@ On a blank page, type `This note has nine words and four e's,`. Both claims are 
 The proofs cover the counts that the program finds in your text, as it reads them. Finding and reading them are only tested, so a passage can be called solved with a count that was missed or misread.
 
 - Every claim is judged true or false, and judged again after every edit.
-- Every count is either judged or listed as unchecked, and never both.
+- Every count is either judged or listed as unchecked, and never both. The proof knows a count by where it ends, so that no two overlap is only tested.
 - A claim's count is right for the current paragraph, sentence or neighbor, number words and all. That holds for every kind of claim above. Which characters are letters, digits or accents, which letter an accented one is, and which spellings are the same word, come from Unicode's tables and are only tested.
 - In a paragraph, each claim is given green if it's true and red if it's false, and nothing else is given those colors. No unchecked count is left without a color. That it's yellow, and putting the colors on the screen, are only tested.
 - No editing command removes, changes or reorders a locked character, apart from Ctrl-K, undo, redo and restart.
@@ -76,10 +76,12 @@ It's proved that every hint passes the first two checks, and that they test just
 ## What's only tested
 - Spotting the counts in English, and telling them from lookalikes such as "the one I like". That includes finding the quoted word that makes `three times` a count.
 - Reading the claims: their numbers, what they count, what they're about, and where "this sentence" starts and ends. Random prose is written from known claims and read back, with accents, other scripts and curly punctuation. It also has counts that have to be unchecked: digits, ranges, hedges, denials, and those of other words and sentences. Random play is compared with a separate reader after every key, and two published autograms come out true. Those tests know only a fixed set of phrases.
+- Which text a count is about when a sentence names several, and whether an `It` stands for a word. The proofs only show that a count that's left unchecked stops a hint and a solved passage.
 - That a quoted word is never read as a number or a noun, which is what keeps hints away from it.
 - That fair changes go through: typing, locking, and writing any number into a claim.
 - Which spaces Ctrl-T takes out, that it never runs into a lock, where it leaves the cursor, and what the status line says of it.
 - That the search finds an answer when there's one nearby, which is tried on pairs of every kind of claim, and that its messages never call a puzzle impossible.
+- That a sentence with only spaces around it counts as many characters as its paragraph, and what the status line says of a claim that a level lacks.
 - Which claims each level starts with, that every level can be solved, and that an older file's drafts stay on their levels.
 - That a hint's first changes are in sight.
 - The screen, the keys, undo and saving, including failing disks, two runs on one file, a file that's replaced during play, and passages of 100,000 characters.
