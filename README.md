@@ -53,7 +53,7 @@ On a blank page, type `This note has nine words and four e's,`. Both claims are 
 The proofs cover the counts that the program finds in your text, as it reads them. Finding and reading them are only tested, so a passage can be called solved with a count that was missed or misread.
 
 - Every claim is judged true or false, and judged again after every edit.
-- Every count is either judged or listed as unchecked, and never both. The proof knows a count by where it ends, so that no two overlap is only tested.
+- Every count is either judged or listed as unchecked, and never both. The proof knows a count by where it ends. That no two counts overlap is only tested.
 - A claim's count is right for the current paragraph, sentence or neighbor, number words and all. That holds for every kind of claim above. Which characters are letters, digits or accents, which letter an accented one is, and which spellings are the same word, come from Unicode's tables and are only tested.
 - In a paragraph, each claim is given green if it's true and red if it's false, and nothing else is given those colors. No unchecked count is left without a color. That it's yellow, and putting the colors on the screen, are only tested.
 - No editing command removes, changes or reorders a locked character, apart from Ctrl-K, undo, redo and restart.
