@@ -166,6 +166,7 @@ pub fn sentences(text: [Char]) -> List<Sentence> {
 
     var count_ends = List<Size>()
     for at in 0..tokens.size {
+      if occurrence_at(tokens, at) is not none { continue }
       is_after_quote = tokens[..at].any(token => is_quoted(text, token.span))
       if count_end(tokens, at, is_after_quote) is some(count) {
         count_ends.push(count)
@@ -240,7 +241,9 @@ fn claims_in(tokens: [Token], itself: Subject, edit subject: Subject) -> List<Cl
   // The noun of the last count, if that was of the longest or the shortest word.
   var list_end: Span? = none
   for at, token in tokens {
-    if at > 0 and (not token.gap.is_blank() or tokens[at - 1].text is "and" | "but") {
+    follows_so = at > 0 and tokens[at - 1].text == "so" and not has_moved_on
+    if follows_so
+        or (at > 0 and (not token.gap.is_blank() or tokens[at - 1].text is "and" | "but")) {
       is_owner =
         tokens.get(at + 1) is some(next) and next.gap.is_blank() and next.text.ends_with("'s")
       has_moved_on = token.text is "this" | "i" or (token.text == "my" and not is_owner)
@@ -261,6 +264,10 @@ fn claims_in(tokens: [Token], itself: Subject, edit subject: Subject) -> List<Cl
       "neighbor" | "neighbor's" | "neighbors" => subject = :neighbor
       else => {}
     }
+
+    // A count in a clause with its own subject leaves the word behind, even if it isn't a claim.
+    is_count = count_end(tokens, at, is_after_quote: false) is not none
+    if has_moved_on and is_count and not token.text.has('-') { is_about_word = false }
 
     if is_initial(tokens, at) or has_split_ending(tokens, at) { continue }
     (measure, is_plural) = noun(noun_text(tokens, at)) else continue
