@@ -4,6 +4,7 @@ import system { FakeDisk, FakeEnv, FakeLog, FakeStdin, FakeStdout }
 import tasks
 import unix { FakeTerminal }
 import ./levels
+import ./keyboard as key
 
 with Env = FakeEnv.new(),
   Fs, Disk, FileInfo, FileControl = FakeDisk.new(),
@@ -17,14 +18,14 @@ test "Ctrl-Q quits, and the terminal is put back" {
   // If the key were lost, the program would rightly keep running.
   run_as_written()
   Stdin.after(1s, "a")
-  Stdin.after(2s, "\x11")
+  Stdin.after(2s, key.ctrl_q)
   expect main() == 0 and Terminal.mode is :normal
   expect Stdout.out.contains("Count Me In")
 }
 
 test "Ctrl-C isn't a success" {
   run_as_written()
-  Stdin.after(1s, "\x03")
+  Stdin.after(1s, key.ctrl_c)
   expect main() == 130
 }
 
@@ -44,7 +45,7 @@ test "it says so if there's no terminal" {
 fn play_with_file(keys: Str) -> u8 {
   Env.arguments = ["game.json"]
   Stdin.after(500ms, keys)
-  Stdin.after(3s, "\x11")
+  Stdin.after(3s, key.ctrl_q)
   main()
 }
 
@@ -55,28 +56,28 @@ fn solved_in_file() -> Int {
 
 test "without a file, nothing is saved and the work is printed" {
   run_as_written()
-  Stdin.after(1s, "\r\x11")
+  Stdin.after(1s, "{key.enter}{key.ctrl_q}")
   expect main() == 0 and Fs.files.is_empty()
   expect Stdout.out.contains("Count Me In (solved)\n  This sentence has five words.\n")
 }
 
 test "with a file, the next run goes on where this one stopped" {
   run_as_written()
-  expect play_with_file("\r\x0e") == 0 and solved_in_file() == 1
-  expect play_with_file("\r\r\r") == 0 and solved_in_file() == 2
+  expect play_with_file("{key.enter}{key.ctrl_n}") == 0 and solved_in_file() == 1
+  expect play_with_file("{key.enter}{key.enter}{key.enter}") == 0 and solved_in_file() == 2
 }
 
 test "work is saved when a signal stops the program" {
   run_as_written()
   Signals.after(700ms, :term)
-  _ = play_with_file("\r")
+  _ = play_with_file(key.enter)
   expect solved_in_file() == 1
 }
 
 test "work that can't be saved is printed" {
   run_as_written()
   Fs.free_bytes = 0
-  expect play_with_file("\r") == 1
+  expect play_with_file(key.enter) == 1
   expect Stdout.out.contains("Not saved")
     and Stdout.out.contains("  This sentence has five words.\n")
 }
@@ -84,7 +85,7 @@ test "work that can't be saved is printed" {
 test "work is saved at the end, even if its file was deleted since the last change" {
   run_as_written()
   (exit_code, _) = tasks.all(
-    () => play_with_file("\r"),
+    () => play_with_file(key.enter),
     () => {
       _ = tasks.sleep(2s)
       io.remove("game.json")
@@ -98,7 +99,7 @@ test "whatever happens to the file during play, the work ends up in it or is pri
   run_as_written()
   replacement: Text? = each(none, "", `{"level":"warm_up","dra`, `{"level":"gossip","drafts":[]}`)
   (exit_code, _) = tasks.all(
-    () => play_with_file("\r"),
+    () => play_with_file(key.enter),
     () => {
       _ = tasks.sleep(each(200ms, 700ms, 1500ms, 2900ms))
       if replacement is some(text) { io.save("game.json", text) } else { io.remove("game.json") }
@@ -129,12 +130,12 @@ test "a run that changes nothing leaves the file to others" {
 test "the reason that work wasn't saved is said plainly" {
   run_as_written()
   Env.arguments = ["nowhere/game.json"]
-  Stdin.after(1s, "\r\x11")
+  Stdin.after(1s, "{key.enter}{key.ctrl_q}")
   expect main() == 1
   expect Log.lines.last()?.ends_with(`saved: "nowhere/game.json": no such file or folder`) == true
 }
 
 test "a file that isn't progress is left alone" {
   Fs.files["game.json"] = copy "shopping list".bytes
-  expect play_with_file("\r") == 1 and Fs.files["game.json"] == "shopping list"
+  expect play_with_file(key.enter) == 1 and Fs.files["game.json"] == "shopping list"
 }

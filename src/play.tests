@@ -10,6 +10,7 @@ import ./model
 import ./paragraph { Glyph, Lock }
 import ./passage { Passage }
 import ./view
+import ./keyboard as key
 
 const moves: List<Text> = [
   "e",
@@ -49,35 +50,35 @@ const moves: List<Text> = [
   " one question mark",
   " my neighbor has two vowels ",
   ". This sentence has ten letters ",
-  "\x1b[200~?\r\nIt has “É\u{200b}ñ字”, twenty\u{2011}one e’s \x1b[201~",
-  "\x7f",
-  "\x17",
-  "\x1b[3~",
-  "\x1b[A",
-  "\x1b[B",
-  "\x1b[C",
-  "\x1b[D",
-  "\x1b[1;5C",
-  "\x1b[1;5D",
-  "\x1b[1;6C",
-  "\x1b[1;2D",
-  "\x1b[H",
-  "\x1b[F",
-  "\t",
-  "\t",
-  "\x1b[Z",
-  "\r",
-  "\r",
-  "\x1b[5~",
-  "\x1b[6~",
-  "\x06",
-  "\x06",
-  "\x14",
-  "\x14",
+  key.paste("?\r\nIt has “É\u{200b}ñ字”, twenty\u{2011}one e’s "),
+  key.backspace,
+  key.ctrl_w,
+  key.delete,
+  key.up,
+  key.down,
+  key.right,
+  key.left,
+  key.ctrl_right,
+  key.ctrl_left,
+  key.ctrl_shift_right,
+  key.shift_left,
+  key.home,
+  key.end,
+  key.tab,
+  key.tab,
+  key.shift_tab,
+  key.enter,
+  key.enter,
+  key.page_up,
+  key.page_down,
+  key.ctrl_f,
+  key.ctrl_f,
+  key.ctrl_t,
+  key.ctrl_t,
 ]
 
 // Lock, undo, redo and restart, which are the keys that may change the player's own locks.
-const lock_moves: List<Text> = ["\x0b", "\x0b", "\x1a", "\x19", "\x12"]
+const lock_moves: List<Text> = [key.ctrl_k, key.ctrl_k, key.ctrl_z, key.ctrl_y, key.ctrl_r]
 
 // A screen with room for all that a game types, and all of its claims.
 const roomy = (240, 48)
@@ -224,8 +225,8 @@ fn play_at_random(level: Level, seed: Int, size: (Int, Int)) -> Reach {
     }
 
     expect glyphs_with(shown, [:by_level]) == glyphs_with(level.start(), [:by_level])
-    if keys == "\x0b" { expect shown.texts() == before.texts() }
-    if keys == "\x14" { expect_tidied(state.editor(), before) }
+    if keys == key.ctrl_k { expect shown.texts() == before.texts() }
+    if keys == key.ctrl_t { expect_tidied(state.editor(), before) }
     if not may_relock {
       expect glyphs_with(shown, [:by_level, :by_player])
         == glyphs_with(before, [:by_level, :by_player])

@@ -1,8 +1,6 @@
 // A Session runs the view with no terminal.
 import extra/tui { Frame }
-
-const up = "\x1b[A"
-const down = "\x1b[B"
+import ./keyboard as key
 
 fn blank_pages() -> App { App { ..App(), level: :two_pages } }
 
@@ -31,14 +29,14 @@ test "each claim lights up as it's typed" {
 
 test "Up and Down move through wrapped rows, and on into the other paragraph" {
   var state = blank_pages()
-  _ = play(edit state, "aaaa bbbb cccc{up}1{down}{down}2{up}3", (17, 24))
+  _ = play(edit state, "aaaa bbbb cccc{key.up}1{key.down}{key.down}2{key.up}3", (17, 24))
   expect state.editor().passage.paragraphs.map(each_one => each_one.text())
     == ["aaaa1 bbbb c3ccc", "2"]
 }
 
 test "a paragraph that's too long scrolls to the cursor" {
   var state = blank_pages()
-  screen = play(edit state, "\x1b[200~first {"filler ".repeat(200)}last\x1b[201~").text()
+  screen = play(edit state, key.paste("first {"filler ".repeat(200)}last")).text()
   expect screen.contains("last") and not screen.contains("first")
 }
 
@@ -54,15 +52,15 @@ test "the list says how each claim was read, and what the count is" {
 
 test "a long list turns to the page with the current claim" {
   var state = blank_pages()
-  expect not play(edit state, "\x1b[200~{"one word, ".repeat(60)}one q, no\x1b[201~")
+  expect not play(edit state, key.paste("{"one word, ".repeat(60)}one q, no"))
     .text()
     .contains("q's in A")
-  expect play(edit state, "\x1b[Z").text().contains("✓ q's in A")
+  expect play(edit state, key.shift_tab).text().contains("✓ q's in A")
 }
 
 test "a locked word is underlined, and a key that it stops is explained" {
   var state = blank_pages()
-  frame = play(edit state, "my cat\x0b\x7f")
+  frame = play(edit state, "my cat{key.ctrl_k}{key.backspace}")
   expect frame.runs().flat_map(row => row).filter(run => run.style.underline).map(run => run.text)
     == ["cat"]
   expect frame.text().contains("That would change locked text")
@@ -71,27 +69,29 @@ test "a locked word is underlined, and a key that it stops is explained" {
 
 test "Enter spells out the count, and Page Up and Page Down nudge a number" {
   var state = blank_pages()
-  expect play(edit state, "I have nine words\r").text().contains("I have four words")
-  expect play(edit state, "\x1b[5~\x1b[5~\x1b[6~").text().contains("I have five words")
+  expect play(edit state, "I have nine words{key.enter}").text().contains("I have four words")
+  expect play(edit state, "{key.page_up}{key.page_up}{key.page_down}")
+    .text()
+    .contains("I have five words")
 }
 
 test "the list shows what a correction or its undoing did to the counts" {
   var state = blank_pages()
-  expect play(edit state, "This note has eight words and four e's\r")
+  expect play(edit state, "This note has eight words and four e's{key.enter}")
     .text()
     .contains("says 3, has 5 +2")
-  expect play(edit state, "\x1a").text().contains("says 4, has 3 -2")
-  expect play(edit state, "\x19").text().contains("three e's")
+  expect play(edit state, key.ctrl_z).text().contains("says 4, has 3 -2")
+  expect play(edit state, key.ctrl_y).text().contains("three e's")
 }
 
 test "Ctrl-F shows a hint, which Esc leaves and Enter takes" {
   var state = blank_pages()
-  screen = play(edit state, "I have nine words\x06").text()
+  screen = play(edit state, "I have nine words{key.ctrl_f}").text()
   expect screen.contains("with the hint")
     and screen.contains("I have four words")
     and screen.contains("was 9")
-  expect play(edit state, "\x1b").text().contains("I have nine words")
-  taken = play(edit state, "\x06\r").text()
+  expect play(edit state, key.escape).text().contains("I have nine words")
+  taken = play(edit state, "{key.ctrl_f}{key.enter}").text()
   expect taken.contains("I have four words") and not taken.contains("with the hint")
 }
 
@@ -107,44 +107,44 @@ test "a search that finds nothing says on the screen that there may still be an 
     ),
   )
   var state = blank_pages()
-  screen = play(edit state, "\x1b[200~{typed}\x1b[201~\x06").text()
+  screen = play(edit state, key.paste(typed) + key.ctrl_f).text()
   expect screen.contains(message) and not screen.contains("with the hint")
 }
 
 test "the first level is solved with one key, and stays solved" {
   var state = App()
   expect not play(edit state, "").text().contains("Solved")
-  expect play(edit state, "\r").text().contains("★ Solved")
-  expect play(edit state, "\x0e").text().contains("2. A Moving Target")
-  menu = play(edit state, "\x1b").text()
+  expect play(edit state, key.enter).text().contains("★ Solved")
+  expect play(edit state, key.ctrl_n).text().contains("2. A Moving Target")
+  menu = play(edit state, key.escape).text()
   expect menu.contains("1 of 16 solved") and menu.contains("✓  1  Count Me In")
-  expect play(edit state, "{down}\r").text().contains("3. Round in Circles")
+  expect play(edit state, "{key.down}{key.enter}").text().contains("3. Round in Circles")
 }
 
 test "the list of levels has room for them all on a screen of 80 by 24" {
   var state = App()
-  menu = play(edit state, "\x1b").text()
+  menu = play(edit state, key.escape).text()
   expect Level.all.all(level => menu.contains("{Int(level) + 1}  {level.puzzle().title}"))
 }
 
 test "a level that has lost a claim isn't solved, and gets no hint" {
   var state = App { ..App(), level: :circles }
-  screen = play(edit state, "\t\tmany\x06").text()
+  screen = play(edit state, "{key.tab}{key.tab}many{key.ctrl_f}").text()
   expect screen.contains("needs its claim about e's") and not screen.contains("with the hint")
-  expect not play(edit state, "\t\r").text().contains("Solved")
+  expect not play(edit state, "{key.tab}{key.enter}").text().contains("Solved")
   expect state.editor().passage.is_settled()
 }
 
 test "a restart can be undone" {
   var state = App()
-  expect play(edit state, "\r\x12").text().contains("has nine words")
-  expect play(edit state, "\x1a").text().contains("has five words")
+  expect play(edit state, "{key.enter}{key.ctrl_r}").text().contains("has nine words")
+  expect play(edit state, key.ctrl_z).text().contains("has five words")
 }
 
 test "typing doesn't reach the passage behind the help" {
   var state = App()
-  expect play(edit state, "\x1bOPxyz").text().contains("How to play")
-  expect play(edit state, "\x1b").text().contains("This sentence has nine words.")
+  expect play(edit state, "{key.f1}xyz").text().contains("How to play")
+  expect play(edit state, key.escape).text().contains("This sentence has nine words.")
 }
 
 test "every level's passage and claims fit on a screen of 80 by 24" {
@@ -156,7 +156,7 @@ test "every level's passage and claims fit on a screen of 80 by 24" {
 
 test "Backspace works whichever byte the terminal sends for it" {
   var state = blank_pages()
-  _ = play(edit state, "abc\x7f\x08")
+  _ = play(edit state, "abc{key.backspace}{key.ctrl_h}")
   expect state.editor().current().text() == "a"
 }
 
@@ -174,12 +174,14 @@ test "a false count in digits keeps a passage from being solved" {
 
 test "an unchecked count stops the search, but not the keys that work on a claim" {
   var state = blank_page()
-  screen = play(edit state, "This note has 999 words. I have ten words.\x06").text()
+  screen = play(edit state, "This note has 999 words. I have ten words.{key.ctrl_f}").text()
   expect screen.contains("The search can't run while a count is not checked")
     and not screen.contains("with the hint")
-  expect play(edit state, "\t\r").text().contains("999 words. I have nine words.")
-  expect play(edit state, "\x06").text().contains("The search can't run")
-  expect play(edit state, "\t\x1b[5~\x1b[5~\x1b[6~").text().contains("999 words. I have ten words.")
+  expect play(edit state, "{key.tab}{key.enter}").text().contains("999 words. I have nine words.")
+  expect play(edit state, key.ctrl_f).text().contains("The search can't run")
+  expect play(edit state, "{key.tab}{key.page_up}{key.page_up}{key.page_down}")
+    .text()
+    .contains("999 words. I have ten words.")
 }
 
 test "a hedged count does too" {
@@ -202,35 +204,35 @@ test "a lookalike, or a count of the longest word, leaves nothing unchecked" {
 
 test "a level isn't solved until its unchecked count is gone" {
   var state = App()
-  screen = play(edit state, "\r\x1b[F It has 7 letters.").text()
+  screen = play(edit state, "{key.enter}{key.end} It has 7 letters.").text()
   expect not screen.contains("Solved") and not screen.contains("●")
-  solved = play(edit state, "\x7f".repeat(18)).text()
+  solved = play(edit state, key.backspace.repeat(18)).text()
   expect solved.contains("★ Solved") and solved.contains("●○")
 }
 
 test "a level's missing claim is mentioned before an unchecked count" {
   var state = App()
-  screen = play(edit state, "\t5{each("", "\x06")}").text()
+  screen = play(edit state, "{key.tab}5{each("", key.ctrl_f)}").text()
   expect screen.contains("needs its claim about words") and not screen.contains("Reword")
   expect screen.contains("Claims: 0 of 0 true, 1 not checked")
 }
 
 test "the status line quotes the first unchecked count, and the list turns to the cursor's" {
   var state = blank_pages()
-  screen = play(edit state, "\x1b[200~1 z, {"9 words, ".repeat(60)}\x1b[201~{down}2 q's").text()
+  screen = play(edit state, key.paste("1 z, {"9 words, ".repeat(60)}") + "{key.down}2 q's").text()
   expect screen.contains("62 not checked") and screen.contains(`"1 z" can't be checked`)
   expect screen.contains(`? "2 q's" not checked`) and not screen.contains("(Tab)")
 }
 
 test "a very long count leaves room for what's said about it" {
   var state = blank_page()
-  screen = play(edit state, "\x1b[200~{"9".repeat(500)} words\x1b[201~").text()
+  screen = play(edit state, key.paste("{"9".repeat(500)} words")).text()
   expect screen.contains(`9 words" not checked`) and screen.contains("remove it.")
 }
 
 test "the help fits on a screen of 80 by 24" {
   var state = App()
-  screen = play(edit state, "\x1bOP").text()
+  screen = play(edit state, key.f1).text()
   expect screen.contains("A yellow count") and screen.contains("list of levels")
   expect screen.contains("shortest word") and screen.contains("appears three times")
   expect screen.contains("How to play") and screen.contains("back")
@@ -240,7 +242,7 @@ test "the help fits on a screen of 80 by 24" {
 // Returns the screen of Two Blank Pages, with "Feed cats." as paragraph B.
 fn beside_cats(typed: Str) -> Text {
   var state = blank_pages()
-  play(edit state, "{down}Feed cats.{up}{typed}").text()
+  play(edit state, "{key.down}Feed cats.{key.up}{typed}").text()
 }
 
 test "a text that's named after a list of counts takes them all" {
@@ -278,7 +280,7 @@ test "a count of a letter that's named after its noun isn't one of all the lette
 test "a hint at the end of a long paragraph can be seen" {
   var state = blank_page()
   typed = "{"Rain fell on the roof all night. ".repeat(24)}This sentence has ten words."
-  screen = play(edit state, "\x1b[200~{typed}\x1b[201~\x06").text()
+  screen = play(edit state, key.paste(typed) + key.ctrl_f).text()
   expect screen.contains("with the hint") and screen.contains("five")
 }
 
@@ -303,7 +305,7 @@ test "a hint shows each paragraph's first change and the list's, wherever they a
     state.editor().insert("{true_filler(before)}{middle} {true_filler(after)}{last}")
   }
 
-  frame = play(edit state, "\x06", (80 + Int(size.0) % 30, 24 + Int(size.1) % 10))
+  frame = play(edit state, key.ctrl_f, (80 + Int(size.0) % 30, 24 + Int(size.1) % 10))
   hint = state.editor().hint else panic("there's no hint")
   green =
     frame.runs().flat_map(row => row).filter(run => run.style.bold and run.style.color is :green)
@@ -324,7 +326,7 @@ test "a false count of commas is red until it's corrected" {
   frame = play(edit state, "This note has ninety commas and eight words.")
   expect lit(frame, :red) == ["ninety commas"] and not frame.text().contains("Solved")
   expect frame.text().contains("✗ commas says 90, has  0")
-  screen = play(edit state, "\t\r").text()
+  screen = play(edit state, "{key.tab}{key.enter}").text()
   expect screen.contains("has zero commas and") and screen.contains("★ Solved")
 }
 
@@ -336,7 +338,7 @@ test "Lee Sallows's count of his own punctuation is true in all 26 claims" {
     + "eleven y's, twenty-seven commas, twenty-three apostrophes, seven hyphens and, last but not "
     + "least, a single !"
   var state = blank_page()
-  screen = play(edit state, "\x1b[200~{typed}\x1b[201~").text()
+  screen = play(edit state, key.paste(typed)).text()
   expect screen.contains("Claims: 26 of 26 true") and screen.contains("★ Solved")
 }
 
@@ -345,8 +347,10 @@ test "a hint settles characters and hyphens together, and a space at the end doe
   screen = play(edit state, "I have ten characters and ten hyphens.").text()
   expect screen.contains("✗ characters says 10, has 38")
     and screen.contains("✗ hyphens    says 10, has  0")
-  expect play(edit state, "\x06").text().contains("I have forty-four characters and one hyphen.")
-  expect play(edit state, "\r").text().contains("★ Solved")
+  expect play(edit state, key.ctrl_f)
+    .text()
+    .contains("I have forty-four characters and one hyphen.")
+  expect play(edit state, key.enter).text().contains("★ Solved")
   expect play(edit state, " ").text().contains("★ Solved")
   expect state.editor().current().text().ends_with("hyphen. ")
 }
@@ -372,14 +376,16 @@ test "the keys work on how often a word appears, and its noun agrees" {
   expect play(edit state, `The word "two" appears five times.`)
     .text()
     .contains(`✗ "two" says 5, has 1`)
-  for (keys, written) in [("\t\r", "one time."), ("\x1b[5~", "two times.")] {
+  for (keys, written) in [("{key.tab}{key.enter}", "one time."), (key.page_up, "two times.")] {
     screen = play(edit state, keys).text()
     expect screen.contains("\"two\" appears {written}") and screen.contains("★ Solved")
   }
 
-  frame = play(edit state, "\x1b[5~")
+  frame = play(edit state, key.page_up)
   expect lit(frame, :red).join("") == "three times" and frame.text().contains("says 3, has 1")
-  expect play(edit state, "\x0b\x1b[6~").text().contains("That would change locked text")
+  expect play(edit state, "{key.ctrl_k}{key.page_down}")
+    .text()
+    .contains("That would change locked text")
 }
 
 test "a quoted word is only a specimen" {
@@ -395,7 +401,7 @@ test "the new kinds of claim can be about the neighbor, and the list names each"
       + `Its shortest word has two letters. The word "cafe" appears one time in my neighbor.`
   screen = play(
     edit state,
-    "{down}Room 101 is Ann’s well-lit café — isn’t it?{up}{first}",
+    "{key.down}Room 101 is Ann’s well-lit café — isn’t it?{key.up}{first}",
     (80, 30),
   ).text()
   expect screen.contains("Claims: 6 of 6 true")
@@ -437,7 +443,7 @@ test "a count in one word is unchecked, and knocking three times isn't a count" 
   frame = play(edit state, "This nine-word note has six words.")
   expect lit(frame, :green) == ["six words"] and lit(frame, :yellow) == ["nine-word"]
   expect not frame.text().contains("Solved")
-  expect play(edit state, "\x12I knocked three times.").text().contains("None yet.")
+  expect play(edit state, "{key.ctrl_r}I knocked three times.").text().contains("None yet.")
 }
 
 test "a near miss keeps a passage with a true claim from being solved" {
@@ -464,62 +470,58 @@ test "a number of times isn't a count with no quoted word before it in its sente
   expect play(edit state, typed).text().contains("None yet.")
 }
 
-const tidy = "\x14"
-const undo = "\x1a"
-const redo = "\x19"
-
 fn App.written(self) -> List<Text> { @editor().passage.paragraphs.map(one => one.text()) }
 
 test "Ctrl-T takes out stray spaces, which can solve a passage, and is undone and redone" {
   var state = blank_page()
   frame = play(edit state, "I have three  spaces .")
   expect lit(frame, :red) == ["three  spaces"] and frame.text().contains("says 3, has 5")
-  expect play(edit state, tidy).text().contains("Took out 2 spaces. ★ Solved")
+  expect play(edit state, key.ctrl_t).text().contains("Took out 2 spaces. ★ Solved")
   expect state.written() == ["I have three spaces.", ""]
-  expect play(edit state, tidy).text().contains("Took out no spaces. ★ Solved")
-  expect not play(edit state, undo).text().contains("Took out")
+  expect play(edit state, key.ctrl_t).text().contains("Took out no spaces. ★ Solved")
+  expect not play(edit state, key.ctrl_z).text().contains("Took out")
   expect state.written() == ["I have three  spaces .", ""]
-  expect play(edit state, redo).text().contains("★ Solved")
+  expect play(edit state, key.ctrl_y).text().contains("★ Solved")
   expect state.written() == ["I have three spaces.", ""]
 }
 
 test "a Ctrl-T that takes out nothing says so, and adds no step to undo" {
   var state = blank_page()
   typed = "  Wait . . . is it .5 , or not ?  "
-  screen = play(edit state, "{typed}{tidy}").text()
+  screen = play(edit state, "{typed}{key.ctrl_t}").text()
   expect screen.contains("Took out 9 spaces.") and not screen.contains("Solved")
   expect state.written() == ["Wait... is it .5, or not?", ""]
-  expect play(edit state, tidy).text().contains("Took out no spaces.")
-  _ = play(edit state, undo)
+  expect play(edit state, key.ctrl_t).text().contains("Took out no spaces.")
+  _ = play(edit state, key.ctrl_z)
   expect state.written() == [typed, ""]
 }
 
 test "Ctrl-T tidies both paragraphs in one step" {
   var state = blank_pages()
-  frame = play(edit state, "{down}Hi ,  there{up}My neighbor has  nine characters.")
+  frame = play(edit state, "{key.down}Hi ,  there{key.up}My neighbor has  nine characters.")
   expect lit(frame, :red) == ["nine characters"] and frame.text().contains("says  9, has 11")
-  expect play(edit state, tidy).text().contains("Took out 3 spaces. ★ Solved")
+  expect play(edit state, key.ctrl_t).text().contains("Took out 3 spaces. ★ Solved")
   expect state.written() == ["My neighbor has nine characters.", "Hi, there"]
-  _ = play(edit state, undo)
+  _ = play(edit state, key.ctrl_z)
   expect state.written() == ["My neighbor has  nine characters.", "Hi ,  there"]
 }
 
 test "the cursor keeps its place in the wording through Ctrl-T" {
   var state = blank_page()
-  _ = play(edit state, "red   green  blue\x1b[1;5D{tidy}x")
+  _ = play(edit state, "red   green  blue{key.ctrl_left}{key.ctrl_t}x")
   expect state.written() == ["red green xblue", ""]
 }
 
 test "Ctrl-T withdraws a hint, and tidies my own text" {
   var state = blank_page()
-  screen = play(edit state, "I have  nine words\x06{tidy}").text()
+  screen = play(edit state, "I have  nine words{key.ctrl_f}{key.ctrl_t}").text()
   expect screen.contains("Took out 1 space.") and not screen.contains("with the hint")
   expect state.written() == ["I have nine words", ""]
 }
 
 test "Ctrl-T doesn't call a level solved that has lost a claim" {
   var state = App { ..App(), level: :circles }
-  screen = play(edit state, "\t\tmany \t\r{tidy}").text()
+  screen = play(edit state, "{key.tab}{key.tab}many {key.tab}{key.enter}{key.ctrl_t}").text()
   expect screen.contains("Took out 1 space.") and not screen.contains("Solved")
   expect state.editor().passage.is_settled()
 }
@@ -530,7 +532,7 @@ fn expect_held_up(edit state: App, typed: Str, unchecked: Str, green: [Text] = [
   expect lit(frame, :yellow).join("") == unchecked and lit(frame, :green).join("") == green.join("")
   expect frame.text().contains("{green.size} of {green.size} true, 1 not checked")
   expect not frame.text().contains("Solved")
-  screen = play(edit state, "\x06").text()
+  screen = play(edit state, key.ctrl_f).text()
   expect screen.contains("The search can't run") and not screen.contains("with the hint")
 }
 
@@ -546,7 +548,8 @@ test "a count of another sentence isn't checked against the text that it's in" {
 
 test "nor against the neighbor that it's in" {
   var state = blank_pages()
-  typed = "{down}Hi there. Go away now.{up}The first sentence of my neighbor has five words."
+  typed =
+    "{key.down}Hi there. Go away now.{key.up}The first sentence of my neighbor has five words."
   expect_held_up(edit state, typed, "five words")
 }
 
@@ -585,14 +588,14 @@ test "it is still the word within its sentence, and the paragraph after any othe
 
 test "a sentence does for a level's paragraph, but only while it's all of it" {
   var state = App { ..App(), level: :circles }
-  screen = play(edit state, "\x1b[1;6Csentence\x06\r").text()
+  screen = play(edit state, "{key.ctrl_shift_right}sentence{key.ctrl_f}{key.enter}").text()
   expect state.written() == ["This sentence has eight words and seven e's.", ""]
   expect screen.contains("★ Solved")
-  expect play(edit state, "\x1b[F ").text().contains("★ Solved")
+  expect play(edit state, "{key.end} ").text().contains("★ Solved")
   longer = play(edit state, "Hi.").text()
   expect longer.contains("2 of 2 true") and not longer.contains("Solved")
   expect longer.contains("claim about words has to be about the whole paragraph")
-  expect not play(edit state, "\t\x1b[5~\x06").text().contains("with the hint")
+  expect not play(edit state, "{key.tab}{key.page_up}{key.ctrl_f}").text().contains("with the hint")
 }
 
 test "a clause about the paragraph or the sentence isn't about the word before it" {
@@ -612,7 +615,7 @@ test "a clause that opens with in my neighbor doesn't take the count before it" 
   expect screen.contains(`✗ "a"             says 0, has 1`) and not screen.contains("Solved")
   expect screen.contains(`✓ "b" in neighbor says 0, has 0`)
   mended = `The word "a" appears one time, and in my neighbor the word "b" appears zero times.`
-  solved = play(edit state, "\x12{mended}").text()
+  solved = play(edit state, "{key.ctrl_r}{mended}").text()
   expect solved.contains("2 of 2 true") and solved.contains("★ Solved")
 }
 
