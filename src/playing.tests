@@ -21,11 +21,17 @@ pub fn paragraphs(state: App) -> List<Text> {
   state.editor().passage.paragraphs.map(one => one.text())
 }
 
-// Returns the runs of text in the paragraphs that have this color.
+// Returns the counts in the paragraphs that have this color. The list's marks are too short to be
+// taken for one.
 pub fn lit(frame: Frame, color: Color) -> List<Text> {
-  frame.runs().flat_map(
-    row => row
-      .filter(run => run.style.color == color and run.style.bold and run.text.size > 4)
-      .map(run => run.text)
-  )
+  var found = List<Text>()
+  for run in frame.runs().flat_map(row => row) {
+    if run.style.color != color or not run.style.bold or run.text.size <= 4 { continue }
+
+    // A count that wraps has a space at the end of its first row.
+    is_wrapped = found.last()?.ends_with(" ") == true
+    if is_wrapped { found[found.size - 1].add(run.text) } else { found.push(run.text) }
+  }
+
+  found
 }

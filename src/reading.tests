@@ -72,7 +72,7 @@ test "the longest word can be named before its length or after it" {
   expect summary("I love the longest word. I have ten letters.") == "10 letters"
 }
 
-test "so can the shortest" {
+test "the shortest word can be named before its length or after it" {
   expect summary(each("My shortest word has two letters", "two letters in my shortest word"))
     == "2 shortest_word"
   expect summary(each("My second shortest word has two letters", "My shortest word has no e's"))
@@ -312,7 +312,7 @@ test "a text that only says which sentence or paragraph is meant isn't the subje
   expect subjects_of("This sentence of mine has six words") is [:sentence(..)]
 }
 
-test "a text that's named after a sentence for any other reason is" {
+test "a text that's named after a sentence is the subject, unless it says which one" {
   lead_in = each(
     "The last sentence of this paragraph says my neighbor has",
     "This sentence of course says my neighbor has",
@@ -515,7 +515,7 @@ test "after one quoted word, any other number of times in the sentence is unchec
   expect unchecked_in("{lead_in} {count}.") == count
 }
 
-test "anywhere else, a number of times isn't a count" {
+test "with no single quoted word before it, a number of times isn't a count" {
   text = each(
     "I knocked three times",
     "The sun appears three times",

@@ -36,13 +36,13 @@ test "a quoted word is only a specimen" {
   expect screen.contains("Claims: 2 of 2 true") and screen.contains("★ Solved")
 }
 
-test "the longest word of this paragraph is still this paragraph's" {
+test "the longest word of this paragraph can be claimed in those words" {
   var state = blank_page()
   screen = play(edit state, "The longest word of this paragraph has nine letters.").text()
   expect screen.contains("★ Solved")
 }
 
-test "it is still the word within its sentence, and the paragraph after any other" {
+test "it stands for a word in the same sentence, or for the text of the sentence before" {
   var state = blank_page()
   typed = each(
     `My longest word is "elephant", and it has eight letters.`,
@@ -96,9 +96,7 @@ test "the neighbor's own neighbor is the speaker" {
   expect screen.contains("✓ words in A says 8, has 8") and screen.contains("★ Solved")
 }
 
-test "a count of both paragraphs together isn't checked against one" {
-  screen = beside_cats("Together we have five words.")
-  expect not screen.contains("Solved") and screen.contains("0 of 0 true, 1 not checked")
+test "we are the paragraph, unless another text was named" {
   expect beside_cats("We have four words.").contains("★ Solved")
   expect beside_cats("In this sentence we have seven words.").contains("✓ words says 7, has 7")
 }

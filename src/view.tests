@@ -58,7 +58,7 @@ test "a long list turns to the page with the current claim" {
   expect play(edit state, key.shift_tab).text().contains("✓ q's in A")
 }
 
-test "the new kinds of claim can be about the neighbor, and the list names each" {
+test "the list names claims about the neighbor's marks, characters and words" {
   var state = blank_pages()
   first =
     "My neighbor has forty-three characters, two apostrophes, one hyphen and one question mark. "
@@ -88,6 +88,13 @@ test "a long or a wide quoted word leaves the list in columns" {
   screen = play(edit state, claims).text()
   expect screen.contains("✓ \"{"z".repeat(31)}…\" says 1, has 1")
   expect screen.contains("✓ \"字字\"{" ".repeat(28)} says 1, has 1")
+}
+
+test "an unchecked count is quoted after the claims, and on the status line" {
+  var state = blank_page()
+  screen = play(edit state, "This note has 999 words. I have nine words.").text()
+  expect screen.cut_text("✓ words").1?.contains(`? "999 words" not checked`) == true
+  expect screen.contains(`"999 words" can't be checked. Reword or remove it.`)
 }
 
 test "the status line quotes the first unchecked count, and the list turns to the cursor's" {

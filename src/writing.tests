@@ -703,12 +703,12 @@ test "every claim that's written is read back and counted, and nothing else is" 
   _ = expect_read_back(seeds)
 }
 
-test "so are thousands of claims" {
+test "thousands of claims are read back, from fixed seeds" {
   expect List.filled_by(400, seed => expect_read_back((2 * seed, 2 * seed + 1))).sum() > 2000
 }
 
 // The claim on `renumbered` would still hold if it refused every change.
-test "any numbers can be written into those claims, and their nouns agree" (
+test "any numbers can be written into random prose, and their nouns agree" (
   seeds: (Int, Int),
   seed: Int,
 ) {
