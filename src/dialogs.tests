@@ -16,6 +16,13 @@ test "the help fits on a screen of 80 by 24" {
   expect screen.contains("Ctrl-T") and screen.contains("╰{"─".repeat(74)}╯")
 }
 
+test "Ctrl-G opens the help, and Enter closes it without correcting a claim" {
+  var state = App()
+  expect play(edit state, key.ctrl_g).text().contains("How to play")
+  screen = play(edit state, key.enter).text()
+  expect not screen.contains("How to play") and screen.contains("This sentence has nine words.")
+}
+
 test "typing doesn't reach the passage behind the help" {
   var state = App()
   expect play(edit state, "{key.f1}xyz").text().contains("How to play")

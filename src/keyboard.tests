@@ -17,6 +17,7 @@ pub const end = "\x1b[F"
 pub const page_up = "\x1b[5~"
 pub const page_down = "\x1b[6~"
 
+pub const shift_down = "\x1b[1;2B"
 pub const shift_left = "\x1b[1;2D"
 pub const ctrl_right = "\x1b[1;5C"
 pub const ctrl_left = "\x1b[1;5D"
@@ -24,6 +25,7 @@ pub const ctrl_shift_right = "\x1b[1;6C"
 
 pub const ctrl_c = "\x03"
 pub const ctrl_f = "\x06"
+pub const ctrl_g = "\x07"
 pub const ctrl_h = "\x08"
 pub const ctrl_k = "\x0b"
 pub const ctrl_n = "\x0e"

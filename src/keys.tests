@@ -1,12 +1,22 @@
 // What the keys do to a passage. Ctrl-T is in tidying_on_screen.tests.
+import ./counting { Span }
 import ./keyboard as key
-import ./playing { blank_page, blank_pages, lit, play }
+import ./playing { blank_page, blank_pages, lit, paragraphs, play }
 
 test "Up and Down move through wrapped rows, and on into the other paragraph" {
   var state = blank_pages()
   _ = play(edit state, "aaaa bbbb cccc{key.up}1{key.down}{key.down}2{key.up}3", (17, 24))
   expect state.editor().passage.paragraphs.map(each_one => each_one.text())
     == ["aaaa1 bbbb c3ccc", "2"]
+}
+
+test "Shift-Down selects no further than its paragraph, and Ctrl-N goes round to the first level" {
+  var state = blank_pages()
+  _ = play(edit state, "{key.down}three{key.up}one two{key.home}{key.shift_down}")
+  expect state.editor().side == 0 and state.editor().selection() is Span { start: 0, end: 7 }
+  _ = play(edit state, "x")
+  expect paragraphs(state) == ["x", "three"]
+  expect play(edit state, key.ctrl_n).text().contains("1. Count Me In")
 }
 
 test "Backspace works whichever byte the terminal sends for it" {
@@ -47,6 +57,22 @@ test "the keys work on how often a word appears, and its noun agrees" {
   expect play(edit state, "{key.ctrl_k}{key.page_down}")
     .text()
     .contains("That would change locked text")
+}
+
+test "a key that can't change a number says why, and a restart says how to undo it" {
+  var state = blank_page()
+  for (keys, message, text) in [
+    ("I have four words{key.enter}", "That claim is true already.", "I have four words"),
+    (
+      "{key.home}{key.enter}",
+      "Put the cursor on a claim first. Tab goes to the next one.",
+      "I have four words",
+    ),
+    (key.ctrl_r, "Back at the start. Ctrl-Z brings your version back.", ""),
+    ("no words{key.page_down}", "The numbers go no further that way.", "no words"),
+  ] {
+    expect play(edit state, keys).text().contains(message) and paragraphs(state) == [text, ""]
+  }
 }
 
 test "an unchecked count stops the search, but not the keys that work on a claim" {

@@ -61,6 +61,16 @@ test "without a file, nothing is saved and the work is printed" {
   expect Stdout.out.contains("Count Me In (solved)\n  This sentence has five words.\n")
 }
 
+test "the work is printed after Ctrl-Q in the list of levels, and after Ctrl-C" {
+  run_as_written()
+  (presses, exit_code): (List<Text>, u8) =
+    each(([key.enter, key.escape, key.ctrl_q], 0), ([key.enter, key.ctrl_c], 130))
+  for at, pressed in presses { Stdin.after(1s * (at + 1), pressed) }
+  expect main() == exit_code
+  expect Stdout.out.contains("Levels: 1 of 16 solved") == presses.has(key.escape)
+  expect Stdout.out.ends_with("Count Me In (solved)\n  This sentence has five words.\n")
+}
+
 test "with a file, the next run goes on where this one stopped" {
   run_as_written()
   expect play_with_file("{key.enter}{key.ctrl_n}") == 0 and solved_in_file() == 1

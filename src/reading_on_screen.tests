@@ -1,6 +1,6 @@
 // Types claims, and checks that the screen shows them as they were meant.
 import ./keyboard as key
-import ./playing { blank_page, blank_pages, play }
+import ./playing { blank_page, blank_pages, lit, paragraphs, play }
 
 test "Lee Sallows's count of his own punctuation is true in all 26 claims" {
   typed = "Only the fool would take trouble to verify that his sentence was composed of ten a's, "
@@ -51,6 +51,13 @@ test "it stands for a word in the same sentence, or for the text of the sentence
   expect play(edit state, typed).text().contains("★ Solved")
 }
 
+test "a word in quotation marks doesn't pick one out by itself" {
+  var state = blank_page()
+  frame = play(edit state, `I like "cat". It has three letters.`)
+  expect lit(frame, :red) == ["three letters"] and frame.text().contains("says  3, has 25")
+  expect frame.text().contains("Claims: 0 of 1 true ") and lit(frame, :yellow).is_empty()
+}
+
 test "a clause about the paragraph or the sentence isn't about the word before it" {
   (typed, line) = each(
     ("My longest word is long, and the paragraph has nine letters.", "✗ letters says  9, has 48"),
@@ -83,6 +90,18 @@ test "a text that's named after a list of counts takes them all" {
   expect not screen.contains("Solved")
   expect screen.contains("✗ words in B says 10, has  2")
   expect screen.contains("✓ e's in B   says  2, has  2")
+}
+
+test "numbers of times that are joined by and are a list, which in my neighbor takes whole" {
+  first = `The word "a" appears one time, and the word "b" appears one time in my neighbor.`
+  var state = blank_pages()
+  solved = play(edit state, "{first}{key.down}a b").text()
+  expect solved.contains(`✓ "a" in B says 1, has 1`) and solved.contains(`✓ "b" in B says 1, has 1`)
+  expect solved.contains("★ Solved")
+  frame = play(edit state, "{key.home}{key.delete}{key.delete}")
+  expect paragraphs(state) == [first, "b"]
+  expect lit(frame, :red) == ["one time"] and frame.text().contains(`✗ "a" in B says 1, has 0`)
+  expect lit(frame, :green) == ["one time"] and frame.text().contains(`✓ "b" in B says 1, has 1`)
 }
 
 test "an opinion doesn't take a claim from its subject" {

@@ -18,6 +18,23 @@ test "a locked word is underlined, and a key that it stops is explained" {
   expect not play(edit state, " naps").text().contains("locked text")
 }
 
+test "the player's lock is italic and yellow as well as underlined, unlike the level's" {
+  var state = on_level(:circles)
+  runs = play(edit state, key.ctrl_k).runs().flat_map(row => row)
+  expect runs.first_where(run => run.text == "note")?.style
+    == Style { underline: true, italic: true, color: :yellow }
+  expect runs.first_where(run => run.text == "This")?.style == Style { underline: true }
+}
+
+test "the tally is shown on a screen of 22 rows, but not on one of 21" {
+  var state = App()
+  expect play(edit state, "", (80, 22))
+    .text()
+    .contains("words 5 · letters 24 · vowels 8 · consonants 16 · longest word 8")
+  shorter = play(edit state, "", (80, 21)).text()
+  expect not shorter.contains("words 5 ·") and not shorter.contains("a:1")
+}
+
 test "a paragraph that's too long scrolls to the cursor" {
   var state = blank_pages()
   screen = play(edit state, key.paste("first {"filler ".repeat(200)}last")).text()
