@@ -1,6 +1,6 @@
-fn editing(first: Str, second: Str = "") -> Editor {
-  Editor(Passage([Paragraph(first), Paragraph(second)]))
-}
+import ./samples { passage_of }
+
+fn editing(first: Str, second: Str = "") -> Editor { Editor(passage_of(first, second)) }
 
 // Returns the current paragraph, with a bar at the cursor.
 fn Editor.picture(self) -> Text {

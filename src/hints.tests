@@ -1,9 +1,5 @@
 import ./model
-import ./paragraph { Paragraph }
-
-fn passage_of(first: Str, second: Str = "") -> Passage {
-  Passage([Paragraph(first), Paragraph(second)])
-}
+import ./samples { passage_of }
 
 fn hint_for(first: Str, second: Str = "") -> Text? {
   :found(hint) = search(passage_of(first, second), 5_000_000) else return none
@@ -109,8 +105,7 @@ test "it finds a hint if trying the closest pairs does" (picks: (u8, u8), is_spl
   outcome = search(start, 5_000_000)
   expect outcome is not :gave_up
   if outcome is :found(hint) {
-    expect Passage([Paragraph(hint.paragraphs[0].text()), Paragraph(hint.paragraphs[1].text())])
-      .is_settled()
+    expect passage_of(hint.paragraphs[0].text(), hint.paragraphs[1].text()).is_settled()
     expect hint.verdicts.size == 2
     return
   }

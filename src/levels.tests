@@ -1,5 +1,6 @@
 import ./editor { Editor }
 import ./model
+import ./samples { passage_of }
 import ./scoreboard
 
 // Changes to the wording that let each level be solved, as what to find and what to type over it.
@@ -114,7 +115,7 @@ test "dropping a claim, turning it on another text or changing a fixed number so
     (:warm_up, "[This sentence has], I say, seven [words.]"),
     (:made_to_measure, "With seven words and five e's, yes."),
   ] {
-    attempt = Passage([Paragraph(text), Paragraph()])
+    attempt = passage_of(text)
     expect attempt.is_settled() and not level.is_solved_by(attempt)
   }
 }
@@ -125,7 +126,7 @@ test "a level's sentence can't leave its claim to another sentence" {
     "[This sentence has] many [words.] It has five words.",
     "[This sentence has] none. This sentence has five [words.]",
   ] {
-    attempt = Passage([Paragraph(text), Paragraph()])
+    attempt = passage_of(text)
     expect attempt.is_settled() and not Level.warm_up.is_solved_by(attempt)
   }
 
@@ -133,7 +134,7 @@ test "a level's sentence can't leave its claim to another sentence" {
     "Hello. Yes: [This sentence has] just seven [words.] Bye.",
     "[This sentence has] six [words.]..really",
   )
-  expect Level.warm_up.is_solved_by(Passage([Paragraph(reworded), Paragraph()]))
+  expect Level.warm_up.is_solved_by(passage_of(reworded))
 }
 
 // Words one of a level's claims as a claim about "this sentence", with no stop.

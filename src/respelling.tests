@@ -1,5 +1,7 @@
+import ./samples { passage_of }
+
 fn with_numbers(marked: Str, values: List<Number>) -> Text? {
-  after = try renumbered(Passage([Paragraph(marked), Paragraph()]), values)
+  after = try renumbered(passage_of(marked), values)
   after.paragraphs[0].text()
 }
 

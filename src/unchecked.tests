@@ -2,8 +2,8 @@
 import ./app { App }
 import ./editor { Editor }
 import ./model
-import ./paragraph { Paragraph }
-import ./passage { Passage }
+import ./playing { blank_pages }
+import ./samples { passage_of }
 
 const nouns: List<Text> = [
   "words", "word", "letters", "letter", "vowels", "vowel", "consonants", "consonant", "e's", "Z’s",
@@ -32,8 +32,8 @@ fn pick(choices: [Text], at: u8) -> Str { choices[at % choices.size] }
 
 // Paragraph A speaks only of B, so whatever is added to it leaves its claim as it was.
 fn two_pages(first: Str) -> App {
-  var state = App { ..App(), level: :two_pages }
-  state.editor() = Editor(Passage([Paragraph(first), Paragraph("Feed cats.")]))
+  var state = blank_pages()
+  state.editor() = Editor(passage_of(first, "Feed cats."))
   state
 }
 

@@ -7,10 +7,9 @@ import ./judging { Side, Unchecked, Verdict }
 import ./model
 import ./naming { Subject }
 import ./numbers { Number }
-import ./paragraph { Paragraph }
-import ./passage { Passage }
 import ./reading { Claim }
 import ./respelling
+import ./samples { passage_of }
 
 // None of these makes a claim, names a subject or ends a sentence.
 const asides: List<Text> = [
@@ -144,6 +143,8 @@ type Writer {
   unchecked: List<Span> = [],
   has_picked_word: Bool = false,
 }
+
+fn Writer.text(self) -> Text { Text.from_chars(@chars) }
 
 fn Writer.pick(edit self, choices: [Text]) -> Text { choices[@rng.below(choices.size)] }
 
@@ -684,8 +685,8 @@ fn expect_read_back(seeds: (Int, Int)) -> Int {
     }
   }
 
-  texts = writers.map(writer => Text.from_chars(writer.chars))
-  read_back = Passage([Paragraph(texts[0]), Paragraph(texts[1])])
+  texts = writers.map(writer => writer.text())
+  read_back = passage_of(texts[0], texts[1])
   found = read_back.verdicts
 
   // The texts are compared only so that a failure shows them.
@@ -712,10 +713,7 @@ test "any numbers can be written into random prose, and their nouns agree" (
   seeds: (Int, Int),
   seed: Int,
 ) {
-  before = Passage([
-    Paragraph(Text.from_chars(written(seeds.0, 0).chars)),
-    Paragraph(Text.from_chars(written(seeds.1, 1).chars)),
-  ])
+  before = passage_of(written(seeds.0, 0).text(), written(seeds.1, 1).text())
   var rng = random.new(seed)
   values = before.verdicts.map(_ => Number(rng.below([3, 3000][rng.below(2)])))
 
