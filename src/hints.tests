@@ -75,57 +75,15 @@ test "it gives up at its limit, even though there's an answer" {
   expect search(passage_of("one word, ".repeat(600)), usual_steps) is :gave_up
 }
 
-const nouns: List<Text> = [
-  "words",
-  "letters",
-  "vowels",
-  "consonants",
-  "e's",
-  "t's",
-  "z's",
-  "letters in its longest word",
-]
-
-const subjects: List<Text> = ["I have", "My neighbor has", "This sentence has"]
-
-fn sentence_with(pick: u8, number: Number) -> Text {
-  "{subjects[pick % 3]} {numbers.spell(number)} {nouns[pick / 3 % 8]}."
-}
-
-// Returns a passage with two claims, in one paragraph or in two.
-fn pair_with(picks: (u8, u8), is_split: Bool, first: Number, second: Number) -> Passage {
-  (one, other) = (sentence_with(picks.0, first), sentence_with(picks.1, second))
-  if is_split { passage_of(one, other) } else { passage_of("{one} {other}") }
-}
-
-// This model writes out the numbers, and knows nothing of the search's sums or ranges.
-test "it finds a hint if trying the closest pairs does" (picks: (u8, u8), is_split: Bool) {
-  start = pair_with(picks, is_split, 7, 7)
-  expect start.verdicts.size == 2
-  outcome = search(start, 5_000_000)
-  expect outcome is not :gave_up
-  if outcome is :found(hint) {
-    expect passage_of(hint.paragraphs[0].text(), hint.paragraphs[1].text()).is_settled()
-    expect hint.verdicts.size == 2
-    return
-  }
-
-  // One is left out, since this model doesn't make its noun singular.
-  (one, other) = (start.verdicts[0].actual, start.verdicts[1].actual)
-  for first in max(one - 8, 0)..=one + 12 {
-    for second in max(other - 8, 0)..=other + 12 {
-      if first != 1 and second != 1 {
-        expect not pair_with(picks, is_split, first, second).is_settled()
-      }
-    }
-  }
-}
-
 // Each has a # for its number and a ~ for its plural ending.
 const counts: List<Text> = [
   "# word~",
   "# letter~",
+  "# vowel~",
+  "# consonant~",
   "# e'~",
+  "# t'~",
+  "# z'~",
   "# comma~",
   "# period~",
   "# apostrophe~",
@@ -136,6 +94,7 @@ const counts: List<Text> = [
   "# character~",
   "# sentence~",
   "# letter~ in the longest word",
+  "# letter~ in its longest word",
   "# letter~ in the shortest word",
   `the word "one" appears # time~`,
   `the word "two" appears # time~`,
@@ -143,33 +102,37 @@ const counts: List<Text> = [
   `the word "e's" appears # time~`,
 ]
 
-// Returns a passage with two claims of any kind, in one paragraph or in two.
-fn mixed_pair(picks: [u8; 2], is_split: Bool, values: [Int; 2]) -> Passage {
-  parts = [0, 1].map(at => {
-    count = counts[picks[at] / 3 % counts.size].replace("#", model.spell(values[at]))
-    agreeing = if values[at] == 1 {
-      count.replace("'~", "").replace("~", "")
-    } else {
-      count.replace("~", "s")
-    }
+// Each has a # for what's counted in the text that it names.
+const frames: List<Text> = [
+  "I have #.",
+  "My neighbor has #.",
+  "This sentence has #.",
+  "In me: #.",
+  "In my neighbor: #.",
+  "In this sentence: #.",
+  "In the other paragraph: #.",
+]
 
-    "In {["me", "my neighbor", "this sentence"][picks[at] % 3]}: {agreeing}."
-  })
-
-  if is_split { passage_of(parts[0], parts[1]) } else { passage_of(parts.join(" ")) }
+fn with_number(sentence: Str, value: Int) -> Text {
+  spelled = sentence.replace("#", model.spell(value))
+  if value == 1 { spelled.replace("'~", "").replace("~", "") } else { spelled.replace("~", "s") }
 }
 
-test "with two claims of any kind, it finds a hint whenever one is nearby" (
-  picks: [u8; 2],
-  is_split: Bool,
-) {
-  set_time_limit(120s)
-  start = mixed_pair(picks, is_split, [7, 7])
+// Returns a passage with the two claims, in one paragraph or in two.
+fn pair_with(sentences: [Text; 2], is_split: Bool, first: Int, second: Int) -> Passage {
+  (one, other) = (with_number(sentences[0], first), with_number(sentences[1], second))
+  if is_split { passage_of(one, other) } else { passage_of("{one} {other}") }
+}
+
+// This model writes out the numbers, and knows nothing of the search's sums.
+fn expect_hint_if_nearby(sentences: [Text; 2], is_split: Bool) {
+  start = pair_with(sentences, is_split, 7, 7)
   expect start.verdicts.size == 2
   outcome = search(start, 5_000_000)
   if outcome is :found(hint) {
     values = hint.verdicts.map(verdict => verdict.said.stated)
-    expect hint == mixed_pair(picks, is_split, [values[0], values[1]])
+    written = pair_with(sentences, is_split, values[0], values[1])
+    expect hint == written and written.is_settled() and values.size == 2
     return
   }
 
@@ -177,7 +140,16 @@ test "with two claims of any kind, it finds a hint whenever one is nearby" (
   (one, other) = (start.verdicts[0].actual, start.verdicts[1].actual)
   for first in max(one - 20, 0)..=one + 20 {
     for second in max(other - 20, 0)..=other + 20 {
-      expect not mixed_pair(picks, is_split, [first, second]).is_settled()
+      expect not pair_with(sentences, is_split, first, second).is_settled()
     }
+  }
+}
+
+test "with two claims of any kind, it finds a hint whenever one is nearby" (picks: [u8; 3]) {
+  set_time_limit(120s)
+  second = frames[picks[0] % frames.size].replace("#", counts[picks[1] % counts.size])
+  for frame in frames {
+    first = frame.replace("#", counts[picks[2] % counts.size])
+    for is_split in [false, true] { expect_hint_if_nearby([first, second], is_split) }
   }
 }
