@@ -99,15 +99,21 @@ const first_person: List<Text> = ["I have", "I've", "I'm just", "I'd have", "I'l
 const first_person_asides: List<Text> = ["give me", "for myself,"]
 
 // The counts after each of these are about "It", whatever else is named on the way.
-const talk_of_it: List<Text> = [
-  "It has ",
-  "It's ",
-  "Its spelling has ",
-  "Its neighbor has ",
-  "It is my favorite, and has ",
-  "It, I think, has ",
-  "It is in this paragraph, and has ",
-  "It ends my neighbor and has ",
+const talk_of_it: List<(Text, OpeningKind)> = [
+  ("It has ", :word_has),
+  ("It's ", :word_is),
+  ("Its spelling has ", :word_has),
+  ("Its neighbor has ", :word_has),
+  ("It is my favorite, and has ", :word_has),
+  ("It, I think, has ", :word_has),
+  ("It is in this paragraph, and has ", :word_has),
+  ("It ends my neighbor and has ", :word_has),
+]
+
+const there_are: List<(Text, OpeningKind)> = [
+  ("There are ", :own_subject),
+  ("I think there are ", :other),
+  ("It seems there are ", :other),
 ]
 
 // Each of these says which sentence is meant, by a text that's put in place of its #.
@@ -132,6 +138,20 @@ const opinions: List<Text> = ["in my opinion", "in my humble opinion", "in my ve
 // What ends a sentence, and what comes between that and the next one's first word.
 const stops: List<Text> = [".", "!", "?", "...", ".”", " .", "?!)"]
 const breaks: List<Text> = [" ", " ", "  ", " (", " — "]
+
+// What the rest of a sentence has to know about its opening. Talk of a word may come before one
+// that `has_own_subject`. Only one that `says_has` keeps its counts from a text that follows with
+// "in".
+table OpeningKind | has_own_subject: Bool | says_has: Bool | is_about_word: Bool {
+  own_subject     | true                  | false          | false
+  text_has        | false                 | true           | false
+  word_has        | false                 | true           | true
+  word_is         | false                 | false          | true
+  other           | false                 | false          | false
+}
+
+// The words on either side of a sentence's first claims, and what those claims are about.
+data Opening { before: Text, kind: OpeningKind, subject: Subject?, after: Text = "" }
 
 // `chars` is the text so far, and `claims` is what it says. `has_picked_word` is whether its latest
 // sentence picks out a word, or goes on about one.
@@ -454,6 +474,13 @@ fn Writer.add_occurrences(edit self, subject: Subject?) {
   }
 }
 
+fn Writer.add_list_of_occurrences(edit self, subject: Subject?) {
+  for at in 0..1 + @rng.below(3) {
+    if at > 0 { _ = @add(@pick(list_links)) }
+    @add_occurrences(subject)
+  }
+}
+
 // Has a text speak of its neighbor, and perhaps of that one's. Returns which text that is.
 fn Writer.add_talk_of_neighbor(edit self, speaker: Subject) -> Subject {
   hops = 1 + @rng.below(3)
@@ -486,95 +513,110 @@ fn Writer.uncheck_claims_from(edit self, first: Size) {
   @unchecked.sort_by(span => span.start)
 }
 
+// Chooses how a sentence starts. `last` is what the one before was about.
+fn Writer.opening(edit self, last: Subject?, itself: Subject) -> Opening {
+  (name, named) = @named_text(itself)
+  match @rng.below(8) {
+    0 if @has_picked_word => @one_of(talk_of_it, subject: none)
+    0 => Opening { before: "It has ", kind: :text_has, subject: last }
+    1 => @one_of([("I have ", :own_subject), ("Behold: ", :other), ("", :other)], :paragraph)
+    2 => Opening { ..@one_of(there_are, named), after: ", all in {name}" }
+    3 => {
+      lead_in = @pick([@aside(), "the one I like, says the cat"])
+      Opening { before: "{lead_in}, {name} has ", kind: :text_has, subject: named }
+    }
+    4 => {
+      before = "{name} has, for all that's {@aside()}, just "
+      Opening { before, kind: :other, subject: named }
+    }
+    5 => Opening { before: "Give {name} a total of ", kind: :other, subject: named }
+    else => Opening { before: "{name} has ", kind: :text_has, subject: named }
+  }
+}
+
+fn Writer.one_of(edit self, choices: [(Text, OpeningKind)], subject: Subject?) -> Opening {
+  (before, kind) = choices[@rng.below(choices.size)]
+  Opening { before, kind, subject }
+}
+
+// Goes on from a sentence's first claims to those of another text, and returns which that is.
+fn Writer.add_comparison(edit self, opening: OpeningKind, itself: Subject) -> Subject? {
+  (name, named) = @named_text(itself)
+  match @rng.below(8) {
+    0 if opening.says_has => {
+      _ = @add(", compared to ")
+      @add_claim(named)
+      _ = @add(" in {name}")
+    }
+    1 => {
+      _ = @add(", but there are ")
+      @add_claims(named)
+      _ = @add(", all in {name}")
+    }
+    2 => {
+      others = if opening.is_about_word { [] } else { first_person_asides }
+      _ = @add(", but {@pick(first_person + others)} ")
+      @add_claims(:paragraph)
+      return :paragraph
+    }
+    3 => {
+      _ = @add(", but {name} counts ")
+      return @add_list_and_name(named, itself)
+    }
+    4 if named is some(speaker) => {
+      _ = @add(", but {name} ")
+      return @add_talk_of_neighbor(speaker)
+    }
+    5 if opening.says_has => {
+      _ = @add(", but in {name}{@pick([" ", ", "])}")
+      @add_list_of_occurrences(named)
+    }
+    6 => {
+      _ = @add(", but {name} says so, and ")
+      @add_occurrences(named)
+    }
+    else => {
+      _ = @add("{@pick([", while", " whereas"])} {name} has ")
+      @add_claims(named)
+    }
+  }
+
+  named
+}
+
 // Adds the rest of a sentence that begins at `start`. `last` is what the one before was about, and
 // it returns what this one is about at its end.
 fn Writer.add_sentence(edit self, position: Size, start: Size, last: Subject?) -> Subject? {
   first_claim = @claims.size
-  follows_word = replace(edit @has_picked_word, false)
-  together = @pick(["together", "together", "altogether"])
-  place = @rng.below(24)
+
+  // A few sentences have "together" in one of three places, or else the harmless "altogether".
+  (is_added_up, place) = (@rng.below(3) < 2, @rng.below(24))
+  together = if is_added_up { "together" } else { "altogether" }
 
   // This stands for the sentence until its end is known.
   unfinished = Subject.sentence(position, Span { start, end: start })
-  (name, subject) = @named_text(unfinished)
-  (opening, closing, first): (Text, Text, Subject?) = match @rng.below(8) {
-    0 if follows_word => (@pick(talk_of_it), "", none)
-    0 => ("It has ", "", last)
-    1 => (@pick(["I have ", "Behold: ", ""]), "", :paragraph)
-    2 => (
-      @pick(["There are ", "I think there are ", "It seems there are "]),
-      ", all in {name}",
-      subject,
-    )
-    3 => ("{@pick([@aside(), "the one I like, says the cat"])}, {name} has ", "", subject)
-    4 => ("{name} has, for all that's {@aside()}, just ", "", subject)
-    5 => ("Give {name} a total of ", "", subject)
-    else => ("{name} has ", "", subject)
-  }
-
-  if opening is "I have " | "There are " and @rng.below(2) == 0 {
+  opening = @opening(last, unfinished)
+  @has_picked_word = false
+  if opening.kind.has_own_subject and @rng.below(2) == 0 {
     @add_talk_of_word(if @rng.below(2) == 0 { :paragraph } else { :neighbor })
     _ = @add(@pick([", and ", "; ", " but ", " while ", ", "]))
   }
 
-  _ = @add(opening)
+  _ = @add(opening.before)
   if place == 0 { _ = @add("{together} ") }
-  @add_claims(first)
-  _ = @add(closing)
+  @add_claims(opening.subject)
+  _ = @add(opening.after)
   if place == 1 { _ = @add(", all {together}") }
 
-  is_about_word = follows_word and talk_of_it.has(opening)
-  var about = first
+  var about = opening.subject
   if @rng.below(3) == 0 {
-    (next_name, next_subject) = @named_text(unfinished)
-    about = next_subject
-    match @rng.below(8) {
-      0 if opening.ends_with("has ") => {
-        _ = @add(", compared to ")
-        @add_claim(about)
-        _ = @add(" in {next_name}")
-      }
-      1 => {
-        _ = @add(", but there are ")
-        @add_claims(about)
-        _ = @add(", all in {next_name}")
-      }
-      2 => {
-        about = :paragraph
-        others = if is_about_word { [] } else { first_person_asides }
-        _ = @add(", but {@pick(first_person + others)} ")
-        @add_claims(about)
-      }
-      3 => {
-        _ = @add(", but {next_name} counts ")
-        about = @add_list_and_name(next_subject, unfinished)
-      }
-      4 if next_subject is some(speaker) => {
-        _ = @add(", but {next_name} ")
-        about = @add_talk_of_neighbor(speaker)
-      }
-      5 if opening.ends_with("has ") => {
-        _ = @add(", but in {next_name}{@pick([" ", ", "])}")
-        for at in 0..1 + @rng.below(3) {
-          if at > 0 { _ = @add(@pick(list_links)) }
-          @add_occurrences(about)
-        }
-      }
-      6 => {
-        _ = @add(", but {next_name} says so, and ")
-        @add_occurrences(about)
-      }
-      else => {
-        _ = @add("{@pick([", while", " whereas"])} {next_name} has ")
-        @add_claims(about)
-      }
-    }
-  } else if is_about_word {
+    about = @add_comparison(opening.kind, unfinished)
+  } else if opening.kind.is_about_word {
     @has_picked_word = true
   }
 
   if place == 2 { _ = @add(", taken {together}") }
-  if place <= 2 and together == "together" { @uncheck_claims_from(first_claim) }
+  if place <= 2 and is_added_up { @uncheck_claims_from(first_claim) }
 
   @finish_sentence(first_claim, position, start, about)
 }
