@@ -1,4 +1,5 @@
 // Works out which text a sentence is speaking of at each of its words.
+import ./clauses
 import ./counting { Span }
 import ./numbers
 import ./phrasing { Word, ends_phrase, word_after, word_before }
@@ -48,10 +49,11 @@ pub fn subjects_in(
   list_starts = if has_in { spotting.list_starts(sentence) } else { [] }
   count_starts = if has_in { spotting.count_starts(sentence) } else { [] }
   for at, word in sentence {
-    if is_named and (word.text is "and" | "but" or not word.follows_space()) { clause_start = at }
-    if says_there_are(sentence, at) { (is_named, clause_start) = (false, at) }
+    if is_named and clauses.limits_reach(word) { clause_start = at }
+    if clauses.says_there_are(sentence, at) { (is_named, clause_start) = (false, at) }
     has_later_count = count_starts.last() is some(last) and at < last
-    if has_later_count and (is_fronted(sentence, at) or turns_to_specimen(sentence, at)) {
+    if has_later_count
+        and (clauses.is_fronted(sentence, at) or clauses.turns_to_specimen(sentence, at)) {
       clause_start = at
     }
 
@@ -76,7 +78,7 @@ pub fn subjects_in(
     if is_about_word {
       spares_first_count = count_starts.first() is some(first) and first < reach
       is_displaced = name is not none and displaces_it(sentence, at, spares_first_count)
-      is_about_word = not is_displaced and not opens_without_name(sentence, at)
+      is_about_word = not is_displaced and not displaces_it_unnamed(sentence, at)
     }
 
     if not is_about_word and name is some(named) {
@@ -95,44 +97,13 @@ pub fn subjects_in(
 
 pub fn carries_on(sentence: [Word]) -> Bool { sentence[0].text is "it" | "its" | "it's" }
 
-pub fn says_there_are(sentence: [Word], at: Size) -> Bool {
-  sentence[at].text == "there" and word_after(sentence, at) is "is" | "are"
-}
-
-// Whether this is an "in" that opens a clause, and so says nothing of the one before, as in "but in
-// my neighbor there are".
-pub fn is_fronted(sentence: [Word], at: Size) -> Bool {
-  sentence[at].text == "in"
-    and (phrasing.follows_conjunction(sentence, at)
-      or (not sentence[at].follows_space() and has_later_subject(sentence, at)))
-}
-
-// Whether "there are" or `the word "…"` comes later in this clause.
-pub fn has_later_subject(sentence: [Word], at: Size) -> Bool {
-  for later in at + 1..sentence.size {
-    word = sentence[later]
-    if word.specimen is not none { return true }
-    if not word.follows_space() or phrasing.conjunctions.has(word.text) { break }
-    if phrasing.follows_conjunction(sentence, later) { break }
-    if says_there_are(sentence, later) { return true }
-  }
-
-  false
-}
-
-// Whether `but the word "…"` starts a clause here. After "and", it may only go on with a list.
-fn turns_to_specimen(sentence: [Word], at: Size) -> Bool {
-  sentence.get(at + 2)?.specimen is not none
-    and phrasing.follows_conjunction(sentence, at)
-    and not sentence[..at].last_items(2).any(word => word.text == "and")
-}
-
-// Whether a subject starts here that names no text, as "there are" and "the shortest word" do.
-fn opens_without_name(sentence: [Word], at: Size) -> Bool {
-  if sentence[at].specimen is not none or says_there_are(sentence, at) { return true }
+// Whether a subject that names no text takes over from an "It" that stands for a word, as "there
+// are" and "the shortest word" do.
+fn displaces_it_unnamed(sentence: [Word], at: Size) -> Bool {
+  if sentence[at].specimen is not none or clauses.says_there_are(sentence, at) { return true }
   sentence[at].text == "the"
-    and phrasing.follows_conjunction(sentence, at)
-    and phrasing.leads_to_has(sentence, at)
+    and clauses.starts_at(sentence, at)
+    and clauses.leads_to_has(sentence, at)
 }
 
 // Whether the text that's named here takes over from an "It" that stands for a word. One that's
@@ -142,11 +113,11 @@ fn displaces_it(sentence: [Word], at: Size, spares_first_count: Bool) -> Bool {
   start = name_start(sentence, at)
   if sentence[start].text == "its" { return false }
   if word_before(sentence, start) == "in" {
-    return spares_first_count or phrasing.follows_conjunction(sentence, start - 1)
+    return spares_first_count or clauses.starts_at(sentence, start - 1)
   }
 
-  phrasing.follows_conjunction(sentence, start)
-    or phrasing.leads_to_has(sentence, at)
+  clauses.starts_at(sentence, start)
+    or clauses.leads_to_has(sentence, at)
     or (sentence[at].text == "i" and word_after(sentence, at) == "have")
 }
 
@@ -185,7 +156,7 @@ fn subject_named_at(
       else => return none
     }
     ("my" | "this", _) if is_neighbor(next) => return none
-    ("my", _) if at > 0 and phrasing.starts_opinion(sentence, at - 1) => return none
+    ("my", _) if at > 0 and clauses.starts_opinion(sentence, at - 1) => return none
     ("i", _) if may_be_letter(sentence, at) => {
       if ends_phrase(sentence, at) { return none }
 
@@ -201,10 +172,7 @@ fn subject_named_at(
 
 // Returns the noun after this "the" or "the whole", if that opens a clause other than the first.
 fn later_clause_noun(sentence: [Word], at: Size) -> Str {
-  opens_clause = phrasing.follows_conjunction(sentence, at)
-    or (at > 0 and is_fronted(sentence, at - 1))
-    or (at > 0 and not sentence[at].follows_space() and phrasing.leads_to_has(sentence, at))
-  if not opens_clause { return "" }
+  if not clauses.opens_later_clause(sentence, at) { return "" }
   word_after(sentence, if word_after(sentence, at) is "whole" | "entire" { at + 1 } else { at })
 }
 
@@ -308,7 +276,7 @@ fn determiner_of(sentence: [Word], at: Size) -> Size? {
   for later in reverse max(at - max_modifiers, 0)..=at {
     match word_before(sentence, later) {
       "the" | "my" | "its" | "this" => return later - 1
-      other => if other == "" or phrasing.conjunctions.has(other) { return none }
+      other => if other == "" or clauses.joins_equals(other) { return none }
     }
   }
 

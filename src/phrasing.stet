@@ -23,19 +23,6 @@ pub fn Word.follows_dash(self) -> Bool {
   @gap.char_list().any(char => char is '-' | '\u{2010}'..='\u{2015}' | '\u{2212}' | '/')
 }
 
-pub const conjunctions: List<Text> = ["and", "as", "but", "though", "whereas", "while", "yet"]
-
-// These start a clause of its own, as in `the word "cat" appears when I knock three times`. "As" is
-// left out, for "as many as three times".
-pub const clause_words: List<Text> = [
-  "and", "because", "but", "if", "so", "though", "when", "whereas", "while", "yet",
-]
-
-const adverbs: List<Text> = ["also", "altogether", "here", "now", "overall", "still", "then"]
-
-// As many as in "the other paragraph's longest word".
-pub const max_phrase_words = 5
-
 // Returns the words of each of `counting.sentences`.
 pub fn sentences(text: [Char]) -> List<List<Word>> {
   var found = List<List<Word>>(), sentence = List<Word>(), previous_end = 0
@@ -101,42 +88,6 @@ fn has_any(gap: Str, marks: Str) -> Bool { gap.chars.any(char => marks.chars.has
 pub fn ends_phrase(sentence: [Word], at: Size) -> Bool {
   word_after(sentence, at) is "" | "and" | "as" | "but" | "here" | "in" | "or" | "plus" | "too"
     | "whereas" | "with" | "yet"
-}
-
-// Whether "in my opinion" starts here, or "in my very humble opinion".
-pub fn starts_opinion(sentence: [Word], at: Size) -> Bool {
-  if sentence[at].text != "in" or word_after(sentence, at) != "my" { return false }
-  for before in at + 1..at + 4 {
-    next = word_after(sentence, before)
-    if next == "" or conjunctions.has(next) { break }
-    if next == "opinion" { return true }
-  }
-
-  false
-}
-
-// Whether this word comes after a semicolon or a word that starts a clause, with at most a comma
-// and an adverb between, as in "but now I".
-pub fn follows_conjunction(sentence: [Word], at: Size) -> Bool {
-  start = if adverbs.has(word_before(sentence, at)) { at - 1 } else { at }
-  word = sentence[start]
-  if word.gap.has(';') { return true }
-  if start == 0 or not (word.follows_space() or word.follows_comma()) { return false }
-  before = sentence[start - 1].text
-  clause_words.has(before) or before is "although" | "since"
-}
-
-// Whether the name that starts here is the subject of "has", as in "my shy neighbor has". If
-// it's in a phrase that `is_set_off`, punctuation may end it.
-pub fn leads_to_has(sentence: [Word], at: Size, is_set_off: Bool = false) -> Bool {
-  for word in sentence[at + 1..].first_items(max_phrase_words) {
-    if word.text is "has" | "holds" | "contains" { return is_set_off or word.follows_space() }
-    if not word.follows_space() or clause_words.has(word.text) or word.text is "that" | "which" {
-      break
-    }
-  }
-
-  false
 }
 
 // Returns the next word, or "" if punctuation or the sentence's end comes first.

@@ -1,5 +1,6 @@
 // Finds the words that only say which sentence or paragraph is meant, such as "of this note" in
 // "the last sentence of this note".
+import ./clauses
 import ./naming
 import ./phrasing { Word, word_after, word_before }
 import ./spotting
@@ -38,7 +39,9 @@ pub fn end_after(sentence: [Word], at: Size) -> Size? {
 fn name_after(sentence: [Word], at: Size) -> Size? {
   if not is_one_of_several(sentence, at) { return none }
   (link, is_plain) = try link_after(sentence, at)
-  if not opens_name(sentence, link + 1) or phrasing.starts_opinion(sentence, link) { return none }
+  if not can_begin_name(sentence, link + 1) or clauses.starts_opinion(sentence, link) {
+    return none
+  }
 
   // This leaves out "I took this sentence from my neighbor", which speaks of both.
   says_whose = is_plain and sentence[link].text is "of" | "in"
@@ -52,7 +55,7 @@ fn name_after(sentence: [Word], at: Size) -> Size? {
     or not is_plain
     or before == "one"
     or (sentence[at].text == "paragraph" and naming.pointers.has(before) and not says_whose)
-  if needs_verb and not phrasing.leads_to_has(sentence, link + 1, is_set_off) { return none }
+  if needs_verb and not clauses.leads_to_has(sentence, link + 1, is_set_off) { return none }
   link + 1
 }
 
@@ -79,17 +82,18 @@ fn link_after(sentence: [Word], noun: Size) -> (Size, Bool)? {
     (word, next) = (sentence[at].text, word_after(sentence, at))
     if next == "i" and sentence.get(at + 3)?.text == "has" { return (at, false) }
     if at == noun { continue }
-    if next == "" or phrasing.clause_words.has(word) { break }
+    if next == "" or clauses.ends_clause(word) { break }
     if prepositions.has(word) or (is_relative and verbs.has(word)) { return (at, is_plain) }
     if fillers.has(word) or (is_relative and word is "that" | "which" | "comes" | "is") { continue }
-    if opens_name(sentence, at) { break }
+    if can_begin_name(sentence, at) { break }
     is_plain = false
   }
 
   none
 }
 
-fn opens_name(sentence: [Word], at: Size) -> Bool {
+// Whether the name of a text could begin with this word, wherever it is in its clause.
+fn can_begin_name(sentence: [Word], at: Size) -> Bool {
   match sentence[at].text {
     "paragraph" => word_after(sentence, at).trim_suffix("'s") is "a" | "b"
     word => determiners.has(word) or naming.is_i(word) or word is "me" | "mine" | "myself"
@@ -101,6 +105,6 @@ fn name_goes_on(sentence: [Word], end: Size) -> Bool {
   (word, next) = (sentence[end].text, word_after(sentence, end))
   if word is "me" | "mine" | "myself" or next is "" | "has" | "have" | "is" | "are" { return false }
   if (word, next) is ("this" | "that" | "other", "one") | ("paragraph", "a") { return true }
-  if opens_name(sentence, end + 1) { return word is "of" | "in" }
-  not spotting.ends_number(sentence, end + 1) and not phrasing.clause_words.has(next)
+  if can_begin_name(sentence, end + 1) { return word is "of" | "in" }
+  not spotting.ends_number(sentence, end + 1) and not clauses.ends_clause(next)
 }

@@ -1,6 +1,7 @@
 // Finds the claims in a paragraph. A claim is a number in words and then what it counts, as in
 // "nine words" or "four e's". Wording that would change its meaning, such as "more than" or "not",
 // leaves the count unchecked, since that's better than lit for something that it doesn't say.
+import ./clauses
 import ./counting { Measure, Span }
 import ./naming { About, Subject }
 import ./numbers { Number }
@@ -87,16 +88,16 @@ fn claims_in(sentence: [Word], subjects: [About]) -> List<Claim> {
   var is_specimen_denied = false
   for at, word in sentence {
     if word.specimen is not none { is_specimen_denied = is_denied }
-    if (not word.follows_space() and not is_inside_number(sentence, at)) or word.text == "but" {
+    if clauses.ends_denial(sentence, at) {
       is_denied = false
       if topic is :any_word { topic = :whole_text }
     }
 
     if denials.has(word.text) or word.text.ends_with("n't") { is_denied = true }
-    if starts_clause(sentence, at) {
-      has_own_subject = opens_with_subject(sentence, at)
-    } else if phrasing.follows_conjunction(sentence, at) {
-      has_own_subject = has_own_subject or opens_with_subject(sentence, at)
+    if clauses.may_start_at(sentence, at) {
+      has_own_subject = subject_is_whole_text(sentence, at)
+    } else if clauses.starts_at(sentence, at) {
+      has_own_subject = has_own_subject or subject_is_whole_text(sentence, at)
     }
 
     if read_count(sentence, at) is some(counted) {
@@ -135,22 +136,9 @@ fn claims_in(sentence: [Word], subjects: [About]) -> List<Claim> {
   found
 }
 
-fn starts_clause(sentence: [Word], at: Size) -> Bool {
-  (not sentence[at].follows_space() or phrasing.conjunctions.has(word_before(sentence, at)))
-    and not is_inside_number(sentence, at)
-}
-
-// Whether this word goes on with a number after its comma or its "and".
-fn is_inside_number(sentence: [Word], at: Size) -> Bool {
-  before = if word_before(sentence, at) == "and" { at - 2 } else { at - 1 }
-  before >= 0
-    and numbers.is_scale(sentence[before].text)
-    and numbers.is_number_word(sentence[at].text)
-    and sentence[before + 1..=at].all(word => word.follows_space() or word.follows_comma())
-}
-
-// "My neighbor's" isn't one, since that may be short for its longest word.
-fn opens_with_subject(sentence: [Word], at: Size) -> Bool {
+// Whether a clause that starts here has a whole text for its subject, and not one of its words. "My
+// neighbor's" isn't one, since that may be short for its longest word.
+fn subject_is_whole_text(sentence: [Word], at: Size) -> Bool {
   next = word_after(sentence, at)
   match sentence[at].text {
     "this" | "paragraph" | "we" => true
@@ -160,9 +148,9 @@ fn opens_with_subject(sentence: [Word], at: Size) -> Bool {
     "that" | "our" => naming.is_text(next)
     "its" => naming.leads_to(sentence, at, naming.is_neighbor)
     "in" => next is not "" | "in"
-      and naming.has_later_subject(sentence, at)
-      and opens_with_subject(sentence, at + 1)
-    word => naming.is_i(word) or naming.says_there_are(sentence, at)
+      and clauses.has_later_subject(sentence, at)
+      and subject_is_whole_text(sentence, at + 1)
+    word => naming.is_i(word) or clauses.says_there_are(sentence, at)
   }
 }
 

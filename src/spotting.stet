@@ -1,9 +1,10 @@
 // Spots the counts in a sentence, whether or not they can be checked. A count is a number, in words
 // or digits, and after it a noun that says what it counts.
 import unicode
+import ./clauses
 import ./counting { Letter, Measure, Span }
 import ./numbers
-import ./phrasing { Word, clause_words, ends_phrase, max_phrase_words, word_after, word_before }
+import ./phrasing { Word, ends_phrase, word_after, word_before }
 
 // The positions, in its sentence, of a count's first word and its last.
 data Count { first: Size, last: Size }
@@ -156,15 +157,15 @@ pub fn next_in_list(sentence: [Word], end: Size) -> Size? {
 
 // Whether the count whose noun is at `at` goes on to say what it's in.
 pub fn says_where(sentence: [Word], at: Size) -> Bool {
-  word_after(sentence, at) == "in" and not phrasing.starts_opinion(sentence, at + 1)
+  word_after(sentence, at) == "in" and not clauses.starts_opinion(sentence, at + 1)
 }
 
 // Finds the last word of "nine letters in its longest word", given the position of "letters".
 pub fn word_that_holds(sentence: [Word], at: Size) -> Size? {
   if not says_where(sentence, at) { return none }
-  for later in at + 2..min(at + 2 + max_phrase_words, sentence.size) {
+  for later in at + 2..min(at + 2 + clauses.max_phrase_words, sentence.size) {
     if not sentence[later].follows_space() or sentence[later].text == "and" { break }
-    if clause_words.has(sentence[later].text) and sentence.get(later + 3)?.specimen is not none {
+    if clauses.ends_clause(sentence[later].text) and sentence.get(later + 3)?.specimen is not none {
       break
     }
 
@@ -262,7 +263,7 @@ pub fn specimen_that_appears(sentence: [Word], at: Size) -> Size? {
     }
 
     if word.text is "time" | "times" or is_frequency(word.text) { break }
-    if clause_words.has(word.text) and not is_numeral(next.text) { break }
+    if clauses.ends_clause(word.text) and not is_numeral(next.text) { break }
     if word.text.starts_with("appear") or word.text.starts_with("occur") { has_verb = true }
   }
 
