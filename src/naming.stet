@@ -2,6 +2,7 @@
 import ./clauses
 import ./counting { Span }
 import ./numbers
+import ./numerals
 import ./phrasing { Word, ends_phrase, word_after, word_before }
 import ./placing
 import ./spotting
@@ -233,7 +234,7 @@ fn leads_to_sentence(sentence: [Word], at: Size) -> Bool {
     next = word_after(sentence, before)
     if next is "" | "paragraph" | "has" { break }
     if next is "sentence" | "sentence's" {
-      return before <= at + 1 or not spotting.ends_number(sentence, before)
+      return before <= at + 1 or not numerals.ends_number(sentence, before)
     }
   }
 

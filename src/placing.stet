@@ -2,8 +2,8 @@
 // "the last sentence of this note".
 import ./clauses
 import ./naming
+import ./numerals
 import ./phrasing { Word, word_after, word_before }
-import ./spotting
 
 const prepositions: List<Text> = [
   "above", "after", "at", "before", "below", "beside", "following", "from", "in", "inside", "of",
@@ -64,7 +64,7 @@ fn is_one_of_several(sentence: [Word], at: Size) -> Bool {
   match sentence[at].text {
     "sentence" => true
     "sentences" | "paragraph" | "paragraphs" => {
-      is_counted = at > 0 and spotting.ends_number(sentence, at - 1)
+      is_counted = at > 0 and numerals.ends_number(sentence, at - 1)
       modifier = if is_counted { at - 2 } else { at - 1 }
       (modifier >= 0 and naming.picks_another(sentence, modifier))
         or (sentence[at].text == "paragraph" and word_after(sentence, at) is "after" | "before")
@@ -106,5 +106,5 @@ fn name_goes_on(sentence: [Word], end: Size) -> Bool {
   if word is "me" | "mine" | "myself" or next is "" | "has" | "have" | "is" | "are" { return false }
   if (word, next) is ("this" | "that" | "other", "one") | ("paragraph", "a") { return true }
   if can_begin_name(sentence, end + 1) { return word is "of" | "in" }
-  not spotting.ends_number(sentence, end + 1) and not clauses.ends_clause(next)
+  not numerals.ends_number(sentence, end + 1) and not clauses.ends_clause(next)
 }

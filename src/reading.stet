@@ -5,6 +5,7 @@ import ./clauses
 import ./counting { Measure, Span }
 import ./naming { About, Subject }
 import ./numbers { Number }
+import ./numerals
 import ./phrasing { Word, ends_phrase, word_after, word_before }
 import ./spotting { Noun }
 
@@ -168,7 +169,7 @@ fn picks_out_word(sentence: [Word]) -> Bool {
   any at in 0..sentence.size {
     before = word_before(sentence, at)
     speaks_of_word(sentence, at)
-      and not (before != "" and spotting.ends_number(sentence, at - 1))
+      and not (before != "" and numerals.ends_number(sentence, at - 1))
       and not (before == "a" and word_before(sentence, at - 1) == "in")
   }
 }
@@ -198,10 +199,9 @@ fn read_count(sentence: [Word], at: Size) -> Claim? {
     return none
   }
 
-  first = spotting.number_start(sentence, end)
-  if first == end or not sentence[end].follows_space() or continues_number(sentence, first) {
-    return none
-  }
+  first = numerals.start_of_spelling(sentence, end)
+  if first == end or not sentence[end].follows_space() { return none }
+  if numerals.continues_number(sentence, first) { return none }
 
   // This leaves out "a hundred (five words)", but not "one thousand, two hundred words".
   if not sentence[first + 1..end].all(word => word.follows_space() or word.follows_comma()) {
@@ -250,23 +250,6 @@ fn is_hedged(sentence: [Word], first: Size, last: Size) -> Bool {
     ["at", "the", "least" | "most"] => ends_phrase(sentence, last + 3)
     else => false
   }
-}
-
-// Whether the number that starts here is only the end of a longer one or of a range, as in
-// "twenty–one", "four and twenty" and "five to six".
-fn continues_number(sentence: [Word], first: Size) -> Bool {
-  if first == 0 { return false }
-  (before, word) = (sentence[first - 1], sentence[first])
-  if before.text is "and" | "to" {
-    return first > 1
-      and numbers.is_number_word(sentence[first - 2].text)
-      and before.follows_space()
-      and word.follows_space()
-  }
-
-  numbers.is_number_word(before.text)
-    and not word.follows_comma()
-    and (word.follows_dash() or numbers.parse("{before.text} {word.text}") is not none)
 }
 
 fn word_topic(sentence: [Word], at: Size) -> Topic {

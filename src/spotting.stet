@@ -1,9 +1,8 @@
 // Spots the counts in a sentence, whether or not they can be checked. A count is a number, in words
 // or digits, and after it a noun that says what it counts.
-import unicode
 import ./clauses
 import ./counting { Letter, Measure, Span }
-import ./numbers
+import ./numerals
 import ./phrasing { Word, ends_phrase, word_after, word_before }
 
 // The positions, in its sentence, of a count's first word and its last.
@@ -32,7 +31,7 @@ fn counts_in(sentence: [Word], quoted: Size?) -> List<Count> {
     if count_with_noun(sentence, at) is some(count) {
       found.push(count)
     } else if compound_noun(word.text) is some(noun) and read_noun(noun) is not none {
-      found.push(Count { first: numerals_start(sentence, at), last: at })
+      found.push(Count { first: numerals.back_over_numerals(sentence, at), last: at })
     } else if is_frequency(word.text) and specimen_that_appears(sentence, at) is not none {
       found.push(Count { first: at, last: at })
     } else if quoted is some(earlier)
@@ -55,19 +54,15 @@ fn how_often(sentence: [Word], at: Size, taken: Size) -> Count? {
   }
 
   if compound_noun(word) is not some("time" | "times") { return none }
-  Count { first: numerals_start(sentence, at), last: at }
+  Count { first: numerals.back_over_numerals(sentence, at), last: at }
 }
 
 // Finds `nine or more times` or `"nine" times`, with a number that comes after the word at `taken`.
 fn loose_times(sentence: [Word], at: Size, taken: Size) -> Count? {
   for end in reverse max(at - 1 - max_words_before_times, taken + 1)..at {
     if end == at - 1 and not sentence[at].follows_closing_quote() { continue }
-    if ends_number(sentence, end) {
-      return Count { first: whole_number_start(sentence, end), last: at }
-    }
-
-    if sentence[end].text == "single" and word_before(sentence, end) == "a" {
-      return Count { first: end - 1, last: at }
+    if numerals.start_of_any_number(sentence, end) is some(first) {
+      return Count { first, last: at }
     }
   }
 
@@ -92,23 +87,10 @@ fn count_with_noun(sentence: [Word], at: Size) -> Count? {
 fn count_of_noun(sentence: [Word], noun_start: Size, at: Size) -> Count? {
   word = sentence[at].text
   opening = sentence[noun_start]
-  if noun_start == 0 or not opening.gap.has(' ') or not opening.follows_space_or_quote() {
-    return none
-  }
-
+  if not opening.gap.has(' ') or not opening.follows_space_or_quote() { return none }
   if is_lookalike(sentence, at) { return none }
 
-  is_single =
-    sentence[noun_start - 1].text == "single" and word_before(sentence, noun_start - 1) != ""
-  number_end = if is_single { noun_start - 2 } else { noun_start - 1 }
-  first = if ends_number(sentence, number_end) {
-    whole_number_start(sentence, number_end)
-  } else if is_single and sentence[number_end].text == "a" {
-    number_end
-  } else {
-    return none
-  }
-
+  first = try numerals.start_before_noun(sentence, noun_start)
   if word == "i" and time_words.has(word_before(sentence, first)) { return none }
   Count { first, last: if has_split_ending(sentence, at) { at + 1 } else { at } }
 }
@@ -121,7 +103,7 @@ pub fn has_split_ending(sentence: [Word], at: Size) -> Bool {
 // Returns the noun of a word that has its number in it, such as "nine-word" or "9-letter-long".
 fn compound_noun(word: Str) -> Str? {
   (number, some(noun)) = word.trim_suffix("-long").cut_last('-') else return none
-  if number == "no" or is_numeral(number) { noun } else { none }
+  if number == "no" or numerals.is_numeral(number) { noun } else { none }
 }
 
 fn is_frequency(word: Str) -> Bool { word is "once" | "twice" | "thrice" }
@@ -187,43 +169,6 @@ pub fn implies_word(sentence: [Word], at: Size) -> Bool {
   }
 }
 
-// "Score" is a number only after another, as in "four score".
-pub fn ends_number(sentence: [Word], at: Size) -> Bool {
-  match sentence[at].text {
-    "no" => true
-    "score" => is_numeral(word_before(sentence, at))
-    word => is_numeral(word)
-  }
-}
-
-// Finds the first word of the number whose last is at `end`, whether or not it can be read.
-fn whole_number_start(sentence: [Word], end: Size) -> Size {
-  numerals_start(sentence, min(number_start(sentence, end + 1), end))
-}
-
-// Goes back from this word over the rest of a number that can't be read, such as "1,000", "3.5" or
-// "twenty–one".
-fn numerals_start(sentence: [Word], from: Size) -> Size {
-  var first = from
-  while first > 0 and is_numeral(sentence[first - 1].text) {
-    word = sentence[first]
-    if word.gap.has(' ') and not word.follows_space() and not word.follows_dash() { break }
-    first -= 1
-  }
-
-  first
-}
-
-// Whether a word is a number or a range, such as "999", "twenty-one" or "five-to-6".
-fn is_numeral(word: Str) -> Bool {
-  parts = word.split('-').filter(part => part is not "a" | "and" | "or" | "to")
-  not parts.is_empty() and parts.all(part => is_digits(part) or numbers.is_number_word(part))
-}
-
-fn is_digits(text: Str) -> Bool {
-  not text.is_empty() and text.char_list().all(char => unicode.is_digit(char))
-}
-
 // A letter's plural with no apostrophe, such as "es". Those that are words as well are left out.
 fn is_bare_plural(word: Str) -> Bool {
   word.bytes is ['a'..='z', 's'] and word is not "as" | "is" | "ms" | "us" | "vs"
@@ -263,7 +208,7 @@ pub fn specimen_that_appears(sentence: [Word], at: Size) -> Size? {
     }
 
     if word.text is "time" | "times" or is_frequency(word.text) { break }
-    if clauses.ends_clause(word.text) and not is_numeral(next.text) { break }
+    if clauses.ends_clause(word.text) and not numerals.is_numeral(next.text) { break }
     if word.text.starts_with("appear") or word.text.starts_with("occur") { has_verb = true }
   }
 
@@ -310,28 +255,4 @@ pub fn is_lookalike(sentence: [Word], at: Size) -> Bool {
       and sentence.get(at + 1) is some(next)
       and next.gap == "."
       and next.text.size == 1)
-}
-
-// Returns where the number that ends just before `end` begins, or `end` if there's none. It takes
-// in every word that might belong, so that a number's tail is never read as the whole of it.
-pub fn number_start(sentence: [Word], end: Size) -> Size {
-  if end > 0 and sentence[end - 1].text == "no" { return end - 1 }
-  var first = end
-  while first > 0 {
-    word = sentence[first - 1].text
-    is_inside = first < end
-    belongs = match word {
-      "and" => is_inside and first > 1 and numbers.is_scale(sentence[first - 2].text)
-      "a" => is_inside
-        and sentence[first].follows_space()
-        and numbers.is_scale(sentence[first].text)
-      else => numbers.is_scale(word)
-        or (numbers.is_number_word(word) and (not is_inside or sentence[first].follows_space()))
-    }
-
-    if not belongs { break }
-    first -= 1
-  }
-
-  first
 }
