@@ -64,25 +64,7 @@ fn is_specimen(earlier: [Word], gap: [Char], rest: [Char]) -> Bool {
     and noun.follows_space()
 }
 
-// Finds the first word that's alone in quotation marks, and isn't the sentence's last. A mark with
-// a space on just one side belongs to the word on the other, so "and" isn't quoted in
-// `"a b" and "c d"`.
-pub fn first_quoted(sentence: [Word]) -> Size? {
-  for at in 1..sentence.size {
-    word = sentence[at - 1]
-    is_first = word.span.start == word.gap.char_count()
-    before: Str = if is_first { word.gap } else { word.gap.cut(' ').1 else word.gap }
-    (after, _) = sentence[at].gap.cut_last(' ')
-    if (has_any(before, "\"“") and has_any(after, "\"”"))
-        or (has_any(before, "'‘’") and has_any(after, "'’")) {
-      return at - 1
-    }
-  }
-
-  none
-}
-
-fn has_any(gap: Str, marks: Str) -> Bool { gap.chars.any(char => marks.chars.has(char)) }
+pub fn has_any(gap: Str, marks: Str) -> Bool { gap.chars.any(char => marks.chars.has(char)) }
 
 // Whether a phrase ends with this word, as one never does with the words "a" and "I".
 pub fn ends_phrase(sentence: [Word], at: Size) -> Bool {

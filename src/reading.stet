@@ -4,10 +4,12 @@
 import ./clauses
 import ./counting { Measure, Span }
 import ./naming { About, Subject }
+import ./nouns { Noun }
 import ./numbers { Number }
 import ./numerals
 import ./phrasing { Word, ends_phrase, word_after, word_before }
-import ./spotting { Noun }
+import ./spotting
+import ./times
 
 // `number` and `noun` are where its two parts are in the paragraph. Of "question marks", `noun` is
 // only the word that takes the plural.
@@ -31,11 +33,6 @@ const denials: List<Text> = ["cannot", "neither", "never", "nor", "not", "withou
 const hedges: List<Text> = [
   "about", "almost", "approximately", "around", "least", "minus", "most", "nearly", "or", "over",
   "point", "roughly", "than", "under",
-]
-
-// These leave `the word "the" appears three times` meaning the same.
-const fillers: List<Text> = [
-  "also", "exactly", "here", "itself", "just", "merely", "now", "only", "precisely", "still",
 ]
 
 // `is_first` says whether the text is paragraph A.
@@ -190,12 +187,13 @@ table narrow(measure: Measure, topic: Topic) -> Measure? {
 
 // Reads a number and its noun, where the noun ends at `at`.
 fn read_count(sentence: [Word], at: Size) -> Claim? {
-  Noun { first: end, measure, is_plural } = try spotting.noun_at(sentence, at)
-  if spotting.is_lookalike(sentence, at) or spotting.has_split_ending(sentence, at) { return none }
+  Noun { first: end, measure, is_plural } =
+    try (nouns.noun_at(sentence, at) else times.noun_at(sentence, at))
+  if nouns.is_lookalike(sentence, at) or nouns.has_split_ending(sentence, at) { return none }
 
   // This leaves out "one letter z".
   if measure is :letters | :vowels | :consonants | :characters
-      and spotting.precedes_letter(sentence, at) {
+      and nouns.precedes_letter(sentence, at) {
     return none
   }
 
@@ -213,28 +211,12 @@ fn read_count(sentence: [Word], at: Size) -> Claim? {
   // This leaves out "a nine word note".
   if not is_plural and stated != 1 { return none }
   if is_hedged(sentence, first, at) { return none }
-  if measure is :occurrences(_) {
-    quoted = try spotting.specimen_that_appears(sentence, at)
-    if not says_it_appears(sentence[quoted + 1..=first]) { return none }
+  if measure is :occurrences(_) and not times.is_worded_as_claim(sentence, first, at) {
+    return none
   }
 
   number = Span { start: sentence[first].span.start, end: sentence[end - 1].span.end }
   Claim { number, noun: sentence[at].span, stated, measure }
-}
-
-// Whether the words after a specimen, as far as the first of a number, say just that it appears so
-// many times.
-fn says_it_appears(link: [Word]) -> Bool {
-  verb = link.find_where(word => word.text is "appears" | "occurs") else return false
-  link[0].gap.trim() is "\"" | "”"
-    and link[1..].all(word => word.follows_space())
-    and is_filler(link[..verb])
-    and is_filler(link[verb + 1..link.size - 1])
-}
-
-// Whether these words at most say where, as "only in my neighbor" does.
-fn is_filler(words: [Word]) -> Bool {
-  words.first_where(word => not fillers.has(word.text))?.text is none | some("in")
 }
 
 // Whether the count from `first` to `last` is only a bound or a guess.
