@@ -5,6 +5,7 @@ import ./numbers
 import ./numerals
 import ./phrasing { Word, ends_phrase, word_after, word_before }
 import ./placing
+import ./pointing { is_neighbor, picks_another }
 import ./spotting
 
 // The text that a claim is about: its own paragraph, a sentence of that, or the other paragraph.
@@ -14,21 +15,6 @@ pub type Subject = paragraph | sentence(position: Size, span: Span) | neighbor
 // `unknown` is a text that a claim can't be checked against, such as "the next sentence". `word`
 // is an "It" that stands for a word of the sentence before, which no claim can be about either.
 pub type About = known(Subject) | unknown | word
-
-// These point away from the sentence or the paragraph that they're in.
-pub const pointers: List<Text> = [
-  "above", "another", "both", "each", "earlier", "every", "following", "later", "neighboring",
-  "neighbouring", "next", "other", "preceding", "previous", "prior", "that",
-]
-
-// These pick out one of several. So does any regular ordinal, such as "fourth".
-const places: List<Text> = [
-  "closing", "eighth", "fifth", "final", "first", "last", "longest", "middle", "ninth", "opening",
-  "second", "shortest", "third", "twelfth",
-]
-
-// As many as come before "first" in "the other paragraph's first sentence".
-const max_modifiers = 2
 
 // Returns what the sentence is about at each of its words, which is the subject that was last
 // named. One that follows "in" also reaches back, as in "There are nine words in the other
@@ -111,7 +97,7 @@ fn displaces_it_unnamed(sentence: [Word], at: Size) -> Bool {
 // named in passing doesn't, as in "It is my favorite, I think, and has eight letters". One after
 // "in" may if it `spares_first_count`, as in "It has two e's, compared to ten e's in me".
 fn displaces_it(sentence: [Word], at: Size, spares_first_count: Bool) -> Bool {
-  start = name_start(sentence, at)
+  start = pointing.name_start(sentence, at)
   if sentence[start].text == "its" { return false }
   if word_before(sentence, start) == "in" {
     return spares_first_count or clauses.starts_at(sentence, start - 1)
@@ -166,7 +152,7 @@ fn subject_named_at(
       :paragraph
     }
     ("this" | "me" | "my" | "mine" | "myself", _) => :paragraph
-    (word, _) if is_i(word) => :paragraph
+    (word, _) if pointing.is_i(word) => :paragraph
     else => return none
   })
 }
@@ -177,42 +163,18 @@ fn later_clause_noun(sentence: [Word], at: Size) -> Str {
   word_after(sentence, if word_after(sentence, at) is "whole" | "entire" { at + 1 } else { at })
 }
 
-// Whether this word picks out some other text, as in "the third sentence" but not "this third
-// sentence".
-pub fn picks_another(sentence: [Word], at: Size) -> Bool {
-  word = sentence[at].text
-  pointers.has(word) or (is_place(word) and word_before(sentence, at) != "this")
-}
-
 // Whether what comes before this noun has already said which one it is.
 fn is_identified(sentence: [Word], at: Size) -> Bool {
-  (at > 0 and picks_another(sentence, at - 1)) or is_this(sentence, at)
-}
-
-pub fn is_this(sentence: [Word], at: Size) -> Bool {
-  sentence[name_start(sentence, at)].text == "this"
-}
-
-pub fn is_place(word: Str) -> Bool {
-  (whole, ending) = word.cut_last('-')
-  last = ending else whole
-  places.has(last)
-    or last.ends_with("tieth")
-    or (last.strip_suffix("th") is some(number) and numbers.is_number_word(number))
+  (at > 0 and picks_another(sentence, at - 1)) or pointing.is_this(sentence, at)
 }
 
 // Whether the word before "paragraph" says which one, as in "give this paragraph a name". "That"
 // may not, as in "I know that paragraph A is short".
 fn is_named_already(sentence: [Word], at: Size) -> Bool {
   before = word_before(sentence, at)
-  before is "this" | "my" or is_place(before) or (pointers.has(before) and before != "that")
-}
-
-pub fn is_i(word: Str) -> Bool { word is "i" | "i'm" | "i've" | "i'd" | "i'll" }
-
-pub fn is_neighbor(word: Str) -> Bool {
-  (word.strip_prefix("neighbor") else word.strip_prefix("neighbour"))
-    is some("" | "'s" | "s" | "ing")
+  before is "this" | "my"
+    or pointing.is_place(before)
+    or (pointing.pointers.has(before) and before != "that")
 }
 
 // Whether what comes before "i" could introduce a letter, which may be in quotation marks.
@@ -241,45 +203,16 @@ fn leads_to_sentence(sentence: [Word], at: Size) -> Bool {
   false
 }
 
-// Whether a name starts here that ends in such a noun, as "its shy neighbor" does.
-pub fn leads_to(sentence: [Word], at: Size, is_noun: fn(Str) -> Bool) -> Bool {
-  any later in at + 1..min(at + 2 + max_modifiers, sentence.size) {
-    is_noun(sentence[later].text) and determiner_of(sentence, later) == at
-  }
-}
-
-pub fn is_text(word: Str) -> Bool {
-  word is "neighbor" | "neighbour" | "note" | "paragraph" | "passage" | "sentence" | "text"
-}
-
 // Whether the name here is part of a phrase that starts with "in", such as "in my shy neighbor".
 fn follows_in(sentence: [Word], at: Size) -> Bool {
-  [at, name_start(sentence, at)].any(start => start >= 1 and sentence[start - 1].text == "in")
-}
-
-// Finds the first word of the name that this word is in.
-fn name_start(sentence: [Word], at: Size) -> Size {
-  word = sentence[at].text
-  if word is "this" | "my" | "me" or is_i(word) { return at }
-  if word == "sentence" and word_before(sentence, at) == "a" { return at - 1 }
-  determiner_of(sentence, at) else at
+  [at, pointing.name_start(sentence, at)].any(
+    start => start >= 1 and sentence[start - 1].text == "in"
+  )
 }
 
 // Whether "neighbor" here is that of the text that was last named, as in "its shy neighbor" and "my
 // neighbor's neighbor".
 fn is_owned(sentence: [Word], at: Size) -> Bool {
   word_before(sentence, at) is "neighbor's" | "neighbour's"
-    or (determiner_of(sentence, at) is some(start) and sentence[start].text == "its")
-}
-
-// Finds the first word of "my shy neighbor", given the position of its last.
-fn determiner_of(sentence: [Word], at: Size) -> Size? {
-  for later in reverse max(at - max_modifiers, 0)..=at {
-    match word_before(sentence, later) {
-      "the" | "my" | "its" | "this" => return later - 1
-      other => if other == "" or clauses.joins_equals(other) { return none }
-    }
-  }
-
-  none
+    or (pointing.determiner_of(sentence, at) is some(start) and sentence[start].text == "its")
 }

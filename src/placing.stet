@@ -1,9 +1,9 @@
 // Finds the words that only say which sentence or paragraph is meant, such as "of this note" in
 // "the last sentence of this note".
 import ./clauses
-import ./naming
 import ./numerals
 import ./phrasing { Word, word_after, word_before }
+import ./pointing
 
 const prepositions: List<Text> = [
   "above", "after", "at", "before", "below", "beside", "following", "from", "in", "inside", "of",
@@ -45,7 +45,7 @@ fn name_after(sentence: [Word], at: Size) -> Size? {
 
   // This leaves out "I took this sentence from my neighbor", which speaks of both.
   says_whose = is_plain and sentence[link].text is "of" | "in"
-  if naming.is_this(sentence, at) and not says_whose { return none }
+  if pointing.is_this(sentence, at) and not says_whose { return none }
 
   // Without a "has" to follow, these may speak of both too: "unlike this sentence, in my neighbor",
   // "I see one sentence in my neighbor" and "I prefer the other paragraph to this one".
@@ -54,7 +54,7 @@ fn name_after(sentence: [Word], at: Size) -> Size? {
   needs_verb = is_set_off
     or not is_plain
     or before == "one"
-    or (sentence[at].text == "paragraph" and naming.pointers.has(before) and not says_whose)
+    or (sentence[at].text == "paragraph" and pointing.pointers.has(before) and not says_whose)
   if needs_verb and not clauses.leads_to_has(sentence, link + 1, is_set_off) { return none }
   link + 1
 }
@@ -66,7 +66,7 @@ fn is_one_of_several(sentence: [Word], at: Size) -> Bool {
     "sentences" | "paragraph" | "paragraphs" => {
       is_counted = at > 0 and numerals.ends_number(sentence, at - 1)
       modifier = if is_counted { at - 2 } else { at - 1 }
-      (modifier >= 0 and naming.picks_another(sentence, modifier))
+      (modifier >= 0 and pointing.picks_another(sentence, modifier))
         or (sentence[at].text == "paragraph" and word_after(sentence, at) is "after" | "before")
     }
     else => false
@@ -96,7 +96,7 @@ fn link_after(sentence: [Word], noun: Size) -> (Size, Bool)? {
 fn can_begin_name(sentence: [Word], at: Size) -> Bool {
   match sentence[at].text {
     "paragraph" => word_after(sentence, at).trim_suffix("'s") is "a" | "b"
-    word => determiners.has(word) or naming.is_i(word) or word is "me" | "mine" | "myself"
+    word => determiners.has(word) or pointing.is_i(word) or word is "me" | "mine" | "myself"
   }
 }
 

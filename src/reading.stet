@@ -8,6 +8,7 @@ import ./nouns { Noun }
 import ./numbers { Number }
 import ./numerals
 import ./phrasing { Word, ends_phrase, word_after, word_before }
+import ./pointing
 import ./spotting
 import ./times
 
@@ -141,14 +142,15 @@ fn subject_is_whole_text(sentence: [Word], at: Size) -> Bool {
   match sentence[at].text {
     "this" | "paragraph" | "we" => true
     "my" => not next.ends_with("'s")
-    "the" =>
-      next == "other" or naming.is_neighbor(next) or naming.leads_to(sentence, at, naming.is_text)
-    "that" | "our" => naming.is_text(next)
-    "its" => naming.leads_to(sentence, at, naming.is_neighbor)
+    "the" => next == "other"
+      or pointing.is_neighbor(next)
+      or pointing.leads_to(sentence, at, pointing.is_text)
+    "that" | "our" => pointing.is_text(next)
+    "its" => pointing.leads_to(sentence, at, pointing.is_neighbor)
     "in" => next is not "" | "in"
       and clauses.has_later_subject(sentence, at)
       and subject_is_whole_text(sentence, at + 1)
-    word => naming.is_i(word) or clauses.says_there_are(sentence, at)
+    word => pointing.is_i(word) or clauses.says_there_are(sentence, at)
   }
 }
 
@@ -173,7 +175,7 @@ fn picks_out_word(sentence: [Word]) -> Bool {
 
 fn speaks_of_word(sentence: [Word], at: Size) -> Bool {
   sentence[at].text == "word"
-    or (sentence[at].text == "words" and naming.is_place(word_before(sentence, at)))
+    or (sentence[at].text == "words" and pointing.is_place(word_before(sentence, at)))
     or spotting.implies_word(sentence, at)
 }
 
@@ -239,11 +241,11 @@ fn word_topic(sentence: [Word], at: Size) -> Topic {
   kind = sentence.get(kind_at)?.text else return :any_word
   if kind is "longest" | "shortest" {
     rank = word_before(sentence, kind_at)
-    if rank == "next" or naming.is_place(rank) { return :another_word }
+    if rank == "next" or pointing.is_place(rank) { return :another_word }
     return if kind == "longest" { :longest_word } else { :shortest_word }
   }
 
-  if kind is "the" | "this" or naming.is_place(kind) or naming.pointers.has(kind) {
+  if kind is "the" | "this" or pointing.is_place(kind) or pointing.pointers.has(kind) {
     :another_word
   } else {
     :any_word
