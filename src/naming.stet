@@ -7,6 +7,7 @@ import ./phrasing { Word, ends_phrase, word_after, word_before }
 import ./placing
 import ./pointing { is_neighbor, picks_another }
 import ./spotting
+import ./topics
 
 // The text that a claim is about: its own paragraph, a sentence of that, or the other paragraph.
 // A sentence's `position` is how many come before it, which a change of numbers leaves alone.
@@ -45,7 +46,7 @@ pub fn subjects_in(
     }
 
     if word.text == "in" {
-      names_word = at > 0 and spotting.word_that_holds(sentence, at - 1) is not none
+      names_word = at > 0 and topics.word_that_holds(sentence, at - 1) is not none
       reach = if names_word { clause_start } else { list_starts[clause_start] }
     }
 

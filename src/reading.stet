@@ -7,10 +7,10 @@ import ./naming { About, Subject }
 import ./nouns { Noun }
 import ./numbers { Number }
 import ./numerals
-import ./phrasing { Word, ends_phrase, word_after, word_before }
-import ./pointing
+import ./phrasing { Word, ends_phrase, word_before }
 import ./spotting
 import ./times
+import ./topics { Focus }
 
 // `number` and `noun` are where its two parts are in the paragraph. Of "question marks", `noun` is
 // only the word that takes the plural.
@@ -24,10 +24,6 @@ pub data Claim {
 
 // `unchecked` is where each count is that isn't a claim.
 pub data Reading { claims: List<Claim>, unchecked: List<Span> }
-
-// What the words before a claim have been talking about. `any_word` doesn't say which, as in "in a
-// word", and lasts only until the next punctuation or "but".
-type Topic = whole_text | longest_word | shortest_word | another_word | any_word
 
 const denials: List<Text> = ["cannot", "neither", "never", "nor", "not", "without"]
 
@@ -65,126 +61,51 @@ fn read_claims(sentences: [List<Word>], spans: [Span], is_first: Bool) -> List<C
     }
 
     last = subjects[sentence.size - 1]
-    if last is not :word { (subject, follows_word) = (last, picks_out_word(sentence)) }
+    if last is not :word {
+      (subject, follows_word) = (last, topics.picks_out_word(sentence))
+    }
   }
 
   found
 }
 
-// Once a word is picked out, the next count is of that word, and so are any that are listed with
-// it. But a clause with a subject of its own, as in "my longest word is short, and I have ten
-// letters", isn't about the word.
+// `subjects` has what the sentence is about at each of its words.
 fn claims_in(sentence: [Word], subjects: [About]) -> List<Claim> {
-  var found = List<Claim>(), topic = Topic.whole_text, has_own_subject = false, is_denied = false
-
-  // The last word that an earlier claim has used, which can't also be a later one's topic.
-  var used = -1
-
-  // Where the noun of the last count is, if that was of a word that came before it.
-  var list_end: Size? = none
-
-  // Whether a denial led up to the last specimen, whose quotation marks ended it.
-  var is_specimen_denied = false
-  for at, word in sentence {
-    if word.specimen is not none { is_specimen_denied = is_denied }
-    if clauses.ends_denial(sentence, at) {
-      is_denied = false
-      if topic is :any_word { topic = :whole_text }
+  var found = List<Claim>(), denial = Denial {}, focus = Focus()
+  for at, about in subjects {
+    denial.move_to(sentence, at)
+    focus.move_to(sentence, at)
+    counted = read_count(sentence, at) else {
+      focus.pass_word(sentence, at)
+      continue
     }
 
-    if denials.has(word.text) or word.text.ends_with("n't") { is_denied = true }
-    if clauses.may_start_at(sentence, at) {
-      has_own_subject = subject_is_whole_text(sentence, at)
-    } else if clauses.starts_at(sentence, at) {
-      has_own_subject = has_own_subject or subject_is_whole_text(sentence, at)
-    }
-
-    if read_count(sentence, at) is some(counted) {
-      // This is of a whole text, so the word that it picks out is still the topic.
-      if counted.measure is :occurrences(_) {
-        is_denied = is_denied or is_specimen_denied
-        if not is_denied
-            and spotting.word_that_holds(sentence, at) is none
-            and subjects[at] is :known(subject) {
-          found.push(Claim { ..counted, subject })
-        }
-
-        continue
-      }
-
-      if has_own_subject { topic = :whole_text }
-      if list_end is some(end) and is_listed(sentence, end, at, counted) { topic = :another_word }
-      list_end = if topic is :whole_text { none } else { at }
-
-      later = spotting.word_that_holds(sentence, at)
-      if later is some(position) { (topic, used) = (word_topic(sentence, position), position) }
-      if not is_denied
-          and subjects[at] is :known(subject)
-          and narrow(counted.measure, topic) is some(measure) {
-        found.push(Claim { ..counted, measure, subject })
-      }
-
-      topic = :whole_text
-    } else if speaks_of_word(sentence, at) and at > used {
-      (topic, has_own_subject) = (word_topic(sentence, at), false)
-    } else if has_own_subject and spotting.ends_count(sentence, at) {
-      topic = :whole_text
+    if counted.measure is :occurrences(_) { denial.resume_after_specimen() }
+    topic = focus.pass_count(sentence, at, counted.number, counted.measure)
+    if not denial.is_in_force
+        and about is :known(subject)
+        and topics.narrow(counted.measure, topic) is some(measure) {
+      found.push(Claim { ..counted, measure, subject })
     }
   }
 
   found
 }
 
-// Whether a clause that starts here has a whole text for its subject, and not one of its words. "My
-// neighbor's" isn't one, since that may be short for its longest word.
-fn subject_is_whole_text(sentence: [Word], at: Size) -> Bool {
-  next = word_after(sentence, at)
-  match sentence[at].text {
-    "this" | "paragraph" | "we" => true
-    "my" => not next.ends_with("'s")
-    "the" => next == "other"
-      or pointing.is_neighbor(next)
-      or pointing.leads_to(sentence, at, pointing.is_text)
-    "that" | "our" => pointing.is_text(next)
-    "its" => pointing.leads_to(sentence, at, pointing.is_neighbor)
-    "in" => next is not "" | "in"
-      and clauses.has_later_subject(sentence, at)
-      and subject_is_whole_text(sentence, at + 1)
-    word => pointing.is_i(word) or clauses.says_there_are(sentence, at)
-  }
+// Follows a "not" along its sentence. `reached_specimen` is whether one led up to the last
+// specimen, whose quotation marks ended it.
+type Denial { is_in_force: Bool = false, reached_specimen: Bool = false }
+
+fn Denial.move_to(edit self, sentence: [Word], at: Size) {
+  word = sentence[at]
+  if word.specimen is not none { @reached_specimen = @is_in_force }
+  if clauses.ends_denial(sentence, at) { @is_in_force = false }
+  if denials.has(word.text) or word.text.ends_with("n't") { @is_in_force = true }
 }
 
-// Whether the count whose noun is at `at` goes on from the one that ended at `end`, as in "six
-// letters and two e's". One of words can't, nor one that says what it's in.
-fn is_listed(sentence: [Word], end: Size, at: Size, counted: Claim) -> Bool {
-  spotting.next_in_list(sentence, end) is some(first)
-    and sentence[first].span.start == counted.number.start
-    and counted.measure is not :words
-    and not spotting.says_where(sentence, at)
-}
-
-// A count of "one word" doesn't, and nor does "in a word".
-fn picks_out_word(sentence: [Word]) -> Bool {
-  any at in 0..sentence.size {
-    before = word_before(sentence, at)
-    speaks_of_word(sentence, at)
-      and not (before != "" and numerals.ends_number(sentence, at - 1))
-      and not (before == "a" and word_before(sentence, at - 1) == "in")
-  }
-}
-
-fn speaks_of_word(sentence: [Word], at: Size) -> Bool {
-  sentence[at].text == "word"
-    or (sentence[at].text == "words" and pointing.is_place(word_before(sentence, at)))
-    or spotting.implies_word(sentence, at)
-}
-
-// Of a single word, only the length of the longest or the shortest can be claimed.
-table narrow(measure: Measure, topic: Topic) -> Measure? {
-  _        | :whole_text    => measure
-  :letters | :longest_word  => :longest_word
-  :letters | :shortest_word => :shortest_word
-  _        | _              => none
+// The denial in `I don't think the word "a" appears two times` goes on to the number of times.
+fn Denial.resume_after_specimen(edit self) {
+  if @reached_specimen { @is_in_force = true }
 }
 
 // Reads a number and its noun, where the noun ends at `at`.
@@ -233,21 +154,5 @@ fn is_hedged(sentence: [Word], first: Size, last: Size) -> Bool {
     ["at", "least" | "most", ..] => ends_phrase(sentence, last + 2)
     ["at", "the", "least" | "most"] => ends_phrase(sentence, last + 3)
     else => false
-  }
-}
-
-fn word_topic(sentence: [Word], at: Size) -> Topic {
-  kind_at = if spotting.implies_word(sentence, at) { at } else { at - 1 }
-  kind = sentence.get(kind_at)?.text else return :any_word
-  if kind is "longest" | "shortest" {
-    rank = word_before(sentence, kind_at)
-    if rank == "next" or pointing.is_place(rank) { return :another_word }
-    return if kind == "longest" { :longest_word } else { :shortest_word }
-  }
-
-  if kind is "the" | "this" or pointing.is_place(kind) or pointing.pointers.has(kind) {
-    :another_word
-  } else {
-    :any_word
   }
 }

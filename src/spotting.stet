@@ -1,9 +1,8 @@
 // Spots the counts in a sentence, whether or not they can be checked. A count is a number, in words
 // or digits, and after it a noun that says what it counts.
-import ./clauses
 import ./counting { Span }
 import ./nouns { Count }
-import ./phrasing { Word, word_after, word_before }
+import ./phrasing { Word }
 import ./times
 
 // Returns where each count is in the paragraph, in order.
@@ -59,36 +58,4 @@ pub fn next_in_list(sentence: [Word], end: Size) -> Size? {
   next = if sentence.get(end + 1)?.text == "and" { end + 2 } else { end + 1 }
   link = try sentence.slice(end + 1, next + 1)
   if link.all(word => word.follows_space() or word.follows_comma()) { next } else { none }
-}
-
-// Whether the count whose noun is at `at` goes on to say what it's in.
-pub fn says_where(sentence: [Word], at: Size) -> Bool {
-  word_after(sentence, at) == "in" and not clauses.starts_opinion(sentence, at + 1)
-}
-
-// Finds the last word of "nine letters in its longest word", given the position of "letters".
-pub fn word_that_holds(sentence: [Word], at: Size) -> Size? {
-  if not says_where(sentence, at) { return none }
-  for later in at + 2..min(at + 2 + clauses.max_phrase_words, sentence.size) {
-    if not sentence[later].follows_space() or sentence[later].text == "and" { break }
-    if clauses.ends_clause(sentence[later].text) and sentence.get(later + 3)?.specimen is not none {
-      break
-    }
-
-    if sentence[later].text == "word" or implies_word(sentence, later) { return later }
-  }
-
-  none
-}
-
-// Whether this is a "longest" or a "shortest" that has "word" left out, as in "my shortest" and
-// "the longest has".
-pub fn implies_word(sentence: [Word], at: Size) -> Bool {
-  if sentence[at].text is not "longest" | "shortest" { return false }
-  owner = word_before(sentence, at)
-  match word_after(sentence, at).trim_suffix("'s") {
-    "word" | "words" | "sentence" | "sentences" | "paragraph" | "paragraphs" => false
-    "has" | "is" => true
-    else => owner is "my" | "its" or owner.ends_with("'s")
-  }
 }
