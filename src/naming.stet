@@ -6,125 +6,120 @@ import ./numerals
 import ./phrasing { Word, ends_phrase, word_after, word_before }
 import ./placing
 import ./pointing { is_neighbor, picks_another }
-import ./spotting
-import ./topics
+import ./reaching { Reach }
+import ./topics { Topic }
 
 // The text that a claim is about: its own paragraph, a sentence of that, or the other paragraph.
 // A sentence's `position` is how many come before it, which a change of numbers leaves alone.
 pub type Subject = paragraph | sentence(position: Size, span: Span) | neighbor
 
-// `unknown` is a text that a claim can't be checked against, such as "the next sentence". `word`
-// is an "It" that stands for a word of the sentence before, which no claim can be about either.
-pub type About = known(Subject) | unknown | word
+// `unknown` is a text that a claim can't be checked against, such as "the next sentence".
+pub type NamedText = known(Subject) | unknown
+
+// `text` is the one that was last named. It's kept while the topic is an `earlier_word`, since the
+// sentence may come back to it.
+pub data About { text: NamedText = :known(:paragraph), topic: Topic = :whole_text }
+
+// Where a sentence is. `is_first` says whether its paragraph is A.
+pub data Setting { itself: Subject, is_first: Bool }
 
 // Returns what the sentence is about at each of its words, which is the subject that was last
-// named. One that follows "in" also reaches back, as in "There are nine words in the other
-// paragraph": to "there are" or the sentence's start if it's the first to be named since then, and
-// otherwise to the last "and", "but" or comma. If that's in a list of counts, it takes the whole
-// list, unless what it names is a word, as in "in my longest word". A text that's named only to say
-// which sentence or paragraph is meant isn't a subject. `opens_with_word` is whether the sentence
-// begins with an "It" that stands for a word.
-pub fn subjects_in(
-  sentence: [Word],
-  itself: Subject,
-  opening: About,
-  opens_with_word: Bool,
-  is_first: Bool,
-) -> List<About> {
-  var subjects = List<About>(), current = opening, is_named = carries_on(sentence)
-  var clause_start = 0, reach = 0, placing_end = -1, is_about_word = opens_with_word
-  has_in = sentence.any(word => word.text == "in")
-  list_starts = if has_in { spotting.list_starts(sentence) } else { [] }
-  count_starts = if has_in { spotting.count_starts(sentence) } else { [] }
-  for at, word in sentence {
-    if is_named and clauses.limits_reach(word) { clause_start = at }
-    if clauses.says_there_are(sentence, at) { (is_named, clause_start) = (false, at) }
-    has_later_count = count_starts.last() is some(last) and at < last
-    if has_later_count
-        and (clauses.is_fronted(sentence, at) or clauses.turns_to_specimen(sentence, at)) {
-      clause_start = at
+// named, or one that reaches back from after "in". `antecedent` is what an opening "It" would stand
+// for.
+pub fn subjects_in(sentence: [Word], setting: Setting, antecedent: About) -> List<About> {
+  carries_on = sentence[0].text is "it" | "its" | "it's"
+  var subjects = List<About>(), current = if carries_on { antecedent } else { About {} }
+  var reach = Reach(sentence, is_named: carries_on), next_name: Size = 0
+  for at in 0..sentence.size {
+    reach.move_to(sentence, at)
+    var name: NamedText? = none
+    if at >= next_name {
+      (name, next_name) = read_name(sentence, at, setting, current.text)
     }
 
-    if word.text == "in" {
-      names_word = at > 0 and topics.word_that_holds(sentence, at - 1) is not none
-      reach = if names_word { clause_start } else { list_starts[clause_start] }
+    if current.topic is :earlier_word and displaces_it(sentence, at, name, reach) {
+      current.topic = :whole_text
     }
 
-    var name: About? = none
-    if at > placing_end {
-      name = subject_named_at(sentence, at, itself, current, is_first)
-      if placing.end_after(sentence, at) is some(end) {
-        placing_end = end
-        names_another = any later in at + 1..=end {
-          subject_named_at(sentence, later, itself, current, is_first) is not none
-        }
-
-        if names_another and not is_identified(sentence, at) { name = name else :unknown }
-      }
-    }
-
-    if is_about_word {
-      spares_first_count = count_starts.first() is some(first) and first < reach
-      is_displaced = name is not none and displaces_it(sentence, at, spares_first_count)
-      is_about_word = not is_displaced and not displaces_it_unnamed(sentence, at)
-    }
-
-    if not is_about_word and name is some(named) {
+    if current.topic is :whole_text and name is some(text) {
+      current.text = text
+      reach.pass_name(at)
       if follows_in(sentence, at) {
-        for earlier in reach..at { subjects[earlier] = named }
+        for earlier in reach.start..at { subjects[earlier] = current }
       }
-
-      (current, is_named, clause_start) = (named, true, at)
     }
 
-    subjects.push(if is_about_word { :word } else { current })
+    subjects.push(current)
   }
 
   subjects
 }
 
-pub fn carries_on(sentence: [Word]) -> Bool { sentence[0].text is "it" | "its" | "it's" }
-
-// Whether a subject that names no text takes over from an "It" that stands for a word, as "there
-// are" and "the shortest word" do.
-fn displaces_it_unnamed(sentence: [Word], at: Size) -> Bool {
-  if sentence[at].specimen is not none or clauses.says_there_are(sentence, at) { return true }
-  sentence[at].text == "the"
-    and clauses.starts_at(sentence, at)
-    and clauses.leads_to_has(sentence, at)
+// Returns what "It" would stand for after this sentence, given what that's about at its end.
+pub fn antecedent_after(sentence: [Word], last: About) -> About {
+  if topics.picks_out_word(sentence) { About { ..last, topic: :earlier_word } } else { last }
 }
 
-// Whether the text that's named here takes over from an "It" that stands for a word. One that's
-// named in passing doesn't, as in "It is my favorite, I think, and has eight letters". One after
-// "in" may if it `spares_first_count`, as in "It has two e's, compared to ten e's in me".
-fn displaces_it(sentence: [Word], at: Size, spares_first_count: Bool) -> Bool {
-  start = pointing.name_start(sentence, at)
-  if sentence[start].text == "its" { return false }
-  if word_before(sentence, start) == "in" {
-    return spares_first_count or clauses.starts_at(sentence, start - 1)
-  }
-
-  clauses.starts_at(sentence, start)
-    or clauses.leads_to_has(sentence, at)
-    or (sentence[at].text == "i" and word_after(sentence, at) == "have")
-}
-
-fn subject_named_at(
+// Returns any text that's named here, and the first word at which another could be. That passes
+// over a text that's named only to say which sentence or paragraph is meant.
+fn read_name(
   sentence: [Word],
   at: Size,
-  itself: Subject,
-  current: About,
-  is_first: Bool,
-) -> About? {
+  setting: Setting,
+  current: NamedText,
+) -> (NamedText?, Size) {
+  name = text_named_at(sentence, at, setting, current)
+  end = placing.end_after(sentence, at) else return (name, at + 1)
+  names_another = any later in at + 1..=end {
+    text_named_at(sentence, later, setting, current) is not none
+  }
+
+  if name is none and names_another and not is_identified(sentence, at) {
+    return (:unknown, end + 1)
+  }
+
+  (name, end + 1)
+}
+
+// Whether a subject here takes over from an "It" that stands for a word. It needn't have a `name`,
+// as with "there are" and "and the shortest word has".
+fn displaces_it(sentence: [Word], at: Size, name: NamedText?, reach: Reach) -> Bool {
+  word = sentence[at]
+  word.specimen is not none
+    or clauses.says_there_are(sentence, at)
+    or (word.text == "the"
+      and clauses.starts_at(sentence, at)
+      and clauses.leads_to_has(sentence, at))
+    or (name is not none and not is_named_in_passing(sentence, at, reach))
+}
+
+// Whether the text that's named here leaves "It" as the subject, as in "It is my favorite, I think,
+// and has eight letters". One after "in" doesn't if it has a count of its own, as in "It has two
+// e's, compared to ten e's in me".
+fn is_named_in_passing(sentence: [Word], at: Size, reach: Reach) -> Bool {
+  start = pointing.name_start(sentence, at)
+  if sentence[start].text == "its" { return true }
+  if word_before(sentence, start) == "in" {
+    return not reach.spares_first_count() and not clauses.starts_at(sentence, start - 1)
+  }
+
+  is_subject = clauses.starts_at(sentence, start)
+    or clauses.leads_to_has(sentence, at)
+    or (sentence[at].text == "i" and word_after(sentence, at) == "have")
+  not is_subject
+}
+
+// `current` is the text that was last named before this word.
+fn text_named_at(sentence: [Word], at: Size, setting: Setting, current: NamedText) -> NamedText? {
   next = word_after(sentence, at).trim_suffix("'s")
-  (first, second): (Subject, Subject) = if is_first {
+  (first, second): (Subject, Subject) = if setting.is_first {
     (:paragraph, :neighbor)
   } else {
     (:neighbor, :paragraph)
   }
 
   :known(match (sentence[at].text[..], next) {
-    ("this", _) if leads_to_sentence(sentence, at) => itself
+    ("this", _) if leads_to_sentence(sentence, at) => setting.itself
     (_, "sentence" | "sentences") if picks_another(sentence, at) => return :unknown
     ("sentence", "above" | "below" | "before" | "after") if word_before(sentence, at) != "this" =>
       return :unknown
@@ -140,7 +135,7 @@ fn subject_named_at(
     (_, "paragraph" | "paragraphs") if picks_another(sentence, at) => return :unknown
     ("the", _) => match later_clause_noun(sentence, at) {
       "paragraph" => :paragraph
-      "sentence" if current is not :unknown => itself
+      "sentence" if current is not :unknown => setting.itself
       else => return none
     }
     ("my" | "this", _) if is_neighbor(next) => return none

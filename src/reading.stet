@@ -3,7 +3,7 @@
 // leaves the count unchecked, since that's better than lit for something that it doesn't say.
 import ./clauses
 import ./counting { Measure, Span }
-import ./naming { About, Subject }
+import ./naming { About, Setting, Subject }
 import ./nouns { Noun }
 import ./numbers { Number }
 import ./numerals
@@ -49,20 +49,15 @@ pub fn of(text: [Char], is_first: Bool = true) -> Reading {
 }
 
 fn read_claims(sentences: [List<Word>], spans: [Span], is_first: Bool) -> List<Claim> {
-  var found = List<Claim>(), subject = About.known(:paragraph), follows_word = false
+  var found = List<Claim>(), antecedent = About {}
   for position, sentence in sentences {
-    if not naming.carries_on(sentence) { (subject, follows_word) = (:known(:paragraph), false) }
-    itself = Subject.sentence(position, spans[position])
-    subjects = naming.subjects_in(sentence, itself, subject, follows_word, is_first)
+    setting = Setting { itself: :sentence(position, spans[position]), is_first }
+    subjects = naming.subjects_in(sentence, setting, antecedent)
+    antecedent = naming.antecedent_after(sentence, subjects[sentence.size - 1])
 
     // "Together" may add up several texts, and no claim can be checked against that.
     if not sentence.any(word => word.text == "together") {
       found.append(claims_in(sentence, subjects))
-    }
-
-    last = subjects[sentence.size - 1]
-    if last is not :word {
-      (subject, follows_word) = (last, topics.picks_out_word(sentence))
     }
   }
 
@@ -81,9 +76,10 @@ fn claims_in(sentence: [Word], subjects: [About]) -> List<Claim> {
     }
 
     if counted.measure is :occurrences(_) { denial.resume_after_specimen() }
-    topic = focus.pass_count(sentence, at, counted.number, counted.measure)
+    picked = focus.pass_count(sentence, at, counted.number, counted.measure)
+    topic = if about.topic is :whole_text { picked } else { about.topic }
     if not denial.is_in_force
-        and about is :known(subject)
+        and about.text is :known(subject)
         and topics.narrow(counted.measure, topic) is some(measure) {
       found.push(Claim { ..counted, measure, subject })
     }

@@ -7,8 +7,9 @@ import ./pointing
 import ./spotting
 
 // What part of a text is being talked about. `any_word` doesn't say which, as in "in a word", and
-// lasts only as long as a denial would.
-pub type Topic = whole_text | longest_word | shortest_word | another_word | any_word
+// lasts only as long as a denial would. `earlier_word` is one from a sentence before, for which
+// "It" stands, and naming.stet works out how long that lasts.
+pub type Topic = whole_text | longest_word | shortest_word | another_word | any_word | earlier_word
 
 // Of a single word, only the length of the longest or the shortest can be claimed.
 pub table narrow(measure: Measure, topic: Topic) -> Measure? {
