@@ -2,6 +2,8 @@
 import ./editor { Editor }
 import ./levels { Level }
 
+pub const solved_message = "★ Solved: every claim is true."
+
 // `menu` has the position of the highlighted level.
 pub type Overlay = menu(Size) | help
 
@@ -51,7 +53,7 @@ pub fn App.tidy(edit self) {
     "Took out {removed.with_noun("space")}."
   }
 
-  if @is_solved(@level) { @notice.add(" ★ Solved: every claim is true.") }
+  if @is_solved(@level) { @notice.add(" {solved_message}") }
 }
 
 // Numbers alone can't solve a level that has lost a claim, so none are offered as if they did.

@@ -141,31 +141,37 @@ pub fn Level.is_solved_by(self, attempt: Passage) -> Bool {
   attempt.is_settled() and @missing_claim(attempt) is none
 }
 
-// Returns the first of the claims that the level began with that the attempt no longer makes.
-pub fn Level.missing_claim(self, attempt: Passage) -> Verdict? {
+// What an attempt has done with one of the claims that its level began with. A `narrowed` one was
+// about the paragraph, and is now made only of a smaller sentence.
+pub type Fate = kept | narrowed | dropped
+
+// Returns the first of the level's claims that the attempt hasn't kept, and what became of it.
+pub fn Level.missing_claim(self, attempt: Passage) -> (Verdict, Fate)? {
+  claim (result is none)
+    == every wanted in @start().verdicts { is_still_made(wanted, @start(), attempt) }
+
   start = @start()
-  start.verdicts.first_where(wanted => not makes_claim(attempt, wanted, start))
+  for wanted in start.verdicts {
+    fate = fate_of(wanted, start, attempt)
+    if fate is not :kept { return (wanted, fate) }
+  }
+
+  none
 }
 
-// Whether a claim that the attempt is missing is there, but about only one of the paragraph's
-// sentences.
-pub fn Level.is_narrowed(self, wanted: Verdict, attempt: Passage) -> Bool {
-  is_fixed = @start().paragraphs[wanted.side].has_lock(wanted.said.number)
-  wanted.said.subject is :paragraph
-    and attempt.verdicts.any(made => is_same_claim(made, wanted, is_fixed))
-}
-
-fn makes_claim(attempt: Passage, wanted: Verdict, start: Passage) -> Bool {
-  claim result == is_still_made(wanted, start, attempt)
+fn fate_of(wanted: Verdict, start: Passage, attempt: Passage) -> Fate {
+  claim (result is :kept) == is_still_made(wanted, start, attempt)
 
   is_fixed = start.paragraphs[wanted.side].has_lock(wanted.said.number)
   written = attempt.paragraphs[wanted.side].glyphs
   first = written.find_where(glyph => glyph.char != ' ') else Int.max_value()
   last = written.find_last_where(glyph => glyph.char != ' ') else -1
+  var fate = Fate.dropped
 
   // Without this, a long sentence that's full of claims would be searched thousands of times.
   var rejected: Span? = none
   for at, made in attempt.verdicts {
+    invariant fate is not :kept
     invariant every earlier in 0..at {
       not stands_for(attempt.verdicts[earlier], attempt, wanted, start)
     }
@@ -177,34 +183,32 @@ fn makes_claim(attempt: Passage, wanted: Verdict, start: Passage) -> Bool {
         and level_text(attempt, wanted.side, span) != level_text(start, wanted.side, given)
     }
 
-    if not is_same_claim(made, wanted, is_fixed) { continue }
-    :sentence(_, span) = made.said.subject else return true
-    :sentence(_, given) = wanted.said.subject else {
-      if span.start <= first and last < span.end { return true }
-      continue
-    }
+    if not counts_same_thing(made, wanted) { continue }
+    if is_fixed and made.said.stated != wanted.said.stated { continue }
+    match (wanted.said.subject, made.said.subject) {
+      (:paragraph, :paragraph) | (:neighbor, :neighbor) => return :kept
+      (:paragraph, :sentence(_, span)) => {
+        if span.start <= first and last < span.end { return :kept }
+        fate = :narrowed
+      }
+      (:sentence(_, given), :sentence(_, span)) => {
+        if span == rejected or not span.start <= made.said.number.start < span.end { continue }
+        if level_text(attempt, made.side, span) == level_text(start, wanted.side, given) {
+          return :kept
+        }
 
-    if span == rejected or not span.start <= made.said.number.start < span.end { continue }
-    if level_text(attempt, made.side, span) == level_text(start, wanted.side, given) { return true }
-    rejected = span
+        rejected = span
+      }
+      else => {}
+    }
   }
 
-  false
+  fate
 }
 
-// Words may have moved, and the number may differ unless it's fixed. How much of the paragraph a
-// sentence takes in is left to the caller.
-fn is_same_claim(made: Verdict, wanted: Verdict, is_fixed: Bool) -> Bool {
-  is_same_subject = match (made.said.subject, wanted.said.subject) {
-    (:sentence(..), :sentence(..) | :paragraph) => true
-    (:paragraph, :paragraph) | (:neighbor, :neighbor) => true
-    else => false
-  }
-
-  is_same_subject
-    and made.side == wanted.side
-    and made.said.measure == wanted.said.measure
-    and (not is_fixed or made.said.stated == wanted.said.stated)
+// Whether one paragraph makes both claims, and they have the same measure, of whatever text.
+fn counts_same_thing(made: Verdict, wanted: Verdict) -> Bool {
+  made.side == wanted.side and made.said.measure == wanted.said.measure
 }
 
 // A sentence is known by the level's locked text in it, since its other words can all change.

@@ -106,7 +106,7 @@ test "the autogram asks for all of its letters" {
 
 test "each of a level's claims is a different one, so that none can stand in for another" {
   verdicts = each(Level.all).start().verdicts
-  expect verdicts.all(wanted => verdicts.count(made => is_same_claim(made, wanted, false)) == 1)
+  expect verdicts.all(wanted => verdicts.count(made => counts_same_thing(made, wanted)) == 1)
 }
 
 test "dropping a claim, turning it on another text or changing a fixed number solves nothing" {
@@ -164,6 +164,8 @@ test "a new sentence does for a level's claim just when it counts all of the sam
       attempt.verdicts.first_where(verdict => verdict.side == wanted.side) else panic("{written}")
     counted = judging.subject_text(attempt.texts(), made.side, made.said.subject)
     is_all = model.count(counted, :characters) == model.count(written.char_list(), :characters)
-    expect makes_claim(attempt, wanted, start) == (is_all and wanted.said.subject is :paragraph)
+    of_paragraph: Fate = if is_all { :kept } else { :narrowed }
+    expect fate_of(wanted, start, attempt)
+      == if wanted.said.subject is :paragraph { of_paragraph } else { :dropped }
   }
 }

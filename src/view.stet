@@ -1,7 +1,7 @@
 // What the screen shows.
 import extra/term_ui as ui
 import extra/tui { Color, Run, Style }
-import ./app { App }
+import ./app { App, solved_message }
 import ./dialogs
 import ./editor { Editor }
 import ./judging { Side }
@@ -190,9 +190,9 @@ fn status_message(state: App) -> (Text, Color) {
 
   if not state.notice.is_empty() { return (state.notice, :yellow) }
   if state.save_problem is some(problem) { return ("Not saved: {problem}", :red) }
-  if state.level.missing_claim(state.editor().passage) is some(wanted) {
+  if state.level.missing_claim(state.editor().passage) is some((wanted, fate)) {
     name = scoreboard.claim_name(wanted, state.has_neighbor())
-    if state.level.is_narrowed(wanted, state.editor().passage) {
+    if fate is :narrowed {
       return ("This level's claim about {name} has to be about the whole paragraph.", :yellow)
     }
 
@@ -214,7 +214,7 @@ fn status_message(state: App) -> (Text, Color) {
     "Ctrl-N goes to the next level."
   }
 
-  ("★ Solved: every claim is true. {onward}", :green)
+  ("{solved_message} {onward}", :green)
 }
 
 fn titled(state: App, title: Str) -> Text {
