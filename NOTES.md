@@ -81,6 +81,6 @@ These add to what SPEC.md and README.md say.
 - A level's claim may be retyped elsewhere in its paragraph, but a sentence that counts itself has to go on doing so, in one piece. Another sentence can't stand in for it.
 - A sentence is the whole paragraph if there's nothing but spaces around it, so a stray mark after its stop and a space is too much. If a level's claim about the paragraph is only made of a smaller sentence, the status line says that it has to be about the whole paragraph.
 - No file is touched unless the player names one.
-- The file is saved within a second of a change, and at the end. Undo history isn't saved.
+- The file is saved within a second of a change, and at the end.
 - The locks in the file are taken as they are, so editing it by hand can take off a level's. Restarting the level puts them back.
 - A file that can't be understood is left alone, and the program doesn't start. If another run has changed the file, this one doesn't overwrite it. Work that couldn't be saved is printed at the end, and the exit code is 1. So is work that was saved, if something else has changed the file since. A file that was deleted is written again, unless the run changed nothing.

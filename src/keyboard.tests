@@ -29,6 +29,7 @@ pub const ctrl_g = "\x07"
 pub const ctrl_h = "\x08"
 pub const ctrl_k = "\x0b"
 pub const ctrl_n = "\x0e"
+pub const ctrl_p = "\x10"
 pub const ctrl_q = "\x11"
 pub const ctrl_r = "\x12"
 pub const ctrl_t = "\x14"

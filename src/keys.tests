@@ -98,6 +98,22 @@ test "Ctrl-F shows a hint, which Esc leaves and Enter takes" {
   expect taken.contains("I have four words") and not taken.contains("with the hint")
 }
 
+test "the example in README.md runs as shown" {
+  var state = App()
+  expect play(edit state, "{key.ctrl_p}{key.ctrl_p}").text().contains("A Blank Page")
+  frame = play(edit state, "This note has nine words and four e's,")
+  expect lit(frame, :red) == ["nine words", "four e's"]
+  expect frame.text().contains("✗ words says 9, has 8")
+    and frame.text().contains("✗ e's   says 4, has 3")
+  expect play(edit state, key.ctrl_f).text().contains("No nearby numbers fit.")
+  _ = play(edit state, "{key.home}{key.right.repeat(5)}{key.delete.repeat(4)}card")
+  expect paragraphs(state) == ["This card has nine words and four e's,", ""]
+  expect play(edit state, key.ctrl_f).text().contains("with the hint")
+  solved = play(edit state, key.enter)
+  expect paragraphs(state) == ["This card has eight words and two e's,", ""]
+  expect lit(solved, :green).size == 2 and solved.text().contains("★ Solved")
+}
+
 test "a hint settles characters and hyphens together, and a space at the end doesn't upset it" {
   var state = blank_page()
   screen = play(edit state, "I have ten characters and ten hyphens.").text()
