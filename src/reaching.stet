@@ -3,6 +3,7 @@
 // since then, and otherwise to the last "and", "but" or comma. If that's in a list of counts, it
 // takes the whole list, unless what it names is a word, as in "in my longest word".
 import ./clauses
+import ./nouns { Count }
 import ./phrasing { Word }
 import ./spotting
 import ./topics
@@ -17,18 +18,16 @@ pub type Reach {
   // Whether a subject has been named since "there are" or the sentence's start.
   is_named: Bool,
   // These two don't change, and are empty if the sentence has no "in".
+  counts: List<Count> = [],
   list_starts: List<Size> = [],
-  count_starts: List<Size> = [],
 }
 
 // `is_named` says whether the sentence begins with a subject from the one before.
 pub fn Reach.new(sentence: [Word], is_named: Bool) -> Reach {
   if not sentence.any(word => word.text == "in") { return Reach { is_named } }
-  Reach {
-    is_named,
-    list_starts: spotting.list_starts(sentence),
-    count_starts: spotting.count_starts(sentence),
-  }
+  counts = spotting.listable_counts(sentence)
+  list_starts = spotting.list_starts(sentence, counts)
+  Reach { is_named, counts, list_starts }
 }
 
 pub fn Reach.move_to(edit self, sentence: [Word], at: Size) {
@@ -36,7 +35,7 @@ pub fn Reach.move_to(edit self, sentence: [Word], at: Size) {
   if clauses.says_there_are(sentence, at) { (@is_named, @limit) = (false, at) }
 
   // With no count to come, "there are two words, but in my neighbor" can only mean the one before.
-  has_later_count = @count_starts.last() is some(last) and at < last
+  has_later_count = @counts.last() is some(count) and at < count.first
   if has_later_count
       and (clauses.is_fronted(sentence, at) or clauses.turns_to_specimen(sentence, at)) {
     @limit = at
@@ -52,5 +51,5 @@ pub fn Reach.pass_name(edit self, at: Size) { (@is_named, @limit) = (true, at) }
 
 // Whether the latest "in" stops short of the sentence's first count.
 pub fn Reach.spares_first_count(self) -> Bool {
-  @count_starts.first() is some(first) and first < @start
+  @counts.first() is some(count) and count.first < @start
 }

@@ -31,12 +31,15 @@ pub fn ends_count(sentence: [Word], at: Size) -> Bool {
   (nouns.count_with_noun(sentence, at) else times.count_with_noun(sentence, at)) is not none
 }
 
+// Returns the counts that can be in a list. What's a count only for coming after a quoted word is
+// left out, so that it can't draw a claim to another text.
+pub fn listable_counts(sentence: [Word]) -> List<Count> { counts_in(sentence, quoted: none) }
+
 // Returns, for each word, where the list that it's in starts, or else its own position. A list is
-// counts that are joined only by commas and "and". What's a count only for coming after a quoted
-// word is left out, so that it can't draw a claim to another text.
-pub fn list_starts(sentence: [Word]) -> List<Size> {
+// counts that are joined only by commas and "and".
+pub fn list_starts(sentence: [Word], counts: [Count]) -> List<Size> {
   var starts = List.filled_by(sentence.size, at => Size(at)), previous_end: Size? = none
-  for count in counts_in(sentence, quoted: none) {
+  for count in counts {
     if previous_end is some(end) and next_in_list(sentence, end) == count.first {
       for at in end + 1..=count.first { starts[at] = starts[end] }
     }
@@ -46,11 +49,6 @@ pub fn list_starts(sentence: [Word]) -> List<Size> {
   }
 
   starts
-}
-
-// Returns the first word of each count, apart from those that `list_starts` leaves out.
-pub fn count_starts(sentence: [Word]) -> List<Size> {
-  counts_in(sentence, quoted: none).map(count => count.first)
 }
 
 // Returns where a list's next item would start, if the one before it ends at `end`.

@@ -38,8 +38,9 @@ pub fn first_quoted(sentence: [Word]) -> Size? {
   none
 }
 
-// Finds the number of times that ends at `at`, if it's a count. Any is after the word at `quoted`,
-// and otherwise only a specimen's is. `previous` is the sentence's last count before it.
+// Finds the number of times that ends at `at`, if it's a count. Every one after the word at
+// `quoted` is, and so is one that says how often a specimen appears. `previous` is the count before
+// it.
 pub fn count_at(sentence: [Word], at: Size, quoted: Size?, previous: Count?) -> Count? {
   if quoted is some(earlier) and earlier < at {
     return count_in_any_wording(sentence, at, taken: max(earlier, previous?.last else 0))
