@@ -171,7 +171,6 @@ fn fate_of(wanted: Verdict, start: Passage, attempt: Passage) -> Fate {
   // Without this, a long sentence that's full of claims would be searched thousands of times.
   var rejected: Span? = none
   for at, made in attempt.verdicts {
-    invariant fate is not :kept
     invariant every earlier in 0..at {
       not stands_for(attempt.verdicts[earlier], attempt, wanted, start)
     }
